@@ -1,0 +1,17 @@
+# Notes
+
+## Open questions
+SPEC.md is a brief, so these were decided here. The owner may want them otherwise.
+
+- **Does a dip spread?** No. A move dips only the regions that touched the patch as it began. This shows only where a plain region lies behind a two-dip region of its own color, or the other way round: the far one takes another move.
+- **Do the two dips have to be in a row?** No. A first dip never wears off.
+- **Does "dropped only when" forbid a bound?** It's read as a rule about states that could still improve the par. The search doesn't queue a state that can't finish on the dye that's left, or can't beat a solution in hand, since a best-first search would never get to it. Nor does it try the alternatives to a forced move.
+- **What is greedy play?** Each move takes the dye that absorbs the most cells at once. Ties go to the dye that gives the most cells a first dip, and then to the earlier letter. It doesn't save dye, so it can get stuck.
+
+## Rules that must always hold
+1. The solution that I'm given dyes the whole map, in as many moves as the par.
+2. No solution uses more of a dye than the level provides.
+3. A state is dropped only when another has at least its progress and supplies in no more moves.
+4. A par that hasn't been proved shortest is labeled as best found. If it's labeled as proved, no player can beat it.
+5. My level is called unsolvable only if nobody can solve it.
+6. Greedy play follows the same rules as the solution, and never beats the par.
