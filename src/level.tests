@@ -1,0 +1,50 @@
+test "a level has a map, a start and supplies, in any order" {
+  level = Level.parse("# Two rows\ndye c 3\n a.\r\n\nBc  # a comment\nstart 2 1\ndye a 0")
+  expect level.width == 2 and level.start == 2
+  expect level.cells
+    == [Paint { dye: 0, dips: 1 }, none, Paint { dye: 1, dips: 2 }, Paint { dye: 2, dips: 1 }]
+  expect level.supplies[0] == 0 and level.supplies[1] is none and level.supplies[2] == 3
+}
+
+test "the start is the first colored cell, unless it's given" {
+  expect Level.parse("..\n.a").start == 3
+}
+
+test "a row may spell a keyword" { expect Level.parse("dye").cells.size == 3 }
+
+test "a byte-order mark is ignored" { expect Level.parse("\u{feff}ab").width == 2 }
+
+test "a mistake is reported with its line" {
+  expect Level.parse("ab\na b") fails ParseError { line: 2, problem: :unknown_line }
+  expect Level.parse("ab\na1") fails ParseError { line: 2, problem: :unknown_symbol }
+  expect Level.parse("ab\naé") fails ParseError { line: 2, problem: :unknown_symbol }
+  expect Level.parse("ab\n\nabc") fails ParseError { line: 3, problem: :uneven_row }
+  expect Level.parse("start 1 1\nstart 1 1") fails ParseError { line: 2, problem: :second_start }
+  expect Level.parse("dye a 1\ndye a 1") fails ParseError { line: 2, problem: :second_supply }
+  expect Level.parse(each("", "..", "dye a 1")) fails ParseError { line: none, problem: :no_cells }
+}
+
+test "a start has to be on the map" {
+  expect Level.parse("a.\nstart {each("0 1", "1 -1", "1", "1 1 1", "x 1")}") fails ParseError {
+    line: 2,
+    problem: :bad_start,
+  }
+
+  expect Level.parse(
+    "a.\nstart {each("1 2", "1 3", "2 1", "9223372036854775807 1")}"
+  ) fails ParseError { line: 2, problem: :start_off_map }
+}
+
+test "a supply needs a small letter and a count" {
+  expect Level.parse(
+    "ab\ndye {each("A 1", "ab 1", "a -1", "a x", "a", "a 99999999999999999999")}"
+  ) fails ParseError { line: 2, problem: :bad_supply }
+}
+
+test "a damaged level is refused, or starts on a colored cell" (position: u8, new_byte: u8?) {
+  var text = copy "# level\nstart 2 2\ndye b 2\naB.\nbca\n".bytes
+  index = Int(position) % text.size
+  if new_byte is some(byte) { text[index] = byte } else { text.truncate(index) }
+  level = Level.parse(text.utf8_lossy()) catch _ { return }
+  expect level.cells[level.start] is not none and level.cells.size % level.width == 0
+}
