@@ -5,6 +5,7 @@ import cli
 import io
 import system
 import ./level { Level, ParseError }
+import ./puzzle { Puzzle }
 
 // Sets the par for a region-dyeing puzzle.
 data Options {
@@ -23,8 +24,13 @@ fn main() -> u8 {
   }
 
   level = Level.parse(input.utf8_lossy()) catch e { return complain(bad_input, describe(e)) }
-  cell_count = level.cells.count(cell => cell is not none)
-  io.write_stdout("map:      {cell_count.with_noun("cell", "cells")}\n") catch e {
+  puzzle = Puzzle.collapse(level) catch cell {
+    return complain(bad_input, "holes cut off the cell at row {cell.row}, column {cell.column}")
+  }
+
+  cells = puzzle.cell_count().with_noun("cell", "cells")
+  regions = puzzle.regions.size.with_noun("region", "regions")
+  io.write_stdout("map:      {cells} in {regions}\n") catch e {
     return complain(output_lost, "the output was lost: {e}")
   }
 

@@ -11,7 +11,7 @@ fn refusal(message: Str) -> CommandResult {
 
 test "a level is read from a file or from standard input" with scenarios {
   with_tool(() => {
-    expect run_command("level") == CommandResult { stdout: "map:      3 cells\n" }
+    expect run_command("level") == CommandResult { stdout: "map:      3 cells in 3 regions\n" }
     expect run_command("", input: "ab\nb.\n") == run_command("level")
   })
 }
@@ -21,5 +21,6 @@ test "bad input is refused" with scenarios {
     expect run_command("x") == refusal("\"x\": no such file or folder")
     expect run_command("", input: "") == refusal("the map has no colored cells")
     expect run_command("", input: "ab\na") == refusal("line 2: this row isn't as long as the first")
+    expect run_command("", input: "a.b") == refusal("holes cut off the cell at row 1, column 3")
   })
 }
