@@ -4,8 +4,10 @@
 import cli
 import io
 import system
+import ./greedy { Greedy }
 import ./level { Level, ParseError }
 import ./puzzle { Puzzle }
+import ./report { report }
 
 // Sets the par for a region-dyeing puzzle.
 data Options {
@@ -28,9 +30,7 @@ fn main() -> u8 {
     return complain(bad_input, "holes cut off the cell at row {cell.row}, column {cell.column}")
   }
 
-  cells = puzzle.cell_count().with_noun("cell", "cells")
-  regions = puzzle.regions.size.with_noun("region", "regions")
-  io.write_stdout("map:      {cells} in {regions}\n") catch e {
+  io.write_stdout(report(puzzle, Greedy.play(puzzle))) catch e {
     return complain(output_lost, "the output was lost: {e}")
   }
 

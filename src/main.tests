@@ -11,7 +11,8 @@ fn refusal(message: Str) -> CommandResult {
 
 test "a level is read from a file or from standard input" with scenarios {
   with_tool(() => {
-    expect run_command("level") == CommandResult { stdout: "map:      3 cells in 3 regions\n" }
+    expect run_command("level")
+      == CommandResult { stdout: "map:      3 cells in 3 regions\ngreedy:   1 move\n          b\n" }
     expect run_command("", input: "ab\nb.\n") == run_command("level")
   })
 }

@@ -1,0 +1,30 @@
+// A player who never looks ahead, to show how much a level rewards planning.
+import ./game { Game, Gain }
+import ./level { Dye, Supplies, dye_count }
+import ./puzzle { Puzzle }
+
+// The player is stuck if cells are left, since then every dye that would help has run out.
+pub data Greedy { moves: List<Dye>, cells_left: Int }
+
+pub fn Greedy.play(puzzle: Puzzle) -> Greedy {
+  var game = Game.new(puzzle), moves = List<Dye>(), supplies = puzzle.supplies
+  while best_dye(game.gains(), supplies) is some(dye) {
+    game.play(dye)
+    moves.push(dye)
+    if supplies[dye] is some(supply) { supplies[dye] = supply - 1 }
+  }
+
+  Greedy { moves, cells_left: game.cells_left() }
+}
+
+// Returns the dye that absorbs the most cells. A tie goes to the one that dips the most, and then
+// to the earlier letter.
+fn best_dye(gains: [Gain; dye_count], supplies: Supplies) -> Dye? {
+  var best: Dye? = none, best_score = (0, 0)
+  for dye in 0..dye_count {
+    score = (gains[dye].absorbed, gains[dye].dipped)
+    if supplies[dye] != 0 and score > best_score { (best, best_score) = (dye, score) }
+  }
+
+  best
+}
