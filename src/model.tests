@@ -66,6 +66,27 @@ pub fn Model.is_solution(self, moves: [u8]) -> Bool {
   @can_afford(moves) and @cells_left(moves) == 0
 }
 
+// Returns the length of a shortest solution, by trying every move that changes anything.
+pub fn Model.shortest(self) -> Int? {
+  var states = Set.of([(@first_dips(), List<u8>())]), moves = 0
+  while states.size > 0 {
+    var next = Set<(List<Int>, List<u8>)>()
+    for (dips, spent) in states {
+      if dips.all(left => left == 0) { return moves }
+      for letter in "abcd".bytes {
+        now_spent = if @supplies.has(letter) { (spent + [letter]).sorted() } else { spent }
+        after = @play(dips, letter)
+        if after != dips and @can_afford(now_spent) { next.add((after, now_spent)) }
+      }
+    }
+
+    states = next
+    moves += 1
+  }
+
+  none
+}
+
 // Returns how many dips each cell needs as the game begins.
 fn Model.first_dips(self) -> List<Int> {
   var dips = @symbols().map(symbol => if symbol == '.' { 0 } else if symbol < 'a' { 2 } else { 1 })
