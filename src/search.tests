@@ -1,0 +1,45 @@
+import random
+import ./helpers { letters, puzzle_of }
+import ./model { Recipe }
+
+fn search_of(text: Str) -> Search<2> { Search.new(Board.new<2>(puzzle_of(text)), none) }
+
+fn solved(text: Str) -> Search<2> {
+  var search = search_of(text)
+  while search.front() is some(front) { search.advance(front.depth, 1000) }
+  search
+}
+
+test "a map of one region takes no moves" { expect solved("aa").best == List<Dye>() }
+
+test "a scarce dye is saved until it can finish its color" {
+  expect solved("bbacb\nstart 1 3\ndye b 1").best.map(moves => letters(moves)) == "cb".bytes
+}
+
+test "a level with too little dye has no solution" { expect solved("abcb\ndye b 1").best is none }
+
+test "forced moves aren't tried in other orders" {
+  expect solved(".b.\ncad\n.e.\nstart 2 2").sifted == 3
+}
+
+test "it finds a solution that's as short as the model's" (recipe: Recipe) {
+  model = recipe.model()
+  best = solved(model.text()).best
+  expect best.map(moves => Int(moves.size)) == model.shortest()
+  if best is some(moves) { expect model.is_solution(letters(moves)) }
+}
+
+test "the lower bound holds, whatever order the states are taken in" (recipe: Recipe) {
+  model = recipe.model()
+  shortest = model.shortest()
+  var search = search_of(model.text()), rng = random.new(recipe.seed)
+  while search.front() is some(front) {
+    if shortest is some(moves) { expect front.bound <= moves }
+    depth = rng.below(search.layers.size)
+    if search.layers[depth].waiting.lowest_estimate() is not none {
+      search.advance(depth, 1 + rng.below(3))
+    }
+  }
+
+  expect search.best.map(moves => Int(moves.size)) == shortest
+}
