@@ -17,6 +17,10 @@ pub fn Greedy.play(puzzle: Puzzle) -> Greedy {
   Greedy { moves, cells_left: game.cells_left() }
 }
 
+pub fn Greedy.solution(self) -> List<Dye>? {
+  if @cells_left == 0 { @moves } else { none }
+}
+
 // Returns the dye that absorbs the most cells. A tie goes to the one that dips the most, and then
 // to the earlier letter.
 fn best_dye(gains: [Gain; dye_count], supplies: Supplies) -> Dye? {

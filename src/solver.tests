@@ -1,0 +1,50 @@
+import ./greedy { Greedy }
+import ./helpers { dyes, letters, puzzle_of }
+import ./model { Recipe }
+
+const generous = Limits { states: 1_000_000, time: 1h }
+
+type FewStates = Int where 0 <= it <= 30
+
+test "a verdict is true, wherever the search is stopped" (recipe: Recipe, states: FewStates) {
+  model = recipe.model()
+  puzzle = puzzle_of(model.text())
+  outcome = solve(puzzle, Greedy.play(puzzle).solution(), Limits { ..generous, states })
+  expect outcome.sifted <= states
+  if outcome.verdict.solution() is some(moves) { expect model.is_solution(letters(moves)) }
+
+  shortest = model.shortest()
+  match outcome.verdict {
+    :shortest(moves) => expect shortest == moves.size
+    :best_found(moves, at_least) => {
+      expect shortest is some(par) and at_least <= par and at_least < moves.size
+      expect outcome.sifted == states
+    }
+    :unsolvable => expect shortest is none
+    :undecided(at_least) => expect at_least <= (shortest else at_least) and outcome.sifted == states
+  }
+}
+
+test "greedy play never beats the par" (recipe: Recipe, states: FewStates) {
+  puzzle = puzzle_of(recipe.model().text())
+  greedy = Greedy.play(puzzle).solution() else return
+  verdict = solve(puzzle, greedy, Limits { ..generous, states }).verdict
+  expect verdict.solution() is some(moves) and moves.size <= greedy.size
+}
+
+test "with no time, nothing is sifted" {
+  outcome = solve(puzzle_of("abcb"), none, Limits { ..generous, time: 0s })
+  expect outcome == Outcome { verdict: :undecided(3), sifted: 0, dropped: 0 }
+}
+
+// A comb whose teeth are all absorbed at once. It needs one bit for each tooth, and one more.
+fn comb(teeth: Int) -> Puzzle { puzzle_of("{"aa".repeat(teeth)}\n{"b.".repeat(teeth)}") }
+
+test "a level fits its mask, on each side of each width" {
+  bits = 64 * each(1, 2, 3, 4, 8, 16, 64) + each(0, 1)
+  expect solve(comb(bits - 1), none, generous).verdict == :shortest(dyes("b"))
+}
+
+test "a level that needs more than the widest mask is refused" {
+  expect solve(comb(max_bits), none, generous) fails TooLarge { bits: 16_385 }
+}
