@@ -1,6 +1,6 @@
-// dyemap [LEVEL]
+// dyemap [LEVEL] [--states N] [--time DURATION]
 //
-// Reads a region-dyeing puzzle, and describes it.
+// Reads a region-dyeing puzzle, and prints its par, a solution and how greedy play does.
 import cli
 import io
 import system
@@ -8,16 +8,25 @@ import ./greedy { Greedy }
 import ./level { Level, ParseError }
 import ./puzzle { Puzzle }
 import ./report { report }
+import ./solver { Limits, StateLimit, Verdict, max_bits, solve }
 
 // Sets the par for a region-dyeing puzzle.
 data Options {
-  level: cli.File?,  // the level, which is otherwise read from standard input
+  level: cli.File?,                  // the level, which is otherwise read from standard input
+  states: StateLimit = 100_000_000,  // stop after sifting this many states
+  time: Duration = 30s,              // stop after searching for this long
 }
 
 Options is cli.Cli { level as "LEVEL" }
 
 const bad_input: u8 = 2
 const output_lost: u8 = 3
+
+table exit_code_of(verdict: Verdict) -> u8 {
+  :shortest(_) or :best_found(_, _) => 0
+  :unsolvable                       => 1
+  :undecided(_)                     => 4
+}
 
 fn main() -> u8 {
   options = cli.read<Options>("dyemap") catch e { return cli.report(e) }
@@ -30,11 +39,17 @@ fn main() -> u8 {
     return complain(bad_input, "holes cut off the cell at row {cell.row}, column {cell.column}")
   }
 
-  io.write_stdout(report(puzzle, Greedy.play(puzzle))) catch e {
+  greedy = Greedy.play(puzzle)
+  limits = Limits { states: options.states, time: options.time }
+  outcome = solve(puzzle, greedy.solution(), limits) catch large {
+    return complain(bad_input, "the level needs {large.bits} bits, and a mask holds {max_bits}")
+  }
+
+  io.write_stdout(report(puzzle, outcome, greedy)) catch e {
     return complain(output_lost, "the output was lost: {e}")
   }
 
-  0
+  exit_code_of(outcome.verdict)
 }
 
 fn describe(error: ParseError) -> Text {

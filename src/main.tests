@@ -1,20 +1,85 @@
 // These tests run the real main on a simulated machine.
-import server/scenarios { CommandResult, run_command }
+import server/scenarios { CommandResult, run_command, start_command }
+
+// Greedy play takes the two b cells first, and has to come back for the third.
+const trap = "bbacb\nstart 1 3\n"
 
 fn with_tool(scene: fn()) {
-  scenarios.run(main, autostart: false, files: [("level", "ab\nb.\n")], scene)
+  scenarios.run(main, autostart: false, files: [("trap", trap)], scene)
+}
+
+fn printed(exit_code: u8, lines: Str) -> CommandResult {
+  CommandResult { exit_code, stdout: "{lines}\n" }
 }
 
 fn refusal(message: Str) -> CommandResult {
   CommandResult { exit_code: 2, stderr: "dyemap: {message}\n" }
 }
 
-test "a level is read from a file or from standard input" with scenarios {
+test "it prints a par, a solution and how greedy play does" with scenarios {
+  expected = """
+    map:      5 cells in 4 regions
+    par:      2 (proved shortest)
+    solution: c b
+    greedy:   3 moves, 1 over par (+50%)
+              b c b
+    search:   1 state sifted, 0 dropped as surpassed
+    """
   with_tool(() => {
-    expect run_command("level")
-      == CommandResult { stdout: "map:      3 cells in 3 regions\ngreedy:   1 move\n          b\n" }
-    expect run_command("", input: "ab\nb.\n") == run_command("level")
+    expect run_command("trap") == printed(0, expected)
+    expect run_command("", input: trap) == printed(0, expected)
   })
+}
+
+test "a par that isn't proved is labeled as best found" with scenarios {
+  expected = """
+    map:      5 cells in 4 regions
+    par:      3 (best found; the shortest is at least 2)
+    solution: b c b
+    greedy:   3 moves, which matches par
+              b c b
+    search:   0 states sifted, 0 dropped as surpassed
+    """
+  with_tool(() => {
+    expect run_command("trap --states 0") == printed(0, expected)
+    expect run_command("trap --time 0s") == printed(0, expected)
+  })
+}
+
+test "a level with too little dye has no par" with scenarios {
+  expected = """
+    map:      4 cells in 4 regions
+    par:      none (there isn't enough dye for any solution)
+    greedy:   stuck after 2 moves, with 1 cell left
+              b c
+    search:   0 states sifted, 0 dropped as surpassed
+    """
+  with_tool(() => {
+    expect run_command("", input: "abcb\ndye b 1") == printed(1, expected)
+  })
+}
+
+test "a search that's stopped early doesn't call a level unsolvable" with scenarios {
+  expected = """
+    map:      5 cells in 4 regions
+    par:      unknown (no solution found; the shortest would be at least 2)
+    greedy:   stuck after 2 moves, with 1 cell left
+              b c
+    search:   0 states sifted, 0 dropped as surpassed
+    """
+  with_tool(() => {
+    expect run_command("--states 0", input: "{trap}dye b 1") == printed(4, expected)
+  })
+}
+
+test "a map that's already one color has a par of 0" with scenarios {
+  expected = """
+    map:      1 cell in 1 region
+    par:      0 (proved shortest)
+    greedy:   0 moves, which matches par
+    search:   0 states sifted, 0 dropped as surpassed
+    """
+  with_tool(() => { expect run_command("", input: "A") == printed(0, expected) })
 }
 
 test "bad input is refused" with scenarios {
@@ -23,5 +88,16 @@ test "bad input is refused" with scenarios {
     expect run_command("", input: "") == refusal("the map has no colored cells")
     expect run_command("", input: "ab\na") == refusal("line 2: this row isn't as long as the first")
     expect run_command("", input: "a.b") == refusal("holes cut off the cell at row 1, column 3")
+    expect run_command("", input: "a{"BC".repeat(4096)}")
+      == refusal("the level needs 16385 bits, and a mask holds 16384")
+    expect run_command("trap --states -1").exit_code == 2
+  })
+}
+
+test "output that's lost is reported" with scenarios {
+  with_tool(() => {
+    process = start_command("trap")
+    process.close_output()
+    expect process.wait_for_exit(1m) == 3
   })
 }

@@ -2,24 +2,41 @@
 import ./greedy { Greedy }
 import ./level { Dye, letter }
 import ./puzzle { Puzzle }
+import ./solver { Outcome, Verdict }
 
-pub fn report(puzzle: Puzzle, greedy: Greedy) -> Text { map_line(puzzle) + greedy_lines(greedy) }
-
-fn map_line(puzzle: Puzzle) -> Text {
+pub fn report(puzzle: Puzzle, outcome: Outcome, greedy: Greedy) -> Text {
   cells = puzzle.cell_count().with_noun("cell", "cells")
-  line("map:", "{cells} in {puzzle.regions.size.with_noun("region", "regions")}")
+  var text = line("map:", "{cells} in {puzzle.regions.size.with_noun("region", "regions")}")
+  text += line("par:", par_text(outcome.verdict))
+  solution = outcome.verdict.solution()
+  if solution is some(moves) and not moves.is_empty() { text += line("solution:", spell(moves)) }
+
+  text += line("greedy:", greedy_text(greedy, solution?.size))
+  if not greedy.moves.is_empty() { text += line("", spell(greedy.moves)) }
+
+  sifted = outcome.sifted.with_noun("state", "states")
+  text + line("search:", "{sifted} sifted, {outcome.dropped.with_commas()} dropped as surpassed")
 }
 
-fn greedy_lines(greedy: Greedy) -> Text {
+fn par_text(verdict: Verdict) -> Text {
+  match verdict {
+    :shortest(moves) => "{moves.size} (proved shortest)"
+    :best_found(moves, at_least) => "{moves.size} (best found; the shortest is at least {at_least})"
+    :unsolvable => "none (there isn't enough dye for any solution)"
+    :undecided(at_least) => "unknown (no solution found; the shortest would be at least {at_least})"
+  }
+}
+
+fn greedy_text(greedy: Greedy, par: Size?) -> Text {
   moves = greedy.moves.size.with_noun("move", "moves")
-  summary = if greedy.cells_left > 0 {
-    "stuck after {moves}, with {greedy.cells_left.with_noun("cell", "cells")} left"
-  } else {
-    moves
+  if greedy.cells_left > 0 {
+    return "stuck after {moves}, with {greedy.cells_left.with_noun("cell", "cells")} left"
   }
 
-  line("greedy:", summary)
-    + if greedy.moves.is_empty() { "" } else { line("", spell(greedy.moves)) }
+  par_moves = par else panic("the search starts from greedy play's solution")
+  extra = greedy.moves.size - par_moves
+  if extra == 0 { return "{moves}, which matches par" }
+  "{moves}, {extra} over par (+{(200 * extra + par_moves) / (2 * par_moves)}%)"
 }
 
 fn spell(moves: [Dye]) -> Text { moves.map(dye => "{letter(dye)}").join(" ") }

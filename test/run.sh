@@ -20,7 +20,7 @@ expect_text() {
 
 printf 'ab\nb.\n' > level
 expect_exit 0 "$PROGRAM" level
-expect_text out '3 cells'
+expect_text out '1 (proved shortest)'
 
 expect_exit 2 "$PROGRAM" missing
 expect_text err 'no such file or folder'
