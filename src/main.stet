@@ -8,7 +8,8 @@ import ./greedy { Greedy }
 import ./level { Level, ParseError }
 import ./puzzle { Puzzle }
 import ./report { report }
-import ./solver { Limits, StateLimit, Verdict, max_bits, solve }
+import ./schedule { Limits, StateLimit }
+import ./solver { Verdict, max_bits, solve }
 
 // Sets the par for a region-dyeing puzzle.
 data Options {

@@ -64,6 +64,12 @@ pub fn Search.front<n>(self) -> Front? {
   front
 }
 
+pub fn Search.depth_count<n>(self) -> Size { @layers.size }
+
+pub fn Search.is_waiting_at<n>(self, depth: Size) -> Bool {
+  @layers[depth].waiting.lowest_estimate() is not none
+}
+
 // Takes up to `count` of the best states that are waiting at a depth, drops those that have been
 // surpassed, and queues the children of the rest.
 pub fn Search.advance<n>(edit self, depth: Size, count: Size) {

@@ -35,10 +35,8 @@ test "the lower bound holds, whatever order the states are taken in" (recipe: Re
   var search = search_of(model.text()), rng = random.new(recipe.seed)
   while search.front() is some(front) {
     if shortest is some(moves) { expect front.bound <= moves }
-    depth = rng.below(search.layers.size)
-    if search.layers[depth].waiting.lowest_estimate() is not none {
-      search.advance(depth, 1 + rng.below(3))
-    }
+    depth = rng.below(search.depth_count())
+    if search.is_waiting_at(depth) { search.advance(depth, 1 + rng.below(3)) }
   }
 
   expect search.best.map(moves => Int(moves.size)) == shortest

@@ -3,14 +3,10 @@ import ./board { Board, bits_needed }
 import ./game { is_solution, is_within }
 import ./level { Dye }
 import ./puzzle { Puzzle }
+import ./schedule { Limits }
 import ./search { Search }
 
 pub const max_bits = 64 * 256
-
-// A link has 32 bits for its parent's position.
-pub type StateLimit = Int where 0 <= it <= 4_000_000_000
-
-pub data Limits { states: StateLimit, time: Duration }
 
 // `at_least` is a number of moves that no solution can beat.
 pub type Verdict =
@@ -58,16 +54,8 @@ pub fn Verdict.solution(self) -> [Dye]? {
 
 // Searches with masks of n words.
 fn solve_in<n>(puzzle: Puzzle, known: List<Dye>?, limits: Limits) -> Outcome {
-  // A state's work grows with the square of its width, and the clock is only read between batches.
-  max_batch = (1 << 21) / (n * n)
-
-  started = Clock.monotonic()
   var search = Search.new(Board.new<n>(puzzle), known)
-  while search.front() is some(front) {
-    if search.sifted >= limits.states or Clock.monotonic() - started >= limits.time { break }
-    search.advance(front.depth, min(max_batch, limits.states - search.sifted))
-  }
-
+  schedule.run(edit search, limits)
   verdict = verdict_on(search.best, search.front()?.bound)
   Outcome { verdict, sifted: search.sifted, dropped: search.dropped }
 }

@@ -1,0 +1,62 @@
+// The order in which the search takes its waiting states. This decides how soon the answers come,
+// but it can't make one wrong, since a state that's passed over just goes on waiting.
+//
+// Taking the lowest bound first gives the quickest proof, but no solution until the very end. So it
+// takes turns with dives, which go down through the depths and take only the best few at each. Each
+// dive is twice as wide as the last. The solution that it finds keeps hopeless states out of the
+// queue, and is the best found if the search is stopped.
+import ./search { Search }
+
+// For each state that a dive sifts, this many are then taken by their bound.
+const proof_share = 2
+
+// A link has 32 bits for its parent's position.
+pub type StateLimit = Int where 0 <= it <= 4_000_000_000
+
+pub data Limits { states: StateLimit, time: Duration }
+
+type Budget { limits: Limits, started: MonotonicTime }
+
+// Advances the search until it's over, or has reached a limit.
+pub fn run<n>(edit search: Search<n>, limits: Limits) {
+  budget = Budget { limits, started: Clock.monotonic() }
+  var width: Size = 1
+  while search.front() is not none and budget.next_batch(search) > 0 {
+    before = search.sifted
+    dive(edit search, width, budget)
+    raise_bound(edit search, proof_share * (search.sifted - before), budget)
+    width = min(2 * width, limits.states)
+  }
+}
+
+fn dive<n>(edit search: Search<n>, width: Size, budget: Budget) {
+  var depth: Size = 1
+  while depth < search.depth_count() {
+    goal = search.sifted + width
+    while search.sifted < goal and search.is_waiting_at(depth) {
+      count = min(budget.next_batch(search), goal - search.sifted)
+      if count == 0 { return }
+      search.advance(depth, count)
+    }
+
+    depth += 1
+  }
+}
+
+// Takes states with the lowest bound. It may overshoot its quota, since whole batches sift better.
+fn raise_bound<n>(edit search: Search<n>, quota: Size, budget: Budget) {
+  goal = search.sifted + quota
+  while search.sifted < goal and search.front() is some(front) {
+    count = budget.next_batch(search)
+    if count == 0 { return }
+    search.advance(front.depth, count)
+  }
+}
+
+// Returns how many states the next batch may have, which is 0 once a limit has been reached.
+fn Budget.next_batch<n>(self, search: Search<n>) -> Size {
+  if Clock.monotonic() - @started >= @limits.time { return 0 }
+
+  // A state's work grows with the square of its width, and the clock is only read between batches.
+  min((1 << 21) / (n * n), @limits.states - search.sifted)
+}

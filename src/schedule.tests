@@ -1,0 +1,28 @@
+import random
+import ./board { Board }
+import ./helpers { letters, puzzle_of }
+import ./model { Model, random_model }
+
+fn noise(side: Int, seed: Int) -> Model {
+  var rng = random.new(seed)
+  random_model(edit rng, side, side, 5, true)
+}
+
+fn search_of(model: Model) -> Search<4> { Search.new(Board.new<4>(puzzle_of(model.text())), none) }
+
+test "a dive finds a solution long before the proof ends" {
+  model = noise(14, 1)
+  var search = search_of(model)
+  run(edit search, Limits { states: 40, time: 1h })
+  expect search.sifted == 40 and search.front() is not none
+  expect search.best is some(moves) and model.is_solution(letters(moves))
+}
+
+test "dives don't change the par, with or without scarce dyes" {
+  var model = noise(9, each(0..10))
+  for letter in each("", "ab", "abcde").bytes { model.supplies[letter] = 4 }
+  var diving = search_of(model), plain = search_of(model)
+  run(edit diving, Limits { states: 1_000_000, time: 1h })
+  while plain.front() is some(front) { plain.advance(front.depth, 1000) }
+  expect diving.front() is none and diving.best?.size == plain.best?.size
+}
