@@ -16,7 +16,7 @@ import ./waiting { Link, Waiting }
 // How many states a thread expands at a time.
 const chunk_size = 64
 
-// The states at one depth. links[i] says how the state kept.states[i] was reached.
+// The states at one depth. links[i] says how the state at position i on the shelf was reached.
 type Layer<n> { kept: Shelf<n>, links: List<Link>, waiting: Waiting }
 
 type Child { link: Link, estimate: Size }
@@ -75,7 +75,7 @@ pub fn Search.is_waiting_at<n>(self, depth: Size) -> Bool {
 pub fn Search.advance<n>(edit self, depth: Size, count: Size) {
   links = @layers[depth].waiting.take_best(count)
   candidates = parallel.map(links, link => {
-    Candidate { state: follow(@board, @layers[depth - 1].kept.states[link.parent], link), link }
+    Candidate { state: follow(@board, @layers[depth - 1].kept, link), link }
   })
 
   survivors = sift(candidates, @layers[depth].kept)
@@ -84,7 +84,8 @@ pub fn Search.advance<n>(edit self, depth: Size, count: Size) {
   @keep_and_expand(depth, survivors)
 }
 
-simd fn follow<n>(board: Board<n>, parent: Bits<n>, link: Link) -> Bits<n> {
+simd fn follow<n>(board: Board<n>, parents: Shelf<n>, link: Link) -> Bits<n> {
+  parent = parents.state_at(link.parent)
   child = board.play(board.position(parent), board.colors[link.color])
     else panic("a link holds a move that can be made")
   child.state
@@ -97,8 +98,8 @@ fn Search.keep_and_expand<n>(edit self, depth: Size, survivors: [Candidate<n>]) 
   if @layers.size == depth + 1 { @layers.push(Layer.new<n>()) }
 
   chunks = parallel.filled_by(survivors.size.ceil_div(chunk_size), chunk => {
-    from = first + chunk * chunk_size
-    children_of(@board, @layers[depth].kept.states[from..].first_items(chunk_size), from)
+    from = chunk * chunk_size
+    children_of(@board, survivors[from..].first_items(chunk_size), first + from)
   })
 
   for children in chunks {
@@ -106,11 +107,11 @@ fn Search.keep_and_expand<n>(edit self, depth: Size, survivors: [Candidate<n>]) 
   }
 }
 
-// `first` is the position of the first of these states on their shelf.
-simd fn children_of<n>(board: Board<n>, states: [Bits<n>], first: Size) -> List<Child> {
+// `first` is the position of the first of the parents on their shelf.
+simd fn children_of<n>(board: Board<n>, parents: [Candidate<n>], first: Size) -> List<Child> {
   var children = List<Child>()
-  for offset, state in states {
-    position = board.position(state)
+  for offset, parent in parents {
+    position = board.position(parent.state)
     forced = board.colors.find_where(color => position.forces(color))
     for index, color in board.colors {
       if forced is some(only) and index != only { continue }

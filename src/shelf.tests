@@ -12,20 +12,22 @@ fn random_state(edit rng: random.Rng, mask: u64) -> Bits<2> {
 
 test "it finds a cover exactly when a scan of the list does" (seed: u32, is_sorted: Bool) {
   mask: u64 = 0xc000_1f00_0080_0700
-  var rng = random.new(seed), shelf = Shelf.new<2>()
+  var rng = random.new(seed), shelf = Shelf.new<2>(), model = List<Bits<2>>()
   for _ in 0..3 {
     var states = List.filled_by(rng.below(700), _ => random_state(edit rng, mask))
     if is_sorted { states.sort_by(state => state.words[1]) }
     shelf.append(states)
+    model.append(states)
   }
 
+  expect List.filled_by(shelf.size(), at => shelf.state_at(at)) == model
   for _ in 0..20 {
     state = random_state(edit rng, mask)
-    count = rng.below(shelf.states.size + 1)
+    count = rng.below(model.size + 1)
     if shelf.find_cover(state, count) is some(at) {
-      expect at < count and shelf.states[at].covers(state)
+      expect at < count and model[at].covers(state)
     } else {
-      expect not shelf.states[..count].any(other => other.covers(state))
+      expect not model[..count].any(other => other.covers(state))
     }
   }
 }

@@ -18,7 +18,7 @@ pub fn sift<n>(take candidates: List<Candidate<n>>, kept: Shelf<n>) -> List<Cand
   batch.append(candidates.map(candidate => candidate.state))
   survives = parallel.filled_by(candidates.size, at => {
     state = candidates[at].state
-    batch.find_cover(state, at) is none and kept.find_cover(state, kept.states.size) is none
+    batch.find_cover(state, at) is none and kept.find_cover(state, kept.size()) is none
   })
 
   var survivors = List<Candidate<n>>()
