@@ -17,8 +17,14 @@ pub data Color<n> { dye: Dye, dips: Bits<n>, first_dips: Bits<n>, tokens: Bits<n
 // A state, with its reach, which is every dip that has been opened, whether or not it's been made.
 pub data Position<n> { state: Bits<n>, reach: Bits<n> }
 
+// Above this many words, it's quicker to skip the empty words of a neighbor mask.
+const max_dense_words = 16
+
+// opens[bit] is the neighbor mask of a dip. Regions are numbered outward, so its bits are close
+// together, and open_words[bit] is the range of words that they're in.
 pub type Board<n> {
   opens: List<Bits<n>>,
+  open_words: List<(Size, Size)>,
   pub readonly colors: List<Color<n>>,
   pub readonly all_dips: Bits<n>,
   pub readonly start: Bits<n>,
@@ -78,7 +84,14 @@ pub fn Board.new<n>(puzzle: Puzzle) -> Board<n> {
     if not color.dips.is_empty() { colors.push(color) }
   }
 
-  Board { opens, colors, all_dips, start }
+  open_words = opens.map(mask => used_words(mask))
+  Board { opens, open_words, colors, all_dips, start }
+}
+
+fn used_words<n>(mask: Bits<n>) -> (Size, Size) {
+  first = mask.words.find_where(word => word != 0) else return (0, 0)
+  last = mask.words.find_last_where(word => word != 0) else panic("a word is in use")
+  (first, last + 1)
 }
 
 fn span<n>(low: Size, high: Size) -> Bits<n> {
@@ -113,7 +126,15 @@ pub inline fn Board.play<n>(self, position: Position<n>, color: Color<n>) -> Pos
 // Makes the dips, whatever their colors, and spends nothing.
 pub inline fn Board.with_dips<n>(self, position: Position<n>, dips: Bits<n>) -> Position<n> {
   var reach = position.reach
-  dips.each(bit => { reach = reach.union(@opens[bit]) })
+  dips.each(bit => {
+    if n <= max_dense_words {
+      reach = reach.union(@opens[bit])
+    } else {
+      (low, high) = @open_words[bit]
+      for k in low..high { reach.words[k] |= @opens[bit].words[k] }
+    }
+  })
+
   Position { state: position.state.union(dips), reach }
 }
 

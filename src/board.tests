@@ -1,6 +1,7 @@
+import random
 import ./helpers { puzzle_of }
 import ./game { Game }
-import ./model { Recipe }
+import ./model { Model, Recipe, random_model }
 
 // Returns the position after the moves, or none if one of them can't be made.
 fn position_after(board: Board<2>, moves: Str) -> Position<2>? {
@@ -50,9 +51,10 @@ test "a color is forced when all of its regions touch the patch" {
   expect forced_dyes("BacB\nstart 1 2") == [2] and forced_dyes("Bacd\nstart 1 2") == [1, 2]
 }
 
-test "the masks agree with the referee" (recipe: Recipe, choices: List<u8>) {
-  puzzle = puzzle_of(recipe.model().text())
-  board = Board.new<2>(puzzle)
+// Plays the chosen moves on the masks and on the referee's regions, side by side.
+fn check_play<n>(model: Model, choices: [u8]) {
+  puzzle = puzzle_of(model.text())
+  board = Board.new<n>(puzzle)
   var position = board.position(board.start), game = Game.new(puzzle)
   var supplies = copy puzzle.supplies
   for choice in choices {
@@ -68,4 +70,17 @@ test "the masks agree with the referee" (recipe: Recipe, choices: List<u8>) {
     game.play(color.dye)
     if supplies[color.dye] is some(supply) { supplies[color.dye] = supply - 1 }
   }
+}
+
+test "the masks agree with the referee" (recipe: Recipe, choices: List<u8>) {
+  check_play<2>(recipe.model(), choices)
+}
+
+test "so do masks of many words, whether or not their empty words are skipped" {
+  var rng = random.new(each(0..5))
+  var model = random_model(edit rng, 30, 30, 4, true)
+  model.supplies = Map.of_pairs([(u8('a'), 100), (u8('b'), 15), (u8('c'), 70)])
+  choices = List.filled_by(300, _ => u8(rng.below(256)))
+  check_play<16>(model, choices)
+  check_play<32>(model, choices)
 }

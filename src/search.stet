@@ -13,9 +13,6 @@ import ./shelf { Shelf }
 import ./sift { Candidate, sift }
 import ./waiting { Link, Waiting }
 
-// How many states a thread expands at a time.
-const chunk_size = 64
-
 // The states at one depth. links[i] says how the state at position i on the shelf was reached.
 type Layer<n> { kept: Shelf<n>, links: List<Link>, waiting: Waiting }
 
@@ -97,6 +94,8 @@ fn Search.keep_and_expand<n>(edit self, depth: Size, survivors: [Candidate<n>]) 
   @layers[depth].links.append(survivors.map(survivor => survivor.link))
   if @layers.size == depth + 1 { @layers.push(Layer.new<n>()) }
 
+  // A thread takes fewer states at a time if they're wide, since each is more work.
+  chunk_size = max(1, 64 / n)
   chunks = parallel.filled_by(survivors.size.ceil_div(chunk_size), chunk => {
     from = chunk * chunk_size
     children_of(@board, survivors[from..].first_items(chunk_size), first + from)

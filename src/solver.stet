@@ -34,7 +34,8 @@ pub fn solve(puzzle: Puzzle, known: List<Dye>?, limits: Limits) -> Outcome {
     4 => solve_in<4>(puzzle, known, limits)
     5..=8 => solve_in<8>(puzzle, known, limits)
     9..=16 => solve_in<16>(puzzle, known, limits)
-    17..=64 => solve_in<64>(puzzle, known, limits)
+    17..=32 => solve_in<32>(puzzle, known, limits)
+    33..=64 => solve_in<64>(puzzle, known, limits)
     else => solve_in<256>(puzzle, known, limits)
   }
 

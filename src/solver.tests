@@ -41,7 +41,7 @@ test "with no time, nothing is sifted" {
 fn comb(teeth: Int) -> Puzzle { puzzle_of("{"aa".repeat(teeth)}\n{"b.".repeat(teeth)}") }
 
 test "a level fits its mask, on each side of each width" {
-  bits = 64 * each(1, 2, 3, 4, 8, 16, 64) + each(0, 1)
+  bits = 64 * each(1, 2, 3, 4, 8, 16, 32, 64) + each(0, 1)
   expect solve(comb(bits - 1), none, generous).verdict == :shortest(dyes("b"))
 }
 
