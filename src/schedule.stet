@@ -15,11 +15,13 @@ pub type StateLimit = Int where 0 <= it <= 4_000_000_000
 
 pub data Limits { states: StateLimit, time: Duration }
 
-type Budget { limits: Limits, started: MonotonicTime }
+type Budget { limits: Limits, started: MonotonicTime, max_batch: Size }
 
 // Advances the search until it's over, or has reached a limit.
 pub fn run<n>(edit search: Search<n>, limits: Limits) {
-  budget = Budget { limits, started: Clock.monotonic() }
+  first = search.front() else return
+  max_batch = max_batch_for(n, search.color_count(), first.bound)
+  budget = Budget { limits, started: Clock.monotonic(), max_batch }
   var width: Size = 1
   while search.front() is not none and budget.next_batch(search) > 0 {
     before = search.sifted
@@ -56,7 +58,12 @@ fn raise_bound<n>(edit search: Search<n>, quota: Size, budget: Budget) {
 // Returns how many states the next batch may have, which is 0 once a limit has been reached.
 fn Budget.next_batch<n>(self, search: Search<n>) -> Size {
   if Clock.monotonic() - @started >= @limits.time { return 0 }
+  min(@max_batch, @limits.states - search.sifted)
+}
 
-  // A state's work grows with the square of its width, and the clock is only read between batches.
-  min((1 << 21) / (n * n), @limits.states - search.sifted)
+// The clock is only read between batches, so each is held to about a second of one core's work. It
+// isn't timed, since the answer would then differ between runs. A state has a child for each color,
+// whose estimate visits every bit, and tests every color on each move.
+fn max_batch_for(words: Size, colors: Size, moves: Size) -> Size {
+  max(1, (1 << 31) / (colors * words * (256 + moves * colors)))
 }

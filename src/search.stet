@@ -61,6 +61,8 @@ pub fn Search.front<n>(self) -> Front? {
   front
 }
 
+pub fn Search.color_count<n>(self) -> Size { @board.colors.size }
+
 pub fn Search.depth_count<n>(self) -> Size { @layers.size }
 
 pub fn Search.is_waiting_at<n>(self, depth: Size) -> Bool {
