@@ -46,6 +46,34 @@ test "more territory doesn't make up for less dye" {
   expect not surpasses("bacbcb\nstart 1 2\ndye b 2", "bcb", "cb")
 }
 
+// Returns every sequence of up to `depth` moves that can be made.
+fn openings(board: Board<2>, depth: Int) -> List<Text> {
+  if depth == 0 { return [""] }
+  shorter = openings(board, depth - 1)
+  longer = shorter.flat_map(moves => ["a", "b", "c", "d"].map(letter => moves + letter))
+  Set.of(shorter + longer).keys().filter(moves => position_after(board, moves) is not none)
+}
+
+test "a mask covers another exactly when it has as much progress and dye" (recipe: Recipe) {
+  model = recipe.model()
+  puzzle = puzzle_of(model.text())
+  board = Board.new<2>(puzzle)
+  scarce = "abcd".bytes.filter(letter => token_count(puzzle, Int(letter - 'a')) is not none)
+  games = openings(board, 3).map(moves => {
+    position = position_after(board, moves) else panic("an opening can be played")
+    used = scarce.map(letter => Int(moves.bytes.count(move => move == letter)))
+    (position.state, model.dips_after(moves) + used)
+  })
+
+  for (first, first_costs) in games {
+    for (second, second_costs) in games {
+      var is_no_worse = true
+      for at, cost in first_costs { is_no_worse = is_no_worse and cost <= second_costs[at] }
+      expect first.covers(second) == is_no_worse
+    }
+  }
+}
+
 test "a color is forced when all of its regions touch the patch" {
   expect forced_dyes("bacb\nstart 1 2") == [2]
   expect forced_dyes("BacB\nstart 1 2") == [2] and forced_dyes("Bacd\nstart 1 2") == [1, 2]

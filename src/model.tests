@@ -52,10 +52,13 @@ pub fn Model.text(self) -> Text {
 }
 
 // Returns how many cells the moves leave undyed. It doesn't look at the supplies.
-pub fn Model.cells_left(self, moves: [u8]) -> Int {
+pub fn Model.cells_left(self, moves: [u8]) -> Int { @dips_after(moves).count(left => left > 0) }
+
+// Returns how many dips each cell still needs after the moves.
+pub fn Model.dips_after(self, moves: [u8]) -> List<Int> {
   var dips = @first_dips()
   for letter in moves { dips = @play(dips, letter) }
-  dips.count(left => left > 0)
+  dips
 }
 
 pub fn Model.can_afford(self, moves: [u8]) -> Bool {

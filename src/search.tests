@@ -1,6 +1,6 @@
 import random
 import ./helpers { letters, puzzle_of }
-import ./model { Recipe }
+import ./model { Recipe, random_model }
 
 fn search_of(text: Str) -> Search<2> { Search.new(Board.new<2>(puzzle_of(text)), none) }
 
@@ -40,4 +40,23 @@ test "the lower bound holds, whatever order the states are taken in" (recipe: Re
   }
 
   expect search.best.map(moves => Int(moves.size)) == shortest
+}
+
+test "each state that leaves the queue is kept, or covered by one that's kept at its depth" {
+  var rng = random.new(each(0..5))
+  var model = random_model(edit rng, 9, 9, 5, true)
+  model.supplies = Map.of_pairs([(u8('a'), 5), (u8('b'), 5)])
+  var search = search_of(model.text())
+  while search.front() is some(front) {
+    var waiting = copy search.layers[front.depth].waiting
+    search.advance(front.depth, 200)
+    kept = search.layers[front.depth].kept
+    states = List.filled_by(kept.size(), at => kept.state_at(at))
+    for link in waiting.take_best(200) {
+      taken = follow(search.board, search.layers[front.depth - 1].kept, link)
+      expect states.any(state => state.covers(taken))
+    }
+  }
+
+  expect search.dropped > 0
 }
