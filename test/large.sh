@@ -1,0 +1,37 @@
+#!/bin/sh
+# Runs the built program on a search of millions of states, and on the widest masks.
+set -eu
+
+expect_line() {
+  grep -qE -- "$1" out || { echo "expected '$1', but got: $(cut -c 1-100 out)"; exit 1; }
+}
+
+"$PROGRAM" "$(dirname "$0")/../levels/noise.txt" --time 10m > out
+expect_line '^par: +34 \(proved shortest\)$'
+expect_line '^search: +[0-9]+,[0-9]{3},[0-9]{3} states sifted'
+
+# A 140 by 140 map of noise has about 14,000 regions, and its par is far too hard to prove.
+awk 'BEGIN {
+  seed = 1
+  for (row = 0; row < 140; row++) {
+    for (column = 0; column < 140; column++) {
+      seed = seed * 16807 % 2147483647
+      printf "%s", substr("abcdefAbcdef", seed % 12 + 1, 1)
+    }
+    print ""
+  }
+}' > wide
+"$PROGRAM" wide --states 2000 --time 10m > out
+expect_line '^par: +[0-9]+ \(best found; '
+expect_line '^greedy: .* over par '
+
+# A limit on states gives the same answer every time.
+"$PROGRAM" wide --states 2000 --time 10m | cmp - out
+
+# A limit on time stops a search that wouldn't end by itself.
+"$PROGRAM" wide --time 1s > out
+expect_line '^par: +[0-9]+ \(best found; '
+
+# This corridor fills the widest mask exactly.
+awk 'BEGIN { for (i = 0; i < 8192; i++) printf "ab" }' | "$PROGRAM" > out
+expect_line '^par: +16383 \(proved shortest\)$'
