@@ -1,6 +1,7 @@
+import random
 import ./greedy { Greedy }
 import ./helpers { dyes, letters, puzzle_of }
-import ./model { Recipe }
+import ./model { Recipe, random_model }
 
 const generous = Limits { states: 1_000_000, time: 1h }
 
@@ -47,4 +48,17 @@ test "a level fits its mask, on each side of each width" {
 
 test "a level that needs more than the widest mask is refused" {
   expect solve(comb(max_bits), none, generous) fails TooLarge { bits: 16_385 }
+}
+
+// Generated recipes are mostly so small that nearly every move is forced.
+test "the par is the model's on larger maps, with or without scarce dyes" {
+  var rng = random.new(each(0..20))
+  var model = random_model(edit rng, 6, 6, 4, rng.below(2) == 0)
+  for letter in each("", "abcd").bytes { model.supplies[letter] = 2 + rng.below(3) }
+  verdict = solve(puzzle_of(model.text()), none, generous).verdict
+  if model.shortest() is some(par) {
+    expect verdict is :shortest(moves) and moves.size == par and model.is_solution(letters(moves))
+  } else {
+    expect verdict is :unsolvable
+  }
 }
