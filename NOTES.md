@@ -7,6 +7,7 @@ SPEC.md is a brief, so these were decided here. The owner may want them otherwis
 - **Do the two dips have to be in a row?** No. A first dip never wears off.
 - **Does "dropped only when" forbid a bound?** It's read as a rule about states that could still improve the par. The search doesn't queue a state that can't finish on the dye that's left, or can't beat a solution in hand, since a best-first search would never get to it. Nor does it try the alternatives to a forced move.
 - **What is greedy play?** Each move takes the dye that absorbs the most cells at once. Ties go to the dye that gives the most cells a first dip, and then to the earlier letter. It doesn't save dye, so it can get stuck.
+- **How large can a level be?** The widest mask has 16,384 bits, which holds about 150 by 150 cells of six-color noise. A level takes a bit for each dip that its regions need, and one for each use of a scarce dye. A larger one is refused. A wider mask is one more line in src/solver.stet, but the neighbor masks grow with its square.
 
 ## Rules that must always hold
 1. The solution that I'm given dyes the whole map, in as many moves as the par.
@@ -15,3 +16,12 @@ SPEC.md is a brief, so these were decided here. The owner may want them otherwis
 4. A par that hasn't been proved shortest is labeled as best found. If it's labeled as proved, no player can beat it.
 5. My level is called unsolvable only if nobody can solve it.
 6. Greedy play follows the same rules as the solution, and never beats the par.
+
+## Other rules
+- The region that the patch starts on needs no dips, even if it's a capital.
+- The same dye may be played twice in a row, and each move uses one of its supply.
+- A dye is scarce only if its supply is less than the dips that its color needs. A larger supply can't run out, so states aren't compared by it.
+- A supply for a color that isn't on the map is allowed.
+- A mistake in a level is reported with its line, or a cut-off cell with its row and column. Only the first is reported.
+- Greedy play's excess is a percentage of the par that's printed, rounded to the nearest whole number, even if that par is only the best found.
+- The clock is read between batches, so the search may run a second or so past `--time`.
