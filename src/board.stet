@@ -11,8 +11,15 @@ import ./bits { Bits }
 import ./level { Dye, dye_count }
 import ./puzzle { Puzzle }
 
-// The bits that belong to one dye. `tokens` is none if it can't run out.
-pub data Color<n> { dye: Dye, dips: Bits<n>, first_dips: Bits<n>, tokens: Bits<n>? }
+// The bits that belong to one dye. A primer is the first dip of a region that needs two. `tokens`
+// is none if the dye can't run out.
+pub data Color<n> {
+  dye: Dye,
+  dips: Bits<n>,
+  first_dips: Bits<n>,
+  primers: Bits<n>,
+  tokens: Bits<n>?,
+}
 
 // A state, with its reach, which is every dip that has been opened, whether or not it's been made.
 pub data Position<n> { state: Bits<n>, reach: Bits<n> }
@@ -67,10 +74,12 @@ pub fn Board.new<n>(puzzle: Puzzle) -> Board<n> {
 
   var colors = List<Color<n>>(), all_dips = span<n>(0, next_bit), start = span<n>(0, 1)
   for dye in 0..dye_count {
-    var color = Color { dye, dips: Bits.empty<n>(), first_dips: Bits.empty<n>(), tokens: none }
+    empty = Bits.empty<n>()
+    var color = Color { dye, dips: empty, first_dips: empty, primers: empty, tokens: none }
     for number, region in puzzle.regions {
       if number == 0 or region.paint.dye != dye { continue }
       color.first_dips.add(first_bit[number])
+      if region.paint.dips == 2 { color.primers.add(first_bit[number]) }
       for bit in first_bit[number]..first_bit[number + 1] { color.dips.add(bit) }
     }
 

@@ -7,31 +7,46 @@ import ./board { Board, Color, Position }
 //
 // In the easier game, forced colors are played as usual, which is never a loss. But when nothing is
 // forced, one move dips every color at once and spends nothing, which is as good as any real move.
+// Wherever that game has got to, each color still takes moves of its own, so the bound is the most
+// that the moves so far and those ever add up to.
 pub inline fn fewest_moves<n>(board: Board<n>, start: Position<n>) -> Size? {
-  // A dye's last use has to finish its color, so it can only be a forced move.
-  var unforced = Bits.empty<n>()
-  for color in board.colors {
-    if color.tokens is some(tokens) and tokens.intersection(start.state).count() < 2 { continue }
-    unforced = unforced.union(color.dips)
-  }
+  if board.colors.any(color => not has_uses(start, color, own_moves(start, color))) { return none }
 
-  var position = start, moves: Size = 0
+  var position = start, moves: Size = 0, bound: Size = 0
   while not board.is_finished(position) {
-    var allowed = Bits.empty<n>(), forced_count = 0
+    var forced = Bits.empty<n>(), unforced = Bits.empty<n>(), forced_count = 0
     for color in board.colors {
       if position.forces(color) {
-        allowed = allowed.union(color.dips)
+        forced = forced.union(color.dips)
         forced_count += 1
+      } else if has_uses(
+        position,
+        color,
+        if position.reach.covers(color.primers) { 2 } else { 3 },
+      ) {
+        // The move leaves a use to finish the color, and another if it misses a primer.
+        unforced = unforced.union(color.dips)
       }
     }
 
-    dips = position.open_dips().intersection(if forced_count > 0 { allowed } else { unforced })
+    dips = position.open_dips().intersection(if forced_count > 0 { forced } else { unforced })
     if dips.is_empty() { return none }
+    bound = max(bound, moves + board.colors.sum(color => own_moves(position, color)))
     position = board.with_dips(position, dips)
     moves += max(forced_count, 1)
   }
 
-  moves
+  bound
+}
+
+// Returns how many more dips the color's toughest region needs.
+inline fn own_moves<n>(position: Position<n>, color: Color<n>) -> Int {
+  Int(not position.state.covers(color.dips)) + Int(not position.state.covers(color.primers))
+}
+
+inline fn has_uses<n>(position: Position<n>, color: Color<n>, uses: Int) -> Bool {
+  tokens = color.tokens else return true
+  tokens.intersection(position.state).count() >= uses
 }
 
 // Returns whether there's enough of this dye to finish its color, if all other dyes were free. Only

@@ -21,6 +21,15 @@ test "when nothing is forced, one move takes every color" {
   expect estimate("cbacb\nstart 1 3") == 3
 }
 
+test "a move that takes every color doesn't save the moves for their primers" {
+  expect estimate("..B..\ncbacb\n..C..\nstart 2 3") == 4
+}
+
+test "a dye's last two uses wait for all of its primers" {
+  expect estimate("CbacB\nstart 1 3\ndye b 2") == 5
+  expect estimate("CbacB\nstart 1 3\ndye b 2\ndye c 2") is none
+}
+
 test "two dyes can each be waiting for the other" {
   text = "cbacb\nstart 1 3\ndye b 1\ndye c 1"
   expect has_enough_of_all(text) and estimate(text) is none
