@@ -5,6 +5,8 @@ pub data Bits<n> { words: [u64; n] }
 
 pub inline fn Bits.empty<n>() -> Bits<n> { Bits { words: [u64(0); n] } }
 
+pub inline fn Bits.has<n>(self, bit: Size) -> Bool { ((@words[bit >> 6] >> (bit & 63)) & 1) == 1 }
+
 pub inline fn Bits.add<n>(edit self, bit: Size) { @words[bit >> 6] |= u64(1) << (bit & 63) }
 
 pub inline fn Bits.union<n>(self, other: Bits<n>) -> Bits<n> {
@@ -25,11 +27,7 @@ pub inline fn Bits.without<n>(self, other: Bits<n>) -> Bits<n> {
   Bits { words }
 }
 
-pub inline fn Bits.is_empty<n>(self) -> Bool {
-  var found: u64 = 0
-  for k in 0..n { found |= @words[k] }
-  found == 0
-}
+pub inline fn Bits.is_empty<n>(self) -> Bool { @words == [u64(0); n] }
 
 // Returns whether this set has every member of the other.
 pub inline fn Bits.covers<n>(self, other: Bits<n>) -> Bool {

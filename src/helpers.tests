@@ -1,5 +1,7 @@
 // Conversions between the program's types and the text that tests are written in.
 import ./level { Dye, Level }
+import ./mask { Mask }
+import ./packing { Block, Layout, Rows }
 import ./puzzle { Puzzle }
 
 pub fn puzzle_of(text: Str) -> Puzzle { Puzzle.collapse(Level.parse(text)) }
@@ -7,3 +9,29 @@ pub fn puzzle_of(text: Str) -> Puzzle { Puzzle.collapse(Level.parse(text)) }
 pub fn dyes(letters: [u8]) -> List<Dye> { letters.map(letter => Dye(Int(letter - 'a'))) }
 
 pub fn letters(moves: [Dye]) -> List<u8> { moves.map(dye => u8('a' + dye)) }
+
+// Packs masks of one width, a bit at a time.
+pub fn rows_of(masks: [Mask]) -> Rows {
+  var layout = Layout { in_all: masks[0], in_any: masks[0] }
+  for mask in masks {
+    layout.in_any.add_all(mask)
+    for k, word in mask.words { layout.in_all.words[k] &= word }
+  }
+
+  width = layout.column_count() / 64 + 1
+  words = masks.flat_map(mask => {
+    var row = Mask.empty(64 * width), column: Size = 0
+    layout.each_varying(bit => {
+      row.add_if(column, mask.has(bit))
+      column += 1
+    })
+
+    row.words
+  })
+
+  Rows { layout, width, words }
+}
+
+pub fn block_of(masks: [Mask]) -> Block { rows_of(masks).block(numbers_below(masks.size)) }
+
+pub fn numbers_below(count: Size) -> List<u32> { List.filled_by(count, number => u32(number)) }

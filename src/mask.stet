@@ -1,0 +1,32 @@
+// A bitmask whose width is chosen as the program runs.
+
+pub data Mask { words: List<u64> }
+
+pub fn Mask.empty(width: Size) -> Mask { Mask { words: List.filled(width.ceil_div(64), u64(0)) } }
+
+pub inline fn Mask.has(self, bit: Size) -> Bool { ((@words[bit >> 6] >> (bit & 63)) & 1) == 1 }
+
+pub inline fn Mask.add(edit self, bit: Size) { @add_if(bit, true) }
+
+// This takes no branch.
+pub inline fn Mask.add_if(edit self, bit: Size, is_member: Bool) {
+  @words[bit >> 6] |= u64(Int(is_member)) << (bit & 63)
+}
+
+pub inline fn Mask.remove(edit self, bit: Size) { @words[bit >> 6] &= ~(u64(1) << (bit & 63)) }
+
+// The other mask may be narrower.
+pub inline fn Mask.add_all(edit self, other: Mask) {
+  for k, word in other.words { @words[k] |= word }
+}
+
+// Visits the members that the other mask lacks, from the lowest to the highest.
+pub inline fn Mask.each_without(self, other: Mask, visit: fn(Size)) {
+  for k in 0..@words.size {
+    var word = @words[k] & ~other.words[k]
+    while word != 0 {
+      visit(64 * k + word.trailing_zeros())
+      word &= word - 1
+    }
+  }
+}
