@@ -27,6 +27,12 @@ pub inline fn Bits.without<n>(self, other: Bits<n>) -> Bits<n> {
   Bits { words }
 }
 
+pub inline fn Bits.flipped<n>(self, other: Bits<n>) -> Bits<n> {
+  var words = @words
+  for k in 0..n { words[k] ^= other.words[k] }
+  Bits { words }
+}
+
 pub inline fn Bits.is_empty<n>(self) -> Bool { @words == [u64(0); n] }
 
 // Returns whether this set has every member of the other.

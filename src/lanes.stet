@@ -1,5 +1,6 @@
 // A yes or no for each of 512 games, which are played side by side. Each game has a lane.
 import ./bits { Bits }
+import ./mask { word_below }
 
 pub const lane_count = 512
 
@@ -12,8 +13,7 @@ pub inline fn lanes_if(is_set: Bool) -> Lanes { Bits { words: [u64.wrap(-Int(is_
 
 pub fn first_lanes(count: Size) -> Lanes {
   var lanes = no_lanes
-  for k in 0..count / 64 { lanes.words[k] = u64.max_value() }
-  if count % 64 > 0 { lanes.words[count / 64] = (u64(1) << (count % 64)) - 1 }
+  for k in 0..count.ceil_div(64) { lanes.words[k] = word_below(count, k) }
   lanes
 }
 

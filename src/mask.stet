@@ -22,11 +22,24 @@ pub inline fn Mask.add_all(edit self, other: Mask) {
 
 // Visits the members that the other mask lacks, from the lowest to the highest.
 pub inline fn Mask.each_without(self, other: Mask, visit: fn(Size)) {
-  for k in 0..@words.size {
-    var word = @words[k] & ~other.words[k]
-    while word != 0 {
-      visit(64 * k + word.trailing_zeros())
-      word &= word - 1
-    }
+  for k in 0..@words.size { each_bit(k, @words[k] & ~other.words[k], visit) }
+}
+
+pub inline fn Mask.each_below(self, limit: Size, visit: fn(Size)) {
+  for k in 0..limit.ceil_div(64) { each_bit(k, @words[k] & word_below(limit, k), visit) }
+}
+
+// Returns word k of the mask that has every bit below the limit.
+pub inline fn word_below(limit: Size, k: Size) -> u64 {
+  require 64 * k < limit
+
+  u64.max_value() >> max(0, 64 * (k + 1) - limit)
+}
+
+inline fn each_bit(k: Size, word: u64, visit: fn(Size)) {
+  var left = word
+  while left != 0 {
+    visit(64 * k + left.trailing_zeros())
+    left &= left - 1
   }
 }

@@ -1,7 +1,7 @@
 // Two compact ways to hold many masks, which both store only the bits that differ between them.
 // Rows are easy to regroup, and a block is quick to compute with.
 import ./lanes { Lanes, all_lanes, first_lanes, lane_count, lanes_if, no_lanes, transpose }
-import ./mask { Mask }
+import ./mask { Mask, word_below }
 
 // The bits that vary are those in `in_any` but not `in_all`. They have a column each, in order.
 pub data Layout { in_all: Mask, in_any: Mask }
@@ -11,8 +11,7 @@ pub inline fn Layout.each_varying(self, visit: fn(Size)) { @in_any.each_without(
 pub inline fn Layout.columns_below(self, bit: Size) -> Size {
   var count: Size = 0
   for k in 0..bit.ceil_div(64) {
-    excess = max(0, 64 * (k + 1) - bit)
-    count += ((@in_any.words[k] & ~@in_all.words[k]) <<% excess).count_ones()
+    count += (@in_any.words[k] & ~@in_all.words[k] & word_below(bit, k)).count_ones()
   }
 
   count

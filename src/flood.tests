@@ -1,0 +1,42 @@
+import ./estimate { fewest_moves }
+import ./games { larger_model, random_games }
+import ./helpers { block_of }
+import ./lanes { lane_count }
+import ./model { Model, Recipe }
+
+fn check_flood(model: Model, seed: Int, depth: Int, limit: Size) {
+  games = random_games(model, seed, 12, depth)
+  if games.played.is_empty() { return }
+
+  (board, circuit) = (games.board, games.circuit)
+  var scratch = Scratch.new(circuit)
+  flood = Flood.new(circuit, block_of(games.played.map(game => games.mask_of(game))), edit scratch)
+  for number, color in board.colors {
+    var lanes = no_lanes, expected: List<Size?> = List.filled(lane_count, none)
+    for lane, game in games.played {
+      dips = game.position.open_dips().intersection(color.dips)
+      expect flood.dipping_lanes(number).has(lane) != dips.is_empty()
+      expect flood.forced_lanes(number).has(lane) == game.position.forces(color)
+      child = board.play(game.position, color) else continue
+      lanes.add(lane)
+      if fewest_moves(board, child) is some(moves) and moves <= limit { expected[lane] = moves }
+    }
+
+    var found: List<Size?> = List.filled(lane_count, none)
+    flood.each_estimate(circuit, number, lanes, limit, edit scratch, (estimate, same) => {
+      same.each(lane => { found[lane] = estimate })
+    })
+
+    expect found == expected
+  }
+}
+
+test "each lane gets the plain estimate" (recipe: Recipe, depth: u8, limit: u8) {
+  check_flood(recipe.model(), recipe.seed, depth % 5, limit % 16)
+}
+
+test "so it does on larger maps" {
+  seed = each(0..20)
+  (depth, limit) = each((2, 1000), (8, 20), (14, 8))
+  check_flood(larger_model(seed), seed, depth, limit)
+}
