@@ -68,12 +68,3 @@ pub inline fn Bits.each<n>(self, visit: fn(Size)) {
     }
   }
 }
-
-// Compares the sets as binary numbers.
-pub inline fn Bits.is_above<n>(self, other: Bits<n>) -> Bool {
-  for k in reverse 0..n {
-    if @words[k] != other.words[k] { return @words[k] > other.words[k] }
-  }
-
-  false
-}

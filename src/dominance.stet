@@ -3,6 +3,7 @@
 // Comparing every pair would cost far more than it saves. A state is usually surpassed by one
 // that's much like it, so a batch is split into clusters of similar states, and only the pairs
 // within a cluster are compared. One that's missed just goes on being searched.
+import hint
 import parallel
 import ./lanes { Lanes, all_lanes, first_lanes, lane_count, lanes_if, no_lanes, transpose }
 import ./mask { word_below }
@@ -101,25 +102,32 @@ inline fn covering_lanes(take columns: List<Lanes>, count: Size) -> List<Lanes> 
       fill_table(columns[first + 4 * nibble..][..4], edit tables[16 * nibble..][..16])
     }
 
-    tile = words[first..][..64]
-    for lane, edit cover in covers {
-      word = tile[lane & 63].words[lane >> 6]
-      var lanes = cover
-      for nibble in 0..16 {
-        lanes = lanes.intersection(tables[16 * nibble + Int((word >> (4 * nibble)) & 15)])
-      }
-
-      cover = lanes
-    }
+    narrow(edit covers, words[first..][..64], tables)
   }
 
   covers
 }
 
+simd fn narrow(edit covers: [Lanes], tile: [Lanes], tables: [Lanes; 256]) {
+  require tile.size == 64, covers.size <= lane_count
+
+  hint.no_inline()
+  for lane, edit cover in covers {
+    word = tile[lane & 63].words[lane >> 6]
+    var lanes = cover
+    for nibble in 0..16 {
+      lanes = lanes.intersection(tables[16 * nibble + Int((word >> (4 * nibble)) & 15)])
+    }
+
+    cover = lanes
+  }
+}
+
 // Sets the AND of each subset of four columns, apart from the empty one.
-inline fn fill_table(columns: [Lanes], edit table: [Lanes]) {
+simd fn fill_table(columns: [Lanes], edit table: [Lanes]) {
   require columns.size == 4, table.size == 16
 
+  hint.no_inline()
   for bit in 0..4 {
     for lower in 0..1 << bit {
       table[(1 << bit) + lower] = table[lower].intersection(columns[bit])

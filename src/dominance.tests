@@ -1,5 +1,5 @@
 import random
-import ./helpers { numbers_below, rows_of }
+import ./helpers { rows_of }
 import ./mask { Mask }
 
 // Two words of dips, and one of tokens.
@@ -14,7 +14,7 @@ fn survivors_of(states: [State]) -> List<State> {
   }))
 
   widths = Widths { dips: rows.layout.columns_below(128), state: rows.layout.columns_below(192) }
-  var picks = numbers_below(states.size)
+  var picks = rows.all()
   sift(rows, widths, edit picks).map(row => states[row])
 }
 

@@ -2,7 +2,7 @@
 // here, and gets a mask of its own when its turn comes.
 import parallel
 import ./circuit { Circuit }
-import ./lanes { Lanes, all_lanes, lanes_if, no_lanes, transpose }
+import ./lanes { Lanes, all_lanes, first_of, no_lanes, transpose }
 import ./mask { Mask }
 import ./packing { Block, Layout, Rows }
 
@@ -15,6 +15,36 @@ pub data Parents { block: Block, reach: Mask }
 pub data Family { parents: Frozen<Parents>, moves: List<Moves> }
 
 pub inline fn Family.size(self) -> Size { @moves.sum(moves => moves.lanes.count()) }
+
+// Removes up to `count` of the children whose estimate is at most `limit`, if there are any.
+pub inline fn Family.take_up_to(edit self, limit: Int, count: Size) -> Family? {
+  var taken = List<Moves>(), left = count
+  for edit moves in @moves {
+    if moves.estimate > limit or left == 0 { continue }
+    lanes = first_of(moves.lanes, left)
+    taken.push(Moves { ..moves, lanes })
+    moves.lanes = moves.lanes.without(lanes)
+    left -= lanes.count()
+  }
+
+  if taken.is_empty() { return none }
+  @moves.retain(moves => not moves.lanes.is_empty())
+  Family { parents: @parents, moves: taken }
+}
+
+// Asks about each child in the order of its moves and lanes.
+pub fn Family.retain(edit self, is_kept: fn() -> Bool) {
+  for edit moves in @moves {
+    var kept = no_lanes
+    moves.lanes.each(lane => {
+      if is_kept() { kept.add(lane) }
+    })
+
+    moves.lanes = kept
+  }
+
+  @moves.retain(moves => not moves.lanes.is_empty())
+}
 
 // Returns the children in the order of their families, moves and lanes. `depth` is the parents'.
 pub simd fn children_of(circuit: Circuit, families: [Family], depth: Size) -> Rows {

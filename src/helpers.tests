@@ -32,6 +32,7 @@ pub fn rows_of(masks: [Mask]) -> Rows {
   Rows { layout, width, words }
 }
 
-pub fn block_of(masks: [Mask]) -> Block { rows_of(masks).block(numbers_below(masks.size)) }
-
-pub fn numbers_below(count: Size) -> List<u32> { List.filled_by(count, number => u32(number)) }
+pub fn block_of(masks: [Mask]) -> Block {
+  rows = rows_of(masks)
+  rows.block(rows.all())
+}

@@ -17,6 +17,19 @@ pub fn first_lanes(count: Size) -> Lanes {
   lanes
 }
 
+// Returns at most `count` of these lanes.
+pub inline fn first_of(lanes: Lanes, count: Size) -> Lanes {
+  if lanes.count() <= count { return lanes }
+
+  var first = no_lanes, seen = 0
+  lanes.each(lane => {
+    if seen < count { first.add(lane) }
+    seen += 1
+  })
+
+  first
+}
+
 // Turns each tile of 64 columns into a word for every lane, or back again. A lane's word is at
 // `tile[lane % 64].words[lane / 64]`.
 pub simd fn transpose(edit tiles: [Lanes]) {

@@ -24,6 +24,19 @@ pub data Rows { layout: Layout, width: Size, words: List<u64> }
 
 pub fn Rows.size(self) -> Size { @words.size / @width }
 
+pub fn Rows.all(self) -> List<u32> { List.filled_by(@size(), row => u32(row)) }
+
+// Returns how many of its first columns each row has.
+pub simd fn Rows.counts_below(self, limit: Size) -> List<Int> {
+  var counts = List.filled(@size(), 0)
+  for k in 0..limit.ceil_div(64) {
+    mask = word_below(limit, k)
+    for row, edit count in counts { count += (@words[row * @width + k] & mask).count_ones() }
+  }
+
+  counts
+}
+
 // Each mask has a lane in every column. The lanes past `size` mean nothing.
 pub data Block { layout: Layout, size: Size, columns: List<Lanes> }
 

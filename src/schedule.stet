@@ -3,14 +3,16 @@
 //
 // Taking the lowest bound first gives the quickest proof, but no solution until the very end. So it
 // takes turns with dives, which go down through the depths and take only the best few at each. Each
-// dive is twice as wide as the last. The solution that it finds keeps hopeless states out of the
+// dive is far wider than the last. The solution that it finds keeps hopeless states out of the
 // queue, and is the best found if the search is stopped.
 import ./search { Search }
 
 // For each state that a dive sifts, this many are then taken by their bound.
-const proof_share = 2
+const proof_share = 16
 
-// A link has 32 bits for its parent's position.
+// A larger batch sifts better, but its states each take a row of memory.
+const max_rows = 1 << 17
+
 pub type StateLimit = Int where 0 <= it <= 4_000_000_000
 
 pub data Limits { states: StateLimit, time: Duration }
@@ -18,27 +20,26 @@ pub data Limits { states: StateLimit, time: Duration }
 type Budget { limits: Limits, started: MonotonicTime, max_batch: Size }
 
 // Advances the search until it's over, or has reached a limit.
-pub fn run<n>(edit search: Search<n>, limits: Limits) {
-  first = search.front() else return
-  max_batch = max_batch_for(n, search.color_count(), first.bound)
+pub fn run(edit search: Search, limits: Limits) {
+  max_batch = max_batch_for(search.work_per_state())
   budget = Budget { limits, started: Clock.monotonic(), max_batch }
   var width: Size = 1
   while search.front() is not none and budget.next_batch(search) > 0 {
     before = search.sifted
     dive(edit search, width, budget)
     raise_bound(edit search, proof_share * (search.sifted - before), budget)
-    width = min(2 * width, limits.states)
+    width = min(max(4 * width, 128), limits.states)
   }
 }
 
-fn dive<n>(edit search: Search<n>, width: Size, budget: Budget) {
+fn dive(edit search: Search, width: Size, budget: Budget) {
   var depth: Size = 1
   while depth < search.depth_count() {
     goal = search.sifted + width
     while search.sifted < goal and search.is_waiting_at(depth) {
       count = min(budget.next_batch(search), goal - search.sifted)
       if count == 0 { return }
-      search.advance(depth, count)
+      search.advance_best(depth, count)
     }
 
     depth += 1
@@ -46,24 +47,21 @@ fn dive<n>(edit search: Search<n>, width: Size, budget: Budget) {
 }
 
 // Takes states with the lowest bound. It may overshoot its quota, since whole batches sift better.
-fn raise_bound<n>(edit search: Search<n>, quota: Size, budget: Budget) {
+fn raise_bound(edit search: Search, quota: Size, budget: Budget) {
   goal = search.sifted + quota
   while search.sifted < goal and search.front() is some(front) {
     count = budget.next_batch(search)
     if count == 0 { return }
-    search.advance(front.depth, count)
+    search.advance(front.depth, front.bound, count)
   }
 }
 
 // Returns how many states the next batch may have, which is 0 once a limit has been reached.
-fn Budget.next_batch<n>(self, search: Search<n>) -> Size {
+fn Budget.next_batch(self, search: Search) -> Size {
   if Clock.monotonic() - @started >= @limits.time { return 0 }
   min(@max_batch, @limits.states - search.sifted)
 }
 
 // The clock is only read between batches, so each is held to about a second of one core's work. It
-// isn't timed, since the answer would then differ between runs. A state has a child for each color,
-// whose estimate visits every bit, and tests every color on each move.
-fn max_batch_for(words: Size, colors: Size, moves: Size) -> Size {
-  max(1, (1 << 31) / (colors * words * (256 + moves * colors)))
-}
+// isn't timed, since the answer would then differ between runs.
+fn max_batch_for(work_per_state: Size) -> Size { min(max_rows, (1 << 34) / max(1, work_per_state)) }

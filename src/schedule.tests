@@ -1,5 +1,4 @@
 import random
-import ./board { Board }
 import ./helpers { letters, puzzle_of }
 import ./model { Model, random_model }
 
@@ -8,7 +7,7 @@ fn noise(side: Int, seed: Int) -> Model {
   random_model(edit rng, side, side, 5, true)
 }
 
-fn search_of(model: Model) -> Search<4> { Search.new(Board.new<4>(puzzle_of(model.text())), none) }
+fn search_of(model: Model) -> Search { Search.new(puzzle_of(model.text()), none) }
 
 test "a dive finds a solution long before the proof ends" {
   model = noise(14, 1)
@@ -23,6 +22,6 @@ test "dives don't change the par, with or without scarce dyes" {
   for letter in each("", "ab", "abcde").bytes { model.supplies[letter] = 4 }
   var diving = search_of(model), plain = search_of(model)
   run(edit diving, Limits { states: 1_000_000, time: 1h })
-  while plain.front() is some(front) { plain.advance(front.depth, 1000) }
+  while plain.front() is some(front) { plain.advance(front.depth, front.bound, 1000) }
   expect diving.front() is none and diving.best?.size == plain.best?.size
 }

@@ -5,44 +5,36 @@
 // because a forced move is never a loss, and a state that surpasses another can do all that it can.
 // So the lowest bound that's waiting is a lower bound for the level.
 import parallel
-import ./bits { Bits }
-import ./board { Board, Position }
-import ./estimate { fewest_moves, has_enough }
+import ./dominance { Widths, sift }
+import ./expand { Expander }
+import ./family { Family, children_of }
+import ./flood { Scratch }
+import ./lanes { lane_count }
 import ./level { Dye }
-import ./shelf { Shelf }
-import ./sift { Candidate, sift }
-import ./waiting { Link, Waiting }
+import ./packing { Block, Rows }
+import ./puzzle { Puzzle }
+import ./waiting { Waiting }
 
-// The states at one depth. links[i] says how the state at position i on the shelf was reached.
-type Layer<n> { kept: Shelf<n>, links: List<Link>, waiting: Waiting }
-
-type Child { link: Link, estimate: Size }
-
-pub type Search<n> {
-  board: Board<n>,
-  layers: List<Layer<n>>,
+// There's a layer for each depth.
+pub type Search {
+  expander: Expander,
+  layers: List<Waiting>,
   pub readonly best: List<Dye>?,
   pub readonly sifted: Int = 0,
   pub readonly dropped: Int = 0,
 }
 
 // `known` is a solution to beat, if there is one.
-pub fn Search.new<n>(take board: Board<n>, take known: List<Dye>?) -> Search<n> {
-  start = board.position(board.start)
-  var search = Search { board, layers: [Layer.new<n>()], best: known }
-  if search.board.is_finished(start) {
+pub fn Search.new(puzzle: Puzzle, take known: List<Dye>?) -> Search {
+  var search = Search { expander: Expander.new(puzzle), layers: [Waiting.new()], best: known }
+  if puzzle.regions.size == 1 {
     search.best = List<Dye>()
-  } else if search.board.colors.all(color => has_enough(search.board, start, color)) {
-    // The start has no parent, and its link is never followed.
-    link = Link { parent: 0, color: 0, progress: 0 }
-    search.keep_and_expand(0, [Candidate { state: start.state, link }])
+  } else if not search.expander.is_walled_in() {
+    start = search.expander.circuit.start()
+    search.expand(0, 1, _ => Block.of_one(start))
   }
 
   search
-}
-
-fn Layer.new<n>() -> Layer<n> {
-  Layer { kept: Shelf.new<n>(), links: [], waiting: Waiting.new() }
 }
 
 // The lowest bound of any waiting state, and the first depth that has it.
@@ -50,10 +42,10 @@ pub data Front { bound: Size, depth: Size }
 
 // Returns none when the search is over, and nothing can beat the best solution. Taking the
 // shallowest states first means that whatever could surpass a state has been found before its turn.
-pub fn Search.front<n>(self) -> Front? {
+pub fn Search.front(self) -> Front? {
   var front: Front? = none
   for depth, layer in @layers {
-    estimate = layer.waiting.lowest_estimate() else continue
+    estimate = layer.lowest_estimate() else continue
     if front is some(lowest) and lowest.bound <= depth + estimate { continue }
     front = Front { bound: depth + estimate, depth }
   }
@@ -61,95 +53,99 @@ pub fn Search.front<n>(self) -> Front? {
   front
 }
 
-pub fn Search.color_count<n>(self) -> Size { @board.colors.size }
-
-pub fn Search.depth_count<n>(self) -> Size { @layers.size }
-
-pub fn Search.is_waiting_at<n>(self, depth: Size) -> Bool {
-  @layers[depth].waiting.lowest_estimate() is not none
+// Expanding a state floods every dip, once for each color.
+pub fn Search.work_per_state(self) -> Size {
+  @expander.circuit.dip_count() * @expander.circuit.colors.size
 }
 
-// Takes up to `count` of the best states that are waiting at a depth, drops those that have been
-// surpassed, and queues the children of the rest.
-pub fn Search.advance<n>(edit self, depth: Size, count: Size) {
-  links = @layers[depth].waiting.take_best(count)
-  candidates = parallel.map(links, link => {
-    Candidate { state: follow(@board, @layers[depth - 1].kept, link), link }
-  })
+pub fn Search.depth_count(self) -> Size { @layers.size }
 
-  survivors = sift(candidates, @layers[depth].kept)
-  @sifted += links.size
-  @dropped += links.size - survivors.size
-  @keep_and_expand(depth, survivors)
+pub fn Search.is_waiting_at(self, depth: Size) -> Bool {
+  @layers[depth].lowest_estimate() is not none
 }
 
-simd fn follow<n>(board: Board<n>, parents: Shelf<n>, link: Link) -> Bits<n> {
-  parent = parents.state_at(link.parent)
-  child = board.play(board.position(parent), board.colors[link.color])
-    else panic("a link holds a move that can be made")
-  child.state
+// Takes up to `count` of the states at a depth whose bound is at most this, drops those that have
+// been surpassed, and queues the children of the rest.
+pub fn Search.advance(edit self, depth: Size, bound: Size, count: Size) {
+  rows = @rows_of(depth, @layers[depth].take_up_to(bound - depth, count))
+  survivors = @survivors_of(rows, rows.all())
+  @expand_rows(depth, rows, survivors)
 }
 
-fn Search.keep_and_expand<n>(edit self, depth: Size, survivors: [Candidate<n>]) {
-  first = @layers[depth].links.size
-  @layers[depth].kept.append(survivors.map(survivor => survivor.state))
-  @layers[depth].links.append(survivors.map(survivor => survivor.link))
-  if @layers.size == depth + 1 { @layers.push(Layer.new<n>()) }
+// The most promising states are chosen from up to this many times as many.
+const pool_factor = 8
 
-  // A thread takes fewer states at a time if they're wide, since each is more work.
-  chunk_size = max(1, 64 / n)
-  chunks = parallel.filled_by(survivors.size.ceil_div(chunk_size), chunk => {
-    from = chunk * chunk_size
-    children_of(@board, survivors[from..].first_items(chunk_size), first + from)
-  })
+// Does the same with the `count` most promising states at a depth. Those have the lowest estimates,
+// and then the most progress.
+pub fn Search.advance_best(edit self, depth: Size, count: Size) {
+  cutoff = @layers[depth].cutoff(count)
+  var pool = @layers[depth].take_up_to(cutoff - 1, count)
+  certain = pool.sum(family => family.size())
+  pool.append(@layers[depth].take_up_to(cutoff, pool_factor * count))
+  rows = @rows_of(depth, pool)
 
-  for children in chunks {
-    for child in children { @add_child(depth + 1, child) }
+  progress = rows.counts_below(@widths_of(rows).state)
+  var picks = rows.all()
+  picks[certain..].sort_by_int(row => -progress[row])
+  var is_passed_over = List.filled(picks.size, false), next = 0
+  for row in picks.split_off(min(count, picks.size)) { is_passed_over[row] = true }
+  for edit family in pool {
+    family.retain(() => is_passed_over[replace(edit next, next + 1)])
+  }
+
+  while pool.pop() is some(family) { @layers[depth].add(family) }
+  survivors = @survivors_of(rows, picks)
+  @expand_rows(depth, rows, survivors)
+}
+
+fn Search.rows_of(self, depth: Size, families: [Family]) -> Rows {
+  children_of(@expander.circuit, families, depth - 1)
+}
+
+fn Search.widths_of(self, rows: Rows) -> Widths {
+  Widths {
+    dips: rows.layout.columns_below(@expander.circuit.dip_count()),
+    state: rows.layout.columns_below(@expander.circuit.state_bits),
   }
 }
 
-// `first` is the position of the first of the parents on their shelf.
-simd fn children_of<n>(board: Board<n>, parents: [Candidate<n>], first: Size) -> List<Child> {
-  var children = List<Child>()
-  for offset, parent in parents {
-    position = board.position(parent.state)
-    forced = board.colors.find_where(color => position.forces(color))
-    for index, color in board.colors {
-      if forced is some(only) and index != only { continue }
-      next = board.play(position, color) else continue
-      if not has_enough(board, next, color) { continue }
-      estimate = fewest_moves(board, next) else continue
-      link = Link {
-        parent: u32(first + offset),
-        color: u8(index),
-        progress: u16(next.state.count()),
-      }
+fn Search.survivors_of(edit self, rows: Rows, take picks: List<u32>) -> List<u32> {
+  survivors = sift(rows, @widths_of(rows), edit picks)
+  @sifted += picks.size
+  @dropped += picks.size - survivors.size
+  survivors
+}
 
-      children.push(Child { link, estimate })
+fn Search.expand_rows(edit self, depth: Size, rows: Rows, picks: [u32]) {
+  @expand(depth, picks.size.ceil_div(lane_count), number => {
+    rows.block(picks.chunk_up_to(number, lane_count))
+  })
+}
+
+// Queues the children of some blocks of states, unless they can't beat the best solution.
+fn Search.expand(edit self, depth: Size, count: Size, block_at: pure fn(Int) -> Block) {
+  // Every move makes a dip, so no solution has as many moves as there are dips.
+  to_beat = @best?.size else @expander.circuit.dip_count()
+  limit = Size.of(to_beat - depth - 2) else return
+  families = parallel.filled_by(count, number => {
+    var scratch = Scratch.new(@expander.circuit)
+    @expander.expand(block_at(number), limit, edit scratch)
+  })
+
+  if @layers.size == depth + 1 { @layers.push(Waiting.new()) }
+  for found in take families {
+    family = take found else continue
+
+    // Only a finished map has an estimate of 0, and nothing else at its depth can beat it.
+    if family.moves.first_where(moves => moves.estimate == 0) is some(last) {
+      lane = last.lanes.lowest() else panic("a move has a lane")
+      circuit = @expander.circuit
+      @best = circuit.moves_in(family.parents.block.mask_at(lane), depth)
+        + [circuit.colors[last.color].dye]
+      for at, edit layer in @layers { layer.forget_from(depth + 1 - at) }
+      return
     }
+
+    @layers[depth + 1].add(family)
   }
-
-  children
-}
-
-fn Search.add_child<n>(edit self, depth: Size, child: Child) {
-  if @best is some(best) and depth + child.estimate >= best.size { return }
-
-  // Only a finished map has an estimate of 0.
-  if child.estimate > 0 {
-    @layers[depth].waiting.add(child.estimate, child.link)
-  } else {
-    @best = @moves_to(depth, child.link)
-    for at, edit layer in @layers { layer.waiting.forget_from(depth - at) }
-  }
-}
-
-fn Search.moves_to<n>(self, depth: Size, last: Link) -> List<Dye> {
-  var moves = List<Dye>(), link = last
-  for layer in reverse @layers[..depth] {
-    moves.push(@board.colors[link.color].dye)
-    link = layer.links[link.parent]
-  }
-
-  moves.reversed()
 }

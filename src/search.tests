@@ -1,12 +1,14 @@
 import random
+import ./bits { Bits }
+import ./board { Board }
 import ./helpers { letters, puzzle_of }
 import ./model { Recipe, random_model }
 
-fn search_of(text: Str) -> Search<2> { Search.new(Board.new<2>(puzzle_of(text)), none) }
+fn search_of(text: Str) -> Search { Search.new(puzzle_of(text), none) }
 
-fn solved(text: Str) -> Search<2> {
+fn solved(text: Str) -> Search {
   var search = search_of(text)
-  while search.front() is some(front) { search.advance(front.depth, 1000) }
+  while search.front() is some(front) { search.advance(front.depth, front.bound, 1000) }
   search
 }
 
@@ -36,10 +38,20 @@ test "the lower bound holds, whatever order the states are taken in" (recipe: Re
   while search.front() is some(front) {
     if shortest is some(moves) { expect front.bound <= moves }
     depth = rng.below(search.depth_count())
-    if search.is_waiting_at(depth) { search.advance(depth, 1 + rng.below(3)) }
+    if search.is_waiting_at(depth) { search.advance_best(depth, 1 + rng.below(3)) }
   }
 
   expect search.best.map(moves => Int(moves.size)) == shortest
+}
+
+fn replay(board: Board<2>, moves: [Dye]) -> Bits<2> {
+  var position = board.position(board.start)
+  for dye in moves {
+    color = board.colors.first_where(each => each.dye == dye) else panic("the dye is on the map")
+    position = board.play(position, color) else panic("the move can be made")
+  }
+
+  position.state
 }
 
 test "each state that leaves the queue is kept, or covered by one that's kept at its depth" {
@@ -47,15 +59,17 @@ test "each state that leaves the queue is kept, or covered by one that's kept at
   var model = random_model(edit rng, 9, 9, 5, true)
   model.supplies = Map.of_pairs([(u8('a'), 5), (u8('b'), 5)])
   var search = search_of(model.text())
+  board = Board.new<2>(puzzle_of(model.text()))
   while search.front() is some(front) {
-    var waiting = copy search.layers[front.depth].waiting
-    search.advance(front.depth, 200)
-    kept = search.layers[front.depth].kept
-    states = List.filled_by(kept.size(), at => kept.state_at(at))
-    for link in waiting.take_best(200) {
-      taken = follow(search.board, search.layers[front.depth - 1].kept, link)
-      expect states.any(state => state.covers(taken))
-    }
+    depth = front.depth
+    rows = search.rows_of(depth, search.layers[depth].take_up_to(front.bound - depth, 700))
+    states = rows.all().map(row => {
+      replay(board, search.expander.circuit.moves_in(rows.block([row]).mask_at(0), depth))
+    })
+
+    survivors = search.survivors_of(rows, rows.all())
+    expect states.all(taken => survivors.any(row => states[row].covers(taken)))
+    search.expand_rows(depth, rows, survivors)
   }
 
   expect search.dropped > 0

@@ -1,5 +1,5 @@
 // Runs the search until it's over or reaches a limit, and says what's known about the par.
-import ./board { Board, bits_needed }
+import ./circuit { bits_needed }
 import ./game { is_solution, is_within }
 import ./level { Dye }
 import ./puzzle { Puzzle }
@@ -27,18 +27,7 @@ pub fn solve(puzzle: Puzzle, known: List<Dye>?, limits: Limits) -> Outcome {
 
   bits = bits_needed(puzzle)
   if bits > max_bits { fail TooLarge { bits } }
-  outcome = match bits.ceil_div(64) {
-    1 => solve_in<1>(puzzle, known, limits)
-    2 => solve_in<2>(puzzle, known, limits)
-    3 => solve_in<3>(puzzle, known, limits)
-    4 => solve_in<4>(puzzle, known, limits)
-    5..=8 => solve_in<8>(puzzle, known, limits)
-    9..=16 => solve_in<16>(puzzle, known, limits)
-    17..=32 => solve_in<32>(puzzle, known, limits)
-    33..=64 => solve_in<64>(puzzle, known, limits)
-    else => solve_in<256>(puzzle, known, limits)
-  }
-
+  outcome = search_for_par(puzzle, known, limits)
   if outcome.verdict.solution() is some(moves) and not is_solution(puzzle, moves) {
     panic("the referee rejected the search's solution")
   }
@@ -53,9 +42,8 @@ pub fn Verdict.solution(self) -> [Dye]? {
   }
 }
 
-// Searches with masks of n words.
-fn solve_in<n>(puzzle: Puzzle, known: List<Dye>?, limits: Limits) -> Outcome {
-  var search = Search.new(Board.new<n>(puzzle), known)
+fn search_for_par(puzzle: Puzzle, known: List<Dye>?, limits: Limits) -> Outcome {
+  var search = Search.new(puzzle, known)
   schedule.run(edit search, limits)
   verdict = verdict_on(search.best, search.front()?.bound)
   Outcome { verdict, sifted: search.sifted, dropped: search.dropped }

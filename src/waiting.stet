@@ -1,42 +1,71 @@
-// The states that are waiting to be searched at one depth, with the most promising first.
+// The states that are waiting to be searched at one depth.
+import ./family { Family }
 
-// A state in eight bytes: the position of its parent on the shelf above, and the color that was
-// played there. Its progress is the number of bits that it has.
-pub data Link { parent: u32, color: u8, progress: u16 }
+// How many states have an estimate.
+type Bucket { estimate: Size, size: Size }
 
-// The links that have one estimate. When they're sorted, those with the most progress are last.
-type Bucket { estimate: Size, links: List<Link>, is_sorted: Bool }
-
-// The buckets are in order of their estimates, and none is empty.
-pub type Waiting { buckets: List<Bucket> = [] }
+// The buckets are in order of their estimates, and none is empty. Neighboring families hold similar
+// states, so they're taken together.
+pub type Waiting { families: List<Family> = [], buckets: List<Bucket> = [] }
 
 pub fn Waiting.new() -> Waiting { Waiting {} }
 
 pub fn Waiting.lowest_estimate(self) -> Size? { @buckets.first()?.estimate }
 
-pub fn Waiting.add(edit self, estimate: Size, link: Link) {
-  at = @buckets.partition_point(bucket => bucket.estimate < estimate)
-  if @buckets.get(at)?.estimate != estimate {
-    @buckets.insert(at, Bucket { estimate, links: [], is_sorted: false })
-  }
-
-  @buckets[at].links.push(link)
-  @buckets[at].is_sorted = false
-}
-
-// Removes up to `count` of the links with the lowest estimate. Those with the most progress go
-// first, so that a state is never searched before one in its bucket that surpasses it.
-pub fn Waiting.take_best(edit self, count: Size) -> List<Link> {
+// Returns the highest estimate among the best `count` states.
+pub fn Waiting.cutoff(self, count: Size) -> Size {
   require @lowest_estimate() is not none
 
-  if @buckets[0].links.size <= count { return @buckets.remove(0).links }
+  var total = 0
+  for bucket in @buckets {
+    total += bucket.size
+    if total >= count { return bucket.estimate }
+  }
 
-  edit bucket = @buckets[0]
-  if not replace(edit bucket.is_sorted, true) { bucket.links.sort_by_int(link => link.progress) }
-  bucket.links.split_off(bucket.links.size - count)
+  @buckets[@buckets.size - 1].estimate
 }
 
-// Frees the links whose estimate is at least this, once they can no longer improve the par.
+pub simd fn Waiting.add(edit self, take family: Family) {
+  for moves in family.moves {
+    at = @bucket_for(moves.estimate)
+    if @buckets.get(at)?.estimate != moves.estimate {
+      @buckets.insert(at, Bucket { estimate: moves.estimate, size: 0 })
+    }
+
+    @buckets[at].size += moves.lanes.count()
+  }
+
+  if not family.moves.is_empty() { @families.push(family) }
+}
+
+// Removes up to `count` of the newest states whose estimate is at most `limit`.
+pub simd fn Waiting.take_up_to(edit self, limit: Int, count: Size) -> List<Family> {
+  wanted = min(count, @buckets[..@bucket_for(limit + 1)].sum(bucket => bucket.size))
+  var taken = List<Family>(), left = wanted, first = @families.size
+  while left > 0 {
+    first -= 1
+    part = @families[first].take_up_to(limit, left) else continue
+    for moves in part.moves {
+      @buckets[@bucket_for(moves.estimate)].size -= moves.lanes.count()
+    }
+
+    left -= part.size()
+    taken.push(part)
+  }
+
+  rest = @families.split_off(first).into_filtered(family => not family.moves.is_empty())
+  @families.append(rest)
+  @buckets.retain(bucket => bucket.size > 0)
+  taken
+}
+
+// Frees the states whose estimate is at least this, once they can no longer improve the par.
 pub fn Waiting.forget_from(edit self, estimate: Int) {
   @buckets.retain(bucket => bucket.estimate < estimate)
+  for edit family in @families { family.moves.retain(moves => moves.estimate < estimate) }
+  @families.retain(family => not family.moves.is_empty())
+}
+
+fn Waiting.bucket_for(self, estimate: Int) -> Size {
+  @buckets.partition_point(bucket => bucket.estimate < estimate)
 }

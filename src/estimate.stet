@@ -1,69 +1,0 @@
-// Lower bounds on what it takes to finish from a position. A bound that's too high would make the
-// search call a par proved when it isn't, so each comes from playing an easier game.
-import ./bits { Bits }
-import ./board { Board, Color, Position }
-
-// Returns at most the number of moves that are needed, or none if it sees that none would do.
-//
-// In the easier game, forced colors are played as usual, which is never a loss. But when nothing is
-// forced, one move dips every color at once and spends nothing, which is as good as any real move.
-// Wherever that game has got to, each color still takes moves of its own, so the bound is the most
-// that the moves so far and those ever add up to.
-pub inline fn fewest_moves<n>(board: Board<n>, start: Position<n>) -> Size? {
-  if board.colors.any(color => not has_uses(start, color, own_moves(start, color))) { return none }
-
-  var position = start, moves: Size = 0, bound: Size = 0
-  while not board.is_finished(position) {
-    var forced = Bits.empty<n>(), unforced = Bits.empty<n>(), forced_count = 0
-    for color in board.colors {
-      if position.forces(color) {
-        forced = forced.union(color.dips)
-        forced_count += 1
-      } else if has_uses(
-        position,
-        color,
-        if position.reach.covers(color.primers) { 2 } else { 3 },
-      ) {
-        // The move leaves a use to finish the color, and another if it misses a primer.
-        unforced = unforced.union(color.dips)
-      }
-    }
-
-    dips = position.open_dips().intersection(if forced_count > 0 { forced } else { unforced })
-    if dips.is_empty() { return none }
-    bound = max(bound, moves + board.colors.sum(color => own_moves(position, color)))
-    position = board.with_dips(position, dips)
-    moves += max(forced_count, 1)
-  }
-
-  bound
-}
-
-// Returns how many more dips the color's toughest region needs.
-inline fn own_moves<n>(position: Position<n>, color: Color<n>) -> Int {
-  Int(not position.state.covers(color.dips)) + Int(not position.state.covers(color.primers))
-}
-
-inline fn has_uses<n>(position: Position<n>, color: Color<n>, uses: Int) -> Bool {
-  tokens = color.tokens else return true
-  tokens.intersection(position.state).count() >= uses
-}
-
-// Returns whether there's enough of this dye to finish its color, if all other dyes were free. Only
-// playing this dye can change the answer.
-pub inline fn has_enough<n>(board: Board<n>, start: Position<n>, color: Color<n>) -> Bool {
-  tokens = color.tokens else return true
-  var position = start, uses_left = tokens.intersection(start.state).count()
-  while not position.state.covers(color.dips) {
-    var dips = position.open_dips().without(color.dips)
-    if dips.is_empty() {
-      if uses_left == 0 { return false }
-      uses_left -= 1
-      dips = position.open_dips()
-    }
-
-    position = board.with_dips(position, dips)
-  }
-
-  true
-}
