@@ -56,6 +56,14 @@ pub inline fn Bits.lowest<n>(self) -> Size? {
   none
 }
 
+pub inline fn Bits.highest<n>(self) -> Size? {
+  if @is_empty() { return none }
+
+  var k = n - 1
+  while @words[k] == 0 { k -= 1 }
+  64 * k + @words[k].bit_width() - 1
+}
+
 pub inline fn Bits.remove<n>(edit self, bit: Size) { @words[bit >> 6] &= ~(u64(1) << (bit & 63)) }
 
 // Visits the members from the lowest to the highest.

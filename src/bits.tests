@@ -19,6 +19,9 @@ test "it agrees with the built-in Set" (first: List<u8>, second: List<u8>, remov
   expect members_of(a.without(b)) == set_a.difference(set_b).keys().sorted()
   expect a.covers(b) == set_a.has_all(set_b) and a.union(b).covers(b)
   expect a.count() == set_a.size and a.is_empty() == first.is_empty()
+  expect a.highest() == first.max().map(member => Size(member))
+  expect a.flipped(b) == a.union(b).without(a.intersection(b))
+  expect a.has(removed) == set_a.has(removed)
   expect a.lowest() == first.min().map(member => Size(member))
 
   var rest = copy a

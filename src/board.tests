@@ -153,6 +153,19 @@ pub inline fn Position.forces<n>(self, color: Color<n>) -> Bool {
   @reach.covers(color.first_dips) and not @state.covers(color.dips)
 }
 
+// Returns the length of a shortest solution, by trying every move.
+pub fn Board.shortest_from<n>(self, start: Position<n>) -> Size? {
+  var positions: List<Position<n>> = [start], moves: Size = 0, seen = Set<List<u64>>()
+  while not positions.is_empty() {
+    if positions.any(position => @is_finished(position)) { return moves }
+    children = positions.flat_map(position => @colors.filter_map(color => @play(position, color)))
+    positions = children.filter(child => seen.add(child.state.words.list()))
+    moves += 1
+  }
+
+  none
+}
+
 // Returns the position after the moves, or none if one of them can't be made.
 fn position_after(board: Board<2>, moves: Str) -> Position<2>? {
   var position = board.position(board.start)
