@@ -29,6 +29,12 @@ pub inline fn Counter.decrement(edit self, lanes: Lanes) {
 
 pub inline fn Counter.negative_lanes(self) -> Lanes { @digits[digit_count - 1] }
 
+pub inline fn Counter.nonzero_lanes(self) -> Lanes {
+  var lanes = no_lanes
+  for digit in @digits { lanes = lanes.union(digit) }
+  lanes
+}
+
 // Visits each value that these lanes have, with the lanes that have it. None may be negative.
 pub inline fn Counter.each_value(self, lanes: Lanes, visit: fn(Int, Lanes)) {
   var left = lanes

@@ -16,5 +16,6 @@ test "each lane counts by itself" (start: i8, steps: List<(u8, Bool)>) {
     lanes.each(lane => { found[lane] = value })
   })
 
+  for lane, value in model { expect counter.nonzero_lanes().has(lane) == (value != 0) }
   expect found == model.map(value => max(value, -1))
 }

@@ -28,7 +28,13 @@ pub fn Analyst.new<n>(board: Board<n>, known: [Library<n>], work: Int) -> Analys
 
 // Returns a cut for this many moves that holds the position back, or none if they're enough to
 // finish it. If the work runs out, a second try starts from the cuts that the first has found.
-pub simd fn Analyst.refute<n>(edit self, position: Position<n>, moves: Size) -> Cut<n>?
+pub simd fn Analyst.judge<n>(edit self, position: Position<n>, moves: Size) -> Cut<n>? {
+  var cut = Cut.empty<n>()
+  if @look_up(position, moves, Cut.empty<n>(), edit cut) { cut } else { @refute(position, moves) }
+}
+
+// Does the same by trying each move.
+simd fn Analyst.refute<n>(edit self, position: Position<n>, moves: Size) -> Cut<n>?
     fails OutOfWork {
   if position.unfinished == 0 { return none }
   if moves == 0 { return @board.own_moves_cut(position) }

@@ -20,7 +20,7 @@ fn check_endgames(seed: Int, side: Int, colors: Int, has_two_dips: Bool) {
   for at, position in positions {
     var analyst = Analyst.new(board, libraries, 1_000_000)
     for moves in 0..=shortest[at] {
-      cut = analyst.refute(position, moves)
+      cut = analyst.judge(position, moves)
       expect (cut is none) == (moves == shortest[at])
       if cut is some(found) { expect found.holds_back(position) }
     }
@@ -49,5 +49,5 @@ test "it stops when its work runs out" {
   games = random_games(random_model(edit rng, 20, 20, 6, false), 1, 1, 0)
   (board, libraries) = (Board.new<8>(games.circuit), List.filled(40, Library.new<8>()))
   var analyst = Analyst.new(board, libraries, 100)
-  expect analyst.refute(board.position(games.circuit.start()), 30) fails OutOfWork {}
+  expect analyst.judge(board.position(games.circuit.start()), 30) fails OutOfWork {}
 }

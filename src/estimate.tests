@@ -70,6 +70,14 @@ pub inline fn has_enough<n>(board: Board<n>, start: Position<n>, color: Color<n>
   true
 }
 
+// Tries each move that the plain bound allows, with no dominance and no cuts.
+pub fn can_finish<n>(board: Board<n>, start: Position<n>, moves: Int) -> Bool {
+  if fewest_moves(board, start) is not some(needed) or needed > moves { return false }
+  needed == 0 or board.colors.any(color => {
+    board.play(start, color) is some(next) and can_finish(board, next, moves - 1)
+  })
+}
+
 fn estimate(text: Str) -> Size? {
   board = Board.new<2>(puzzle_of(text))
   fewest_moves(board, board.position(board.start))

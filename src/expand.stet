@@ -1,7 +1,7 @@
 // Which moves from a block of states are worth searching.
 import ./circuit { Circuit }
 import ./family { Family, Moves, Parents }
-import ./flood { Flood, Scratch }
+import ./flood { Flood, Target }
 import ./lanes { first_lanes }
 import ./packing { Block }
 import ./puzzle { Puzzle }
@@ -24,15 +24,10 @@ pub fn Expander.is_walled_in(self) -> Bool {
   )
 }
 
-// Leaves out the alternatives to a forced move, and the moves after which the map can't be finished
-// in `limit` more. Returns none if no move is left.
-pub simd fn Expander.expand(
-  self,
-  take block: Block,
-  limit: Size,
-  edit scratch: Scratch,
-) -> Family? {
-  flood = Flood.new(@circuit, block, edit scratch)
+// Leaves out the alternatives to a forced move, and the moves after which the target can't be
+// met. Returns none if no move is left.
+pub simd fn Expander.expand(self, take block: Block, target: Target) -> Family? {
+  var (flood, scratch) = Flood.new(@circuit, block)
   var unforced = first_lanes(block.size)
   for color in 0..@walls.size { unforced = unforced.without(flood.forced_lanes(color)) }
 
@@ -48,7 +43,7 @@ pub simd fn Expander.expand(
       lanes = lanes.intersection(walls.lanes_with_enough(@circuit, flood.states, true))
     }
 
-    flood.each_estimate(@circuit, color, lanes, limit, edit scratch, (estimate, same) => {
+    flood.each_estimate(@circuit, color, lanes, target, edit scratch, (estimate, same) => {
       moves.push(Moves { color, estimate, lanes: same })
     })
   }

@@ -1,6 +1,7 @@
 import ./estimate { fewest_moves, has_enough }
 import ./games { Games, larger_model, random_games }
 import ./helpers { block_of, puzzle_of }
+import ./hurdles { Hurdles }
 import ./model { Model, Recipe }
 
 // Lists each child's lane, color and estimate, a state at a time.
@@ -26,8 +27,9 @@ fn check_expand(model: Model, seed: Int, count: Int, depth: Int) {
 
   expander = Expander.new(puzzle_of(model.text()))
   block = block_of(games.played.map(game => games.mask_of(game)))
-  var scratch = Scratch.new(games.circuit), children = List<(Int, Int, Int)>()
-  if expander.expand(block, 1000, edit scratch) is some(family) {
+  hurdles = Hurdles.new()
+  var children = List<(Int, Int, Int)>()
+  if expander.expand(block, Target { moves: 1000, hurdles }) is some(family) {
     for moves in family.moves {
       moves.lanes.each(lane => children.push((lane, moves.color, moves.estimate)))
     }

@@ -26,6 +26,5 @@ test "the children are those of the plain board, with their moves and what's lef
 
   made = games.played.chunks(70).map(parents => every_move(games, parents, depth))
   rows = children_of(games.circuit, made.map(pair => pair.0), depth)
-  expect List.filled_by(rows.size(), row => rows.block([u32(row)]).mask_at(0))
-    == made.flat_map(pair => pair.1)
+  expect List.filled_by(rows.size(), row => rows.mask_at(row)) == made.flat_map(pair => pair.1)
 }

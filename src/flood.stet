@@ -10,6 +10,7 @@
 // primer it makes.
 import ./circuit { Circuit, group_count, group_of }
 import ./counter { Counter }
+import ./hurdles { Hurdles }
 import ./lanes { Lanes, all_lanes, lanes_if, no_lanes }
 import ./level { dye_count }
 import ./mask { Mask }
@@ -19,8 +20,8 @@ import ./packing { Block }
 // are dips[starts[m]..starts[m + 1]]. A flood doesn't look at a dip before then.
 type Waves { dips: List<u16>, starts: List<Size>, last_of_group: [Size; group_count] }
 
-// The lanes where a color needs one move of its own, and those where it needs another.
-type Needs { unfinished: Lanes, unprimed: Lanes }
+// For each color, the lanes where it needs one move of its own, and those where it needs another.
+type Needs { unfinished: List<Lanes>, unprimed: List<Lanes> }
 
 // What the floods from one block have in common. `states` has a column for each bit, `open` has one
 // for each dip of the first wave, and `closed` has the lanes where some dip of a group isn't open.
@@ -31,50 +32,52 @@ pub type Flood {
   open: List<Lanes>,
   closed: List<Lanes>,
   dipping: List<Lanes>,
-  needs: List<Needs>,
+  needs: Needs,
 }
 
-// One game's working space. The active dips are those that could be made next, in some lane.
+// The game that's being played. The active dips are those that could be made next, in some lane.
 pub type Scratch {
   made: List<Lanes>,
-  active: List<u16>,
   open: List<Lanes>,
+  active: List<u16>,
   closed: List<Lanes>,
   allowed: List<Lanes>,
 }
 
-pub fn Scratch.new(circuit: Circuit) -> Scratch {
-  Scratch {
-    made: List.filled(circuit.dip_count(), no_lanes),
+// A lane is left out if it needs more moves than this, or doesn't clear the hurdles in time.
+pub data Target { moves: Size, hurdles: read Hurdles }
+
+pub simd fn Flood.new(circuit: Circuit, block: Block) -> (Flood, Scratch) {
+  states = block.unpack(circuit.state_bits)
+  (waves, reach) = waves_from(circuit, block)
+  var scratch = Scratch {
+    made: states[..circuit.dip_count()],
+    open: states[..circuit.dip_count()],
     active: [],
-    open: [],
     closed: List.filled(group_count, no_lanes),
     allowed: List.filled(dye_count, no_lanes),
   }
-}
 
-pub simd fn Flood.new(circuit: Circuit, block: Block, edit scratch: Scratch) -> Flood {
-  states = block.unpack(circuit.state_bits)
-  scratch.made.copy_from(states[..circuit.dip_count()])
-  (waves, reach) = waves_from(circuit, block)
+  scratch.add_wave(circuit, waves, 0)
   color_count = circuit.colors.size
-
-  var closed = List.filled(group_count, no_lanes), open = List<Lanes>()
-  waves.close_later_groups(0, edit closed[..3 * color_count])
-  var unmade = copy closed[..3 * color_count], dipping = List.filled(color_count, no_lanes)
-  find_open(circuit, states, waves.at(0), edit open, edit closed)
-  for at, dip in waves.at(0) {
+  var unmade = copy scratch.closed[..3 * color_count], dipping = List.filled(color_count, no_lanes)
+  find_open(circuit, states, scratch.active, edit scratch.open, edit scratch.closed)
+  for dip in waves.at(0) {
     gate = circuit.gates[dip]
     unmade[gate.group] = unmade[gate.group].union(all_lanes.without(states[dip]))
-    dipping[gate.color] = dipping[gate.color].union(open[at].without(states[dip]))
+    dipping[gate.color] = dipping[gate.color].union(scratch.open[dip].without(states[dip]))
   }
 
-  needs = List.filled_by(color_count, color => Needs {
-    unfinished: unmade[group_of(color, :plain)].union(unmade[group_of(color, :topcoat)]),
-    unprimed: unmade[group_of(color, :primer)],
-  })
+  needs = Needs {
+    unfinished: List.filled_by(color_count, color => {
+      unmade[group_of(color, :plain)].union(unmade[group_of(color, :topcoat)])
+    }),
+    unprimed: List.filled_by(color_count, color => unmade[group_of(color, :primer)]),
+  }
 
-  Flood { states, reach, waves, open, closed, dipping, needs }
+  open = waves.at(0).map(dip => scratch.open[dip])
+  closed = copy scratch.closed[..3 * color_count]
+  (Flood { states, reach, waves, open, closed, dipping, needs }, scratch)
 }
 
 // Also returns the dips that have been opened in any lane.
@@ -102,106 +105,121 @@ inline fn Waves.at(self, move: Size) -> [u16] {
   if move + 1 < @starts.size { @dips[@starts[move]..@starts[move + 1]] } else { @dips[..0] }
 }
 
-inline fn Waves.close_later_groups(self, move: Size, edit closed: [Lanes]) {
-  for group, edit lanes in closed { lanes = lanes_if(@last_of_group[group] > move) }
+// A group that has a dip in a later wave is closed in every lane.
+inline fn Scratch.add_wave(edit self, circuit: Circuit, waves: Waves, move: Size) {
+  @active.extend(waves.at(move))
+  for group, edit lanes in @closed[..3 * circuit.colors.size] {
+    lanes = lanes_if(waves.last_of_group[group] > move)
+  }
 }
 
 // Returns the lanes where playing the color would dip something.
 pub inline fn Flood.dipping_lanes(self, color: Size) -> Lanes { @dipping[color] }
 
-pub inline fn Flood.forced_lanes(self, color: Size) -> Lanes { forced(@needs, @closed, color) }
+pub inline fn Flood.forced_lanes(self, color: Size) -> Lanes { @needs.forced(@closed, color) }
 
 // A color is forced when all of its remaining regions touch the patch. Any solution has to play it
 // once for each dip that the toughest of them needs. Playing it now, that many times, finishes the
 // color for no more moves or dye, and only adds to what the other moves reach.
-inline fn forced(needs: [Needs], closed: [Lanes], color: Size) -> Lanes {
+inline fn Needs.forced(self, closed: [Lanes], color: Size) -> Lanes {
   out_of_reach = closed[group_of(color, :plain)].union(closed[group_of(color, :primer)])
-  needs[color].unfinished.without(out_of_reach)
+  @unfinished[color].without(out_of_reach)
 }
 
 // Plays a color in these lanes, and visits each estimate that results, with the lanes that have it.
-// It leaves out those that can't finish, or that need more than `limit` more moves.
 pub inline fn Flood.each_estimate(
   self,
   circuit: Circuit,
   played: Size,
   lanes: Lanes,
-  limit: Size,
+  target: Target,
   edit scratch: Scratch,
   visit: fn(Size, Lanes),
 ) {
   needs = @needs_after(played)
-  var spare = Counter.new(i16(limit)), live = lanes, uses = List<Uses>()
+  var spare = Counter.new(i16(target.moves)), live = lanes, uses = List<Uses>()
   for number, color in circuit.colors {
     spent = Int(number == played)
     two = color.lanes_with_uses(@states, spent + 2)
     uses.push(Uses { two, three: color.lanes_with_uses(@states, spent + 3) })
-    live = live.without(needs[number].unfinished.without(color.lanes_with_uses(@states, spent + 1)))
-    live = live.without(needs[number].unprimed.without(two))
-    spare.decrement(needs[number].unfinished)
-    spare.decrement(needs[number].unprimed)
+    live = live.without(needs.unfinished[number].without(color.lanes_with_uses(@states, spent + 1)))
+    live = live.without(needs.unprimed[number].without(two))
+    spare.decrement(needs.unfinished[number])
+    spare.decrement(needs.unprimed[number])
   }
 
   live = live.without(spare.negative_lanes())
   if live.is_empty() { return }
 
   @begin(circuit, played, live, edit scratch)
-  finished = @finish(circuit, needs, uses, live, edit spare, edit scratch)
-  spare.each_value(finished, (left, same) => visit(limit - left, same))
+  finished = @finish(circuit, target, needs, uses, live, edit spare, edit scratch)
+  spare.each_value(finished, (left, same) => visit(target.moves - left, same))
 }
 
 // The lanes that have at least this many uses of a dye.
 type Uses { two: Lanes, three: Lanes }
 
-inline fn Flood.needs_after(self, played: Size) -> List<Needs> {
+inline fn Flood.needs_after(self, played: Size) -> Needs {
   var needs = @needs
-  needs[played] = Needs {
-    unfinished: @closed[group_of(played, :plain)].union(@needs[played].unprimed),
-    unprimed: @closed[group_of(played, :primer)],
-  }
-
+  needs.unfinished[played] = @closed[group_of(played, :plain)].union(@needs.unprimed[played])
+  needs.unprimed[played] = @closed[group_of(played, :primer)]
   needs
 }
 
 // Takes back the last flood, and makes the one real move.
-inline fn Flood.begin(self, circuit: Circuit, played: Size, live: Lanes, edit scratch: Scratch) {
+simd fn Flood.begin(self, circuit: Circuit, played: Size, live: Lanes, edit scratch: Scratch) {
   first_wave = @waves.at(0)
-  for dip in @waves.dips[first_wave.size..] { scratch.made[dip] = no_lanes }
-  for dip in first_wave { scratch.made[dip] = @states[dip] }
+  for dip in @waves.dips[first_wave.size..] {
+    scratch.made[dip] = no_lanes
+    scratch.open[dip] = no_lanes
+  }
+
+  for at, dip in first_wave {
+    scratch.made[dip] = @states[dip]
+    scratch.open[dip] = @open[at]
+  }
+
   for color in 0..circuit.colors.size { scratch.allowed[color] = lanes_if(color == played) }
   scratch.active.clear()
   scratch.active.extend(first_wave)
-  _ = make_dips(circuit, @open, scratch.allowed, live, edit scratch.made, edit scratch.active)
+  _ = make_dips(
+    circuit,
+    scratch.open,
+    scratch.allowed,
+    live,
+    edit scratch.made,
+    edit scratch.active,
+  )
 }
 
 // Plays the easier game to its end, and returns the lanes that get there. `spare` is how far each
-// lane's bound is below the limit, and `credit` is how far its sum is below its bound.
+// lane's bound is below the target, and `credit` is how far its sum is below its bound.
 simd fn Flood.finish(
   self,
   circuit: Circuit,
-  take needs: List<Needs>,
+  target: Target,
+  take needs: Needs,
   uses: [Uses],
   lanes: Lanes,
   edit spare: Counter,
   edit scratch: Scratch,
 ) -> Lanes {
-  var live = lanes, finished = no_lanes, credit = Counter.new(0), move: Size = 1
+  var live = lanes, finished = no_lanes, credit = Counter.new(0), played: Size = 0
   loop {
     var unfinished = no_lanes
-    for need in needs { unfinished = unfinished.union(need.unfinished) }
+    for column in needs.unfinished { unfinished = unfinished.union(column) }
     finished = finished.union(live.without(unfinished))
     live = live.intersection(unfinished)
     if live.is_empty() { return finished }
 
-    scratch.active.extend(@waves.at(move))
-    @waves.close_later_groups(move, edit scratch.closed[..3 * needs.size])
+    scratch.add_wave(circuit, @waves, played + 1)
     find_open(circuit, scratch.made, scratch.active, edit scratch.open, edit scratch.closed)
+    live = target.hurdles.clearing(target.moves - played, scratch.open, needs.unfinished, live)
 
     wild = choose_colors(scratch.closed, uses, live, edit needs, edit credit, edit scratch.allowed)
-    credit.decrement(wild)
-    unpaid = credit.negative_lanes()
-    credit.increment(unpaid)
-    spare.decrement(unpaid)
+    prepaid = wild.intersection(credit.nonzero_lanes())
+    credit.decrement(prepaid)
+    spare.decrement(wild.without(prepaid))
     live = live.without(spare.negative_lanes())
     live = make_dips(
       circuit,
@@ -211,7 +229,7 @@ simd fn Flood.finish(
       edit scratch.made,
       edit scratch.active,
     )
-    move += 1
+    played += 1
   }
 }
 
@@ -220,26 +238,27 @@ inline fn choose_colors(
   closed: [Lanes],
   uses: [Uses],
   live: Lanes,
-  edit needs: [Needs],
+  edit needs: Needs,
   edit credit: Counter,
   edit allowed: [Lanes],
 ) -> Lanes {
   var wild = live
-  for color in 0..needs.size {
-    allowed[color] = forced(needs, closed, color)
+  for color in 0..uses.size {
+    allowed[color] = needs.forced(closed, color)
     wild = wild.without(allowed[color])
   }
 
-  for color, edit need in needs {
-    need.unfinished = need.unfinished.without(allowed[color].without(need.unprimed))
+  for color, left in uses {
+    finishing = allowed[color].without(needs.unprimed[color])
+    needs.unfinished[color] = needs.unfinished[color].without(finishing)
 
     // An unforced move has to leave a use to finish the color, and another if it misses a primer.
     misses_primer = closed[group_of(color, :primer)]
-    affordable = uses[color].three.union(uses[color].two.without(misses_primer))
+    affordable = left.three.union(left.two.without(misses_primer))
     allowed[color] = allowed[color].union(wild.intersection(affordable))
 
-    primed = need.unprimed.intersection(allowed[color]).without(misses_primer)
-    need.unprimed = need.unprimed.without(primed)
+    primed = needs.unprimed[color].intersection(allowed[color]).without(misses_primer)
+    needs.unprimed[color] = needs.unprimed[color].without(primed)
     credit.increment(primed.intersection(wild))
   }
 
@@ -251,17 +270,15 @@ simd fn find_open(
   circuit: Circuit,
   made: [Lanes],
   active: [u16],
-  edit open: List<Lanes>,
+  edit open: [Lanes],
   edit closed: [Lanes],
 ) {
-  require closed.size == group_count
+  require closed.size == group_count, open.size == circuit.gates.size
 
-  open.grow_to(active.size, no_lanes)
-  for at, edit lanes in open[..active.size] {
-    dip = active[at]
+  for dip in active {
     group = circuit.gates[dip].group
     found = circuit.open_lanes(made, dip)
-    lanes = found
+    open[dip] = found
     closed[group] = closed[group].union(all_lanes.without(found))
   }
 }
@@ -276,13 +293,13 @@ simd fn make_dips(
   edit made: [Lanes],
   edit active: List<u16>,
 ) -> Lanes {
-  require allowed.size == dye_count, open.size >= active.size, made.size == circuit.gates.size
+  require allowed.size == dye_count, open.size == made.size, made.size == circuit.gates.size
 
   idle = all_lanes.without(live)
   var moved = no_lanes, kept = 0
   for at in 0..active.size {
     dip = active[at]
-    dipped = open[at].intersection(allowed[circuit.gates[dip].color])
+    dipped = open[dip].intersection(allowed[circuit.gates[dip].color])
     moved = moved.union(dipped.without(made[dip]))
     after = made[dip].union(dipped).union(idle)
     made[dip] = after

@@ -9,8 +9,9 @@ fn check_flood(model: Model, seed: Int, depth: Int, limit: Size) {
   if games.played.is_empty() { return }
 
   (board, circuit) = (games.board, games.circuit)
-  var scratch = Scratch.new(circuit)
-  flood = Flood.new(circuit, block_of(games.played.map(game => games.mask_of(game))), edit scratch)
+  block = block_of(games.played.map(game => games.mask_of(game)))
+  hurdles = Hurdles.new()
+  var (flood, scratch) = Flood.new(circuit, block)
   for number, color in board.colors {
     var lanes = no_lanes, expected: List<Size?> = List.filled(lane_count, none)
     for lane, game in games.played {
@@ -23,9 +24,16 @@ fn check_flood(model: Model, seed: Int, depth: Int, limit: Size) {
     }
 
     var found: List<Size?> = List.filled(lane_count, none)
-    flood.each_estimate(circuit, number, lanes, limit, edit scratch, (estimate, same) => {
-      same.each(lane => { found[lane] = estimate })
-    })
+    flood.each_estimate(
+      circuit,
+      number,
+      lanes,
+      Target { moves: limit, hurdles },
+      edit scratch,
+      (estimate, same) => {
+        same.each(lane => { found[lane] = estimate })
+      },
+    )
 
     expect found == expected
   }

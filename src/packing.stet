@@ -26,6 +26,17 @@ pub fn Rows.size(self) -> Size { @words.size / @width }
 
 pub fn Rows.all(self) -> List<u32> { List.filled_by(@size(), row => u32(row)) }
 
+pub simd fn Rows.mask_at(self, row: Size) -> Mask {
+  words = @words.chunk(row, @width)
+  var mask = @layout.in_all, column: Size = 0
+  @layout.each_varying(bit => {
+    mask.add_if(bit, ((words[column >> 6] >> (column & 63)) & 1) == 1)
+    column += 1
+  })
+
+  mask
+}
+
 // Returns how many of its first columns each row has.
 pub simd fn Rows.counts_below(self, limit: Size) -> List<Int> {
   var counts = List.filled(@size(), 0)

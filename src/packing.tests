@@ -16,7 +16,9 @@ test "a block holds the masks that were picked, and only their differences" {
   var rng = random.new(count)
   masks = List.filled_by(100, _ => random_mask(edit rng))
   picks = List.filled_by(count, _ => u32(rng.below(masks.size)))
-  block = rows_of(masks).block(picks)
+  rows = rows_of(masks)
+  expect rows.all().map(row => rows.mask_at(row)) == masks
+  block = rows.block(picks)
   expect List.filled_by(block.size, lane => block.mask_at(lane)) == picks.map(row => masks[row])
   expect block.columns.all(column => 0 < column.count() < count)
   for bit, column in block.unpack(200) {

@@ -8,17 +8,22 @@ import parallel
 import ./dominance { Widths, sift }
 import ./expand { Expander }
 import ./family { Family, children_of }
-import ./flood { Scratch }
+import ./flood { Target }
+import ./hurdles { Hurdles }
 import ./lanes { lane_count }
 import ./level { Dye }
 import ./packing { Block, Rows }
 import ./puzzle { Puzzle }
+import ./tutor { Samples, Tutor, min_work }
 import ./waiting { Waiting }
 
 // There's a layer for each depth.
 pub type Search {
   expander: Expander,
   layers: List<Waiting>,
+  hurdles: Hurdles = Hurdles.new(),
+  tutor: Tutor? = none,
+  study_time: Size = 0,
   pub readonly best: List<Dye>?,
   pub readonly sifted: Int = 0,
   pub readonly dropped: Int = 0,
@@ -117,9 +122,25 @@ fn Search.survivors_of(edit self, rows: Rows, take picks: List<u32>) -> List<u32
 }
 
 fn Search.expand_rows(edit self, depth: Size, rows: Rows, picks: [u32]) {
+  @study(depth, rows, picks)
   @expand(depth, picks.size.ceil_div(lane_count), number => {
     rows.block(picks.chunk_up_to(number, lane_count))
   })
+}
+
+// The tutor gets this much work for each state that's expanded, and this much more for each batch.
+const study_rate = 8
+const batch_study = 100
+
+// Gives the tutor its share of the work, once there's a solution to beat.
+fn Search.study(edit self, depth: Size, rows: Rows, picks: [u32]) {
+  moves = (@best?.size else return) - 1 - depth
+  @study_time += batch_study + study_rate * picks.size
+  if @study_time < min_work { return }
+
+  var tutor = @tutor.take() else Tutor.new(@expander.circuit)
+  tutor.study(Samples { rows, picks, moves }, replace(edit @study_time, 0), edit @hurdles)
+  @tutor = tutor
 }
 
 // Queues the children of some blocks of states, unless they can't beat the best solution.
@@ -128,8 +149,7 @@ fn Search.expand(edit self, depth: Size, count: Size, block_at: pure fn(Int) -> 
   to_beat = @best?.size else @expander.circuit.dip_count()
   limit = Size.of(to_beat - depth - 2) else return
   families = parallel.filled_by(count, number => {
-    var scratch = Scratch.new(@expander.circuit)
-    @expander.expand(block_at(number), limit, edit scratch)
+    @expander.expand(block_at(number), Target { moves: limit, hurdles: @hurdles })
   })
 
   if @layers.size == depth + 1 { @layers.push(Waiting.new()) }

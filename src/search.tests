@@ -64,7 +64,7 @@ test "each state that leaves the queue is kept, or covered by one that's kept at
     depth = front.depth
     rows = search.rows_of(depth, search.layers[depth].take_up_to(front.bound - depth, 700))
     states = rows.all().map(row => {
-      replay(board, search.expander.circuit.moves_in(rows.block([row]).mask_at(0), depth))
+      replay(board, search.expander.circuit.moves_in(rows.mask_at(row), depth))
     })
 
     survivors = search.survivors_of(rows, rows.all())

@@ -8,7 +8,10 @@ expect_line() {
 
 "$PROGRAM" "$(dirname "$0")/../levels/noise.txt" --time 10m > out
 expect_line '^par: +34 \(proved shortest\)$'
-expect_line '^search: +[0-9]+,[0-9]{3},[0-9]{3} states sifted'
+
+sh "$(dirname "$0")/../levels/pack.sh" pack 48
+"$PROGRAM" pack/plain1 --states 3000000 --time 10m > out
+expect_line '^search: +3,000,000 states sifted'
 
 # A 140 by 140 map of noise has about 14,000 regions, and its par is far too hard to prove.
 awk 'BEGIN {
