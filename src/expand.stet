@@ -1,8 +1,9 @@
 // Which moves from a block of states are worth searching.
+import parallel
 import ./circuit { Circuit }
 import ./family { Family, Moves, Parents }
 import ./flood { Flood, Target }
-import ./lanes { first_lanes }
+import ./lanes { Lanes, first_lanes }
 import ./packing { Block }
 import ./puzzle { Puzzle }
 import ./supply { Walls }
@@ -27,27 +28,40 @@ pub fn Expander.is_walled_in(self) -> Bool {
 // Leaves out the alternatives to a forced move, and the moves after which the target can't be
 // met. Returns none if no move is left.
 pub simd fn Expander.expand(self, take block: Block, target: Target) -> Family? {
-  var (flood, scratch) = Flood.new(@circuit, block)
+  flood = Flood.new(@circuit, block)
   var unforced = first_lanes(block.size)
   for color in 0..@walls.size { unforced = unforced.without(flood.forced_lanes(color)) }
 
   // A lane with several forced colors plays the first.
-  var forced = first_lanes(block.size).without(unforced), moves = List<Moves>()
-  for color in 0..@walls.size {
-    var lanes = unforced.union(forced.intersection(flood.forced_lanes(color)))
+  var forced = first_lanes(block.size).without(unforced), playing = List<Lanes>()
+  for number, color in @circuit.colors {
+    lanes = unforced.union(forced.intersection(flood.forced_lanes(number)))
     forced = forced.without(lanes)
-    lanes = lanes.intersection(flood.dipping_lanes(color))
-    lanes = lanes.intersection(@circuit.colors[color].lanes_with_uses(flood.states, 1))
-    if lanes.is_empty() { continue }
-    if @walls[color] is some(walls) {
-      lanes = lanes.intersection(walls.lanes_with_enough(@circuit, flood.states, true))
-    }
+    useful = flood.dipping_lanes(number).intersection(color.lanes_with_uses(flood.states, 1))
+    playing.push(lanes.intersection(useful))
+  }
 
-    flood.each_estimate(@circuit, color, lanes, target, edit scratch, (estimate, same) => {
-      moves.push(Moves { color, estimate, lanes: same })
-    })
+  var moves = List<Moves>()
+  for some_moves in take parallel.filled_by(
+    playing.size,
+    color => @play(flood, color, playing[color], target),
+  ) {
+    moves.append(some_moves)
   }
 
   if moves.is_empty() { return none }
   Family { parents: Frozen.of(Parents { block, reach: flood.reach }), moves }
+}
+
+simd fn Expander.play(
+  self,
+  flood: Flood,
+  color: Size,
+  lanes: Lanes,
+  target: Target,
+) -> List<Moves> {
+  if lanes.is_empty() { return [] }
+
+  enough = @walls[color].map(walls => walls.lanes_with_enough(@circuit, flood.states, true))
+  flood.children(@circuit, color, lanes.intersection(enough else lanes), target)
 }

@@ -31,7 +31,7 @@ fn check_expand(model: Model, seed: Int, count: Int, depth: Int) {
   var children = List<(Int, Int, Int)>()
   if expander.expand(block, Target { moves: 1000, hurdles }) is some(family) {
     for moves in family.moves {
-      moves.lanes.each(lane => children.push((lane, moves.color, moves.estimate)))
+      for child in moves.children { children.push((child.lane(), moves.color, moves.estimate)) }
     }
   }
 

@@ -1,49 +1,71 @@
-// A block of states, with the moves from them that are worth searching. A child takes only a bit
+// A block of states, with the moves from them that are worth searching. A child takes four bytes
 // here, and gets a mask of its own when its turn comes.
 import parallel
 import ./circuit { Circuit }
-import ./lanes { Lanes, all_lanes, first_of, no_lanes, transpose }
+import ./lanes { Lanes, all_lanes, lane_count, no_lanes, transpose, word_in }
 import ./mask { Mask }
 import ./packing { Block, Layout, Rows }
 
-// The lanes where playing a color leads to a state with this estimate.
-pub data Moves { color: Size, estimate: Size, lanes: Lanes }
+// A parent's lane, under a distance that ranks the children with one estimate. Nearer is better.
+pub type Child { bits: u32 }
+
+// Children that are farther than this from the end all rank alike.
+pub const max_distance = (1 << 23) - 1
+
+pub inline fn Child.new(lane: Size, distance: Size) -> Child {
+  Child { bits: u32(min(distance, max_distance) * lane_count + lane) }
+}
+
+pub inline fn Child.lane(self) -> Size { @bits % lane_count }
+pub inline fn Child.distance(self) -> Size { @bits / lane_count }
+
+// The children that come from playing one color, and have one estimate. None is nearer than
+// `nearest`.
+pub data Moves { color: Size, estimate: Size, children: List<Child>, nearest: Size = 0 }
+
+// States are ranked by their estimates, and then by their distances.
+pub data Rank { estimate: Int, distance: Size = max_distance }
 
 // `reach` has each dip that's been opened in any of the parents.
 pub data Parents { block: Block, reach: Mask }
 
 pub data Family { parents: Frozen<Parents>, moves: List<Moves> }
 
-pub inline fn Family.size(self) -> Size { @moves.sum(moves => moves.lanes.count()) }
+pub inline fn Family.size(self) -> Size { @moves.sum(moves => moves.children.size) }
 
-// Removes up to `count` of the children whose estimate is at most `limit`, if there are any.
-pub inline fn Family.take_up_to(edit self, limit: Int, count: Size) -> Family? {
+// Removes up to `count` of the children that rank no worse than the limit, if there are any.
+pub fn Family.take_up_to(edit self, limit: Rank, count: Size) -> Family? {
   var taken = List<Moves>(), left = count
   for edit moves in @moves {
-    if moves.estimate > limit or left == 0 { continue }
-    lanes = first_of(moves.lanes, left)
-    taken.push(Moves { ..moves, lanes })
-    moves.lanes = moves.lanes.without(lanes)
-    left -= lanes.count()
+    farthest = if moves.estimate < limit.estimate { max_distance } else { limit.distance }
+    if moves.estimate > limit.estimate or moves.nearest > farthest or left == 0 { continue }
+    children = moves.take_within(farthest, left)
+    left -= children.size
+    if not children.is_empty() {
+      taken.push(Moves { color: moves.color, estimate: moves.estimate, children })
+    }
   }
 
   if taken.is_empty() { return none }
-  @moves.retain(moves => not moves.lanes.is_empty())
+  @moves.retain(moves => not moves.children.is_empty())
   Family { parents: @parents, moves: taken }
 }
 
-// Asks about each child in the order of its moves and lanes.
-pub fn Family.retain(edit self, is_kept: fn() -> Bool) {
-  for edit moves in @moves {
-    var kept = no_lanes
-    moves.lanes.each(lane => {
-      if is_kept() { kept.add(lane) }
-    })
+fn Moves.take_within(edit self, farthest: Size, count: Size) -> List<Child> {
+  if farthest == max_distance and @children.size <= count { return @children.take() }
 
-    moves.lanes = kept
+  var near = copy @children, size = 0
+  for at in 0..@children.size {
+    child = @children[at]
+    near[size] = child
+    @children[at - size] = child
+    size += Int((child.distance() <= farthest) & (size < count))
   }
 
-  @moves.retain(moves => not moves.lanes.is_empty())
+  if size < count { @nearest = farthest + 1 }
+  @children.truncate(@children.size - size)
+  near.truncate(size)
+  near
 }
 
 // Returns the children in the order of their families, moves and lanes. `depth` is the parents'.
@@ -111,23 +133,18 @@ simd fn write_children(
 ) {
   (before, changes) = parents_and_changes(circuit, family.parents.value, layout, depth)
   width = before.size / 64
-  var lanes = [u16(0); 512], first: Size = 0
+  var first: Size = 0
   for moves in family.moves {
-    var count: Size = 0
-    moves.lanes.each(lane => {
-      lanes[count] = u16(lane)
-      count += 1
-    })
-
     for k, mask in owned[moves.color].words {
       (words, flips) = (before[64 * k..][..64], changes[64 * k..][..64])
-      for at, lane in lanes[..count] {
-        (low, high) = (lane & 63, lane >> 6)
-        rows[(first + at) * width + k] = words[low].words[high] ^ (flips[low].words[high] & mask)
+      var at = first * width + k
+      for child in moves.children {
+        rows[at] = word_in(words, child.lane()) ^ (word_in(flips, child.lane()) & mask)
+        at += width
       }
     }
 
-    first += count
+    first += moves.children.size
   }
 }
 

@@ -6,13 +6,13 @@ fn every_move(games: Games, parents: [Played], depth: Size) -> (Family, List<Mas
   var moves = List<Moves>(), children = List<Mask>(), reach = games.circuit.empty_mask(depth)
   for parent in parents { parent.position.reach.each(dip => reach.add(dip)) }
   for color in 0..games.board.colors.size {
-    var lanes = no_lanes
+    var playing = List<Child>()
     for lane, parent in parents {
       children.push(games.mask_of(parent.after(games.board, color) else continue))
-      lanes.add(lane)
+      playing.push(Child.new(lane, 9))
     }
 
-    moves.push(Moves { color, estimate: 1, lanes })
+    moves.push(Moves { color, estimate: 1, children: playing })
   }
 
   block = block_of(parents.map(parent => games.mask_of(parent)))

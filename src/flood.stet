@@ -10,9 +10,9 @@
 // primer it makes.
 import ./circuit { Circuit, group_count, group_of }
 import ./counter { Counter }
+import ./family { Child, Moves }
 import ./hurdles { Hurdles }
-import ./lanes { Lanes, all_lanes, lanes_if, no_lanes }
-import ./level { dye_count }
+import ./lanes { Lanes, all_lanes, lanes_if, no_lanes, word_in }
 import ./mask { Mask }
 import ./packing { Block }
 
@@ -24,7 +24,7 @@ type Waves { dips: List<u16>, starts: List<Size>, last_of_group: [Size; group_co
 type Needs { unfinished: List<Lanes>, unprimed: List<Lanes> }
 
 // What the floods from one block have in common. `states` has a column for each bit, `open` has one
-// for each dip of the first wave, and `closed` has the lanes where some dip of a group isn't open.
+// for each dip, and `closed` has the lanes where some dip of a group isn't open.
 pub type Flood {
   pub readonly states: List<Lanes>,
   pub readonly reach: Mask,
@@ -35,37 +35,21 @@ pub type Flood {
   needs: Needs,
 }
 
-// The game that's being played. The active dips are those that could be made next, in some lane.
-pub type Scratch {
-  made: List<Lanes>,
-  open: List<Lanes>,
-  active: List<u16>,
-  closed: List<Lanes>,
-  allowed: List<Lanes>,
-}
-
 // A lane is left out if it needs more moves than this, or doesn't clear the hurdles in time.
 pub data Target { moves: Size, hurdles: read Hurdles }
 
-pub simd fn Flood.new(circuit: Circuit, block: Block) -> (Flood, Scratch) {
+pub simd fn Flood.new(circuit: Circuit, block: Block) -> Flood {
   states = block.unpack(circuit.state_bits)
   (waves, reach) = waves_from(circuit, block)
-  var scratch = Scratch {
-    made: states[..circuit.dip_count()],
-    open: states[..circuit.dip_count()],
-    active: [],
-    closed: List.filled(group_count, no_lanes),
-    allowed: List.filled(dye_count, no_lanes),
-  }
-
-  scratch.add_wave(circuit, waves, 0)
   color_count = circuit.colors.size
-  var unmade = copy scratch.closed[..3 * color_count], dipping = List.filled(color_count, no_lanes)
-  find_open(circuit, states, scratch.active, edit scratch.open, edit scratch.closed)
+  var open = copy states[..circuit.dip_count()], closed = List.filled(3 * color_count, no_lanes)
+  waves.close_later_groups(0, edit closed)
+  var unmade = copy closed, dipping = List.filled(color_count, no_lanes)
+  find_open(circuit, states, waves.at(0), edit open, edit closed)
   for dip in waves.at(0) {
     gate = circuit.gates[dip]
     unmade[gate.group] = unmade[gate.group].union(all_lanes.without(states[dip]))
-    dipping[gate.color] = dipping[gate.color].union(scratch.open[dip].without(states[dip]))
+    dipping[gate.color] = dipping[gate.color].union(open[dip].without(states[dip]))
   }
 
   needs = Needs {
@@ -75,9 +59,7 @@ pub simd fn Flood.new(circuit: Circuit, block: Block) -> (Flood, Scratch) {
     unprimed: List.filled_by(color_count, color => unmade[group_of(color, :primer)]),
   }
 
-  open = waves.at(0).map(dip => scratch.open[dip])
-  closed = copy scratch.closed[..3 * color_count]
-  (Flood { states, reach, waves, open, closed, dipping, needs }, scratch)
+  Flood { states, reach, waves, open, closed, dipping, needs }
 }
 
 // Also returns the dips that have been opened in any lane.
@@ -106,11 +88,8 @@ inline fn Waves.at(self, move: Size) -> [u16] {
 }
 
 // A group that has a dip in a later wave is closed in every lane.
-inline fn Scratch.add_wave(edit self, circuit: Circuit, waves: Waves, move: Size) {
-  @active.extend(waves.at(move))
-  for group, edit lanes in @closed[..3 * circuit.colors.size] {
-    lanes = lanes_if(waves.last_of_group[group] > move)
-  }
+inline fn Waves.close_later_groups(self, move: Size, edit closed: [Lanes]) {
+  for group, edit lanes in closed { lanes = lanes_if(@last_of_group[group] > move) }
 }
 
 // Returns the lanes where playing the color would dip something.
@@ -126,18 +105,16 @@ inline fn Needs.forced(self, closed: [Lanes], color: Size) -> Lanes {
   @unfinished[color].without(out_of_reach)
 }
 
-// Plays a color in these lanes, and visits each estimate that results, with the lanes that have it.
-pub inline fn Flood.each_estimate(
+// Plays a color in these lanes, and returns the children that meet the target, by their estimates.
+pub simd fn Flood.children(
   self,
   circuit: Circuit,
   played: Size,
   lanes: Lanes,
   target: Target,
-  edit scratch: Scratch,
-  visit: fn(Size, Lanes),
-) {
+) -> List<Moves> {
   needs = @needs_after(played)
-  var spare = Counter.new(i16(target.moves)), live = lanes, uses = List<Uses>()
+  var spare = Counter.new<16>(target.moves), live = lanes, uses = List<Uses>()
   for number, color in circuit.colors {
     spent = Int(number == played)
     two = color.lanes_with_uses(@states, spent + 2)
@@ -149,11 +126,24 @@ pub inline fn Flood.each_estimate(
   }
 
   live = live.without(spare.negative_lanes())
-  if live.is_empty() { return }
+  if live.is_empty() { return [] }
 
-  @begin(circuit, played, live, edit scratch)
-  finished = @finish(circuit, target, needs, uses, live, edit spare, edit scratch)
-  spare.each_value(finished, (left, same) => visit(target.moves - left, same))
+  var distance = Counter.new<32>(0), moves = List<Moves>()
+  finished = @finish(circuit, played, target, needs, uses, live, edit spare, edit distance)
+  if finished.is_empty() { return [] }
+
+  // Before its wave, a dip is closed in every lane.
+  var shared = 0
+  for start in @waves.starts[2..] { shared += @waves.dips.size - start }
+  distances = distance.values()
+  spare.each_value(finished, (left, same) => {
+    var children = List<Child>()
+    children.reserve_exact(same.count())
+    same.each(lane => children.push(Child.new(lane, shared + Int(word_in(distances, lane)))))
+    moves.push(Moves { color: played, estimate: target.moves - left, children })
+  })
+
+  moves
 }
 
 // The lanes that have at least this many uses of a dye.
@@ -166,70 +156,61 @@ inline fn Flood.needs_after(self, played: Size) -> Needs {
   needs
 }
 
-// Takes back the last flood, and makes the one real move.
-simd fn Flood.begin(self, circuit: Circuit, played: Size, live: Lanes, edit scratch: Scratch) {
-  first_wave = @waves.at(0)
-  for dip in @waves.dips[first_wave.size..] {
-    scratch.made[dip] = no_lanes
-    scratch.open[dip] = no_lanes
-  }
-
-  for at, dip in first_wave {
-    scratch.made[dip] = @states[dip]
-    scratch.open[dip] = @open[at]
-  }
-
-  for color in 0..circuit.colors.size { scratch.allowed[color] = lanes_if(color == played) }
-  scratch.active.clear()
-  scratch.active.extend(first_wave)
-  _ = make_dips(
-    circuit,
-    scratch.open,
-    scratch.allowed,
-    live,
-    edit scratch.made,
-    edit scratch.active,
-  )
-}
-
-// Plays the easier game to its end, and returns the lanes that get there. `spare` is how far each
-// lane's bound is below the target, and `credit` is how far its sum is below its bound.
+// Makes the one real move, plays the easier game to its end, and returns the lanes that get there.
+// `spare` is how far each lane's bound is below the target, and `credit` is how far its sum is
+// below its bound. `distance` adds up the dips that are still closed after each move.
 simd fn Flood.finish(
   self,
   circuit: Circuit,
+  played: Size,
   target: Target,
   take needs: Needs,
   uses: [Uses],
   lanes: Lanes,
-  edit spare: Counter,
-  edit scratch: Scratch,
+  edit spare: Counter<16>,
+  edit distance: Counter<32>,
 ) -> Lanes {
-  var live = lanes, finished = no_lanes, credit = Counter.new(0), played: Size = 0
+  // The active dips are those that could be made next, in some lane.
+  var made = copy @states[..circuit.dip_count()], open = copy @open, closed = copy @closed
+  var active = copy @waves.at(0)
+  var allowed = List.filled_by(uses.size, color => lanes_if(color == played))
+  var live = lanes, finished = no_lanes, credit = Counter.new<6>(0), move: Size = 0
   loop {
+    live = make_dips(circuit, open, allowed, live, edit made, edit active)
     var unfinished = no_lanes
     for column in needs.unfinished { unfinished = unfinished.union(column) }
     finished = finished.union(live.without(unfinished))
     live = live.intersection(unfinished)
     if live.is_empty() { return finished }
 
-    scratch.add_wave(circuit, @waves, played + 1)
-    find_open(circuit, scratch.made, scratch.active, edit scratch.open, edit scratch.closed)
-    live = target.hurdles.clearing(target.moves - played, scratch.open, needs.unfinished, live)
+    move += 1
+    active.extend(@waves.at(move))
+    @waves.close_later_groups(move, edit closed)
+    find_open(circuit, made, active, edit open, edit closed)
+    live = target.hurdles.clearing(target.moves + 1 - move, open, needs.unfinished, live)
+    if live.is_empty() { return finished }
+    count_closed(open, active, edit distance)
 
-    wild = choose_colors(scratch.closed, uses, live, edit needs, edit credit, edit scratch.allowed)
+    wild = choose_colors(closed, uses, live, edit needs, edit credit, edit allowed)
     prepaid = wild.intersection(credit.nonzero_lanes())
     credit.decrement(prepaid)
     spare.decrement(wild.without(prepaid))
     live = live.without(spare.negative_lanes())
-    live = make_dips(
-      circuit,
-      scratch.open,
-      scratch.allowed,
-      live,
-      edit scratch.made,
-      edit scratch.active,
-    )
-    played += 1
+  }
+}
+
+inline fn count_closed(open: [Lanes], active: [u16], edit distance: Counter<32>) {
+  whole = active.size.round_down(8)
+  for first in 0..whole by 8 {
+    distance.add_eight(at => all_lanes.without(open[active[first + at]]))
+  }
+
+  if whole < active.size {
+    distance.add_eight(at => if active.get(whole + at) is some(dip) {
+      all_lanes.without(open[dip])
+    } else {
+      no_lanes
+    })
   }
 }
 
@@ -239,7 +220,7 @@ inline fn choose_colors(
   uses: [Uses],
   live: Lanes,
   edit needs: Needs,
-  edit credit: Counter,
+  edit credit: Counter<6>,
   edit allowed: [Lanes],
 ) -> Lanes {
   var wild = live
@@ -273,7 +254,7 @@ simd fn find_open(
   edit open: [Lanes],
   edit closed: [Lanes],
 ) {
-  require closed.size == group_count, open.size == circuit.gates.size
+  require open.size == circuit.gates.size
 
   for dip in active {
     group = circuit.gates[dip].group
@@ -293,7 +274,7 @@ simd fn make_dips(
   edit made: [Lanes],
   edit active: List<u16>,
 ) -> Lanes {
-  require allowed.size == dye_count, open.size == made.size, made.size == circuit.gates.size
+  require open.size == made.size, made.size == circuit.gates.size
 
   idle = all_lanes.without(live)
   var moved = no_lanes, kept = 0

@@ -1,7 +1,7 @@
 import ./estimate { fewest_moves }
 import ./games { larger_model, random_games }
-import ./helpers { block_of }
-import ./lanes { lane_count }
+import ./helpers { block_of, puzzle_of }
+import ./lanes { first_lanes, lane_count }
 import ./model { Model, Recipe }
 
 fn check_flood(model: Model, seed: Int, depth: Int, limit: Size) {
@@ -11,7 +11,7 @@ fn check_flood(model: Model, seed: Int, depth: Int, limit: Size) {
   (board, circuit) = (games.board, games.circuit)
   block = block_of(games.played.map(game => games.mask_of(game)))
   hurdles = Hurdles.new()
-  var (flood, scratch) = Flood.new(circuit, block)
+  flood = Flood.new(circuit, block)
   for number, color in board.colors {
     var lanes = no_lanes, expected: List<Size?> = List.filled(lane_count, none)
     for lane, game in games.played {
@@ -24,16 +24,9 @@ fn check_flood(model: Model, seed: Int, depth: Int, limit: Size) {
     }
 
     var found: List<Size?> = List.filled(lane_count, none)
-    flood.each_estimate(
-      circuit,
-      number,
-      lanes,
-      Target { moves: limit, hurdles },
-      edit scratch,
-      (estimate, same) => {
-        same.each(lane => { found[lane] = estimate })
-      },
-    )
+    for moves in flood.children(circuit, number, lanes, Target { moves: limit, hurdles }) {
+      for child in moves.children { found[child.lane()] = moves.estimate }
+    }
 
     expect found == expected
   }
@@ -47,4 +40,11 @@ test "so it does on larger maps" {
   seed = each(0..20)
   (depth, limit) = each((2, 1000), (8, 20), (14, 8))
   check_flood(larger_model(seed), seed, depth, limit)
+}
+
+test "a distance adds up the dips that are still closed after each move" {
+  (circuit, hurdles) = (Circuit.new(puzzle_of("abcbcb")), Hurdles.new())
+  flood = Flood.new(circuit, Block.of_one(circuit.start()))
+  moves = flood.children(circuit, 0, first_lanes(1), Target { moves: 9, hurdles })
+  expect moves[0].children[0].distance() == 3 + 2 + 1
 }

@@ -17,21 +17,9 @@ pub fn first_lanes(count: Size) -> Lanes {
   lanes
 }
 
-// Returns at most `count` of these lanes.
-pub inline fn first_of(lanes: Lanes, count: Size) -> Lanes {
-  if lanes.count() <= count { return lanes }
+pub inline fn word_in(tile: [Lanes], lane: Size) -> u64 { tile[lane & 63].words[lane >> 6] }
 
-  var first = no_lanes, seen = 0
-  lanes.each(lane => {
-    if seen < count { first.add(lane) }
-    seen += 1
-  })
-
-  first
-}
-
-// Turns each tile of 64 columns into a word for every lane, or back again. A lane's word is at
-// `tile[lane % 64].words[lane / 64]`.
+// Turns each tile of 64 columns into a word for every lane, or back again.
 pub simd fn transpose(edit tiles: [Lanes]) {
   for number in 0..tiles.size / 64 {
     edit tile = tiles[64 * number..][..64]

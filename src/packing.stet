@@ -37,17 +37,6 @@ pub simd fn Rows.mask_at(self, row: Size) -> Mask {
   mask
 }
 
-// Returns how many of its first columns each row has.
-pub simd fn Rows.counts_below(self, limit: Size) -> List<Int> {
-  var counts = List.filled(@size(), 0)
-  for k in 0..limit.ceil_div(64) {
-    mask = word_below(limit, k)
-    for row, edit count in counts { count += (@words[row * @width + k] & mask).count_ones() }
-  }
-
-  counts
-}
-
 // Each mask has a lane in every column. The lanes past `size` mean nothing.
 pub data Block { layout: Layout, size: Size, columns: List<Lanes> }
 

@@ -7,8 +7,11 @@
 // queue, and is the best found if the search is stopped.
 import ./search { Search }
 
-// For each state that a dive sifts, this many are then taken by their bound.
-const proof_share = 16
+// For this many states that a dive sifts, one is then taken by its bound.
+const dive_share = 8
+
+const first_width = 128
+const growth = 4
 
 // A larger batch sifts better, but its states each take a row of memory.
 const max_rows = 1 << 17
@@ -21,38 +24,42 @@ type Budget { limits: Limits, started: MonotonicTime, max_batch: Size }
 
 // Advances the search until it's over, or has reached a limit.
 pub fn run(edit search: Search, limits: Limits) {
+  first = search.front() else return
   max_batch = max_batch_for(search.work_per_state())
   budget = Budget { limits, started: Clock.monotonic(), max_batch }
-  var width: Size = 1
+  var width: Size = max(1, min(first_width, limits.states / (2 * first.bound)))
   while search.front() is not none and budget.next_batch(search) > 0 {
     before = search.sifted
     dive(edit search, width, budget)
-    raise_bound(edit search, proof_share * (search.sifted - before), budget)
-    width = min(max(4 * width, 128), limits.states)
+    raise_bound(edit search, (search.sifted - before) / dive_share, budget)
+    width = min(growth * width, limits.states)
   }
 }
 
 fn dive(edit search: Search, width: Size, budget: Budget) {
   var depth: Size = 1
   while depth < search.depth_count() {
-    goal = search.sifted + width
-    while search.sifted < goal and search.is_waiting_at(depth) {
-      count = min(budget.next_batch(search), goal - search.sifted)
+    // The cutoff is only roughly right, and many states may tie at it.
+    cutoff = search.cutoff(depth, width)
+    var left = width + width / 2
+    while left > 0 {
+      count = min(budget.next_batch(search), left)
       if count == 0 { return }
-      search.advance_best(depth, count)
+      if search.advance(depth, cutoff, count) < count { break }
+      left -= count
     }
 
     depth += 1
   }
 }
 
-// Takes states with the lowest bound. It may overshoot its quota, since whole batches sift better.
+// Takes states with the lowest bound.
 fn raise_bound(edit search: Search, quota: Size, budget: Budget) {
   goal = search.sifted + quota
   while search.sifted < goal and search.front() is some(front) {
-    count = budget.next_batch(search)
+    count = min(budget.next_batch(search), goal - search.sifted)
     if count == 0 { return }
-    search.advance(front.depth, front.bound, count)
+    search.advance(front.depth, front.rank(), count)
   }
 }
 

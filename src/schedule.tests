@@ -22,6 +22,6 @@ test "dives don't change the par, with or without scarce dyes" {
   for letter in each("", "ab", "abcde").bytes { model.supplies[letter] = 4 }
   var diving = search_of(model), plain = search_of(model)
   run(edit diving, Limits { states: 1_000_000, time: 1h })
-  while plain.front() is some(front) { plain.advance(front.depth, front.bound, 1000) }
+  while plain.front() is some(front) { plain.advance(front.depth, front.rank(), 1000) }
   expect diving.front() is none and diving.best?.size == plain.best?.size
 }

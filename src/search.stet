@@ -7,7 +7,7 @@
 import parallel
 import ./dominance { Widths, sift }
 import ./expand { Expander }
-import ./family { Family, children_of }
+import ./family { Family, Rank, children_of }
 import ./flood { Target }
 import ./hurdles { Hurdles }
 import ./lanes { lane_count }
@@ -45,6 +45,8 @@ pub fn Search.new(puzzle: Puzzle, take known: List<Dye>?) -> Search {
 // The lowest bound of any waiting state, and the first depth that has it.
 pub data Front { bound: Size, depth: Size }
 
+pub fn Front.rank(self) -> Rank { Rank { estimate: @bound - @depth } }
+
 // Returns none when the search is over, and nothing can beat the best solution. Taking the
 // shallowest states first means that whatever could surpass a state has been found before its turn.
 pub fn Search.front(self) -> Front? {
@@ -65,42 +67,19 @@ pub fn Search.work_per_state(self) -> Size {
 
 pub fn Search.depth_count(self) -> Size { @layers.size }
 
-pub fn Search.is_waiting_at(self, depth: Size) -> Bool {
-  @layers[depth].lowest_estimate() is not none
-}
+// Returns a rank that about `count` of the states at a depth are no worse than.
+pub fn Search.cutoff(self, depth: Size, count: Size) -> Rank { @layers[depth].cutoff(count) }
 
-// Takes up to `count` of the states at a depth whose bound is at most this, drops those that have
-// been surpassed, and queues the children of the rest.
-pub fn Search.advance(edit self, depth: Size, bound: Size, count: Size) {
-  rows = @rows_of(depth, @layers[depth].take_up_to(bound - depth, count))
+// Takes up to `count` of the states at a depth that rank no worse than the limit, drops those that
+// have been surpassed, and queues the children of the rest. Returns how many it took.
+pub fn Search.advance(edit self, depth: Size, limit: Rank, count: Size) -> ignorable Size {
+  families = @layers[depth].take_up_to(limit, count)
+  if families.is_empty() { return 0 }
+
+  rows = @rows_of(depth, families)
   survivors = @survivors_of(rows, rows.all())
   @expand_rows(depth, rows, survivors)
-}
-
-// The most promising states are chosen from up to this many times as many.
-const pool_factor = 8
-
-// Does the same with the `count` most promising states at a depth. Those have the lowest estimates,
-// and then the most progress.
-pub fn Search.advance_best(edit self, depth: Size, count: Size) {
-  cutoff = @layers[depth].cutoff(count)
-  var pool = @layers[depth].take_up_to(cutoff - 1, count)
-  certain = pool.sum(family => family.size())
-  pool.append(@layers[depth].take_up_to(cutoff, pool_factor * count))
-  rows = @rows_of(depth, pool)
-
-  progress = rows.counts_below(@widths_of(rows).state)
-  var picks = rows.all()
-  picks[certain..].sort_by_int(row => -progress[row])
-  var is_passed_over = List.filled(picks.size, false), next = 0
-  for row in picks.split_off(min(count, picks.size)) { is_passed_over[row] = true }
-  for edit family in pool {
-    family.retain(() => is_passed_over[replace(edit next, next + 1)])
-  }
-
-  while pool.pop() is some(family) { @layers[depth].add(family) }
-  survivors = @survivors_of(rows, picks)
-  @expand_rows(depth, rows, survivors)
+  rows.size()
 }
 
 fn Search.rows_of(self, depth: Size, families: [Family]) -> Rows {
@@ -158,7 +137,7 @@ fn Search.expand(edit self, depth: Size, count: Size, block_at: pure fn(Int) -> 
 
     // Only a finished map has an estimate of 0, and nothing else at its depth can beat it.
     if family.moves.first_where(moves => moves.estimate == 0) is some(last) {
-      lane = last.lanes.lowest() else panic("a move has a lane")
+      lane = last.children[0].lane()
       circuit = @expander.circuit
       @best = circuit.moves_in(family.parents.block.mask_at(lane), depth)
         + [circuit.colors[last.color].dye]

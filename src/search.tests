@@ -8,7 +8,7 @@ fn search_of(text: Str) -> Search { Search.new(puzzle_of(text), none) }
 
 fn solved(text: Str) -> Search {
   var search = search_of(text)
-  while search.front() is some(front) { search.advance(front.depth, front.bound, 1000) }
+  while search.front() is some(front) { search.advance(front.depth, front.rank(), 1000) }
   search
 }
 
@@ -38,7 +38,7 @@ test "the lower bound holds, whatever order the states are taken in" (recipe: Re
   while search.front() is some(front) {
     if shortest is some(moves) { expect front.bound <= moves }
     depth = rng.below(search.depth_count())
-    if search.is_waiting_at(depth) { search.advance_best(depth, 1 + rng.below(3)) }
+    search.advance(depth, search.cutoff(depth, 1 + rng.below(3)), 1 + rng.below(3))
   }
 
   expect search.best.map(moves => Int(moves.size)) == shortest
@@ -62,7 +62,7 @@ test "each state that leaves the queue is kept, or covered by one that's kept at
   board = Board.new<2>(puzzle_of(model.text()))
   while search.front() is some(front) {
     depth = front.depth
-    rows = search.rows_of(depth, search.layers[depth].take_up_to(front.bound - depth, 700))
+    rows = search.rows_of(depth, search.layers[depth].take_up_to(front.rank(), 700))
     states = rows.all().map(row => {
       replay(board, search.expander.circuit.moves_in(rows.mask_at(row), depth))
     })

@@ -10,7 +10,7 @@ fn moves_within(expander: Expander, rows: Rows, moves: Size, hurdles: Hurdles) -
   var kept = Set<(Int, Int)>()
   family = expander.expand(rows.block(rows.all()), Target { moves, hurdles }) else return kept
   for each in family.moves {
-    each.lanes.each(lane => { kept.add((lane, each.color)) })
+    for child in each.children { kept.add((child.lane(), each.color)) }
   }
 
   kept

@@ -1,5 +1,5 @@
 // The states that are waiting to be searched at one depth.
-import ./family { Family }
+import ./family { Family, Rank }
 
 // How many states have an estimate.
 type Bucket { estimate: Size, size: Size }
@@ -12,41 +12,61 @@ pub fn Waiting.new() -> Waiting { Waiting {} }
 
 pub fn Waiting.lowest_estimate(self) -> Size? { @buckets.first()?.estimate }
 
-// Returns the highest estimate among the best `count` states.
-pub fn Waiting.cutoff(self, count: Size) -> Size {
-  require @lowest_estimate() is not none
-
-  var total = 0
+// Returns a rank that about `count` states are no worse than, or all of them if there are fewer.
+pub fn Waiting.cutoff(self, count: Size) -> Rank {
+  var wanted = count
   for bucket in @buckets {
-    total += bucket.size
-    if total >= count { return bucket.estimate }
+    if bucket.size > wanted { return @cutoff_within(bucket.estimate, wanted) }
+    wanted -= bucket.size
   }
 
-  @buckets[@buckets.size - 1].estimate
+  Rank { estimate: @buckets.last()?.estimate else 0 }
 }
 
-pub simd fn Waiting.add(edit self, take family: Family) {
+// It goes by a sample, which has about 32 of the states that are wanted.
+fn Waiting.cutoff_within(self, estimate: Size, count: Size) -> Rank {
+  if count == 0 { return Rank { estimate: estimate - 1 } }
+
+  stride = count.ceil_div(32)
+  var distances = List<Size>(), at = 0
+  for family in @families {
+    for moves in family.moves {
+      if moves.estimate != estimate { continue }
+      while at < moves.children.size {
+        distances.push(moves.children[at].distance())
+        at += stride
+      }
+
+      at -= moves.children.size
+    }
+  }
+
+  distances.sort()
+  Rank { estimate, distance: distances[(count - 1) / stride] }
+}
+
+pub fn Waiting.add(edit self, take family: Family) {
   for moves in family.moves {
     at = @bucket_for(moves.estimate)
     if @buckets.get(at)?.estimate != moves.estimate {
       @buckets.insert(at, Bucket { estimate: moves.estimate, size: 0 })
     }
 
-    @buckets[at].size += moves.lanes.count()
+    @buckets[at].size += moves.children.size
   }
 
   if not family.moves.is_empty() { @families.push(family) }
 }
 
-// Removes up to `count` of the newest states whose estimate is at most `limit`.
-pub simd fn Waiting.take_up_to(edit self, limit: Int, count: Size) -> List<Family> {
-  wanted = min(count, @buckets[..@bucket_for(limit + 1)].sum(bucket => bucket.size))
+// Removes up to `count` of the newest states that rank no worse than the limit.
+pub fn Waiting.take_up_to(edit self, limit: Rank, count: Size) -> List<Family> {
+  wanted = min(count, @buckets[..@bucket_for(limit.estimate + 1)].sum(bucket => bucket.size))
   var taken = List<Family>(), left = wanted, first = @families.size
-  while left > 0 {
+  while left > 0 and first > 0 {
     first -= 1
     part = @families[first].take_up_to(limit, left) else continue
     for moves in part.moves {
-      @buckets[@bucket_for(moves.estimate)].size -= moves.lanes.count()
+      @buckets[@bucket_for(moves.estimate)].size -= moves.children.size
     }
 
     left -= part.size()

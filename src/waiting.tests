@@ -1,51 +1,66 @@
-import ./family { Moves, Parents }
-import ./lanes { first_lanes }
+import ./family { Child, Moves, Parents }
 import ./mask { Mask }
 import ./packing { Block }
 
 type Small = Int where 0 <= it < 4
-type Call = add(Small, Small, Small) | take_up_to(Small, Small) | forget_from(Small)
+type Call = add(Small, Small, List<Small>) | take_up_to(Small, Small?, Small) | forget_from(Small)
 
-// A state is known by its estimate, its color and its lane.
-fn states_in(family: Family) -> List<(Int, Int, Int)> {
-  var states = List<(Int, Int, Int)>()
+// A state's estimate and distance, and then its color and lane, which tell it from the others.
+type State = ((Int, Int), Int, Int)
+
+fn states_in(family: Family) -> List<State> {
+  var states = List<State>()
   for moves in family.moves {
-    moves.lanes.each(lane => states.push((moves.estimate, moves.color, lane)))
+    for child in moves.children {
+      states.push(((moves.estimate, child.distance()), moves.color, child.lane()))
+    }
   }
 
   states
 }
 
+fn is_within(state: State, rank: Rank) -> Bool { state.0 <= (rank.estimate, Int(rank.distance)) }
+
 test "it agrees with a sorted list" (calls: List<Call>) {
   parents = Frozen.of(Parents { block: Block.of_one(Mask.empty(1)), reach: Mask.empty(1) })
-  var waiting = Waiting.new(), model = List<(Int, Int, Int)>()
+  var waiting = Waiting.new(), model = List<State>()
   for number, call in calls {
     match call {
-      :add(first, second, extra) => {
-        lanes = first_lanes(1 + extra)
+      :add(first, second, distances) => {
+        var children: List<Child> = [Child.new(511, 2)]
+        for lane, distance in distances.first_items(9) { children.push(Child.new(lane, distance)) }
         moves: List<Moves> = [
-          Moves { color: 2 * number, estimate: first, lanes },
-          Moves { color: 2 * number + 1, estimate: second, lanes },
+          Moves { color: 2 * number, estimate: first, children },
+          Moves { color: 2 * number + 1, estimate: second, children },
         ]
         model = (model + states_in(Family { parents, moves })).sorted()
         waiting.add(Family { parents, moves })
       }
-      :take_up_to(limit, count) => {
-        taken = waiting.take_up_to(limit, 3 * count).flat_map(family => states_in(family))
-        expect taken.size == min(3 * count, model.count(state => state.0 <= limit))
+      :take_up_to(estimate, farthest, count) => {
+        limit = if farthest is some(distance) {
+          Rank { estimate, distance }
+        } else {
+          Rank { estimate }
+        }
+
+        taken = waiting.take_up_to(limit, 5 * count).flat_map(family => states_in(family))
+        expect taken.size == min(5 * count, model.count(state => is_within(state, limit)))
         for state in taken {
-          expect state.0 <= limit and model.has(state)
+          expect is_within(state, limit) and model.has(state)
           model.retain(other => other != state)
         }
       }
       :forget_from(estimate) => {
         waiting.forget_from(estimate)
-        model.retain(state => state.0 < estimate)
+        model.retain(state => state.0.0 < estimate)
       }
     }
 
     expect waiting.families.flat_map(family => states_in(family)).sorted() == model
-    expect waiting.lowest_estimate().map(estimate => Int(estimate)) == model.first()?.0
-    for at, state in model { expect waiting.cutoff(at + 1) == state.0 }
+    expect waiting.lowest_estimate().map(estimate => Int(estimate)) == model.first()?.0.0
+    for at, state in model.first_items(32) {
+      cutoff = waiting.cutoff(at + 1)
+      expect model.all(other => is_within(other, cutoff) == (other.0 <= state.0))
+    }
   }
 }
