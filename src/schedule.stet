@@ -1,17 +1,23 @@
 // The order in which the search takes its waiting states. This decides how soon the answers come,
 // but it can't make one wrong, since a state that's passed over just goes on waiting.
 //
-// Taking the lowest bound first gives the quickest proof, but no solution until the very end. So it
-// takes turns with dives, which go down through the depths and take only the best few at each. Each
-// dive is far wider than the last. The solution that it finds keeps hopeless states out of the
-// queue, and is the best found if the search is stopped.
+// Taking the lowest bound first raises the lower bound soonest, but gives no solution until the
+// very end. So it takes turns with dives, which go down through the depths and take the best states
+// at each. A dive's solution keeps hopeless states out of the queue, and is the best found if the
+// search is stopped.
+//
+// The first dive is narrow, and usually finds the par. Each later one has an allowance of states,
+// which it spends from the top down, since a state that's ruled out early spares all below it.
 import ./search { Search }
 
-// For this many states that a dive sifts, one is then taken by its bound.
-const dive_share = 8
+// For this many states in a dive's allowance, one is then taken by its bound.
+const dive_share = 16
 
-const first_width = 128
-const growth = 4
+// A dive takes at least this many states at each depth, and that doubles each time.
+const first_width = 300
+
+// The allowance is four times as large each time, and a depth may have a quarter of what's left.
+const first_allowance = 150_000
 
 // A larger batch sifts better, but its states each take a row of memory.
 const max_rows = 1 << 17
@@ -28,17 +34,21 @@ pub fn run(edit search: Search, limits: Limits) {
   max_batch = max_batch_for(search.work_per_state())
   budget = Budget { limits, started: Clock.monotonic(), max_batch }
   var width: Size = max(1, min(first_width, limits.states / (2 * first.bound)))
+  var allowance: Size = 0
   while search.front() is not none and budget.next_batch(search) > 0 {
-    before = search.sifted
-    dive(edit search, width, budget)
-    raise_bound(edit search, (search.sifted - before) / dive_share, budget)
-    width = min(growth * width, limits.states)
+    dive(edit search, width, allowance, budget)
+    raise_bound(edit search, allowance / dive_share, budget)
+    allowance = min(max(first_allowance, 4 * allowance), limits.states)
+    width = min(2 * width, limits.states)
   }
 }
 
-fn dive(edit search: Search, width: Size, budget: Budget) {
+fn dive(edit search: Search, min_width: Size, allowance: Size, budget: Budget) {
+  goal = search.sifted + allowance
   var depth: Size = 1
   while depth < search.depth_count() {
+    width = max(min_width, (goal - search.sifted) / 4)
+
     // The cutoff is only roughly right, and many states may tie at it.
     cutoff = search.cutoff(depth, width)
     var left = width + width / 2

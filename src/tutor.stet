@@ -21,11 +21,15 @@ const min_shift = 300
 const max_shift = 4000
 pub const min_work = desk_count * min_shift
 
-// The first endgames have a move for each color, and fewer than this many more.
-const first_extra = 3
+// The first endgames have a move for each color, and this many more.
+const first_extra = 6
 
-// The longest endgame grows by a move once this many of that length have been won.
-const wins_to_lengthen = 16
+// Endgames get a move longer after this many are won, and a move shorter when one is given up.
+const wins_per_move = 4
+
+// An endgame is given up when it has taken this much work, plus a share of all the work so far.
+const base_patience = 2000
+const patience_share = 64
 
 // An endgame starts at least this many moves after its sample, or it would be too like it.
 const min_lead = 2
@@ -34,16 +38,17 @@ const min_lead = 2
 pub data Samples { rows: read Rows, picks: [u32], moves: Size }
 
 // `hurdle` is for the endgame that was one move longer, if that's been refuted.
-type Lesson<n> { position: Position<n>, moves: Size, hurdle: Hurdle? }
+type Lesson<n> { position: Position<n>, moves: Size, hurdle: Hurdle? = none, work: Size = 0 }
 
-// `lesson` is the one that the last shift didn't finish.
-type Desk<n> { rng: random.Rng, lesson: Lesson<n>? }
+// `horizon` is how long an endgame is, counted in wins. `lesson` is the one that the last shift
+// didn't finish.
+type Desk<n> { rng: random.Rng, horizon: Size, lesson: Lesson<n>?, work: Size = 0 }
 
 // What a desk has to show for one shift.
-type Report<n> { desk: Desk<n>, cuts: List<List<Cut<n>>>, hurdles: List<(Size, Hurdle)>, wins: Int }
+type Report<n> { desk: Desk<n>, cuts: List<List<Cut<n>>>, hurdles: List<(Size, Hurdle)> }
 
-// There's a library for each length of endgame, up to the longest that's being studied.
-pub type Course<n> { board: Board<n>, libraries: List<Library<n>>, desks: List<Desk<n>>, wins: Int }
+// There's a library for each length of endgame.
+pub type Course<n> { board: Board<n>, libraries: List<Library<n>>, desks: List<Desk<n>> }
 
 // On a larger map than these masks hold, the endgame is too small a part of the par to matter.
 pub type Tutor = narrow(Course<8>) | medium(Course<16>) | wide(Course<32>) | absent
@@ -67,15 +72,14 @@ pub fn Tutor.study(edit self, samples: Samples, work: Size, edit hurdles: Hurdle
 }
 
 fn Course.new<n>(circuit: Circuit) -> Course<n> {
-  Course {
-    board: Board.new<n>(circuit),
-    libraries: List.filled(circuit.colors.size + first_extra, Library.new<n>()),
-    desks: List.filled_by(desk_count, seed => Desk { rng: random.new(seed), lesson: none }),
-    wins: 0,
-  }
+  horizon = wins_per_move * (circuit.colors.size + first_extra)
+  desks: List<Desk<n>> =
+    List.filled_by(desk_count, seed => Desk { rng: random.new(seed), horizon, lesson: none })
+  Course { board: Board.new<n>(circuit), libraries: [], desks }
 }
 
 fn Course.study<n>(edit self, samples: Samples, work: Size, edit hurdles: Hurdles) {
+  @libraries.grow_to(samples.moves + 1, Library.new<n>())
   shifts = work.ceil_div(desk_count * max_shift)
   for _ in 0..shifts {
     reports = parallel.map(@desks, desk => @shift(desk, samples, work / (desk_count * shifts)))
@@ -86,25 +90,27 @@ fn Course.study<n>(edit self, samples: Samples, work: Size, edit hurdles: Hurdle
       }
 
       for (moves, hurdle) in report.hurdles { hurdles.add(moves, hurdle) }
-      @wins += report.wins
       @desks.push(report.desk)
-    }
-
-    if @wins >= wins_to_lengthen {
-      @libraries.push(Library.new<n>())
-      @wins = 0
     }
   }
 }
 
 // After a refutation, it tries the endgame that starts a move later, since that has a smaller cut.
 simd fn Course.shift<n>(self, take desk: Desk<n>, samples: Samples, work: Size) -> Report<n> {
-  var analyst = Analyst.new(@board, @libraries, work), hurdles = List<(Size, Hurdle)>(), wins = 0
+  var analyst = Analyst.new(@board, @libraries, work), hurdles = List<(Size, Hurdle)>()
   while analyst.work_left > 0 {
-    lesson = desk.lesson.take() else @draw_lesson(samples, edit desk.rng)
-    analyst.work_left -= samples.moves + 1
+    before = analyst.work_left
+    if desk.lesson is none { analyst.work_left -= samples.moves + 10 }
+    lesson = desk.lesson.take() else @draw_lesson(samples, edit desk)
     outcome = analyst.judge(lesson.position, lesson.moves) catch _ {
-      desk.lesson = lesson
+      spent = lesson.work + before - analyst.work_left
+      if spent < base_patience + desk.work / patience_share {
+        desk.lesson = Lesson { ..lesson, work: spent }
+      } else {
+        desk.horizon = max(0, desk.horizon - wins_per_move)
+        if lesson.hurdle is some(hurdle) { hurdles.push((lesson.moves + 1, hurdle)) }
+      }
+
       break
     }
 
@@ -116,17 +122,19 @@ simd fn Course.shift<n>(self, take desk: Desk<n>, samples: Samples, work: Size) 
       }
     } else if lesson.hurdle is some(hurdle) {
       hurdles.push((lesson.moves + 1, hurdle))
-    } else if lesson.moves == @libraries.size - 1 {
-      wins += 1
+    } else if lesson.moves == desk.horizon / wins_per_move {
+      desk.horizon += 1
     }
   }
 
-  Report { desk, cuts: analyst.found, hurdles, wins }
+  desk.work += work
+  Report { desk, cuts: analyst.found, hurdles }
 }
 
-inline fn Course.draw_lesson<n>(self, samples: Samples, edit rng: random.Rng) -> Lesson<n> {
-  var position = @board.position(samples.rows.mask_at(samples.picks[rng.below(samples.picks.size)]))
-  moves = (samples.moves - min_lead).clamp(0, @libraries.size - 1)
+inline fn Course.draw_lesson<n>(self, samples: Samples, edit desk: Desk<n>) -> Lesson<n> {
+  var position =
+    @board.position(samples.rows.mask_at(samples.picks[desk.rng.below(samples.picks.size)]))
+  moves = (samples.moves - min_lead).clamp(0, desk.horizon / wins_per_move)
   for _ in moves..samples.moves { position = @board.play(position, @board.easy_move(position)) }
   Lesson { position, moves, hurdle: none }
 }
