@@ -30,7 +30,12 @@ pub fn Analyst.new<n>(board: Board<n>, known: [Library<n>], work: Int) -> Analys
 // finish it. If the work runs out, a second try starts from the cuts that the first has found.
 pub simd fn Analyst.judge<n>(edit self, position: Position<n>, moves: Size) -> Cut<n>? {
   var cut = Cut.empty<n>()
-  if @look_up(position, moves, Cut.empty<n>(), edit cut) { cut } else { @refute(position, moves) }
+  known = @known[moves].holding_back(position)
+  if @look_up(known, position, moves, Cut.empty<n>(), edit cut) {
+    cut
+  } else {
+    @refute(position, moves)
+  }
 }
 
 // Does the same by trying each move.
@@ -47,12 +52,17 @@ simd fn Analyst.refute<n>(edit self, position: Position<n>, moves: Size) -> Cut<
     (colors, whole.colors) = (only(forced), only(forced))
   }
 
+  // A cut that holds a child back holds this position back too.
+  libraries = @known
+  known = libraries[moves - 1].holding_back(position)
+  @work_left -= 4 + libraries[moves - 1].page_count()
+
   var hopeful = [Hope { distance: 0, color: 0 }; dye_count], count = 0, cut = Cut.empty<n>()
   while colors != 0 {
     color = colors.trailing_zeros()
     colors &= colors - 1
     child = @board.play(position, :color(color))
-    if not @look_up(child, moves - 1, whole, edit cut)
+    if not @look_up(known, child, moves - 1, whole, edit cut)
         and @flood(child, moves - 1, edit cut) is some(distance) {
       hopeful[count] = Hope { distance: u32(distance), color: u8(color) }
       count += 1
@@ -65,7 +75,7 @@ simd fn Analyst.refute<n>(edit self, position: Position<n>, moves: Size) -> Cut<
   hopeful[..count].sort_by(hope => hope.distance)
   for at, hope in hopeful[..count] {
     child = @board.play(position, :color(hope.color))
-    if at == 0 or not @look_up(child, moves - 1, whole, edit cut) {
+    if at == 0 or not @look_up(known, child, moves - 1, whole, edit cut) {
       cut = try @refute(child, moves - 1)
     }
 
@@ -84,22 +94,22 @@ type Hope { distance: u32, color: u8 }
 // since a smaller cut holds more positions back.
 simd fn Analyst.look_up<n>(
   edit self,
+  known: [read Cut<n>],
   position: Position<n>,
   moves: Size,
   whole: Cut<n>,
   edit best: Cut<n>,
 ) -> Bool {
-  library = @known[moves]
   var fewest = Int.max_value()
-  library.each_holding_back(
-    position,
-    at => keep_smaller(library.cuts[at], whole, edit best, edit fewest),
-  )
+  for cut in known {
+    if cut.holds_back(position) { keep_smaller(cut, whole, edit best, edit fewest) }
+  }
+
   for cut in @found[moves] {
     if cut.holds_back(position) { keep_smaller(cut, whole, edit best, edit fewest) }
   }
 
-  @work_left -= 2 + library.cuts.size / 512 + @found[moves].size / 64
+  @work_left -= 1 + (known.size + @found[moves].size) / 32
   fewest < Int.max_value()
 }
 

@@ -1,46 +1,66 @@
 // The cuts that have been found for one number of moves, with an index to search them by.
 import ./cut { Cut, Position }
-import ./lanes { Lanes, all_lanes, lane_count, no_lanes, transpose }
+import ./lanes { Lanes, first_lanes, lane_count, no_lanes, transpose }
 
-// Each 512 cuts have a page, where a dip's column has the lanes of the cuts that include it. Cuts
-// are indexed 64 at a time, and a lane that's not in use yet includes every dip.
-pub type Library<n> { pub readonly cuts: List<Cut<n>>, pages: List<List<Lanes>> }
+// Up to 512 cuts. A dip's column has the lanes of the cuts that include it, but cuts only get into
+// the columns 64 at a time.
+type Page<n> { cuts: List<Cut<n>>, columns: List<Lanes> }
 
-pub fn Library.new<n>() -> Library<n> { Library { cuts: [], pages: [] } }
+pub type Library<n> { pages: List<Page<n>> }
 
-pub simd fn Library.add<n>(edit self, cut: Cut<n>) {
-  @cuts.push(cut)
-  if @cuts.size % 64 > 0 { return }
+// Old cuts are forgotten, since it's quicker to find one again than to keep searching them all.
+const max_pages = 16
 
+// A search reads no more pages once it has found this many cuts.
+const enough_cuts = 64
+
+pub fn Library.new<n>() -> Library<n> { Library { pages: [] } }
+
+pub fn Library.page_count<n>(self) -> Size { @pages.size }
+
+pub fn Library.add<n>(edit self, cut: Cut<n>) {
+  if (@pages.last()?.cuts.size else lane_count) == lane_count {
+    if @pages.size == max_pages { @pages.remove(0) }
+    @pages.push(Page { cuts: [], columns: [] })
+  }
+
+  edit page = @pages[@pages.size - 1]
+  page.cuts.push(cut)
+  if page.cuts.size % 64 == 0 { page.index_newest() }
+}
+
+simd fn Page.index_newest<n>(edit self) {
   first = @cuts.size - 64
-  if first % lane_count == 0 { @pages.push(List.filled(64 * n, all_lanes)) }
   var tiles = List.filled(8 * n, no_lanes)
-  for at, each in @cuts[first..] {
-    for k in 0..n { tiles[k / 8 * 64 + at].words[k % 8] = each.dips.words[k] }
+  for at, cut in @cuts[first..] {
+    for k in 0..n { tiles[k / 8 * 64 + at].words[k % 8] = cut.dips.words[k] }
   }
 
   transpose(edit tiles)
-  for dip, edit column in @pages[first / lane_count] {
-    column.words[first / 64 % 8] = tiles[dip / 512 * 64 + dip % 64].words[dip / 64 % 8]
+  @columns.grow_to(64 * n, no_lanes)
+  for dip, edit column in @columns {
+    column.words[first / 64] = tiles[dip / 512 * 64 + dip % 64].words[dip / 64 % 8]
   }
 }
 
-// Visits the number of each cut that holds the position back.
-pub inline fn Library.each_holding_back<n>(self, position: Position<n>, visit: fn(Size)) {
+// Returns cuts that hold the position back, from the newest pages.
+pub simd fn Library.holding_back<n>(self, position: Position<n>) -> List<read Cut<n>> {
   // Nearly every cut that the position has got into includes a dip at its edge.
-  edge = position.reach.without(position.made)
-  indexed = @cuts.size.round_down(64)
-  for number, page in @pages {
-    var entered = no_lanes
-    edge.each(dip => { entered = entered.union(page[dip]) })
-    if entered == all_lanes { continue }
-    all_lanes.without(entered).each(lane => {
-      at = number * lane_count + lane
-      if at < indexed and @cuts[at].holds_back(position) { visit(at) }
+  var found = List<read Cut<n>>(), edge = List<u16>()
+  for page in reverse @pages {
+    indexed = page.cuts.size.round_down(64)
+    var lanes = first_lanes(page.cuts.size)
+    if indexed > 0 {
+      if edge.is_empty() { edge = position.reach.without(position.made).members() }
+      for dip in edge { lanes = lanes.without(page.columns[dip]) }
+    }
+
+    lanes.each(lane => {
+      if page.cuts[lane].holds_back(position) { found.push(page.cuts[lane]) }
     })
+
+    if found.size >= enough_cuts { break }
   }
 
-  for at in indexed..@cuts.size {
-    if @cuts[at].holds_back(position) { visit(at) }
-  }
+  found
 }

@@ -17,7 +17,7 @@ import ./packing { Rows }
 const desk_count = 4
 
 // The desks share what they've found after each shift.
-const min_shift = 300
+const min_shift = 1000
 const max_shift = 4000
 pub const min_work = desk_count * min_shift
 
