@@ -12,19 +12,12 @@ import ./packing { Rows }
 // A row begins with its dips, and its tokens make up the rest of its state. These count columns.
 pub data Widths { dips: Size, state: Size }
 
-// Fewer rows than this aren't worth sharing between cores.
-const min_shared = 2048
-
 // Returns the picked rows that aren't covered by another in their cluster, with similar ones
 // together. All have to be the same number of moves from the start.
 pub fn sift(rows: Rows, widths: Widths, edit picks: [u32]) -> List<u32> {
   if picks.size <= lane_count { return uncovered(rows, widths.state, picks) }
 
   middle = split(rows, widths.dips, edit picks)
-  if picks.size < min_shared {
-    return sift(rows, widths, edit picks[..middle]) + sift(rows, widths, edit picks[middle..])
-  }
-
   halves = [0, middle, picks.size]
   parallel.map_parts(edit picks, halves, (_, edit half) => sift(rows, widths, edit half)).flatten()
 }

@@ -9,7 +9,7 @@ type Page<n> { cuts: List<Cut<n>>, columns: List<Lanes> }
 pub type Library<n> { pages: List<Page<n>> }
 
 // Old cuts are forgotten, since it's quicker to find one again than to keep searching them all.
-const max_pages = 16
+const max_pages = 5
 
 // A search reads no more pages once it has found this many cuts.
 const enough_cuts = 64

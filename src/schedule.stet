@@ -19,8 +19,9 @@ const first_width = 300
 // The allowance is four times as large each time, and a depth may have a quarter of what's left.
 const first_allowance = 150_000
 
-// A larger batch sifts better, but its states each take a row of memory.
-const max_rows = 1 << 17
+// A larger batch sifts better, but its states each take a row of memory. So batches only grow past
+// this size as the search does.
+const base_batch = 1 << 14
 
 pub type StateLimit = Int where 0 <= it <= 4_000_000_000
 
@@ -37,6 +38,7 @@ pub fn run(edit search: Search, limits: Limits) {
   var allowance: Size = 0
   while search.front() is not none and budget.next_batch(search) > 0 {
     dive(edit search, width, allowance, budget)
+    search.begin_studying()
     raise_bound(edit search, allowance / dive_share, budget)
     allowance = min(max(first_allowance, 4 * allowance), limits.states)
     width = min(2 * width, limits.states)
@@ -76,9 +78,9 @@ fn raise_bound(edit search: Search, quota: Size, budget: Budget) {
 // Returns how many states the next batch may have, which is 0 once a limit has been reached.
 fn Budget.next_batch(self, search: Search) -> Size {
   if Clock.monotonic() - @started >= @limits.time { return 0 }
-  min(@max_batch, @limits.states - search.sifted)
+  min(min(@max_batch, base_batch + search.sifted / 64), @limits.states - search.sifted)
 }
 
 // The clock is only read between batches, so each is held to about a second of one core's work. It
 // isn't timed, since the answer would then differ between runs.
-fn max_batch_for(work_per_state: Size) -> Size { min(max_rows, (1 << 34) / max(1, work_per_state)) }
+fn max_batch_for(work_per_state: Size) -> Size { (1 << 32) / max(work_per_state, 1 << 14) }

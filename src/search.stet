@@ -24,6 +24,7 @@ pub type Search {
   hurdles: Hurdles = Hurdles.new(),
   tutor: Tutor? = none,
   study_time: Size = 0,
+  is_studying: Bool = false,
   pub readonly best: List<Dye>?,
   pub readonly sifted: Int = 0,
   pub readonly dropped: Int = 0,
@@ -107,14 +108,19 @@ fn Search.expand_rows(edit self, depth: Size, rows: Rows, picks: [u32]) {
   })
 }
 
-// The tutor gets this much work for each state that's expanded, and this much more for each batch.
-const study_rate = 8
-const batch_study = 100
+// Until a dive has found a good solution to beat, every endgame is easy, and studying is a waste.
+pub fn Search.begin_studying(edit self) { @is_studying = true }
+
+// A state that's farther than this from its forced moves earns no more study than one that isn't.
+const max_lead = 32
 
 // Gives the tutor its share of the work, once there's a solution to beat.
 fn Search.study(edit self, depth: Size, rows: Rows, picks: [u32]) {
+  if not @is_studying { return }
   moves = (@best?.size else return) - 1 - depth
-  @study_time += batch_study + study_rate * picks.size
+
+  // Ruling out a state is worth more if it's farther from the end.
+  @study_time += picks.size * (moves - @expander.circuit.colors.size - 2).clamp(0, max_lead) / 2
   if @study_time < min_work { return }
 
   var tutor = @tutor.take() else Tutor.new(@expander.circuit)

@@ -18,31 +18,30 @@ const desk_count = 4
 
 // The desks share what they've found after each shift.
 const min_shift = 1000
-const max_shift = 4000
+const max_shift = 8000
 pub const min_work = desk_count * min_shift
 
-// The first endgames have a move for each color, and this many more.
-const first_extra = 6
-
-// Endgames get a move longer after this many are won, and a move shorter when one is given up.
-const wins_per_move = 4
+// A sample's first endgame has a move for each color, and at least this many more. Each one that's
+// won is followed by a longer one, since the shortest that fails has the smallest cut.
+const first_extra = 4
+const length_step = 3
 
 // An endgame is given up when it has taken this much work, plus a share of all the work so far.
-const base_patience = 2000
-const patience_share = 64
+const base_patience = 4000
+const patience_share = 32
 
 // An endgame starts at least this many moves after its sample, or it would be too like it.
-const min_lead = 2
+const min_lead = 1
 
 // The states of a batch, each of which has `moves` left to beat the best solution.
 pub data Samples { rows: read Rows, picks: [u32], moves: Size }
 
-// `hurdle` is for the endgame that was one move longer, if that's been refuted.
-type Lesson<n> { position: Position<n>, moves: Size, hurdle: Hurdle? = none, work: Size = 0 }
+// A sample with `moves` left, of which the last `length` are being played out. That has taken
+// `work` so far.
+type Lesson<n> { position: Position<n>, moves: Size, length: Size, work: Size = 0 }
 
-// `horizon` is how long an endgame is, counted in wins. `lesson` is the one that the last shift
-// didn't finish.
-type Desk<n> { rng: random.Rng, horizon: Size, lesson: Lesson<n>?, work: Size = 0 }
+// `lesson` is the one that the last shift didn't finish, and `work` is all that's been done.
+type Desk<n> { rng: random.Rng, lesson: Lesson<n>?, work: Size = 0 }
 
 // What a desk has to show for one shift.
 type Report<n> { desk: Desk<n>, cuts: List<List<Cut<n>>>, hurdles: List<(Size, Hurdle)> }
@@ -72,9 +71,8 @@ pub fn Tutor.study(edit self, samples: Samples, work: Size, edit hurdles: Hurdle
 }
 
 fn Course.new<n>(circuit: Circuit) -> Course<n> {
-  horizon = wins_per_move * (circuit.colors.size + first_extra)
   desks: List<Desk<n>> =
-    List.filled_by(desk_count, seed => Desk { rng: random.new(seed), horizon, lesson: none })
+    List.filled_by(desk_count, seed => Desk { rng: random.new(seed), lesson: none })
   Course { board: Board.new<n>(circuit), libraries: [], desks }
 }
 
@@ -95,35 +93,34 @@ fn Course.study<n>(edit self, samples: Samples, work: Size, edit hurdles: Hurdle
   }
 }
 
-// After a refutation, it tries the endgame that starts a move later, since that has a smaller cut.
 simd fn Course.shift<n>(self, take desk: Desk<n>, samples: Samples, work: Size) -> Report<n> {
   var analyst = Analyst.new(@board, @libraries, work), hurdles = List<(Size, Hurdle)>()
   while analyst.work_left > 0 {
     before = analyst.work_left
-    if desk.lesson is none { analyst.work_left -= samples.moves + 10 }
+    if desk.lesson is none { analyst.work_left -= 10 }
     lesson = desk.lesson.take() else @draw_lesson(samples, edit desk)
-    outcome = analyst.judge(lesson.position, lesson.moves) catch _ {
+    var position = lesson.position
+    for _ in lesson.length..lesson.moves {
+      position = @board.play(position, @board.easy_move(position))
+    }
+
+    analyst.work_left -= lesson.moves - lesson.length
+    outcome = analyst.judge(position, lesson.length) catch _ {
       spent = lesson.work + before - analyst.work_left
       if spent < base_patience + desk.work / patience_share {
         desk.lesson = Lesson { ..lesson, work: spent }
-      } else {
-        desk.horizon = max(0, desk.horizon - wins_per_move)
-        if lesson.hurdle is some(hurdle) { hurdles.push((lesson.moves + 1, hurdle)) }
       }
 
       break
     }
 
-    if outcome is some(cut) and lesson.moves > 0 {
+    if outcome is some(cut) {
+      hurdles.push((lesson.length, Hurdle { dips: @board.entrances(cut), colors: cut.colors }))
+    } else if lesson.length < lesson.moves - min_lead {
       desk.lesson = Lesson {
-        position: @board.play(lesson.position, @board.easy_move(lesson.position)),
-        moves: lesson.moves - 1,
-        hurdle: Hurdle { dips: @board.entrances(cut), colors: cut.colors },
+        ..lesson,
+        length: min(lesson.length + length_step, lesson.moves - min_lead),
       }
-    } else if lesson.hurdle is some(hurdle) {
-      hurdles.push((lesson.moves + 1, hurdle))
-    } else if lesson.moves == desk.horizon / wins_per_move {
-      desk.horizon += 1
     }
   }
 
@@ -132,9 +129,11 @@ simd fn Course.shift<n>(self, take desk: Desk<n>, samples: Samples, work: Size) 
 }
 
 inline fn Course.draw_lesson<n>(self, samples: Samples, edit desk: Desk<n>) -> Lesson<n> {
-  var position =
+  position =
     @board.position(samples.rows.mask_at(samples.picks[desk.rng.below(samples.picks.size)]))
-  moves = (samples.moves - min_lead).clamp(0, desk.horizon / wins_per_move)
-  for _ in moves..samples.moves { position = @board.play(position, @board.easy_move(position)) }
-  Lesson { position, moves, hurdle: none }
+  length = (samples.moves - min_lead).clamp(
+    0,
+    @board.color_count() + first_extra + desk.rng.below(length_step),
+  )
+  Lesson { position, moves: samples.moves, length }
 }
