@@ -13,11 +13,13 @@ import ./search { Search }
 // For this many states in a dive's allowance, one is then taken by its bound.
 const dive_share = 16
 
-// A dive takes at least this many states at each depth, and that doubles each time.
-const first_width = 300
+const max_first_width = 300
+const large_work = 400_000
 
-// The allowance is four times as large each time, and a depth may have a quarter of what's left.
+// The allowance is four times as large each time. A depth may have a quarter of what's left of it,
+// and always gets a small share, so that the dive can go on to a solution.
 const first_allowance = 150_000
+const tail_share = 256
 
 // A larger batch sifts better, but its states each take a row of memory. So batches only grow past
 // this size as the search does.
@@ -34,15 +36,23 @@ pub fn run(edit search: Search, limits: Limits) {
   first = search.front() else return
   max_batch = max_batch_for(search.work_per_state())
   budget = Budget { limits, started: Clock.monotonic(), max_batch }
-  var width: Size = max(1, min(first_width, limits.states / (2 * first.bound)))
-  var allowance: Size = 0
+
+  // On a large map, even a narrow dive might not end before the time does.
+  if search.work_per_state() * first.bound > large_work { dive(edit search, 1, 0, budget) }
+  dive(edit search, first_width(search.work_per_state(), limits.states / first.bound), 0, budget)
+  search.begin_studying()
+
+  var allowance: Size = min(first_allowance, limits.states.ceil_div(2))
   while search.front() is not none and budget.next_batch(search) > 0 {
-    dive(edit search, width, allowance, budget)
-    search.begin_studying()
+    dive(edit search, allowance.ceil_div(tail_share), allowance, budget)
     raise_bound(edit search, allowance / dive_share, budget)
-    allowance = min(max(first_allowance, 4 * allowance), limits.states)
-    width = min(2 * width, limits.states)
+    allowance = min(4 * allowance, (limits.states - search.sifted).ceil_div(2))
   }
+}
+
+// A small map needs only a narrow dive, and a dive has to get to the end within the limit.
+fn first_width(work_per_state: Size, states_per_move: Size) -> Size {
+  min((work_per_state / 100).pow(2), states_per_move / 3).clamp(1, max_first_width)
 }
 
 fn dive(edit search: Search, min_width: Size, allowance: Size, budget: Budget) {
