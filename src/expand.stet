@@ -6,6 +6,7 @@ import ./flood { Flood, Target }
 import ./lanes { Lanes, first_lanes }
 import ./packing { Block }
 import ./puzzle { Puzzle }
+import ./replay { Stored }
 import ./supply { Walls }
 
 // `walls` has an item for each color.
@@ -50,7 +51,10 @@ pub simd fn Expander.expand(self, take block: Block, target: Target) -> Family? 
   }
 
   if moves.is_empty() { return none }
-  Family { parents: Frozen.of(Parents { block, reach: flood.reach }), moves }
+  Family {
+    parents: Frozen.of(Parents { block: Stored.new(@circuit, block), reach: flood.reach }),
+    moves,
+  }
 }
 
 simd fn Expander.play(

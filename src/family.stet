@@ -5,6 +5,7 @@ import ./circuit { Circuit }
 import ./lanes { Lanes, all_lanes, lane_count, no_lanes, transpose, word_in }
 import ./mask { Mask }
 import ./packing { Block, Layout, Rows }
+import ./replay { Stored }
 
 // A parent's lane, under a distance that ranks the children with one estimate. Nearer is better.
 pub type Child { bits: u32 }
@@ -27,7 +28,7 @@ pub data Moves { color: Size, estimate: Size, children: List<Child>, nearest: Si
 pub data Rank { estimate: Int, distance: Size = max_distance }
 
 // `reach` has each dip that's been opened in any of the parents.
-pub data Parents { block: Block, reach: Mask }
+pub data Parents { block: Stored, reach: Mask }
 
 pub data Family { parents: Frozen<Parents>, moves: List<Moves> }
 
@@ -87,10 +88,10 @@ pub simd fn children_of(circuit: Circuit, families: [Family], depth: Size) -> Ro
 // Gives a column to each bit that differs between the parents, or that a move could change.
 fn layout_for(circuit: Circuit, families: [Family], depth: Size) -> Layout {
   var in_all = circuit.empty_mask(depth + 1), in_any = circuit.empty_mask(depth + 1)
-  in_all.add_all(families[0].parents.block.layout.in_all)
+  in_all.add_all(families[0].parents.block.layout().in_all)
   for family in families {
-    for k, word in family.parents.block.layout.in_all.words { in_all.words[k] &= word }
-    in_any.add_all(family.parents.block.layout.in_any)
+    for k, word in family.parents.block.layout().in_all.words { in_all.words[k] &= word }
+    in_any.add_all(family.parents.block.layout().in_any)
     in_any.add_all(family.parents.reach)
   }
 
@@ -131,7 +132,10 @@ simd fn write_children(
   depth: Size,
   edit rows: [u64],
 ) {
-  (before, changes) = parents_and_changes(circuit, family.parents.value, layout, depth)
+  (before, changes) = family.parents.block.with_block(circuit, depth, block => {
+    parents_and_changes(circuit, block, family.parents.reach, layout, depth)
+  })
+
   width = before.size / 64
   var first: Size = 0
   for moves in family.moves {
@@ -149,13 +153,13 @@ simd fn write_children(
 }
 
 // Returns tiles with each parent's row, and with the bits that would flip if it played every color.
-inline fn parents_and_changes(
+simd fn parents_and_changes(
   circuit: Circuit,
-  parents: Parents,
+  block: Block,
+  reach: Mask,
   layout: Layout,
   depth: Size,
 ) -> (List<Lanes>, List<Lanes>) {
-  block = parents.block
   states = block.unpack(circuit.state_bits)
   size = layout.column_count().round_up(64)
   var before = List.filled(size, no_lanes), changes = List.filled(size, no_lanes)
@@ -169,7 +173,7 @@ inline fn parents_and_changes(
         stored += 1
       }
 
-      if bit < circuit.dip_count() and parents.reach.has(bit) {
+      if bit < circuit.dip_count() and reach.has(bit) {
         changes[column] = circuit.open_lanes(states, bit).without(states[bit])
       }
     }

@@ -15,7 +15,7 @@ fn every_move(games: Games, parents: [Played], depth: Size) -> (Family, List<Mas
     moves.push(Moves { color, estimate: 1, children: playing })
   }
 
-  block = block_of(parents.map(parent => games.mask_of(parent)))
+  block = Stored.new(games.circuit, block_of(parents.map(parent => games.mask_of(parent))), 40)
   (Family { parents: Frozen.of(Parents { block, reach }), moves }, children)
 }
 

@@ -145,8 +145,8 @@ fn Search.expand(edit self, depth: Size, count: Size, block_at: pure fn(Int) -> 
     if family.moves.first_where(moves => moves.estimate == 0) is some(last) {
       lane = last.children[0].lane()
       circuit = @expander.circuit
-      @best = circuit.moves_in(family.parents.block.mask_at(lane), depth)
-        + [circuit.colors[last.color].dye]
+      parent = family.parents.block.with_block(circuit, depth, block => block.mask_at(lane))
+      @best = circuit.moves_in(parent, depth) + [circuit.colors[last.color].dye]
       for at, edit layer in @layers { layer.forget_from(depth + 1 - at) }
       return
     }
