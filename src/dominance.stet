@@ -5,7 +5,7 @@
 // within a cluster are compared. One that's missed just goes on being searched.
 import hint
 import parallel
-import ./lanes { Lanes, all_lanes, first_lanes, lane_count, lanes_if, no_lanes, transpose }
+import ./lanes { Lanes, all_lanes, first_lanes, lane_count, lanes_if, no_lanes, transpose, word_in }
 import ./mask { word_below }
 import ./packing { Rows }
 
@@ -106,7 +106,7 @@ simd fn narrow(edit covers: [Lanes], tile: [Lanes], tables: [Lanes; 256]) {
 
   hint.no_inline()
   for lane, edit cover in covers {
-    word = tile[lane & 63].words[lane >> 6]
+    word = word_in(tile, lane)
     var lanes = cover
     for nibble in 0..16 {
       lanes = lanes.intersection(tables[16 * nibble + Int((word >> (4 * nibble)) & 15)])

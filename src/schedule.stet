@@ -13,7 +13,10 @@ import ./search { Search }
 // For this many states in a dive's allowance, one is then taken by its bound.
 const dive_share = 16
 
+// The first dive's states fit in one block, even with ties.
 const max_first_width = 300
+
+// This is the work in a state, times the moves that a solution needs.
 const large_work = 400_000
 
 // The allowance is four times as large each time. A depth may have a quarter of what's left of it,

@@ -17,13 +17,13 @@ import ./puzzle { Puzzle }
 import ./tutor { Samples, Tutor, min_work }
 import ./waiting { Waiting }
 
-// There's a layer for each depth.
+// There's a layer for each depth. The tutor isn't set up until it has earned some work.
 pub type Search {
   expander: Expander,
   layers: List<Waiting>,
   hurdles: Hurdles = Hurdles.new(),
   tutor: Tutor? = none,
-  study_time: Size = 0,
+  study_work: Size = 0,
   is_studying: Bool = false,
   pub readonly best: List<Dye>?,
   pub readonly sifted: Int = 0,
@@ -48,8 +48,7 @@ pub data Front { bound: Size, depth: Size }
 
 pub fn Front.rank(self) -> Rank { Rank { estimate: @bound - @depth } }
 
-// Returns none when the search is over, and nothing can beat the best solution. Taking the
-// shallowest states first means that whatever could surpass a state has been found before its turn.
+// Returns none when the search is over, and nothing can beat the best solution.
 pub fn Search.front(self) -> Front? {
   var front: Front? = none
   for depth, layer in @layers {
@@ -111,8 +110,8 @@ fn Search.expand_rows(edit self, depth: Size, rows: Rows, picks: [u32]) {
 // Until a dive has found a good solution to beat, every endgame is easy, and studying is a waste.
 pub fn Search.begin_studying(edit self) { @is_studying = true }
 
-// A state that's farther than this from its forced moves earns no more study than one that isn't.
-const max_lead = 32
+// A state earns study for each move that it's short of the last few, up to this many.
+const max_earning_moves = 32
 
 // Gives the tutor its share of the work, once there's a solution to beat.
 fn Search.study(edit self, depth: Size, rows: Rows, picks: [u32]) {
@@ -120,11 +119,12 @@ fn Search.study(edit self, depth: Size, rows: Rows, picks: [u32]) {
   moves = (@best?.size else return) - 1 - depth
 
   // Ruling out a state is worth more if it's farther from the end.
-  @study_time += picks.size * (moves - @expander.circuit.colors.size - 2).clamp(0, max_lead) / 2
-  if @study_time < min_work { return }
+  earning_moves = (moves - @expander.circuit.colors.size - 2).clamp(0, max_earning_moves)
+  @study_work += picks.size * earning_moves / 2
+  if @study_work < min_work { return }
 
   var tutor = @tutor.take() else Tutor.new(@expander.circuit)
-  tutor.study(Samples { rows, picks, moves }, replace(edit @study_time, 0), edit @hurdles)
+  tutor.study(Samples { rows, picks, moves }, replace(edit @study_work, 0), edit @hurdles)
   @tutor = tutor
 }
 

@@ -1,6 +1,7 @@
 import random
 import ./bits { Bits }
 import ./board { Board }
+import ./estimate { can_finish }
 import ./helpers { letters, puzzle_of }
 import ./model { Recipe, random_model }
 
@@ -73,4 +74,25 @@ test "each state that leaves the queue is kept, or covered by one that's kept at
   }
 
   expect search.dropped > 0
+}
+
+// The solution to beat is one move too long, so a hurdle that's too high would hide the par.
+test "hurdles don't change the par, with or without scarce dyes" {
+  var rng = random.new(each(0..4))
+  var model = random_model(edit rng, 11, 11, 6, each(false, true))
+  for letter in each("", "ab").bytes { model.supplies[letter] = 4 }
+  shortest = solved(model.text()).best else panic("there's enough dye")
+
+  puzzle = puzzle_of(model.text())
+  var search = Search.new(puzzle, shortest + [Dye(5)])
+  search.begin_studying()
+  while search.front() is some(front) {
+    search.study_work = min_work
+    search.advance(front.depth, front.rank(), 1000)
+  }
+
+  board = Board.new<4>(puzzle)
+  expect search.best is some(moves)
+    and model.is_solution(letters(moves))
+    and not can_finish(board, board.position(board.start), moves.size - 1)
 }

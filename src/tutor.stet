@@ -16,6 +16,9 @@ import ./packing { Rows }
 // Work is shared out in the same way on any number of cores, so that the answer is the same.
 const desk_count = 4
 
+// Work is counted in moves played, and drawing a sample takes about as long as this many.
+const draw_work = 10
+
 // The desks share what they've found after each shift.
 const min_shift = 1000
 const max_shift = 8000
@@ -49,7 +52,7 @@ type Report<n> { desk: Desk<n>, cuts: List<List<Cut<n>>>, hurdles: List<(Size, H
 // There's a library for each length of endgame.
 pub type Course<n> { board: Board<n>, libraries: List<Library<n>>, desks: List<Desk<n>> }
 
-// On a larger map than these masks hold, the endgame is too small a part of the par to matter.
+// A larger map than these masks hold is far too hard to prove, even with hurdles.
 pub type Tutor = narrow(Course<8>) | medium(Course<16>) | wide(Course<32>) | absent
 
 pub fn Tutor.new(circuit: Circuit) -> Tutor {
@@ -97,8 +100,8 @@ simd fn Course.shift<n>(self, take desk: Desk<n>, samples: Samples, work: Size) 
   var analyst = Analyst.new(@board, @libraries, work), hurdles = List<(Size, Hurdle)>()
   while analyst.work_left > 0 {
     before = analyst.work_left
-    if desk.lesson is none { analyst.work_left -= 10 }
-    lesson = desk.lesson.take() else @draw_lesson(samples, edit desk)
+    if desk.lesson is none { analyst.work_left -= draw_work }
+    lesson = desk.lesson.take() else @draw_lesson(samples, edit desk.rng)
     var position = lesson.position
     for _ in lesson.length..lesson.moves {
       position = @board.play(position, @board.easy_move(position))
@@ -128,12 +131,9 @@ simd fn Course.shift<n>(self, take desk: Desk<n>, samples: Samples, work: Size) 
   Report { desk, cuts: analyst.found, hurdles }
 }
 
-inline fn Course.draw_lesson<n>(self, samples: Samples, edit desk: Desk<n>) -> Lesson<n> {
-  position =
-    @board.position(samples.rows.mask_at(samples.picks[desk.rng.below(samples.picks.size)]))
-  length = (samples.moves - min_lead).clamp(
-    0,
-    @board.color_count() + first_extra + desk.rng.below(length_step),
-  )
-  Lesson { position, moves: samples.moves, length }
+inline fn Course.draw_lesson<n>(self, samples: Samples, edit rng: random.Rng) -> Lesson<n> {
+  state = samples.rows.mask_at(samples.picks[rng.below(samples.picks.size)])
+  usual = @board.color_count() + first_extra + rng.below(length_step)
+  length = (samples.moves - min_lead).clamp(0, usual)
+  Lesson { position: @board.position(state), moves: samples.moves, length }
 }

@@ -9,6 +9,7 @@ expect_line() {
 "$PROGRAM" "$(dirname "$0")/../levels/noise.txt" --time 10m > out
 expect_line '^par: +34 \(proved shortest\)$'
 
+# This map takes millions of states, and uses the widest masks that endgames are studied in.
 sh "$(dirname "$0")/../levels/pack.sh" pack 48
 "$PROGRAM" pack/plain1 --states 3000000 --time 10m > out
 expect_line '^search: +3,000,000 states sifted'

@@ -9,3 +9,7 @@ for entry in dips1=33 dips2=30 dips3=30 dips4=29 \
   "$PROGRAM" "pack/${entry%=*}" --time 10m > out
   grep -qE "^par: +${entry#*=} \(proved shortest\)$" out || { echo "$entry: $(cat out)"; exit 1; }
 done
+
+# The answer doesn't depend on how many cores share the work.
+STET_CORES=1 "$PROGRAM" pack/plain2 --time 10m > out
+"$PROGRAM" pack/plain2 --time 10m | cmp - out
