@@ -3,7 +3,6 @@
 // Comparing every pair would cost far more than it saves. A state is usually surpassed by one
 // that's much like it, so a batch is split into clusters of similar states, and only the pairs
 // within a cluster are compared. One that's missed just goes on being searched.
-import hint
 import parallel
 import ./lanes { Lanes, all_lanes, first_lanes, lane_count, lanes_if, no_lanes, transpose, word_in }
 import ./mask { word_below }
@@ -88,23 +87,19 @@ inline fn covering_lanes(take columns: List<Lanes>, count: Size) -> List<Lanes> 
 
   columns.truncate(varying)
   columns.grow_to(varying.round_up(64), no_lanes)
-  var words = copy columns, covers = List.filled(count, used), tables = [all_lanes; 256]
+  var words = copy columns, covers = List.filled(count, used), tables = List.filled(256, all_lanes)
   transpose(edit words)
   for first in 0..varying by 64 {
-    for nibble in 0..16 {
-      fill_table(columns[first + 4 * nibble..][..4], edit tables[16 * nibble..][..16])
-    }
-
+    fill_tables(columns[first..][..64], edit tables)
     narrow(edit covers, words[first..][..64], tables)
   }
 
   covers
 }
 
-simd fn narrow(edit covers: [Lanes], tile: [Lanes], tables: [Lanes; 256]) {
-  require tile.size == 64, covers.size <= lane_count
+simd fn narrow(edit covers: [Lanes], tile: [Lanes], tables: [Lanes]) {
+  require tile.size == 64, tables.size == 256, covers.size <= lane_count
 
-  hint.no_inline()
   for lane, edit cover in covers {
     word = word_in(tile, lane)
     var lanes = cover
@@ -116,14 +111,14 @@ simd fn narrow(edit covers: [Lanes], tile: [Lanes], tables: [Lanes; 256]) {
   }
 }
 
-// Sets the AND of each subset of four columns, apart from the empty one.
-simd fn fill_table(columns: [Lanes], edit table: [Lanes]) {
-  require columns.size == 4, table.size == 16
+// Each four columns get a table, with the AND of each subset. The empty subset is left as it is.
+simd fn fill_tables(columns: [Lanes], edit tables: [Lanes]) {
+  require columns.size == 64, tables.size == 256
 
-  hint.no_inline()
-  for bit in 0..4 {
-    for lower in 0..1 << bit {
-      table[(1 << bit) + lower] = table[lower].intersection(columns[bit])
+  for at, column in columns {
+    (first, half) = (at / 4 * 16, 1 << (at % 4))
+    for subset in first..first + half {
+      tables[subset + half] = tables[subset].intersection(column)
     }
   }
 }

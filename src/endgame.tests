@@ -1,4 +1,5 @@
 import random
+import ./bits { Bits }
 import ./games { random_games }
 import ./model { random_model }
 
@@ -43,6 +44,38 @@ test "an endgame is refuted exactly when it can't be won" (seed: u32, has_two_di
 }
 
 test "so it is on larger maps" { check_endgames(each(0..8), 6, each(4, 5), each(false, true)) }
+
+// Tries every move from the best position that the cut holds back, which real play may never reach.
+fn can_beat(board: Board<8>, cut: Cut<8>, moves: Int) -> Bool {
+  reach = board.all_dips.without(cut.dips)
+  var positions: List<Position<8>> = [
+    Position { made: Bits.empty<8>(), reach, unfinished: cut.colors },
+  ]
+  for _ in 0..moves {
+    for position in positions.take() {
+      for color in 0..board.color_count() {
+        positions.push_unique(Position {
+          ..board.play(position, :color(color)),
+          made: position.made,
+        })
+      }
+    }
+  }
+
+  positions.any(position => position.unfinished == 0)
+}
+
+test "a cut holds for every position behind it" {
+  var rng = random.new(each(0..10))
+  games = random_games(random_model(edit rng, 5, 5, 4, each(false, true)), 1, 1, 0)
+  (board, libraries) = (Board.new<8>(games.circuit), List.filled(12, Library.new<8>()))
+  var analyst = Analyst.new(board, libraries, 1_000_000)
+  for moves in 0..12 {
+    _ = analyst.judge(board.position(games.circuit.start()), moves)
+  }
+
+  for moves, cuts in analyst.found { expect not cuts.any(cut => can_beat(board, cut, moves)) }
+}
 
 test "it stops when its work runs out" {
   var rng = random.new(1)
