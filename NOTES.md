@@ -6,8 +6,10 @@ SPEC.md is a brief, so these were decided here. The owner may want them otherwis
 - **Does a dip spread?** No. A move dips only the regions that touched the patch as it began. This shows only where a plain region lies behind a two-dip region of its own color, or the other way round: the far one takes another move.
 - **Do the two dips have to be in a row?** No. A first dip never wears off.
 - **Does "dropped only when" forbid a bound?** It's read as a rule about states that could still improve the par. The search doesn't queue a state that can't finish on the dye that's left, or can't beat a solution in hand, since a best-first search would never get to it. Nor does it try the alternatives to a forced move.
+- **What counts as progress?** Every dip. So a state isn't surpassed by one that has only reached a region which it has absorbed, even if that region leads nowhere new. Counting only the regions reached and the colors finished would be a looser rule, and in a trial it left about a sixth as many states.
+- **How strictly is the search best-first?** Most states are taken in dives, which take the lowest bounds at one depth after another. Between dives, it takes the lowest bound at any depth. A state that's passed over goes on waiting.
 - **What is greedy play?** Each move takes the dye that absorbs the most cells at once. Ties go to the dye that gives the most cells a first dip, and then to the earlier letter. It doesn't save dye, so it can get stuck.
-- **How large can a level be?** The widest mask has 16,384 bits, which holds about 150 by 150 cells of six-color noise. A level takes a bit for each dip that its regions need, and one for each use of a scarce dye. A larger one is refused. A wider mask is one more line in src/solver.stet, but the neighbor masks grow with its square.
+- **How large can a level be?** The widest mask has 16,384 bits, which holds about 150 by 150 cells of six-color noise. A level takes a bit for each dip that its regions need, and one for each use of a scarce dye. A larger one is refused. Dips and moves are counted in 16 bits, so the limit in src/solver.stet could be doubled at most.
 
 ## Rules that must always hold
 1. The solution that I'm given dyes the whole map, in as many moves as the par.
@@ -21,6 +23,8 @@ SPEC.md is a brief, so these were decided here. The owner may want them otherwis
 - The region that the patch starts on needs no dips, even if it's a capital.
 - The same dye may be played twice in a row, and each move uses one of its supply.
 - A dye is scarce only if its supply is less than the dips that its color needs. A larger supply can't run out, so states aren't compared by it.
+- If several solutions are shortest, any of them may be printed. Which one, the counts of states, and what a stopped search has found can all differ between versions.
+- A surpassed state isn't always noticed, and is then searched like any other.
 - A supply for a color that isn't on the map is allowed.
 - A mistake in a level is reported with its line, or a cut-off cell with its row and column. Only the first is reported.
 - Greedy play's excess is a percentage of the par that's printed, rounded to the nearest whole number, even if that par is only the best found.

@@ -13,14 +13,14 @@ The player has one patch, and each move picks a dye. Every region of that color 
     solution: g r g b b y r g y b g r
     greedy:   stuck after 15 moves, with 1 cell left
               g r b y g b b r y g b r y g b
-    search:   40 states sifted, 6 dropped as surpassed
+    search:   59 states sifted, 10 dropped as surpassed
 
 With no file, it reads standard input. The search stops after `--time` (30s by default) or `--states` (100 million), and a par that it hasn't proved by then says so:
 
     $ tmp/main levels/keep.txt --states 20 | grep par:
     par:      12 (best found; the shortest is at least 11)
 
-A run gives the same answer every time, unless it's stopped by the clock.
+A run gives the same answer every time, on any number of cores, unless it's stopped by the clock.
 
 | Exit code | Meaning |
 |-|-|
@@ -41,16 +41,22 @@ A run gives the same answer every time, unless it's stopped by the clock.
 A small letter is a color, a capital is that color needing two dips, and a period is a hole. Cells with the same symbol that share an edge are one region. The rows have to be equally long, and holes mustn't cut any cell off from the start.
 
 ## How it works
-A state is one bitmask, with a bit for each dip that's been made and for each use of a scarce dye that's left (src/board.stet). So one state surpasses another exactly when it has all of its bits, and a shelf of kept states tests that 512 at a time (src/shelf.stet). A color whose remaining regions all touch the patch is a forced move. The search is best-first (src/search.stet), and takes turns with quick dives for a good solution (src/schedule.stet).
+- **States.** A state is one bitmask, with a bit for each dip that's been made and for each use of a scarce dye that's left. They're stored and played 512 at a time, with a column for each bit that differs between them (src/packing.stet, src/circuit.stet).
+- **Search.** It's best-first (src/search.stet). Dives take the best states at each depth in turn, and between them it takes those with the lowest bound of all (src/schedule.stet). A color whose remaining regions all touch the patch is a forced move.
+- **Dominance.** One state surpasses another exactly when it has all of its bits. A batch is split into clusters of similar states, and every pair in a cluster is compared (src/dominance.stet).
+- **The bound.** An easier game, where one move can dip every color, says how many moves a state needs at least (src/flood.stet). The search sharpens that as it runs, by playing out some of that game's endings in full, and learning why they fail (src/tutor.stet).
 
-These are single maps of random noise in six colors, on four cores. Maps of one size vary a lot.
+These are maps of random noise in six colors, on four cores with AVX-512. Maps of one size vary a lot. `levels/pack.sh FOLDER` writes a pack of twelve: four plain ones, and eight smaller ones with two-dip cells, half of which have two scarce dyes. A pack's time is for all twelve, and its memory is for the largest.
 
 | Map | Result | States | Time | Memory |
 |-|-|-:|-:|-:|
-| 20 by 20 | proved | 8,000 | 0.01 s | 3 MB |
-| 26 by 26 (levels/noise.txt) | proved | 2 million | 3 s | 90 MB |
-| 30 by 30 | proved | 4.8 million | 14 s | 170 MB |
-| 140 by 140 | best found | 230,000 | 30 s | 210 MB |
+| 26 by 26 (levels/noise.txt) | proved | 37,000 | 0.013 s | 7 MB |
+| The pack, at 26 and 18 a side | proved | 500,000 | 0.14 s | 11 MB |
+| The pack, at 38 and 30 a side, with 8 uses | proved | 7 million | 2.9 s | 50 MB |
+| 50 by 50 | proved | 28 million | 21 s | 280 MB |
+| 140 by 140 | best found | 18 million | 30 s | 820 MB |
+
+On a level that's far too hard to prove, memory grows by about 50 bytes for each state sifted, which can be a few GB in 30 s if it has many colors. A lower `--states` or `--time` holds that down.
 
 ## What's proved, checked and tested
 **Checked on every run.** A referee, which uses none of the bitmasks, replays the solution to see that it dyes the whole map and stays within the supplies. The program panics if it doesn't.
@@ -63,4 +69,6 @@ These are single maps of random noise in six colors, on four cores. Maps of one 
 **Only tested,** mostly against a slow model that plays cell by cell and tries every move:
 - A par that's labeled as proved is the shortest, "at least" is true wherever the search stops, and an unsolvable level has no solution.
 - A state is dropped only when another has at least its progress and supplies in no more moves.
+- The code that plays and bounds 512 states at once agrees with plain versions that take one at a time (src/board.tests, src/estimate.tests).
+- What's learned from an endgame never rules out a state that could finish in time.
 - Reading a level, collapsing it into regions, the referee's replay, greedy play and the printed report.
