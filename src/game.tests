@@ -1,30 +1,30 @@
 import ./helpers { dyes, letters, puzzle_of }
 import ./model { Recipe }
 
-fn solves(text: Str, moves: Str) -> Bool { is_solution(puzzle_of(text), dyes(moves)) }
+fn accepts(text: Str, moves: Str) -> Bool { is_solution(puzzle_of(text), dyes(moves)) }
 
 test "a move absorbs only the neighbors of its color" {
-  expect solves("abcb", "bcb") and not solves("abcb", "bc") and not solves("abcb", "cbb")
+  expect accepts("abcb", "bcb") and not accepts("abcb", "bc") and not accepts("abcb", "cbb")
 }
 
 test "a capital region needs two dips, which needn't be in a row" {
-  expect solves("aB", "bb") and not solves("aB", "b")
-  expect solves("aB\nc.", "bcb")
+  expect accepts("aB", "bb") and not accepts("aB", "b")
+  expect accepts("aB\nc.", "bcb")
 }
 
 test "a region that has had one dip isn't part of the patch" {
-  expect not solves("aBc", "bcb") and solves("aBc", "bbc")
+  expect not accepts("aBc", "bcb") and accepts("aBc", "bbc")
 }
 
 test "a dip doesn't spread to a region that it uncovers" {
-  expect not solves("aBb", "bb") and solves("aBb", "bbb")
+  expect not accepts("aBb", "bb") and accepts("aBb", "bbb")
 }
 
-test "the start needs no dips" { expect solves("A", "") }
+test "the start needs no dips" { expect accepts("A", "") }
 
 test "a solution can't use more dye than there is, even on a move that does nothing" {
-  expect solves("abcb\ndye b 2", "bcb")
-  expect not solves("abcb\ndye b 1", "bcb") and not solves("abcb\ndye b 2", "bbcb")
+  expect accepts("abcb\ndye b 2", "bcb")
+  expect not accepts("abcb\ndye b 1", "bcb") and not accepts("abcb\ndye b 2", "bbcb")
 }
 
 type FirstFour = Int where 0 <= it < 4

@@ -3,7 +3,7 @@ import ./level { Level, Paint, Supplies }
 
 // A connected area of cells with the same paint. Its neighbors are the regions that share an edge
 // with it, in order.
-pub data Region { paint: Paint, cell_count: Size, neighbors: List<Size> }
+pub data Region { paint: Paint, cell_count: Size, neighbors: List<Size> } where cell_count > 0
 
 // The patch starts as region 0, and the others are numbered outward from it.
 pub data Puzzle { regions: List<Region>, supplies: Supplies }

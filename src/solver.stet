@@ -1,8 +1,9 @@
 // Runs the search until it's over or reaches a limit, and says what's known about the par.
 import ./circuit { bits_needed }
-import ./game { is_solution, is_within }
+import ./game { is_solution }
 import ./level { Dye }
 import ./puzzle { Puzzle }
+import ./rules { solves }
 import ./schedule { Limits }
 import ./search { Search }
 
@@ -21,9 +22,7 @@ pub data TooLarge { bits: Int }
 
 // `known` is a solution to beat, if there is one.
 pub fn solve(puzzle: Puzzle, known: List<Dye>?, limits: Limits) -> Outcome {
-  claim if succeeds and result.verdict.solution() is some(moves) {
-    is_solution(puzzle, moves) and is_within(puzzle.supplies, moves)
-  }
+  claim if succeeds and result.verdict.solution() is some(moves) { solves(puzzle, moves) }
 
   bits = bits_needed(puzzle)
   if bits > max_bits { fail TooLarge { bits } }
