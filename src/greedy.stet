@@ -2,13 +2,24 @@
 import ./game { Game, Gain }
 import ./level { Dye, Supplies, dye_count }
 import ./puzzle { Puzzle }
+import ./rules { dyes_all, is_within }
 
 // The player is stuck if cells are left, since then every dye that would help has run out.
 pub data Greedy { moves: List<Dye>, cells_left: Int }
 
 pub fn Greedy.play(puzzle: Puzzle) -> Greedy {
+  claim is_within(puzzle.supplies, result.moves)
+  claim (result.cells_left == 0) == dyes_all(puzzle, result.moves)
+
   var game = Game.new(puzzle), moves = List<Dye>(), supplies = puzzle.supplies
   while best_dye(game.gains(), supplies) is some(dye) {
+    invariant game.puzzle == puzzle, game.moves == moves
+    invariant every each in 0..dye_count {
+      if puzzle.supplies[each] is some(supply) {
+        supplies[each] is some(left) and left + moves.count(move => move == each) == supply
+      }
+    }
+
     game.play(dye)
     moves.push(dye)
     if supplies[dye] is some(supply) { supplies[dye] = supply - 1 }

@@ -8,7 +8,7 @@
 //
 // The first dive is narrow, and usually finds the par. Each later one has an allowance of states,
 // which it spends from the top down, since a state that's ruled out early spares all below it.
-import ./search { Search }
+import ./search { Search, is_no_longer }
 
 // For this many states in a dive's allowance, one is then taken by its bound.
 const dive_share = 16
@@ -36,6 +36,8 @@ type Budget { limits: Limits, started: MonotonicTime, max_batch: Size }
 
 // Advances the search until it's over, or has reached a limit.
 pub fn run(edit search: Search, limits: Limits) {
+  claim is_no_longer(search.best, old search.best)
+
   first = search.front() else return
   max_batch = max_batch_for(search.work_per_state())
   budget = Budget { limits, started: Clock.monotonic(), max_batch }

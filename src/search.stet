@@ -29,9 +29,17 @@ pub type Search {
   pub readonly sifted: Int = 0,
   pub readonly dropped: Int = 0,
 }
+  claim every method { is_no_longer(@best, old @best) }
+
+// A solution is only ever replaced by one that's at least as short.
+pub spec fn is_no_longer(new: List<Dye>?, earlier: List<Dye>?) -> Bool {
+  if earlier is some(moves) { new is some(shorter) and shorter.size <= moves.size }
+}
 
 // `known` is a solution to beat, if there is one.
 pub fn Search.new(puzzle: Puzzle, take known: List<Dye>?) -> Search {
+  claim is_no_longer(result.best, known)
+
   var search = Search { expander: Expander.new(puzzle), layers: [Waiting.new()], best: known }
   if puzzle.regions.size == 1 {
     search.best = List<Dye>()

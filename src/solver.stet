@@ -23,6 +23,9 @@ pub data TooLarge { bits: Int }
 // `known` is a solution to beat, if there is one.
 pub fn solve(puzzle: Puzzle, known: List<Dye>?, limits: Limits) -> Outcome {
   claim if succeeds and result.verdict.solution() is some(moves) { solves(puzzle, moves) }
+  claim if succeeds and known is some(rival) {
+    result.verdict.solution() is some(moves) and moves.size <= rival.size
+  }
 
   bits = bits_needed(puzzle)
   if bits > max_bits { fail TooLarge { bits } }
