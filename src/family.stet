@@ -34,10 +34,45 @@ pub data Family { parents: Frozen<Parents>, moves: List<Moves> }
 
 pub inline fn Family.size(self) -> Size { @moves.sum(moves => moves.children.size) }
 
+// The children that have an estimate, or only those of them that are one particular state.
+pub data Selection { estimate: Int, state: ChildOf? = none }
+pub data ChildOf { parents: Frozen<Parents>, color: Size, child: Child }
+
+pub spec fn Family.count(self, selection: Selection) -> Int {
+  claim result >= 0
+
+  count_in(@parents, @moves, selection)
+}
+
+pub spec fn count_in(parents: Frozen<Parents>, all_moves: [Moves], selection: Selection) -> Int {
+  all_moves.sum(moves => moves.count(parents, selection))
+}
+
+pub spec fn Moves.count(self, parents: Frozen<Parents>, selection: Selection) -> Int {
+  claim 0 <= result <= @children.size
+
+  if @estimate != selection.estimate { return 0 }
+  state = selection.state else return @children.size
+  if state.parents == parents and state.color == @color {
+    @children.count_of(state.child)
+  } else {
+    0
+  }
+}
+
 // Removes up to `count` of the children that rank no worse than the limit, if there are any.
 pub fn Family.take_up_to(edit self, limit: Rank, count: Size) -> Family? {
+  claim every selection: Selection {
+    @count(selection) + (if result is some(part) { part.count(selection) } else { 0 })
+      == (old self).count(selection)
+  }
+
   var taken = List<Moves>(), left = count
   for edit moves in @moves {
+    invariant every selection: Selection {
+      @count(selection) + count_in(@parents, taken, selection) == (old self).count(selection)
+    }
+
     farthest = if moves.estimate < limit.estimate { max_distance } else { limit.distance }
     if moves.estimate > limit.estimate or moves.nearest > farthest or left == 0 { continue }
     children = moves.take_within(farthest, left)
@@ -53,10 +88,22 @@ pub fn Family.take_up_to(edit self, limit: Rank, count: Size) -> Family? {
 }
 
 fn Moves.take_within(edit self, farthest: Size, count: Size) -> List<Child> {
+  claim @color == old @color, @estimate == old @estimate
+  claim @children.size + result.size == old @children.size
+  claim every child: Child {
+    @children.count_of(child) + result.count_of(child) == (old @children).count_of(child)
+  }
+
   if farthest == max_distance and @children.size <= count { return @children.take() }
 
   var near = copy @children, size = 0
   for at in 0..@children.size {
+    invariant every later in at..@children.size { @children[later] == (old @children)[later] }
+    invariant every each: Child {
+      @children[..at - size].count_of(each) + near[..size].count_of(each)
+        == (old @children)[..at].count_of(each)
+    }
+
     child = @children[at]
     near[size] = child
     @children[at - size] = child

@@ -1,5 +1,5 @@
 // The states that are waiting to be searched at one depth.
-import ./family { Family, Rank }
+import ./family { Family, Rank, Selection, count_in }
 
 // How many states have an estimate.
 type Bucket { estimate: Size, size: Size }
@@ -7,10 +7,39 @@ type Bucket { estimate: Size, size: Size }
 // The buckets are in order of their estimates, and none is empty. Neighboring families hold similar
 // states, so they're taken together.
 pub type Waiting { families: List<Family> = [], buckets: List<Bucket> = [] }
+  claim is_in_order(@buckets), every bucket in @buckets { bucket.size > 0 }
+  claim every estimate: Int {
+    tally(@buckets, estimate) == count_all(@families, Selection { estimate })
+  }
+
+spec fn is_in_order(buckets: [Bucket]) -> Bool {
+  every later in 0..buckets.size {
+    every at in 0..later { buckets[at].estimate < buckets[later].estimate }
+  }
+}
+
+spec fn tally(buckets: [Bucket], estimate: Int) -> Int {
+  buckets.sum(bucket => if bucket.estimate == estimate { bucket.size } else { 0 })
+}
+
+pub spec fn count_all(families: [Family], selection: Selection) -> Int {
+  families.sum(family => family.count(selection))
+}
+
+pub spec fn Waiting.count(self, selection: Selection) -> Int { count_all(@families, selection) }
+
+pub spec fn Waiting.has(self, estimate: Int) -> Bool { @count(Selection { estimate }) > 0 }
 
 pub fn Waiting.new() -> Waiting { Waiting {} }
 
-pub fn Waiting.lowest_estimate(self) -> Size? { @buckets.first()?.estimate }
+pub fn Waiting.lowest_estimate(self) -> Size? {
+  claim if result is some(lowest) { @has(lowest) }
+  claim every estimate: Int {
+    if @has(estimate) { result is some(lowest) and lowest <= estimate }
+  }
+
+  @buckets.first()?.estimate
+}
 
 // Returns a rank that about `count` states are no worse than, or all of them if there are fewer.
 pub fn Waiting.cutoff(self, count: Size) -> Rank {
@@ -46,29 +75,62 @@ fn Waiting.cutoff_within(self, estimate: Size, count: Size) -> Rank {
 }
 
 pub fn Waiting.add(edit self, take family: Family) {
-  for moves in family.moves {
-    at = @bucket_for(moves.estimate)
-    if @buckets.get(at)?.estimate != moves.estimate {
-      @buckets.insert(at, Bucket { estimate: moves.estimate, size: 0 })
+  claim every selection: Selection {
+    @count(selection) == (old self).count(selection) + family.count(selection)
+  }
+
+  for at, moves in family.moves {
+    invariant every estimate: Int {
+      tally(@buckets, estimate)
+        == tally(old @buckets, estimate)
+          + count_in(family.parents, family.moves[..at], Selection { estimate })
     }
 
-    @buckets[at].size += moves.children.size
+    if not moves.children.is_empty() {
+      count_up(edit @buckets, moves.estimate, moves.children.size)
+    }
   }
 
   if not family.moves.is_empty() { @families.push(family) }
 }
 
+fn count_up(edit buckets: List<Bucket>, estimate: Size, count: Size) {
+  proved require count > 0, is_in_order(buckets), every bucket in buckets { bucket.size > 0 }
+  claim is_in_order(buckets), every bucket in buckets { bucket.size > 0 }
+  claim every each: Int {
+    tally(buckets, each) == tally(old buckets, each) + if each == estimate { count } else { 0 }
+  }
+
+  at = bucket_for(buckets, estimate)
+  if buckets.get(at)?.estimate == estimate {
+    buckets[at].size += count
+  } else {
+    buckets.insert(at, Bucket { estimate, size: count })
+  }
+}
+
 // Removes up to `count` of the newest states that rank no worse than the limit.
 pub fn Waiting.take_up_to(edit self, limit: Rank, count: Size) -> List<Family> {
-  wanted = min(count, @buckets[..@bucket_for(limit.estimate + 1)].sum(bucket => bucket.size))
+  claim every selection: Selection {
+    @count(selection) + count_all(result, selection) == (old self).count(selection)
+  }
+
+  wanted =
+    min(count, @buckets[..bucket_for(@buckets, limit.estimate + 1)].sum(bucket => bucket.size))
   var taken = List<Family>(), left = wanted, first = @families.size
   while left > 0 and first > 0 {
-    first -= 1
-    part = @families[first].take_up_to(limit, left) else continue
-    for moves in part.moves {
-      @buckets[@bucket_for(moves.estimate)].size -= moves.children.size
+    invariant is_in_order(@buckets)
+    invariant every estimate: Int {
+      tally(@buckets, estimate) == count_all(@families, Selection { estimate })
     }
 
+    invariant every selection: Selection {
+      count_all(@families, selection) + count_all(taken, selection) == (old self).count(selection)
+    }
+
+    first -= 1
+    part = @families[first].take_up_to(limit, left) else continue
+    count_down(edit @buckets, part)
     left -= part.size()
     taken.push(part)
   }
@@ -79,13 +141,45 @@ pub fn Waiting.take_up_to(edit self, limit: Rank, count: Size) -> List<Family> {
   taken
 }
 
+fn count_down(edit buckets: [Bucket], part: Family) {
+  proved require is_in_order(buckets)
+  claim is_in_order(buckets)
+  claim every estimate: Int {
+    tally(buckets, estimate) == tally(old buckets, estimate) - part.count(Selection { estimate })
+  }
+
+  for moves in part.moves {
+    invariant is_in_order(buckets)
+
+    edit bucket = buckets[bucket_for(buckets, moves.estimate)]
+    if bucket.estimate != moves.estimate { panic("each waiting state is in a bucket") }
+    bucket.size -= moves.children.size
+  }
+}
+
 // Frees the states whose estimate is at least this, once they can no longer improve the par.
 pub fn Waiting.forget_from(edit self, estimate: Int) {
+  claim every selection: Selection {
+    @count(selection) == if selection.estimate < estimate { (old self).count(selection) } else { 0 }
+  }
+
   @buckets.retain(bucket => bucket.estimate < estimate)
-  for edit family in @families { family.moves.retain(moves => moves.estimate < estimate) }
+  for at, edit family in @families {
+    invariant every selection: Selection {
+      count_all(@families[..at], selection)
+        == if selection.estimate < estimate {
+          count_all((old @families)[..at], selection)
+        } else {
+          0
+        }
+    }
+
+    family.moves.retain(moves => moves.estimate < estimate)
+  }
+
   @families.retain(family => not family.moves.is_empty())
 }
 
-fn Waiting.bucket_for(self, estimate: Int) -> Size {
-  @buckets.partition_point(bucket => bucket.estimate < estimate)
+fn bucket_for(buckets: [Bucket], estimate: Int) -> Size {
+  buckets.partition_point(bucket => bucket.estimate < estimate)
 }
