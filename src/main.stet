@@ -30,6 +30,20 @@ table exit_code_of(verdict: Verdict) -> u8 {
 }
 
 fn main() -> u8 {
+  // What's printed is the report on what the solver and greedy play made of one puzzle.
+  claim before io.write_stdout(text) {
+    any Greedy.play(puzzle) returned greedy {
+      any solve(solved, known, _) returned outcome {
+        solved == puzzle and known == greedy.solution() and text == report(puzzle, outcome, greedy)
+      }
+    }
+  }
+
+  // Only the solver can call a level unsolvable.
+  claim if result == 1 {
+    any solve(_, _, _) returned outcome { outcome.verdict is :unsolvable }
+  }
+
   options = cli.read<Options>("dyemap") catch e { return cli.report(e) }
   input = io.reader_or_stdin(options.level?.path()).read_all() catch e {
     return complain(bad_input, "{e}")

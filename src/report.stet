@@ -19,6 +19,9 @@ pub fn report(puzzle: Puzzle, outcome: Outcome, greedy: Greedy) -> Text {
 }
 
 fn par_text(verdict: Verdict) -> Text {
+  claim result.ends_with("(proved shortest)") == (verdict is :shortest(_))
+  claim result.starts_with("none") == (verdict is :unsolvable)
+
   match verdict {
     :shortest(moves) => "{moves.size} (proved shortest)"
     :best_found(moves, at_least) => "{moves.size} (best found; the shortest is at least {at_least})"

@@ -56,8 +56,18 @@ pub data Front { bound: Size, depth: Size }
 
 pub fn Front.rank(self) -> Rank { Rank { estimate: @bound - @depth } }
 
+// Some state in the queue has this bound.
+pub spec fn Search.is_waiting(self, bound: Int) -> Bool {
+  any depth in 0..@layers.size { @layers[depth].has(bound - depth) }
+}
+
 // Returns none when the search is over, and nothing can beat the best solution.
 pub fn Search.front(self) -> Front? {
+  claim if result is some(lowest) { @is_waiting(lowest.bound) }
+  claim every bound: Size {
+    if @is_waiting(bound) { result is some(lowest) and lowest.bound <= bound }
+  }
+
   var front: Front? = none
   for depth, layer in @layers {
     estimate = layer.lowest_estimate() else continue

@@ -27,6 +27,11 @@ pub fn solve(puzzle: Puzzle, known: List<Dye>?, limits: Limits) -> Outcome {
     result.verdict.solution() is some(moves) and moves.size <= rival.size
   }
 
+  claim if succeeds {
+    schedule.run.calls.size == 1
+      and any schedule.run(search, _) returned _ { is_fair_to(result.verdict, search) }
+  }
+
   bits = bits_needed(puzzle)
   if bits > max_bits { fail TooLarge { bits } }
   outcome = search_for_par(puzzle, known, limits)
@@ -35,6 +40,17 @@ pub fn solve(puzzle: Puzzle, known: List<Dye>?, limits: Limits) -> Outcome {
   }
 
   outcome
+}
+
+// Nothing is called certain while a state that could change it is still waiting, and "at least" is
+// the lowest bound of those that are.
+spec fn is_fair_to(verdict: Verdict, search: Search) -> Bool {
+  lowest = match verdict {
+    :shortest(_) | :unsolvable => return every bound: Size { not search.is_waiting(bound) }
+    :best_found(_, at_least) | :undecided(at_least) => at_least
+  }
+
+  search.is_waiting(lowest) and every bound in 0..lowest { not search.is_waiting(bound) }
 }
 
 pub fn Verdict.solution(self) -> [Dye]? {
