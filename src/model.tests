@@ -71,12 +71,13 @@ pub fn Model.is_solution(self, moves: [u8]) -> Bool {
 
 // Returns the length of a shortest solution, by trying every move that changes anything.
 pub fn Model.shortest(self) -> Int? {
+  letters = Set.of(@symbols().map(symbol => symbol.lower_ascii()))
   var states = Set.of([(@first_dips(), List<u8>())]), moves = 0
   while states.size > 0 {
     var next = Set<(List<Int>, List<u8>)>()
     for (dips, spent) in states {
       if dips.all(left => left == 0) { return moves }
-      for letter in "abcd".bytes {
+      for letter in letters {
         now_spent = if @supplies.has(letter) { (spent + [letter]).sorted() } else { spent }
         after = @play(dips, letter)
         if after != dips and @can_afford(now_spent) { next.add((after, now_spent)) }

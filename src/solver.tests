@@ -1,7 +1,8 @@
 import random
 import ./greedy { Greedy }
 import ./helpers { dyes, letters, puzzle_of }
-import ./model { Recipe, random_model }
+import ./model { Model, Recipe, random_model }
+import ./reference { shortest_solution }
 
 const generous = Limits { states: 1_000_000, time: 1h }
 
@@ -61,4 +62,76 @@ test "the par is the model's on larger maps, with or without scarce dyes" {
   } else {
     expect verdict is :unsolvable
   }
+}
+
+// Solves the level as main does, both in full and with the search stopped at several points.
+fn check_verdicts(model: Model, par: Size?) -> Outcome {
+  puzzle = puzzle_of(model.text())
+  known = Greedy.play(puzzle).solution()
+  whole = solve(puzzle, known, generous)
+  if par is none {
+    expect whole.verdict is :unsolvable
+  } else {
+    expect whole.verdict is :shortest(moves)
+      and moves.size == par
+      and model.is_solution(letters(moves))
+  }
+
+  for share in [2, 10, 100] {
+    match solve(puzzle, known, Limits { ..generous, states: whole.sifted / share }).verdict {
+      :shortest(moves) => expect moves.size == par
+      :unsolvable => expect par is none
+      :best_found(_, at_least) | :undecided(at_least) => expect at_least <= (par else at_least)
+    }
+  }
+
+  whole
+}
+
+test "the verdicts are the reference's on maps of ordinary size" {
+  (side, colors, has_two_dips, seed) = each(
+    (12, 6, true, 1),
+    (14, 6, false, 1),
+    (10, 9, false, 2),
+    (15, 4, true, 3),
+    (32, 4, false, 1),
+  )
+
+  var rng = random.new(seed)
+  model = random_model(edit rng, side, side, colors, has_two_dips)
+  _ = check_verdicts(model, shortest_solution<16>(model)?.size)
+}
+
+test "so they are where the dye is only just enough, or only just too little" {
+  var solvable_count = 0, searched_in_vain = 0
+  for seed in 0..20 {
+    var rng = random.new(seed)
+    var model = random_model(edit rng, 12, 12, 5, seed % 2 == 0)
+    for letter in "abcde".bytes {
+      model.supplies[letter] = 3 + rng.below(2) + Int(seed % 2 == 0)
+    }
+
+    par = shortest_solution<4>(model)?.size
+    outcome = check_verdicts(model, par)
+    solvable_count += Int(par is not none)
+    searched_in_vain += Int(par is none and outcome.sifted > 100)
+  }
+
+  expect solvable_count >= 3 and searched_in_vain >= 3
+}
+
+// This needs no second solver, so it trusts none of the bounds.
+test "the dye that a shortest solution uses is enough for the par, and any less is too little" {
+  var rng = random.new(each(0..4))
+  var model = random_model(edit rng, 14, 14, 6, each(false, true))
+  :shortest(moves) =
+    solve(puzzle_of(model.text()), none, generous).verdict else panic("no dye is scarce")
+  for letter in "abcdef".bytes {
+    model.supplies[letter] = letters(moves).count(move => move == letter)
+  }
+
+  _ = check_verdicts(model, moves.size)
+
+  model.supplies[letters(moves)[0]] -= 1
+  expect solve(puzzle_of(model.text()), none, generous).verdict is :unsolvable
 }
