@@ -6,7 +6,7 @@ import ./lanes { Lanes }
 pub data Hurdle { dips: List<u16>, colors: Colors }
 
 // A position that can be finished in m moves clears each hurdle in by_moves[m].
-pub type Hurdles { by_moves: List<List<Hurdle>> = [] }
+pub type Hurdles { pub readonly by_moves: List<List<Hurdle>> = [] }
 
 // Every flood pays for every hurdle, so only the newest are kept for each number of moves.
 const max_hurdles = 128
