@@ -8,6 +8,8 @@
 // A state is the dips that have been made and the tokens that are left. So one state has at least
 // another's progress and supplies exactly when it has all of the other's bits. The rest of its mask
 // spells out the moves that led to it, so its ancestors needn't be kept.
+part wiring, proofs/wiring
+
 import ./bits { Bits }
 import ./lanes { Lanes, all_lanes, no_lanes }
 import ./level { Dye, dye_count }
@@ -47,94 +49,68 @@ pub type Circuit {
   bands: List<Band>,
   pub readonly state_bits: Size,
 }
-
-// The start takes one bit, for a dip that's made before the game begins.
-pub fn bits_needed(puzzle: Puzzle) -> Int {
-  var bits = 1
-  for dye in 0..dye_count {
-    bits += dip_count(puzzle, dye) + (token_count(puzzle, dye) else 0)
+  claim 0 < @gates.size <= @state_bits, @opens.size == @gates.size, @openers.size == @gates.size
+  claim @colors.size <= dye_count, every gate in @gates[1..] { gate.color < @colors.size }
+  claim every gate in @gates { gate.group / 3 == gate.color }
+  claim not is_first_of_two(@gates, 0), not is_second_of_two(@gates, 0)
+  claim pairs_coats(@gates, @opens)
+  claim every opened in @opens {
+    every dip in opened { dip < @gates.size }
   }
+  claim inverts(@openers, @opens)
+  claim every dip, gate in @gates { gate.lists(@openers[dip]) }
+  claim every color in @colors {
+    if color.tokens is some(tokens) { @gates.size <= tokens.low <= tokens.high <= @state_bits }
+  }
+  claim are_apart(@colors)
 
-  bits
+spec fn is_first_of_two(gates: [Gate], dip: Int) -> Bool {
+  0 <= dip < gates.size and gates[dip].group % 3 == 1
 }
 
-fn dip_count(puzzle: Puzzle, dye: Dye) -> Int {
-  puzzle.regions[1..].sum(region => if region.paint.dye == dye { region.paint.dips } else { 0 })
+spec fn is_second_of_two(gates: [Gate], dip: Int) -> Bool {
+  0 <= dip < gates.size and gates[dip].group % 3 == 2
 }
 
-// Every useful move makes a dip, so a supply that's enough for all of them can't run out.
-fn token_count(puzzle: Puzzle, dye: Dye) -> Size? {
-  supply = try puzzle.supplies[dye]
-  if supply < dip_count(puzzle, dye) { supply } else { none }
+spec fn is_edge(opens: [List<u16>], opener: Int, dip: Int) -> Bool {
+  0 <= opener < opens.size and any each in opens[opener] { each == dip }
 }
 
-pub fn Circuit.new(puzzle: Puzzle) -> Circuit {
-  opens = opened_dips(puzzle)
-  var openers = List.filled(opens.size, List<u16>())
-  openers[0].push(0)
-  for dip, opened in opens {
-    for other in opened { openers[other].push(u16(dip)) }
+// A topcoat comes just after its primer, which is all that opens it.
+spec fn pairs_coats(gates: [Gate], opens: [List<u16>]) -> Bool {
+  every dip in 0..gates.size {
+    is_first_of_two(gates, dip) == is_second_of_two(gates, dip + 1)
+      and if is_first_of_two(gates, dip) {
+        gates[dip].color == gates[dip + 1].color
+          and every opener in 0..gates.size { is_edge(opens, opener, dip + 1) == (opener == dip) }
+      }
   }
+}
 
-  var colors = List<Color>(), number_of = [ColorNumber(0); dye_count], state_bits = opens.size
-  for dye in 0..dye_count {
-    if dip_count(puzzle, dye) == 0 { continue }
-    count = token_count(puzzle, dye)
-    tokens = count.map(uses => Tokens { low: state_bits, high: state_bits + uses })
-    number_of[dye] = u8(colors.size)
-    colors.push(Color { dye, tokens })
-    state_bits += count else 0
+spec fn inverts(openers: [List<u16>], opens: [List<u16>]) -> Bool {
+  every dip in 1..openers.size {
+    every opener: Int { is_edge(openers, dip, opener) == is_edge(opens, opener, dip) }
   }
+}
 
-  var gates: List<Gate> = [Gate.new(openers[0], 0, :plain)]
-  for region in puzzle.regions[1..] {
-    color = number_of[region.paint.dye]
-    if region.paint.dips == 1 {
-      gates.push(Gate.new(openers[gates.size], color, :plain))
-    } else {
-      gates.push(Gate.new(openers[gates.size], color, :primer))
-      gates.push(Gate.new(openers[gates.size], color, :topcoat))
+spec fn Gate.lists(self, all_openers: [u16]) -> Bool {
+  all_openers.size > 0
+    and @has_more == (all_openers.size > gate_width)
+    and every k in 0..gate_width {
+      @openers[k] == all_openers[if k < all_openers.size { k } else { 0 }]
+    }
+}
+
+// No two colors share a dye or a token.
+spec fn are_apart(colors: [Color]) -> Bool {
+  every later in 0..colors.size {
+    every at in 0..later {
+      colors[at].dye < colors[later].dye
+        and if colors[at].tokens is some(first) and colors[later].tokens is some(second) {
+          first.high <= second.low
+        }
     }
   }
-
-  Circuit { colors, gates, bands: neighbor_masks(opens), opens, openers, state_bits }
-}
-
-// Lists the dips that each dip opens.
-fn opened_dips(puzzle: Puzzle) -> List<List<u16>> {
-  // Region r has the bits from first_bit[r] up to first_bit[r + 1].
-  var first_bit: List<u16> = [0, 1]
-  for number, region in puzzle.regions[1..] {
-    first_bit.push(first_bit[number + 1] + u16(region.paint.dips))
-  }
-
-  var opens = List<List<u16>>()
-  for number, region in puzzle.regions {
-    for topcoat in first_bit[number] + 1..first_bit[number + 1] { opens.push([u16(topcoat)]) }
-    opens.push(region.neighbors.map(neighbor => first_bit[neighbor]))
-  }
-
-  opens
-}
-
-fn Gate.new(all_openers: [u16], color: ColorNumber, kind: Kind) -> Gate {
-  var openers = [all_openers[0]; gate_width]
-  for at, dip in all_openers.first_items(gate_width) { openers[at] = dip }
-  Gate { openers, has_more: all_openers.size > gate_width, color, group: group_of(color, kind) }
-}
-
-fn neighbor_masks(opens: [List<u16>]) -> List<Band> {
-  var bands = List.filled(opens.size.ceil_div(band_width), Band { first_dip: 0, masks: [] })
-  for dip, opened in opens {
-    for other in opened {
-      edit band = bands[other / band_width]
-      if band.masks.is_empty() { band.first_dip = dip }
-      band.masks.grow_to(dip - band.first_dip + 1, Bits.empty<8>())
-      band.masks[dip - band.first_dip].add(other % band_width)
-    }
-  }
-
-  bands
 }
 
 pub inline fn Circuit.dip_count(self) -> Size { @gates.size }
