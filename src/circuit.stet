@@ -8,13 +8,16 @@
 // A state is the dips that have been made and the tokens that are left. So one state has at least
 // another's progress and supplies exactly when it has all of the other's bits. The rest of its mask
 // spells out the moves that led to it, so its ancestors needn't be kept.
-part wiring, proofs/wiring
+part wiring, proofs/wiring, proofs/solutions
 
 import ./bits { Bits }
 import ./lanes { Lanes, all_lanes, no_lanes }
 import ./level { Dye, dye_count }
 import ./mask { Mask }
 import ./puzzle { Puzzle }
+import ./rules { dips_needed, is_beside, solves, touches_patch }
+import ./standing { Standing, covering_wins, wins_by_move, wins_when_done }
+import ./state { State }
 
 // The bits from `low` up to `high`.
 pub data Tokens { low: Size, high: Size }
@@ -112,6 +115,20 @@ spec fn are_apart(colors: [Color]) -> Bool {
     }
   }
 }
+
+pub spec fn Circuit.opens_dip(self, opener: Int, dip: Int) -> Bool {
+  claim if result { 0 <= opener < @gates.size and 0 <= dip < @gates.size }
+
+  is_edge(@opens, opener, dip)
+}
+
+// The start has no color.
+pub spec fn Circuit.has_color(self, dip: Int, color: Int) -> Bool {
+  0 < dip < @gates.size and @gates[dip].color == color
+}
+
+pub spec fn Circuit.is_primer(self, dip: Int) -> Bool { is_first_of_two(@gates, dip) }
+pub spec fn Circuit.is_topcoat(self, dip: Int) -> Bool { is_second_of_two(@gates, dip) }
 
 pub inline fn Circuit.dip_count(self) -> Size { @gates.size }
 
