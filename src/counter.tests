@@ -11,10 +11,12 @@ test "each lane counts by itself" (start: i8, steps: List<(u8, Bool)>) {
     })
   }
 
-  var found = List.filled(8, -1)
-  counter.each_value(first_lanes(8).without(counter.negative_lanes()), (value, lanes) => {
+  var found = List.filled(8, -1), left = first_lanes(8).without(counter.negative_lanes())
+  while left.lowest() is some(first) {
+    (value, lanes) = counter.alike(first, left)
     lanes.each(lane => { found[lane] = value })
-  })
+    left = left.without(lanes)
+  }
 
   for lane, value in model { expect counter.nonzero_lanes().has(lane) == (value != 0) }
   expect found == model.map(value => max(value, -1))

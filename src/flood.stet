@@ -129,19 +129,21 @@ pub simd fn Flood.children(
   if live.is_empty() { return [] }
 
   var distance = Counter.new<32>(0), moves = List<Moves>()
-  finished = @finish(circuit, played, target, needs, uses, live, edit spare, edit distance)
+  var finished = @finish(circuit, played, target, needs, uses, live, edit spare, edit distance)
   if finished.is_empty() { return [] }
 
   // Before its wave, a dip is closed in every lane.
   var shared = 0
   for start in @waves.starts[2..] { shared += @waves.dips.size - start }
   distances = distance.values()
-  spare.each_value(finished, (left, same) => {
+  while finished.lowest() is some(first) {
+    (left, same) = spare.alike(first, finished)
+    finished = finished.without(same)
     var children = List<Child>()
     children.reserve_exact(same.count())
     same.each(lane => children.push(Child.new(lane, shared + Int(word_in(distances, lane)))))
     moves.push(Moves { color: played, estimate: target.moves - left, children })
-  })
+  }
 
   moves
 }

@@ -2,21 +2,61 @@
 
 pub data Mask { words: List<u64> }
 
-pub fn Mask.empty(width: Size) -> Mask { Mask { words: List.filled(width.ceil_div(64), u64(0)) } }
+pub spec fn Mask.contains(self, bit: Int) -> Bool {
+  opaque
 
-pub inline fn Mask.has(self, bit: Size) -> Bool { ((@words[bit >> 6] >> (bit & 63)) & 1) == 1 }
+  claim if result { 0 <= bit < 64 * @words.size }
 
-pub inline fn Mask.add(edit self, bit: Size) { @add_if(bit, true) }
+  0 <= bit < 64 * @words.size and has_bit(@words[bit / 64], bit % 64)
+}
+
+pub fn Mask.empty(width: Size) -> Mask {
+  claim result.words.size == width.ceil_div(64), every bit: Int { not result.contains(bit) }
+
+  Mask { words: List.filled(width.ceil_div(64), u64(0)) }
+}
+
+pub inline fn Mask.has(self, bit: Size) -> Bool {
+  claim result == @contains(bit)
+
+  ((@words[bit >> 6] >> (bit & 63)) & 1) == 1
+}
+
+pub inline fn Mask.add(edit self, bit: Size) {
+  claim @words.size == old @words.size
+  claim every each: Int {
+    @contains(each) == (each == bit or (old self).contains(each))
+  }
+
+  @add_if(bit, true)
+}
 
 // This takes no branch.
 pub inline fn Mask.add_if(edit self, bit: Size, is_member: Bool) {
+  claim @words.size == old @words.size
+  claim every each: Int {
+    @contains(each) == ((is_member and each == bit) or (old self).contains(each))
+  }
+
   @words[bit >> 6] |= u64(Int(is_member)) << (bit & 63)
 }
 
-pub inline fn Mask.remove(edit self, bit: Size) { @words[bit >> 6] &= ~(u64(1) << (bit & 63)) }
+pub inline fn Mask.remove(edit self, bit: Size) {
+  claim @words.size == old @words.size
+  claim every each: Int {
+    @contains(each) == (each != bit and (old self).contains(each))
+  }
+
+  @words[bit >> 6] &= ~(u64(1) << (bit & 63))
+}
 
 // The other mask may be narrower.
 pub inline fn Mask.add_all(edit self, other: Mask) {
+  claim @words.size == old @words.size
+  claim every bit: Int {
+    @contains(bit) == (other.contains(bit) or (old self).contains(bit))
+  }
+
   for k, word in other.words { @words[k] |= word }
 }
 
@@ -32,6 +72,7 @@ pub inline fn Mask.each_below(self, limit: Size, visit: fn(Size)) {
 // Returns word k of the mask that has every bit below the limit.
 pub inline fn word_below(limit: Size, k: Size) -> u64 {
   require 64 * k < limit
+  claim every bit in 0..64 { has_bit(result, bit) == (64 * k + bit < limit) }
 
   u64.max_value() >> max(0, 64 * (k + 1) - limit)
 }
