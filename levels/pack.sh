@@ -4,22 +4,7 @@
 set -eu
 
 # Takes a seed, the side of the map and the percentage of cells that need two dips.
-noise() {
-  awk -v seed="$1" -v side="$2" -v percent="$3" '
-    function below(limit) {
-      seed = seed * 16807 % 2147483647
-      return int(seed / 1024) % limit
-    }
-    BEGIN {
-      for (row = 0; row < side; row++) {
-        for (column = 0; column < side; column++) {
-          letters = below(100) < percent ? "ABCDEF" : "abcdef"
-          printf "%s", substr(letters, below(6) + 1, 1)
-        }
-        print ""
-      }
-    }'
-}
+noise() { sh "$(dirname "$0")/noise.sh" "$1" "$2" "$2" 6 "$3"; }
 
 mkdir -p "$1"
 for number in 1 2 3 4; do
