@@ -239,3 +239,59 @@ pub proof fn own_moves_are_needed(circuit: Circuit, standing: Standing, moves: I
     }
   }
 }
+
+pub spec data Area { dips: List<Bool> }
+
+// Some dip of the set is in the area, and is opened by one of the set's that's outside it.
+pub spec fn enters(circuit: Circuit, set: [Bool], area: Area) -> Bool {
+  any opener in 0..circuit.gates.size {
+    is_in(set, opener) and not is_in(area.dips, opener) and any dip in 0..circuit.gates.size {
+      circuit.opens_dip(opener, dip) and is_in(set, dip) and is_in(area.dips, dip)
+    }
+  }
+}
+
+pub spec fn meets(circuit: Circuit, set: [Bool], area: Area) -> Bool {
+  any dip in 0..circuit.gates.size { is_in(set, dip) and is_in(area.dips, dip) }
+}
+
+// The set has the start, and is all joined to it: it's in no other area without a way in.
+pub spec fn is_patch(circuit: Circuit, set: [Bool]) -> Bool {
+  opaque
+
+  claim if result { is_in(set, 0) }
+
+  is_in(set, 0) and every area: Area {
+    if not is_in(area.dips, 0) and meets(circuit, set, area) { enters(circuit, set, area) }
+  }
+}
+
+pub proof fn patch_enters(circuit: Circuit, set: [Bool], area: Area) {
+  require is_patch(circuit, set), not is_in(area.dips, 0), meets(circuit, set, area)
+  claim enters(circuit, set, area)
+
+  unfold is_patch(circuit, set)
+}
+
+pub proof fn patch_grows(circuit: Circuit, set: [Bool], larger: [Bool]) {
+  require is_patch(circuit, set)
+  require every dip in 0..circuit.gates.size {
+    if is_in(set, dip) { is_in(larger, dip) }
+  }
+
+  require every dip in 0..circuit.gates.size {
+    if is_in(larger, dip) and not is_in(set, dip) {
+      any opener in 0..circuit.gates.size { circuit.opens_dip(opener, dip) and is_in(set, opener) }
+    }
+  }
+
+  claim is_patch(circuit, larger)
+
+  prove every area: Area {
+    if not is_in(area.dips, 0) and meets(circuit, larger, area) { enters(circuit, larger, area) }
+  } by {
+    if meets(circuit, set, area) { patch_enters(circuit, set, area) }
+  }
+
+  unfold is_patch(circuit, larger)
+}
