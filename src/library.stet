@@ -1,4 +1,5 @@
 // The cuts that have been found for one number of moves, with an index to search them by.
+import ./circuit { Circuit }
 import ./cut { Cut, Position }
 import ./lanes { Lanes, first_lanes, lane_count, no_lanes, transpose }
 
@@ -14,11 +15,29 @@ const max_pages = 5
 // A search reads no more pages once it has found this many cuts.
 const enough_cuts = 64
 
-pub fn Library.new<n>() -> Library<n> { Library { pages: [] } }
+pub spec fn Library.is_sound<n>(self, circuit: Circuit, moves: Int) -> Bool {
+  every cut: Cut<n> {
+    if @has(cut) { cut.is_sound(circuit, moves) }
+  }
+}
+
+pub spec fn Library.has<n>(self, cut: Cut<n>) -> Bool {
+  any page in @pages { page.cuts.has(cut) }
+}
+
+pub fn Library.new<n>() -> Library<n> {
+  claim every cut: Cut<n> { not result.has(cut) }
+
+  Library { pages: [] }
+}
 
 pub fn Library.page_count<n>(self) -> Size { @pages.size }
 
 pub fn Library.add<n>(edit self, cut: Cut<n>) {
+  claim every each: Cut<n> {
+    if @has(each) { each == cut or (old self).has(each) }
+  }
+
   if (@pages.last()?.cuts.size else lane_count) == lane_count {
     if @pages.size == max_pages { @pages.remove(0) }
     @pages.push(Page { cuts: [], columns: [] })
@@ -45,6 +64,8 @@ simd fn Page.index_newest<n>(edit self) {
 
 // Returns cuts that hold the position back, from the newest pages.
 pub simd fn Library.holding_back<n>(self, position: Position<n>) -> List<read Cut<n>> {
+  claim every cut in result { @has(cut) }
+
   // Nearly every cut that the position has got into includes a dip at its edge.
   var found = List<read Cut<n>>(), edge = List<u16>()
   for page in reverse @pages {

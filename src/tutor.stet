@@ -8,7 +8,7 @@ import parallel
 import random
 import ./circuit { Circuit }
 import ./cut { Board, Cut, Position }
-import ./endgame { Analyst }
+import ./endgame { Analyst, are_sound }
 import ./hurdles { Hurdle, Hurdles }
 import ./library { Library }
 import ./packing { Rows }
@@ -46,16 +46,39 @@ type Lesson<n> { position: Position<n>, moves: Size, length: Size, work: Size = 
 // `lesson` is the one that the last shift didn't finish, and `work` is all that's been done.
 type Desk<n> { rng: random.Rng, lesson: Lesson<n>?, work: Size = 0 }
 
+spec fn Desk.is_sound<n>(self, circuit: Circuit) -> Bool {
+  if @lesson is some(lesson) { lesson.position.is_sound(circuit) }
+}
+
 // What a desk has to show for one shift.
 type Report<n> { desk: Desk<n>, cuts: List<List<Cut<n>>>, hurdles: List<(Size, Hurdle)> }
 
+spec fn Report.is_sound<n>(self, circuit: Circuit) -> Bool {
+  @desk.is_sound(circuit)
+    and are_sound(circuit, @cuts)
+    and every (moves, hurdle) in @hurdles { hurdle.is_true(circuit, moves) }
+}
+
 // There's a library for each length of endgame.
 pub type Course<n> { board: Board<n>, libraries: List<Library<n>>, desks: List<Desk<n>> }
+  claim every moves, library in @libraries { library.is_sound(@board.circuit, moves) }
+  claim every desk in @desks { desk.is_sound(@board.circuit) }
 
 // A larger map than these masks hold is far too hard to prove, even with hurdles.
 pub type Tutor = narrow(Course<8>) | medium(Course<16>) | wide(Course<32>) | absent
 
+pub spec fn Tutor.is_for(self, circuit: Circuit) -> Bool {
+  match self {
+    :narrow(course) => course.board.circuit == circuit
+    :medium(course) => course.board.circuit == circuit
+    :wide(course) => course.board.circuit == circuit
+    :absent => true
+  }
+}
+
 pub fn Tutor.new(circuit: Circuit) -> Tutor {
+  claim result.is_for(circuit)
+
   match circuit.dip_count() {
     0..=512 => :narrow(Course.new<8>(circuit))
     513..=1024 => :medium(Course.new<16>(circuit))
@@ -65,6 +88,12 @@ pub fn Tutor.new(circuit: Circuit) -> Tutor {
 }
 
 pub fn Tutor.study(edit self, samples: Samples, work: Size, edit hurdles: Hurdles) {
+  claim every circuit: Circuit {
+    if (old self).is_for(circuit) and (old hurdles).are_true(circuit) {
+      @is_for(circuit) and hurdles.are_true(circuit)
+    }
+  }
+
   match edit self {
     :narrow(course) => course.study(samples, work, edit hurdles)
     :medium(course) => course.study(samples, work, edit hurdles)
@@ -80,30 +109,47 @@ fn Course.new<n>(circuit: Circuit) -> Course<n> {
 }
 
 fn Course.study<n>(edit self, samples: Samples, work: Size, edit hurdles: Hurdles) {
+  claim @board == old @board,
+    if (old hurdles).are_true(@board.circuit) { hurdles.are_true(@board.circuit) }
+
   @libraries.grow_to(samples.moves + 1, Library.new<n>())
   shifts = work.ceil_div(desk_count * max_shift)
   for _ in 0..shifts {
     reports = parallel.map(@desks, desk => @shift(desk, samples, work / (desk_count * shifts)))
     @desks.clear()
-    for report in take reports {
-      for moves, cuts in report.cuts {
-        for cut in cuts { @libraries[moves].add(cut) }
-      }
-
-      for (moves, hurdle) in report.hurdles { hurdles.add(moves, hurdle) }
-      @desks.push(report.desk)
-    }
+    for report in take reports { @file(report, edit hurdles) }
   }
 }
 
+fn Course.file<n>(edit self, take report: Report<n>, edit hurdles: Hurdles) {
+  proved require report.is_sound(@board.circuit)
+  claim @board == old @board,
+    if (old hurdles).are_true(@board.circuit) { hurdles.are_true(@board.circuit) }
+
+  for moves, cuts in report.cuts {
+    for cut in cuts { @libraries[moves].add(cut) }
+  }
+
+  for (moves, hurdle) in report.hurdles { hurdles.add(moves, hurdle) }
+  @desks.push(report.desk)
+}
+
 simd fn Course.shift<n>(self, take desk: Desk<n>, samples: Samples, work: Size) -> Report<n> {
+  proved require desk.is_sound(@board.circuit)
+  claim result.is_sound(@board.circuit)
+
   var analyst = Analyst.new(@board, @libraries, work), hurdles = List<(Size, Hurdle)>()
   while analyst.work_left > 0 {
+    invariant analyst.board == @board, desk.is_sound(@board.circuit)
+    invariant every (moves, hurdle) in hurdles { hurdle.is_true(@board.circuit, moves) }
+
     before = analyst.work_left
     if desk.lesson is none { analyst.work_left -= draw_work }
     lesson = desk.lesson.take() else @draw_lesson(samples, edit desk.rng)
     var position = lesson.position
     for _ in lesson.length..lesson.moves {
+      invariant position.is_sound(@board.circuit)
+
       position = @board.play(position, @board.easy_move(position))
     }
 
@@ -118,7 +164,7 @@ simd fn Course.shift<n>(self, take desk: Desk<n>, samples: Samples, work: Size) 
     }
 
     if outcome is some(cut) {
-      hurdles.push((lesson.length, Hurdle { dips: @board.entrances(cut), colors: cut.colors }))
+      hurdles.push((lesson.length, Hurdle.of(@board, cut)))
     } else if lesson.length < lesson.moves - min_lead {
       desk.lesson = Lesson {
         ..lesson,
