@@ -11,13 +11,13 @@
 part wiring, proofs/wiring, proofs/solutions
 
 import ./bits { Bits }
-import ./lanes { Lanes, all_lanes, no_lanes }
+import ./lanes { Lanes, all_lanes, lane_count, no_lanes }
 import ./level { Dye, dye_count }
-import ./mask { Mask }
+import ./mask { Mask, is_rising }
 import ./puzzle { Puzzle }
 import ./rules { dips_needed, is_beside, solves, touches_patch }
-import ./standing { Standing, covering_wins, wins_by_move, wins_when_done }
-import ./state { State }
+import ./standing { Standing, covering_wins, is_in, wins_by_move, wins_when_done }
+import ./state { State, in_lane, is_opened, is_set, top_run }
 
 // The bits from `low` up to `high`.
 pub data Tokens { low: Size, high: Size }
@@ -66,6 +66,9 @@ pub type Circuit {
     if color.tokens is some(tokens) { @gates.size <= tokens.low <= tokens.high <= @state_bits }
   }
   claim are_apart(@colors)
+  claim every opener, opened in @opens {
+    every dip in opened { is_in_band(@bands, opener, dip) }
+  }
 
 spec fn is_first_of_two(gates: [Gate], dip: Int) -> Bool {
   0 <= dip < gates.size and gates[dip].group % 3 == 1
@@ -104,6 +107,12 @@ spec fn Gate.lists(self, all_openers: [u16]) -> Bool {
     }
 }
 
+spec fn is_in_band(bands: [Band], opener: Int, dip: Int) -> Bool {
+  bands.get(dip / band_width) is some(band)
+    and band.masks.get(opener - band.first_dip) is some(mask)
+    and mask.contains(dip % band_width)
+}
+
 // No two colors share a dye or a token.
 spec fn are_apart(colors: [Color]) -> Bool {
   every later in 0..colors.size {
@@ -139,6 +148,8 @@ pub fn Circuit.move_bit(self, move: Size) -> Size {
 
 // A mask has room for one more move than it holds.
 pub fn Circuit.empty_mask(self, depth: Size) -> Mask {
+  claim every bit: Int { not result.contains(bit) }
+
   Mask.empty(@move_bit(depth + 1).round_up(band_width))
 }
 
@@ -162,25 +173,90 @@ pub fn Circuit.moves_in(self, mask: Mask, depth: Size) -> List<Dye> {
 
 // Adds the neighbor mask of each dip. The dips have to be in order.
 pub inline fn Circuit.add_neighbors(self, dips: [u16], edit reach: Mask) {
+  proved require is_rising(dips)
+  claim reach.words.size == old reach.words.size
+  claim every bit: Int {
+    if (old reach).contains(bit) { reach.contains(bit) }
+  }
+
+  claim every opener in dips {
+    every dip in 0..@gates.size {
+      if @opens_dip(opener, dip) { reach.contains(dip) }
+    }
+  }
+
   for number, band in @bands {
-    var found = Bits.empty<8>()
-    for dip in dips[dips.partition_point(each => each < band.first_dip)..] {
-      found = found.union(band.masks.get(dip - band.first_dip) else break)
+    invariant reach.words.size == old reach.words.size
+    invariant every bit: Int {
+      if (old reach).contains(bit) { reach.contains(bit) }
     }
 
-    edit words = reach.words[8 * number..][..8]
-    for k in 0..8 { words[k] |= found.words[k] }
+    invariant every opener in dips {
+      every dip in 0..band_width * number {
+        if @opens_dip(opener, dip) { reach.contains(dip) }
+      }
+    }
+
+    reach.add_band(number, band.neighbors_of(dips))
   }
+}
+
+inline fn Band.neighbors_of(self, dips: [u16]) -> Bits<8> {
+  proved require is_rising(dips)
+  claim every opener in dips {
+    if @masks.get(opener - @first_dip) is some(mask) {
+      every bit: Int {
+        if mask.contains(bit) { result.contains(bit) }
+      }
+    }
+  }
+
+  var found = Bits.empty<8>()
+  first = dips.partition_point(each => each < @first_dip)
+  for at, dip in dips[first..] {
+    invariant every opener in dips[..first + at] {
+      if @masks.get(opener - @first_dip) is some(mask) {
+        every bit: Int {
+          if mask.contains(bit) { found.contains(bit) }
+        }
+      }
+    }
+
+    found = found.union(@masks.get(dip - @first_dip) else break)
+  }
+
+  found
 }
 
 // Returns the lanes where the dip has been opened, whether or not it's been made. `columns` has
 // one for each bit of the states.
 pub inline fn Circuit.open_lanes(self, columns: [Lanes], dip: Size) -> Lanes {
+  claim if dip > 0 {
+    every lane in 0..lane_count {
+      result.contains(lane) == is_opened(self, in_lane(columns, lane), dip)
+    }
+  }
+
   gate = @gates[dip]
   var open = columns[gate.openers[0]]
   for k in 1..gate_width { open = open.union(columns[gate.openers[k]]) }
   if gate.has_more {
-    for opener in @openers[dip][gate_width..] { open = open.union(columns[opener]) }
+    for at, opener in @openers[dip][gate_width..] {
+      invariant every lane in 0..lane_count {
+        open.contains(lane)
+          == any each in @openers[dip][..gate_width + at] { is_set(columns, each, lane) }
+      }
+
+      open = open.union(columns[opener])
+    }
+  }
+
+  prove every lane in 0..lane_count {
+    open.contains(lane) == any each in @openers[dip] { is_set(columns, each, lane) }
+  }
+
+  prove if dip > 0 {
+    every opener: Int { is_edge(@openers, dip, opener) == @opens_dip(opener, dip) }
   }
 
   open
@@ -189,6 +265,11 @@ pub inline fn Circuit.open_lanes(self, columns: [Lanes], dip: Size) -> Lanes {
 // Returns the lanes that can play the color at least this many more times.
 pub inline fn Color.lanes_with_uses(self, columns: [Lanes], uses: Size) -> Lanes {
   require uses > 0
+  claim every lane in 0..lane_count {
+    result.contains(lane)
+      or (@tokens is some(tokens)
+        and top_run(in_lane(columns, lane), tokens.low, tokens.high) < uses)
+  }
 
   tokens = @tokens else return all_lanes
   if uses <= tokens.high - tokens.low { columns[tokens.high - uses] } else { no_lanes }

@@ -31,12 +31,14 @@ pub fn Expander.is_walled_in(self) -> Bool {
 pub simd fn Expander.expand(self, take block: Block, target: Target) -> Family? {
   flood = Flood.new(@circuit, block)
   var unforced = first_lanes(block.size)
-  for color in 0..@walls.size { unforced = unforced.without(flood.forced_lanes(color)) }
+  for color in 0..@walls.size {
+    unforced = unforced.without(flood.forced_lanes(proof_only(@circuit), color))
+  }
 
   // A lane with several forced colors plays the first.
   var forced = first_lanes(block.size).without(unforced), playing = List<Lanes>()
   for number, color in @circuit.colors {
-    lanes = unforced.union(forced.intersection(flood.forced_lanes(number)))
+    lanes = unforced.union(forced.intersection(flood.forced_lanes(proof_only(@circuit), number)))
     forced = forced.without(lanes)
     useful = flood.dipping_lanes(number).intersection(color.lanes_with_uses(flood.states, 1))
     playing.push(lanes.intersection(useful))

@@ -14,6 +14,8 @@ pub type Child { bits: u32 }
 pub const max_distance = (1 << 23) - 1
 
 pub inline fn Child.new(lane: Size, distance: Size) -> Child {
+  claim if lane < lane_count { result.lane() == lane }
+
   Child { bits: u32(min(distance, max_distance) * lane_count + lane) }
 }
 
@@ -23,6 +25,15 @@ pub inline fn Child.distance(self) -> Size { @bits / lane_count }
 // The children that come from playing one color, and have one estimate. None is nearer than
 // `nearest`.
 pub data Moves { color: Size, estimate: Size, children: List<Child>, nearest: Size = 0 }
+
+// One of the children comes from this lane and color, and has at most this estimate.
+pub spec fn has_child(all_moves: [Moves], color: Int, lane: Int, estimate: Int) -> Bool {
+  any moves in all_moves {
+    moves.color == color
+      and moves.estimate <= estimate
+      and any child in moves.children { child.lane() == lane }
+  }
+}
 
 // States are ranked by their estimates, and then by their distances.
 pub data Rank { estimate: Int, distance: Size = max_distance }

@@ -17,7 +17,8 @@ fn check_flood(model: Model, seed: Int, depth: Int, limit: Size) {
     for lane, game in games.played {
       dips = game.position.open_dips().intersection(color.dips)
       expect flood.dipping_lanes(number).has(lane) != dips.is_empty()
-      expect flood.forced_lanes(number).has(lane) == game.position.forces(color)
+      expect flood.forced_lanes(proof_only(circuit), number).has(lane)
+        == game.position.forces(color)
       child = board.play(game.position, color) else continue
       lanes.add(lane)
       if fewest_moves(board, child) is some(moves) and moves <= limit { expected[lane] = moves }

@@ -76,7 +76,7 @@ pub fn Hurdles.add(edit self, moves: Size, take hurdle: Hurdle) {
   if @by_moves[moves].size > max_hurdles { @by_moves[moves].remove(0) }
 }
 
-spec fn Hurdle.holds_lane(self, open: [Lanes], unfinished: [Lanes], lane: Int) -> Bool {
+pub spec fn Hurdle.holds_lane(self, open: [Lanes], unfinished: [Lanes], lane: Int) -> Bool {
   (every dip in @dips { dip < open.size and not open[dip].contains(lane) })
     and every color, column in unfinished {
       if has_bit32(@colors, color) { column.contains(lane) }

@@ -1,5 +1,7 @@
 // A bitmask whose width is chosen as the program runs.
 
+import ./bits { Bits }
+
 pub data Mask { words: List<u64> }
 
 pub spec fn Mask.contains(self, bit: Int) -> Bool {
@@ -60,13 +62,72 @@ pub inline fn Mask.add_all(edit self, other: Mask) {
   for k, word in other.words { @words[k] |= word }
 }
 
-// Visits the members that the other mask lacks, from the lowest to the highest.
-pub inline fn Mask.each_without(self, other: Mask, visit: fn(Size)) {
-  for k in 0..@words.size { each_bit(k, @words[k] & ~other.words[k], visit) }
+// Adds one of the mask's stretches of 512 bits.
+pub inline fn Mask.add_band(edit self, number: Size, band: Bits<8>) {
+  claim @words.size == old @words.size
+  claim every bit: Int {
+    @contains(bit) == ((old self).contains(bit) or band.contains(bit - 512 * number))
+  }
+
+  edit words = @words[8 * number..][..8]
+  for k in 0..8 { words[k] |= band.words[k] }
 }
 
-pub inline fn Mask.each_below(self, limit: Size, visit: fn(Size)) {
-  for k in 0..limit.ceil_div(64) { each_bit(k, @words[k] & word_below(limit, k), visit) }
+pub inline fn Mask.has_all_below(self, limit: Size) -> Bool {
+  claim if result {
+    every bit in 0..limit { @contains(bit) }
+  }
+
+  for k in 0..limit.ceil_div(64) {
+    invariant every bit in 0..min(64 * k, limit) { @contains(bit) }
+
+    if (word_below(limit, k) & ~@words[k]) != 0 { return false }
+  }
+
+  true
+}
+
+pub spec fn is_rising(list: [u16]) -> Bool {
+  every later in 0..list.size {
+    every at in 0..later { list[at] < list[later] }
+  }
+}
+
+pub spec fn is_listed(list: [u16], bit: Int) -> Bool {
+  any each in list { each == bit }
+}
+
+// Pushes the members that the other mask lacks, from the lowest to the highest.
+pub inline fn Mask.list_without(self, other: Mask, edit list: List<u16>) {
+  spec first = old list.size
+  claim (old list).is_prefix_of(list), is_rising(list[first..])
+  claim every bit: Int {
+    is_listed(list[first..], bit) == (@contains(bit) and not other.contains(bit))
+  }
+
+  for k in 0..@words.size {
+    invariant (old list).is_prefix_of(list), is_rising(list[first..])
+    invariant every bit: Int {
+      is_listed(list[first..], bit) == (bit < 64 * k and @contains(bit) and not other.contains(bit))
+    }
+
+    push_bits(edit list, proof_only(first), k, @words[k] & ~other.words[k])
+  }
+}
+
+// Pushes the members below the limit, in the same order.
+pub inline fn Mask.list_below(self, limit: Size, edit list: List<u16>) {
+  proved require list.is_empty()
+  claim is_rising(list), every bit: Int { is_listed(list, bit) == (@contains(bit) and bit < limit) }
+
+  for k in 0..limit.ceil_div(64) {
+    invariant is_rising(list),
+      every bit: Int {
+        is_listed(list, bit) == (bit < 64 * k and @contains(bit) and bit < limit)
+      }
+
+    push_bits(edit list, proof_only(0), k, @words[k] & word_below(limit, k))
+  }
 }
 
 // Returns word k of the mask that has every bit below the limit.
@@ -77,10 +138,40 @@ pub inline fn word_below(limit: Size, k: Size) -> u64 {
   u64.max_value() >> max(0, 64 * (k + 1) - limit)
 }
 
-inline fn each_bit(k: Size, word: u64, visit: fn(Size)) {
+// Pushes the members in word k. The list is in order from `first` on.
+inline fn push_bits(edit list: List<u16>, first: ProofOnly<Int>, k: Size, word: u64) {
+  proved require 0 <= first <= list.size,
+    is_rising(list[first..]),
+    every bit: Int {
+      if is_listed(list[first..], bit) { bit < 64 * k }
+    }
+
+  claim (old list).is_prefix_of(list), is_rising(list[first..])
+  claim every bit: Int {
+    is_listed(list[first..], bit)
+      == (is_listed((old list)[first..], bit)
+        or (0 <= bit - 64 * k < 64 and has_bit(word, bit - 64 * k)))
+  }
+
+  prove every each in list[first..] { each < 64 * k } by { prove is_listed(list[first..], each) }
   var left = word
   while left != 0 {
-    visit(64 * k + left.trailing_zeros())
+    invariant (old list).is_prefix_of(list), is_rising(list[first..])
+    invariant every place in 0..64 {
+      if has_bit(left, place) {
+        has_bit(word, place) and every each in list[first..] { each < 64 * k + place }
+      }
+    }
+
+    invariant every bit: Int {
+      is_listed(list[first..], bit)
+        == (is_listed((old list)[first..], bit)
+          or (0 <= bit - 64 * k < 64
+            and has_bit(word, bit - 64 * k)
+            and not has_bit(left, bit - 64 * k)))
+    }
+
+    list.push(u16(64 * k + left.trailing_zeros()))
     left &= left - 1
   }
 }

@@ -1,5 +1,6 @@
 // Two compact ways to hold many masks, which both store only the bits that differ between them.
 // Rows are easy to regroup, and a block is quick to compute with.
+import ./circuit { Circuit }
 import ./lanes { Lanes, first_lanes, is_in_word, lane_count, lanes_if, no_lanes, transpose }
 import ./mask { Mask, word_below }
 
@@ -8,6 +9,21 @@ pub data Layout { in_all: Mask, in_any: Mask }
 
 pub spec fn Layout.varies(self, bit: Int) -> Bool {
   @in_any.contains(bit) and not @in_all.contains(bit)
+}
+
+pub spec fn Layout.has_start(self) -> Bool {
+  @in_all.contains(0) and every bit: Int {
+    if @in_all.contains(bit) { @in_any.contains(bit) }
+  }
+}
+
+// The reach has each dip that any of the masks has opened.
+pub spec fn Layout.opens_within(self, circuit: Circuit, reach: Mask) -> Bool {
+  every opener in 0..circuit.gates.size {
+    every dip in 0..circuit.gates.size {
+      if @in_any.contains(opener) and circuit.opens_dip(opener, dip) { reach.contains(dip) }
+    }
+  }
 }
 
 // How many of the lower bits vary.

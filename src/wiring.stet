@@ -200,9 +200,31 @@ fn Gate.new(all_openers: [u16], color: ColorNumber, kind: Kind) -> Gate {
 }
 
 fn neighbor_masks(opens: [List<u16>]) -> List<Band> {
+  claim every opener, opened in opens {
+    every dip in opened { is_in_band(result, opener, dip) }
+  }
+
   var bands = List.filled(opens.size.ceil_div(band_width), Band { first_dip: 0, masks: [] })
   for dip, opened in opens {
-    for other in opened {
+    invariant every band in bands {
+      band.masks.is_empty() or band.first_dip + band.masks.size <= dip
+    }
+
+    invariant every opener in 0..dip {
+      every each in opens[opener] { is_in_band(bands, opener, each) }
+    }
+
+    for at, other in opened {
+      invariant every band in bands {
+        band.masks.is_empty() or band.first_dip + band.masks.size <= dip + 1
+      }
+
+      invariant every opener in 0..dip {
+        every each in opens[opener] { is_in_band(bands, opener, each) }
+      }
+
+      invariant every each in opened[..at] { is_in_band(bands, dip, each) }
+
       edit band = bands[other / band_width]
       if band.masks.is_empty() { band.first_dip = dip }
       band.masks.grow_to(dip - band.first_dip + 1, Bits.empty<8>())

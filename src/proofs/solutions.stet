@@ -138,7 +138,7 @@ pub proof fn solution_wins(circuit: Circuit, puzzle: Puzzle, moves: [Dye]) {
   start = State.start(circuit)
   standing = start.standing(circuit)
   beside_is_opened(circuit, puzzle, 0)
-  prove start.has_made(0)
+  prove is_in(start.made, 0)
   prove every region in 1..puzzle.regions.size {
     if touches_patch(puzzle, moves[..0], region) { standing.reaches(first_dip(puzzle, region)) }
   }
