@@ -241,7 +241,7 @@ simd fn make_dips(
   moved.intersection(live)
 }
 
-spec fn is_full(column: Lanes) -> Bool {
+pub spec fn is_full(column: Lanes) -> Bool {
   every lane in 0..lane_count { column.contains(lane) }
 }
 
