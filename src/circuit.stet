@@ -66,6 +66,7 @@ pub type Circuit {
     if color.tokens is some(tokens) { @gates.size <= tokens.low <= tokens.high <= @state_bits }
   }
   claim are_apart(@colors)
+  claim are_below(@bands, @gates.size)
   claim every opener, opened in @opens {
     every dip in opened { is_in_band(@bands, opener, dip) }
   }
@@ -113,6 +114,16 @@ spec fn is_in_band(bands: [Band], opener: Int, dip: Int) -> Bool {
     and mask.contains(dip % band_width)
 }
 
+spec fn are_below(bands: [Band], limit: Int) -> Bool {
+  every number, band in bands {
+    every mask in band.masks {
+      every bit: Int {
+        if mask.contains(bit) { band_width * number + bit < limit }
+      }
+    }
+  }
+}
+
 // No two colors share a dye or a token.
 spec fn are_apart(colors: [Color]) -> Bool {
   every later in 0..colors.size {
@@ -141,8 +152,31 @@ pub spec fn Circuit.is_topcoat(self, dip: Int) -> Bool { is_second_of_two(@gates
 
 pub inline fn Circuit.dip_count(self) -> Size { @gates.size }
 
+pub spec fn Circuit.move_width(self) -> Int {
+  claim 0 <= result <= 5, @colors.size < 1 << result
+
+  u64(@colors.size).bit_width()
+}
+
+pub spec fn Circuit.move_start(self, move: Int) -> Int {
+  claim result >= @state_bits
+
+  if move <= 0 { @state_bits } else { @move_start(move - 1) + @move_width() }
+}
+
+pub proof fn moves_rise(circuit: Circuit, move: Int, later: Int) {
+  require 0 <= move < later
+
+  about circuit.move_start(move), circuit.move_start(later)
+  claim circuit.move_start(move) + circuit.move_width() <= circuit.move_start(later)
+}
+
 // Returns the first bit of a move, which holds the number of its color.
 pub fn Circuit.move_bit(self, move: Size) -> Size {
+  claim result == @move_start(move)
+
+  prove every each in 0..move + 1 { @move_start(each) == @state_bits + each * @move_width() }
+
   @state_bits + move * u64(@colors.size).bit_width()
 }
 
@@ -154,6 +188,10 @@ pub fn Circuit.empty_mask(self, depth: Size) -> Mask {
 }
 
 pub fn Circuit.start(self) -> Mask {
+  claim every bit: Int {
+    result.contains(bit) == (bit == 0 or @gates.size <= bit < @state_bits)
+  }
+
   var mask = @empty_mask(0)
   mask.add(0)
   for token in @dip_count()..@state_bits { mask.add(token) }
@@ -161,6 +199,8 @@ pub fn Circuit.start(self) -> Mask {
 }
 
 pub fn Circuit.moves_in(self, mask: Mask, depth: Size) -> List<Dye> {
+  claim result.size == depth
+
   List.filled_by(depth, move => {
     var color = 0
     for bit in reverse @move_bit(move)..@move_bit(move + 1) {
@@ -176,6 +216,10 @@ pub inline fn Circuit.add_neighbors(self, dips: [u16], edit reach: Mask) {
   proved require is_rising(dips)
   claim reach.words.size == old reach.words.size
   claim every bit: Int {
+    if reach.contains(bit) { bit < @gates.size or (old reach).contains(bit) }
+  }
+
+  claim every bit: Int {
     if (old reach).contains(bit) { reach.contains(bit) }
   }
 
@@ -187,6 +231,10 @@ pub inline fn Circuit.add_neighbors(self, dips: [u16], edit reach: Mask) {
 
   for number, band in @bands {
     invariant reach.words.size == old reach.words.size
+    invariant every bit: Int {
+      if reach.contains(bit) { bit < @gates.size or (old reach).contains(bit) }
+    }
+
     invariant every bit: Int {
       if (old reach).contains(bit) { reach.contains(bit) }
     }
@@ -202,6 +250,12 @@ pub inline fn Circuit.add_neighbors(self, dips: [u16], edit reach: Mask) {
 }
 
 inline fn Band.neighbors_of(self, dips: [u16]) -> Bits<8> {
+  claim every bit: Int {
+    if result.contains(bit) {
+      any mask in @masks { mask.contains(bit) }
+    }
+  }
+
   proved require is_rising(dips)
   claim every opener in dips {
     if @masks.get(opener - @first_dip) is some(mask) {
@@ -214,6 +268,12 @@ inline fn Band.neighbors_of(self, dips: [u16]) -> Bits<8> {
   var found = Bits.empty<8>()
   first = dips.partition_point(each => each < @first_dip)
   for at, dip in dips[first..] {
+    invariant every bit: Int {
+      if found.contains(bit) {
+        any mask in @masks { mask.contains(bit) }
+      }
+    }
+
     invariant every opener in dips[..first + at] {
       if @masks.get(opener - @first_dip) is some(mask) {
         every bit: Int {

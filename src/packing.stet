@@ -3,6 +3,7 @@
 import ./circuit { Circuit }
 import ./lanes { Lanes, first_lanes, is_in_word, lane_count, lanes_if, no_lanes, transpose }
 import ./mask { Mask, word_below }
+import ./standing { is_in }
 
 // The bits that vary are those in `in_any` but not `in_all`. They have a column each, in order.
 pub data Layout { in_all: Mask, in_any: Mask }
@@ -11,19 +12,30 @@ pub spec fn Layout.varies(self, bit: Int) -> Bool {
   @in_any.contains(bit) and not @in_all.contains(bit)
 }
 
+spec fn Layout.width(self) -> Int { 64 * max(@in_all.words.size, @in_any.words.size) }
+
+pub spec fn Layout.is_below(self, limit: Int) -> Bool {
+  every bit: Int {
+    if @in_any.contains(bit) { bit < limit }
+  }
+}
+
 pub spec fn Layout.has_start(self) -> Bool {
   @in_all.contains(0) and every bit: Int {
     if @in_all.contains(bit) { @in_any.contains(bit) }
   }
 }
 
-// The reach has each dip that any of the masks has opened.
+// The reach has only dips, and has each that any of the masks has opened.
 pub spec fn Layout.opens_within(self, circuit: Circuit, reach: Mask) -> Bool {
-  every opener in 0..circuit.gates.size {
-    every dip in 0..circuit.gates.size {
-      if @in_any.contains(opener) and circuit.opens_dip(opener, dip) { reach.contains(dip) }
+  (every bit: Int {
+    if reach.contains(bit) { bit < circuit.gates.size }
+  })
+    and every opener in 0..circuit.gates.size {
+      every dip in 0..circuit.gates.size {
+        if @in_any.contains(opener) and circuit.opens_dip(opener, dip) { reach.contains(dip) }
+      }
     }
-  }
 }
 
 // How many of the lower bits vary.
@@ -171,6 +183,14 @@ pub spec fn Rows.holds(self, row: Int, bit: Int) -> Bool {
   @layout.in_all.contains(bit) or (@layout.varies(bit) and @has_column(row, @layout.column_of(bit)))
 }
 
+pub spec fn Rows.bits(self, row: Int) -> [Bool] {
+  opaque
+
+  claim every bit: Int { is_in(result, bit) == @holds(row, bit) }
+
+  range_list(0, @layout.width()).map(bit => @holds(row, bit))
+}
+
 pub fn Rows.size(self) -> Size { @words.size / @width }
 
 pub fn Rows.all(self) -> List<u32> { List.filled_by(@size(), row => u32(row)) }
@@ -192,6 +212,14 @@ pub spec fn Block.holds(self, lane: Int, bit: Int) -> Bool {
   column = @layout.column_of(bit)
   @layout.in_all.contains(bit)
     or (@layout.varies(bit) and column < @columns.size and @columns[column].contains(lane))
+}
+
+pub spec fn Block.bits(self, lane: Int) -> [Bool] {
+  opaque
+
+  claim every bit: Int { is_in(result, bit) == @holds(lane, bit) }
+
+  range_list(0, @layout.width()).map(bit => @holds(lane, bit))
 }
 
 pub fn Block.of_one(mask: Mask) -> Block {
@@ -262,8 +290,10 @@ inline fn Rows.gather(self, picks: [u32], k: Size, edit tile: [Lanes]) {
 pub simd fn Rows.block(self, picks: [u32]) -> Block {
   require 0 < picks.size <= lane_count
   claim result.size == picks.size
-  claim every bit: Int {
-    if @layout.in_all.contains(bit) { result.layout.in_all.contains(bit) }
+  claim if @layout.has_start() {
+    result.layout.has_start() and every bit: Int {
+      if result.layout.in_any.contains(bit) { @layout.in_any.contains(bit) }
+    }
   }
 
   claim every lane, row in picks {
@@ -277,6 +307,16 @@ pub simd fn Rows.block(self, picks: [u32]) -> Block {
   for (at, bit) in @layout.varying() {
     invariant _rest.layout == @layout, columns.size == gathered.size, kept <= _rest.column
     invariant kept == layout.column_of(_rest.from)
+    invariant every each: Int {
+      if layout.in_all.contains(each) { layout.in_any.contains(each) }
+    }
+
+    invariant every each: Int {
+      if layout.in_any.contains(each) {
+        @layout.in_all.contains(each) or @layout.in_any.contains(each)
+      }
+    }
+
     invariant every later in _rest.column..columns.size { columns[later] == gathered[later] }
     invariant every each: Int {
       if each >= _rest.from or not @layout.varies(each) {
@@ -290,6 +330,7 @@ pub simd fn Rows.block(self, picks: [u32]) -> Block {
 
     spec before = layout
     column = columns[at]
+    prove used.contains(0) and not no_lanes.contains(0)
     layout.in_all.add_if(bit, column == used)
     layout.in_any.add_if(bit, column != no_lanes)
     columns[kept] = column

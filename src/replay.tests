@@ -8,6 +8,6 @@ test "a block that's stripped of its dips comes back as it was" {
 
   block = block_of(games.played.map(game => games.mask_of(game)))
   stored = Stored.new(games.circuit, block, threshold: 0)
-  expect stored is :stripped(_) and stored.layout() == block.layout
+  expect stored is :stripped(_, _) and stored.layout() == block.layout
   expect stored.with_block(games.circuit, depth, restored => restored == block)
 }

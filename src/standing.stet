@@ -266,6 +266,12 @@ pub spec fn is_patch(circuit: Circuit, set: [Bool]) -> Bool {
   }
 }
 
+pub proof fn start_is_patch(circuit: Circuit) {
+  claim is_patch(circuit, [true])
+
+  unfold is_patch(circuit, [true])
+}
+
 pub proof fn patch_enters(circuit: Circuit, set: [Bool], area: Area) {
   require is_patch(circuit, set), not is_in(area.dips, 0), meets(circuit, set, area)
   claim enters(circuit, set, area)

@@ -200,6 +200,12 @@ fn Gate.new(all_openers: [u16], color: ColorNumber, kind: Kind) -> Gate {
 }
 
 fn neighbor_masks(opens: [List<u16>]) -> List<Band> {
+  proved require every opened in opens {
+    every dip in opened { dip < opens.size }
+  }
+
+  claim are_below(result, opens.size)
+
   claim every opener, opened in opens {
     every dip in opened { is_in_band(result, opener, dip) }
   }
