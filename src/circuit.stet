@@ -322,6 +322,10 @@ pub inline fn Circuit.open_lanes(self, columns: [Lanes], dip: Size) -> Lanes {
   open
 }
 
+pub inline fn Color.has_token(self, bit: Size) -> Bool {
+  @tokens is some(tokens) and tokens.low <= bit < tokens.high
+}
+
 // Returns the lanes that can play the color at least this many more times.
 pub inline fn Color.lanes_with_uses(self, columns: [Lanes], uses: Size) -> Lanes {
   require uses > 0

@@ -20,12 +20,8 @@ pub fn rows_of(masks: [Mask]) -> Rows {
 
   width = layout.column_count() / 64 + 1
   words = masks.flat_map(mask => {
-    var row = Mask.empty(64 * width), column: Size = 0
-    layout.each_varying(bit => {
-      row.add_if(column, mask.has(bit))
-      column += 1
-    })
-
+    var row = Mask.empty(64 * width)
+    for (column, bit) in layout.varying() { row.add_if(column, mask.has(bit)) }
     row.words
   })
 

@@ -62,6 +62,15 @@ pub inline fn Mask.add_all(edit self, other: Mask) {
   for k, word in other.words { @words[k] |= word }
 }
 
+pub inline fn Mask.retain_all(edit self, other: Mask) {
+  claim @words.size == old @words.size
+  claim every bit: Int {
+    @contains(bit) == (other.contains(bit) and (old self).contains(bit))
+  }
+
+  for k, edit word in @words { word &= other.words.get(k) else 0 }
+}
+
 // Adds one of the mask's stretches of 512 bits.
 pub inline fn Mask.add_band(edit self, number: Size, band: Bits<8>) {
   claim @words.size == old @words.size

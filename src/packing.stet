@@ -165,11 +165,13 @@ pub inline fn Layout.columns_below(self, bit: Size) -> Size {
   count
 }
 
-pub inline fn Layout.each_varying(self, visit: fn(Size)) {
-  for (_, bit) in @varying() { visit(bit) }
-}
+pub inline fn Layout.column_count(self) -> Size {
+  claim every bit: Int {
+    if @varies(bit) { @column_of(bit) < result }
+  }
 
-pub inline fn Layout.column_count(self) -> Size { @columns_below(64 * @in_any.words.size) }
+  @columns_below(64 * @in_any.words.size)
+}
 
 // Each mask is a row of `width` words, with a bit for each column.
 pub data Rows { layout: Layout, width: Size, words: List<u64> }
@@ -193,7 +195,11 @@ pub spec fn Rows.bits(self, row: Int) -> [Bool] {
 
 pub fn Rows.size(self) -> Size { @words.size / @width }
 
-pub fn Rows.all(self) -> List<u32> { List.filled_by(@size(), row => u32(row)) }
+pub fn Rows.all(self) -> List<u32> {
+  claim @width > 0, result.size == @words.size / @width, every at, row in result { row == at }
+
+  List.filled_by(@size(), row => u32(row))
+}
 
 pub simd fn Rows.mask_at(self, row: Size) -> Mask {
   words = @words.chunk(row, @width)
