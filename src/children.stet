@@ -19,6 +19,7 @@ pub spec fn listed_in(parents: Frozen<Parents>, all_moves: [Moves]) -> [ChildOf]
 // The row has the child's state, and the moves that led to it. `depth` is the parent's.
 pub spec fn is_row_of(circuit: Circuit, rows: Rows, row: Int, child: ChildOf, depth: Int) -> Bool {
   is_played(circuit, rows.bits(row), depth + 1)
+    and have_same_dips(circuit, rows.bits(row), child.state(circuit).made)
     and State.of(circuit, rows.bits(row)).covers(circuit, child.state(circuit))
 }
 

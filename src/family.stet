@@ -14,7 +14,7 @@ import ./replay {
   same_moves_make_alike, spells,
 }
 import ./standing { is_in }
-import ./state { State, dipped, in_lane, is_opened, just, top_run }
+import ./state { State, dipped, has_work, in_lane, is_opened, just, top_run }
 
 // A parent's lane, under a distance that ranks the children with one estimate. Nearer is better.
 pub type Child { bits: u32 }
@@ -55,6 +55,37 @@ pub spec fn Parents.are_sound(self, circuit: Circuit, depth: Int) -> Bool {
 }
 
 pub data Family { parents: Frozen<Parents>, moves: List<Moves> }
+
+pub spec fn Family.is_sound(self, circuit: Circuit, depth: Int) -> Bool {
+  @parents.are_sound(circuit, depth) and every moves in @moves {
+    every child in moves.children { child.lane() < @parents.block.block().size }
+  }
+}
+
+pub spec fn has_finisher(all_moves: [Moves]) -> Bool {
+  any moves in all_moves { moves.estimate == 0 }
+}
+
+pub spec fn Family.has_work(self, circuit: Circuit) -> Bool {
+  every moves in @moves {
+    every child in moves.children {
+      has_work(
+        circuit,
+        ChildOf { parents: @parents, color: moves.color, child }.state(circuit).made,
+      )
+    }
+  }
+}
+
+// One of the children can be finished in this many moves, and its estimate is no more than that.
+pub spec fn Family.leads_on(self, circuit: Circuit, moves_left: Int) -> Bool {
+  any moves in @moves {
+    moves.estimate <= moves_left and any child in moves.children {
+      ChildOf { parents: @parents, color: moves.color, child }.state(circuit)
+        .wins_in(circuit, moves_left)
+    }
+  }
+}
 
 pub inline fn Family.size(self) -> Size { @moves.sum(moves => moves.children.size) }
 

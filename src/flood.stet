@@ -241,6 +241,8 @@ pub simd fn Flood.children(
     moves.color == played and every child in moves.children { lanes.contains(child.lane()) }
   }
 
+  claim every moves in result { moves.estimate <= target.moves }
+
   // No child that could meet the target is left out, and none has an estimate that's too high.
   claim every lane in 0..lane_count {
     every moves in 0..target.moves + 1 {
@@ -281,6 +283,8 @@ inline fn by_estimate(
   shared: Int,
   distances: [Lanes],
 ) -> List<Moves> {
+  claim every moves in result { moves.estimate <= target }
+
   claim every moves in result {
     moves.color == color and every child in moves.children { lanes.contains(child.lane()) }
   }
@@ -291,6 +295,7 @@ inline fn by_estimate(
 
   var all_moves = List<Moves>(), left = lanes
   while left.lowest() is some(first) {
+    invariant every moves in all_moves { moves.estimate <= target }
     invariant every moves in all_moves {
       moves.color == color and every child in moves.children { lanes.contains(child.lane()) }
     }

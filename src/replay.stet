@@ -227,7 +227,7 @@ inline fn play(
 ) {
   proved require made.size == circuit.gates.size, is_tracked(circuit, made, used, reach, active)
   claim is_tracked(circuit, made, used, reach, active)
-  claim every dip, gate in circuit.gates {
+  claim every dip in 0..circuit.gates.size {
     every lane in 0..lane_count {
       if used.contains(lane) {
         made[dip].contains(lane)

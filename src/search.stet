@@ -44,8 +44,8 @@ pub fn Search.new(puzzle: Puzzle, take known: List<Dye>?) -> Search {
   if puzzle.regions.size == 1 {
     search.best = List<Dye>()
   } else if not search.expander.is_walled_in() {
-    start = search.expander.circuit.start()
-    search.expand(0, 1, _ => Block.of_one(start))
+    start = search.expander.start()
+    search.expand(0, 1, _ => start)
   }
 
   search

@@ -2,7 +2,8 @@
 import ./circuit { Circuit }
 import ./lanes { Lanes }
 import ./standing {
-  Area, Standing, covering_wins, is_in, is_patch, meets, patch_enters, patch_grows, wins_when_done,
+  Area, Standing, covering_wins, is_in, is_patch, meets, patch_enters, patch_grows, wins_by_move,
+  wins_when_done,
 }
 
 pub spec fn is_set(columns: [Lanes], number: Int, lane: Int) -> Bool {
@@ -30,6 +31,10 @@ pub spec fn is_reached(circuit: Circuit, made: [Bool], dip: Int) -> Bool {
 
 pub spec fn is_unfinished(circuit: Circuit, made: [Bool], color: Int) -> Bool {
   any dip in 0..circuit.gates.size { circuit.has_color(dip, color) and not is_in(made, dip) }
+}
+
+pub spec fn has_work(circuit: Circuit, made: [Bool]) -> Bool {
+  any color in 0..circuit.colors.size { is_unfinished(circuit, made, color) }
 }
 
 pub spec fn can_dip(circuit: Circuit, made: [Bool], color: Int) -> Bool {
@@ -191,8 +196,7 @@ pub spec fn State.useful_move(self, circuit: Circuit, moves: Int) -> Int {
   opaque
 
   decreases moves + 1
-  claim if @wins_in(circuit, moves)
-      and any color in 0..circuit.colors.size { is_unfinished(circuit, @made, color) } {
+  claim if @wins_in(circuit, moves) and has_work(circuit, @made) {
     @standing(circuit).can_use(circuit, result, 1)
       and can_dip(circuit, @made, result)
       and @after(circuit, result).wins_in(circuit, moves - 1)
@@ -236,4 +240,73 @@ pub proof fn patch_is_opened(circuit: Circuit, made: [Bool]) {
     prove is_in(area.dips, dip)
     patch_enters(circuit, made, area)
   }
+}
+
+pub proof fn finished_state_wins(circuit: Circuit, state: State, moves: Int) {
+  require not has_work(circuit, state.made), moves >= 0
+  claim state.wins_in(circuit, moves)
+
+  prove every dip in 1..circuit.gates.size { is_in(state.made, dip) } by {
+    prove circuit.has_color(dip, circuit.gates[dip].color)
+  }
+
+  wins_when_done(circuit, state.standing(circuit), moves)
+}
+
+// A useful move makes a dip, so no solution needs more moves than there are dips left.
+pub proof fn dips_are_enough(circuit: Circuit, state: State, moves: Int) {
+  require is_patch(circuit, state.made), state.wins_in(circuit, moves)
+  decreases moves
+  claim state.wins_in(circuit, unmade_below(state.made, circuit.gates.size))
+
+  left = unmade_below(state.made, circuit.gates.size)
+  if has_work(circuit, state.made) {
+    color = state.useful_move(circuit, moves)
+    child = state.after(circuit, color)
+    patch_is_opened(circuit, state.made)
+    patch_grows(circuit, state.made, child.made)
+    dips_are_enough(circuit, child, moves - 1)
+    prove every count in 1..circuit.gates.size + 1 {
+      unmade_below(child.made, count)
+          + Int(any dip in 1..count { is_in(child.made, dip) and not is_in(state.made, dip) })
+        <= unmade_below(state.made, count)
+    }
+
+    standing = state.standing(circuit)
+    covering_wins(
+      circuit,
+      standing.after(circuit, color),
+      child.standing(circuit),
+      unmade_below(child.made, circuit.gates.size),
+      left - 1,
+    )
+    wins_by_move(circuit, standing, color, left)
+  } else {
+    finished_state_wins(circuit, state, left)
+  }
+}
+
+// The start isn't counted.
+pub spec fn unmade_below(made: [Bool], count: Int) -> Int {
+  claim 0 <= result < max(count, 1)
+
+  if count <= 1 {
+    0
+  } else {
+    unmade_below(made, count - 1) + Int(not is_in(made, count - 1))
+  }
+}
+
+// One mask has each of the other's dips and tokens.
+pub proof fn more_bits_cover(circuit: Circuit, bits: [Bool], other: [Bool]) {
+  require every bit in 0..circuit.state_bits {
+    if is_in(other, bit) { is_in(bits, bit) }
+  }
+
+  claim State.of(circuit, bits).covers(circuit, State.of(circuit, other))
+}
+
+pub proof fn covering_child_covers(circuit: Circuit, ahead: State, behind: State, color: Int) {
+  require ahead.covers(circuit, behind)
+  claim ahead.after(circuit, color).covers(circuit, behind.after(circuit, color))
 }
