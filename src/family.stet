@@ -125,6 +125,8 @@ pub spec fn Moves.count(self, parents: Frozen<Parents>, selection: Selection) ->
 
 // Removes up to `count` of the children that rank no worse than the limit, if there are any.
 pub fn Family.take_up_to(edit self, limit: Rank, count: Size) -> Family? {
+  claim @parents == old @parents, if result is some(part) { part.parents == @parents }
+
   claim every selection: Selection {
     @count(selection) + (if result is some(part) { part.count(selection) } else { 0 })
       == (old self).count(selection)

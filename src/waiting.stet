@@ -1,5 +1,11 @@
 // The states that are waiting to be searched at one depth.
-import ./family { Family, Rank, Selection, count_in }
+part proofs/waiting
+
+import ./circuit { Circuit }
+import ./state { has_work }
+import ./family {
+  ChildOf, Moves, Parents, has_finisher, listed, listed_in, Family, Rank, Selection, count_in,
+}
 
 // How many states have an estimate.
 type Bucket { estimate: Size, size: Size }
@@ -23,6 +29,8 @@ spec fn tally(buckets: [Bucket], estimate: Int) -> Int {
 }
 
 pub spec fn count_all(families: [Family], selection: Selection) -> Int {
+  claim result >= 0
+
   families.sum(family => family.count(selection))
 }
 
@@ -30,7 +38,43 @@ pub spec fn Waiting.count(self, selection: Selection) -> Int { count_all(@famili
 
 pub spec fn Waiting.has(self, estimate: Int) -> Bool { @count(Selection { estimate }) > 0 }
 
-pub fn Waiting.new() -> Waiting { Waiting {} }
+// Each child comes from a state that this many moves have led to, and isn't finished.
+pub spec fn are_sound(circuit: Circuit, families: [Family], depth: Int) -> Bool {
+  (every family in families { family.parents.are_sound(circuit, depth) })
+    and every selection: Selection {
+      if count_all(families, selection) > 0 and selection.state is some(child) {
+        is_open_ended(circuit, child)
+      }
+    }
+}
+
+pub spec fn is_open_ended(circuit: Circuit, child: ChildOf) -> Bool {
+  child.has_parent() and has_work(circuit, child.state(circuit).made)
+}
+
+pub spec fn Waiting.is_sound(self, circuit: Circuit, depth: Int) -> Bool {
+  are_sound(circuit, @families, depth)
+}
+
+// The selection is one state, which can be finished in this many moves and has no higher estimate.
+pub spec fn leads_on(circuit: Circuit, selection: Selection, moves: Int) -> Bool {
+  selection.estimate <= moves
+    and selection.state is some(child)
+    and child.state(circuit).wins_in(circuit, moves)
+}
+
+spec fn have_parents(families: [Family], parents: Frozen<Parents>) -> Bool {
+  any family in families { family.parents == parents }
+}
+
+pub fn Waiting.new() -> Waiting {
+  claim every selection: Selection { result.count(selection) == 0 }
+  claim every circuit: Circuit {
+    every depth: Int { result.is_sound(circuit, depth) }
+  }
+
+  Waiting {}
+}
 
 pub fn Waiting.lowest_estimate(self) -> Size? {
   claim if result is some(lowest) { @has(lowest) }
@@ -75,6 +119,16 @@ fn Waiting.cutoff_within(self, estimate: Size, count: Size) -> Rank {
 }
 
 pub fn Waiting.add(edit self, take family: Family) {
+  claim every circuit: Circuit {
+    every depth: Int {
+      if (old self).is_sound(circuit, depth)
+          and family.is_sound(circuit, depth)
+          and family.has_work(circuit) {
+        @is_sound(circuit, depth)
+      }
+    }
+  }
+
   claim every selection: Selection {
     @count(selection) == (old self).count(selection) + family.count(selection)
   }
@@ -89,6 +143,21 @@ pub fn Waiting.add(edit self, take family: Family) {
     if not moves.children.is_empty() {
       count_up(edit @buckets, moves.estimate, moves.children.size)
     }
+  }
+
+  prove every circuit: Circuit {
+    every depth: Int {
+      every selection: Selection {
+        if family.is_sound(circuit, depth)
+            and family.has_work(circuit)
+            and family.count(selection) > 0
+            and selection.state is some(child) {
+          is_open_ended(circuit, child)
+        }
+      }
+    }
+  } by {
+    counted_is_there(family.parents, family.moves, selection)
   }
 
   if not family.moves.is_empty() { @families.push(family) }
@@ -111,6 +180,14 @@ fn count_up(edit buckets: List<Bucket>, estimate: Size, count: Size) {
 
 // Removes up to `count` of the newest states that rank no worse than the limit.
 pub fn Waiting.take_up_to(edit self, limit: Rank, count: Size) -> List<Family> {
+  claim every circuit: Circuit {
+    every depth: Int {
+      if (old self).is_sound(circuit, depth) {
+        @is_sound(circuit, depth) and are_sound(circuit, result, depth)
+      }
+    }
+  }
+
   claim every selection: Selection {
     @count(selection) + count_all(result, selection) == (old self).count(selection)
   }
@@ -119,6 +196,7 @@ pub fn Waiting.take_up_to(edit self, limit: Rank, count: Size) -> List<Family> {
     min(count, @buckets[..bucket_for(@buckets, limit.estimate + 1)].sum(bucket => bucket.size))
   var taken = List<Family>(), left = wanted, first = @families.size
   while left > 0 and first > 0 {
+    invariant every family in @families + taken { have_parents(old @families, family.parents) }
     invariant is_in_order(@buckets)
     invariant every estimate: Int {
       tally(@buckets, estimate) == count_all(@families, Selection { estimate })
@@ -159,6 +237,12 @@ fn count_down(edit buckets: [Bucket], part: Family) {
 
 // Frees the states whose estimate is at least this, once they can no longer improve the par.
 pub fn Waiting.forget_from(edit self, estimate: Int) {
+  claim every circuit: Circuit {
+    every depth: Int {
+      if (old self).is_sound(circuit, depth) { @is_sound(circuit, depth) }
+    }
+  }
+
   claim every selection: Selection {
     @count(selection) == if selection.estimate < estimate { (old self).count(selection) } else { 0 }
   }
