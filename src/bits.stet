@@ -139,13 +139,7 @@ pub inline fn Bits.highest<n>(self) -> Size? {
   if k >= 0 { 64 * k + @words[k].bit_width() - 1 } else { none }
 }
 
-pub inline fn Bits.remove<n>(edit self, bit: Size) {
-  claim every each: Int {
-    @contains(each) == (each != bit and (old self).contains(each))
-  }
-
-  @words[bit >> 6] &= ~(u64(1) << (bit & 63))
-}
+pub inline fn Bits.remove<n>(edit self, bit: Size) { @words[bit >> 6] &= ~(u64(1) << (bit & 63)) }
 
 // Goes through a set from the lowest member to the highest. `word` is what's left of word k, and
 // `used` has a bit for each later word that isn't empty.

@@ -4,10 +4,10 @@ import ./circuit { Circuit }
 import ./family { Family, Moves, Parents, has_child, has_finisher }
 import ./flood { Flood, Target, forced_state_wins }
 import ./lanes { Lanes, first_lanes, lane_count }
-import ./packing { Block }
+import ./packing { Block, Layout, Rows }
 import ./puzzle { Puzzle }
 import ./replay { Stored, holds_games, is_played }
-import ./standing { is_patch, patch_grows }
+import ./standing { is_in, is_patch, patch_grows }
 import ./state {
   State, can_dip, covering_child_covers, covering_state_wins, finished_state_wins, has_work,
   in_lane, more_bits_cover,
@@ -29,14 +29,21 @@ pub fn Expander.new(puzzle: Puzzle) -> Expander {
   Expander { circuit, walls }
 }
 
-// The block of the one state that no move has been made in.
-pub fn Expander.start(self) -> Block {
-  claim holds_games(@circuit, result, 0),
-    State.of(@circuit, result.bits(0)).covers(@circuit, State.start(@circuit))
+// The one row of the state that no move has been made in.
+pub fn Expander.start(self) -> Rows {
+  claim result.layout.has_start(),
+    result.layout.is_below(@circuit.state_bits),
+    is_played(@circuit, result.bits(0), 0)
+  claim every bit: Int {
+    is_in(result.bits(0), bit) == (bit == 0 or @circuit.gates.size <= bit < @circuit.state_bits)
+  }
 
-  block = Block.of_one(@circuit.start())
-  proof unfold is_played(@circuit, block.bits(0), 0)
-  block
+  claim State.of(@circuit, result.bits(0)).covers(@circuit, State.start(@circuit))
+
+  mask = @circuit.start()
+  rows = Rows { layout: Layout { in_all: mask, in_any: mask }, width: 1, words: [0] }
+  proof unfold is_played(@circuit, rows.bits(0), 0)
+  rows
 }
 
 // Returns whether some dye is too scarce to get through its own walls.
@@ -45,10 +52,10 @@ pub fn Expander.is_walled_in(self) -> Bool {
     every moves: Int { not State.start(@circuit).wins_in(@circuit, moves) }
   }
 
-  block = @start()
-  states = block.unpack(@circuit.state_bits)
+  start = @start()
+  states = start.block([0]).unpack(@circuit.state_bits)
   spec state = State.of(@circuit, in_lane(states, 0))
-  proof more_bits_cover(@circuit, in_lane(states, 0), block.bits(0))
+  proof more_bits_cover(@circuit, in_lane(states, 0), start.bits(0))
   prove every moves: Int {
     if State.start(@circuit).wins_in(@circuit, moves) { state.wins_in(@circuit, moves) }
   } by {

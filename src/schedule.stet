@@ -36,7 +36,8 @@ type Budget { limits: Limits, started: MonotonicTime, max_batch: Size }
 
 // Advances the search until it's over, or has reached a limit.
 pub fn run(edit search: Search, limits: Limits) {
-  claim is_no_longer(search.best, old search.best)
+  claim is_no_longer(search.best, old search.best), search.expander == old search.expander
+  claim if (old search).is_complete() { search.is_complete() }
 
   first = search.front() else return
   max_batch = max_batch_for(search.work_per_state())

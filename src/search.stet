@@ -4,22 +4,34 @@
 // solution is shorter than the best so far, a waiting state leads to one that's as short. That's
 // because a forced move is never a loss, and a state that surpasses another can do all that it can.
 // So the lowest bound that's waiting is a lower bound for the level.
+part proofs/search
+
 import parallel
-import ./dominance { Widths, sift }
-import ./expand { Expander }
-import ./family { Family, Rank, children_of }
+import ./circuit { Circuit, solution_wins }
+import ./dominance { Widths, has_all_of, sift }
+import ./expand { Expander, can_win, is_in_play }
+import ./family { Family, Rank, Selection, children_of, has_finisher, is_row_of, listed }
 import ./flood { Target }
 import ./hurdles { Hurdles }
 import ./lanes { lane_count }
 import ./level { Dye }
-import ./packing { Block, Rows }
+import ./packing { Rows }
 import ./puzzle { Puzzle }
+import ./replay { is_played, played_is_patch, same_bits_are_played }
+import ./rules { solves }
+import ./standing { is_in, patch_grows, start_is_patch }
+import ./state {
+  State, covering_state_wins, dips_are_enough, has_work, more_bits_cover, unmade_below,
+}
 import ./tutor { Samples, Tutor, min_work }
-import ./waiting { Waiting }
+import ./waiting {
+  Waiting, are_sound, count_all, counted_is_listed, counted_is_there, leader, leads_on,
+  listed_is_sound, state_has_estimate,
+}
 
 // There's a layer for each depth. The tutor isn't set up until it has earned some work.
 pub type Search {
-  expander: Expander,
+  pub readonly expander: Expander,
   layers: List<Waiting>,
   hurdles: Hurdles = Hurdles.new(),
   tutor: Tutor? = none,
@@ -29,7 +41,28 @@ pub type Search {
   pub readonly sifted: Int = 0,
   pub readonly dropped: Int = 0,
 }
-  claim every method { is_no_longer(@best, old @best) }
+  claim @hurdles.are_true(@expander.circuit),
+    if @tutor is some(tutor) { tutor.is_for(@expander.circuit) }
+  claim are_layers(@expander.circuit, @layers, to_beat(@expander.circuit, @best))
+  claim every method {
+    @expander == old @expander
+      and is_no_longer(@best, old @best)
+      and @to_beat() <= (old self).to_beat()
+  }
+  claim every pub method {
+    if (old self).is_complete() { @is_complete() }
+  }
+
+// Every move makes a dip, so no solution has as many moves as there are dips.
+fn to_beat(circuit: Circuit, best: List<Dye>?) -> Size { best?.size else circuit.dip_count() }
+
+// If some solution is shorter than the best so far, a waiting state leads to one that's as short.
+pub spec fn Search.is_complete(self) -> Bool {
+  circuit = @expander.circuit
+  every total in 0..@to_beat() {
+    if State.start(circuit).wins_in(circuit, total) { keep(circuit, @layers, total) }
+  }
+}
 
 // A solution is only ever replaced by one that's at least as short.
 pub spec fn is_no_longer(new: List<Dye>?, earlier: List<Dye>?) -> Bool {
@@ -38,14 +71,31 @@ pub spec fn is_no_longer(new: List<Dye>?, earlier: List<Dye>?) -> Bool {
 
 // `known` is a solution to beat, if there is one.
 pub fn Search.new(puzzle: Puzzle, take known: List<Dye>?) -> Search {
-  claim is_no_longer(result.best, known)
+  claim is_no_longer(result.best, known),
+    result.expander.circuit.is_wiring_of(puzzle),
+    result.is_complete()
 
   var search = Search { expander: Expander.new(puzzle), layers: [Waiting.new()], best: known }
   if puzzle.regions.size == 1 {
     search.best = List<Dye>()
   } else if not search.expander.is_walled_in() {
     start = search.expander.start()
-    search.expand(0, 1, _ => start)
+    spec circuit = search.expander.circuit
+    prove circuit.has_color(1, circuit.gates[1].color) and not is_in(start.bits(0), 1)
+    search.expand_rows(0, start, [0])
+    prove every total: Int {
+      if State.start(circuit).wins_in(circuit, total) {
+        State.of(circuit, start.bits(0)).wins_in(circuit, total)
+      }
+    } by {
+      covering_state_wins(
+        circuit,
+        State.of(circuit, start.bits(0)),
+        State.start(circuit),
+        total,
+        total,
+      )
+    }
   }
 
   search
@@ -94,14 +144,34 @@ pub fn Search.advance(edit self, depth: Size, limit: Rank, count: Size) -> ignor
   families = @layers[depth].take_up_to(limit, count)
   if families.is_empty() { return 0 }
 
+  spec (circuit, left_behind) = (@expander.circuit, @layers)
   rows = @rows_of(depth, families)
-  survivors = @survivors_of(rows, rows.all())
+  picks = rows.all()
+  prove picks.size == listed(families).size
+  proof rows_are_in_play(circuit, families, rows, picks, depth)
+  survivors = @survivors_of(rows, picks)
   @expand_rows(depth, rows, survivors)
+  prove every total in 0..@to_beat() {
+    if keep(circuit, old @layers, total) { keep(circuit, @layers, total) }
+  } by {
+    survivor_leads_on(circuit, old @layers, left_behind, families, rows, survivors, depth, total)
+  }
+
   rows.size()
 }
 
 fn Search.rows_of(self, depth: Size, families: [Family]) -> Rows {
-  children_of(@expander.circuit, families, depth - 1)
+  proved require are_sound(@expander.circuit, families, depth - 1)
+  claim depth > 0,
+    result.words.size == listed(families).size * result.width,
+    are_rows_of(@expander.circuit, result, families, depth)
+
+  rows = children_of(@expander.circuit, families, depth - 1)
+  prove every child in listed(families) { child.has_parent() } by {
+    listed_is_sound(@expander.circuit, families, depth - 1, child)
+  }
+
+  rows
 }
 
 fn Search.widths_of(self, rows: Rows) -> Widths {
@@ -112,17 +182,109 @@ fn Search.widths_of(self, rows: Rows) -> Widths {
 }
 
 fn Search.survivors_of(edit self, rows: Rows, take picks: List<u32>) -> List<u32> {
+  claim @layers == old @layers,
+    @best == old @best,
+    every survivor in result { (old picks).has(survivor) }
+
+  // A state is dropped only when another has at least its progress and supplies. That has made as
+  // many moves, since the rows are all from one depth.
+  claim every row in old picks {
+    any survivor in result { surpasses(@expander.circuit, rows, survivor, row) }
+  }
+
   survivors = sift(rows, @widths_of(rows), edit picks)
+  prove every row in old picks {
+    every survivor in survivors {
+      if has_all_of(rows, rows.layout.column_of(@expander.circuit.state_bits), survivor, row) {
+        surpasses(@expander.circuit, rows, survivor, row)
+      }
+    }
+  } by {
+    more_bits_cover(@expander.circuit, rows.bits(survivor), rows.bits(row))
+  }
+
   @sifted += picks.size
   @dropped += picks.size - survivors.size
   survivors
 }
 
+// Queues the children of the picked rows, unless they can't beat the best solution.
 fn Search.expand_rows(edit self, depth: Size, rows: Rows, picks: [u32]) {
+  spec circuit = old @expander.circuit
+  proved require are_in_play(@expander.circuit, rows, picks, depth)
+  claim every total in 0..@to_beat() {
+    if keep(circuit, old @layers, total) or has_winner(circuit, rows, picks, total - depth) {
+      keep(circuit, @layers, total)
+    }
+  }
+
   @study(depth, rows, picks)
-  @expand(depth, picks.size.ceil_div(lane_count), number => {
-    rows.block(picks.chunk_up_to(number, lane_count))
+  prove every row in picks { not State.of(circuit, rows.bits(row)).wins_in(circuit, 0) } by {
+    work_takes_moves(circuit, State.of(circuit, rows.bits(row)))
+  }
+
+  limit = Size.of(to_beat(@expander.circuit, @best) - depth - 2) else return
+  families = parallel.filled_by(picks.size.ceil_div(lane_count), number => {
+    @family_of(
+      depth,
+      rows,
+      picks[number * lane_count..min((number + 1) * lane_count, picks.size)],
+      limit,
+    )
   })
+
+  prove every at, row in picks {
+    every left in 0..limit + 1 {
+      if State.of(circuit, rows.bits(row)).wins_in(circuit, left + 1) {
+        any_leads_on(circuit, families, left)
+      }
+    }
+  } by {
+    number = at / lane_count
+    chunk = picks[number * lane_count..min((number + 1) * lane_count, picks.size)]
+    prove chunk[at % lane_count] == row
+    prove families[number] is some(family) and family.leads_on(circuit, left)
+  }
+
+  @queue(depth, families)
+}
+
+fn Search.family_of(self, depth: Size, rows: Rows, picks: [u32], limit: Size) -> Family? {
+  spec circuit = @expander.circuit
+  proved require are_in_play(circuit, rows, picks, depth)
+  claim if result is some(family) { is_fit_to_queue(circuit, family, depth, limit) }
+  claim every left in 0..limit + 1 {
+    if has_winner(circuit, rows, picks, left + 1) {
+      result is some(family) and family.leads_on(circuit, left)
+    }
+  }
+
+  block = rows.block(picks)
+  prove every lane, row in picks {
+    is_played(circuit, block.bits(lane), depth) and is_in_play(circuit, block.bits(lane))
+  } by {
+    same_bits_are_played(circuit, block.bits(lane), rows.bits(row), depth)
+    played_is_patch(circuit, block.bits(lane), depth)
+  }
+
+  prove every lane, row in picks {
+    every moves: Int {
+      if State.of(circuit, rows.bits(row)).wins_in(circuit, moves) {
+        can_win(circuit, State.of(circuit, block.bits(lane)), moves)
+      }
+    }
+  } by {
+    more_bits_cover(circuit, block.bits(lane), rows.bits(row))
+    covering_state_wins(
+      circuit,
+      State.of(circuit, block.bits(lane)),
+      State.of(circuit, rows.bits(row)),
+      moves,
+      moves,
+    )
+  }
+
+  @expander.expand(block, Target { moves: limit, hurdles: @hurdles })
 }
 
 // Until a dive has found a good solution to beat, every endgame is easy, and studying is a waste.
@@ -133,6 +295,8 @@ const max_earning_moves = 32
 
 // Gives the tutor its share of the work, once there's a solution to beat.
 fn Search.study(edit self, depth: Size, rows: Rows, picks: [u32]) {
+  claim @layers == old @layers, @best == old @best
+
   if not @is_studying { return }
   moves = (@best?.size else return) - 1 - depth
 
@@ -146,29 +310,94 @@ fn Search.study(edit self, depth: Size, rows: Rows, picks: [u32]) {
   @tutor = tutor
 }
 
-// Queues the children of some blocks of states, unless they can't beat the best solution.
-fn Search.expand(edit self, depth: Size, count: Size, block_at: pure fn(Int) -> Block) {
-  // Every move makes a dip, so no solution has as many moves as there are dips.
-  to_beat = @best?.size else @expander.circuit.dip_count()
-  limit = Size.of(to_beat - depth - 2) else return
-  families = parallel.filled_by(count, number => {
-    @expander.expand(block_at(number), Target { moves: limit, hurdles: @hurdles })
-  })
+// `depth` is that of the families' parents.
+fn Search.queue(edit self, depth: Size, take families: List<Family?>) {
+  spec circuit = old @expander.circuit
+  proved require every found in families {
+    if found is some(family) {
+      is_fit_to_queue(@expander.circuit, family, depth, @to_beat() - depth - 2)
+    }
+  }
+
+  claim every total in 0..@to_beat() {
+    if keep(circuit, old @layers, total) or any_leads_on(circuit, old families, total - depth - 1) {
+      keep(circuit, @layers, total)
+    }
+  }
 
   if @layers.size == depth + 1 { @layers.push(Waiting.new()) }
-  for found in take families {
+  for at, found in take families {
+    invariant @best == old @best, are_layers(circuit, @layers, to_beat(circuit, @best))
+    invariant every total: Size {
+      if keep(circuit, old @layers, total)
+          or any_leads_on(circuit, (old families)[..at], total - depth - 1) {
+        keep(circuit, @layers, total)
+      }
+    }
+
     family = take found else continue
 
     // Only a finished map has an estimate of 0, and nothing else at its depth can beat it.
     if family.moves.first_where(moves => moves.estimate == 0) is some(last) {
       lane = last.children[0].lane()
-      circuit = @expander.circuit
-      parent = family.parents.block.with_block(circuit, depth, block => block.mask_at(lane))
-      @best = circuit.moves_in(parent, depth) + [circuit.colors[last.color].dye]
-      for at, edit layer in @layers { layer.forget_from(depth + 1 - at) }
+      parent =
+        family.parents.block.with_block(@expander.circuit, depth, block => block.mask_at(lane))
+      @best = @expander.circuit.moves_in(parent, depth) + [@expander.circuit.colors[last.color].dye]
+      forget_from(proof_only(circuit), depth + 1, edit @layers)
       return
     }
 
-    @layers[depth + 1].add(family)
+    add_to(
+      proof_only(circuit),
+      proof_only(to_beat(circuit, @best)),
+      depth + 1,
+      family,
+      edit @layers,
+    )
   }
+}
+
+inline fn add_to(
+  circuit: ProofOnly<Circuit>,
+  limit: ProofOnly<Int>,
+  depth: Size,
+  take family: Family,
+  edit layers: [Waiting],
+) {
+  proved require are_layers(circuit, layers, limit),
+    is_fit_to_queue(circuit, family, depth - 1, limit - depth - 1),
+    not has_finisher(family.moves)
+  claim are_layers(circuit, layers, limit)
+  claim every total: Size {
+    if keep(circuit, old layers, total) or family.leads_on(circuit, total - depth) {
+      keep(circuit, layers, total)
+    }
+  }
+
+  spec added = family
+  layers[depth].add(family)
+  prove every estimate: Int {
+    if added.count(Selection { estimate }) > 0 { 0 < estimate < limit - depth }
+  } by {
+    counted_is_there(added.parents, added.moves, Selection { estimate })
+  }
+
+  prove every total: Size {
+    if added.leads_on(circuit, total - depth) { keep(circuit, layers, total) }
+  } by {
+    prove layers[depth].count(leader(circuit, added, total - depth)) > 0
+  }
+}
+
+// Frees the states whose bound is at least this.
+inline fn forget_from(circuit: ProofOnly<Circuit>, bound: Size, edit layers: [Waiting]) {
+  claim every limit: Int {
+    if are_layers(circuit, old layers, limit) { are_layers(circuit, layers, bound) }
+  }
+
+  claim every total in 0..bound {
+    if keep(circuit, old layers, total) { keep(circuit, layers, total) }
+  }
+
+  for depth, edit layer in layers { layer.forget_from(bound - depth) }
 }

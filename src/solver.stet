@@ -5,7 +5,7 @@ import ./level { Dye }
 import ./puzzle { Puzzle }
 import ./rules { solves }
 import ./schedule { Limits }
-import ./search { Search }
+import ./search { Search, search_bounds }
 
 pub const max_bits = 64 * 256
 
@@ -23,6 +23,14 @@ pub data TooLarge { bits: Int }
 // `known` is a solution to beat, if there is one.
 pub fn solve(puzzle: Puzzle, known: List<Dye>?, limits: Limits) -> Outcome {
   claim if succeeds and result.verdict.solution() is some(moves) { solves(puzzle, moves) }
+
+  // Whatever a player does, they can't beat the verdict.
+  claim if succeeds {
+    every moves: List<Dye> {
+      if solves(puzzle, moves) { result.verdict.allows(moves.size) }
+    }
+  }
+
   claim if succeeds and known is some(rival) {
     result.verdict.solution() is some(moves) and moves.size <= rival.size
   }
@@ -40,6 +48,15 @@ pub fn solve(puzzle: Puzzle, known: List<Dye>?, limits: Limits) -> Outcome {
   }
 
   outcome
+}
+
+// The verdict would still be true if a solution had this many moves.
+spec fn Verdict.allows(self, moves: Int) -> Bool {
+  match self {
+    :shortest(par) => par.size <= moves
+    :best_found(_, at_least) | :undecided(at_least) => at_least <= moves
+    :unsolvable => false
+  }
 }
 
 // Nothing is called certain while a state that could change it is still waiting, and "at least" is
@@ -61,9 +78,19 @@ pub fn Verdict.solution(self) -> [Dye]? {
 }
 
 fn search_for_par(puzzle: Puzzle, known: List<Dye>?, limits: Limits) -> Outcome {
+  claim every moves: List<Dye> {
+    if solves(puzzle, moves) { result.verdict.allows(moves.size) }
+  }
+
   var search = Search.new(puzzle, known)
   schedule.run(edit search, limits)
   verdict = verdict_on(search.best, search.front()?.bound)
+  prove every moves: List<Dye> {
+    if solves(puzzle, moves) { verdict.allows(moves.size) }
+  } by {
+    search_bounds(search, puzzle, moves)
+  }
+
   Outcome { verdict, sifted: search.sifted, dropped: search.dropped }
 }
 
