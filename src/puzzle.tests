@@ -21,3 +21,29 @@ test "regions are numbered outward from the start" {
 test "a cell that holes cut off is an error" {
   expect regions_of("ab.\n..a") fails CutOff { row: 2, column: 3 }
 }
+
+// The claim on collapse leaves out when it fails.
+test "a map is refused exactly when holes cut a cell off, and the first such cell is named" {
+  pattern = each(0..2048)
+  is_painted = List.filled_by(12, cell => (((2 * pattern + 1) >> cell) & 1) == 1)
+  var is_joined = List.filled_by(12, cell => cell == 0), text = ""
+  for _ in 0..12 {
+    for cell in 0..12 {
+      for other in 0..12 {
+        distance = (cell / 4 - other / 4).abs() + (cell % 4 - other % 4).abs()
+        if distance == 1 and is_joined[other] and is_painted[cell] { is_joined[cell] = true }
+      }
+    }
+  }
+
+  for cell in 0..12 {
+    text.push(if is_painted[cell] { "aab"[cell % 3] } else { '.' })
+    if cell % 4 == 3 { text.push('\n') }
+  }
+
+  if List.filled_by(12, cell => is_painted[cell] and not is_joined[cell]).find(true) is some(cell) {
+    expect regions_of(text) fails CutOff { row: cell / 4 + 1, column: cell % 4 + 1 }
+  } else {
+    expect regions_of(text).sum(region => region.cell_count) == is_painted.count(flag => flag)
+  }
+}
