@@ -31,6 +31,14 @@ pub inline fn Bits.add<n>(edit self, bit: Size) {
   @words[bit >> 6] |= u64(1) << (bit & 63)
 }
 
+pub inline fn Bits.add_all<n>(edit self, other: Bits<n>) {
+  claim every bit: Int {
+    @contains(bit) == ((old self).contains(bit) or other.contains(bit))
+  }
+
+  for k in 0..n { @words[k] |= other.words[k] }
+}
+
 pub inline fn Bits.union<n>(self, other: Bits<n>) -> Bits<n> {
   claim every bit: Int {
     result.contains(bit) == (@contains(bit) or other.contains(bit))
@@ -184,7 +192,7 @@ pub Walk<n> is Iterator {
     }
 
     bit = 64 * @k + @word.trailing_zeros()
-    @word &= @word - 1
+    @word &= @word -% 1
     bit
   }
 }

@@ -306,7 +306,7 @@ inline fn with_masks<n>(start: Bits<n>, masks: [Bits<n>], dips: Bits<n>) -> Bits
         })
     }
 
-    found = found.union(masks[dip])
+    found.add_all(masks[dip])
   }
 
   found

@@ -127,7 +127,7 @@ pub Varying is Iterator {
 
     bit = 64 * (@words_read - 1) + @word.trailing_zeros()
     proof columns_skip(@layout, @from, bit)
-    @word &= @word - 1
+    @word &= @word -% 1
     @from = proof_only(bit + 1)
     @column += 1
     (@column - 1, bit)
