@@ -29,6 +29,8 @@ pub fn Greedy.play(puzzle: Puzzle) -> Greedy {
 }
 
 pub fn Greedy.solution(self) -> List<Dye>? {
+  claim if result is some(moves) { @cells_left == 0 and moves == @moves } else { @cells_left != 0 }
+
   if @cells_left == 0 { @moves } else { none }
 }
 

@@ -1,5 +1,6 @@
 // These tests run the real main on a simulated machine.
 import server/scenarios { CommandResult, run_command, start_command }
+import ./model { Recipe }
 
 // Greedy play takes the two b cells first, and has to come back for the third.
 const trap = "bbacb\nstart 1 3\n"
@@ -99,5 +100,26 @@ test "output that's lost is reported" with scenarios {
     process = start_command("trap")
     process.close_output()
     expect process.wait_for_exit(1m) == 3
+  })
+}
+
+// Returns what follows a label in the report.
+fn entry(report: Str, label: Str) -> Str? {
+  report.lines().filter_map(line => line.strip_prefix(label)).first()?.trim()
+}
+
+// The proofs start after a level is read, and end before the report is written.
+test "what's printed for a level's text is true of its cells" (recipe: Recipe) with scenarios {
+  model = recipe.model()
+  with_tool(() => {
+    run = run_command("", input: model.text())
+    moves = (entry(run.stdout, "solution:") else "").replace(" ", "")
+    if model.shortest() is some(par) {
+      expect run.exit_code == 0 and entry(run.stdout, "par:") == "{par} (proved shortest)"
+      expect moves.size == par and model.is_solution(moves)
+    } else {
+      expect run.exit_code == 1 and moves.is_empty()
+      expect entry(run.stdout, "par:") == "none (there isn't enough dye for any solution)"
+    }
   })
 }

@@ -22,6 +22,7 @@ pub data TooLarge { bits: Int }
 
 // `known` is a solution to beat, if there is one.
 pub fn solve(puzzle: Puzzle, known: List<Dye>?, limits: Limits) -> Outcome {
+  claim fails == (bits_needed(puzzle) > max_bits)
   claim if succeeds and result.verdict.solution() is some(moves) { solves(puzzle, moves) }
 
   // Whatever a player does, they can't beat the verdict.
