@@ -215,6 +215,23 @@ inline fn Expander.children(self, flood: Flood, used: Lanes, target: Target) -> 
     moves.append(some_moves)
   }
 
+  prove every color, lanes in playing {
+    every lane in 0..lane_count {
+      every left in 0..target.moves + 1 {
+        state = flood.state(@circuit, lane)
+        if lanes.contains(lane)
+            and is_patch(@circuit, state.made)
+            and is_good_move(@circuit, state, color, left) {
+          has_winner(@circuit, moves, state, lane, left)
+        }
+      }
+    }
+  } by {
+    prove flood.can_meet(@circuit, color, target, lane, left)
+    prove has_child(found[color], color, lane, left)
+    prove has_child(moves, color, lane, left)
+  }
+
   moves
 }
 

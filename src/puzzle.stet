@@ -231,10 +231,6 @@ inline fn cells_around(level: Level, cell: Size) -> [Size?; 4] {
     share_edge(level, cell, other) == any side in result { side is some(next) and next == other }
   }
 
-  claim every other: Int {
-    share_edge(level, other, cell) == share_edge(level, cell, other)
-  }
-
   has_left = cell % level.width > 0
   has_right = (cell + 1) % level.width > 0 and cell + 1 < level.cells.size
   [

@@ -8,7 +8,7 @@
 //
 // The first dive is narrow, and usually finds the par. Each later one has an allowance of states,
 // which it spends from the top down, since a state that's ruled out early spares all below it.
-import ./search { Search, is_no_longer }
+import ./search { Search }
 
 // For this many states in a dive's allowance, one is then taken by its bound.
 const dive_share = 16
@@ -36,8 +36,7 @@ type Budget { limits: Limits, started: MonotonicTime, max_batch: Size }
 
 // Advances the search until it's over, or has reached a limit.
 pub fn run(edit search: Search, limits: Limits) {
-  claim is_no_longer(search.best, old search.best), search.expander == old search.expander
-  claim if (old search).is_complete() { search.is_complete() }
+  claim search.follows(old search)
 
   first = search.front() else return
   max_batch = max_batch_for(search.work_per_state())
@@ -50,6 +49,8 @@ pub fn run(edit search: Search, limits: Limits) {
 
   var allowance: Size = min(first_allowance, limits.states.ceil_div(2))
   while search.front() is not none and budget.next_batch(search) > 0 {
+    invariant search.follows(old search)
+
     dive(edit search, allowance.ceil_div(tail_share), allowance, budget)
     raise_bound(edit search, allowance / dive_share, budget)
     allowance = min(4 * allowance, (limits.states - search.sifted).ceil_div(2))
@@ -62,15 +63,21 @@ fn first_width(work_per_state: Size, states_per_move: Size) -> Size {
 }
 
 fn dive(edit search: Search, min_width: Size, allowance: Size, budget: Budget) {
+  claim search.follows(old search)
+
   goal = search.sifted + allowance
   var depth: Size = 1
   while depth < search.depth_count() {
+    invariant search.follows(old search)
+
     width = max(min_width, (goal - search.sifted) / 4)
 
     // The cutoff is only roughly right, and many states may tie at it.
     cutoff = search.cutoff(depth, width)
     var left = width + width / 2
     while left > 0 {
+      invariant search.follows(old search)
+
       count = min(budget.next_batch(search), left)
       if count == 0 { return }
       if search.advance(depth, cutoff, count) < count { break }
@@ -83,8 +90,12 @@ fn dive(edit search: Search, min_width: Size, allowance: Size, budget: Budget) {
 
 // Takes states with the lowest bound.
 fn raise_bound(edit search: Search, quota: Size, budget: Budget) {
+  claim search.follows(old search)
+
   goal = search.sifted + quota
   while search.sifted < goal and search.front() is some(front) {
+    invariant search.follows(old search)
+
     count = min(budget.next_batch(search), goal - search.sifted)
     if count == 0 { return }
     search.advance(front.depth, front.rank(), count)

@@ -49,19 +49,26 @@ pub type Search {
       and is_no_longer(@best, old @best)
       and @to_beat() <= (old self).to_beat()
   }
-  claim every pub method {
-    if (old self).is_complete() { @is_complete() }
-  }
+  claim every pub method { @follows(old self) }
 
 // Every move makes a dip, so no solution has as many moves as there are dips.
 fn to_beat(circuit: Circuit, best: List<Dye>?) -> Size { best?.size else circuit.dip_count() }
 
 // If some solution is shorter than the best so far, a waiting state leads to one that's as short.
 pub spec fn Search.is_complete(self) -> Bool {
+  opaque
+
   circuit = @expander.circuit
   every total in 0..@to_beat() {
     if State.start(circuit).wins_in(circuit, total) { keep(circuit, @layers, total) }
   }
+}
+
+// It's the same search, and has lost nothing since.
+pub spec fn Search.follows(self, earlier: Search) -> Bool {
+  @expander == earlier.expander
+    and is_no_longer(@best, earlier.best)
+    and if earlier.is_complete() { @is_complete() }
 }
 
 // A solution is only ever replaced by one that's at least as short.

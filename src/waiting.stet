@@ -213,8 +213,12 @@ pub fn Waiting.take_up_to(edit self, limit: Rank, count: Size) -> List<Family> {
     taken.push(part)
   }
 
+  spec all = @families
   rest = @families.split_off(first).into_filtered(family => not family.moves.is_empty())
   @families.append(rest)
+  prove every family in @families { all.has(family) }
+  prove every family in @families + taken { have_parents(old @families, family.parents) }
+  prove every selection: Selection { count_all(@families, selection) == count_all(all, selection) }
   @buckets.retain(bucket => bucket.size > 0)
   taken
 }
