@@ -47,7 +47,6 @@ pub simd fn children_of(circuit: Circuit, families: [Family], depth: Size) -> Ro
     if child.has_parent() { is_row_of(circuit, rows, row, child, depth) }
   } by {
     listed_has_family(families, row)
-    unfold are_written(circuit, followed, rows.words, listed(families))
     written_is_row(circuit, followed, rows, row, child)
   }
 
@@ -79,7 +78,6 @@ fn layout_for(circuit: Circuit, families: [Family], depth: Size) -> Layout {
   }
 
   spec (all_before, any_before) = (in_all, in_any)
-  prove spans(Layout { in_all, in_any }, families[0].parents)
   for token in circuit.dip_count()..circuit.state_bits {
     invariant every bit: Int {
       in_all.contains(bit) == (all_before.contains(bit) and not (circuit.gates.size <= bit < token))
@@ -160,7 +158,6 @@ inline fn write_families(circuit: Circuit, plan: Plan, families: [Family]) -> Li
     invariant bounds.size == number + 1,
       every done, bound in bounds { bound == listed(families[..done]).size * plan.width }
 
-    prove families[..number + 1][..number] == families[..number]
     bounds.push(bounds[number] + family.size() * plan.width)
   }
 
@@ -210,7 +207,6 @@ simd fn write_children(circuit: Circuit, plan: Plan, family: Family, edit rows: 
       )
     }
 
-    spec earlier = copy rows
     end = first + moves.children.size
     write_moves(plan, moves, before, changes, edit rows[first * plan.width..end * plan.width])
     prove if is_suited {
@@ -232,8 +228,6 @@ simd fn write_children(circuit: Circuit, plan: Plan, family: Family, edit rows: 
         changes,
         rows[first * plan.width..end * plan.width],
       )
-      prove rows[..first * plan.width] == earlier[..first * plan.width]
-      prove family.moves[..at + 1][..at] == family.moves[..at]
       written_parts_join(
         circuit,
         plan,
@@ -272,7 +266,6 @@ inline fn write_moves(
 
     (words, flips, mask) = (before[64 * k..][..64], changes[64 * k..][..64], owned.words[k])
     for row, child in moves.children {
-      invariant has_words(plan, moves, before, changes, rows, k)
       invariant every done in 0..row {
         rows.get(done * plan.width + k) == child_word(plan, moves, before, changes, done, k)
       }
@@ -306,9 +299,6 @@ simd fn parents_and_changes(
     and spans_layout(plan.layout, block.layout)
   proof constant_lanes()
   for (column, bit) in plan.layout.varying() {
-    invariant _rest.layout == plan.layout,
-      before.size == 64 * plan.width,
-      changes.size == 64 * plan.width
     invariant every later in _rest.column..before.size { before[later] == no_lanes }
     invariant if is_suited { stored == block.layout.column_of(_rest.from) }
     invariant if is_suited {
@@ -317,11 +307,7 @@ simd fn parents_and_changes(
       }
     }
 
-    prove if is_suited { stored == block.layout.column_of(bit) } by {
-      prove every each in 0..bit + 1 {
-        if plan.layout.column_of(each) == column { block.layout.column_of(each) == stored }
-      }
-    }
+    prove if is_suited { stored == block.layout.column_of(bit) }
 
     if block.layout.in_all.has(bit) {
       before[column] = all_lanes
@@ -358,7 +344,6 @@ inline fn flipping_lanes(
     }
   }
 
-  proof constant_lanes()
   if bit >= circuit.state_bits { return all_lanes }
   if bit >= circuit.dip_count() {
     is_lowest = circuit.colors.any(color => color.tokens is some(tokens) and tokens.low == bit)
@@ -366,9 +351,6 @@ inline fn flipping_lanes(
   }
 
   if block.layout.in_all.has(bit) or not reach.has(bit) { return no_lanes }
-  prove every lane in 0..lane_count {
-    is_opened(circuit, in_lane(states, lane), bit) == is_opened(circuit, block.bits(lane), bit)
-  }
 
   circuit.open_lanes(states, bit).without(states[bit])
 }

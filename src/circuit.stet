@@ -175,8 +175,6 @@ pub proof fn moves_rise(circuit: Circuit, move: Int, later: Int) {
 pub fn Circuit.move_bit(self, move: Size) -> Size {
   claim result == @move_start(move)
 
-  prove every each in 0..move + 1 { @move_start(each) == @state_bits + each * @move_width() }
-
   @state_bits + move * u64(@colors.size).bit_width()
 }
 
@@ -230,15 +228,6 @@ pub inline fn Circuit.add_neighbors(self, dips: [u16], edit reach: Mask) {
   }
 
   for number, band in @bands {
-    invariant reach.words.size == old reach.words.size
-    invariant every bit: Int {
-      if reach.contains(bit) { bit < @gates.size or (old reach).contains(bit) }
-    }
-
-    invariant every bit: Int {
-      if (old reach).contains(bit) { reach.contains(bit) }
-    }
-
     invariant every opener in dips {
       every dip in 0..band_width * number {
         if @opens_dip(opener, dip) { reach.contains(dip) }
@@ -267,23 +256,7 @@ inline fn Band.neighbors_of(self, dips: [u16]) -> Bits<8> {
 
   var found = Bits.empty<8>()
   first = dips.partition_point(each => each < @first_dip)
-  for at, dip in dips[first..] {
-    invariant every bit: Int {
-      if found.contains(bit) {
-        any mask in @masks { mask.contains(bit) }
-      }
-    }
-
-    invariant every opener in dips[..first + at] {
-      if @masks.get(opener - @first_dip) is some(mask) {
-        every bit: Int {
-          if mask.contains(bit) { found.contains(bit) }
-        }
-      }
-    }
-
-    found = found.union(@masks.get(dip - @first_dip) else break)
-  }
+  for dip in dips[first..] { found = found.union(@masks.get(dip - @first_dip) else break) }
 
   found
 }
@@ -301,14 +274,7 @@ pub inline fn Circuit.open_lanes(self, columns: [Lanes], dip: Size) -> Lanes {
   var open = columns[gate.openers[0]]
   for k in 1..gate_width { open = open.union(columns[gate.openers[k]]) }
   if gate.has_more {
-    for at, opener in @openers[dip][gate_width..] {
-      invariant every lane in 0..lane_count {
-        open.contains(lane)
-          == any each in @openers[dip][..gate_width + at] { is_set(columns, each, lane) }
-      }
-
-      open = open.union(columns[opener])
-    }
+    for opener in @openers[dip][gate_width..] { open = open.union(columns[opener]) }
   }
 
   prove every lane in 0..lane_count {

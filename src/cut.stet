@@ -218,7 +218,6 @@ pub fn Board.new<n>(circuit: Circuit) -> Board<n> {
     all_dips.add(dip)
     spec (opens_before, openers_before) = (opens, openers)
     for at, opened in circuit.opens[dip] {
-      invariant opens.size == opens_before.size, openers.size == opens.size
       invariant every opener, mask in opens {
         every each: Int {
           mask.contains(each)
@@ -252,8 +251,6 @@ fn colors_of<n>(circuit: Circuit) -> List<Color<n>> {
 
   // The start has no color.
   for dip in 1..circuit.dip_count() {
-    invariant are_colors_of(circuit, colors, dip)
-
     gate = circuit.gates[dip]
     edit color = colors[gate.color]
     color.dips.add(dip)
@@ -445,7 +442,6 @@ pub inline fn Board.step_back<n>(self, edit cut: Cut<n>, position: Position<n>, 
 
   // The move can't finish a color while one of its dips isn't open.
   spec widened = cut
-  prove widened.has_openers(@circuit), widened.is_ahead_of(position)
   while colors != 0 {
     invariant cut.has_openers(@circuit),
       cut.is_ahead_of(position),

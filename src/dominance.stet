@@ -162,7 +162,6 @@ inline fn covering_lanes(take columns: List<Lanes>, count: Size) -> List<Lanes> 
   var words = copy columns, covers = List.filled(count, used), tables = List.filled(256, all_lanes)
   transpose(edit words)
   for tile in 0..columns.size / 64 {
-    invariant covers.size == count, tables.size == 256
     invariant every lane, cover in covers {
       every other in 0..lane_count {
         if cover.contains(other) { other < count and follows(columns[..64 * tile], lane, other) }
@@ -170,15 +169,6 @@ inline fn covering_lanes(take columns: List<Lanes>, count: Size) -> List<Lanes> 
     }
 
     first = 64 * tile
-    prove every place in 0..64 {
-      every lane in 0..lane_count {
-        is_in_word(words[first..][..64], 0, lane, place)
-          == columns[first..][..64][place].contains(lane)
-      }
-    } by {
-      prove is_in_word(words, (first + place) / 64 * 64, lane, (first + place) % 64)
-        == columns[first + place].contains(lane)
-    }
 
     fill_tables(columns[first..][..64], edit tables)
     narrow(edit covers, words[first..][..64], tables)
@@ -190,7 +180,6 @@ inline fn covering_lanes(take columns: List<Lanes>, count: Size) -> List<Lanes> 
       prove every place in 0..64 {
         if columns[first + place].contains(lane) { columns[first + place].contains(other) }
       } by {
-        prove is_in_word(words[first..][..64], 0, lane, place)
         prove tables[entry_for(word_in(words[first..][..64], lane), place / 4)].contains(other)
         entry_has_bit(word_in(words[first..][..64], lane), place)
       }
@@ -206,12 +195,6 @@ inline fn drop_constant(edit columns: List<Lanes>, used: Lanes) {
 
   var varying = 0
   for at in 0..columns.size {
-    invariant 0 <= varying <= at, columns.size == old columns.size
-    invariant every later in at..columns.size { columns[later] == (old columns)[later] }
-    invariant every column in (old columns)[..at] {
-      column == used or column == no_lanes or columns[..varying].has(column)
-    }
-
     column = columns[at]
     columns[varying] = column
     varying += Int((column != used) & (column != no_lanes))
@@ -270,10 +253,6 @@ simd fn fill_tables(columns: [Lanes], edit tables: [Lanes]) {
     (first, half) = (at / 4 * 16, 1 << (at % 4))
     for subset in first..first + half {
       invariant every entry in 0..subset + half { is_filled(columns, tables, entry) }
-
-      prove every place in 0..64 {
-        if has_column_at(subset + half, place) { place == at or has_column_at(subset, place) }
-      } by bits
 
       tables[subset + half] = tables[subset].intersection(column)
     }

@@ -180,8 +180,6 @@ simd fn Analyst.look_up<n>(
   }
 
   for cut in @found[moves] {
-    invariant fewest == Int.max_value() or @explains(best, position, moves)
-
     if cut.holds_back(position) { keep_smaller(cut, whole, edit best, edit fewest) }
   }
 
@@ -209,6 +207,8 @@ simd fn Analyst.flood<n>(edit self, start: Position<n>, moves: Size, edit cut: C
 
     out_of_reach = @board.all_dips.without(position.reach).count()
     if out_of_reach == 0 { return distance }
+
+    // So a move is still needed, and the trail can't outgrow the moves.
     prove position.unfinished != 0
     move = @board.easy_move(position)
     @trail.push((position, move))
@@ -221,7 +221,6 @@ simd fn Analyst.flood<n>(edit self, start: Position<n>, moves: Size, edit cut: C
   for at, (earlier, move) in reverse @trail {
     invariant @explains(cut, stop_on(@trail, position, at), moves - at)
 
-    prove earlier.leads_to(@board.circuit, move, stop_on(@trail, position, at + 1))
     @board.step_back(edit cut, earlier, move)
     spec stepped = cut
     if move is :color(forced) { cut.colors |= only(forced) }

@@ -42,7 +42,6 @@ pub fn Expander.start(self) -> Rows {
 
   mask = @circuit.start()
   rows = Rows { layout: Layout { in_all: mask, in_any: mask }, width: 1, words: [0] }
-  proof unfold is_played(@circuit, rows.bits(0), 0)
   rows
 }
 
@@ -55,7 +54,6 @@ pub fn Expander.is_walled_in(self) -> Bool {
   start = @start()
   states = start.block([0]).unpack(@circuit.state_bits)
   spec state = State.of(@circuit, in_lane(states, 0))
-  proof more_bits_cover(@circuit, in_lane(states, 0), start.bits(0))
   prove every moves: Int {
     if State.start(@circuit).wins_in(@circuit, moves) { state.wins_in(@circuit, moves) }
   } by {
@@ -119,13 +117,6 @@ pub simd fn Expander.expand(self, take block: Block, target: Target) -> Family? 
       }
     } by {
       covering_child_covers(@circuit, state, flooded, color)
-      covering_state_wins(
-        @circuit,
-        state.after(@circuit, color),
-        flooded.after(@circuit, color),
-        left,
-        left,
-      )
     }
   }
 
@@ -139,10 +130,7 @@ pub simd fn Expander.expand(self, take block: Block, target: Target) -> Family? 
   } by {
     (bits, flooded) = (parents.bits(child.lane()), flood.state(@circuit, child.lane()))
     patch_grows(@circuit, bits, flooded.made)
-    more_bits_cover(@circuit, flooded.made, bits)
-    covering_child_covers(@circuit, flooded, State.of(@circuit, bits), each.color)
     prove is_in_play(@circuit, flooded.made)
-    prove has_work(@circuit, flooded.after(@circuit, each.color).made)
   }
 
   if moves.is_empty() { return none }
@@ -203,10 +191,6 @@ inline fn Expander.children(self, flood: Flood, used: Lanes, target: Target) -> 
   spec found = by_color
   var moves = List<Moves>()
   for color, some_moves in take by_color {
-    invariant every each in moves {
-      any done in found[..color] { done.has(each) }
-    }
-
     invariant stay_within(moves, used, target.moves),
       every done in found[..color] {
         every each in done { moves.has(each) }
@@ -227,7 +211,6 @@ inline fn Expander.children(self, flood: Flood, used: Lanes, target: Target) -> 
       }
     }
   } by {
-    prove flood.can_meet(@circuit, color, target, lane, left)
     prove has_child(found[color], color, lane, left)
     prove has_child(moves, color, lane, left)
   }
@@ -342,7 +325,6 @@ simd fn Expander.play(
     }
   } by {
     finished_state_wins(@circuit, flood.state(@circuit, child.lane()).after(@circuit, color), 0)
-    prove flood.can_meet(@circuit, color, target, child.lane(), 0)
   }
 
   found

@@ -81,7 +81,6 @@ pub simd fn Flood.new(circuit: Circuit, block: Block) -> Flood {
   prove every lane in 0..lane_count {
     if is_patch(circuit, in_lane(states, lane)) { tide.is_ready(circuit, waves, 0, lane) }
   } by {
-    patch_grows(circuit, in_lane(states, lane), in_lane(tide.made, lane))
     patch_is_opened(circuit, in_lane(tide.made, lane))
     prove every dip in 0..circuit.gates.size {
       if is_in(in_lane(tide.made, lane), dip) { block.layout.in_any.contains(dip) }
@@ -105,7 +104,6 @@ inline fn Needs.new(circuit: Circuit, waves: Waves, tide: Tide) -> Needs {
   proof constant_lanes()
   var unmade = copy tide.closed
   for at, dip in tide.active {
-    invariant unmade.size == tide.closed.size
     invariant every group, column in unmade {
       every lane in 0..lane_count {
         column.contains(lane)
@@ -150,10 +148,7 @@ inline fn dipping_lanes(circuit: Circuit, tide: Tide) -> List<Lanes> {
   claim result.size == circuit.colors.size, has_dipping(circuit, tide, tide.active, result)
 
   var dipping = List.filled(circuit.colors.size, no_lanes)
-  for at, dip in tide.active {
-    invariant dipping.size == circuit.colors.size,
-      has_dipping(circuit, tide, tide.active[..at], dipping)
-
+  for dip in tide.active {
     color = circuit.gates[dip].color
     dipping[color] = dipping[color].union(tide.open[dip].without(tide.made[dip]))
   }
@@ -192,9 +187,6 @@ pub inline fn Flood.forced_lanes(self, circuit: ProofOnly<Circuit>, color: Size)
     }
   } by {
     prove is_forced(circuit, in_lane(@tide.made, lane), color)
-    prove every dip in 0..circuit.gates.size {
-      is_in(in_lane(@tide.made, lane), dip) == is_in(in_lane(@states, lane), dip)
-    }
   }
 
   lanes
@@ -295,11 +287,6 @@ inline fn by_estimate(
 
   var all_moves = List<Moves>(), left = lanes
   while left.lowest() is some(first) {
-    invariant every moves in all_moves { moves.estimate <= target }
-    invariant every moves in all_moves {
-      moves.color == color and every child in moves.children { lanes.contains(child.lane()) }
-    }
-
     invariant every lane in 0..lane_count {
       if left.contains(lane) {
         lanes.contains(lane)
@@ -370,13 +357,6 @@ inline fn Flood.uses_after(
   proof constant_lanes()
   var uses = List<Uses>(), supplied = all_lanes
   for number, color in circuit.colors {
-    invariant uses.size == number
-    invariant every lane in 0..lane_count {
-      child = @state(circuit, lane).after(circuit, played)
-      show_uses(circuit, uses, child, lane)
-        and (supplied.contains(lane) or needs.exceed(circuit, child, lane))
-    }
-
     spent = Int(number == played)
     (one, two) =
       (color.lanes_with_uses(@states, spent + 1), color.lanes_with_uses(@states, spent + 2))
@@ -402,12 +382,6 @@ inline fn Score.new(target: Size, needs: Needs) -> Score {
 
   var spare = Counter.new<16>(target)
   for color in 0..needs.unfinished.size {
-    invariant every lane in 0..lane_count {
-      if needs.total_below(color, lane) <= target {
-        spare.value(lane) == target - needs.total_below(color, lane)
-      }
-    }
-
     spare.decrement(needs.unfinished[color])
     spare.decrement(needs.unprimed[color])
   }
@@ -465,7 +439,6 @@ simd fn Flood.finish(
   var tide = copy @tide, needs = first_needs
   var allowed = List.filled_by(uses.size, color => lanes_if(color == played))
   var live = lanes, finished = no_lanes, move: Size = 0
-  proof constant_lanes()
   prove every lane in 0..lane_count {
     every moves in 0..target.moves + 1 {
       if @is_hope(circuit, played, target, start_needs, uses, start_score, lane, moves) {
@@ -492,7 +465,6 @@ simd fn Flood.finish(
   }
 
   loop {
-    invariant tide.fits(circuit), needs.fit(circuit), allowed.size == circuit.colors.size
     invariant every lane in 0..lane_count {
       if live.contains(lane) or finished.contains(lane) { lanes.contains(lane) }
     }
@@ -536,7 +508,6 @@ simd fn Flood.finish(
 inline fn Needs.unfinished_lanes(self) -> Lanes {
   claim every lane in 0..lane_count { result.contains(lane) == @are_left(lane) }
 
-  proof constant_lanes()
   var lanes = no_lanes
   for column in @unfinished { lanes = lanes.union(column) }
   lanes
@@ -568,20 +539,7 @@ inline fn Flood.make_move(
     }
   }
 
-  moved = tide.dip(circuit, proof_only(@waves), proof_only(move), allowed, live)
-  prove every hope: Hope {
-    if live.contains(hope.lane)
-        and is_planned(circuit, hope, @waves, move, old tide, allowed, needs, score) {
-      moved.contains(hope.lane)
-        and score.bounds(hope)
-        and is_moved(circuit, hope, @waves, move + 1, tide, needs, score)
-    }
-  } by {
-    unfold is_planned(circuit, hope, @waves, move, old tide, allowed, needs, score)
-    unfold is_moved(circuit, hope, @waves, move + 1, tide, needs, score)
-  }
-
-  moved
+  tide.dip(circuit, proof_only(@waves), proof_only(move), allowed, live)
 }
 
 inline fn Flood.clear_hurdles(
@@ -620,8 +578,6 @@ inline fn Flood.clear_hurdles(
       cleared.contains(hope.lane) and is_cleared(circuit, hope, @waves, move, tide, needs, score)
     }
   } by {
-    unfold is_moved(circuit, hope, @waves, move, old tide, needs, score)
-    unfold is_cleared(circuit, hope, @waves, move, tide, needs, score)
     hope_clears(circuit, hope, @waves, move, tide, needs, score, target.hurdles)
   }
 
@@ -676,11 +632,8 @@ inline fn Flood.plan_move(
         and is_planned(circuit, hope, @waves, move, tide, allowed, needs, score)
     }
   } by {
-    unfold is_cleared(circuit, hope, @waves, move, tide, old needs, old score)
-    unfold is_planned(circuit, hope, @waves, move, tide, allowed, needs, score)
     (lane, made) = (hope.lane, in_lane(tide.made, hope.lane))
     left = (old score).moves_left(hope, old needs)
-    total_is_small(old needs, lane)
     choice_is_safe(
       circuit,
       hope.at(made),
@@ -693,8 +646,6 @@ inline fn Flood.plan_move(
       allowed,
       lane,
     )
-    prove score.moves_left(hope, needs)
-      == left - if wild.contains(lane) { 1 } else { (old needs).total(lane) - needs.total(lane) }
   }
 
   live.without(over)
@@ -766,15 +717,6 @@ inline fn choose_colors(
   }
 
   for color, left in uses {
-    invariant needs.unfinished.size == uses.size, needs.unprimed.size == uses.size
-    invariant every later in color..uses.size {
-      needs.unfinished[later] == (old needs).unfinished[later]
-        and needs.unprimed[later] == (old needs).unprimed[later]
-        and every lane in 0..lane_count {
-          allowed[later].contains(lane) == (old needs).force(closed, later, lane)
-        }
-    }
-
     invariant every done in 0..color {
       every lane in 0..lane_count {
         is_chosen(closed, uses, wild.contains(lane), old needs, needs, allowed, done, lane)
@@ -803,8 +745,6 @@ inline fn choose_colors(
     credit.increment(primed.intersection(wild))
     prove every lane in 0..lane_count {
       needs.total_below(color, lane) == earlier.total_below(color, lane)
-    } by {
-      totals_agree(needs, earlier, color, lane)
     }
   }
 

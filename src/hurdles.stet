@@ -33,20 +33,12 @@ pub fn Hurdle.of<n>(board: Board<n>, cut: Cut<n>) -> Hurdle {
   hurdle = Hurdle { dips: board.entrances(cut), colors: cut.colors }
   spec circuit = board.circuit
   spec area = Area { dips: range_list(0, circuit.gates.size).map(dip => cut.dips.contains(dip)) }
-  prove every dip in 0..circuit.gates.size { is_in(area.dips, dip) == cut.dips.contains(dip) }
   prove every standing: Standing {
     if is_patch(circuit, standing.reach) and hurdle.bars(circuit, standing) {
       cut.bars(circuit, standing)
     }
   } by {
     if meets(circuit, standing.reach, area) { patch_enters(circuit, standing.reach, area) }
-  }
-
-  prove every moves: Int {
-    if cut.is_true(circuit, moves) { hurdle.is_true(circuit, moves) }
-  } by {
-    unfold cut.is_true(circuit, moves)
-    unfold hurdle.is_true(circuit, moves)
   }
 
   hurdle
@@ -113,14 +105,6 @@ pub simd fn Hurdles.clearing(
 
   var cleared = lanes
   for hurdle in (@by_moves.get(moves) else return lanes) {
-    invariant every lane in 0..lane_count {
-      if cleared.contains(lane) {
-        lanes.contains(lane)
-      } else {
-        not lanes.contains(lane) or @hold_lane(moves, open, unfinished, lane)
-      }
-    }
-
     cleared = cleared.without(hurdle.held_lanes(open, unfinished, cleared))
   }
 
@@ -142,15 +126,7 @@ inline fn Hurdle.held_lanes(self, open: [Lanes], unfinished: [Lanes], lanes: Lan
 
   if held.is_empty() { return held }
   held = without_open(held, @dips[at..], open)
-  prove are_closed(@dips, open, held)
   for color, column in unfinished {
-    invariant are_closed(@dips, open, held)
-    invariant every lane in 0..lane_count {
-      every done in 0..color {
-        if held.contains(lane) and has_bit32(@colors, done) { unfinished[done].contains(lane) }
-      }
-    }
-
     if ((@colors >> color) & 1) == 1 { held = held.intersection(column) }
   }
 

@@ -88,8 +88,6 @@ pub inline fn Mask.has_all_below(self, limit: Size) -> Bool {
   }
 
   for k in 0..limit.ceil_div(64) {
-    invariant every bit in 0..min(64 * k, limit) { @contains(bit) }
-
     if (word_below(limit, k) & ~@words[k]) != 0 { return false }
   }
 
@@ -115,7 +113,6 @@ pub inline fn Mask.list_without(self, other: Mask, edit list: List<u16>) {
   }
 
   for k in 0..@words.size {
-    invariant (old list).is_prefix_of(list), is_rising(list[first..])
     invariant every bit: Int {
       is_listed(list[first..], bit) == (bit < 64 * k and @contains(bit) and not other.contains(bit))
     }
@@ -165,7 +162,6 @@ inline fn push_bits(edit list: List<u16>, first: ProofOnly<Int>, k: Size, word: 
   prove every each in list[first..] { each < 64 * k } by { prove is_listed(list[first..], each) }
   var left = word
   while left != 0 {
-    invariant (old list).is_prefix_of(list), is_rising(list[first..])
     invariant every place in 0..64 {
       if has_bit(left, place) {
         has_bit(word, place) and every each in list[first..] { each < 64 * k + place }

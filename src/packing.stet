@@ -102,11 +102,6 @@ pub Varying is Iterator {
     }
 
     while @word == 0 {
-      invariant @from <= 64 * @words_read
-      invariant every bit in @from..64 * @words_read {
-        if @layout.varies(bit) { bit / 64 == @words_read - 1 }
-      }
-
       invariant every place in 0..64 {
         bit = 64 * (@words_read - 1) + place
         has_bit(@word, place) == (bit >= @from and @layout.varies(bit))
@@ -243,16 +238,7 @@ pub simd fn Rows.columns(self, picks: [u32], count: Size) -> List<Lanes> {
   }
 
   var tiles = List.filled(count.round_up(64), no_lanes)
-  for k in 0..tiles.size / 64 {
-    invariant every at in 64 * k..tiles.size { tiles[at] == no_lanes }
-    invariant every done in 0..k {
-      every lane in 0..lane_count {
-        tiles[64 * done + lane % 64].words[lane / 64] == @word_for(picks, lane, done)
-      }
-    }
-
-    @gather(picks, k, edit tiles[64 * k..][..64])
-  }
+  for k in 0..tiles.size / 64 { @gather(picks, k, edit tiles[64 * k..][..64]) }
 
   spec words = tiles
   transpose(edit tiles)
@@ -262,9 +248,7 @@ pub simd fn Rows.columns(self, picks: [u32], count: Size) -> List<Lanes> {
     }
   } by {
     k = number / 64
-    prove tiles[number].contains(lane) == is_in_word(words, 64 * k, lane, number % 64)
     prove words[64 * k + lane % 64].words[lane / 64] == @word_for(picks, lane, k)
-    zero_has_no_bits()
   }
 
   tiles.truncate(count)
@@ -284,13 +268,7 @@ inline fn Rows.gather(self, picks: [u32], k: Size, edit tile: [Lanes]) {
     tile[lane % 64].words[lane / 64] == @word_for(picks, lane, k)
   }
 
-  for lane, row in picks {
-    invariant every each in 0..lane_count {
-      tile[each % 64].words[each / 64] == if each < lane { @word_for(picks, each, k) } else { 0 }
-    }
-
-    tile[lane & 63].words[lane >> 6] = @words[row * @width + k]
-  }
+  for lane, row in picks { tile[lane & 63].words[lane >> 6] = @words[row * @width + k] }
 }
 
 pub simd fn Rows.block(self, picks: [u32]) -> Block {
@@ -367,7 +345,6 @@ pub simd fn Block.unpack(self, count: Size) -> List<Lanes> {
   var columns = List.filled(count, no_lanes)
   for bit, edit column in columns { column = lanes_if(@layout.in_all.has(bit)) }
   for (at, bit) in @layout.varying() {
-    invariant _rest.layout == @layout, columns.size == count
     invariant every each, column in columns {
       every lane in 0..lane_count {
         column.contains(lane)

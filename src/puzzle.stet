@@ -42,11 +42,9 @@ pub fn Puzzle.collapse(level: Level) -> Puzzle {
   while borders.pop_front() is some(seed) {
     spec chart = Chart { regions: region_of, steps }
 
-    invariant region_of.size == level.cells.size, steps.size == level.cells.size
     invariant has_paints(level, chart, regions),
       is_joined(level, chart),
       has_whole_areas(level, chart)
-    invariant every region in regions { region.neighbors.is_empty() }
     invariant if regions.is_empty() {
       borders.items() == [level.start]
     } else {
@@ -57,10 +55,11 @@ pub fn Puzzle.collapse(level: Level) -> Puzzle {
     regions.push(fill_region(level, seed, regions.size, edit region_of, edit borders, edit steps))
   }
 
-  spec chart = Chart { regions: region_of, steps }
   link_regions(level, region_of, proof_only(steps), edit regions)
   puzzle = Puzzle { regions, supplies: level.supplies }
-  prove puzzle.is_map_of(level, chart)
+
+  // This is the chart that the claim speaks of.
+  prove puzzle.is_map_of(level, Chart { regions: region_of, steps })
   puzzle
 }
 
@@ -86,7 +85,6 @@ fn link_regions(
 
   for cell, paint in level.cells {
     invariant has_paints(level, chart, regions), has_neighbors(level, chart, regions, cell)
-    invariant every done in 0..cell { (chart.region(done) is none) == (level.cells[done] is none) }
 
     if paint is none { continue }
     region = region_of[cell]
@@ -164,7 +162,6 @@ fn fill_region(
     spec chart = Chart { regions: region_of, steps }
 
     invariant steps.size == level.cells.size, chart.region(seed) == number, steps[seed] == 0
-    invariant is_filling(level, before, chart, number, paint), is_joined(level, chart)
     invariant every each in pending { chart.region(each) == number }
     invariant every each in 0..level.cells.size {
       if chart.region(each) == number {
@@ -183,7 +180,6 @@ fn fill_region(
         now.region(cell) == number,
         steps[cell] < cell_count
       invariant is_filling(level, before, now, number, paint), is_joined(level, now)
-      invariant every each in pending { now.region(each) == number }
       invariant every each in 0..level.cells.size {
         if now.region(each) == number {
           0 <= steps[each] <= cell_count

@@ -128,11 +128,6 @@ simd fn restore(circuit: Circuit, stripped: Block, depth: Size, whole: ProofOnly
     (block, holds_games(circuit, whole, depth) and is_part_of(circuit, stripped, whole))
   columns = block.unpack(circuit.move_bit(depth))
   made = replay(circuit, columns, first_lanes(block.size), depth)
-  prove if is_sound {
-    every bit in circuit.gates.size..circuit.move_start(depth) {
-      every lane in 0..lane_count { blank.holds(lane, bit) == whole.holds(lane, bit) }
-    }
-  }
 
   prove every lane in 0..block.size {
     if is_sound {
@@ -140,13 +135,9 @@ simd fn restore(circuit: Circuit, stripped: Block, depth: Size, whole: ProofOnly
     }
   } by {
     same_moves_make_alike(circuit, in_lane(columns, lane), whole.bits(lane), depth)
-    unfold is_played(circuit, whole.bits(lane), depth)
   }
 
   for (at, bit) in stripped.layout.varying() {
-    invariant _rest.layout == stripped.layout,
-      block.layout == stripped.layout,
-      block.size == stripped.size
     invariant block.columns.size == blank.columns.size,
       every later in count..blank.columns.size { block.columns[later] == blank.columns[later] }
     invariant every dip in 0..min(_rest.from, circuit.gates.size) {
@@ -274,17 +265,7 @@ inline fn activate(dips: [u16], edit reach: Mask, edit active: List<u16>) {
       == (is_listed(old active, dip) or (is_listed(dips, dip) and not (old reach).contains(dip)))
   }
 
-  for at, dip in dips {
-    invariant every each: Int {
-      reach.contains(each) == ((old reach).contains(each) or is_listed(dips[..at], each))
-    }
-
-    invariant every each: Int {
-      is_listed(active, each)
-        == (is_listed(old active, each)
-          or (is_listed(dips[..at], each) and not (old reach).contains(each)))
-    }
-
+  for dip in dips {
     if not reach.has(dip) { active.push(dip) }
     reach.add(dip)
   }

@@ -49,8 +49,6 @@ pub fn run(edit search: Search, limits: Limits) {
 
   var allowance: Size = min(first_allowance, limits.states.ceil_div(2))
   while search.front() is not none and budget.next_batch(search) > 0 {
-    invariant search.follows(old search)
-
     dive(edit search, allowance.ceil_div(tail_share), allowance, budget)
     raise_bound(edit search, allowance / dive_share, budget)
     allowance = min(4 * allowance, (limits.states - search.sifted).ceil_div(2))
@@ -68,16 +66,12 @@ fn dive(edit search: Search, min_width: Size, allowance: Size, budget: Budget) {
   goal = search.sifted + allowance
   var depth: Size = 1
   while depth < search.depth_count() {
-    invariant search.follows(old search)
-
     width = max(min_width, (goal - search.sifted) / 4)
 
     // The cutoff is only roughly right, and many states may tie at it.
     cutoff = search.cutoff(depth, width)
     var left = width + width / 2
     while left > 0 {
-      invariant search.follows(old search)
-
       count = min(budget.next_batch(search), left)
       if count == 0 { return }
       if search.advance(depth, cutoff, count) < count { break }
@@ -94,8 +88,6 @@ fn raise_bound(edit search: Search, quota: Size, budget: Budget) {
 
   goal = search.sifted + quota
   while search.sifted < goal and search.front() is some(front) {
-    invariant search.follows(old search)
-
     count = min(budget.next_batch(search), goal - search.sifted)
     if count == 0 { return }
     search.advance(front.depth, front.rank(), count)

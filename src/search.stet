@@ -226,9 +226,7 @@ fn Search.expand_rows(edit self, depth: Size, rows: Rows, picks: [u32]) {
   }
 
   @study(depth, rows, picks)
-  prove every row in picks { not State.of(circuit, rows.bits(row)).wins_in(circuit, 0) } by {
-    work_takes_moves(circuit, State.of(circuit, rows.bits(row)))
-  }
+  prove every row in picks { not State.of(circuit, rows.bits(row)).wins_in(circuit, 0) }
 
   limit = Size.of(to_beat(@expander.circuit, @best) - depth - 2) else return
   families = parallel.filled_by(picks.size.ceil_div(lane_count), number => {
@@ -248,8 +246,6 @@ fn Search.expand_rows(edit self, depth: Size, rows: Rows, picks: [u32]) {
     }
   } by {
     number = at / lane_count
-    chunk = picks[number * lane_count..min((number + 1) * lane_count, picks.size)]
-    prove chunk[at % lane_count] == row
     prove families[number] is some(family) and family.leads_on(circuit, left)
   }
 
@@ -281,7 +277,6 @@ fn Search.family_of(self, depth: Size, rows: Rows, picks: [u32], limit: Size) ->
       }
     }
   } by {
-    more_bits_cover(circuit, block.bits(lane), rows.bits(row))
     covering_state_wins(
       circuit,
       State.of(circuit, block.bits(lane)),
@@ -333,14 +328,8 @@ fn Search.queue(edit self, depth: Size, take families: List<Family?>) {
   }
 
   if @layers.size == depth + 1 { @layers.push(Waiting.new()) }
-  for at, found in take families {
+  for found in take families {
     invariant @best == old @best, are_layers(circuit, @layers, to_beat(circuit, @best))
-    invariant every total: Size {
-      if keep(circuit, old @layers, total)
-          or any_leads_on(circuit, (old families)[..at], total - depth - 1) {
-        keep(circuit, @layers, total)
-      }
-    }
 
     family = take found else continue
 
@@ -385,8 +374,6 @@ inline fn add_to(
   layers[depth].add(family)
   prove every estimate: Int {
     if added.count(Selection { estimate }) > 0 { 0 < estimate < limit - depth }
-  } by {
-    counted_is_there(added.parents, added.moves, Selection { estimate })
   }
 
   prove every total: Size {

@@ -76,16 +76,12 @@ pub spec fn Standing.wins_in(self, circuit: Circuit, moves: Int) -> Bool {
 pub proof fn wins_when_done(circuit: Circuit, standing: Standing, moves: Int) {
   require standing.is_done(circuit), moves >= 0
   claim standing.wins_in(circuit, moves)
-
-  unfold standing.wins_in(circuit, moves)
 }
 
 pub proof fn wins_by_move(circuit: Circuit, standing: Standing, color: Int, moves: Int) {
   require standing.can_use(circuit, color, 1),
     standing.after(circuit, color).wins_in(circuit, moves - 1)
   claim standing.wins_in(circuit, moves)
-
-  unfold standing.wins_in(circuit, moves)
 }
 
 // Returns a first move toward finishing in time, if there's a need and a way.
@@ -127,9 +123,7 @@ pub proof fn covering_wins(
   decreases moves
   claim ahead.wins_in(circuit, more)
 
-  if behind.is_done(circuit) {
-    wins_when_done(circuit, ahead, more)
-  } else {
+  if not behind.is_done(circuit) {
     color = behind.winning_move(circuit, moves)
     covering_wins(
       circuit,
@@ -138,7 +132,6 @@ pub proof fn covering_wins(
       moves - 1,
       more - 1,
     )
-    wins_by_move(circuit, ahead, color, more)
   }
 }
 
@@ -157,14 +150,6 @@ pub proof fn others_open_no_topcoat(circuit: Circuit, standing: Standing, color:
       not standing.would_open(circuit, other, dip)
     }
   }
-
-  prove every dip in 0..circuit.gates.size {
-    if circuit.has_color(dip, color) and circuit.is_topcoat(dip) {
-      not standing.would_open(circuit, other, dip)
-    }
-  } by {
-    prove circuit.is_primer(dip - 1)
-  }
 }
 
 // A forced move is never a loss, since it can change places with any move that comes before it.
@@ -178,7 +163,6 @@ pub proof fn forced_move_wins(circuit: Circuit, standing: Standing, color: Int, 
   if other != color {
     (first, second) = (standing.after(circuit, color), standing.after(circuit, other))
     forced_move_wins(circuit, second, color, moves - 1)
-    others_open_no_topcoat(circuit, standing, color, other)
     prove every dip in 0..circuit.gates.size {
       if circuit.has_color(dip, color) { second.reaches(dip) == standing.reaches(dip) }
     }
@@ -190,7 +174,6 @@ pub proof fn forced_move_wins(circuit: Circuit, standing: Standing, color: Int, 
       moves - 2,
       moves - 2,
     )
-    wins_by_move(circuit, first, other, moves - 1)
   }
 }
 
@@ -229,8 +212,6 @@ pub proof fn own_moves_are_needed(circuit: Circuit, standing: Standing, moves: I
     own_moves_are_needed(circuit, next, moves - 1)
     prove every color in 0..circuit.colors.size {
       standing.own_moves(circuit, color) <= next.own_moves(circuit, color) + Int(color == played)
-    } by {
-      if color != played { others_open_no_topcoat(circuit, standing, color, played) }
     }
 
     prove every count in 0..circuit.colors.size + 1 {
@@ -266,17 +247,11 @@ pub spec fn is_patch(circuit: Circuit, set: [Bool]) -> Bool {
   }
 }
 
-pub proof fn start_is_patch(circuit: Circuit) {
-  claim is_patch(circuit, [true])
-
-  unfold is_patch(circuit, [true])
-}
+pub proof fn start_is_patch(circuit: Circuit) { claim is_patch(circuit, [true]) }
 
 pub proof fn patch_enters(circuit: Circuit, set: [Bool], area: Area) {
   require is_patch(circuit, set), not is_in(area.dips, 0), meets(circuit, set, area)
   claim enters(circuit, set, area)
-
-  unfold is_patch(circuit, set)
 }
 
 pub proof fn patch_grows(circuit: Circuit, set: [Bool], larger: [Bool]) {
@@ -292,12 +267,4 @@ pub proof fn patch_grows(circuit: Circuit, set: [Bool], larger: [Bool]) {
   }
 
   claim is_patch(circuit, larger)
-
-  prove every area: Area {
-    if not is_in(area.dips, 0) and meets(circuit, larger, area) { enters(circuit, larger, area) }
-  } by {
-    if meets(circuit, set, area) { patch_enters(circuit, set, area) }
-  }
-
-  unfold is_patch(circuit, larger)
 }

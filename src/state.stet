@@ -249,8 +249,6 @@ pub proof fn finished_state_wins(circuit: Circuit, state: State, moves: Int) {
   prove every dip in 1..circuit.gates.size { is_in(state.made, dip) } by {
     prove circuit.has_color(dip, circuit.gates[dip].color)
   }
-
-  wins_when_done(circuit, state.standing(circuit), moves)
 }
 
 // A useful move makes a dip, so no solution needs more moves than there are dips left.
@@ -263,7 +261,6 @@ pub proof fn dips_are_enough(circuit: Circuit, state: State, moves: Int) {
   if has_work(circuit, state.made) {
     color = state.useful_move(circuit, moves)
     child = state.after(circuit, color)
-    patch_is_opened(circuit, state.made)
     patch_grows(circuit, state.made, child.made)
     dips_are_enough(circuit, child, moves - 1)
     prove every count in 1..circuit.gates.size + 1 {
@@ -280,7 +277,6 @@ pub proof fn dips_are_enough(circuit: Circuit, state: State, moves: Int) {
       unmade_below(child.made, circuit.gates.size),
       left - 1,
     )
-    wins_by_move(circuit, standing, color, left)
   } else {
     finished_state_wins(circuit, state, left)
   }

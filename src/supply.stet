@@ -41,8 +41,6 @@ pub fn Walls.find(circuit: Circuit, color: Size) -> Walls? {
     invariant is_listed(free, 0), lists_free(circuit, color, is_open, free)
 
     for dip in circuit.opens[free[done]] {
-      invariant is_listed(free, 0), lists_free(circuit, color, is_open, free)
-
       if not replace(edit is_open[dip], true) and circuit.gates[dip].color != color {
         free.push(dip)
       }
@@ -90,7 +88,6 @@ pub simd fn Walls.lanes_with_enough(
     }
   }
 
-  proof constant_lanes()
   var made = @first_dips(circuit, states, is_played), uses: Size = Int(is_played)
   prove every lane in 0..lane_count {
     every moves: Int {
@@ -180,14 +177,7 @@ inline fn Walls.first_dips(
     }
   }
 
-  spec played = made
-  for at, dip in @free {
-    invariant made.size == states.size,
-      has_more(played, made),
-      every done in @free[..at] { done < made.size and is_full(made[done]) }
-
-    made[dip] = all_lanes
-  }
+  for dip in @free { made[dip] = all_lanes }
 
   made
 }
@@ -208,15 +198,11 @@ inline fn Walls.make_dips(
   claim @has_queued(circuit, old made, made, own, others),
     @keeps_queued(circuit, old own, old others, own, others)
 
-  proof constant_lanes()
   var moved = no_lanes
   opened = dips.map(dip => circuit.open_lanes(made, dip))
   for at, open in opened {
     invariant has_more(old made, made),
       every dip in dips[..at] { dip == 0 or has_made_if_open(circuit, old made, made, dip) }
-    invariant has_moved(dips, old made, moved)
-    invariant @has_queued(circuit, old made, made, own, others),
-      @keeps_queued(circuit, old own, old others, own, others)
 
     dipped = open.without(made[dips[at]])
     if dipped.is_empty() { continue }
@@ -238,10 +224,7 @@ inline fn Walls.queue(
   claim @keeps_queued(circuit, old own, old others, own, others),
     every dip in dips { @is_queued(circuit, own, others, dip) }
 
-  for at, dip in dips {
-    invariant @keeps_queued(circuit, old own, old others, own, others),
-      every done in dips[..at] { @is_queued(circuit, own, others, done) }
-
+  for dip in dips {
     if circuit.gates[dip].color == @color { own.push(dip) } else { others.push(dip) }
   }
 }

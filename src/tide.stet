@@ -62,9 +62,6 @@ pub inline fn Tide.survey(edit self, circuit: Circuit, waves: Waves, move: Size)
   }
 
   @active.extend(waves.at(move))
-  prove every dip in 0..circuit.gates.size {
-    if is_listed(old @active, dip) or waves.move_of(dip) == move { is_listed(@active, dip) }
-  }
 
   waves.close_later_groups(move, edit @closed)
   find_open(circuit, @made, @active, edit @open, edit @closed)
@@ -73,9 +70,6 @@ pub inline fn Tide.survey(edit self, circuit: Circuit, waves: Waves, move: Size)
   } by {
     made = in_lane(@made, lane)
     patch_is_opened(circuit, made)
-    prove every dip in 0..circuit.gates.size {
-      is_set(@open, dip, lane) == is_reached(circuit, made, dip)
-    }
 
     prove shows_closed(circuit, @closed, made, lane)
   }
@@ -95,10 +89,7 @@ simd fn find_open(
     has_closed(circuit, made, active, old closed, closed)
 
   proof constant_lanes()
-  for at, dip in active {
-    invariant has_found(circuit, made, active[..at], old open, open),
-      has_closed(circuit, made, active[..at], old closed, closed)
-
+  for dip in active {
     group = circuit.gates[dip].group
     found = circuit.open_lanes(made, dip)
     open[dip] = found
@@ -184,7 +175,6 @@ pub inline fn Tide.dip(
   } by {
     (before, made) = (in_lane(old @made, lane), in_lane(@made, lane))
     expected = dipped(circuit, before, in_lane(allowed, lane))
-    prove every dip in 0..circuit.gates.size { is_in(made, dip) == is_in(expected, dip) }
     prove made == expected
     patch_grows(circuit, before, made)
     prove every dip in 0..circuit.gates.size {
@@ -221,12 +211,6 @@ simd fn make_dips(
     invariant kept <= at,
       active.size == old active.size,
       every later in at..active.size { active[later] == (old active)[later] }
-    invariant has_dipped(circuit, open, allowed, live, (old active)[..at], old made, made),
-      has_moved(live, old made, made, moved)
-    invariant every dip in active[..kept] { (old active).has(dip) }
-    invariant every dip in (old active)[..at] {
-      active[..kept].has(dip) or (dip < made.size and is_full(made[dip]))
-    }
 
     dip = active[at]
     dipping = open[dip].intersection(allowed[circuit.gates[dip].color])

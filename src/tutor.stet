@@ -141,15 +141,12 @@ simd fn Course.shift<n>(self, take desk: Desk<n>, samples: Samples, work: Size) 
   var analyst = Analyst.new(@board, @libraries, work), hurdles = List<(Size, Hurdle)>()
   while analyst.work_left > 0 {
     invariant analyst.board == @board, desk.is_sound(@board.circuit)
-    invariant every (moves, hurdle) in hurdles { hurdle.is_true(@board.circuit, moves) }
 
     before = analyst.work_left
     if desk.lesson is none { analyst.work_left -= draw_work }
     lesson = desk.lesson.take() else @draw_lesson(samples, edit desk.rng)
     var position = lesson.position
     for _ in lesson.length..lesson.moves {
-      invariant position.is_sound(@board.circuit)
-
       position = @board.play(position, @board.easy_move(position))
     }
 

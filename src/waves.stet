@@ -74,7 +74,6 @@ pub inline fn Waves.new(circuit: Circuit, layout: Layout) -> (Waves, Mask) {
   dips.reserve(circuit.dip_count())
   layout.in_any.list_below(circuit.dip_count(), edit dips)
   circuit.add_neighbors(dips, edit reach)
-  prove layout.opens_within(circuit, reach)
   dips.clear()
 
   // A dip that hasn't been seen is taken to be in the coming wave, until it misses that one too.
@@ -115,9 +114,6 @@ pub inline fn Waves.new(circuit: Circuit, layout: Layout) -> (Waves, Mask) {
     prove every move in 0..starts.size - 2 {
       starts[move] <= starts[move + 1] <= dips.size
         and lists_wave(dips[starts[move]..starts[move + 1]], moves, move)
-    } by {
-      prove dips[starts[move]..starts[move + 1]] == earlier_dips[starts[move]..starts[move + 1]]
-      prove lists_wave(earlier_dips[starts[move]..starts[move + 1]], earlier, move)
     }
 
     seen.add_all(next)

@@ -188,13 +188,9 @@ proof fn moves_are_written(
     (lane, k, place) =
       (child.child.lane(), plan.layout.column_of(bit) / 64, plan.layout.column_of(bit) % 64)
     prove words.get(row * plan.width + k) == child_word(plan, moves, before, changes, row, k)
-    prove is_in_word(before, 64 * k, lane, place) == is_in(child.parent_bits(), bit)
-    prove is_in_word(changes, 64 * k, lane, place) == flips(circuit, child.parent_bits(), bit)
     prove plan.owned[moves.color].contains(plan.layout.column_of(bit))
       == is_owned(circuit, moves.color, bit, plan.depth)
   }
-
-  unfold are_written(circuit, plan, words, children)
 }
 
 proof fn written_start_is_enough(
@@ -206,9 +202,6 @@ proof fn written_start_is_enough(
 ) {
   require 0 <= end <= words.size, are_written(circuit, plan, words[..end], children)
   claim are_written(circuit, plan, words, children)
-
-  unfold are_written(circuit, plan, words[..end], children)
-  unfold are_written(circuit, plan, words, children)
 }
 
 proof fn written_parts_join(
@@ -225,21 +218,6 @@ proof fn written_parts_join(
     are_written(circuit, plan, words[middle..], rest)
 
   claim are_written(circuit, plan, words, first + rest)
-
-  unfold are_written(circuit, plan, words[..middle], first)
-  unfold are_written(circuit, plan, words[middle..], rest)
-  prove every row, child in first + rest {
-    if child.has_parent() { is_written(circuit, plan, words, row * plan.width, child) }
-  } by {
-    if row < first.size {
-      prove is_written(circuit, plan, words[..middle], row * plan.width, child)
-    } else {
-      prove is_written(circuit, plan, words[middle..], (row - first.size) * plan.width, child)
-      prove (row - first.size) * plan.width + middle == row * plan.width
-    }
-  }
-
-  unfold are_written(circuit, plan, words, first + rest)
 }
 
 proof fn families_are_written(
@@ -268,12 +246,9 @@ proof fn families_are_written(
   decreases count
   claim are_written(circuit, plan, words[..bounds[count]], listed(families[..count]))
 
-  if count == 0 {
-    unfold are_written(circuit, plan, words[..bounds[count]], listed(families[..count]))
-  } else {
+  if count > 0 {
     last = families[count - 1]
     families_are_written(circuit, plan, words, bounds, families, count - 1)
-    prove families[..count][..count - 1] == families[..count - 1]
     written_parts_join(
       circuit,
       plan,
@@ -337,16 +312,11 @@ proof fn child_is_played(circuit: Circuit, parent: [Bool], bits: [Bool], color: 
     is_played(circuit, bits, depth + 1)
 
   same_moves_make_alike(circuit, bits, parent, depth)
-  unfold is_played(circuit, parent, depth)
   prove spells(circuit, bits, depth, color)
   prove every other in 0..circuit.colors.size {
     if spells(circuit, bits, depth, other) { other == color }
   } by {
     digits_tell_apart(u64(other), u64(color), circuit.move_width())
-  }
-
-  prove every dip in 0..circuit.gates.size {
-    is_opened(circuit, parent, dip) == is_opened(circuit, made_by(circuit, bits, depth), dip)
   }
 
   unfold is_played(circuit, bits, depth + 1)
@@ -368,15 +338,6 @@ proof fn child_keeps_tokens(
     if color.tokens is some(tokens) {
       top_run(bits, tokens.low, tokens.high)
         >= top_run(parent, tokens.low, tokens.high) - Int(number == played)
-    }
-  }
-
-  prove every number, color in circuit.colors {
-    if color.tokens is some(tokens) {
-      every token in tokens.high - top_run(parent, tokens.low, tokens.high) + Int(number == played)
-          ..tokens.high {
-        is_in(bits, token)
-      }
     }
   }
 }

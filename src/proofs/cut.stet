@@ -15,7 +15,6 @@ proof fn unfinished_are_counted(colors: Colors, count: Int) {
   require 0 <= count <= 32, every color in count..32 { not has_bit32(colors, color) }
   claim colors.count_ones() == ones_below(colors, count), if colors != 0 { colors.count_ones() > 0 }
 
-  prove every place in count..33 { ones_below(colors, place) == ones_below(colors, count) }
   prove colors.count_ones() == ones_below(colors, 32)
 }
 
@@ -49,11 +48,8 @@ proof fn own_moves_cut_is_true<n>(
       position.own_moves_of(circuit, color) <= standing.own_moves(circuit, color)
     }
 
-    prove position.own_moves(circuit) <= standing.all_own_moves(circuit)
     if standing.wins_in(circuit, moves) { own_moves_are_needed(circuit, standing, moves) }
   }
-
-  unfold cut.is_true(circuit, moves)
 }
 
 spec fn has_dip_of<n>(circuit: Circuit, cut: Cut<n>, color: Int) -> Bool {
@@ -72,31 +68,17 @@ proof fn step_blocks<n>(circuit: Circuit, wider: Cut<n>, cut: Cut<n>, color: Int
 
   claim wider.blocks(circuit, color, moves)
 
-  unfold cut.is_true(circuit, moves)
   prove every standing: Standing {
     if wider.bars(circuit, standing) { not standing.after(circuit, color).wins_in(circuit, moves) }
   } by {
     prove cut.bars(circuit, standing.after(circuit, color))
   }
-
-  unfold wider.blocks(circuit, color, moves)
 }
 
 pub proof fn wider_cut_blocks<n>(circuit: Circuit, wider: Cut<n>, cut: Cut<n>, moves: Int) {
   require wider.includes(cut)
   claim every color in 0..circuit.colors.size {
     if cut.blocks(circuit, color, moves) { wider.blocks(circuit, color, moves) }
-  }
-
-  prove every color in 0..circuit.colors.size {
-    if cut.blocks(circuit, color, moves) { wider.blocks(circuit, color, moves) }
-  } by {
-    unfold cut.blocks(circuit, color, moves)
-    prove every standing: Standing {
-      if wider.bars(circuit, standing) { cut.bars(circuit, standing) }
-    }
-
-    unfold wider.blocks(circuit, color, moves)
   }
 }
 
@@ -136,8 +118,6 @@ pub proof fn blocking_cut_is_true<n>(
       every_move_fails(circuit, cut, position, standing, moves, moves + 1)
     }
   }
-
-  unfold cut.is_true(circuit, moves + 1)
 }
 
 // With the position's reach added, the standing is still behind the cut, and the color is forced.
@@ -158,12 +138,8 @@ proof fn forced_fails<n>(
   reach = range_list(0, circuit.gates.size)
     .map(dip => standing.reaches(dip) or position.reach.contains(dip))
   best = Standing { ..standing, reach }
-  prove every dip in 0..circuit.gates.size {
-    best.reaches(dip) == (standing.reaches(dip) or position.reach.contains(dip))
-  }
 
   prove cut.bars(circuit, best)
-  unfold cut.blocks(circuit, forced, moves)
   if standing.wins_in(circuit, moves + 1) {
     covering_wins(circuit, best, standing, moves + 1, moves + 1)
     forced_move_wins(circuit, best, forced, moves + 1)
@@ -200,13 +176,7 @@ proof fn every_move_fails<n>(
 
     next = standing.after(circuit, color)
     if has_bit32(position.unfinished, color) {
-      if standing.is_done(circuit) {
-        wins_when_done(circuit, next, moves)
-      } else {
-        covering_wins(circuit, next, next, left - 1, moves)
-      }
-
-      unfold cut.blocks(circuit, color, moves)
+      if not standing.is_done(circuit) { covering_wins(circuit, next, next, left - 1, moves) }
     } else {
       every_move_fails(circuit, cut, position, next, moves, left - 1)
     }

@@ -19,19 +19,6 @@ proof fn groups_tell(circuit: Circuit, made: [Bool], color: Int) {
     == (has_unmade(circuit, made, 3 * color) or has_unmade(circuit, made, 3 * color + 2))
 
   patch_is_opened(circuit, made)
-  prove every dip in 0..circuit.gates.size {
-    if circuit.is_primer(dip) {
-      circuit.is_topcoat(dip + 1) and is_in(made, dip) == is_reached(circuit, made, dip + 1)
-    }
-  }
-
-  prove every dip in 0..circuit.gates.size {
-    if circuit.is_topcoat(dip) { circuit.is_primer(dip - 1) }
-  }
-
-  prove every dip in 0..circuit.gates.size {
-    if circuit.is_primer(dip) { circuit.gates[dip + 1].group == circuit.gates[dip].group + 1 }
-  }
 }
 
 spec fn Needs.fit(self, circuit: Circuit) -> Bool {
@@ -65,19 +52,6 @@ spec fn Needs.total_below(self, color: Int, lane: Int) -> Int {
 }
 
 spec fn Needs.total(self, lane: Int) -> Int { @total_below(@unfinished.size, lane) }
-
-proof fn total_is_small(needs: Needs, lane: Int) {
-  claim needs.total(lane) <= 2 * needs.unfinished.size
-}
-
-proof fn totals_agree(needs: Needs, other: Needs, count: Int, lane: Int) {
-  require every color in 0..count {
-    is_set(needs.unfinished, color, lane) == is_set(other.unfinished, color, lane)
-      and is_set(needs.unprimed, color, lane) == is_set(other.unprimed, color, lane)
-  }
-
-  claim needs.total_below(count, lane) == other.total_below(count, lane)
-}
 
 // The needs are the moves that the colors have to have of their own.
 proof fn needs_are_needed(circuit: Circuit, state: State, needs: Needs, lane: Int, moves: Int) {
@@ -162,7 +136,6 @@ proof fn dipping_changes_needs(circuit: Circuit, made: [Bool], colors: [Bool], c
 
   patch_grows(circuit, made, next)
   groups_tell(circuit, made, color)
-  groups_tell(circuit, next, color)
 }
 
 proof fn same_colors_dip_alike(
@@ -175,10 +148,6 @@ proof fn same_colors_dip_alike(
   require every dip in 0..circuit.gates.size { is_in(made, dip) == is_in(alike, dip) }
   require every color in 0..circuit.colors.size { is_in(colors, color) == is_in(same, color) }
   claim dipped(circuit, made, colors) == dipped(circuit, alike, same)
-
-  prove every dip in 0..circuit.gates.size {
-    is_in(dipped(circuit, made, colors), dip) == is_in(dipped(circuit, alike, same), dip)
-  }
 }
 
 // A lane whose child can be finished in `moves`, which is no more than the target.
@@ -330,12 +299,8 @@ proof fn first_move_is_planned(
     flood.is_hope(circuit, played, target, needs, uses, score, lane, moves)
 
   (made, colors) = (in_lane(flood.tide.made, lane), just(circuit, played))
-  prove every dip in 0..circuit.gates.size {
-    is_in(made, dip) == is_in(in_lane(flood.states, lane), dip)
-  }
 
   same_colors_dip_alike(circuit, made, in_lane(flood.states, lane), colors, colors)
-  dipping_changes_needs(circuit, made, colors, played)
   prove needs.show(circuit, child.made, lane) by {
     prove every color in 0..circuit.colors.size {
       is_set(needs.unfinished, color, lane) == is_unfinished(circuit, child.made, color)
@@ -346,7 +311,6 @@ proof fn first_move_is_planned(
   }
 
   needs_are_needed(circuit, child, needs, lane, moves)
-  prove flood.hope(circuit, played, target, lane, moves).at(child.made) == child
 }
 
 spec fn Flood.has_needs_after(self, played: Int, needs: Needs, lane: Int) -> Bool {
@@ -390,7 +354,6 @@ proof fn hope_clears(
       not hurdle.holds_lane(tide.open, needs.unfinished, hope.lane)
     } by {
       unfold hurdle.is_true(circuit, moves)
-      prove not hurdle.bars(circuit, standing)
     }
   }
 }
@@ -455,15 +418,11 @@ proof fn choice_is_safe(
     next.wins_in(circuit, moves - cost)
 
   colors = in_lane(allowed, lane)
-  prove every color in 0..circuit.colors.size {
-    before.force(closed, color, lane) == is_forced(circuit, state.made, color)
-  }
 
   prove every color in 0..circuit.colors.size {
     is_set(needs.unfinished, color, lane) == is_unfinished(circuit, next.made, color)
       and is_set(needs.unprimed, color, lane) == has_unmade(circuit, next.made, 3 * color + 1)
   } by {
-    prove is_chosen(closed, uses, is_wild, before, needs, allowed, color, lane)
     dipping_changes_needs(circuit, state.made, colors, color)
   }
 
@@ -472,17 +431,8 @@ proof fn choice_is_safe(
   }
 
   if is_wild {
-    prove every color in 0..circuit.colors.size {
-      is_chosen(closed, uses, is_wild, before, needs, allowed, color, lane)
-        and is_set(closed, 3 * color + 1, lane) == misses(circuit, state.made, 3 * color + 1)
-    }
-
     wild_move_wins(circuit, state, colors, moves)
   } else {
-    prove every color in 0..circuit.colors.size {
-      is_in(colors, color) == is_forced(circuit, state.made, color)
-    }
-
     forced_moves_win(circuit, state, colors, circuit.colors.size, moves)
     same_colors_dip_alike(
       circuit,
@@ -547,16 +497,6 @@ proof fn wild_move_wins(circuit: Circuit, state: State, colors: [Bool], moves: I
 pub proof fn forced_color_dips(circuit: Circuit, made: [Bool], color: Int) {
   require is_forced(circuit, made, color)
   claim can_dip(circuit, made, color)
-
-  prove every dip in 0..circuit.gates.size {
-    if circuit.has_color(dip, color) and not is_in(made, dip) { can_dip(circuit, made, color) }
-  } by {
-    prove if circuit.is_topcoat(dip) {
-      circuit.is_primer(dip - 1)
-        and circuit.opens_dip(dip - 1, dip)
-        and circuit.has_color(dip - 1, color)
-    }
-  }
 }
 
 spec fn first_colors(colors: [Bool], count: Int) -> [Bool] {
@@ -600,14 +540,10 @@ proof fn forced_moves_win(circuit: Circuit, state: State, colors: [Bool], count:
         if circuit.has_color(dip, color) {
           is_reached(circuit, earlier.made, dip) == is_reached(circuit, state.made, dip)
         }
-      } by {
-        prove if circuit.is_topcoat(dip) { circuit.is_primer(dip - 1) }
       }
 
       forced_state_wins(circuit, earlier, color, left)
       covering_state_wins(circuit, next, earlier.after(circuit, color), left - 1, left - 1)
-    } else {
-      covering_state_wins(circuit, next, earlier, left, left)
     }
   }
 }

@@ -50,7 +50,6 @@ pub proof fn same_moves_make_alike(circuit: Circuit, bits: [Bool], other: [Bool]
     same_moves_make_alike(circuit, bits, other, depth - 1)
     (colors, others) =
       (colors_of_move(circuit, bits, depth - 1), colors_of_move(circuit, other, depth - 1))
-    prove every color in 0..circuit.colors.size { is_in(colors, color) == is_in(others, color) }
     prove colors == others
   }
 }
@@ -61,17 +60,13 @@ pub proof fn same_bits_are_played(circuit: Circuit, bits: [Bool], other: [Bool],
   claim is_played(circuit, bits, depth)
 
   same_moves_make_alike(circuit, bits, other, depth)
-  unfold is_played(circuit, other, depth)
-  unfold is_played(circuit, bits, depth)
 }
 
 proof fn moves_make_patch(circuit: Circuit, bits: [Bool], depth: Int) {
   decreases depth
   claim is_patch(circuit, made_by(circuit, bits, depth))
 
-  if depth <= 0 {
-    start_is_patch(circuit)
-  } else {
+  if depth > 0 {
     moves_make_patch(circuit, bits, depth - 1)
     patch_grows(circuit, made_by(circuit, bits, depth - 1), made_by(circuit, bits, depth))
   }
@@ -82,6 +77,4 @@ pub proof fn played_is_patch(circuit: Circuit, bits: [Bool], depth: Int) {
   claim is_patch(circuit, bits)
 
   moves_make_patch(circuit, bits, depth)
-  unfold is_played(circuit, bits, depth)
-  patch_grows(circuit, made_by(circuit, bits, depth), bits)
 }

@@ -70,15 +70,7 @@ proof fn rows_are_in_play(
     is_played(circuit, rows.bits(row), depth) and has_work(circuit, rows.bits(row))
   } by {
     listed_is_sound(circuit, families, depth - 1, listed(families)[row])
-    prove is_row_of(circuit, rows, row, listed(families)[row], depth - 1)
   }
-}
-
-proof fn work_takes_moves(circuit: Circuit, state: State) {
-  require has_work(circuit, state.made)
-  claim not state.wins_in(circuit, 0)
-
-  unfold state.standing(circuit).wins_in(circuit, 0)
 }
 
 // A state that leads on is either still waiting, or has a survivor that covers it.
@@ -116,7 +108,6 @@ proof fn survivor_leads_on(
       }
     }
   } by {
-    prove is_row_of(circuit, rows, row, child, depth - 1)
     covering_state_wins(
       circuit,
       State.of(circuit, rows.bits(survivor)),
@@ -147,11 +138,8 @@ pub proof fn search_bounds(search: Search, puzzle: Puzzle, moves: [Dye]) {
   circuit = search.expander.circuit
   start = State.start(circuit)
   solution_wins(circuit, puzzle, moves)
-  start_is_patch(circuit)
-  patch_grows(circuit, [true], start.made)
   dips_are_enough(circuit, start, moves.size)
   total = min(moves.size, unmade_below(start.made, circuit.gates.size))
-  prove start.wins_in(circuit, total)
   prove every depth, layer in search.layers {
     every selection: Selection {
       if layer.count(selection) > 0 and selection.estimate <= total - depth {

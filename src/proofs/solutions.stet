@@ -91,8 +91,6 @@ proof fn beside_is_opened(circuit: Circuit, puzzle: Puzzle, region: Int) {
       circuit.opens_dip(first_dip(puzzle, region + 1) - 1, first_dip(puzzle, other))
     }
   }
-
-  prove lists_opened(puzzle, circuit.opens, region)
 }
 
 proof fn rest_wins(circuit: Circuit, puzzle: Puzzle, standing: Standing, moves: [Dye], done: Int) {
@@ -106,23 +104,16 @@ proof fn rest_wins(circuit: Circuit, puzzle: Puzzle, standing: Standing, moves: 
     prove every dip in 1..circuit.gates.size { standing.reaches(dip) } by {
       prove dips_needed(puzzle, moves, region_of(puzzle, dip, puzzle.regions.size)) == 0
     }
-
-    wins_when_done(circuit, standing, 0)
   } else {
     so_far = moves[..done + 1]
-    prove so_far[..so_far.size - 1] == moves[..done]
     if circuit.colors.find_where(each => each.dye == moves[done]) is some(color) {
       move_keeps_up(circuit, puzzle, standing, so_far, color)
       rest_wins(circuit, puzzle, standing.after(circuit, color), moves, done + 1)
-      prove moves[..done].count(move => move == moves[done])
-        < moves.count(move => move == moves[done])
       wins_by_move(circuit, standing, color, moves.size - done)
     } else {
       // The dye isn't on the map.
       prove every region in 0..puzzle.regions.size {
         dips_needed(puzzle, so_far, region) == dips_needed(puzzle, moves[..done], region)
-      } by {
-        prove region == 0 or lists_gates(puzzle, circuit.colors, circuit.gates, region)
       }
 
       rest_wins(circuit, puzzle, standing, moves, done + 1)

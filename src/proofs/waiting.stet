@@ -10,12 +10,6 @@ spec fn is_among(parents: Frozen<Parents>, moves: Moves, selection: Selection) -
 pub proof fn counted_is_there(parents: Frozen<Parents>, all_moves: [Moves], selection: Selection) {
   claim (count_in(parents, all_moves, selection) > 0)
     == any moves in all_moves { is_among(parents, moves, selection) }
-
-  prove every moves in all_moves {
-    (moves.count(parents, selection) > 0) == is_among(parents, moves, selection)
-  } by {
-    prove moves.children.is_empty() or moves.children.has(moves.children[0])
-  }
 }
 
 // Returns the state that a family leads on by.
@@ -47,13 +41,6 @@ pub spec fn leader(circuit: Circuit, family: Family, left: Int) -> Selection {
 pub proof fn state_has_estimate(waiting: Waiting, selection: Selection) {
   require waiting.count(selection) > 0
   claim waiting.has(selection.estimate)
-
-  whole = Selection { estimate: selection.estimate }
-  prove every family in waiting.families { family.count(selection) <= family.count(whole) } by {
-    prove every moves in family.moves {
-      moves.count(family.parents, selection) <= moves.count(family.parents, whole)
-    }
-  }
 }
 
 proof fn listed_in_is_there(parents: Frozen<Parents>, all_moves: [Moves], state: ChildOf) {
@@ -71,8 +58,6 @@ pub proof fn counted_is_listed(families: [Family], selection: Selection, state: 
   require count_all(families, selection) > 0, selection.state == state
   claim listed(families).has(state)
 
-  listed_is_there(families, state)
-  prove any family in families { family.count(selection) > 0 }
   prove every family in families {
     if family.count(selection) > 0 { listed_in(family.parents, family.moves).has(state) }
   } by {
@@ -99,7 +84,6 @@ pub proof fn listed_is_sound(circuit: Circuit, families: [Family], depth: Int, s
     } by {
       selection = Selection { estimate: moves.estimate, state }
       counted_is_there(family.parents, family.moves, selection)
-      prove count_all(families, selection) > 0
     }
   }
 }
