@@ -15,7 +15,7 @@ SPEC.md is a brief, so these were decided here. The owner may want them otherwis
 1. The solution that I'm given dyes the whole map, in as many moves as the par.
 2. No solution uses more of a dye than the level provides.
 3. A state is dropped only when another has at least its progress and supplies in no more moves.
-4. A par that hasn't been proved shortest is labeled as best found. If it's labeled as proved, no player can beat it.
+4. A par that hasn't been proved shortest is labeled as best found. If it's labeled as proved, no player can beat it, and otherwise no player can beat its "at least".
 5. My level is called unsolvable only if nobody can solve it.
 6. Greedy play follows the same rules as the solution, and never beats the par.
 
@@ -27,5 +27,5 @@ SPEC.md is a brief, so these were decided here. The owner may want them otherwis
 - A surpassed state isn't always noticed, and is then searched like any other.
 - A supply for a color that isn't on the map is allowed.
 - A mistake in a level is reported with its line, or a cut-off cell with its row and column. Only the first is reported.
-- Greedy play's excess is a percentage of the par that's printed, rounded to the nearest whole number, even if that par is only the best found.
+- Greedy play's excess is a percentage of the par that's printed, rounded to the nearest whole number with halves going up, even if that par is only the best found.
 - The clock is read between batches, so the search may run a second or so past `--time`.

@@ -44,7 +44,7 @@ A small letter is a color, a capital is that color needing two dips, and a perio
 - **States.** A state is one bitmask, with a bit for each dip that's been made and for each use of a scarce dye that's left. They're stored and played 512 at a time, with a column for each bit that differs between them (src/packing.stet, src/circuit.stet).
 - **Search.** It's best-first (src/search.stet). Dives take the best states at each depth in turn, and between them it takes those with the lowest bound of all (src/schedule.stet). A color whose remaining regions all touch the patch is a forced move.
 - **Dominance.** One state surpasses another exactly when it has all of its bits. A batch is split into clusters of similar states, and every pair in a cluster is compared (src/dominance.stet).
-- **The bound.** An easier game, where one move can dip every color, says how many moves a state needs at least (src/flood.stet). The search sharpens that as it runs, by playing out some of that game's endings in full, and learning why they fail (src/tutor.stet).
+- **The bound.** An easier game, where one move can dip every color, says how many moves a state needs at least (src/flood.stet, with its dips in src/tide.stet). The search sharpens that as it runs, by playing out some of that game's endings in full, and learning why they fail (src/tutor.stet).
 
 These are maps of random noise in six colors, on four cores with AVX-512. Maps of one size vary a lot. `levels/pack.sh FOLDER` writes a pack of twelve: four plain ones, and eight smaller ones with two-dip cells, half of which have two scarce dyes. A pack's time is for all twelve, and its memory is for the largest.
 
@@ -59,16 +59,31 @@ These are maps of random noise in six colors, on four cores with AVX-512. Maps o
 On a level that's far too hard to prove, memory grows by about 50 bytes for each state sifted, which can be a few GB in 30 s if it has many colors. A lower `--states` or `--time` holds that down.
 
 ## What's proved, checked and tested
-**Checked on every run.** A referee, which uses none of the bitmasks, replays the solution to see that it dyes the whole map and stays within the supplies. The program panics if it doesn't.
+The proofs hold for every level and every limit, on any run that ends without a panic. They're stated in the rules of src/rules.stet, which are about regions and fit on a page. The main claims are on `solve`, in src/solver.stet.
 
 **Proved.**
-- The solver never returns a solution that the referee hasn't accepted.
-- The referee never accepts one that uses more of a dye than the level provides.
-- The verdict is "proved shortest" or "unsolvable" exactly when the search reports that no state is still waiting. That the search is right about this is only tested.
+- No player can beat a par that's labeled as proved, or the "at least" of a search that was stopped. A level that's called unsolvable has no solution. This goes all the way down to the bits, so it covers dominance, forced moves, the bound, the check on scarce dyes and the learned hurdles, on maps of any size.
+- The verdict is "proved shortest" or "unsolvable" exactly when no state is still waiting.
+- A state that has left the queue is dropped only when another, with as many moves, has at least its progress and supplies. The queue itself gives up only the states whose bound can't beat the best solution.
+- The referee accepts exactly the moves that dye the whole map and stay within the supplies.
+- Greedy play stays within the supplies, and is called stuck exactly when it hasn't dyed the whole map. If it has, the par is no longer.
+- The regions are the map's connected areas of one symbol, and two are neighbors exactly when they share an edge.
+- What's printed is the report on that verdict, whose par ends in "(proved shortest)" for no other.
 
-**Only tested,** mostly against a slow model that plays cell by cell and tries every move:
-- A par that's labeled as proved is the shortest, "at least" is true wherever the search stops, and an unsolvable level has no solution.
-- A state is dropped only when another has at least its progress and supplies in no more moves.
-- The code that plays and bounds 512 states at once agrees with plain versions that take one at a time (src/board.tests, src/estimate.tests).
-- What's learned from an endgame never rules out a state that could finish in time.
-- Reading a level, collapsing it into regions, the referee's replay, greedy play and the printed report.
+**Checked on every run.** The referee, which uses none of the bitmasks, replays the solution, and the program panics if it isn't one. So it's proved that a wrong solution is never given, but only tested that the search finds a right one.
+
+**Only tested.**
+- Reading a level's text, when a cell is cut off, the counts of cells and states, and the rest of the report's words and numbers.
+- That the search ends, doesn't panic and keeps to its limits. A search that did nothing, and said "best found", would meet the claims.
+- That the bound, the hurdles and dominance rule out enough to be of use.
+- Which dye greedy play picks.
+
+The tests also check the verdicts without relying on the proofs or on src/rules.stet:
+
+| Maps | Compared with |
+|-|-|
+| Up to 6 by 6 | A slow model that plays cell by cell and tries every move (src/model.tests) |
+| Up to 32 by 32, some unsolvable, and small ones padded to 2,048 dips | A plain solver with no dominance or hurdles (src/reference.tests) |
+| Up to 56 by 56 | The verdicts of the program before it was tuned (test/verdicts.sh) |
+
+To follow the proof, start with `Search.is_complete` in src/search.stet. src/standing.stet and src/state.stet have the reasons why a move may be skipped, and src/proofs/ has the longer lemmas. `stet doc FILE --code` prints a file without its proofs.
