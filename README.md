@@ -66,14 +66,14 @@ The proofs hold for every level and every limit, on any run that ends without a 
 - The verdict is "proved shortest" or "unsolvable" exactly when no state is still waiting.
 - A state that has left the queue is dropped only when another, with as many moves, has at least its progress and supplies. The queue itself gives up only the states whose bound can't beat the best solution.
 - The referee accepts exactly the moves that dye the whole map and stay within the supplies.
-- Greedy play stays within the supplies, and is called stuck exactly when it hasn't dyed the whole map. If it has, the par is no longer.
+- Greedy play stays within the supplies, and has no cells left exactly when it has dyed the whole map. The par is then no longer than its moves.
 - The regions are the map's connected areas of one symbol, and two are neighbors exactly when they share an edge.
-- What's printed is the report on that verdict, whose par ends in "(proved shortest)" for no other.
+- The par is worded from the verdict on the level that was read, and ends in "(proved shortest)" exactly when that's the verdict.
 
 **Checked on every run.** The referee, which uses none of the bitmasks, replays the solution, and the program panics if it isn't one. So it's proved that a wrong solution is never given, but only tested that the search finds a right one.
 
 **Only tested.**
-- Reading a level's text, when a cell is cut off, the counts of cells and states, and the rest of the report's words and numbers.
+- Reading a level's text, when a cell is cut off, the counts of cells and states, the rest of the report's words and numbers, and putting its lines together.
 - That the search ends, doesn't panic and keeps to its limits. A search that did nothing, and said "best found", would meet the claims.
 - That the bound, the hurdles and dominance rule out enough to be of use.
 - Which dye greedy play picks.

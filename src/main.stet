@@ -39,6 +39,13 @@ fn main() -> u8 {
     }
   }
 
+  // That puzzle is the level that was read.
+  claim before solve(solved, _, _) {
+    any Level.parse(_) returned level {
+      any Puzzle.collapse(collapsed) returned puzzle { collapsed == level and puzzle == solved }
+    }
+  }
+
   // Only the solver can call a level unsolvable.
   claim if result == 1 {
     any solve(_, _, _) returned outcome { outcome.verdict is :unsolvable }

@@ -5,6 +5,11 @@ import ./puzzle { Puzzle }
 import ./solver { Outcome, Verdict }
 
 pub fn report(puzzle: Puzzle, outcome: Outcome, greedy: Greedy) -> Text {
+  claim before line(label, shown) {
+    label != "par:"
+      or any par_text(verdict) returned par { verdict == outcome.verdict and shown == par }
+  }
+
   cells = puzzle.cell_count().with_noun("cell", "cells")
   var text = line("map:", "{cells} in {puzzle.regions.size.with_noun("region", "regions")}")
   text += line("par:", par_text(outcome.verdict))
