@@ -110,8 +110,6 @@ pub inline fn Bits.count<n>(self) -> Int {
 
   var total = 0
   for k in 0..n {
-    invariant total >= 0, total == 0 or any bit: Int { @contains(bit) }
-
     // A word's lowest set bit is a member. The prover is slow to find one by itself.
     prove @words[k] == 0 or @contains(64 * k + @words[k].trailing_zeros())
     total += @words[k].count_ones()

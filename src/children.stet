@@ -262,10 +262,12 @@ inline fn write_moves(
 
   owned = plan.owned[moves.color]
   for k in 0..plan.width {
+    // The first `k` words of every child are written.
     invariant has_words(plan, moves, before, changes, rows, k)
 
     (words, flips, mask) = (before[64 * k..][..64], changes[64 * k..][..64], owned.words[k])
     for row, child in moves.children {
+      // So is word `k` of the children before this one.
       invariant every done in 0..row {
         rows.get(done * plan.width + k) == child_word(plan, moves, before, changes, done, k)
       }

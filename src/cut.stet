@@ -213,7 +213,6 @@ pub fn Board.new<n>(circuit: Circuit) -> Board<n> {
   var opens = List.filled(circuit.dip_count(), all_dips), openers = copy opens
   for dip in 0..circuit.dip_count() {
     invariant every each: Int { all_dips.contains(each) == (0 <= each < dip) }
-    invariant are_masks_of(circuit, opens, openers, dip)
 
     all_dips.add(dip)
     spec (opens_before, openers_before) = (opens, openers)

@@ -205,6 +205,7 @@ pub proof fn own_moves_are_needed(circuit: Circuit, standing: Standing, moves: I
   }
 
   if standing.is_done(circuit) {
+    // A finished map needs no move of any color.
     prove every color in 0..circuit.colors.size { standing.own_moves(circuit, color) == 0 }
   } else {
     played = standing.winning_move(circuit, moves)
@@ -214,6 +215,7 @@ pub proof fn own_moves_are_needed(circuit: Circuit, standing: Standing, moves: I
       standing.own_moves(circuit, color) <= next.own_moves(circuit, color) + Int(color == played)
     }
 
+    // So one move lowers the sum over the colors by one at most.
     prove every count in 0..circuit.colors.size + 1 {
       range_list(0, count).sum(color => standing.own_moves(circuit, color))
         <= range_list(0, count).sum(color => next.own_moves(circuit, color)) + Int(played < count)

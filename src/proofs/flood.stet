@@ -530,12 +530,14 @@ proof fn forced_moves_win(circuit: Circuit, state: State, colors: [Bool], count:
   claim next.wins_in(circuit, moves - count_below(colors, count))
 
   if count == 0 {
+    // No move has been played.
     covering_state_wins(circuit, next, state, moves, moves)
   } else {
     (color, left) = (count - 1, moves - count_below(colors, count - 1))
     earlier = State { ..state, made: dipped(circuit, state.made, first_colors(colors, color)) }
     forced_moves_win(circuit, state, colors, color, moves)
     if is_in(colors, color) {
+      // The earlier forced moves don't change what this color can reach.
       prove every dip in 0..circuit.gates.size {
         if circuit.has_color(dip, color) {
           is_reached(circuit, earlier.made, dip) == is_reached(circuit, state.made, dip)

@@ -109,7 +109,6 @@ proof fn rest_wins(circuit: Circuit, puzzle: Puzzle, standing: Standing, moves: 
     if circuit.colors.find_where(each => each.dye == moves[done]) is some(color) {
       move_keeps_up(circuit, puzzle, standing, so_far, color)
       rest_wins(circuit, puzzle, standing.after(circuit, color), moves, done + 1)
-      wins_by_move(circuit, standing, color, moves.size - done)
     } else {
       // The dye isn't on the map.
       prove every region in 0..puzzle.regions.size {

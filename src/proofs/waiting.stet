@@ -61,7 +61,6 @@ pub proof fn counted_is_listed(families: [Family], selection: Selection, state: 
   prove every family in families {
     if family.count(selection) > 0 { listed_in(family.parents, family.moves).has(state) }
   } by {
-    counted_is_there(family.parents, family.moves, selection)
     listed_in_is_there(family.parents, family.moves, state)
   }
 }
