@@ -135,3 +135,39 @@ test "the dye that a shortest solution uses is enough for the par, and any less 
   model.supplies[letters(moves)[0]] -= 1
   expect solve(puzzle_of(model.text()), none, generous).verdict is :unsolvable
 }
+
+// Hangs corridors of the dyes x, y and z from the right of the map. Each dye has enough uses for
+// any one corridor, so it comes down to whether one order of play suits them all.
+fn with_corridors(model: Model, seed: Int) -> Model {
+  var rng = random.new(seed), rows = model.rows.map(row => row + "....")
+  var supplies = Map<u8, Int>()
+  for row in [0, 2, 4] {
+    var corridor = List<u8>(), dye = rng.below(3)
+    for _ in 0..4 {
+      dye = (dye + 1 + rng.below(2)) % 3
+      corridor.push(u8('x' + dye))
+    }
+
+    rows[row] = model.rows[row] + corridor.utf8_lossy()
+    for letter in corridor {
+      supplies[letter] = max(supplies.get(letter) else 0, corridor.count(each => each == letter))
+    }
+  }
+
+  Model { ..model, rows, supplies }
+}
+
+// Dyes that never run out can't change whether there's a solution. So the model, which could never
+// search the noise, is asked about one plain region in its place.
+test "a few scarce uses are found to be enough or too little, however busy the rest of the map is" {
+  seed = each(0..16)
+  var rng = random.new(seed)
+  busy = with_corridors(random_model(edit rng, 18, 18, 6, seed % 2 == 0), seed)
+  plain = with_corridors(Model { rows: List.filled(5, "a"), start: (0, 0), supplies: Map() }, seed)
+  verdict = solve(puzzle_of(busy.text()), none, Limits { ..generous, states: 10_000 }).verdict
+  if plain.shortest() is none {
+    expect verdict is :unsolvable
+  } else {
+    expect verdict.solution() is some(moves) and busy.is_solution(letters(moves))
+  }
+}
