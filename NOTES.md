@@ -5,7 +5,7 @@ SPEC.md is a brief, so these were decided here. The owner may want them otherwis
 
 - **Does a dip spread?** No. A move dips only the regions that touched the patch as it began. This shows only where a plain region lies behind a two-dip region of its own color, or the other way round: the far one takes another move.
 - **Do the two dips have to be in a row?** No. A first dip never wears off.
-- **Does "dropped only when" forbid a bound?** It's read as a rule about states that could still improve the par. The search doesn't queue a state that can't finish on the dye that's left, or can't beat a solution in hand, since a best-first search would never get to it. Nor does it try the alternatives to a forced move.
+- **Does "dropped only when" forbid a bound?** It's read as a rule about states that could still improve the par. The search doesn't queue a state that can't finish on the dye that's left, or can't beat a solution in hand, since a best-first search would never get to it. Nor does it try the alternatives to a forced move, or go on once no order of the scarce dyes can finish the map.
 - **What counts as progress?** Every dip. So a state isn't surpassed by one that has only reached a region which it has absorbed, even if that region leads nowhere new. Counting only the regions reached and the colors finished would be a looser rule, and in a trial it left about a sixth as many states.
 - **How strictly is the search best-first?** Most states are taken in dives, which take the lowest bounds at one depth after another. Between dives, it takes the lowest bound at any depth. A state that's passed over goes on waiting.
 - **What is greedy play?** Each move takes the dye that absorbs the most cells at once. Ties go to the dye that gives the most cells a first dip, and then to the earlier letter. It doesn't save dye, so it can get stuck.

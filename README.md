@@ -45,6 +45,7 @@ A small letter is a color, a capital is that color needing two dips, and a perio
 - **Search.** It's best-first (src/search.stet). Dives take the best states at each depth in turn, and between them it takes those with the lowest bound of all (src/schedule.stet). A color whose remaining regions all touch the patch is a forced move.
 - **Dominance.** One state surpasses another exactly when it has all of its bits. A batch is split into clusters of similar states, and every pair in a cluster is compared (src/dominance.stet).
 - **The bound.** An easier game, where one move can dip every color, says how many moves a state needs at least (src/flood.stet, with its dips in src/tide.stet). The search sharpens that as it runs, by playing out some of that game's endings in full, and learning why they fail (src/tutor.stet).
+- **Too little dye.** While it has no solution, the search also tries just the orders of the scarce dyes, with the others spreading freely in between (src/ration.stet). That soon shows a level to be unsolvable if it has up to about a dozen scarce uses. With many more, the answer may stay "unknown".
 
 These are maps of random noise in six colors, on four cores with AVX-512. Maps of one size vary a lot. `levels/pack.sh FOLDER` writes a pack of twelve: four plain ones, and eight smaller ones with two-dip cells, half of which have two scarce dyes. A pack's time is for all twelve, and its memory is for the largest.
 
@@ -62,9 +63,9 @@ On a level that's far too hard to prove, memory grows by about 50 bytes for each
 The proofs hold for every level and every limit, on any run that ends without a panic. They're stated in the rules of src/rules.stet, which are about regions and fit on a page. The main claims are on `solve`, in src/solver.stet.
 
 **Proved.**
-- No player can beat a par that's labeled as proved, or the "at least" of a search that was stopped. A level that's called unsolvable has no solution. This goes all the way down to the bits, so it covers dominance, forced moves, the bound, the check on scarce dyes and the learned hurdles, on maps of any size.
+- No player can beat a par that's labeled as proved, or the "at least" of a search that was stopped. A level that's called unsolvable has no solution. This goes all the way down to the bits, so it covers dominance, forced moves, the bound, the checks on scarce dyes and the learned hurdles, on maps of any size.
 - The verdict is "proved shortest" or "unsolvable" exactly when no state is still waiting.
-- A state that has left the queue is dropped only when another, with as many moves, has at least its progress and supplies. The queue itself gives up only the states whose bound can't beat the best solution.
+- A state that has left the queue is dropped only when another, with as many moves, has at least its progress and supplies. The queue itself gives up only the states whose bound can't beat the best solution, or all of them once the level is known to be unsolvable.
 - The referee accepts exactly the moves that dye the whole map and stay within the supplies.
 - Greedy play stays within the supplies, and has no cells left exactly when it has dyed the whole map. The par is then no longer than its moves.
 - The regions are the map's connected areas of one symbol, and two are neighbors exactly when they share an edge.
@@ -75,7 +76,7 @@ The proofs hold for every level and every limit, on any run that ends without a 
 **Only tested.**
 - Reading a level's text, when a cell is cut off, the counts of cells and states, the rest of the report's words and numbers, and putting its lines together.
 - That the search ends, doesn't panic and keeps to its limits. A search that did nothing, and said "best found", would meet the claims.
-- That the bound, the hurdles and dominance rule out enough to be of use.
+- That the bound, the hurdles, dominance and the checks on scarce dyes rule out enough to be of use.
 - Which dye greedy play picks.
 
 The tests also check the verdicts without relying on the proofs or on src/rules.stet:

@@ -28,6 +28,11 @@ const tail_share = 256
 // this size as the search does.
 const base_batch = 1 << 14
 
+// While there's no solution, each state in a dive's allowance earns this much work for the check on
+// scarce dyes. Like a batch, that check is held to about a second.
+const ration_share = 32
+const max_ration_work = 1 << 28
+
 pub type StateLimit = Int where 0 <= it <= 4_000_000_000
 
 pub data Limits { states: StateLimit, time: Duration }
@@ -51,6 +56,10 @@ pub fn run(edit search: Search, limits: Limits) {
   while search.front() is not none and budget.next_batch(search) > 0 {
     dive(edit search, allowance.ceil_div(tail_share), allowance, budget)
     raise_bound(edit search, allowance / dive_share, budget)
+    if search.front() is not none and budget.next_batch(search) > 0 {
+      search.check_rations(min(allowance * ration_share, max_ration_work))
+    }
+
     allowance = min(4 * allowance, (limits.states - search.sifted).ceil_div(2))
   }
 }

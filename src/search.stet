@@ -17,6 +17,7 @@ import ./lanes { lane_count }
 import ./level { Dye }
 import ./packing { Rows }
 import ./puzzle { Puzzle }
+import ./ration { may_have_enough }
 import ./replay { is_played, played_is_patch, same_bits_are_played }
 import ./rules { solves }
 import ./standing { is_in, patch_grows, start_is_patch }
@@ -287,6 +288,11 @@ fn Search.family_of(self, depth: Size, rows: Rows, picks: [u32], limit: Size) ->
   }
 
   @expander.expand(block, Target { moves: limit, hurdles: @hurdles })
+}
+
+// Ends the search if this much work shows that no order of the scarce dyes finishes the map.
+pub fn Search.check_rations(edit self, work: Size) {
+  if @best is none and not may_have_enough(@expander.circuit, work) { @layers.clear() }
 }
 
 // Until a dive has found a good solution to beat, every endgame is easy, and studying is a waste.

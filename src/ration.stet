@@ -1,0 +1,210 @@
+// Whether the scarce dyes can be played in any order that finishes the map.
+//
+// When there's no solution to beat, the search has to try every way of playing the dyes that never
+// run out. But they can't change whether there is one. So here they spread as far as they can
+// between the other moves, which leaves only the order of those to choose.
+import ./circuit { Circuit }
+import ./mask { Mask, is_listed, is_rising }
+import ./standing { is_in, own_moves_are_needed }
+import ./state { State, can_dip, covering_state_wins, has_work, is_opened, is_unfinished }
+
+// Work is counted in dips and words that are looked at. A move costs about this much besides.
+const move_work = 32
+
+// `reach` is every dip that has been opened. `uses` has what's left of each color that's scarce.
+type Position { made: Mask, reach: Mask, uses: List<Int> }
+
+spec fn Position.fits(self, circuit: Circuit) -> Bool {
+  @uses.size == circuit.colors.size and every opener in 0..circuit.gates.size {
+    every dip in 0..circuit.gates.size {
+      if @made.contains(opener) and circuit.opens_dip(opener, dip) { @reach.contains(dip) }
+    }
+  }
+}
+
+spec fn Position.state(self, circuit: Circuit) -> State {
+  opaque
+
+  claim result.uses == @uses,
+    every dip in 0..circuit.gates.size { is_in(result.made, dip) == @made.contains(dip) }
+
+  State { made: range_list(0, circuit.gates.size).map(dip => @made.contains(dip)), uses: @uses }
+}
+
+spec fn can_win(circuit: Circuit, state: State) -> Bool {
+  any moves: Int { state.wins_in(circuit, moves) }
+}
+
+proof fn covering_can_win(circuit: Circuit, ahead: State, behind: State) {
+  require ahead.covers(circuit, behind)
+  claim if can_win(circuit, behind) { can_win(circuit, ahead) }
+
+  prove every moves: Int {
+    if behind.wins_in(circuit, moves) { ahead.wins_in(circuit, moves) }
+  } by {
+    covering_state_wins(circuit, ahead, behind, moves, moves)
+  }
+}
+
+// The color is scarce, and playing it next leads to a win.
+spec fn leads_to_win(circuit: Circuit, state: State, color: Int) -> Bool {
+  state.uses_of(color) > 0
+    and can_dip(circuit, state.made, color)
+    and can_win(circuit, state.after(circuit, color))
+}
+
+// Once the other dyes dip nothing, a solution has to go on with a scarce one.
+proof fn scarce_move_wins(circuit: Circuit, state: State) {
+  require has_work(circuit, state.made),
+    every color in 0..circuit.colors.size {
+      if can_dip(circuit, state.made, color) { circuit.colors[color].tokens is not none }
+    }
+
+  claim if can_win(circuit, state) {
+    any color in 0..circuit.colors.size { leads_to_win(circuit, state, color) }
+  }
+
+  prove every moves: Int {
+    if state.wins_in(circuit, moves) {
+      any color in 0..circuit.colors.size { leads_to_win(circuit, state, color) }
+    }
+  } by {
+    prove leads_to_win(circuit, state, state.useful_move(circuit, moves))
+  }
+}
+
+proof fn spent_color_loses(circuit: Circuit, state: State, color: Int) {
+  require 0 <= color < circuit.colors.size, circuit.colors[color].tokens is not none
+  require state.uses_of(color) == 0, is_unfinished(circuit, state.made, color)
+  claim not can_win(circuit, state)
+
+  prove every moves: Int { not state.wins_in(circuit, moves) } by {
+    if state.wins_in(circuit, moves) {
+      own_moves_are_needed(circuit, state.standing(circuit), moves)
+    }
+  }
+}
+
+// Returns false if no order works, and true if one does or the work runs out first.
+pub fn may_have_enough(circuit: Circuit, work: Size) -> Bool {
+  claim every moves: Int {
+    if State.start(circuit).wins_in(circuit, moves) { result }
+  }
+
+  var work_left: Int = work
+  var start = Position {
+    made: circuit.empty_mask(0),
+    reach: circuit.empty_mask(0),
+    uses: circuit.colors.map(color => color.tokens.map(tokens => tokens.high - tokens.low) else 0),
+  }
+
+  start.make(circuit, [0], edit work_left)
+  proof covering_can_win(circuit, start.state(circuit), State.start(circuit))
+  may_finish(circuit, start, edit work_left)
+}
+
+simd fn may_finish(circuit: Circuit, take position: Position, edit work_left: Int) -> Bool {
+  proved require position.fits(circuit), position.made.contains(0)
+  claim if can_win(circuit, (old position).state(circuit)) { result }
+
+  if work_left <= 0 { return true }
+
+  spec first = position.state(circuit)
+  open = position.spread(circuit, edit work_left)
+  if open.is_empty() { return true }
+
+  spec state = position.state(circuit)
+  proof covering_can_win(circuit, state, first)
+  prove is_listed(open, open[0]) and circuit.has_color(open[0], circuit.gates[open[0]].color)
+  proof scarce_move_wins(circuit, state)
+  for color, uses in position.uses {
+    invariant every tried in 0..color { not leads_to_win(circuit, state, tried) }
+
+    if uses <= 0 { continue }
+    work_left -= open.size
+    dips = open.filter(dip => circuit.gates[dip].color == color)
+    if dips.is_empty() { continue }
+
+    var next = copy position
+    next.make(circuit, dips, edit work_left)
+    next.uses[color] -= 1
+    proof covering_can_win(circuit, next.state(circuit), state.after(circuit, color))
+    if uses == 1 and next.lacks(circuit, color, edit work_left) {
+      proof spent_color_loses(circuit, next.state(circuit), color)
+      continue
+    }
+
+    if may_finish(circuit, next, edit work_left) { return true }
+  }
+
+  false
+}
+
+// Plays the dyes that never run out until they dip nothing more, and returns the dips left open.
+inline fn Position.spread(edit self, circuit: Circuit, edit work_left: Int) -> List<u16> {
+  proved require @fits(circuit)
+  claim @fits(circuit),
+    @uses == old @uses,
+    every dip: Int {
+      if (old @made).contains(dip) { @made.contains(dip) }
+    }
+
+  claim is_rising(result),
+    every dip: Int {
+      is_listed(result, dip) == (@reach.contains(dip) and not @made.contains(dip))
+    }
+
+  claim every dip in result {
+    dip < circuit.gates.size
+      and circuit.gates[dip].color < circuit.colors.size
+      and circuit.colors[circuit.gates[dip].color].tokens is not none
+  }
+
+  loop {
+    invariant @fits(circuit),
+      @uses == old @uses,
+      every dip: Int {
+        if (old @made).contains(dip) { @made.contains(dip) }
+      }
+
+    var open = List<u16>()
+    @reach.list_without(@made, edit open)
+    work_left -= move_work + @made.words.size + open.size
+    free = open.filter(dip => circuit.colors[circuit.gates[dip].color].tokens is none)
+    if free.is_empty() { return open }
+    @make(circuit, free, edit work_left)
+  }
+}
+
+inline fn Position.make(edit self, circuit: Circuit, dips: [u16], edit work_left: Int) {
+  proved require @fits(circuit), is_rising(dips)
+  claim @fits(circuit), @uses == old @uses
+  claim every dip: Int {
+    @made.contains(dip) == ((old @made).contains(dip) or is_listed(dips, dip))
+  }
+
+  for at, dip in dips {
+    invariant every each: Int {
+      @made.contains(each) == ((old @made).contains(each) or is_listed(dips[..at], each))
+    }
+
+    @made.add(dip)
+  }
+
+  circuit.add_neighbors(dips, edit @reach)
+
+  // Around a large region, a dip can have neighbors all over the mask.
+  work_left -= dips.size * @reach.words.size / 16
+}
+
+// Regions are numbered outward, so a dip that's left is soonest found from the end.
+inline fn Position.lacks(self, circuit: Circuit, color: Size, edit work_left: Int) -> Bool {
+  claim if result { is_unfinished(circuit, @state(circuit).made, color) }
+
+  for dip in reverse 1..circuit.dip_count() {
+    work_left -= 1
+    if circuit.gates[dip].color == color and not @made.has(dip) { return true }
+  }
+
+  false
+}
