@@ -4,6 +4,8 @@
 import cli
 import io
 import system
+import ./circuit { bits_needed }
+import ./game
 import ./greedy { Greedy }
 import ./level { Level, ParseError }
 import ./puzzle { Puzzle }
@@ -45,6 +47,9 @@ fn main() -> u8 {
       any Puzzle.collapse(collapsed) returned puzzle { collapsed == level and puzzle == solved }
     }
   }
+
+  // No time limit covers play outside the search, so only a level that fits is ever played.
+  claim before game.Game.new(played) { bits_needed(played) <= max_bits }
 
   // Only the solver can call a level unsolvable.
   claim if result == 1 {
