@@ -11,7 +11,7 @@ import ./level { Level, ParseError }
 import ./puzzle { Puzzle }
 import ./report { report }
 import ./schedule { Limits, StateLimit }
-import ./solver { Verdict, max_bits, solve }
+import ./solver { Verdict, check_size, max_bits, solve }
 
 // Sets the par for a region-dyeing puzzle.
 data Options {
@@ -66,12 +66,13 @@ fn main() -> u8 {
     return complain(bad_input, "holes cut off the cell at row {cell.row}, column {cell.column}")
   }
 
-  greedy = Greedy.play(puzzle)
-  limits = Limits { states: options.states, time: options.time }
-  outcome = solve(puzzle, greedy.solution(), limits) catch large {
+  check_size(puzzle) catch large {
     return complain(bad_input, "the level needs {large.bits} bits, and a mask holds {max_bits}")
   }
 
+  greedy = Greedy.play(puzzle)
+  limits = Limits { states: options.states, time: options.time }
+  outcome = solve(puzzle, greedy.solution(), limits)
   io.write_stdout(report(puzzle, outcome, greedy)) catch e {
     return complain(output_lost, "the output was lost: {e}")
   }

@@ -20,29 +20,30 @@ pub data Outcome { verdict: Verdict, sifted: Int, dropped: Int }
 
 pub data TooLarge { bits: Int }
 
-// `known` is a solution to beat, if there is one.
-pub fn solve(puzzle: Puzzle, known: List<Dye>?, limits: Limits) -> Outcome {
+pub fn check_size(puzzle: Puzzle) {
   claim fails == (bits_needed(puzzle) > max_bits)
-  claim if succeeds and result.verdict.solution() is some(moves) { solves(puzzle, moves) }
-
-  // Whatever a player does, they can't beat the verdict.
-  claim if succeeds {
-    every moves: List<Dye> {
-      if solves(puzzle, moves) { result.verdict.allows(moves.size) }
-    }
-  }
-
-  claim if succeeds and known is some(rival) {
-    result.verdict.solution() is some(moves) and moves.size <= rival.size
-  }
-
-  claim if succeeds {
-    schedule.run.calls.size == 1
-      and any schedule.run(search, _) returned _ { is_fair_to(result.verdict, search) }
-  }
 
   bits = bits_needed(puzzle)
   if bits > max_bits { fail TooLarge { bits } }
+}
+
+// `known` is a solution to beat, if there is one.
+pub fn solve(puzzle: Puzzle, known: List<Dye>?, limits: Limits) -> Outcome {
+  require bits_needed(puzzle) <= max_bits
+  claim if result.verdict.solution() is some(moves) { solves(puzzle, moves) }
+
+  // Whatever a player does, they can't beat the verdict.
+  claim every moves: List<Dye> {
+    if solves(puzzle, moves) { result.verdict.allows(moves.size) }
+  }
+
+  claim if known is some(rival) {
+    result.verdict.solution() is some(moves) and moves.size <= rival.size
+  }
+
+  claim schedule.run.calls.size == 1
+    and any schedule.run(search, _) returned _ { is_fair_to(result.verdict, search) }
+
   outcome = search_for_par(puzzle, known, limits)
   if outcome.verdict.solution() is some(moves) and not is_solution(puzzle, moves) {
     panic("the referee rejected the search's solution")

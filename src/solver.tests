@@ -48,7 +48,7 @@ test "a level fits its mask, on each side of each width" {
 }
 
 test "a level that needs more than the widest mask is refused" {
-  expect solve(comb(max_bits), none, generous) fails TooLarge { bits: 16_385 }
+  expect check_size(comb(max_bits)) fails TooLarge { bits: 16_385 }
 }
 
 // Generated recipes are mostly so small that nearly every move is forced.
