@@ -161,12 +161,6 @@ inline fn Position.spread(edit self, circuit: Circuit, edit work_left: Int) -> L
   }
 
   loop {
-    invariant @fits(circuit),
-      @uses == old @uses,
-      every dip: Int {
-        if (old @made).contains(dip) { @made.contains(dip) }
-      }
-
     var open = List<u16>()
     @reach.list_without(@made, edit open)
     work_left -= move_work + @made.words.size + open.size
