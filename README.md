@@ -69,7 +69,7 @@ The proofs hold for every level and every limit, on any run that ends without a 
 - The referee accepts exactly the moves that dye the whole map and stay within the supplies.
 - Greedy play stays within the supplies, and has no cells left exactly when it has dyed the whole map. The par is then no longer than its moves.
 - The regions are the map's connected areas of one symbol, and two are neighbors exactly when they share an edge.
-- The par is worded from the verdict on the level that was read, and ends in "(proved shortest)" exactly when that's the verdict.
+- The par is worded from the verdict on the level that was read, and gives that verdict's number of moves and its "at least". It ends in "(proved shortest)" exactly when that's the verdict.
 
 **Checked on every run.** The referee, which uses none of the bitmasks, replays the solution, and the program panics if it isn't one. So it's proved that a wrong solution is never given, but only tested that the search finds a right one.
 

@@ -26,6 +26,10 @@ pub fn report(puzzle: Puzzle, outcome: Outcome, greedy: Greedy) -> Text {
 fn par_text(verdict: Verdict) -> Text {
   claim result.ends_with("(proved shortest)") == (verdict is :shortest(_))
   claim result.starts_with("none") == (verdict is :unsolvable)
+  claim if verdict.solution() is some(moves) { result.starts_with("{moves.size} (") }
+  claim if verdict is :best_found(_, at_least) | :undecided(at_least) {
+    result.ends_with(" at least {at_least})")
+  }
 
   match verdict {
     :shortest(moves) => "{moves.size} (proved shortest)"
