@@ -9,7 +9,10 @@ SPEC.md is a brief, so these were decided here. The owner may want them otherwis
 - **What counts as progress?** Every dip. So a state isn't surpassed by one that has only reached a region which it has absorbed, even if that region leads nowhere new. Counting only the regions reached and the colors finished would be a looser rule, and in a trial it left about a sixth as many states.
 - **How strictly is the search best-first?** Most states are taken in dives, which take the lowest bounds at one depth after another. Between dives, it takes the lowest bound at any depth. A state that's passed over goes on waiting.
 - **What is greedy play?** Each move takes the dye that absorbs the most cells at once. Ties go to the dye that gives the most cells a first dip, and then to the earlier letter. It doesn't save dye, so it can get stuck.
-- **How large can a level be?** The widest mask has 16,384 bits, which holds about 150 by 150 cells of six-color noise. A level takes a bit for each dip that its regions need, and one for each use of a scarce dye. A larger one is refused. Dips and moves are counted in 16 bits, so the limit in src/solver.stet could be doubled at most.
+- **How large can a level be?** The widest mask has 16,384 bits, which holds about 150 by 150 cells of six-color noise. A level takes a bit for each dip that its regions need, and one for each use of a scarce dye. A larger one is refused before any of it is played. Dips and moves are counted in 16 bits, so the limit in src/solver.stet could be doubled at most.
+- **Should there be a limit on memory?** There's none. At the usual limits, 20 by 20 cells in 26 colors take 4.6 GB, and a run that's out of memory prints no par, not even the best found. The search could stop at a limit on memory, as it does at `--time`.
+- **Is "unknown" enough when many dyes are scarce?** It's what a level with some 20 or more scarce uses may get, even at 20 by 20. A surpassed state is only noticed within its own batch. Remembering earlier states would spare many, but they'd all have to stay in memory.
+- **Should a map be one block of rows, with no `#` against it?** It needn't be. A `#` starts a comment even inside a row, and blank lines are skipped. So walls that are drawn as `#` in one column cut the map off there, and two maps of one width in a file are read as one. The par is then for a map that wasn't meant, and only the count of cells shows it. Both could be refused.
 
 ## Rules that must always hold
 1. The solution that I'm given dyes the whole map, in as many moves as the par.

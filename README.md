@@ -57,7 +57,7 @@ These are maps of random noise in six colors, on four cores with AVX-512. Maps o
 | 50 by 50 | proved | 28 million | 21 s | 280 MB |
 | 140 by 140 | best found | 18 million | 30 s | 820 MB |
 
-On a level that's far too hard to prove, memory grows by about 50 bytes for each state sifted, which can be a few GB in 30 s if it has many colors. A lower `--states` or `--time` holds that down.
+On a level that's far too hard to prove, memory grows by about 50 bytes for each state sifted, or up to about 150 on the largest maps. That can be 5 GB in 30 s, even on a small map, if it has many colors. A lower `--states` or `--time` holds that down.
 
 ## What's proved, checked and tested
 The proofs hold for every level and every limit, on any run that ends without a panic. They're stated in the rules of src/rules.stet, which are about regions and fit on a page. The main claims are on `solve`, in src/solver.stet.
@@ -71,13 +71,13 @@ The proofs hold for every level and every limit, on any run that ends without a 
 - The regions are the map's connected areas of one symbol, and two are neighbors exactly when they share an edge.
 - The par is worded from the verdict on the level that was read, and gives that verdict's number of moves and its "at least". It ends in "(proved shortest)" exactly when that's the verdict.
 
-**Checked on every run.** The referee, which uses none of the bitmasks, replays the solution, and the program panics if it isn't one. So it's proved that a wrong solution is never given, but only tested that the search finds a right one.
+**Checked on every run.** The referee, which uses none of the bitmasks, replays the solution, and the program panics if it isn't one. So it's proved that the solver never gives a wrong solution, but only tested that the search finds a right one.
 
 **Only tested.**
-- Reading a level's text, when a cell is cut off, the counts of cells and states, the rest of the report's words and numbers, and putting its lines together.
+- Reading a level's text, when a cell is cut off, the counts of cells and states, spelling the moves as letters, the rest of the report's words and numbers, putting its lines together, and the exit codes.
 - That the search ends, doesn't panic and keeps to its limits. A search that did nothing, and said "best found", would meet the claims.
 - That the bound, the hurdles, dominance and the checks on scarce dyes rule out enough to be of use.
-- Which dye greedy play picks.
+- Which dye greedy play picks, and that it's stuck only when no dye that's left would help.
 
 The tests also check the verdicts without relying on the proofs or on src/rules.stet:
 
