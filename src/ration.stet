@@ -127,9 +127,17 @@ simd fn may_finish(circuit: Circuit, take position: Position, edit work_left: In
 
     var next = copy position
     next.make(circuit, dips, edit work_left)
+
+    // A move that finishes its color is never a loss, and what's left of that dye no longer
+    // matters.
+    if not next.lacks(circuit, color, edit work_left) {
+      proof covering_can_win(circuit, next.state(circuit), state)
+      return may_finish(circuit, next, edit work_left)
+    }
+
     next.uses[color] -= 1
     proof covering_can_win(circuit, next.state(circuit), state.after(circuit, color))
-    if uses == 1 and next.lacks(circuit, color, edit work_left) {
+    if uses == 1 {
       proof spent_color_loses(circuit, next.state(circuit), color)
       continue
     }

@@ -26,3 +26,11 @@ test "it follows the longest run of scarce moves that a mask can hold" {
   corridor = circuit_of("a{"bc".repeat(4096)}\ndye b 4095\ndye c 4095")
   expect not may_have_enough(corridor, ample)
 }
+
+test "moves that finish their colors aren't tried in every order" {
+  keys = "bcdefghijklmnopqrstu".bytes
+  teeth = keys.map(key => "{Char(key)}.{Char(key)}.").join("")
+  supplies = keys.map(key => "dye {Char(key)} 1\n").join("")
+  level = "yxyx{"a".repeat(80)}yxyx\n....{teeth}....\nstart 1 5\ndye x 2\ndye y 2\n{supplies}"
+  expect not may_have_enough(circuit_of(level), 100_000)
+}
