@@ -171,3 +171,19 @@ test "a few scarce uses are found to be enough or too little, however busy the r
     expect verdict.solution() is some(moves) and busy.is_solution(letters(moves))
   }
 }
+
+// Here the scarce dyes are all over the map, so the moves that look best tend to waste them.
+test "a level with a few scarce uses always gets a solution, or is called unsolvable" {
+  var solvable_count = 0
+  for seed in 0..30 {
+    var rng = random.new(seed)
+    var model = random_model(edit rng, 20, 20, 7, false)
+    for letter in "abc".bytes { model.supplies[letter] = 2 + Int(letter == 'a') }
+    verdict = solve(puzzle_of(model.text()), none, Limits { ..generous, states: 10_000 }).verdict
+    if verdict is :unsolvable { continue }
+    expect verdict.solution() is some(moves) and model.is_solution(letters(moves))
+    solvable_count += 1
+  }
+
+  expect 3 <= solvable_count <= 27
+}
