@@ -45,7 +45,7 @@ A small letter is a color, a capital is that color needing two dips, and a perio
 - **Search.** It's best-first (src/search.stet). Dives take the best states at each depth in turn, and between them it takes those with the lowest bound of all (src/schedule.stet). A color whose remaining regions all touch the patch is a forced move.
 - **Dominance.** One state surpasses another exactly when it has all of its bits. A batch is split into clusters of similar states, and every pair in a cluster is compared (src/dominance.stet).
 - **The bound.** An easier game, where one move can dip every color, says how many moves a state needs at least (src/flood.stet, with its dips in src/tide.stet). The search sharpens that as it runs, by playing out some of that game's endings in full, and learning why they fail (src/tutor.stet).
-- **Too little dye.** While it has no solution, the search also tries just the orders of the scarce dyes, with the others spreading freely in between (src/ration.stet). That soon shows a level to be unsolvable if it has up to about a dozen scarce uses. With many more, the answer may stay "unknown".
+- **Scarce dyes.** While it has no solution, the search also tries just the orders of the scarce dyes, with the others spreading freely in between (src/ration.stet). With up to about a dozen scarce uses, that soon finds a solution or shows that there's none. With many more, the answer may stay "unknown". Until a dive beats it, such a solution may be two or three times as long as the shortest.
 
 These are maps of random noise in six colors, on four cores with AVX-512. Maps of one size vary a lot. `levels/pack.sh FOLDER` writes a pack of twelve: four plain ones, and eight smaller ones with two-dip cells, half of which have two scarce dyes. A pack's time is for all twelve, and its memory is for the largest.
 

@@ -1,15 +1,18 @@
-// Whether the scarce dyes can be played in any order that finishes the map.
+// Looks for an order of the scarce dyes that finishes the map, in however many moves.
 //
 // When there's no solution to beat, the search has to try every way of playing the dyes that never
 // run out. But they can't change whether there is one. So here they spread as far as they can
 // between the other moves, which leaves only the order of those to choose.
 import ./circuit { Circuit }
+import ./level { Dye }
 import ./mask { Mask, is_listed, is_rising }
 import ./standing { is_in, own_moves_are_needed }
 import ./state { State, can_dip, covering_state_wins, has_work, is_opened, is_unfinished }
 
 // Work is counted in dips and words that are looked at. A move costs about this much besides.
 const move_work = 32
+
+pub type OutOfWork {}
 
 // `reach` is every dip that has been opened. `uses` has what's left of each color that's scarce.
 type Position { made: Mask, reach: Mask, uses: List<Int> }
@@ -85,10 +88,10 @@ proof fn spent_color_loses(circuit: Circuit, state: State, color: Int) {
   }
 }
 
-// Returns false if no order works, and true if one does or the work runs out first.
-pub fn may_have_enough(circuit: Circuit, work: Size) -> Bool {
+// Returns a solution, which may be far from the shortest, or none if the level has none.
+pub fn find_solution(circuit: Circuit, work: Size) -> List<Dye>? {
   claim every moves: Int {
-    if State.start(circuit).wins_in(circuit, moves) { result }
+    if succeeds and State.start(circuit).wins_in(circuit, moves) { result is not none }
   }
 
   var work_left: Int = work
@@ -98,20 +101,23 @@ pub fn may_have_enough(circuit: Circuit, work: Size) -> Bool {
     uses: circuit.colors.map(color => color.tokens.map(tokens => tokens.high - tokens.low) else 0),
   }
 
-  start.make(circuit, [0], edit work_left)
+  start.make(circuit, [0])
   proof covering_can_win(circuit, start.state(circuit), State.start(circuit))
-  may_finish(circuit, start, edit work_left)
+  order = try find_order(circuit, start, edit work_left)
+  moves_for(circuit, start, order)
 }
 
-simd fn may_finish(circuit: Circuit, take position: Position, edit work_left: Int) -> Bool {
+// Returns the scarce colors to play, with the last one first.
+simd fn find_order(circuit: Circuit, take position: Position, edit work_left: Int) -> List<Size>?
+    fails OutOfWork {
   proved require position.fits(circuit), position.made.contains(0)
-  claim if can_win(circuit, (old position).state(circuit)) { result }
+  claim if succeeds and can_win(circuit, (old position).state(circuit)) { result is not none }
 
-  if work_left <= 0 { return true }
+  if work_left <= 0 { fail OutOfWork {} }
 
   spec first = position.state(circuit)
   open = position.spread(circuit, edit work_left)
-  if open.is_empty() { return true }
+  if open.is_empty() { return List<Size>() }
 
   spec state = position.state(circuit)
   proof covering_can_win(circuit, state, first)
@@ -121,18 +127,18 @@ simd fn may_finish(circuit: Circuit, take position: Position, edit work_left: In
     invariant every tried in 0..color { not leads_to_win(circuit, state, tried) }
 
     if uses <= 0 { continue }
-    work_left -= open.size
     dips = open.filter(dip => circuit.gates[dip].color == color)
+    work_left -= open.size + position.work_to_make(dips)
     if dips.is_empty() { continue }
 
     var next = copy position
-    next.make(circuit, dips, edit work_left)
+    next.make(circuit, dips)
 
     // A move that finishes its color is never a loss, and what's left of that dye no longer
     // matters.
     if not next.lacks(circuit, color, edit work_left) {
       proof covering_can_win(circuit, next.state(circuit), state)
-      return may_finish(circuit, next, edit work_left)
+      return (try find_order(circuit, next, edit work_left)) + [color]
     }
 
     next.uses[color] -= 1
@@ -142,11 +148,52 @@ simd fn may_finish(circuit: Circuit, take position: Position, edit work_left: In
       continue
     }
 
-    if may_finish(circuit, next, edit work_left) { return true }
+    if find_order(circuit, next, edit work_left) is some(order) { return order + [color] }
   }
 
-  false
+  none
 }
+
+// Fills in the other moves, each of which plays the free color that has the most dips open.
+fn moves_for(circuit: Circuit, take position: Position, take order: List<Size>) -> List<Dye> {
+  proved require position.fits(circuit)
+
+  var moves = List<Dye>()
+  loop {
+    open = position.open_dips()
+    if open.is_empty() { return moves }
+
+    var counts = List.filled(circuit.colors.size, 0)
+    for dip in free_of(circuit, open) { counts[circuit.gates[dip].color] += 1 }
+    busiest = counts.find_max_by(count => count) else panic("an open dip has a color")
+    color = if counts[busiest] > 0 {
+      busiest
+    } else {
+      order.pop() else panic("the order finishes the map")
+    }
+
+    position.make(circuit, open.filter(dip => circuit.gates[dip].color == color))
+    moves.push(circuit.colors[color].dye)
+  }
+}
+
+inline fn free_of(circuit: Circuit, dips: [u16]) -> List<u16> {
+  dips.filter(dip => circuit.colors[circuit.gates[dip].color].tokens is none)
+}
+
+inline fn Position.open_dips(self) -> List<u16> {
+  claim is_rising(result),
+    every dip: Int {
+      is_listed(result, dip) == (@reach.contains(dip) and not @made.contains(dip))
+    }
+
+  var open = List<u16>()
+  @reach.list_without(@made, edit open)
+  open
+}
+
+// Around a large region, a dip can have neighbors all over the mask.
+inline fn Position.work_to_make(self, dips: [u16]) -> Int { dips.size * @reach.words.size / 16 }
 
 // Plays the dyes that never run out until they dip nothing more, and returns the dips left open.
 inline fn Position.spread(edit self, circuit: Circuit, edit work_left: Int) -> List<u16> {
@@ -169,16 +216,15 @@ inline fn Position.spread(edit self, circuit: Circuit, edit work_left: Int) -> L
   }
 
   loop {
-    var open = List<u16>()
-    @reach.list_without(@made, edit open)
-    work_left -= move_work + @made.words.size + open.size
-    free = open.filter(dip => circuit.colors[circuit.gates[dip].color].tokens is none)
+    open = @open_dips()
+    free = free_of(circuit, open)
+    work_left -= move_work + @made.words.size + open.size + @work_to_make(free)
     if free.is_empty() { return open }
-    @make(circuit, free, edit work_left)
+    @make(circuit, free)
   }
 }
 
-inline fn Position.make(edit self, circuit: Circuit, dips: [u16], edit work_left: Int) {
+inline fn Position.make(edit self, circuit: Circuit, dips: [u16]) {
   proved require @fits(circuit), is_rising(dips)
   claim @fits(circuit), @uses == old @uses
   claim every dip: Int {
@@ -194,9 +240,6 @@ inline fn Position.make(edit self, circuit: Circuit, dips: [u16], edit work_left
   }
 
   circuit.add_neighbors(dips, edit @reach)
-
-  // Around a large region, a dip can have neighbors all over the mask.
-  work_left -= dips.size * @reach.words.size / 16
 }
 
 // Regions are numbered outward, so a dip that's left is soonest found from the end.

@@ -1,4 +1,4 @@
-import ./helpers { puzzle_of }
+import ./helpers { dyes, letters, puzzle_of }
 import ./model { Recipe }
 
 const ample = 1 << 30
@@ -9,22 +9,25 @@ fn circuit_of(text: Str) -> Circuit { Circuit.new(puzzle_of(text)) }
 const arms = "yxyxayxyx\nstart 1 5\n"
 
 test "dyes that would each last by themselves may not last together" {
-  expect not may_have_enough(circuit_of("{arms}dye x 2\ndye y 2"), ample)
-  expect may_have_enough(circuit_of(arms + each("dye x 3\ndye y 2", "dye x 2\ndye y 3")), ample)
+  expect find_solution(circuit_of("{arms}dye x 2\ndye y 2"), ample) is none
+  (supplies, moves) = each(("dye x 3\ndye y 2", "xyxyx"), ("dye x 2\ndye y 3", "yxyxy"))
+  expect find_solution(circuit_of(arms + supplies), ample) == dyes(moves)
 }
 
-test "given the work, it says just whether the model has a solution" (recipe: Recipe) {
+test "given the work, it finds a solution just when the model has one" (recipe: Recipe) {
   model = recipe.model()
-  expect may_have_enough(circuit_of(model.text()), ample) == (model.shortest() is not none)
+  found = find_solution(circuit_of(model.text()), ample)
+  expect (found is none) == (model.shortest() is none)
+  if found is some(moves) { expect model.is_solution(letters(moves)) }
 }
 
 test "when the work runs out, nothing is ruled out" {
-  expect may_have_enough(circuit_of("{arms}dye x 2\ndye y 2"), each(0, 1, 100))
+  expect find_solution(circuit_of("{arms}dye x 2\ndye y 2"), each(0, 1, 100)) fails OutOfWork {}
 }
 
 test "it follows the longest run of scarce moves that a mask can hold" {
   corridor = circuit_of("a{"bc".repeat(4096)}\ndye b 4095\ndye c 4095")
-  expect not may_have_enough(corridor, ample)
+  expect find_solution(corridor, ample) is none
 }
 
 test "moves that finish their colors aren't tried in every order" {
@@ -32,5 +35,5 @@ test "moves that finish their colors aren't tried in every order" {
   teeth = keys.map(key => "{Char(key)}.{Char(key)}.").join("")
   supplies = keys.map(key => "dye {Char(key)} 1\n").join("")
   level = "yxyx{"a".repeat(80)}yxyx\n....{teeth}....\nstart 1 5\ndye x 2\ndye y 2\n{supplies}"
-  expect not may_have_enough(circuit_of(level), 100_000)
+  expect find_solution(circuit_of(level), 100_000) is none
 }

@@ -56,7 +56,7 @@ pub fn run(edit search: Search, limits: Limits) {
   while search.front() is not none and budget.next_batch(search) > 0 {
     dive(edit search, allowance.ceil_div(tail_share), allowance, budget)
     raise_bound(edit search, allowance / dive_share, budget)
-    if search.front() is not none and budget.next_batch(search) > 0 {
+    if search.front() is not none and budget.has_time() {
       search.check_rations(min(allowance * ration_share, max_ration_work))
     }
 
@@ -103,9 +103,11 @@ fn raise_bound(edit search: Search, quota: Size, budget: Budget) {
   }
 }
 
+fn Budget.has_time(self) -> Bool { Clock.monotonic() - @started < @limits.time }
+
 // Returns how many states the next batch may have, which is 0 once a limit has been reached.
 fn Budget.next_batch(self, search: Search) -> Size {
-  if Clock.monotonic() - @started >= @limits.time { return 0 }
+  if not @has_time() { return 0 }
   min(min(@max_batch, base_batch + search.sifted / 64), @limits.states - search.sifted)
 }
 

@@ -17,7 +17,7 @@ import ./lanes { lane_count }
 import ./level { Dye }
 import ./packing { Rows }
 import ./puzzle { Puzzle }
-import ./ration { may_have_enough }
+import ./ration { find_solution }
 import ./replay { is_played, played_is_patch, same_bits_are_played }
 import ./rules { solves }
 import ./standing { is_in, patch_grows, start_is_patch }
@@ -38,6 +38,7 @@ pub type Search {
   tutor: Tutor? = none,
   study_work: Size = 0,
   is_studying: Bool = false,
+  is_best_rough: Bool = false,  // It came from the check on scarce dyes, and not from a dive.
   pub readonly best: List<Dye>?,
   pub readonly sifted: Int = 0,
   pub readonly dropped: Int = 0,
@@ -290,9 +291,20 @@ fn Search.family_of(self, depth: Size, rows: Rows, picks: [u32], limit: Size) ->
   @expander.expand(block, Target { moves: limit, hurdles: @hurdles })
 }
 
-// Ends the search if this much work shows that no order of the scarce dyes finishes the map.
+// If there's no solution yet, spends this much work on finding any, or on showing that there's
+// none.
 pub fn Search.check_rations(edit self, work: Size) {
-  if @best is none and not may_have_enough(@expander.circuit, work) { @layers.clear() }
+  if @best is not none { return }
+  found = find_solution(@expander.circuit, work) catch _ { return }
+  moves = found else {
+    @layers.clear()
+    return
+  }
+
+  if moves.size >= @expander.circuit.dip_count() { panic("every move makes a dip") }
+  forget_from(proof_only(@expander.circuit), moves.size, edit @layers)
+  @best = moves
+  @is_best_rough = true
 }
 
 // Until a dive has found a good solution to beat, every endgame is easy, and studying is a waste.
@@ -305,7 +317,7 @@ const max_earning_moves = 32
 fn Search.study(edit self, depth: Size, rows: Rows, picks: [u32]) {
   claim @layers == old @layers, @best == old @best
 
-  if not @is_studying { return }
+  if not @is_studying or @is_best_rough { return }
   moves = (@best?.size else return) - 1 - depth
 
   // Ruling out a state is worth more if it's farther from the end.
@@ -345,6 +357,7 @@ fn Search.queue(edit self, depth: Size, take families: List<Family?>) {
       parent =
         family.parents.block.with_block(@expander.circuit, depth, block => block.mask_at(lane))
       @best = @expander.circuit.moves_in(parent, depth) + [@expander.circuit.colors[last.color].dye]
+      @is_best_rough = false
       forget_from(proof_only(circuit), depth + 1, edit @layers)
       return
     }
