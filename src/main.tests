@@ -95,6 +95,30 @@ test "bad input is refused" with scenarios {
   })
 }
 
+test "walls that are drawn as # are refused" with scenarios {
+  message = "a comment's # has to stand alone, and a hole is a period"
+  with_tool(() => {
+    expect run_command("", input: "rg#bb\ngb#rr\nrb#gg\n") == refusal("line 1: {message}")
+    expect run_command("", input: "# A cut corner\n##gb\nrgbr\nbrgb\n")
+      == refusal("line 2: {message}")
+    expect run_command("", input: "rgb\ngbr\ndye r 2#two\n") == refusal("line 3: {message}")
+    expect run_command("", input: "#note\nrgb\n") == refusal("line 1: {message}")
+  })
+}
+
+test "anything may follow a # that stands alone" with scenarios {
+  input = "#\n# Level #3, with no ## walls\n\nrgb # top\ngbr\t#\n\nstart 1 1 # the corner\n"
+  expected = """
+    map:      6 cells in 6 regions
+    par:      3 (proved shortest)
+    solution: g b r
+    greedy:   3 moves, which matches par
+              g b r
+    search:   0 states sifted, 0 dropped as surpassed
+    """
+  with_tool(() => { expect run_command("", input: input) == printed(0, expected) })
+}
+
 test "output that's lost is reported" with scenarios {
   with_tool(() => {
     process = start_command("trap")
