@@ -43,7 +43,19 @@ type Draft {
   supplies: Supplies = [none; dye_count],
 }
 
+// One of a line's words has a # in it, though no comment has begun.
+spec fn has_stray_hash(words: [Str]) -> Bool {
+  any at, word in words {
+    word.has('#') and every earlier in 0..at + 1 { words[earlier] != "#" }
+  }
+}
+
 pub fn Level.parse(text: Str) -> Level {
+  spec lines = text.trim_prefix("\u{feff}").lines()
+  claim if succeeds {
+    every line in lines { not has_stray_hash(line.words().list()) }
+  }
+
   var draft = Draft {}
   for index, line in text.trim_prefix("\u{feff}").lines() {
     (content, _) = line.cut('#')

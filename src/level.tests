@@ -1,3 +1,5 @@
+import ./model { Recipe }
+
 test "a level has a map, a start and supplies, in any order" {
   level = Level.parse("# Two rows\ndye c 3\n a.\r\n\nBc  # a comment\nstart 2 1\ndye a 0")
   expect level.width == 2 and level.start == 2
@@ -47,4 +49,20 @@ test "a damaged level is refused, or starts on a colored cell" (position: u8, ne
   if new_byte is some(byte) { text[index] = byte } else { text.truncate(index) }
   level = Level.parse(text.utf8_lossy()) catch _ { return }
   expect level.cells[level.start] is not none and level.cells.size % level.width == 0
+}
+
+test "a # against any symbol or word is refused, with its line" (recipe: Recipe) {
+  text = recipe.model().text()
+  for at in 0..text.size {
+    line = text[..at].count("\n") + 1
+    expect Level.parse("{text[..at]}#{text[at..]}") fails ParseError { line, .. }
+  }
+}
+
+test "comments don't change a level, whatever they say" (recipe: Recipe, remark: Text) {
+  text = recipe.model().text()
+  space = each(" ", "\t")
+  comment = each("#", "#\r", "#{space}{remark.replace("\n", "#")} ##a#")
+  expect Level.parse("{comment}\n{text.replace("\n", "{space}{comment}\n")}{comment}")
+    == Level.parse(text)
 }
