@@ -40,6 +40,8 @@ A run gives the same answer every time, on any number of cores, unless it's stop
 
 A small letter is a color, a capital is that color needing two dips, and a period is a hole. Cells with the same symbol that share an edge are one region. The rows have to be equally long, and holes mustn't cut any cell off from the start.
 
+A `#` starts a comment when it stands alone, with white space or the line's edge on each side. Outside a comment, any other `#` is a mistake.
+
 ## How it works
 - **States.** A state is one bitmask, with a bit for each dip that's been made and for each use of a scarce dye that's left. They're stored and played 512 at a time, with a column for each bit that differs between them (src/packing.stet, src/circuit.stet).
 - **Search.** It's best-first (src/search.stet). Dives take the best states at each depth in turn, and between them it takes those with the lowest bound of all (src/schedule.stet). A color whose remaining regions all touch the patch is a forced move.

@@ -20,6 +20,7 @@ pub data Level { width: Size, cells: List<Paint?>, start: Size, supplies: Suppli
 pub table Problem | message: Str {
   unknown_line    | "expected \"start ROW COLUMN\", \"dye LETTER COUNT\" or a row with no spaces"
   unknown_symbol  | "a row may only have the letters a to z and A to Z, and . for a hole"
+  stray_hash      | "a comment's # has to stand alone, and a hole is a period"
   uneven_row      | "this row isn't as long as the first"
   bad_start       | "expected \"start ROW COLUMN\", both counted from 1"
   second_start    | "the start was already given"
@@ -58,14 +59,20 @@ pub fn Level.parse(text: Str) -> Level {
 
   var draft = Draft {}
   for index, line in text.trim_prefix("\u{feff}").lines() {
-    (content, _) = line.cut('#')
-    draft.add_line(index + 1, content.words().list()) catch problem {
+    words = line.words().list()
+    draft.add_line(index + 1, without_comment(words)) catch problem {
       fail ParseError { line: index + 1, problem }
     }
   }
 
   start = draft.start_cell()
   Level { width: draft.width, cells: draft.cells, start, supplies: draft.supplies }
+}
+
+fn without_comment(words: [Str]) -> [Str] {
+  at = words.find_where(word => word.has('#')) else return words
+  if words[at] != "#" { fail Problem.stray_hash }
+  words[..at]
 }
 
 fn Draft.add_line(edit self, line: Int, words: [Str]) {
