@@ -119,6 +119,16 @@ test "anything may follow a # that stands alone" with scenarios {
   with_tool(() => { expect run_command("", input: input) == printed(0, expected) })
 }
 
+test "two maps in one file are refused" with scenarios {
+  message = "a level has one map, with its rows together"
+  with_tool(() => {
+    expect run_command("", input: "rgb\ngbr\n\nbrg\nrgb\n") == refusal("line 4: {message}")
+    expect run_command("", input: "# One\nrgb\ngbr\n# Two\ndye r 1\nbrg\nrgb\n")
+      == refusal("line 6: {message}")
+    expect run_command("", input: "rgb\n\nrg\n") == refusal("line 3: {message}")
+  })
+}
+
 test "output that's lost is reported" with scenarios {
   with_tool(() => {
     process = start_command("trap")
