@@ -51,11 +51,29 @@ spec fn has_stray_hash(words: [Str]) -> Bool {
   }
 }
 
+// A row is a line with one word before any comment.
+spec fn is_row(words: [Str]) -> Bool {
+  words.size > 0 and words[0] != "#" and (words.size == 1 or words[1] == "#")
+}
+
+// Each row but the first is on the line after another.
+spec fn has_rows_together(lines: [Str]) -> Bool {
+  every later, line in lines {
+    every earlier in 0..later {
+      if is_row(lines[earlier].words().list()) and is_row(line.words().list()) {
+        is_row(lines[later - 1].words().list())
+      }
+    }
+  }
+}
+
 pub fn Level.parse(text: Str) -> Level {
   spec lines = text.trim_prefix("\u{feff}").lines()
   claim if succeeds {
     every line in lines { not has_stray_hash(line.words().list()) }
   }
+
+  claim if succeeds { has_rows_together(lines) }
 
   var draft = Draft {}
   for index, line in text.trim_prefix("\u{feff}").lines() {

@@ -66,3 +66,18 @@ test "comments don't change a level, whatever they say" (recipe: Recipe, remark:
   expect Level.parse("{comment}\n{text.replace("\n", "{space}{comment}\n")}{comment}")
     == Level.parse(text)
 }
+
+test "other lines may come before or after the rows, but not between" (recipe: Recipe) {
+  rows = recipe.model().rows
+  other = each("", " \t", "\r", "#", "# ab", "start 1 1", "dye a 1", "\n# ab\ndye a 1")
+  for at in 0..=rows.size {
+    var lines = copy rows
+    lines.insert(at, other)
+    if at == 0 or at == rows.size {
+      expect Level.parse(lines.join("\n")).cells == Level.parse(rows.join("\n")).cells
+    } else {
+      line = at + other.count("\n") + 2
+      expect Level.parse(lines.join("\n")) fails ParseError { line, .. }
+    }
+  }
+}
