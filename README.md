@@ -38,7 +38,7 @@ A run gives the same answer every time, on any number of cores, unless it's stop
     rgBB.
     brgrb
 
-A small letter is a color, a capital is that color needing two dips, and a period is a hole. Cells with the same symbol that share an edge are one region. The rows have to be equally long, and holes mustn't cut any cell off from the start.
+A small letter is a color, a capital is that color needing two dips, and a period is a hole. Cells with the same symbol that share an edge are one region. The rows have to be equally long and on consecutive lines, and holes mustn't cut any cell off from the start.
 
 A `#` starts a comment when it stands alone, with white space or the line's edge on each side. Outside a comment, any other `#` is a mistake.
 

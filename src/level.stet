@@ -22,6 +22,7 @@ pub table Problem | message: Str {
   unknown_symbol  | "a row may only have the letters a to z and A to Z, and . for a hole"
   stray_hash      | "a comment's # has to stand alone, and a hole is a period"
   uneven_row      | "this row isn't as long as the first"
+  second_map      | "a level has one map, with its rows together"
   bad_start       | "expected \"start ROW COLUMN\", both counted from 1"
   second_start    | "the start was already given"
   start_off_map   | "the start isn't on a colored cell"
@@ -40,6 +41,7 @@ type StartLine { line: Int, row: Int, column: Int }
 type Draft {
   width: Size = 0,
   cells: List<Paint?> = [],
+  last_row_line: Int? = none,
   start: StartLine? = none,
   supplies: Supplies = [none; dye_count],
 }
@@ -77,6 +79,13 @@ pub fn Level.parse(text: Str) -> Level {
 
   var draft = Draft {}
   for index, line in text.trim_prefix("\u{feff}").lines() {
+    invariant has_rows_together(lines[..index])
+    invariant if draft.last_row_line is some(last) {
+      0 < last <= index and is_row(lines[last - 1].words().list())
+    } else {
+      every earlier in 0..index { not is_row(lines[earlier].words().list()) }
+    }
+
     words = line.words().list()
     draft.add_line(index + 1, without_comment(words)) catch problem {
       fail ParseError { line: index + 1, problem }
@@ -88,15 +97,24 @@ pub fn Level.parse(text: Str) -> Level {
 }
 
 fn without_comment(words: [Str]) -> [Str] {
+  claim fails == has_stray_hash(words)
+  claim if succeeds { (result.size == 1) == is_row(words) }
+
   at = words.find_where(word => word.has('#')) else return words
   if words[at] != "#" { fail Problem.stray_hash }
   words[..at]
 }
 
 fn Draft.add_line(edit self, line: Int, words: [Str]) {
+  claim if succeeds and words.size == 1 {
+    @last_row_line == line and if old @last_row_line is some(last) { line == last + 1 }
+  }
+
+  claim if words.size != 1 { @last_row_line == old @last_row_line }
+
   match words {
     [] => {}
-    [row] => @add_row(row)
+    [row] => @add_row(line, row)
     ["start", row, column] => @set_start(line, row, column)
     ["start", ..] => fail Problem.bad_start
     ["dye", name, count] => @set_supply(name, count)
@@ -105,7 +123,10 @@ fn Draft.add_line(edit self, line: Int, words: [Str]) {
   }
 }
 
-fn Draft.add_row(edit self, row: Str) {
+fn Draft.add_row(edit self, line: Int, row: Str) {
+  if @last_row_line is some(last) and line != last + 1 { fail Problem.second_map }
+  @last_row_line = line
+
   if @cells.is_empty() { @width = row.size }
   for symbol in row.bytes {
     @cells.push(match symbol {

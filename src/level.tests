@@ -1,7 +1,7 @@
 import ./model { Recipe }
 
 test "a level has a map, a start and supplies, in any order" {
-  level = Level.parse("# Two rows\ndye c 3\n a.\r\n\nBc  # a comment\nstart 2 1\ndye a 0")
+  level = Level.parse("# Two rows\ndye c 3\n a.\r\nBc  # a comment\n\nstart 2 1\ndye a 0")
   expect level.width == 2 and level.start == 2
   expect level.cells
     == [Paint { dye: 0, dips: 1 }, none, Paint { dye: 1, dips: 2 }, Paint { dye: 2, dips: 1 }]
@@ -20,7 +20,8 @@ test "a mistake is reported with its line" {
   expect Level.parse("ab\na b") fails ParseError { line: 2, problem: :unknown_line }
   expect Level.parse("ab\na1") fails ParseError { line: 2, problem: :unknown_symbol }
   expect Level.parse("ab\naé") fails ParseError { line: 2, problem: :unknown_symbol }
-  expect Level.parse("ab\n\nabc") fails ParseError { line: 3, problem: :uneven_row }
+  expect Level.parse("\nab\nabc") fails ParseError { line: 3, problem: :uneven_row }
+  expect Level.parse("ab\n\nabc") fails ParseError { line: 3, problem: :second_map }
   expect Level.parse("start 1 1\nstart 1 1") fails ParseError { line: 2, problem: :second_start }
   expect Level.parse("dye a 1\ndye a 1") fails ParseError { line: 2, problem: :second_supply }
   expect Level.parse(each("", "..", "dye a 1")) fails ParseError { line: none, problem: :no_cells }
