@@ -57,7 +57,7 @@ pub simd fn children_of(circuit: Circuit, families: [Family], depth: Size) -> Ro
 type Plan { layout: Layout, width: Size, owned: List<Mask>, depth: Size }
 
 // Gives a column to each bit that differs between the parents, or that a move could change.
-fn layout_for(circuit: Circuit, families: [Family], depth: Size) -> Layout {
+pub fn layout_for(circuit: Circuit, families: [Family], depth: Size) -> Layout {
   proved require every family in families { family.parents.are_sound(circuit, depth) }
   claim result.has_start(), result.is_below(circuit.move_start(depth + 1))
   claim every family in families { has_room(circuit, result, family.parents, depth) }

@@ -1,6 +1,7 @@
 // Conversions between the program's types and the text that tests are written in.
 import ./level { Dye, Level }
 import ./mask { Mask }
+import ./memory { Memory, megabyte }
 import ./packing { Block, Layout, Rows }
 import ./puzzle { Puzzle }
 
@@ -31,4 +32,14 @@ pub fn rows_of(masks: [Mask]) -> Rows {
 pub fn block_of(masks: [Mask]) -> Block {
   rows = rows_of(masks)
   rows.block(rows.all())
+}
+
+// Memory that grows by `step` megabytes each time that it's read.
+pub shared type FakeMemory { pub megabytes: Int = 0, pub step: Int = 0 }
+
+pub FakeMemory is Memory {
+  fn resident(edit self) -> Int {
+    @megabytes += @step
+    @megabytes * megabyte
+  }
 }

@@ -1,4 +1,4 @@
-// dyemap [LEVEL] [--states N] [--time DURATION]
+// dyemap [LEVEL] [--states N] [--time DURATION] [--memory N]
 //
 // Reads a region-dyeing puzzle, and prints its par, a solution and how greedy play does.
 import cli
@@ -8,6 +8,7 @@ import ./circuit { bits_needed }
 import ./game
 import ./greedy { Greedy }
 import ./level { Level, ParseError }
+import ./memory { Megabytes }
 import ./puzzle { Puzzle }
 import ./report { report }
 import ./schedule { Limits, StateLimit }
@@ -18,6 +19,7 @@ data Options {
   level: cli.File?,                  // the level, which is otherwise read from standard input
   states: StateLimit = 100_000_000,  // stop after sifting this many states
   time: Duration = 30s,              // stop after searching for this long
+  memory: Megabytes = 1000,          // stop before taking more than this many megabytes
 }
 
 Options is cli.Cli { level as "LEVEL" }
@@ -71,7 +73,7 @@ fn main() -> u8 {
   }
 
   greedy = Greedy.play(puzzle)
-  limits = Limits { states: options.states, time: options.time }
+  limits = Limits { states: options.states, time: options.time, memory: options.memory }
   outcome = solve(puzzle, greedy.solution(), limits)
   io.write_stdout(report(puzzle, outcome, greedy)) catch e {
     return complain(output_lost, "the output was lost: {e}")

@@ -1,5 +1,7 @@
 // These tests run the real main on a simulated machine.
 import server/scenarios { CommandResult, run_command, start_command }
+import ./helpers { FakeMemory }
+import ./memory { Memory }
 import ./model { Recipe }
 
 // Greedy play takes the two b cells first, and has to come back for the third.
@@ -70,6 +72,40 @@ test "a search that's stopped early doesn't call a level unsolvable" with scenar
     """
   with_tool(() => {
     expect run_command("--states 0", input: "{trap}dye b 1") == printed(4, expected)
+  })
+}
+
+test "a stop by memory is reported like one by time, and says so"
+    with scenarios, Memory = FakeMemory { megabytes: 999 } {
+  (input, exit_code) = each((trap, u8(0)), ("{trap}dye b 1", u8(4)))
+  with_tool(() => {
+    timed = run_command("--time 0s", input: input).stdout
+    expect timed.ends_with(" surpassed\n")
+    expect run_command("", input: input)
+      == printed(exit_code, "{timed.trim_end()} (stopped by --memory)")
+    expect run_command("--states 0", input: input).stdout == timed
+    expect entry(run_command("--memory 2000", input: input).stdout, "par:") == "2 (proved shortest)"
+  })
+}
+
+test "--memory is a whole number from 100 to 1,000,000" with scenarios {
+  expected = """
+    map:      3 cells in 3 regions
+    par:      2 (proved shortest)
+    solution: g b
+    greedy:   2 moves, which matches par
+              g b
+    search:   0 states sifted, 0 dropped as surpassed
+    """
+  with_tool(() => {
+    for limit in [100, 1_000_000] {
+      expect run_command("--memory {limit}", input: "rgb\n") == printed(0, expected)
+    }
+
+    for limit in ["99", "1000001", "0", "-100", "100.5", "1e3", "100M", ""] {
+      run = run_command("--memory {limit}", input: "rgb\n")
+      expect run.exit_code == 2 and run.stdout.is_empty() and run.stderr.contains("--memory")
+    }
   })
 }
 

@@ -6,11 +6,15 @@
 import ./circuit { Circuit }
 import ./level { Dye }
 import ./mask { Mask, is_listed, is_rising }
+import ./memory { Need }
 import ./standing { is_in, own_moves_are_needed }
 import ./state { State, can_dip, covering_state_wins, has_work, is_opened, is_unfinished }
 
 // Work is counted in dips and words that are looked at. A move costs about this much besides.
 const move_work = 32
+
+// A move's call and its short lists take no more than this.
+const move_bytes = 1024
 
 pub type OutOfWork {}
 
@@ -86,6 +90,12 @@ proof fn spent_color_loses(circuit: Circuit, state: State, color: Int) {
       own_moves_are_needed(circuit, state.standing(circuit), moves)
     }
   }
+}
+
+// Returns the memory that `find_solution` could take, which keeps a position for each scarce move.
+pub fn memory_need(circuit: Circuit) -> Need {
+  position_bytes = 16 * circuit.empty_mask(0).words.size + move_bytes
+  Need { common: (circuit.state_bits - circuit.dip_count()) * position_bytes }
 }
 
 // Returns a solution, which may be far from the shortest, or none if the level has none.

@@ -82,7 +82,7 @@ spec fn is_part_of(circuit: Circuit, part: Block, whole: Block) -> Bool {
 }
 
 // With fewer columns than this, the memory isn't worth the time.
-const min_stripped = 384
+pub const min_stripped = 384
 
 pub fn Stored.new(circuit: Circuit, take block: Block, threshold: Size = min_stripped) -> Stored {
   claim result.block() == old block,

@@ -20,7 +20,9 @@ pub fn report(puzzle: Puzzle, outcome: Outcome, greedy: Greedy) -> Text {
   if not greedy.moves.is_empty() { text += line("", spell(greedy.moves)) }
 
   sifted = outcome.sifted.with_noun("state", "states")
-  text + line("search:", "{sifted} sifted, {outcome.dropped.with_commas()} dropped as surpassed")
+  dropped = outcome.dropped.with_commas()
+  stop = if outcome.is_out_of_memory { " (stopped by --memory)" } else { "" }
+  text + line("search:", "{sifted} sifted, {dropped} dropped as surpassed{stop}")
 }
 
 fn par_text(verdict: Verdict) -> Text {

@@ -8,6 +8,9 @@
 //
 // The first dive is narrow, and usually finds the par. Each later one has an allowance of states,
 // which it spends from the top down, since a state that's ruled out early spares all below it.
+import ./family { Rank }
+import ./memory { Megabytes, Room }
+import ./ration
 import ./search { Search }
 
 // For this many states in a dive's allowance, one is then taken by its bound.
@@ -35,33 +38,51 @@ const max_ration_work = 1 << 28
 
 pub type StateLimit = Int where 0 <= it <= 4_000_000_000
 
-pub data Limits { states: StateLimit, time: Duration }
+pub data Limits { states: StateLimit, time: Duration, memory: Megabytes }
 
-type Budget { limits: Limits, started: MonotonicTime, max_batch: Size }
+type Budget {
+  limits: Limits,
+  started: MonotonicTime,
+  max_batch: Size,
+  room: Room,
+  is_out_of_memory: Bool = false,
+}
 
-// Advances the search until it's over, or has reached a limit.
-pub fn run(edit search: Search, limits: Limits) {
+// Advances the search until it's over, or has reached a limit. Returns whether that was memory.
+pub fn run(edit search: Search, limits: Limits) -> ignorable Bool {
   claim search.follows(old search)
 
-  first = search.front() else return
+  first = search.front() else return false
   max_batch = max_batch_for(search.work_per_state())
-  budget = Budget { limits, started: Clock.monotonic(), max_batch }
+  var budget = Budget {
+    limits,
+    started: Clock.monotonic(),
+    max_batch,
+    room: Room.new(limits.memory),
+  }
 
   // On a large map, even a narrow dive might not end before the time does.
-  if search.work_per_state() * first.bound > large_work { dive(edit search, 1, 0, budget) }
-  dive(edit search, first_width(search.work_per_state(), limits.states / first.bound), 0, budget)
+  if search.work_per_state() * first.bound > large_work { dive(edit search, 1, 0, edit budget) }
+  dive(
+    edit search,
+    first_width(search.work_per_state(), limits.states / first.bound),
+    0,
+    edit budget,
+  )
   search.begin_studying()
 
   var allowance: Size = min(first_allowance, limits.states.ceil_div(2))
   while search.front() is not none and budget.next_batch(search) > 0 {
-    dive(edit search, allowance.ceil_div(tail_share), allowance, budget)
-    raise_bound(edit search, allowance / dive_share, budget)
-    if search.front() is not none and budget.has_time() {
+    dive(edit search, allowance.ceil_div(tail_share), allowance, edit budget)
+    raise_bound(edit search, allowance / dive_share, edit budget)
+    if search.front() is not none and search.best is none and budget.allows_ration_check(search) {
       search.check_rations(min(allowance * ration_share, max_ration_work))
     }
 
     allowance = min(4 * allowance, (limits.states - search.sifted).ceil_div(2))
   }
+
+  budget.is_out_of_memory
 }
 
 // A small map needs only a narrow dive, and a dive has to get to the end within the limit.
@@ -69,7 +90,7 @@ fn first_width(work_per_state: Size, states_per_move: Size) -> Size {
   min((work_per_state / 100).pow(2), states_per_move / 3).clamp(1, max_first_width)
 }
 
-fn dive(edit search: Search, min_width: Size, allowance: Size, budget: Budget) {
+fn dive(edit search: Search, min_width: Size, allowance: Size, edit budget: Budget) {
   claim search.follows(old search)
 
   goal = search.sifted + allowance
@@ -81,7 +102,7 @@ fn dive(edit search: Search, min_width: Size, allowance: Size, budget: Budget) {
     cutoff = search.cutoff(depth, width)
     var left = width + width / 2
     while left > 0 {
-      count = min(budget.next_batch(search), left)
+      count = budget.fit_batch(search, depth, cutoff, left)
       if count == 0 { return }
       if search.advance(depth, cutoff, count) < count { break }
       left -= count
@@ -92,23 +113,56 @@ fn dive(edit search: Search, min_width: Size, allowance: Size, budget: Budget) {
 }
 
 // Takes states with the lowest bound.
-fn raise_bound(edit search: Search, quota: Size, budget: Budget) {
+fn raise_bound(edit search: Search, quota: Size, edit budget: Budget) {
   claim search.follows(old search)
 
   goal = search.sifted + quota
   while search.sifted < goal and search.front() is some(front) {
-    count = min(budget.next_batch(search), goal - search.sifted)
+    count = budget.fit_batch(search, front.depth, front.rank(), goal - search.sifted)
     if count == 0 { return }
     search.advance(front.depth, front.rank(), count)
   }
 }
 
-fn Budget.has_time(self) -> Bool { Clock.monotonic() - @started < @limits.time }
+fn Budget.is_spent(self) -> Bool {
+  @is_out_of_memory or Clock.monotonic() - @started >= @limits.time
+}
 
 // Returns how many states the next batch may have, which is 0 once a limit has been reached.
 fn Budget.next_batch(self, search: Search) -> Size {
-  if not @has_time() { return 0 }
+  if @is_spent() { return 0 }
   min(min(@max_batch, base_batch + search.sifted / 64), @limits.states - search.sifted)
+}
+
+// Returns how many of the wanted states at a depth to take, which is 0 once a limit has been
+// reached. A smaller batch would change the counts that are printed, so one that doesn't fit in
+// memory stops the search, unless it's too early for that.
+fn Budget.fit_batch(edit self, search: Search, depth: Size, limit: Rank, wanted: Size) -> Size {
+  var count = min(@next_batch(search), wanted)
+  if count == 0 { return 0 }
+
+  rough = search.advance_need(depth, limit, count, is_close: false) else return count
+  @room.measure()
+  if @room.has(rough) { return count }
+
+  while search.advance_need(depth, limit, count, is_close: true) is some(need)
+      and not @room.make(need) {
+    if @room.is_half_used() or count == 1 {
+      @is_out_of_memory = true
+      return 0
+    }
+
+    count /= 2
+  }
+
+  count
+}
+
+fn Budget.allows_ration_check(edit self, search: Search) -> Bool {
+  if @is_spent() { return false }
+  @room.measure()
+  @is_out_of_memory = not @room.has(ration.memory_need(search.expander.circuit))
+  not @is_out_of_memory
 }
 
 // The clock is only read between batches, so each is held to about a second of one core's work. It

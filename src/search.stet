@@ -12,9 +12,11 @@ import ./dominance { Widths, has_all_of, sift }
 import ./expand { Expander, can_win, is_in_play }
 import ./family { Family, Rank, Selection, children_of, has_finisher, is_row_of, listed }
 import ./flood { Target }
+import ./footprint { Columns, batch_need }
 import ./hurdles { Hurdles }
 import ./lanes { lane_count }
 import ./level { Dye }
+import ./memory { Need }
 import ./packing { Rows }
 import ./puzzle { Puzzle }
 import ./ration { find_solution }
@@ -146,6 +148,22 @@ pub fn Search.depth_count(self) -> Size { @layers.size }
 
 // Returns a rank that about `count` of the states at a depth are no worse than.
 pub fn Search.cutoff(self, depth: Size, count: Size) -> Rank { @layers[depth].cutoff(count) }
+
+// Returns the memory that `advance` could take, or none if it has no state to take. A `close`
+// figure is lower, but looks at every family at the depth.
+pub fn Search.advance_need(self, depth: Size, limit: Rank, count: Size, is_close: Bool) -> Need? {
+  circuit = @expander.circuit
+  candidates = @layers[depth].size_up_to(limit.estimate)
+  if candidates == 0 { return none }
+
+  columns = if is_close {
+    Columns.of_layout(circuit, @layers[depth].layout(circuit, depth - 1))
+  } else {
+    Columns.at_most(circuit, depth)
+  }
+
+  batch_need(circuit, depth, min(count, candidates), candidates, columns)
+}
 
 // Takes up to `count` of the states at a depth that rank no worse than the limit, drops those that
 // have been surpassed, and queues the children of the rest. Returns how many it took.

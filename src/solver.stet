@@ -1,7 +1,9 @@
 // Runs the search until it's over or reaches a limit, and says what's known about the par.
 import ./circuit { bits_needed }
+import ./footprint { flood_bytes }
 import ./game { is_solution }
 import ./level { Dye }
+import ./memory { limit_cores }
 import ./puzzle { Puzzle }
 import ./rules { solves }
 import ./schedule { Limits }
@@ -16,7 +18,7 @@ pub type Verdict =
   | unsolvable
   | undecided(at_least: Size)
 
-pub data Outcome { verdict: Verdict, sifted: Int, dropped: Int }
+pub data Outcome { verdict: Verdict, sifted: Int, dropped: Int, is_out_of_memory: Bool = false }
 
 pub data TooLarge { bits: Int }
 
@@ -43,6 +45,11 @@ pub fn solve(puzzle: Puzzle, known: List<Dye>?, limits: Limits) -> Outcome {
 
   claim schedule.run.calls.size == 1
     and any schedule.run(search, _) returned _ { is_fair_to(result.verdict, search) }
+
+  // Whatever stopped the search, the solution is the best that it had found.
+  claim any schedule.run(search, _) returned _ {
+    if search.best is some(best) { result.verdict.solution() is some(moves) and moves == best }
+  }
 
   outcome = search_for_par(puzzle, known, limits)
   if outcome.verdict.solution() is some(moves) and not is_solution(puzzle, moves) {
@@ -84,8 +91,9 @@ fn search_for_par(puzzle: Puzzle, known: List<Dye>?, limits: Limits) -> Outcome 
     if solves(puzzle, moves) { result.verdict.allows(moves.size) }
   }
 
+  limit_cores(limits.memory, flood_bytes(bits_needed(puzzle)))
   var search = Search.new(puzzle, known)
-  schedule.run(edit search, limits)
+  is_out_of_memory = schedule.run(edit search, limits)
   verdict = verdict_on(search.best, search.front()?.bound)
   prove every moves: List<Dye> {
     if solves(puzzle, moves) { verdict.allows(moves.size) }
@@ -93,7 +101,7 @@ fn search_for_par(puzzle: Puzzle, known: List<Dye>?, limits: Limits) -> Outcome 
     search_bounds(search, puzzle, moves)
   }
 
-  Outcome { verdict, sifted: search.sifted, dropped: search.dropped }
+  Outcome { verdict, sifted: search.sifted, dropped: search.dropped, is_out_of_memory }
 }
 
 // `waiting_bound` is the lowest bound of the states that are still waiting, if any are.

@@ -1,10 +1,11 @@
 import random
 import ./greedy { Greedy }
-import ./helpers { dyes, letters, puzzle_of }
+import ./helpers { FakeMemory, dyes, letters, puzzle_of }
+import ./memory { Memory }
 import ./model { Model, Recipe, random_model }
 import ./reference { shortest_solution }
 
-const generous = Limits { states: 1_000_000, time: 1h }
+const generous = Limits { states: 1_000_000, time: 1h, memory: 1000 }
 
 type FewStates = Int where 0 <= it <= 30
 
@@ -25,6 +26,28 @@ test "a verdict is true, wherever the search is stopped" (recipe: Recipe, states
     :unsolvable => expect shortest is none
     :undecided(at_least) => expect at_least <= (shortest else at_least) and outcome.sifted == states
   }
+}
+
+type Growth = Int where 1 <= it <= 100
+
+test "memory either changes nothing, or stops the search past half way with a true verdict" (
+  recipe: Recipe,
+  step: Growth,
+) with Memory = FakeMemory {} {
+  model = recipe.model()
+  puzzle = puzzle_of(model.text())
+  whole = solve(puzzle, none, generous)
+  Memory.step = step
+  outcome = solve(puzzle, none, Limits { ..generous, memory: 100 })
+  if not outcome.is_out_of_memory {
+    expect outcome == whole and Memory.megabytes < 100
+    return
+  }
+
+  expect 50 <= Memory.megabytes < 100 + step
+  expect outcome.verdict is :best_found(_, at_least) | :undecided(at_least)
+    and at_least <= (model.shortest() else at_least)
+  if outcome.verdict.solution() is some(moves) { expect model.is_solution(letters(moves)) }
 }
 
 test "greedy play never beats the par" (recipe: Recipe, states: FewStates) {

@@ -5,7 +5,9 @@ import ./circuit { Circuit }
 import ./state { has_work }
 import ./family {
   ChildOf, Moves, Parents, has_finisher, listed, listed_in, Family, Rank, Selection, count_in,
+  layout_for,
 }
+import ./packing { Layout }
 
 // How many states have an estimate.
 type Bucket { estimate: Size, size: Size }
@@ -83,6 +85,18 @@ pub fn Waiting.lowest_estimate(self) -> Size? {
   }
 
   @buckets.first()?.estimate
+}
+
+// Returns how many states have no higher estimate than this.
+pub fn Waiting.size_up_to(self, estimate: Int) -> Size {
+  @buckets[..bucket_for(@buckets, estimate + 1)].sum(bucket => bucket.size)
+}
+
+// Returns a layout that would do for any batch. Some state has to be waiting.
+pub fn Waiting.layout(self, circuit: Circuit, parents_depth: Size) -> Layout {
+  proved require @is_sound(circuit, parents_depth)
+
+  layout_for(circuit, @families, parents_depth)
 }
 
 // Returns a rank that about `count` states are no worse than, or all of them if there are fewer.
@@ -192,8 +206,7 @@ pub fn Waiting.take_up_to(edit self, limit: Rank, count: Size) -> List<Family> {
     @count(selection) + count_all(result, selection) == (old self).count(selection)
   }
 
-  wanted =
-    min(count, @buckets[..bucket_for(@buckets, limit.estimate + 1)].sum(bucket => bucket.size))
+  wanted = min(count, @size_up_to(limit.estimate))
   var taken = List<Family>(), left = wanted, first = @families.size
   while left > 0 and first > 0 {
     invariant every family in @families + taken { have_parents(old @families, family.parents) }
