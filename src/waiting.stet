@@ -110,13 +110,22 @@ pub fn Waiting.cutoff(self, count: Size) -> Rank {
   Rank { estimate: @buckets.last()?.estimate else 0 }
 }
 
+const max_sample = 4096
+
 // It goes by a sample, which has about 32 of the states that are wanted.
 fn Waiting.cutoff_within(self, estimate: Size, count: Size) -> Rank {
   if count == 0 { return Rank { estimate: estimate - 1 } }
 
   stride = count.ceil_div(32)
+  place = (count - 1) / stride
   var distances = List<Size>(), at = 0
   for family in @families {
+    // If few of many states are wanted, the whole sample would take more memory than they all do.
+    if distances.size > max_sample {
+      distances.sort()
+      distances.truncate(place + 1)
+    }
+
     for moves in family.moves {
       if moves.estimate != estimate { continue }
       while at < moves.children.size {
@@ -129,7 +138,7 @@ fn Waiting.cutoff_within(self, estimate: Size, count: Size) -> Rank {
   }
 
   distances.sort()
-  Rank { estimate, distance: distances[(count - 1) / stride] }
+  Rank { estimate, distance: distances[place] }
 }
 
 pub fn Waiting.add(edit self, take family: Family) {

@@ -64,3 +64,17 @@ test "it agrees with a sorted list" (calls: List<Call>) {
     }
   }
 }
+
+test "the cutoff for a few states is exact, even among more than a sample holds" {
+  parents = Frozen.of(Parents { block: :whole(Block.of_one(Mask.empty(1))), reach: Mask.empty(1) })
+  var waiting = Waiting.new()
+  for family in 0..32 {
+    // This shuffles the distances from 0 to 16,383.
+    children = List.filled_by(512, lane => Child.new(lane, (512 * family + lane) * 7919 % 16_384))
+    waiting.add(Family { parents, moves: [Moves { color: 0, estimate: 1, children }] })
+  }
+
+  for count in 1..=32 {
+    expect waiting.cutoff(count) == Rank { estimate: 1, distance: count - 1 }
+  }
+}
