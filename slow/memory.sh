@@ -12,6 +12,9 @@ noise() { sh "$(dirname "$0")/../levels/noise.sh" "$@"; }
 # Lays one region down the side and along every nth row, so that states differ all over the map.
 with_roads() { awk -v gap="$1" 'NR % gap == 1 { gsub(/./, "z") } { print "z" $0 }'; }
 
+# Puts a scarce dye between the start and the rest of the map.
+behind_wall() { awk 'BEGIN { print "dye a 60" } { print (NR == 1 ? "ba" : "..") $0 }'; }
+
 # Fills the level up to a megabyte with two interlocking combs, whose every cell is on a border.
 with_combs() {
   awk '{ print; row = $0 } END {
@@ -52,3 +55,4 @@ noise 7 4 4000 6 0 | check "a long map" 100
 noise 10 140 145 25 0 | with_roads 5 | check "roads" 100 150
 noise 11 150 150 9 0 | with_roads 21 | check "roads in few colors" 100 150
 noise 12 146 146 24 0 | with_roads 5 | with_combs | check "a megabyte" 100 150
+noise 13 170 170 4 0 | behind_wall | check "behind a wall" 100 150

@@ -4,7 +4,7 @@ part proofs/supply
 
 import ./circuit { Circuit, group_of }
 import ./lanes { Lanes, all_lanes, constant_lanes, lane_count, no_lanes }
-import ./mask { is_listed }
+import ./mask { Mask, is_listed }
 import ./standing { is_in }
 import ./tide { is_full }
 import ./state { State, can_dip, covering_state_wins, in_lane, is_opened, is_set, is_unfinished }
@@ -124,7 +124,7 @@ pub simd fn Walls.lanes_with_enough(
 
     is_own_turn = others.is_empty()
     spec (before, used) = (made, uses)
-    dips = if is_own_turn { own.take() } else { others.take() }
+    dips = shortened(if is_own_turn { own.take() } else { others.take() }, circuit.dip_count())
     moved = @make_dips(circuit, dips, edit made, edit own, edit others)
     if is_own_turn {
       uses += 1
@@ -149,6 +149,26 @@ pub simd fn Walls.lanes_with_enough(
 
   enough
 }
+
+// A dip is queued again each time that some lane gets to it, and each entry will take a column. So
+// this drops the repeats from a list that has more entries than the map has dips.
+inline fn shortened(take dips: List<u16>, dip_count: Size) -> List<u16> {
+  claim every dip: Int { is_listed(result, dip) == is_listed(old dips, dip) }
+
+  if dips.size <= dip_count { return dips }
+
+  var queued = Mask.empty(dip_count), distinct = List<u16>()
+  for at, dip in dips {
+    invariant every each: Int { queued.contains(each) == is_listed(dips[..at], each) }
+
+    queued.add(dip)
+  }
+
+  queued.list_without(Mask.empty(dip_count), edit distinct)
+  distinct
+}
+
+expect shortened([2, 1, 2, 2, 1], 4) == [1, 2]
 
 // Returns the columns with the free dips made, and the color played if that's asked for.
 inline fn Walls.first_dips(
