@@ -13,7 +13,10 @@ import ./state { State, can_dip, covering_state_wins, has_work, is_opened, is_un
 // Work is counted in dips and words that are looked at. A move costs about this much besides.
 const move_work = 32
 
-// A move's call and its short lists take no more than this.
+// Moves can go thousands deep, so a longer list of open dips is made again when it's next needed.
+const max_kept_dips = 256
+
+// A move's call and its short lists take about this much.
 const move_bytes = 1024
 
 pub type OutOfWork {}
@@ -126,7 +129,7 @@ simd fn find_order(circuit: Circuit, take position: Position, edit work_left: In
   if work_left <= 0 { fail OutOfWork {} }
 
   spec first = position.state(circuit)
-  open = position.spread(circuit, edit work_left)
+  var open = position.spread(circuit, edit work_left)
   if open.is_empty() { return List<Size>() }
 
   spec state = position.state(circuit)
@@ -135,6 +138,10 @@ simd fn find_order(circuit: Circuit, take position: Position, edit work_left: In
   proof scarce_move_wins(circuit, state)
   for color, uses in position.uses {
     invariant every tried in 0..color { not leads_to_win(circuit, state, tried) }
+    invariant is_rising(open),
+      every dip: Int {
+        is_listed(open, dip) == (position.reach.contains(dip) and not position.made.contains(dip))
+      }
 
     if uses <= 0 { continue }
     dips = open.filter(dip => circuit.gates[dip].color == color)
@@ -158,7 +165,9 @@ simd fn find_order(circuit: Circuit, take position: Position, edit work_left: In
       continue
     }
 
+    if open.size > max_kept_dips { open = List<u16>() }
     if find_order(circuit, next, edit work_left) is some(order) { return order + [color] }
+    if open.is_empty() { open = position.open_dips() }
   }
 
   none

@@ -1,4 +1,5 @@
-import ./helpers { dyes, letters, puzzle_of }
+import ./helpers { FakeMemory, dyes, letters, puzzle_of }
+import ./memory { Memory, Room }
 import ./model { Recipe }
 
 const ample = 1 << 30
@@ -36,4 +37,18 @@ test "moves that finish their colors aren't tried in every order" {
   supplies = keys.map(key => "dye {Char(key)} 1\n").join("")
   level = "yxyx{"a".repeat(80)}yxyx\n....{teeth}....\nstart 1 5\ndye x 2\ndye y 2\n{supplies}"
   expect find_solution(circuit_of(level), 100_000) is none
+}
+
+test "it tries the other moves after a dead end, when too many dips are open to keep" {
+  teeth = "z.".repeat(max_kept_dips)
+  level =
+    "yxyx{"aa".repeat(max_kept_dips)}yxyxz\n....{teeth}.....\nstart 1 5\ndye x 2\ndye y 3\ndye z 1"
+  expect find_solution(circuit_of(level), ample) == dyes("yxyxyz")
+}
+
+test "even the most scarce moves fit in half of the least memory"
+    with Memory = FakeMemory { megabytes: 51 } {
+  var room = Room.new(100)
+  room.measure()
+  expect room.has(memory_need(circuit_of("a{"bc".repeat(4096)}\ndye b 4095\ndye c 4095")))
 }

@@ -158,6 +158,7 @@ fn Budget.fit_batch(edit self, search: Search, depth: Size, limit: Rank, wanted:
   count
 }
 
+// The check always fits in half of the memory, so it can't stop the search too early.
 fn Budget.allows_ration_check(edit self, search: Search) -> Bool {
   if @is_spent() { return false }
   @room.measure()
