@@ -32,7 +32,9 @@ pub fn limit_cores(limit: Megabytes, per_core: Int) {
   cores.at_most(max(1, limit * megabyte / 3 / per_core))
 }
 
-pub fn Room.new(limit: Megabytes) -> Room { Room { limit: limit * megabyte, cores: cores.count() } }
+pub fn Room.new(megabytes: Int) -> Room {
+  Room { limit: megabytes * megabyte, cores: cores.count() }
+}
 
 // Call this before asking about each step.
 pub fn Room.measure(edit self) {
