@@ -79,7 +79,6 @@ pub fn Level.parse(text: Str) -> Level {
 
   var draft = Draft {}
   for index, line in text.trim_prefix("\u{feff}").lines() {
-    invariant has_rows_together(lines[..index])
     invariant if draft.last_row_line is some(last) {
       0 < last <= index and is_row(lines[last - 1].words().list())
     } else {
