@@ -46,13 +46,13 @@ check() {
 noise 1 20 20 26 0 | check "many colors" 1000 100 237
 noise 2 60 60 6 0 | check "six colors" 100 400
 noise 3 50 50 6 10 | check "wide endgames" 100 170
-noise 4 8 300 6 0 | check "long endgames" 100
+noise 4 10 200 26 0 | check "long endgames" 100
 noise 5 150 150 6 0 | check "the widest mask" 100 160
 noise 6 128 128 26 0 | check "the widest mask in many colors" 100
 noise 7 4 4000 6 0 | check "a long map" 100
 { echo "start 85 85"; noise 8 170 170 4 0; } | check "a wide front" 100
 { printf 'dye %s 4\n' a b c d e f g h i j k l m; noise 9 20 20 26 0; } | check "scarce dyes" 100 300
 noise 10 140 145 25 0 | with_roads 5 | check "roads" 100 150
-noise 11 150 150 9 0 | with_roads 21 | check "roads in few colors" 100 150
+noise 11 146 146 9 0 | with_roads 21 | check "roads in few colors" 100 150
 noise 12 146 146 24 0 | with_roads 5 | with_combs | check "a megabyte" 100 150
 noise 13 170 170 4 0 | behind_wall | check "behind a wall" 100 150
