@@ -15,12 +15,14 @@ The player has one patch, and each move picks a dye. Every region of that color 
               g r b y g b b r y g b r y g b
     search:   59 states sifted, 10 dropped as surpassed
 
-With no file, it reads standard input. The search stops after `--time` (30s by default) or `--states` (100 million), and a par that it hasn't proved by then says so:
+With no file, it reads standard input. The search stops at `--time` (30s by default), `--states` (100 million) or `--memory` (1,000), whichever comes first, and a par that it hasn't proved by then says so:
 
     $ tmp/main levels/keep.txt --states 20 | grep par:
     par:      12 (best found; the shortest is at least 11)
 
-A run gives the same answer every time, on any number of cores, unless it's stopped by the clock.
+`--memory N` is in megabytes of 1,048,576 bytes, from 100 to 1,000,000. The whole run's peak resident memory stays within N, on any level that fits the mask and is at most a megabyte of text. N has to fit in your machine's free memory, since the program doesn't check that. The search isn't stopped for memory before it has used half of N, and when it is, the `search:` line ends with ` (stopped by --memory)`. Each core needs up to about 6 MB, or more on a very long map, so a low N may leave some of them idle.
+
+A run gives the same answer every time, on any number of cores, unless it's stopped by the clock or by memory. Where those stop it may differ between runs, and so may the answer.
 
 | Exit code | Meaning |
 |-|-|
@@ -48,6 +50,7 @@ A `#` starts a comment when it stands alone, with white space or the line's edge
 - **Dominance.** One state surpasses another exactly when it has all of its bits. A batch is split into clusters of similar states, and every pair in a cluster is compared (src/dominance.stet).
 - **The bound.** An easier game, where one move can dip every color, says how many moves a state needs at least (src/flood.stet, with its dips in src/tide.stet). The search sharpens that as it runs, by playing out some of that game's endings in full, and learning why they fail (src/tutor.stet).
 - **Scarce dyes.** While it has no solution, the search also tries just the orders of the scarce dyes, with the others spreading freely in between (src/ration.stet). With up to about a dozen scarce uses, that soon finds a solution or shows that there's none. With many more, the answer may stay "unknown". Until a dive beats it, such a solution may be two or three times as long as the shortest.
+- **Memory.** Before each batch, the search measures its resident memory (src/memory.stet), and works out how much more that batch could take (src/footprint.stet).
 
 These are maps of random noise in six colors, on four cores with AVX-512. Maps of one size vary a lot. `levels/pack.sh FOLDER` writes a pack of twelve: four plain ones, and eight smaller ones with two-dip cells, half of which have two scarce dyes. A pack's time is for all twelve, and its memory is for the largest.
 
@@ -59,7 +62,7 @@ These are maps of random noise in six colors, on four cores with AVX-512. Maps o
 | 50 by 50 | proved | 28 million | 21 s | 280 MB |
 | 140 by 140 | best found | 18 million | 30 s | 820 MB |
 
-On a level that's far too hard to prove, memory grows by about 50 bytes for each state sifted, or up to about 150 on the largest maps. That can be 5 GB in 30 s, even on a small map, if it has many colors. A lower `--states` or `--time` holds that down.
+On a level that's far too hard to prove, memory grows by about 50 bytes for each state sifted, or up to about 150 on the largest maps. So even a small map, if it has many colors, can reach the default `--memory` in under 10 s.
 
 ## What's proved, checked and tested
 The proofs hold for every level and every limit, on any run that ends without a panic. They're stated in the rules of src/rules.stet, which are about regions and fit on a page. The main claims are on `solve`, in src/solver.stet.
@@ -70,14 +73,17 @@ The proofs hold for every level and every limit, on any run that ends without a 
 - A state that has left the queue is dropped only when another, with as many moves, has at least its progress and supplies. The queue itself gives up only the states whose bound can't beat the best solution, or all of them once the level is known to be unsolvable.
 - The referee accepts exactly the moves that dye the whole map and stay within the supplies.
 - Greedy play stays within the supplies, and has no cells left exactly when it has dyed the whole map. The par is then no longer than its moves.
+- Whatever stops the search, the verdict has the best solution that it holds.
+- A level with a stray `#`, or a gap between its rows, is refused.
 - The regions are the map's connected areas of one symbol, and two are neighbors exactly when they share an edge.
 - The par is worded from the verdict on the level that was read, and gives that verdict's number of moves and its "at least". It ends in "(proved shortest)" exactly when that's the verdict.
 
 **Checked on every run.** The referee, which uses none of the bitmasks, replays the solution, and the program panics if it isn't one. So it's proved that the solver never gives a wrong solution, but only tested that the search finds a right one.
 
 **Only tested.**
-- Reading a level's text, when a cell is cut off, the counts of cells and states, spelling the moves as letters, the rest of the report's words and numbers, putting its lines together, and the exit codes.
+- The rest of reading a level's text, including that a good level is accepted and which line a mistake is on, when a cell is cut off, the counts of cells and states, spelling the moves as letters, the rest of the report's words and numbers, putting its lines together, and the exit codes.
 - That the search ends, doesn't panic and keeps to its limits. A search that did nothing, and said "best found", would meet the claims.
+- That a run keeps within `--memory`, and isn't stopped before half of it. What a batch could take is an estimate with a margin. `slow/memory.sh tmp/main` measures the real peak on levels of many shapes, and has to be run by hand.
 - That the bound, the hurdles, dominance and the checks on scarce dyes rule out enough to be of use.
 - Which dye greedy play picks, and that it's stuck only when no dye that's left would help.
 
