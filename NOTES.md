@@ -12,6 +12,8 @@ None.
 6. Greedy play follows the same rules as the solution, and never beats the par.
 7. A level with a stray `#`, or a gap between its rows, is refused and never given a par.
 8. A run keeps within `--memory`, and one that it stops still gives me the best solution that it found.
+9. Every row of the `--supplies` table is true of every supply in its range: its par can be played on that much dye, nobody can beat a proved par or an "at least", and "none" means that nobody can solve it.
+10. Asking for the table never changes my level's own report, or takes the run past `--memory`.
 
 ## Other rules
 - A dip doesn't spread. A move dips only the regions that touched the patch as it began. So where a plain region lies behind a two-dip region of its own color, or the other way round, the far one takes another move.
@@ -33,3 +35,8 @@ None.
 - The clock is read between batches, so the search may run a second or so past `--time`.
 - Memory stops the search when its next step might not fit, so a run that would just have fitted may be stopped too.
 - If a batch might not fit even on one core, though less than half of `--memory` has been used, it's made smaller. That can change the counts of states in a run that memory doesn't go on to stop. No level is known to need it.
+- The report is printed before the table's searches begin. If the table then can't be written, the exit code is 3.
+- The table's searches take the dyes in turn, and each gets only a share of `--time` and `--states`. A supply that needs more is searched again from the start, once the others have had their turn. So the clock can stop one search before the table's time is up, and limits that are only just enough for the reruns may not settle every row.
+- The table doesn't search the level as written again, or a supply that memory has stopped. Their rows can still learn from other searches.
+- A supply of 0 is "none" without a search. With `--states 0` the table still has what can be seen from the start of a game, but with `--time 0s` it searches nothing. A row that nothing bounds says "at least 0".
+- Freed memory takes about a second to go back to the system, and a search of the table waits for that before it's stopped by memory. The wait counts against the table's `--time`, except for the one that follows a usual search that memory stopped.
