@@ -1,18 +1,19 @@
 // What the designer is told.
 import ./greedy { Greedy }
 import ./level { Dye, letter }
+import ./par { Par }
 import ./puzzle { Puzzle }
-import ./solver { Outcome, Verdict }
+import ./solver { Outcome }
 
 pub fn report(puzzle: Puzzle, outcome: Outcome, greedy: Greedy) -> Text {
   claim before line(label, shown) {
     label != "par:"
-      or any par_text(verdict) returned par { verdict == outcome.verdict and shown == par }
+      or any par_text(par) returned words { par == outcome.verdict.par() and shown == words }
   }
 
   cells = puzzle.cell_count().with_noun("cell", "cells")
   var text = line("map:", "{cells} in {puzzle.regions.size.with_noun("region", "regions")}")
-  text += line("par:", par_text(outcome.verdict))
+  text += line("par:", par_text(outcome.verdict.par()))
   solution = outcome.verdict.solution()
   if solution is some(moves) and not moves.is_empty() { text += line("solution:", spell(moves)) }
 
@@ -25,17 +26,17 @@ pub fn report(puzzle: Puzzle, outcome: Outcome, greedy: Greedy) -> Text {
   text + line("search:", "{sifted} sifted, {dropped} dropped as surpassed{stop}")
 }
 
-fn par_text(verdict: Verdict) -> Text {
-  claim result.ends_with("(proved shortest)") == (verdict is :shortest(_))
-  claim result.starts_with("none") == (verdict is :unsolvable)
-  claim if verdict.solution() is some(moves) { result.starts_with("{moves.size} (") }
-  claim if verdict is :best_found(_, at_least) | :undecided(at_least) {
+fn par_text(par: Par) -> Text {
+  claim result.ends_with("(proved shortest)") == (par is :shortest(_))
+  claim result.starts_with("none") == (par is :unsolvable)
+  claim if par.moves() is some(moves) { result.starts_with("{moves} (") }
+  claim if par is :best_found(_, at_least) | :undecided(at_least) {
     result.ends_with(" at least {at_least})")
   }
 
-  match verdict {
-    :shortest(moves) => "{moves.size} (proved shortest)"
-    :best_found(moves, at_least) => "{moves.size} (best found; the shortest is at least {at_least})"
+  match par {
+    :shortest(moves) => "{moves} (proved shortest)"
+    :best_found(moves, at_least) => "{moves} (best found; the shortest is at least {at_least})"
     :unsolvable => "none (there isn't enough dye for any solution)"
     :undecided(at_least) => "unknown (no solution found; the shortest would be at least {at_least})"
   }

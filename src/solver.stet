@@ -4,6 +4,7 @@ import ./footprint { flood_bytes }
 import ./game { is_solution }
 import ./level { Dye }
 import ./memory { limit_cores }
+import ./par { Par }
 import ./puzzle { Puzzle }
 import ./rules { solves }
 import ./schedule { Limits }
@@ -83,6 +84,19 @@ pub fn Verdict.solution(self) -> [Dye]? {
   match self {
     :shortest(moves) | :best_found(moves, _) => moves[..]
     :unsolvable | :undecided(_) => none
+  }
+}
+
+pub fn Verdict.par(self) -> Par {
+  claim result.moves() == @solution()?.size
+  claim result.is_settled() == (self is :shortest(_) | :unsolvable)
+  claim every moves: Int { result.allows(moves) == @allows(moves) }
+
+  match self {
+    :shortest(moves) => :shortest(moves.size)
+    :best_found(moves, at_least) => :best_found(moves.size, at_least)
+    :unsolvable => :unsolvable
+    :undecided(at_least) => :undecided(at_least)
   }
 }
 
