@@ -153,7 +153,7 @@ pub fn is_solution(puzzle: Puzzle, moves: [Dye]) -> Bool {
   game.cells_left() == 0
 }
 
-fn can_afford(supplies: Supplies, moves: [Dye]) -> Bool {
+pub fn can_afford(supplies: Supplies, moves: [Dye]) -> Bool {
   claim result == is_within(supplies, moves)
 
   for dye in 0..dye_count {

@@ -61,20 +61,20 @@ spec fn has_supplies(puzzle: Puzzle, colors: [Color]) -> Bool {
 pub fn bits_needed(puzzle: Puzzle) -> Int {
   var bits = 1
   for dye in 0..dye_count {
-    bits += dip_count(puzzle, dye) + (token_count(puzzle, dye) else 0)
+    bits += dips_of(puzzle, dye) + (token_count(puzzle, dye) else 0)
   }
 
   bits
 }
 
-fn dip_count(puzzle: Puzzle, dye: Dye) -> Int {
+pub fn dips_of(puzzle: Puzzle, dye: Dye) -> Int {
   puzzle.regions[1..].sum(region => if region.paint.dye == dye { region.paint.dips } else { 0 })
 }
 
 // Every useful move makes a dip, so a supply that's enough for all of them can't run out.
 fn token_count(puzzle: Puzzle, dye: Dye) -> Size? {
   supply = try puzzle.supplies[dye]
-  if supply < dip_count(puzzle, dye) { supply } else { none }
+  if supply < dips_of(puzzle, dye) { supply } else { none }
 }
 
 pub fn Circuit.new(puzzle: Puzzle) -> Circuit {
@@ -158,7 +158,7 @@ fn colors_of(puzzle: Puzzle, first_token: Size) -> (List<Color>, Size) {
 
   var colors = List<Color>(), end = first_token
   for dye in 0..dye_count {
-    if dip_count(puzzle, dye) == 0 { continue }
+    if dips_of(puzzle, dye) == 0 { continue }
     count = token_count(puzzle, dye)
     colors.push(Color { dye, tokens: count.map(uses => Tokens { low: end, high: end + uses }) })
     end += count else 0
