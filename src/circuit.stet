@@ -12,7 +12,7 @@ part wiring, proofs/wiring, proofs/solutions
 
 import ./bits { Bits }
 import ./lanes { Lanes, all_lanes, lane_count, no_lanes }
-import ./level { Dye, dye_count }
+import ./level { Dye, Supplies, dye_count }
 import ./mask { Mask, is_rising }
 import ./puzzle { Puzzle }
 import ./rules { dips_needed, is_beside, solves, touches_patch }

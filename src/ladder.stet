@@ -48,6 +48,10 @@ pub fn Ladder.supply_at(self, rung: Size) -> Size? {
   if rung < @top() { rung } else { none }
 }
 
+pub fn Ladder.puzzle_at(self, puzzle: Puzzle, rung: Size) -> Puzzle {
+  Puzzle { ..puzzle, supplies: with_supply(@supplies, @dye, @supply_at(rung)) }
+}
+
 // Takes in a verdict on the same map with the `searched` supplies, which may differ in any dye.
 pub fn Ladder.learn(edit self, searched: Supplies, verdict: Verdict) {
   @learn_bound(searched, verdict.par())

@@ -1,4 +1,4 @@
-// dyemap [LEVEL] [--states N] [--time DURATION] [--memory N]
+// dyemap [LEVEL] [--states N] [--time DURATION] [--memory N] [--supplies]
 //
 // Reads a region-dyeing puzzle, and prints its par, a solution and how greedy play does.
 import cli
@@ -10,9 +10,10 @@ import ./greedy { Greedy }
 import ./level { Level, ParseError }
 import ./memory { Megabytes }
 import ./puzzle { Puzzle }
-import ./report { report }
+import ./report { report, supply_table }
 import ./schedule { Limits, StateLimit }
 import ./solver { Verdict, check_size, max_bits, solve }
+import ./survey { Survey }
 
 // Sets the par for a region-dyeing puzzle.
 data Options {
@@ -20,6 +21,7 @@ data Options {
   states: StateLimit = 100_000_000,  // stop after sifting this many states
   time: Duration = 30s,              // stop after searching for this long
   memory: Megabytes = 1000,          // stop before taking more than this many megabytes
+  supplies: Bool,                    // also show what each dye's supply does to the par
 }
 
 Options is cli.Cli { level as "LEVEL" }
@@ -75,7 +77,12 @@ fn main() -> u8 {
   greedy = Greedy.play(puzzle)
   limits = Limits { states: options.states, time: options.time, memory: options.memory }
   outcome = solve(puzzle, greedy.solution(), limits)
-  io.write_stdout(report(puzzle, outcome, greedy)) catch e {
+  {
+    io.write_stdout(report(puzzle, outcome, greedy))
+    if options.supplies {
+      io.write_stdout(supply_table(puzzle, outcome, Survey.run(puzzle, outcome, limits)))
+    }
+  } catch e {
     return complain(output_lost, "the output was lost: {e}")
   }
 

@@ -193,3 +193,138 @@ test "what's printed for a level's text is true of its cells" (recipe: Recipe) w
     }
   })
 }
+
+fn check_table(input: Str, exit_code: u8, expected: Str) {
+  with_tool(() => {
+    expect run_command("--supplies", input: input) == printed(exit_code, expected)
+  })
+}
+
+test "--supplies shows the par at every supply of each dye" with scenarios {
+  expected = """
+    map:      14 cells in 12 regions
+    par:      11 (proved shortest)
+    solution: a a c b c c b c a a a
+    greedy:   stuck after 9 moves, with 2 cells left
+              b b b c c c a a a
+    search:   31 states sifted, 3 dropped as surpassed
+    uses:     a 5, b 2, c 4
+    dye a:    0 to 2: none (there isn't enough dye for any solution)
+              3 to 4: 12 (proved shortest)
+              5 or more: 11 (proved shortest) <- this level
+    dye b:    0 to 1: none (there isn't enough dye for any solution)
+              2 to 3: 11 (proved shortest) <- this level
+              4 or more: 10 (proved shortest)
+    dye c:    0 to 2: none (there isn't enough dye for any solution)
+              3 or more: 11 (proved shortest) <- this level
+    """
+  check_table("dye b 3\nbAb.A\nBcCca\nBbbCb\n", 0, expected)
+}
+
+test "a dye's rows may reach far below what the solution uses" with scenarios {
+  input = """
+    start 1 1
+    dye r 3
+
+    ygrrbyg..
+    rbgyrgbr.
+    gyBBBBygb
+    brBrgBrry
+    ygByrBgbg
+    rbBBBBybr
+    .gyrgbrgy
+    ..rbyygrb
+    """
+  expected = """
+    map:      66 cells in 51 regions
+    par:      12 (proved shortest)
+    solution: g r g b b y r g y b g r
+    greedy:   stuck after 15 moves, with 1 cell left
+              g r b y g b b r y g b r y g b
+    search:   59 states sifted, 10 dropped as surpassed
+    uses:     b 3, g 4, r 3, y 2
+    dye b:    0 to 2: none (there isn't enough dye for any solution)
+              3 or more: 12 (proved shortest) <- this level
+    dye g:    0: none (there isn't enough dye for any solution)
+              1 or more: 12 (proved shortest) <- this level
+    dye r:    0: none (there isn't enough dye for any solution)
+              1 or more: 12 (proved shortest) <- this level
+    dye y:    0: none (there isn't enough dye for any solution)
+              1 or more: 12 (proved shortest) <- this level
+    """
+  check_table(input, 0, expected)
+}
+
+test "an unsolvable level's table says which dye to add" with scenarios {
+  expected = """
+    map:      16 cells in 8 regions
+    par:      none (there isn't enough dye for any solution)
+    greedy:   stuck after 4 moves, with 1 cell left
+              a b c a
+    search:   0 states sifted, 0 dropped as surpassed
+    dye a:    0 or more: none (there isn't enough dye for any solution) <- this level
+    dye b:    0 to 1: none (there isn't enough dye for any solution) <- this level
+              2 or more: 4 (proved shortest)
+    dye c:    0 to 1: none (there isn't enough dye for any solution) <- this level
+              2 or more: 5 (proved shortest)
+    """
+  check_table("dye b 1\ndye c 1\nccbb\naabc\nacac\naacb\n", 1, expected)
+}
+
+test "it has no par if two dyes are each too scarce" with scenarios {
+  expected = """
+    map:      3 cells in 3 regions
+    par:      none (there isn't enough dye for any solution)
+    greedy:   stuck after 1 move, with 2 cells left
+              g
+    search:   0 states sifted, 0 dropped as surpassed
+    dye b:    0 or more: none (there isn't enough dye for any solution) <- this level
+    dye g:    0 or more: none (there isn't enough dye for any solution) <- this level
+    """
+  check_table("dye g 1\ndye b 0\nrGb\n", 1, expected)
+}
+
+test "it lists only the dyes that some region needs" with scenarios {
+  expected = """
+    map:      4 cells in 4 regions
+    par:      3 (proved shortest)
+    solution: g b g
+    greedy:   3 moves, which matches par
+              g b g
+    search:   0 states sifted, 0 dropped as surpassed
+    uses:     b 1, g 2
+    dye b:    0: none (there isn't enough dye for any solution)
+              1 or more: 3 (proved shortest) <- this level
+    dye g:    0 to 1: none (there isn't enough dye for any solution)
+              2 or more: 3 (proved shortest) <- this level
+    """
+  check_table("dye g 1000\ndye y 0\nRgbg\n", 0, expected)
+}
+
+test "a map that's already one color has an empty table" with scenarios {
+  expected = """
+    map:      2 cells in 1 region
+    par:      0 (proved shortest)
+    greedy:   0 moves, which matches par
+    search:   0 states sifted, 0 dropped as surpassed
+    """
+  check_table("dye r 0\nRR\n", 0, expected)
+}
+
+test "a level that's refused gets no table" with scenarios {
+  with_tool(() => {
+    expect run_command("--supplies", input: "rgb\ngb\n")
+      == refusal("line 2: this row isn't as long as the first")
+  })
+}
+
+test "the table is what rerunning the model gives, after the usual report" (recipe: Recipe)
+    with scenarios {
+  model = recipe.model()
+  with_tool(() => {
+    usual = run_command("", input: model.text())
+    moves = (entry(usual.stdout, "solution:") else "").replace(" ", "")
+    expect run_command("--supplies", input: model.text())
+      == CommandResult { ..usual, stdout: usual.stdout + model.supply_table(moves) }
+  })
+}

@@ -91,6 +91,50 @@ pub fn Model.shortest(self) -> Int? {
   none
 }
 
+// Returns the par at each supply of a dye, from 0 up to the first that's as good as having no
+// limit.
+pub fn Model.pars_by_supply(self, letter: u8) -> List<Int?> {
+  var varied = copy self, pars = List<Int?>()
+  _ = varied.supplies.swap_remove(letter)
+  unlimited = varied.shortest()
+  while not pars.has(unlimited) {
+    varied.supplies[letter] = pars.size
+    pars.push(varied.shortest())
+  }
+
+  pars
+}
+
+// Returns what --supplies should add to a report that has this solution.
+pub fn Model.supply_table(self, moves: [u8]) -> Text {
+  var needed = List<u8>(), text = ""
+  for cell, dips in @first_dips() {
+    if dips > 0 { needed.push_unique(@symbols()[cell].lower_ascii()) }
+  }
+
+  needed.sort()
+  counts = needed.map(letter => "{Char(letter)} {moves.count(move => move == letter)}")
+  if not moves.is_empty() { text += "uses:     {counts.join(", ")}\n" }
+  for letter in needed { text += @supply_rows(letter) }
+  text
+}
+
+fn Model.supply_rows(self, letter: u8) -> Text {
+  pars = @pars_by_supply(letter)
+  own = min(@supplies.get(letter) else pars.size, pars.size - 1)
+  var rows = List<Text>(), low = 0
+  for same in pars.chunks_by(par => par) {
+    end = low + same.size
+    range = if end == pars.size { " or more" } else if same.size > 1 { " to {end - 1}" } else { "" }
+    words = same[0].map(par => "{par} (proved shortest)")
+      else "none (there isn't enough dye for any solution)"
+    rows.push("{low}{range}: {words}{if low <= own < end { " <- this level" } else { "" }}\n")
+    low = end
+  }
+
+  "dye {Char(letter)}:    {rows.join(" ".repeat(10))}"
+}
+
 // Returns how many dips each cell needs as the game begins.
 fn Model.first_dips(self) -> List<Int> {
   var dips = @symbols().map(symbol => if symbol == '.' { 0 } else if symbol < 'a' { 2 } else { 1 })

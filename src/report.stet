@@ -1,9 +1,11 @@
 // What the designer is told.
 import ./greedy { Greedy }
+import ./ladder { Ladder, Row }
 import ./level { Dye, letter }
 import ./par { Par }
 import ./puzzle { Puzzle }
 import ./solver { Outcome }
+import ./survey { Survey }
 
 pub fn report(puzzle: Puzzle, outcome: Outcome, greedy: Greedy) -> Text {
   claim before line(label, shown) {
@@ -22,8 +24,44 @@ pub fn report(puzzle: Puzzle, outcome: Outcome, greedy: Greedy) -> Text {
 
   sifted = outcome.sifted.with_noun("state", "states")
   dropped = outcome.dropped.with_commas()
-  stop = if outcome.is_out_of_memory { " (stopped by --memory)" } else { "" }
+  stop = stop_text(outcome.is_out_of_memory)
   text + line("search:", "{sifted} sifted, {dropped} dropped as surpassed{stop}")
+}
+
+// What --supplies adds to the report.
+pub fn supply_table(puzzle: Puzzle, outcome: Outcome, survey: Survey) -> Text {
+  var text = ""
+  if outcome.verdict.solution() is some(moves) and not moves.is_empty() {
+    text += line("uses:", uses_text(moves))
+  }
+
+  for ladder in survey.ladders { text += dye_lines(ladder, puzzle.supplies[ladder.dye]) }
+  if survey.is_settled() { return text }
+  text + line("table:", "not all proved{stop_text(survey.is_out_of_memory)}")
+}
+
+fn uses_text(moves: [Dye]) -> Text {
+  moves.sorted().chunks_by(dye => dye).map(same => "{letter(same[0])} {same.size}").join(", ")
+}
+
+fn dye_lines(ladder: Ladder, own_supply: Size?) -> Text {
+  var text = ""
+  for row in ladder.rows() {
+    label = if row.low == 0 { "dye {letter(ladder.dye)}:" } else { "" }
+    mark = if row.has(own_supply) { " <- this level" } else { "" }
+    text += line(label, "{range_text(row)}: {par_text(row.par)}{mark}")
+  }
+
+  text
+}
+
+fn range_text(row: Row) -> Text {
+  high = row.high else return "{row.low} or more"
+  if high == row.low { "{high}" } else { "{row.low} to {high}" }
+}
+
+fn stop_text(is_out_of_memory: Bool) -> Str {
+  if is_out_of_memory { " (stopped by --memory)" } else { "" }
 }
 
 fn par_text(par: Par) -> Text {

@@ -77,6 +77,13 @@ fn token_count(puzzle: Puzzle, dye: Dye) -> Size? {
   if supply < dips_of(puzzle, dye) { supply } else { none }
 }
 
+// These are the supplies as the search has them, with no limit on a dye that can't run out.
+pub fn scarce_supplies(puzzle: Puzzle) -> Supplies {
+  var supplies = puzzle.supplies
+  for dye in 0..dye_count { supplies[dye] = token_count(puzzle, dye) }
+  supplies
+}
+
 pub fn Circuit.new(puzzle: Puzzle) -> Circuit {
   claim result.is_wiring_of(puzzle)
 

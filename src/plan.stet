@@ -1,0 +1,53 @@
+// Which supply of a dye to search next.
+import ./circuit { bits_needed }
+import ./ladder { Ladder }
+import ./puzzle { Puzzle }
+import ./solver { max_bits }
+
+// Each use of a scarce dye takes one of the mask's `spare_bits`. The level's `own` rung has already
+// had a search, with all of the limits to itself.
+pub type Plan { spare_bits: Int, own: Size, tried: Set<Size> = Set() }
+
+pub fn Plan.new(puzzle: Puzzle, ladder: Ladder) -> Plan {
+  Plan {
+    spare_bits: max_bits - bits_needed(ladder.puzzle_at(puzzle, ladder.top())),
+    own: min(puzzle.supplies[ladder.dye] else ladder.top(), ladder.top()),
+  }
+}
+
+// The top rung goes first, since its bound holds for them all. Any other can settle those on either
+// side of it, so it's the middle of the longest run.
+pub fn Plan.next(edit self, ladder: Ladder) -> Size? {
+  untried = @open_rungs(ladder).filter(rung => not @tried.has(rung))
+  run = try runs_in(untried).max_by(each => each.size)
+  rung = if untried.has(ladder.top()) { ladder.top() } else { run[run.size / 2] }
+  @tried.add(rung)
+  rung
+}
+
+// Returns the unsettled rungs that are worth a search. More dye than the best solution uses is much
+// like having no limit, so a rung with that much has to wait until it's the lowest.
+fn Plan.open_rungs(self, ladder: Ladder) -> List<Size> {
+  best = ladder.rungs[ladder.top()].moves()
+  var open = List<Size>()
+  for rung in 1..ladder.rungs.size {
+    if ladder.rungs[rung].is_settled() or rung == @own { continue }
+    is_telling = open.is_empty() or ladder.rungs[rung - 1].moves() != best
+    if rung == ladder.top() or (is_telling and rung <= @spare_bits) { open.push(rung) }
+  }
+
+  open
+}
+
+// Splits the rungs wherever one is skipped.
+fn runs_in(rungs: [Size]) -> List<List<Size>> {
+  var runs = List<List<Size>>(), run = List<Size>()
+  for at, rung in rungs {
+    run.push(rung)
+    if rungs.get(at + 1) != rung + 1 { runs.push(run.take()) }
+  }
+
+  runs
+}
+
+expect runs_in([1, 3, 4, 7]) == [[1], [3, 4], [7]]
