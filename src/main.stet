@@ -80,7 +80,7 @@ fn main() -> u8 {
   {
     io.write_stdout(report(puzzle, outcome, greedy))
     if options.supplies {
-      io.write_stdout(supply_table(puzzle, outcome, Survey.run(puzzle, outcome, limits)))
+      io.write_stdout(supply_table(outcome, Survey.run(puzzle, outcome, limits)))
     }
   } catch e {
     return complain(output_lost, "the output was lost: {e}")

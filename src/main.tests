@@ -328,3 +328,21 @@ test "the table is what rerunning the model gives, after the usual report" (reci
       == CommandResult { ..usual, stdout: usual.stdout + model.supply_table(moves) }
   })
 }
+
+test "a table that its limits stop says what's known, and that it isn't all proved" with scenarios {
+  expected = """
+    uses:     b 2, c 1
+    dye b:    0: none (there isn't enough dye for any solution)
+              1: unknown (no solution found; the shortest would be at least 2)
+              2 or more: 3 (best found; the shortest is at least 2) <- this level
+    dye c:    0: none (there isn't enough dye for any solution)
+              1 or more: 3 (best found; the shortest is at least 2) <- this level
+    table:    not all proved
+    """
+  with_tool(() => {
+    for limit in ["--states 0", "--time 0s"] {
+      expect run_command("trap --supplies {limit}")
+        == printed(0, run_command("trap {limit}").stdout + expected)
+    }
+  })
+}

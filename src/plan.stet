@@ -4,34 +4,51 @@ import ./ladder { Ladder }
 import ./puzzle { Puzzle }
 import ./solver { max_bits }
 
-// Each use of a scarce dye takes one of the mask's `spare_bits`. The level's `own` rung has already
-// had a search, with all of the limits to itself.
-pub type Plan { spare_bits: Int, own: Size, tried: Set<Size> = Set() }
+// Each use of a scarce dye takes one of the mask's `spare_bits`. `tried` is for the current pass.
+pub type Plan { spare_bits: Int, given_up: Set<Size>, tried: Set<Size> = Set() }
 
+// The level's own rung has already had a search, with all of the limits to itself.
 pub fn Plan.new(puzzle: Puzzle, ladder: Ladder) -> Plan {
+  own: Size = min(puzzle.supplies[ladder.dye] else ladder.top(), ladder.top())
   Plan {
     spare_bits: max_bits - bits_needed(ladder.puzzle_at(puzzle, ladder.top())),
-    own: min(puzzle.supplies[ladder.dye] else ladder.top(), ladder.top()),
+    given_up: Set.of([own]),
   }
 }
 
+pub fn Plan.begin_pass(edit self) { @tried = Set() }
+
+pub fn Plan.give_up(edit self, rung: Size) { @given_up.add(rung) }
+
 // The top rung goes first, since its bound holds for them all. Any other can settle those on either
-// side of it, so it's the middle of the longest run.
-pub fn Plan.next(edit self, ladder: Ladder) -> Size? {
+// side of it, so it's the middle of the longest run. A glance, which sifts no states, only looks
+// for where the unsolvable rungs end.
+pub fn Plan.next(edit self, ladder: Ladder, is_glance: Bool) -> Size? {
   untried = @open_rungs(ladder).filter(rung => not @tried.has(rung))
-  run = try runs_in(untried).max_by(each => each.size)
-  rung = if untried.has(ladder.top()) { ladder.top() } else { run[run.size / 2] }
+  runs = runs_in(untried)
+  run = if is_glance {
+    runs.first_where(each => ladder.rungs[each[0] - 1] is :unsolvable)
+  } else {
+    runs.max_by(each => each.size)
+  }
+
+  rung = if untried.has(ladder.top()) {
+    ladder.top()
+  } else {
+    try run.map(each => each[each.size / 2])
+  }
+
   @tried.add(rung)
   rung
 }
 
 // Returns the unsettled rungs that are worth a search. More dye than the best solution uses is much
 // like having no limit, so a rung with that much has to wait until it's the lowest.
-fn Plan.open_rungs(self, ladder: Ladder) -> List<Size> {
+pub fn Plan.open_rungs(self, ladder: Ladder) -> List<Size> {
   best = ladder.rungs[ladder.top()].moves()
   var open = List<Size>()
   for rung in 1..ladder.rungs.size {
-    if ladder.rungs[rung].is_settled() or rung == @own { continue }
+    if ladder.rungs[rung].is_settled() or @given_up.has(rung) { continue }
     is_telling = open.is_empty() or ladder.rungs[rung - 1].moves() != best
     if rung == ladder.top() or (is_telling and rung <= @spare_bits) { open.push(rung) }
   }

@@ -29,13 +29,16 @@ pub fn report(puzzle: Puzzle, outcome: Outcome, greedy: Greedy) -> Text {
 }
 
 // What --supplies adds to the report.
-pub fn supply_table(puzzle: Puzzle, outcome: Outcome, survey: Survey) -> Text {
+pub fn supply_table(outcome: Outcome, survey: Survey) -> Text {
   var text = ""
   if outcome.verdict.solution() is some(moves) and not moves.is_empty() {
     text += line("uses:", uses_text(moves))
   }
 
-  for ladder in survey.ladders { text += dye_lines(ladder, puzzle.supplies[ladder.dye]) }
+  for ladder in survey.ladders {
+    text += dye_lines(ladder, survey.puzzle.supplies[ladder.dye])
+  }
+
   if survey.is_settled() { return text }
   text + line("table:", "not all proved{stop_text(survey.is_out_of_memory)}")
 }

@@ -1,36 +1,39 @@
 // The searches behind --supplies. Their order decides how soon the rows are settled, but it can't
 // make one wrong.
-import ./circuit { bits_needed, scarce_supplies }
+//
+// They're made in passes, where the dyes take turns and each search gets a share of the limits. So
+// a hard supply can't starve the others. It's searched again in the next pass, with a larger share.
+import ./circuit { scarce_supplies }
 import ./greedy { Greedy }
-import ./ladder { Ladder, with_supply }
-import ./level { Dye, dye_count }
+import ./ladder { Ladder }
+import ./level { dye_count }
 import ./plan { Plan }
 import ./puzzle { Puzzle }
 import ./schedule { Limits }
-import ./solver { Outcome, Verdict, max_bits, solve }
+import ./solver { Outcome, Verdict, solve }
 
-// There's a ladder for each dye that some region needs.
+// At first, the limits are split into this many shares for each dye.
+const shares_per_dye = 8
+
+// A search that's stopped has to start again, so each pass's share is at least this many times the
+// last.
+const share_growth = 4
+
+// There's a ladder for each dye that some region needs. The limits are for all searches together.
 pub type Survey {
+  pub readonly puzzle: read Puzzle,
   pub readonly ladders: List<Ladder>,
+  limits: Limits,
+  started: MonotonicTime,
   sifted: Int = 0,
   pub readonly is_out_of_memory: Bool = false,
 }
 
-// `outcome` is that of the level as written. The limits are for all of the searches together.
+// `outcome` is that of the level as written.
 pub fn Survey.run(puzzle: Puzzle, outcome: Outcome, limits: Limits) -> Survey {
-  started = Clock.monotonic()
-  var survey = Survey.new(puzzle)
+  var survey = Survey.new(puzzle, limits)
   survey.learn(puzzle, outcome.verdict)
-  for number in 0..survey.ladders.size {
-    var plan = Plan.new(puzzle, survey.ladders[number])
-    while plan.next(survey.ladders[number]) is some(rung) {
-      time = limits.time - (Clock.monotonic() - started)
-      if time <= 0s { return survey }
-      left = Limits { ..limits, states: limits.states - survey.sifted, time }
-      survey.search(puzzle, number, rung, left)
-    }
-  }
-
+  if not survey.is_settled() { survey.search_all() }
   survey
 }
 
@@ -38,19 +41,78 @@ pub fn Survey.is_settled(self) -> Bool {
   @ladders.all(ladder => ladder.rungs.all(par => par.is_settled()))
 }
 
-fn Survey.new(puzzle: Puzzle) -> Survey {
+fn Survey.new(puzzle: Puzzle, limits: Limits) -> Survey {
   var ladders = List<Ladder>()
   for dye in 0..dye_count { ladders.push(Ladder.new(puzzle, dye) else continue) }
-  Survey { ladders }
+  Survey { puzzle, ladders, limits, started: Clock.monotonic() }
 }
 
-fn Survey.search(edit self, puzzle: Puzzle, number: Size, rung: Size, limits: Limits) {
-  ladder = @ladders[number]
-  varied = ladder.puzzle_at(puzzle, rung)
+fn Survey.search_all(edit self) {
+  var plans = @ladders.map(ladder => Plan.new(@puzzle, ladder))
+
+  // Even with no states, a search has a bound, and sees if a dye can't get through its own walls.
+  @pass(edit plans, Limits { ..@limits, states: 0 })
+  if @limits.states == 0 { return }
+
+  var share = part_of(@limits, shares_per_dye * plans.size)
+  while @pass(edit plans, share) {
+    var open_count = 0
+    for number, plan in plans { open_count += plan.open_rungs(@ladders[number]).size }
+    if open_count == 0 { return }
+
+    even = part_of(@left(), open_count)
+    share.states = min(max(share_growth * share.states, even.states), @limits.states)
+    share.time = max(share_growth * share.time, even.time)
+  }
+}
+
+// This rounds up, so that a share is never too small to grow.
+fn part_of(limits: Limits, parts: Int) -> Limits {
+  Limits { ..limits, states: limits.states.ceil_div(parts), time: limits.time / parts + 1us }
+}
+
+fn Survey.left(self) -> Limits {
+  time = @limits.time - (Clock.monotonic() - @started)
+  Limits { ..@limits, states: @limits.states - @sifted, time }
+}
+
+// Returns false if the limits ran out before the pass did.
+fn Survey.pass(edit self, edit plans: [Plan], share: Limits) -> ignorable Bool {
+  is_glance = share.states == 0
+  var turns = Deque<Size>()
+  for number, edit plan in plans {
+    plan.begin_pass()
+    turns.push_back(number)
+  }
+
+  while turns.pop_front() is some(number) {
+    rung = plans[number].next(@ladders[number], is_glance) else continue
+    left = @left()
+    if left.time <= 0s or (left.states == 0 and not is_glance) { return false }
+
+    limits = Limits {
+      ..left,
+      states: min(share.states, left.states),
+      time: min(share.time, left.time),
+    }
+
+    if @search(number, rung, limits).is_out_of_memory {
+      @is_out_of_memory = true
+      plans[number].give_up(rung)
+    }
+
+    turns.push_back(number)
+  }
+
+  true
+}
+
+fn Survey.search(edit self, number: Size, rung: Size, limits: Limits) -> Outcome {
+  varied = @ladders[number].puzzle_at(@puzzle, rung)
   outcome = solve(varied, Greedy.play(varied).solution(), limits)
   @learn(varied, outcome.verdict)
   @sifted += outcome.sifted
-  if outcome.is_out_of_memory { @is_out_of_memory = true }
+  outcome
 }
 
 fn Survey.learn(edit self, searched: Puzzle, verdict: Verdict) {
