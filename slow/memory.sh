@@ -1,9 +1,10 @@
 #!/bin/sh
 # Measures the peak memory on levels of every shape, with GNU time. It takes several minutes.
-# usage: slow/memory.sh PROGRAM
+# usage: slow/memory.sh PROGRAM [--supplies]
 set -eu
 
 program=$1
+option=${2:-}
 folder=$(mktemp -d)
 trap 'rm -r "$folder"' EXIT
 
@@ -33,7 +34,8 @@ check() {
   for limit in "$@"; do
     for cores in 1 4 64; do
       STET_CORES=$cores /usr/bin/time -q -f %M -o "$folder/peak" \
-        "$program" "$folder/level" --memory "$limit" --time 15s > "$folder/out" || [ $? = 4 ]
+        "$program" "$folder/level" --memory "$limit" --time 15s $option > "$folder/out" ||
+        [ $? = 4 ]
       peak=$(cat "$folder/peak")
       echo "$name, $cores cores: $((peak / 1024)) of $limit MB, $(tail -n 1 "$folder/out")"
       [ "$peak" -le $((limit * 1024)) ] || { echo "that's over the limit"; exit 1; }
@@ -42,6 +44,15 @@ check() {
     done
   done
 }
+
+# The usual search fills the memory, and each of the table's then needs most of it to be free.
+if [ -n "$option" ]; then
+  noise 5 150 150 6 0 |
+    STET_CORES=4 "$program" --supplies --memory 100 --states 2400000 --time 10m > "$folder/out"
+  grep -q '^search: .*(stopped by --memory)$' "$folder/out" &&
+    grep -q '^table: *not all proved$' "$folder/out" ||
+    { echo "memory should stop only the usual search"; exit 1; }
+fi
 
 noise 1 20 20 26 0 | check "many colors" 1000 100 237
 noise 2 60 60 6 0 | check "six colors" 100 400

@@ -34,12 +34,18 @@ pub fn block_of(masks: [Mask]) -> Block {
   rows.block(rows.all())
 }
 
-// Memory that grows by `step` megabytes each time that it's read.
-pub shared type FakeMemory { pub megabytes: Int = 0, pub step: Int = 0 }
+// Memory that grows by `step` megabytes each time that it's read. Besides that, `leftovers` are
+// resident, of which ten megabytes go back each time that they're asked after.
+pub shared type FakeMemory { pub megabytes: Int = 0, pub step: Int = 0, pub leftovers: Int = 0 }
 
 pub FakeMemory is Memory {
   fn resident(edit self) -> Int {
     @megabytes += @step
-    @megabytes * megabyte
+    (@megabytes + @leftovers) * megabyte
+  }
+
+  fn idle(edit self) -> Int {
+    @leftovers = max(@leftovers - 10, 0)
+    @leftovers * megabyte
   }
 }

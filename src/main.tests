@@ -346,3 +346,11 @@ test "a table that its limits stop says what's known, and that it isn't all prov
     }
   })
 }
+
+test "a table that memory stops says so" with scenarios, Memory = FakeMemory { megabytes: 999 } {
+  with_tool(() => {
+    run = run_command("trap --supplies")
+    expect run.exit_code == 0 and run.stdout.starts_with(run_command("trap").stdout)
+    expect run.stdout.ends_with("\ntable:    not all proved (stopped by --memory)\n")
+  })
+}

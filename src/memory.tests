@@ -31,3 +31,17 @@ test "after that they aren't, even if memory has been freed" {
   room.measure()
   expect not room.make(need(30, 10)) and room.cores == 4 and room.is_half_used()
 }
+
+test "leftovers are waited for only when a step doesn't fit, and don't count as used" {
+  var room = Room { limit: 100 * megabyte, cores: 4, has_leftovers: true }
+  Memory.leftovers = 80
+  room.measure()
+  expect room.make(need(4, 1)) and room.waited == 0s
+  expect room.make(need(30, 10)) and room.waited > 0s
+  expect room.cores == 4 and not room.is_half_used()
+}
+
+test "the wait ends even if the memory never goes back" {
+  Memory.leftovers = 1_000_000
+  expect wait_for_release(100 * megabyte) == max_release_wait
+}

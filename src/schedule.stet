@@ -38,7 +38,13 @@ const max_ration_work = 1 << 28
 
 pub type StateLimit = Int where 0 <= it <= 4_000_000_000
 
-pub data Limits { states: StateLimit, time: Duration, memory: Megabytes }
+// With `has_leftovers`, some of the memory may still be taken by what an earlier search has freed.
+pub data Limits {
+  states: StateLimit,
+  time: Duration,
+  memory: Megabytes,
+  has_leftovers: Bool = false,
+}
 
 type Budget {
   limits: Limits,
@@ -58,7 +64,7 @@ pub fn run(edit search: Search, limits: Limits) -> ignorable Bool {
     limits,
     started: Clock.monotonic(),
     max_batch,
-    room: Room.new(limits.memory),
+    room: Room.new(limits.memory, limits.has_leftovers),
   }
 
   // On a large map, even a narrow dive might not end before the time does.
@@ -125,7 +131,7 @@ fn raise_bound(edit search: Search, quota: Size, edit budget: Budget) {
 }
 
 fn Budget.is_spent(self) -> Bool {
-  @is_out_of_memory or Clock.monotonic() - @started >= @limits.time
+  @is_out_of_memory or Clock.monotonic() - @started - @room.waited >= @limits.time
 }
 
 // Returns how many states the next batch may have, which is 0 once a limit has been reached.
@@ -161,8 +167,10 @@ fn Budget.fit_batch(edit self, search: Search, depth: Size, limit: Rank, wanted:
 // The check always fits in half of the memory, so it can't stop the search too early.
 fn Budget.allows_ration_check(edit self, search: Search) -> Bool {
   if @is_spent() { return false }
+  need = ration.memory_need(search.expander.circuit)
   @room.measure()
-  @is_out_of_memory = not @room.has(ration.memory_need(search.expander.circuit))
+  @room.clear_for(need)
+  @is_out_of_memory = not @room.has(need)
   not @is_out_of_memory
 }
 

@@ -7,6 +7,7 @@ import ./circuit { scarce_supplies }
 import ./greedy { Greedy }
 import ./ladder { Ladder }
 import ./level { dye_count }
+import ./memory { megabyte, wait_for_release }
 import ./plan { Plan }
 import ./puzzle { Puzzle }
 import ./schedule { Limits }
@@ -31,7 +32,10 @@ pub type Survey {
 
 // `outcome` is that of the level as written.
 pub fn Survey.run(puzzle: Puzzle, outcome: Outcome, limits: Limits) -> Survey {
-  var survey = Survey.new(puzzle, limits)
+  // This comes before the clock starts, since it could take all of a short limit on time.
+  if outcome.is_out_of_memory { wait_for_release(limits.memory * megabyte) }
+
+  var survey = Survey.new(puzzle, Limits { ..limits, has_leftovers: true })
   survey.learn(puzzle, outcome.verdict)
   if not survey.is_settled() { survey.search_all() }
   survey

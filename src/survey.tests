@@ -1,5 +1,6 @@
-import ./helpers { puzzle_of }
+import ./helpers { FakeMemory, puzzle_of }
 import ./ladder { Row }
+import ./memory { Memory }
 import ./model { Recipe }
 import ./par { Par }
 
@@ -69,4 +70,14 @@ test "a supply that's too large for the mask stays unsettled, but the largest th
     Row { low: 3, high: 4, par: :undecided(10) },
     Row { low: 5, high: none, par: :shortest(10) },
   ]
+}
+
+test "memory that one search has finished with doesn't stop the next" with Memory = FakeMemory {} {
+  // The wait is longer than either a search's share of the time, or all of it.
+  (time, is_out_of_memory) = each((1s, false), (100ms, true))
+  puzzle = puzzle_of("dye b 3\nbAb.A\nBcCca\nBbbCb\n")
+  outcome = Outcome { ..outcome_of(puzzle, generous), is_out_of_memory }
+  Memory.leftovers = 95
+  survey = Survey.run(puzzle, outcome, Limits { ..generous, time, memory: 100 })
+  expect survey.is_settled() and not survey.is_out_of_memory
 }
