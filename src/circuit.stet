@@ -15,7 +15,7 @@ import ./lanes { Lanes, all_lanes, lane_count, no_lanes }
 import ./level { Dye, Supplies, dye_count }
 import ./mask { Mask, is_rising }
 import ./puzzle { Puzzle }
-import ./rules { dips_needed, is_beside, solves, touches_patch }
+import ./rules { dips_needed, dyes_all, is_beside, touches_patch }
 import ./standing { Standing, covering_wins, is_in, wins_by_move, wins_when_done }
 import ./state { State, in_lane, is_opened, is_set, top_run }
 

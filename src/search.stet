@@ -7,7 +7,7 @@
 part proofs/search
 
 import parallel
-import ./circuit { Circuit, solution_wins }
+import ./circuit { Circuit, solution_wins, solves_loosely }
 import ./dominance { Widths, has_all_of, sift }
 import ./expand { Expander, can_win, is_in_play }
 import ./family { Family, Rank, Selection, children_of, has_finisher, is_row_of, listed }
@@ -21,7 +21,6 @@ import ./packing { Rows }
 import ./puzzle { Puzzle }
 import ./ration { find_solution }
 import ./replay { is_played, played_is_patch, same_bits_are_played }
-import ./rules { solves }
 import ./standing { is_in, patch_grows, start_is_patch }
 import ./state {
   State, covering_state_wins, dips_are_enough, has_work, more_bits_cover, unmade_below,

@@ -1,5 +1,5 @@
 // Runs the search until it's over or reaches a limit, and says what's known about the par.
-import ./circuit { bits_needed }
+import ./circuit { bits_needed, solves_loosely }
 import ./footprint { flood_bytes }
 import ./game { is_solution }
 import ./level { Dye }
@@ -38,6 +38,11 @@ pub fn solve(puzzle: Puzzle, known: List<Dye>?, limits: Limits) -> Outcome {
   // Whatever a player does, they can't beat the verdict.
   claim every moves: List<Dye> {
     if solves(puzzle, moves) { result.verdict.allows(moves.size) }
+  }
+
+  // Nor could they with more of a dye that can't run out.
+  claim every moves: List<Dye> {
+    if solves_loosely(puzzle, moves) { result.verdict.allows(moves.size) }
   }
 
   claim if known is some(rival) {
@@ -102,7 +107,7 @@ pub fn Verdict.par(self) -> Par {
 
 fn search_for_par(puzzle: Puzzle, known: List<Dye>?, limits: Limits) -> Outcome {
   claim every moves: List<Dye> {
-    if solves(puzzle, moves) { result.verdict.allows(moves.size) }
+    if solves_loosely(puzzle, moves) { result.verdict.allows(moves.size) }
   }
 
   limit_cores(limits.memory, flood_bytes(bits_needed(puzzle)))
@@ -110,7 +115,7 @@ fn search_for_par(puzzle: Puzzle, known: List<Dye>?, limits: Limits) -> Outcome 
   is_out_of_memory = schedule.run(edit search, limits)
   verdict = verdict_on(search.best, search.front()?.bound)
   prove every moves: List<Dye> {
-    if solves(puzzle, moves) { verdict.allows(moves.size) }
+    if solves_loosely(puzzle, moves) { verdict.allows(moves.size) }
   } by {
     search_bounds(search, puzzle, moves)
   }

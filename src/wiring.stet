@@ -52,7 +52,31 @@ pub spec fn Circuit.is_wiring_of(self, puzzle: Puzzle) -> Bool {
 spec fn has_supplies(puzzle: Puzzle, colors: [Color]) -> Bool {
   every color in colors {
     if color.tokens is some(tokens) {
-      puzzle.supplies[color.dye] is some(supply) and supply == tokens.high - tokens.low
+      is_scarce(puzzle, color.dye)
+        and puzzle.supplies[color.dye] is some(supply)
+        and supply == tokens.high - tokens.low
+    }
+  }
+}
+
+// The supply is less than the dips that its color needs.
+pub spec fn is_scarce(puzzle: Puzzle, dye: Dye) -> Bool {
+  opaque
+
+  puzzle.regions.size > 0
+    and puzzle.supplies[dye] is some(supply)
+    and supply < puzzle.regions[1..].sum(region => if region.paint.dye == dye {
+      region.paint.dips
+    } else {
+      0
+    })
+}
+
+// The moves would be a solution if only the scarce dyes had limits, which is how the circuit plays.
+pub spec fn solves_loosely(puzzle: Puzzle, moves: [Dye]) -> Bool {
+  dyes_all(puzzle, moves) and every dye in 0..dye_count {
+    if is_scarce(puzzle, dye) and puzzle.supplies[dye] is some(supply) {
+      moves.count(move => move == dye) <= supply
     }
   }
 }
@@ -73,12 +97,18 @@ pub fn dips_of(puzzle: Puzzle, dye: Dye) -> Int {
 
 // Every useful move makes a dip, so a supply that's enough for all of them can't run out.
 fn token_count(puzzle: Puzzle, dye: Dye) -> Size? {
+  claim result == if is_scarce(puzzle, dye) { puzzle.supplies[dye] } else { none }
+
   supply = try puzzle.supplies[dye]
   if supply < dips_of(puzzle, dye) { supply } else { none }
 }
 
 // These are the supplies as the search has them, with no limit on a dye that can't run out.
 pub fn scarce_supplies(puzzle: Puzzle) -> Supplies {
+  claim every dye in 0..dye_count {
+    result[dye] == if is_scarce(puzzle, dye) { puzzle.supplies[dye] } else { none }
+  }
+
   var supplies = puzzle.supplies
   for dye in 0..dye_count { supplies[dye] = token_count(puzzle, dye) }
   supplies

@@ -128,7 +128,9 @@ proof fn survivor_leads_on(
 
 // No solution beats both the best so far and the lowest bound that's waiting, which is below it.
 pub proof fn search_bounds(search: Search, puzzle: Puzzle, moves: [Dye]) {
-  require search.is_complete(), search.expander.circuit.is_wiring_of(puzzle), solves(puzzle, moves)
+  require search.is_complete(),
+    search.expander.circuit.is_wiring_of(puzzle),
+    solves_loosely(puzzle, moves)
   claim (search.best is some(best) and best.size <= moves.size)
     or any bound: Size { bound <= moves.size and search.is_waiting(bound) }
   claim every bound: Size {

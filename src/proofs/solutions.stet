@@ -94,7 +94,7 @@ proof fn beside_is_opened(circuit: Circuit, puzzle: Puzzle, region: Int) {
 }
 
 proof fn rest_wins(circuit: Circuit, puzzle: Puzzle, standing: Standing, moves: [Dye], done: Int) {
-  require circuit.is_wiring_of(puzzle), solves(puzzle, moves), 0 <= done <= moves.size
+  require circuit.is_wiring_of(puzzle), solves_loosely(puzzle, moves), 0 <= done <= moves.size
   require keeps_up(circuit, puzzle, standing, moves[..done])
   decreases moves.size - done
   claim standing.wins_in(circuit, moves.size - done)
@@ -122,7 +122,7 @@ proof fn rest_wins(circuit: Circuit, puzzle: Puzzle, standing: Standing, moves: 
 }
 
 pub proof fn solution_wins(circuit: Circuit, puzzle: Puzzle, moves: [Dye]) {
-  require circuit.is_wiring_of(puzzle), solves(puzzle, moves)
+  require circuit.is_wiring_of(puzzle), solves_loosely(puzzle, moves)
   claim State.start(circuit).standing(circuit).wins_in(circuit, moves.size)
 
   start = State.start(circuit)
