@@ -2,9 +2,7 @@ import ./helpers { dyes, puzzle_of }
 
 const map = "bAb.A\nBcCca\nBbbCb\n"
 
-fn ladder_of_b(dye_lines: Str) -> Ladder {
-  Ladder.new(puzzle_of(map + dye_lines), 1) else panic("the map needs b")
-}
+fn ladder_of_b(puzzle: Puzzle) -> Ladder { Ladder.new(puzzle, 1) else panic("the map needs b") }
 
 fn supplies(dye_lines: Str) -> Supplies { puzzle_of(map + dye_lines).supplies }
 
@@ -15,7 +13,8 @@ test "a dye that only the start has, or that no region has, gets no ladder" {
 }
 
 test "a solution counts from the dye that it uses, and a bound up to the dye that was searched" {
-  var ladder = ladder_of_b("")
+  puzzle = puzzle_of(map)
+  var ladder = ladder_of_b(puzzle)
   ladder.learn(supplies("dye b 3"), :shortest(dyes("aacbccbcaaa")))
   expect ladder.rows() == [
     row(0, 0, :unsolvable),
@@ -31,13 +30,15 @@ test "a solution counts from the dye that it uses, and a bound up to the dye tha
 }
 
 test "a search with less of another dye gives its solution, but not its bound" {
-  var ladder = ladder_of_b("")
+  puzzle = puzzle_of(map)
+  var ladder = ladder_of_b(puzzle)
   ladder.learn(supplies("dye b 3\ndye c 4"), :shortest(dyes("aacbccbcaaa")))
   expect ladder.rows()[1..] == [row(1, 1, :undecided(0)), row(2, none, :best_found(11, 0))]
 }
 
 test "a search that used more of another dye gives its bound, but not its solution" {
-  var ladder = ladder_of_b("dye a 4")
+  puzzle = puzzle_of(map + "dye a 4")
+  var ladder = ladder_of_b(puzzle)
   ladder.learn(supplies("dye b 3"), :shortest(dyes("aacbccbcaaa")))
   expect ladder.rows()[1..] == [row(1, 3, :undecided(11)), row(4, none, :undecided(0))]
 }

@@ -36,28 +36,45 @@ table exit_code_of(verdict: Verdict) -> u8 {
 }
 
 fn main() -> u8 {
-  // What's printed is the report on what the solver and greedy play made of one puzzle.
+  // What's printed is the report, or the table for the same puzzle.
   claim before io.write_stdout(text) {
-    any Greedy.play(puzzle) returned greedy {
-      any solve(solved, known, _) returned outcome {
-        solved == puzzle and known == greedy.solution() and text == report(puzzle, outcome, greedy)
+    any report(puzzle, outcome, _) returned usual {
+      text == usual
+        or any Survey.run(_, _, _) returned survey {
+          survey.puzzle == puzzle and text == supply_table(outcome, survey)
+        }
+    }
+  }
+
+  // The report is on what the solver and greedy play made of one puzzle.
+  claim before report(puzzle, outcome, greedy) {
+    any Greedy.play(played) returned play {
+      any solve(solved, known, _) returned found {
+        played == puzzle
+          and solved == puzzle
+          and play == greedy
+          and found == outcome
+          and known == greedy.solution()
       }
     }
   }
 
   // That puzzle is the level that was read.
-  claim before solve(solved, _, _) {
+  claim before report(reported, _, _) {
     any Level.parse(_) returned level {
-      any Puzzle.collapse(collapsed) returned puzzle { collapsed == level and puzzle == solved }
+      any Puzzle.collapse(collapsed) returned puzzle { collapsed == level and puzzle == reported }
     }
   }
+
+  // The table can't change the report, since that's printed before any work on it begins.
+  claim before Survey.run(_, _, _) { io.write_stdout returned _ }
 
   // No time limit covers play outside the search, so only a level that fits is ever played.
   claim before game.Game.new(played) { bits_needed(played) <= max_bits }
 
-  // Only the solver can call a level unsolvable.
+  // Only the solver can call a level unsolvable, and only as it was written.
   claim if result == 1 {
-    any solve(_, _, _) returned outcome { outcome.verdict is :unsolvable }
+    any report(_, outcome, _) returned _ { outcome.verdict is :unsolvable }
   }
 
   options = cli.read<Options>("dyemap") catch e { return cli.report(e) }

@@ -1,17 +1,16 @@
 // Which supply of a dye to search next.
 import ./circuit { bits_needed }
 import ./ladder { Ladder }
-import ./puzzle { Puzzle }
 import ./solver { max_bits }
 
 // Each use of a scarce dye takes one of the mask's `spare_bits`. `tried` is for the current pass.
 pub type Plan { spare_bits: Int, given_up: Set<Size>, tried: Set<Size> = Set() }
 
 // The level's own rung has already had a search, with all of the limits to itself.
-pub fn Plan.new(puzzle: Puzzle, ladder: Ladder) -> Plan {
-  own: Size = min(puzzle.supplies[ladder.dye] else ladder.top(), ladder.top())
+pub fn Plan.new(ladder: Ladder) -> Plan {
+  own: Size = min(ladder.puzzle.supplies[ladder.dye] else ladder.top(), ladder.top())
   Plan {
-    spare_bits: max_bits - bits_needed(ladder.puzzle_at(puzzle, ladder.top())),
+    spare_bits: max_bits - bits_needed(ladder.puzzle_at(ladder.top())),
     given_up: Set.of([own]),
   }
 }

@@ -7,6 +7,14 @@ pub spec fn solves(puzzle: Puzzle, moves: [Dye]) -> Bool {
   is_within(puzzle.supplies, moves) and dyes_all(puzzle, moves)
 }
 
+// The moves would be a solution if the level had this supply of one dye, or no limit on it.
+pub spec fn solves_with(puzzle: Puzzle, dye: Dye, supply: Size?, moves: [Dye]) -> Bool {
+  dyes_all(puzzle, moves) and every each in 0..dye_count {
+    limit = if each == dye { supply } else { puzzle.supplies[each] }
+    if limit is some(most) { moves.count(move => move == each) <= most }
+  }
+}
+
 // No dye is played more often than the level allows.
 pub spec fn is_within(supplies: Supplies, moves: [Dye]) -> Bool {
   every dye in 0..dye_count {

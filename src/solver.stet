@@ -66,11 +66,18 @@ pub fn solve(puzzle: Puzzle, known: List<Dye>?, limits: Limits) -> Outcome {
 }
 
 // The verdict would still be true if a solution had this many moves.
-spec fn Verdict.allows(self, moves: Int) -> Bool {
+pub spec fn Verdict.allows(self, moves: Int) -> Bool {
   match self {
     :shortest(par) => par.size <= moves
     :best_found(_, at_least) | :undecided(at_least) => at_least <= moves
     :unsolvable => false
+  }
+}
+
+// This is what `solve` claims of its solution and its bound.
+pub spec fn Verdict.is_true_of(self, puzzle: Puzzle) -> Bool {
+  (if @solution() is some(moves) { solves(puzzle, moves) }) and every moves: List<Dye> {
+    if solves_loosely(puzzle, moves) { @allows(moves.size) }
   }
 }
 

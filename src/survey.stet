@@ -5,13 +5,14 @@
 // a hard supply can't starve the others. It's searched again in the next pass, with a larger share.
 import ./circuit { scarce_supplies }
 import ./greedy { Greedy }
-import ./ladder { Ladder }
-import ./level { dye_count }
+import ./ladder { Ladder, is_bound_on }
+import ./level { Dye, dye_count }
 import ./memory { megabyte, wait_for_release }
 import ./plan { Plan }
 import ./puzzle { Puzzle }
+import ./rules { dips_needed, dyes_all, touches_patch }
 import ./schedule { Limits }
-import ./solver { Outcome, Verdict, solve }
+import ./solver { Outcome, Verdict, check_size, solve }
 
 // At first, the limits are split into this many shares for each dye.
 const shares_per_dye = 8
@@ -29,9 +30,14 @@ pub type Survey {
   sifted: Int = 0,
   pub readonly is_out_of_memory: Bool = false,
 }
+  claim every ladder in @ladders { ladder.puzzle == @puzzle }
+  claim every method { @puzzle == old @puzzle }
 
 // `outcome` is that of the level as written.
 pub fn Survey.run(puzzle: Puzzle, outcome: Outcome, limits: Limits) -> Survey {
+  proved require outcome.verdict.is_true_of(puzzle)
+  claim result.puzzle == puzzle
+
   // This comes before the clock starts, since it could take all of a short limit on time.
   if outcome.is_out_of_memory { wait_for_release(limits.memory * megabyte) }
 
@@ -52,7 +58,7 @@ fn Survey.new(puzzle: Puzzle, limits: Limits) -> Survey {
 }
 
 fn Survey.search_all(edit self) {
-  var plans = @ladders.map(ladder => Plan.new(@puzzle, ladder))
+  var plans = @ladders.map(ladder => Plan.new(ladder))
 
   // Even with no states, a search has a bound, and sees if a dye can't get through its own walls.
   @pass(edit plans, Limits { ..@limits, states: 0 })
@@ -112,7 +118,8 @@ fn Survey.pass(edit self, edit plans: [Plan], share: Limits) -> ignorable Bool {
 }
 
 fn Survey.search(edit self, number: Size, rung: Size, limits: Limits) -> Outcome {
-  varied = @ladders[number].puzzle_at(@puzzle, rung)
+  varied = @ladders[number].puzzle_at(rung)
+  check_size(varied) catch _ { panic("a plan has only supplies that fit the mask") }
   outcome = solve(varied, Greedy.play(varied).solution(), limits)
   @learn(varied, outcome.verdict)
   @sifted += outcome.sifted
@@ -120,6 +127,27 @@ fn Survey.search(edit self, number: Size, rung: Size, limits: Limits) -> Outcome
 }
 
 fn Survey.learn(edit self, searched: Puzzle, verdict: Verdict) {
+  proved require searched.regions == @puzzle.regions, verdict.is_true_of(searched)
+
   supplies = scarce_supplies(searched)
+  prove every moves: List<Dye> { dyes_all(searched, moves) == dyes_all(@puzzle, moves) } by {
+    supplies_change_no_dip(searched, @puzzle, moves)
+  }
+
   for edit ladder in @ladders { ladder.learn(supplies, verdict) }
+}
+
+proof fn supplies_change_no_dip(one: Puzzle, other: Puzzle, moves: [Dye]) {
+  require one.regions == other.regions
+  claim every region in 0..one.regions.size {
+    dips_needed(one, moves, region) == dips_needed(other, moves, region)
+  }
+
+  if moves.size > 0 {
+    earlier = moves[..moves.size - 1]
+    supplies_change_no_dip(one, other, earlier)
+    prove every region in 0..one.regions.size {
+      touches_patch(one, earlier, region) == touches_patch(other, earlier, region)
+    }
+  }
 }
