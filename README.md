@@ -32,6 +32,24 @@ A run gives the same answer every time, on any number of cores, unless it's stop
 | 3 | The output couldn't be written |
 | 4 | The search reached a limit before it found any solution |
 
+## Choosing a supply
+`--supplies` prints the usual report, and then what each dye's supply does to the par. Each dye's rows change that dye alone, with the other supplies as the level has them. So after you change one supply, run it again before you change another.
+
+    $ printf 'dye b 3\nbAb.A\nBcCca\nBbbCb\n' | tmp/main --supplies | tail -n 9
+    uses:     a 5, b 2, c 4
+    dye a:    0 to 2: none (there isn't enough dye for any solution)
+              3 to 4: 12 (proved shortest)
+              5 or more: 11 (proved shortest) <- this level
+    dye b:    0 to 1: none (there isn't enough dye for any solution)
+              2 to 3: 11 (proved shortest) <- this level
+              4 or more: 10 (proved shortest)
+    dye c:    0 to 2: none (there isn't enough dye for any solution)
+              3 or more: 11 (proved shortest) <- this level
+
+`uses:` counts the dyes in the printed solution. Every dye that some region needs is listed, even on an unsolvable level, and "or more" includes having no limit. The exit code is that of the level as written.
+
+The table gets `--time` and `--states` once more, for all of its searches together, and `--memory` is for the whole run. A row that they leave unsettled says "best found" or "unknown", and so may one whose supply would make the level too large for the mask. The last line is then `table:    not all proved`, followed by ` (stopped by --memory)` if memory stopped any of the table's searches. The marked row may know more than the `par:` line. The table is the same on every run, unless the clock or memory stopped a search.
+
 ## Writing a level
     # A comment
     start 1 2    # The row and column where the patch starts. By default, the first colored cell.
@@ -51,6 +69,7 @@ A `#` starts a comment when it stands alone, with white space or the line's edge
 - **The bound.** An easier game, where one move can dip every color, says how many moves a state needs at least (src/flood.stet, with its dips in src/tide.stet). The search sharpens that as it runs, by playing out some of that game's endings in full, and learning why they fail (src/tutor.stet).
 - **Scarce dyes.** While it has no solution, the search also tries just the orders of the scarce dyes, with the others spreading freely in between (src/ration.stet). With up to about a dozen scarce uses, that soon finds a solution or shows that there's none. With many more, the answer may stay "unknown". Until a dive beats it, such a solution may be two or three times as long as the shortest.
 - **Memory.** Before each batch, the search measures its resident memory (src/memory.stet), and works out how much more that batch could take (src/footprint.stet).
+- **The table.** More dye never hurts, so one search's solution and bound count for many supplies, of every dye (src/ladder.stet). The dyes take turns to search a supply that's still open (src/plan.stet), each with a share of the limits (src/survey.stet). A table for 20 by 20 in six colors takes 0.1 to 0.3 s, or far longer if every dye is scarce.
 
 These are maps of random noise in six colors, on four cores with AVX-512. Maps of one size vary a lot. `levels/pack.sh FOLDER` writes a pack of twelve: four plain ones, and eight smaller ones with two-dip cells, half of which have two scarce dyes. A pack's time is for all twelve, and its memory is for the largest.
 
@@ -77,6 +96,9 @@ The proofs hold for every level and every limit, on any run that ends without a 
 - A level with a stray `#`, or a gap between its rows, is refused.
 - The regions are the map's connected areas of one symbol, and two are neighbors exactly when they share an edge.
 - The par is worded from the verdict on the level that was read, and gives that verdict's number of moves and its "at least". It ends in "(proved shortest)" exactly when that's the verdict.
+- Each supply of a listed dye is in exactly one row of the table, and that row is true of it: its par can be played on that much dye, nobody can beat a proved par or an "at least", and "none" means that nobody can solve it (`Ladder.rows`, in src/ladder.stet).
+- With more of a dye, neither a row's par nor its "at least" ever rises, "none" follows only "none", and "unknown" never follows a par. A par that meets its "at least" is proved.
+- The level's own report is printed before any work on the table begins.
 
 **Checked on every run.** The referee, which uses none of the bitmasks, replays the solution, and the program panics if it isn't one. So it's proved that the solver never gives a wrong solution, but only tested that the search finds a right one.
 
@@ -84,6 +106,8 @@ The proofs hold for every level and every limit, on any run that ends without a 
 - The rest of reading a level's text, including that a good level is accepted and which line a mistake is on, when a cell is cut off, the counts of cells and states, spelling the moves as letters, the rest of the report's words and numbers, putting its lines together, and the exit codes.
 - That the search ends, doesn't panic and keeps to its limits. A search that did nothing, and said "best found", would meet the claims.
 - That a run keeps within `--memory`, and isn't stopped before half of it. What a batch could take is an estimate with a margin. `slow/memory.sh tmp/main` measures the real peak on levels of many shapes, and has to be run by hand.
+- The table's wording and layout, its `uses:` line, which dyes it lists and which row it marks, and that this row knows as much as the `par:` line.
+- That the table's searches settle the rows, share their limits and keep to them, and aren't stopped by each other's freed memory. A table that said "unknown" everywhere would meet the claims. `slow/memory.sh tmp/main --supplies` measures their memory.
 - That the bound, the hurdles, dominance and the checks on scarce dyes rule out enough to be of use.
 - Which dye greedy play picks, and that it's stuck only when no dye that's left would help.
 
@@ -94,5 +118,7 @@ The tests also check the verdicts without relying on the proofs or on src/rules.
 | Up to 6 by 6 | A slow model that plays cell by cell and tries every move (src/model.tests) |
 | Up to 32 by 32, some unsolvable, and small ones padded to 2,048 dips | A plain solver with no dominance or hurdles (src/reference.tests) |
 | Up to 56 by 56 | The verdicts of the program before it was tuned (test/verdicts.sh) |
+
+The table is compared with that slow model on maps of up to 5 by 5, and with reruns of the program at 20 by 20 (test/supplies.sh).
 
 To follow the proof, start with `Search.is_complete` in src/search.stet. src/standing.stet and src/state.stet have the reasons why a move may be skipped, and src/proofs/ has the longer lemmas. `stet doc FILE --code` prints a file without its proofs.
