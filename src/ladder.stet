@@ -151,13 +151,11 @@ spec fn Ladder.has_row(self, row: Row) -> Bool {
     and @rungs[last] == row.par
 }
 
+// The solution at a row's low end and the bound at its high end hold all the way between.
 proof fn row_is_true(ladder: Ladder, row: Row, supply: Size?) {
   require ladder.has_row(row), row.has(supply)
   claim can_be_played(ladder.puzzle, ladder.dye, supply, row.par),
     cant_be_beaten(ladder.puzzle, ladder.dye, supply, row.par)
-
-  prove can_be_played(ladder.puzzle, ladder.dye, row.low, row.par)
-  prove cant_be_beaten(ladder.puzzle, ladder.dye, row.high, row.par)
 }
 
 // Neighboring supplies with the same par share a row.

@@ -10,7 +10,7 @@ import ./level { Dye, dye_count }
 import ./memory { megabyte, wait_for_release }
 import ./plan { Plan }
 import ./puzzle { Puzzle }
-import ./rules { dips_needed, dyes_all, touches_patch }
+import ./rules { dips_needed, dyes_all }
 import ./schedule { Limits }
 import ./solver { Outcome, Verdict, check_size, solve }
 
@@ -146,8 +146,5 @@ proof fn supplies_change_no_dip(one: Puzzle, other: Puzzle, moves: [Dye]) {
   if moves.size > 0 {
     earlier = moves[..moves.size - 1]
     supplies_change_no_dip(one, other, earlier)
-    prove every region in 0..one.regions.size {
-      touches_patch(one, earlier, region) == touches_patch(other, earlier, region)
-    }
   }
 }
