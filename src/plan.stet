@@ -3,15 +3,17 @@ import ./circuit { bits_needed }
 import ./ladder { Ladder }
 import ./solver { max_bits }
 
-// Each use of a scarce dye takes one of the mask's `spare_bits`. `tried` is for the current pass.
-pub type Plan { spare_bits: Int, given_up: Set<Size>, tried: Set<Size> = Set() }
+pub type Plan {
+  spare_bits: Int,  // Each use of a scarce dye takes one of these from the mask.
+  own: Size,        // The level's own rung has had its search, with all of the limits.
+  given_up: Set<Size> = Set(),
+  tried: Set<Size> = Set(),  // These have had their turn in the current pass.
+}
 
-// The level's own rung has already had a search, with all of the limits to itself.
 pub fn Plan.new(ladder: Ladder) -> Plan {
-  own: Size = min(ladder.puzzle.supplies[ladder.dye] else ladder.top(), ladder.top())
   Plan {
     spare_bits: max_bits - bits_needed(ladder.puzzle_at(ladder.top())),
-    given_up: Set.of([own]),
+    own: min(ladder.puzzle.supplies[ladder.dye] else ladder.top(), ladder.top()),
   }
 }
 
@@ -42,13 +44,14 @@ pub fn Plan.next(edit self, ladder: Ladder, is_glance: Bool) -> Size? {
 }
 
 // Returns the unsettled rungs that are worth a search. More dye than the best solution uses is much
-// like having no limit, so a rung with that much has to wait until it's the lowest.
+// like having no limit, so a rung with that much has to wait until those below are settled.
 pub fn Plan.open_rungs(self, ladder: Ladder) -> List<Size> {
   best = ladder.rungs[ladder.top()].moves()
-  var open = List<Size>()
+  var open = List<Size>(), is_lowest = true
   for rung in 1..ladder.rungs.size {
-    if ladder.rungs[rung].is_settled() or @given_up.has(rung) { continue }
-    is_telling = open.is_empty() or ladder.rungs[rung - 1].moves() != best
+    if ladder.rungs[rung].is_settled() or rung == @own { continue }
+    is_telling = replace(edit is_lowest, false) or ladder.rungs[rung - 1].moves() != best
+    if @given_up.has(rung) { continue }
     if rung == ladder.top() or (is_telling and rung <= @spare_bits) { open.push(rung) }
   }
 
