@@ -1,7 +1,7 @@
 # Notes
 
 ## Open questions
-None.
+- Should `--known` moves that dye the whole map, but use more of a dye than the level provides, be refused? The ticket counts any moves that dye the map as a solution, and doesn't list this mistake. But printing them would break rule 2, and a report that ignored them could break rule 11. So they're refused like the other mistakes, with exit code 2 and a message that gives the first move with no dye left.
 
 ## Rules that must always hold
 1. The solution that I'm given dyes the whole map, in as many moves as the par.
@@ -14,6 +14,7 @@ None.
 8. A run keeps within `--memory`, and one that it stops still gives me the best solution that it found.
 9. Every row of the `--supplies` table is true of every supply in its range: its par can be played on that much dye, nobody can beat a proved par or an "at least", and "none" means that nobody can solve it.
 10. Asking for the table never changes my level's own report, or takes the run past `--memory`.
+11. Whenever I get a report, its par is no longer than the moves that I gave with `--known`, whatever stopped the search. They're the solution that's printed, unless that's shorter.
 
 ## Other rules
 - A dip doesn't spread. A move dips only the regions that touched the patch as it began. So where a plain region lies behind a two-dip region of its own color, or the other way round, the far one takes another move.
@@ -40,3 +41,7 @@ None.
 - The table doesn't search the level as written again, or a supply that memory has stopped. Their rows can still learn from other searches.
 - A supply of 0 is "none" without a search. With `--states 0` the table still has what can be seen from the start of a game, but with `--time 0s` it searches nothing. A row that nothing bounds says "at least 0".
 - Freed memory takes about a second to go back to the system, and a search of the table waits for that before it's stopped by memory. The wait counts against the table's `--time`, except for the one that follows a usual search that memory stopped.
+- Only one mistake in `--known` is reported, and only if the level has none. A wrong character comes first, then a move that dips nothing, then cells that are left, and then a dye that has run out.
+- A move that only gives a region its first dip does dip something. A letter that isn't on the map doesn't.
+- If `--known` is given twice, the last one counts, as with any option.
+- The search starts from the shorter of my moves and greedy play's solution, so the counts of states, and what a stopped search has found, can differ from a run without them. The table learns from the report's solution, and not from moves of mine that were beaten.
