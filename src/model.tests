@@ -69,6 +69,23 @@ pub fn Model.is_solution(self, moves: [u8]) -> Bool {
   @can_afford(moves) and @cells_left(moves) == 0
 }
 
+// Returns whether the letter would dip any cell, if it were played after the moves.
+pub fn Model.can_dip(self, moves: [u8], letter: u8) -> Bool {
+  dips = @dips_after(moves)
+  @play(dips, letter) != dips
+}
+
+// Returns moves that dye the whole map, and each dip something. It doesn't look at the supplies.
+pub fn Model.random_play(self, edit rng: random.Rng) -> List<u8> {
+  var moves = List<u8>()
+  while @cells_left(moves) > 0 {
+    letter = rng.choice(@symbols()) else panic("a map has cells")
+    if @can_dip(moves, letter.lower_ascii()) { moves.push(letter.lower_ascii()) }
+  }
+
+  moves
+}
+
 // Returns the length of a shortest solution, by trying every move that changes anything.
 pub fn Model.shortest(self) -> Int? {
   letters = Set.of(@symbols().map(symbol => symbol.lower_ascii()))
