@@ -18,6 +18,12 @@ pub fn read_solution(puzzle: Puzzle, text: Str) -> List<Dye> {
   moves
 }
 
+// The designer's own solution wins a tie.
+pub fn shorter_of(given: List<Dye>?, other: List<Dye>?) -> List<Dye>? {
+  own = given else return other
+  if other is some(moves) and moves.size < own.size { moves } else { own }
+}
+
 fn parse_moves(text: Str) -> List<Dye> {
   var moves = List<Dye>()
   for symbol in text.bytes {

@@ -1,4 +1,4 @@
-// dyemap [LEVEL] [--states N] [--time DURATION] [--memory N] [--supplies]
+// dyemap [LEVEL] [--states N] [--time DURATION] [--memory N] [--supplies] [--known MOVES]
 //
 // Reads a region-dyeing puzzle, and prints its par, a solution and how greedy play does.
 import cli
@@ -7,7 +7,8 @@ import system
 import ./circuit { bits_needed }
 import ./game
 import ./greedy { Greedy }
-import ./level { Level, ParseError }
+import ./known { Mistake, read_solution, shorter_of }
+import ./level { Dye, Level, ParseError, letter }
 import ./memory { Megabytes }
 import ./puzzle { Puzzle }
 import ./report { report, supply_table }
@@ -22,9 +23,10 @@ data Options {
   time: Duration = 30s,              // stop after searching for this long
   memory: Megabytes = 1000,          // stop before taking more than this many megabytes
   supplies: Bool,                    // also show what each dye's supply does to the par
+  known: Text?,                      // start from this solution, such as "g r g b"
 }
 
-Options is cli.Cli { level as "LEVEL" }
+Options is cli.Cli { level as "LEVEL", known as "--known MOVES" }
 
 const bad_input: u8 = 2
 const output_lost: u8 = 3
@@ -91,9 +93,16 @@ fn main() -> u8 {
     return complain(bad_input, "the level needs {large.bits} bits, and a mask holds {max_bits}")
   }
 
+  var given: List<Dye>? = none
+  if options.known is some(text) {
+    given = read_solution(puzzle, text) catch mistake {
+      return complain(bad_input, "--known: {describe_mistake(mistake)}")
+    }
+  }
+
   greedy = Greedy.play(puzzle)
   limits = Limits { states: options.states, time: options.time, memory: options.memory }
-  outcome = solve(puzzle, greedy.solution(), limits)
+  outcome = solve(puzzle, shorter_of(given, greedy.solution()), limits)
   {
     io.write_stdout(report(puzzle, outcome, greedy))
     if options.supplies {
@@ -109,6 +118,15 @@ fn main() -> u8 {
 fn describe(error: ParseError) -> Text {
   line = error.line else return error.problem.message
   "line {line}: {error.problem.message}"
+}
+
+fn describe_mistake(mistake: Mistake) -> Text {
+  match mistake {
+    :bad_character => "the moves may only have the letters a to z, and spaces"
+    :dips_nothing(move) => "move {move} dips no region"
+    :unfinished(cells) => "the moves end with {cells.with_noun("cell", "cells")} left"
+    :out_of_dye(move, dye) => "move {move} uses more of dye {letter(dye)} than the level provides"
+  }
 }
 
 // Prints the message on standard error, and returns the exit code.

@@ -1,4 +1,5 @@
 // These tests run the real main on a simulated machine.
+import random
 import server/scenarios { CommandResult, run_command, start_command }
 import ./helpers { FakeMemory }
 import ./memory { Memory }
@@ -6,6 +7,20 @@ import ./model { Recipe }
 
 // Greedy play takes the two b cells first, and has to come back for the third.
 const trap = "bbacb\nstart 1 3\n"
+
+const keep = """
+  start 1 1
+  dye r 3
+
+  ygrrbyg..
+  rbgyrgbr.
+  gyBBBBygb
+  brBrgBrry
+  ygByrBgbg
+  rbBBBBybr
+  .gyrgbrgy
+  ..rbyygrb
+  """
 
 fn with_tool(scene: fn()) {
   scenarios.run(main, autostart: false, files: [("trap", trap)], scene)
@@ -222,19 +237,6 @@ test "--supplies shows the par at every supply of each dye" with scenarios {
 }
 
 test "a dye's rows may reach far below what the solution uses" with scenarios {
-  input = """
-    start 1 1
-    dye r 3
-
-    ygrrbyg..
-    rbgyrgbr.
-    gyBBBBygb
-    brBrgBrry
-    ygByrBgbg
-    rbBBBBybr
-    .gyrgbrgy
-    ..rbyygrb
-    """
   expected = """
     map:      66 cells in 51 regions
     par:      12 (proved shortest)
@@ -252,7 +254,7 @@ test "a dye's rows may reach far below what the solution uses" with scenarios {
     dye y:    0: none (there isn't enough dye for any solution)
               1 or more: 12 (proved shortest) <- this level
     """
-  check_table(input, 0, expected)
+  check_table(keep, 0, expected)
 }
 
 test "an unsolvable level's table says which dye to add" with scenarios {
@@ -352,5 +354,136 @@ test "a table that memory stops says so" with scenarios, Memory = FakeMemory { m
     run = run_command("trap --supplies")
     expect run.exit_code == 0 and run.stdout.starts_with(run_command("trap").stdout)
     expect run.stdout.ends_with("\ntable:    not all proved (stopped by --memory)\n")
+  })
+}
+
+fn check_known(arguments: Str, input: Str, expected: Str) {
+  with_tool(() => {
+    expect run_command("--known {arguments}", input: input) == printed(0, expected)
+  })
+}
+
+test "--known gives a par before the search has begun" with scenarios {
+  expected = """
+    map:      66 cells in 51 regions
+    par:      12 (best found; the shortest is at least 11)
+    solution: g r g b b y r g y b g r
+    greedy:   stuck after 15 moves, with 1 cell left
+              g r b y g b b r y g b r y g b
+    search:   0 states sifted, 0 dropped as surpassed
+    """
+  moves = each("'g r g b b y r g y b g r'", "grgbbyrgybgr")
+  check_known("{moves} {each("--states 0", "--time 0s")}", keep, expected)
+}
+
+test "known moves can be proved shortest, and greedy play is measured against them" with scenarios {
+  expected = """
+    map:      12 cells in 9 regions
+    par:      7 (proved shortest)
+    solution: a c b a c a c
+    greedy:   8 moves, 1 over par (+14%)
+              a c a b a a c c
+    search:   0 states sifted, 0 dropped as surpassed
+    """
+  check_known("acbacac", "bAbA\naaca\nbccC\n", expected)
+}
+
+test "known moves win a tie with greedy play" with scenarios {
+  expected = """
+    map:      12 cells in 9 regions
+    par:      7 (best found; the shortest is at least 6)
+    solution: a a a b b b c
+    greedy:   7 moves, which matches par
+              a c b b c a a
+    search:   0 states sifted, 0 dropped as surpassed
+    """
+  check_known("'a a a b b b c' --states 0", "baaa\nBcAb\nbcbc\n", expected)
+}
+
+test "known moves give way to greedy play's, if those are fewer" with scenarios {
+  expected = """
+    map:      12 cells in 9 regions
+    par:      7 (best found; the shortest is at least 6)
+    solution: a c b b c a a
+    greedy:   7 moves, which matches par
+              a c b b c a a
+    search:   0 states sifted, 0 dropped as surpassed
+    """
+  check_known("'a a b b b a b c' --states 0", "baaa\nBcAb\nbcbc\n", expected)
+}
+
+test "the table goes on from a report with known moves" with scenarios {
+  expected = """
+    map:      12 cells in 9 regions
+    par:      6 (proved shortest)
+    solution: a a b a c b
+    greedy:   7 moves, 1 over par (+17%)
+              a c b b c a a
+    search:   0 states sifted, 0 dropped as surpassed
+    uses:     a 3, b 2, c 1
+    dye a:    0 to 1: none (there isn't enough dye for any solution)
+              2: 7 (proved shortest)
+              3 or more: 6 (proved shortest) <- this level
+    dye b:    0 to 1: none (there isn't enough dye for any solution)
+              2 or more: 6 (proved shortest) <- this level
+    dye c:    0: none (there isn't enough dye for any solution)
+              1 or more: 6 (proved shortest) <- this level
+    """
+  check_known("'a a b a c b' --supplies", "baaa\nBcAb\nbcbc\n", expected)
+}
+
+test "no moves solve a map that's already one color" with scenarios {
+  with_tool(() => {
+    expect run_command("--known ''", input: "A") == run_command("", input: "A")
+  })
+}
+
+test "a mistake in the known moves is refused" with scenarios {
+  (moves, input, message) = each(
+    ("G b", "rGb\n", "the moves may only have the letters a to z, and spaces"),
+    ("g b g", "rgb\n", "move 3 dips no region"),
+    ("g", "rGGb\n", "the moves end with 3 cells left"),
+    ("", "rg\n", "the moves end with 1 cell left"),
+    ("b c b", "{trap}dye b 1", "move 3 uses more of dye b than the level provides"),
+    ("b c b", "abcb\ndye c 0", "move 2 uses more of dye c than the level provides"),
+  )
+
+  with_tool(() => {
+    expect run_command("--known '{moves}' {each("", "--supplies")}", input: input)
+      == refusal("--known: {message}")
+  })
+}
+
+test "known moves are kept when memory stops the search"
+    with scenarios, Memory = FakeMemory { megabytes: 999 } {
+  with_tool(() => {
+    run = run_command("--known grgbbyrgybgr", input: keep)
+    expect run.exit_code == 0 and run.stdout.ends_with(" (stopped by --memory)\n")
+    expect entry(run.stdout, "solution:") == "g r g b b y r g y b g r"
+  })
+}
+
+test "only a shorter solution replaces the known moves, wherever the search is stopped" (
+  recipe: Recipe,
+  seed: u32,
+) with scenarios {
+  model = recipe.model()
+  var rng = random.new(seed)
+  known = model.random_play(edit rng).utf8_lossy()
+  with_tool(() => {
+    for states in [0, 3, 1_000_000] {
+      run = run_command("--known '{known}' --states {states}", input: model.text())
+      if not model.can_afford(known) {
+        expect run.exit_code == 2 and run.stdout.is_empty() and run.stderr.contains("--known")
+        continue
+      }
+
+      moves = (entry(run.stdout, "solution:") else "").replace(" ", "")
+      par = entry(run.stdout, "par:") else ""
+      expect run.exit_code == 0 and par.starts_with("{moves.size} (") and model.is_solution(moves)
+      expect moves == known or moves.size < known.size
+      expect par.ends_with("(proved shortest)") or states < 1_000_000
+      if par.ends_with("(proved shortest)") { expect model.shortest() == moves.size }
+    }
   })
 }
