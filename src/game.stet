@@ -96,8 +96,22 @@ pub fn Game.play(edit self, dye: Dye) {
 
 // Returns what each dye would do if it were played next.
 pub fn Game.gains(self) -> [Gain; dye_count] {
+  claim every dye in 0..dye_count {
+    (result[dye].dipped != 0) == any region in 0..@puzzle.regions.size {
+      @puzzle.regions[region].paint.dye == dye
+        and dips_needed(@puzzle, @moves, region) > 0
+        and touches_patch(@puzzle, @moves, region)
+    }
+  }
+
   var gains = [Gain {}; dye_count]
-  for number in @border {
+  for at, number in @border {
+    invariant every dye in 0..dye_count {
+      gains[dye].dipped >= 0
+        and (gains[dye].dipped != 0)
+          == any done in @border[..at] { @puzzle.regions[done].paint.dye == dye }
+    }
+
     region = @puzzle.regions[number]
     edit gain = gains[region.paint.dye]
     gain.dipped += region.cell_count

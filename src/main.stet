@@ -7,11 +7,12 @@ import system
 import ./circuit { bits_needed }
 import ./game
 import ./greedy { Greedy }
-import ./known { Mistake, read_solution, shorter_of }
+import ./known { Mistake, moves_in, read_solution, shorter_of }
 import ./level { Dye, Level, ParseError, letter }
 import ./memory { Megabytes }
 import ./puzzle { Puzzle }
 import ./report { report, supply_table }
+import ./rules { solves }
 import ./schedule { Limits, StateLimit }
 import ./solver { Verdict, check_size, max_bits, solve }
 import ./survey { Survey }
@@ -51,12 +52,35 @@ fn main() -> u8 {
   // The report is on what the solver and greedy play made of one puzzle.
   claim before report(puzzle, outcome, greedy) {
     any Greedy.play(played) returned play {
-      any solve(solved, known, _) returned found {
-        played == puzzle
-          and solved == puzzle
-          and play == greedy
-          and found == outcome
-          and known == greedy.solution()
+      any solve(solved, _, _) returned found {
+        played == puzzle and solved == puzzle and play == greedy and found == outcome
+      }
+    }
+  }
+
+  // The search starts from greedy play's solution, or from given moves that are no longer.
+  claim before report(_, outcome, greedy) {
+    any cli.read<Options> returned options {
+      any solve(_, start, _) returned found {
+        found == outcome
+          and (start == greedy.solution()
+            or (options.known is some(text)
+              and start is some(moves)
+              and moves == moves_in(text.bytes)))
+          and if greedy.solution() is some(rival) {
+            start is some(moves) and moves.size <= rival.size
+          }
+      }
+    }
+  }
+
+  // Whatever stopped the search, a report has the given moves, or else a shorter solution.
+  claim before report(puzzle, outcome, _) {
+    any cli.read<Options> returned options {
+      if options.known is some(text) {
+        solves(puzzle, moves_in(text.bytes))
+          and outcome.verdict.solution() is some(moves)
+          and (moves == moves_in(text.bytes) or moves.size < moves_in(text.bytes).size)
       }
     }
   }

@@ -26,6 +26,15 @@ pub spec fn dyes_all(puzzle: Puzzle, moves: [Dye]) -> Bool {
   every region in 0..puzzle.regions.size { dips_needed(puzzle, moves, region) == 0 }
 }
 
+// The move at this position dips some region.
+pub spec fn dips_something(puzzle: Puzzle, moves: [Dye], at: Int) -> Bool {
+  require 0 <= at < moves.size
+
+  any region in 0..puzzle.regions.size {
+    dips_needed(puzzle, moves[..at + 1], region) < dips_needed(puzzle, moves[..at], region)
+  }
+}
+
 // How many dips a region still needs after the moves. It's part of the patch when it needs none.
 pub spec fn dips_needed(puzzle: Puzzle, moves: [Dye], region: Int) -> Int {
   require 0 <= region < puzzle.regions.size

@@ -49,7 +49,7 @@ pub type Search {
   claim are_layers(@expander.circuit, @layers, to_beat(@expander.circuit, @best))
   claim every method {
     @expander == old @expander
-      and is_no_longer(@best, old @best)
+      and is_kept_or_beaten(@best, old @best)
       and @to_beat() <= (old self).to_beat()
   }
   claim every pub method { @follows(old self) }
@@ -70,18 +70,20 @@ pub spec fn Search.is_complete(self) -> Bool {
 // It's the same search, and has lost nothing since.
 pub spec fn Search.follows(self, earlier: Search) -> Bool {
   @expander == earlier.expander
-    and is_no_longer(@best, earlier.best)
+    and is_kept_or_beaten(@best, earlier.best)
     and if earlier.is_complete() { @is_complete() }
 }
 
-// A solution is only ever replaced by one that's at least as short.
-pub spec fn is_no_longer(new: List<Dye>?, earlier: List<Dye>?) -> Bool {
-  if earlier is some(moves) { new is some(shorter) and shorter.size <= moves.size }
+// A solution is only ever replaced by a shorter one.
+pub spec fn is_kept_or_beaten(new: List<Dye>?, earlier: List<Dye>?) -> Bool {
+  if earlier is some(moves) {
+    new is some(best) and (best == moves or best.size < moves.size)
+  }
 }
 
 // `known` is a solution to beat, if there is one.
 pub fn Search.new(puzzle: Puzzle, take known: List<Dye>?) -> Search {
-  claim is_no_longer(result.best, known),
+  claim is_kept_or_beaten(result.best, known),
     result.expander.circuit.is_wiring_of(puzzle),
     result.is_complete()
 

@@ -45,8 +45,9 @@ pub fn solve(puzzle: Puzzle, known: List<Dye>?, limits: Limits) -> Outcome {
     if solves_loosely(puzzle, moves) { result.verdict.allows(moves.size) }
   }
 
+  // The known solution stands, unless the search has a shorter one.
   claim if known is some(rival) {
-    result.verdict.solution() is some(moves) and moves.size <= rival.size
+    result.verdict.solution() is some(moves) and (moves == rival or moves.size < rival.size)
   }
 
   claim schedule.run.calls.size == 1
