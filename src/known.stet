@@ -56,9 +56,7 @@ fn parse_moves(text: Str) -> List<Dye> {
   claim if succeeds { result == moves_in(text.bytes) }
 
   var moves = List<Dye>()
-  for at, symbol in text.bytes {
-    invariant moves == moves_in(text.bytes[..at])
-
+  for symbol in text.bytes {
     match symbol {
       'a'..='z' => moves.push(Int(symbol - 'a'))
       ' ' => {}
