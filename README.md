@@ -32,6 +32,19 @@ A run gives the same answer every time, on any number of cores, unless it's stop
 | 3 | The output couldn't be written |
 | 4 | The search reached a limit before it found any solution |
 
+## Starting from a solution
+`--known MOVES` hands back a solution that you already have. The moves are small letters, as on the `solution:` line, and spaces are ignored. However soon the search stops, they're the solution that's printed, unless greedy play or the search has a shorter one.
+
+    $ tmp/main levels/keep.txt --states 0 --known "g r g b b y r g y b g r" | head -n 3
+    map:      66 cells in 51 regions
+    par:      12 (best found; the shortest is at least 11)
+    solution: g r g b b y r g y b g r
+
+Each move has to dip some region, and together they have to dye the whole map, on the dye that the level provides. Otherwise there's no report, and the exit code is 2.
+
+    $ tmp/main levels/keep.txt --known "g r g b b y r g y b g r g"
+    dyemap: --known: move 13 dips no region
+
 ## Choosing a supply
 `--supplies` prints the usual report, and then what each dye's supply does to the par. Each dye's rows change that dye alone, with the other supplies as the level has them. So after you change one supply, run it again before you change another.
 
@@ -93,6 +106,7 @@ The proofs hold for every level and every limit, on any run that ends without a 
 - The referee accepts exactly the moves that dye the whole map and stay within the supplies.
 - Greedy play stays within the supplies, and has no cells left exactly when it has dyed the whole map. The par is then no longer than its moves.
 - Whatever stops the search, the verdict has the best solution that it holds.
+- Moves given with `--known` are accepted exactly when they're small letters and spaces, each dips some region, and they dye the whole map within the supplies. Whatever stops the search, the verdict in a report then has those very moves, or a shorter solution.
 - A level with a stray `#`, or a gap between its rows, is refused.
 - The regions are the map's connected areas of one symbol, and two are neighbors exactly when they share an edge.
 - The par is worded from the verdict on the level that was read, and gives that verdict's number of moves and its "at least". It ends in "(proved shortest)" exactly when that's the verdict.
@@ -104,6 +118,7 @@ The proofs hold for every level and every limit, on any run that ends without a 
 
 **Only tested.**
 - The rest of reading a level's text, including that a good level is accepted and which line a mistake is on, when a cell is cut off, the counts of cells and states, spelling the moves as letters, the rest of the report's words and numbers, putting its lines together, and the exit codes.
+- Which mistake in `--known` is reported, and its move or count of cells.
 - That the search ends, doesn't panic and keeps to its limits. A search that did nothing, and said "best found", would meet the claims.
 - That a run keeps within `--memory`, and isn't stopped before half of it. What a batch could take is an estimate with a margin. `slow/memory.sh tmp/main` measures the real peak on levels of many shapes, and has to be run by hand.
 - The table's wording and layout, its `uses:` line, which dyes it lists and which row it marks, and that this row knows as much as the `par:` line.
