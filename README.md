@@ -97,33 +97,35 @@ These are maps of random noise in six colors, on four cores with AVX-512. Maps o
 On a level that's far too hard to prove, memory grows by about 50 bytes for each state sifted, or up to about 150 on the largest maps. So even a small map, if it has many colors, can reach the default `--memory` in under 10 s.
 
 ## What's proved, checked and tested
-The proofs hold for every level and every limit, on any run that ends without a panic. They're stated in the rules of src/rules.stet, which are about regions and fit on a page. The main claims are on `solve`, in src/solver.stet.
+The proofs hold for every level that fits the mask and for every limit, on any run that ends without a panic. They're about the answers that the program works out. Reading the input and printing those answers are only tested, except where this list says otherwise.
 
 **Proved.**
-- No player can beat a par that's labeled as proved, or the "at least" of a search that was stopped. A level that's called unsolvable has no solution. This goes all the way down to the bits, so it covers dominance, forced moves, the bound, the checks on scarce dyes and the learned hurdles, on maps of any size.
-- The verdict is "proved shortest" or "unsolvable" exactly when no state is still waiting.
-- A state that has left the queue is dropped only when another, with as many moves, has at least its progress and supplies. The queue itself gives up only the states whose bound can't beat the best solution, or all of them once the level is known to be unsolvable.
-- The referee accepts exactly the moves that dye the whole map and stay within the supplies.
+- No player can beat a par that's labeled as proved, or the "at least" of a search that was stopped. A level that's called unsolvable has no solution. This covers every shortcut that the search takes, down to its bitmasks.
+- The answer is "proved shortest" or "none" exactly when the search has no state left to try.
+- A state is dropped as surpassed only when another has at least its progress and supplies, in the same number of moves. The search skips other states too, such as the alternatives to a forced move. But while a shorter solution exists, it keeps a state that leads to one as short.
+- The referee, which replays moves without the bitmasks, accepts exactly those that dye the whole map within the supplies.
 - Greedy play stays within the supplies, and has no cells left exactly when it has dyed the whole map. The par is then no longer than its moves.
-- Whatever stops the search, the verdict has the best solution that it holds.
-- Moves given with `--known` are accepted exactly when they're small letters and spaces, each dips some region, and they dye the whole map within the supplies. Whatever stops the search, the verdict in a report then has those very moves, or a shorter solution.
+- Whichever limit stops the search, the answer has the best solution found so far.
+- The check on `--known` passes exactly when the moves are small letters and spaces, each dips some region, and they dye the whole map within the supplies. Whichever limit stops the search, the answer then has those very moves, or a shorter solution.
 - A level with a stray `#`, or a gap between its rows, is refused.
 - The regions are the map's connected areas of one symbol, and two are neighbors exactly when they share an edge.
-- The par is worded from the verdict on the level that was read, and gives that verdict's number of moves and its "at least". It ends in "(proved shortest)" exactly when that's the verdict.
-- Each supply of a listed dye is in exactly one row of the table, and that row is true of it: its par can be played on that much dye, nobody can beat a proved par or an "at least", and "none" means that nobody can solve it (`Ladder.rows`, in src/ladder.stet).
-- With more of a dye, neither a row's par nor its "at least" ever rises, "none" follows only "none", and "unknown" never follows a par. A par that meets its "at least" is proved.
+- The words for the `par:` line give the number of moves and the "at least" that were worked out for the level that was read. They end in "(proved shortest)" exactly when the search proved that.
+- Each supply of a listed dye is in exactly one row of the table, and that row is true of it: its par can be played on that much dye, nobody can beat a proved par or an "at least", and "none" means that nobody can solve it.
+- With more of a dye, neither a row's par nor its "at least" ever rises, "none" follows only "none", and "unknown" never follows a par. A row's par that meets its "at least" is labeled as proved.
 - The level's own report is printed before any work on the table begins.
 
-**Checked on every run.** The referee, which uses none of the bitmasks, replays the solution, and the program panics if it isn't one. So it's proved that the solver never gives a wrong solution, but only tested that the search finds a right one.
+**Checked on every run.** The solution dyes the whole map, and uses no more of a dye than the level provides. The referee replays it, and the program panics if it breaks either rule. So the solver never gives a wrong solution, but it's only tested that the search finds a right one.
 
 **Only tested.**
-- The rest of reading a level's text, including that a good level is accepted and which line a mistake is on, when a cell is cut off, the counts of cells and states, spelling the moves as letters, the rest of the report's words and numbers, putting its lines together, and the exit codes.
+- Reading the options and the file, and the rest of reading a level's text: that its map, start and supplies are taken as written, which line a mistake is on, and when a cell is cut off.
+- That a good level, with good `--known` moves or none, goes on to get a report.
+- The rest of the report: the counts of cells and states, spelling the moves as letters, its other words and numbers, and putting its lines together. The exit codes are only tested too.
 - Which mistake in `--known` is reported, and its move or count of cells.
 - That the search ends, doesn't panic and keeps to its limits. A search that did nothing, and said "best found", would meet the claims.
 - That a run keeps within `--memory`, and isn't stopped before half of it. What a batch could take is an estimate with a margin. `slow/memory.sh tmp/main` measures the real peak on levels of many shapes, and has to be run by hand.
-- The table's wording and layout, its `uses:` line, which dyes it lists and which row it marks, and that this row knows as much as the `par:` line.
+- Printing the table: each row's range beside its par, the `uses:` line, which dyes are listed and which row is marked, and that this row knows as much as the `par:` line.
 - That the table's searches settle the rows, share their limits and keep to them, and aren't stopped by each other's freed memory. A table that said "unknown" everywhere would meet the claims. `slow/memory.sh tmp/main --supplies` measures their memory.
-- That the bound, the hurdles, dominance and the checks on scarce dyes rule out enough to be of use.
+- That the bound, the hurdles that the search learns to sharpen it, dominance and the checks on scarce dyes rule out enough to be of use.
 - Which dye greedy play picks, and that it's stuck only when no dye that's left would help.
 
 The tests also check the verdicts without relying on the proofs or on src/rules.stet:
@@ -136,4 +138,4 @@ The tests also check the verdicts without relying on the proofs or on src/rules.
 
 The table is compared with that slow model on maps of up to 5 by 5, and with reruns of the program at 20 by 20 (test/supplies.sh).
 
-To follow the proof, start with `Search.is_complete` in src/search.stet. src/standing.stet and src/state.stet have the reasons why a move may be skipped, and src/proofs/ has the longer lemmas. `stet doc FILE --code` prints a file without its proofs.
+The claims use the game's rules in src/rules.stet, which fit on a page. The main ones are on `solve` in src/solver.stet, and on `Ladder.rows` in src/ladder.stet. To follow the proof, start with `Search.is_complete` in src/search.stet. src/standing.stet and src/state.stet have the reasons why a move may be skipped, and src/proofs/ has the longer lemmas. `stet doc FILE --code` prints a file without its proofs.
