@@ -180,6 +180,42 @@ test "two maps in one file are refused" with scenarios {
   })
 }
 
+test "a carriage return ends a row's comment" with scenarios {
+  expected = """
+    map:      6 cells in 6 regions
+    par:      3 (proved shortest)
+    solution: g b r
+    greedy:   3 moves, which matches par
+              g b r
+    search:   0 states sifted, 0 dropped as surpassed
+    """
+  with_tool(() => {
+    expect run_command("", input: "rgb # top\rgbr\r") == printed(0, expected)
+  })
+}
+
+test "a supply isn't lost in the comment above it, where line ends are mixed" with scenarios {
+  expected = """
+    map:      4 cells in 4 regions
+    par:      none (there isn't enough dye for any solution)
+    greedy:   stuck after 2 moves, with 1 cell left
+              g b
+    search:   0 states sifted, 0 dropped as surpassed
+    """
+  with_tool(() => {
+    expect run_command("", input: "# Cave\rdye g 1\r\nrgbg\n") == printed(1, expected)
+  })
+}
+
+test "carriage returns count toward gaps, and a mistake's line" with scenarios {
+  with_tool(() => {
+    expect run_command("", input: "rgb\r\ngbr\rbr\n")
+      == refusal("line 3: this row isn't as long as the first")
+    expect run_command("", input: "rgb\r\r\ngbr\n")
+      == refusal("line 3: a level has one map, with its rows together")
+  })
+}
+
 test "output that's lost is reported" with scenarios {
   with_tool(() => {
     process = start_command("trap")
