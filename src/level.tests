@@ -82,3 +82,45 @@ test "other lines may come before or after the rows, but not between" (recipe: R
     }
   }
 }
+
+table LineEnd | symbols: Str {
+  lf          | "\n"
+  cr          | "\r"
+  cr_lf       | "\r\n"
+}
+
+// Gives each line the next of the ends, and a line feed once those run out.
+fn with_ends(lines: [Str], ends: [LineEnd]) -> Text {
+  var text = ""
+  for at, line in lines {
+    end = ends.get(at) else :lf
+    text.add(line)
+
+    // A line feed just after a carriage return wouldn't end a line of its own.
+    text.add(if end is :lf and text.ends_with("\r") { "\r" } else { end.symbols })
+  }
+
+  text
+}
+
+type Reading = level(Level) | mistake(ParseError)
+
+fn reading_of(text: Str) -> Reading {
+  :level(Level.parse(text) catch e { return :mistake(e) })
+}
+
+test "a level or its mistake is the same, whichever line ends it has" (
+  recipe: Recipe,
+  place: u8,
+  ends: List<LineEnd>,
+) {
+  text = recipe.model().text()
+  var lines = text.lines()
+  lines.insert(Int(place) % (lines.size + 1), each("", " ", "# ab", "dye e 1 # ab", "a#", "ab"))
+  expect reading_of(with_ends(lines, ends)) == reading_of(lines.join("\n"))
+}
+
+test "nothing else ends a line" {
+  symbol = each("\t", "\u{0}", "\u{b}", "\u{c}", "\u{1c}", "\u{85}", "\u{2028}", "\u{2029}")
+  expect Level.parse("ab # {symbol}cd") == Level.parse("ab")
+}
