@@ -15,6 +15,7 @@
 9. Every row of the `--supplies` table is true of every supply in its range: its par can be played on that much dye, nobody can beat a proved par or an "at least", and "none" means that nobody can solve it.
 10. Asking for the table never changes my level's own report, or takes the run past `--memory`.
 11. Whenever I get a report, its par is no longer than the moves that I gave with `--known`, whatever stopped the search. They're the solution that's printed, unless that's shorter.
+12. A level means the same whichever of the three line ends it's written with.
 
 ## Other rules
 - A dip doesn't spread. A move dips only the regions that touched the patch as it began. So where a plain region lies behind a two-dip region of its own color, or the other way round, the far one takes another move.

@@ -75,6 +75,8 @@ A small letter is a color, a capital is that color needing two dips, and a perio
 
 A `#` starts a comment when it stands alone, with white space or the line's edge on each side. Outside a comment, any other `#` is a mistake.
 
+A line ends at a line feed, a carriage return, or a carriage return and line feed together, and nowhere else. They may be mixed. Comments, gaps between rows and the line numbers of mistakes all go by that.
+
 ## How it works
 - **States.** A state is one bitmask, with a bit for each dip that's been made and for each use of a scarce dye that's left. They're stored and played 512 at a time, with a column for each bit that differs between them (src/packing.stet, src/circuit.stet).
 - **Search.** It's best-first (src/search.stet). Dives take the best states at each depth in turn, and between them it takes those with the lowest bound of all (src/schedule.stet). A color whose remaining regions all touch the patch is a forced move.
@@ -117,7 +119,7 @@ The proofs hold for every level that fits the mask and for every limit, on any r
 **Checked on every run.** The solution dyes the whole map, and uses no more of a dye than the level provides. The referee replays it, and the program panics if it breaks either rule. So the solver never gives a wrong solution, but it's only tested that the search finds a right one.
 
 **Only tested.**
-- Reading the options and the file, and the rest of reading a level's text: that its map, start and supplies are taken as written, which line a mistake is on, and when a cell is cut off.
+- Reading the options and the file, and the rest of reading a level's text: where its lines end, that its map, start and supplies are taken as written, which line a mistake is on, and when a cell is cut off.
 - That a good level, with good `--known` moves or none, goes on to get a report.
 - The rest of the report: the counts of cells and states, spelling the moves as letters, its other words and numbers, and putting its lines together. The exit codes are only tested too.
 - Which mistake in `--known` is reported, and its move or count of cells.

@@ -69,8 +69,11 @@ spec fn has_rows_together(lines: [Str]) -> Bool {
   }
 }
 
+// A line ends at a line feed, a carriage return, or the two together. This makes each a line feed.
+fn with_line_feeds(text: Str) -> Text { text.replace("\r\n", "\n").replace("\r", "\n") }
+
 pub fn Level.parse(text: Str) -> Level {
-  spec lines = text.trim_prefix("\u{feff}").lines()
+  spec lines = with_line_feeds(text.trim_prefix("\u{feff}")).lines()
   claim if succeeds {
     every line in lines { not has_stray_hash(line.words().list()) }
   }
@@ -78,7 +81,8 @@ pub fn Level.parse(text: Str) -> Level {
   claim if succeeds { has_rows_together(lines) }
 
   var draft = Draft {}
-  for index, line in text.trim_prefix("\u{feff}").lines() {
+  for index, line in with_line_feeds(text.trim_prefix("\u{feff}")).lines() {
+    invariant has_rows_together(lines[..index])
     invariant if draft.last_row_line is some(last) {
       0 < last <= index and is_row(lines[last - 1].words().list())
     } else {

@@ -63,7 +63,7 @@ test "a # against any symbol or word is refused, with its line" (recipe: Recipe)
 test "comments don't change a level, whatever they say" (recipe: Recipe, remark: Text) {
   text = recipe.model().text()
   space = each(" ", "\t")
-  comment = each("#", "#\r", "#{space}{remark.replace("\n", "#")} ##a#")
+  comment = each("#", "#\r", "#{space}{remark.replace("\n", "#").replace("\r", "#")} ##a#")
   expect Level.parse("{comment}\n{text.replace("\n", "{space}{comment}\n")}{comment}")
     == Level.parse(text)
 }
