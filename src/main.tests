@@ -468,6 +468,45 @@ test "the table goes on from a report with known moves" with scenarios {
   check_known("'a a b a c b' --supplies", "baaa\nBcAb\nbcbc\n", expected)
 }
 
+test "known moves give a row its par, though the report has a shorter solution" with scenarios {
+  expected = """
+    map:      9 cells in 8 regions
+    par:      6 (proved shortest)
+    solution: a c a b b c
+    greedy:   6 moves, which matches par
+              a c a b b c
+    search:   0 states sifted, 0 dropped as surpassed
+    uses:     a 2, b 2, c 2
+    dye a:    0 to 1: none (there isn't enough dye for any solution)
+              2 or more: 6 (proved shortest) <- this level
+    dye b:    0 to 1: none (there isn't enough dye for any solution)
+              2 or more: 6 (proved shortest) <- this level
+    dye c:    0: none (there isn't enough dye for any solution)
+              1: 7 (best found; the shortest is at least 6)
+              2 or more: 6 (proved shortest) <- this level
+    table:    not all proved
+    """
+  check_known("abacbab --states 0 --supplies", "Cab\nAcc\ncBa\n", expected)
+}
+
+test "known moves that meet a row's bound settle it" with scenarios {
+  expected = """
+    map:      12 cells in 8 regions
+    par:      5 (proved shortest)
+    solution: a b a a b
+    greedy:   5 moves, which matches par
+              a b a a b
+    search:   0 states sifted, 0 dropped as surpassed
+    uses:     a 3, b 2
+    dye a:    0 to 1: none (there isn't enough dye for any solution)
+              2: 6 (proved shortest)
+              3 or more: 5 (proved shortest) <- this level
+    dye b:    0 to 1: none (there isn't enough dye for any solution)
+              2 or more: 5 (proved shortest) <- this level
+    """
+  check_known("bbbaba --states 0 --supplies", "dye b 4\nccba\nbaBA\naabA\n", expected)
+}
+
 test "no moves solve a map that's already one color" with scenarios {
   with_tool(() => {
     expect run_command("--known ''", input: "A") == run_command("", input: "A")
@@ -481,6 +520,7 @@ test "a mistake in the known moves is refused" with scenarios {
     ("g", "rGGb\n", "the moves end with 3 cells left"),
     ("", "rg\n", "the moves end with 1 cell left"),
     ("b c b", "{trap}dye b 1", "move 3 uses more of dye b than the level provides"),
+    ("g b g", "dye g 1\nrgbg\n", "move 3 uses more of dye g than the level provides"),
     ("b c b", "abcb\ndye c 0", "move 2 uses more of dye c than the level provides"),
   )
 
