@@ -46,6 +46,16 @@ spec fn cant_be_beaten(puzzle: Puzzle, dye: Dye, supply: Size?, par: Par) -> Boo
   }
 }
 
+// If the supply allows the moves, there's a par, and it's no longer than they are.
+spec fn is_as_good(puzzle: Puzzle, dye: Dye, supply: Size?, par: Par, moves: [Dye]) -> Bool {
+  if solves_with(puzzle, dye, supply, moves) { par.moves() is some(count) and count <= moves.size }
+}
+
+// The moves count on every rung that allows them.
+pub spec fn Ladder.counts(self, moves: [Dye]) -> Bool {
+  every rung, par in @rungs { is_as_good(@puzzle, @dye, @supply_at(rung), par, moves) }
+}
+
 // The supplies from `low` to `high`. With no `high`, that includes having no limit.
 pub data Row { low: Size, high: Size?, par: Par }
 
@@ -172,6 +182,15 @@ pub fn Ladder.rows(self) -> List<Row> {
     }
   } by {
     row_is_true(self, row, supply)
+  }
+
+  // Moves that count on the rungs do so in the rows.
+  claim every moves: List<Dye> {
+    every row in result {
+      every supply: Size? {
+        if @counts(moves) and row.has(supply) { is_as_good(@puzzle, @dye, supply, row.par, moves) }
+      }
+    }
   }
 
   // The rows agree, and a par that meets its "at least" is proved.

@@ -85,6 +85,15 @@ fn main() -> u8 {
     }
   }
 
+  // The given moves count in the table, wherever the supply allows them.
+  claim before supply_table(_, survey) {
+    any cli.read<Options> returned options {
+      if options.known is some(text) {
+        every ladder in survey.ladders { ladder.counts(moves_in(text.bytes)) }
+      }
+    }
+  }
+
   // That puzzle is the level that was read.
   claim before report(reported, _, _) {
     any Level.parse(_) returned level {
