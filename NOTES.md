@@ -16,6 +16,7 @@
 10. Asking for the table never changes my level's own report, or takes the run past `--memory`.
 11. Whenever I get a report, its par is no longer than the moves that I gave with `--known`, whatever stopped the search. They're the solution that's printed, unless that's shorter.
 12. A level means the same whichever of the three line ends it's written with.
+13. No row of the table is "unknown", or has a par longer than my `--known` moves, if its supply allows them.
 
 ## Other rules
 - A dip doesn't spread. A move dips only the regions that touched the patch as it began. So where a plain region lies behind a two-dip region of its own color, or the other way round, the far one takes another move.
@@ -46,4 +47,3 @@
 - A move that only gives a region its first dip does dip something. A letter that isn't on the map doesn't.
 - If `--known` is given twice, the last one counts, as with any option.
 - The search starts from the shorter of my moves and greedy play's solution, so the counts of states, and what a stopped search has found, can differ from a run without them. Mine count as a solution in hand, so the orders of the scarce dyes aren't tried, and a poor one of mine can stand where that would have found a better.
-- The table learns from the report's solution, and not from moves of mine that were beaten.

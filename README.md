@@ -59,7 +59,7 @@ Each move has to dip some region, and together they have to dye the whole map, o
     dye c:    0 to 2: none (there isn't enough dye for any solution)
               3 or more: 11 (proved shortest) <- this level
 
-`uses:` counts the dyes in the printed solution. Every dye that some region needs is listed, even on an unsolvable level, and "or more" includes having no limit. The exit code is that of the level as written.
+`uses:` counts the dyes in the printed solution. Moves from `--known` count in every row whose supply allows them, even if the report has a shorter solution. Every dye that some region needs is listed, even on an unsolvable level, and "or more" includes having no limit. The exit code is that of the level as written.
 
 The table gets `--time` and `--states` once more, for all of its searches together, and `--memory` is for the whole run. A row that they leave unsettled says "best found" or "unknown", and so may one whose supply would make the level too large for the mask. The last line is then `table:    not all proved`, followed by ` (stopped by --memory)` if memory stopped any of the table's searches. The marked row may know more than the `par:` line. The table is the same on every run, unless the clock or memory stopped a search.
 
@@ -114,6 +114,7 @@ The proofs hold for every level that fits the mask and for every limit, on any r
 - The words for the `par:` line give the number of moves and the "at least" that were worked out for the level that was read. They end in "(proved shortest)" exactly when the search proved that.
 - Each supply of a listed dye is in exactly one row of the table, and that row is true of it: its par can be played on that much dye, nobody can beat a proved par or an "at least", and "none" means that nobody can solve it.
 - With more of a dye, neither a row's par nor its "at least" ever rises, "none" follows only "none", and "unknown" never follows a par. A row's par that meets its "at least" is labeled as proved.
+- A row whose supply allows the `--known` moves has a par, and it's no longer than they are.
 - The level's own report is printed before any work on the table begins.
 
 **Checked on every run.** The solution dyes the whole map, and uses no more of a dye than the level provides. The referee replays it, and the program panics if it breaks either rule. So the solver never gives a wrong solution, but it's only tested that the search finds a right one.

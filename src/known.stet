@@ -1,9 +1,11 @@
 // A solution that the designer already has, which is checked before the search starts from it.
-import ./circuit { bits_needed }
+part proofs/known
+
+import ./circuit { bits_needed, dips_of }
 import ./game { Game }
 import ./level { Dye, Supplies, dye_count }
 import ./puzzle { Puzzle }
-import ./rules { dips_something, dyes_all, is_within, solves }
+import ./rules { dips_needed, dips_something, dyes_all, is_within, solves }
 import ./solver { max_bits }
 
 // Moves are counted from 1.
@@ -29,6 +31,11 @@ spec fn all_dip(puzzle: Puzzle, moves: [Dye], count: Int) -> Bool {
   count <= moves.size and every at in 0..count { dips_something(puzzle, moves, at) }
 }
 
+// No dye is played more often than its color needs dips.
+pub spec fn fits_dips(puzzle: Puzzle, moves: [Dye]) -> Bool {
+  every dye in 0..dye_count { moves.count(move => move == dye) <= dips_of(puzzle, dye) }
+}
+
 // Returns the moves that the text spells, if they solve the puzzle and each dips something.
 pub fn read_solution(puzzle: Puzzle, text: Str) -> List<Dye> {
   spec spelled = moves_in(text.bytes)
@@ -37,11 +44,17 @@ pub fn read_solution(puzzle: Puzzle, text: Str) -> List<Dye> {
     == (is_well_spelled(text.bytes)
       and all_dip(puzzle, spelled, spelled.size)
       and solves(puzzle, spelled))
-  claim if succeeds { result == spelled }
+  claim if succeeds { result == spelled and fits_dips(puzzle, result) }
 
   moves = parse_moves(text)
   check_dips(puzzle, moves)
   check_supplies(puzzle.supplies, moves)
+  prove every dye in 0..dye_count { moves.count(move => move == dye) <= dips_of(puzzle, dye) } by {
+    each_move_takes_a_dip(puzzle, moves, dye, moves.size)
+    all_dips_are_left(puzzle, dye, puzzle.regions.size)
+    prove moves[..moves.size] == moves and moves[..0] == []
+  }
+
   moves
 }
 

@@ -17,7 +17,7 @@ pub type Ladder {
   pub readonly dye: Dye,
   pub readonly rungs: List<Par>,
 }
-  claim @rungs.size > 0
+  claim @rungs.size > 0, @rungs.size == dips_of(@puzzle, @dye) + 1
   claim every rung, par in @rungs { can_be_played(@puzzle, @dye, rung, par) }
   claim every rung, par in @rungs {
     cant_be_beaten(@puzzle, @dye, if rung + 1 < @rungs.size { rung } else { none }, par)
@@ -26,6 +26,11 @@ pub type Ladder {
     every lower in 0..higher { may_follow(par, @rungs[lower]) }
   }
   claim every par in @rungs { par.is_settled() == (par.moves() == par.at_least()) }
+  claim every method {
+    @puzzle == old @puzzle and @dye == old @dye and every moves: List<Dye> {
+      if (old self).counts(moves) { @counts(moves) }
+    }
+  }
 
 // Neither the par nor its "at least" rises, where having none counts as higher than any.
 spec fn may_follow(par: Par, above: Par) -> Bool {
@@ -115,7 +120,6 @@ pub fn Ladder.puzzle_at(self, rung: Size) -> Puzzle {
 pub fn Ladder.learn(edit self, searched: Supplies, verdict: Verdict) {
   proved require is_bound_on(@puzzle, searched, verdict.par())
   proved require if verdict.solution() is some(moves) { dyes_all(@puzzle, moves) }
-  claim @puzzle == old @puzzle, @dye == old @dye
 
   @learn_bound(searched, verdict.par())
   if verdict.solution() is some(moves) { @learn_solution(moves) }
@@ -142,8 +146,9 @@ fn Ladder.learn_bound(edit self, searched: Supplies, found: Par) {
   }
 }
 
-fn Ladder.learn_solution(edit self, moves: [Dye]) {
+pub fn Ladder.learn_solution(edit self, moves: [Dye]) {
   proved require dyes_all(@puzzle, moves)
+  claim if moves.count(move => move == @dye) <= dips_of(@puzzle, @dye) { @counts(moves) }
 
   if not can_afford(with_supply(@puzzle.supplies, @dye, none), moves) { return }
 

@@ -43,7 +43,7 @@ fn main() -> u8 {
   claim before io.write_stdout(text) {
     any report(puzzle, outcome, _) returned usual {
       text == usual
-        or any Survey.run(_, _, _) returned survey {
+        or any Survey.run(_, _, _, _) returned survey {
           survey.puzzle == puzzle and text == supply_table(outcome, survey)
         }
     }
@@ -88,9 +88,7 @@ fn main() -> u8 {
   // The given moves count in the table, wherever the supply allows them.
   claim before supply_table(_, survey) {
     any cli.read<Options> returned options {
-      if options.known is some(text) {
-        every ladder in survey.ladders { ladder.counts(moves_in(text.bytes)) }
-      }
+      if options.known is some(text) { survey.counts(moves_in(text.bytes)) }
     }
   }
 
@@ -102,7 +100,7 @@ fn main() -> u8 {
   }
 
   // The table can't change the report, since that's printed before any work on it begins.
-  claim before Survey.run(_, _, _) { io.write_stdout returned _ }
+  claim before Survey.run(_, _, _, _) { io.write_stdout returned _ }
 
   // No time limit covers play outside the search, so only a level that fits is ever played.
   claim before game.Game.new(played) { bits_needed(played) <= max_bits }
@@ -139,7 +137,7 @@ fn main() -> u8 {
   {
     io.write_stdout(report(puzzle, outcome, greedy))
     if options.supplies {
-      io.write_stdout(supply_table(outcome, Survey.run(puzzle, outcome, limits)))
+      io.write_stdout(supply_table(outcome, Survey.run(puzzle, outcome, given, limits)))
     }
   } catch e {
     return complain(output_lost, "the output was lost: {e}")

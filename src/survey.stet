@@ -5,6 +5,7 @@
 // a hard supply can't starve the others. It's searched again in the next pass, with a larger share.
 import ./circuit { scarce_supplies }
 import ./greedy { Greedy }
+import ./known { fits_dips }
 import ./ladder { Ladder, is_bound_on }
 import ./level { Dye, dye_count }
 import ./memory { megabyte, wait_for_release }
@@ -31,18 +32,30 @@ pub type Survey {
   pub readonly is_out_of_memory: Bool = false,
 }
   claim every ladder in @ladders { ladder.puzzle == @puzzle }
-  claim every method { @puzzle == old @puzzle }
+  claim every method {
+    @puzzle == old @puzzle and every moves: List<Dye> {
+      if (old self).counts(moves) { @counts(moves) }
+    }
+  }
 
-// `outcome` is that of the level as written.
-pub fn Survey.run(puzzle: Puzzle, outcome: Outcome, limits: Limits) -> Survey {
+// The moves count on every rung that allows them, of every dye.
+pub spec fn Survey.counts(self, moves: [Dye]) -> Bool {
+  every ladder in @ladders { ladder.counts(moves) }
+}
+
+// `outcome` is that of the level as written. `given` is the designer's own solution, which may take
+// less of some dye than the outcome's does.
+pub fn Survey.run(puzzle: Puzzle, outcome: Outcome, given: List<Dye>?, limits: Limits) -> Survey {
   proved require outcome.verdict.is_true_of(puzzle)
-  claim result.puzzle == puzzle
+  proved require if given is some(moves) { dyes_all(puzzle, moves) and fits_dips(puzzle, moves) }
+  claim result.puzzle == puzzle, if given is some(moves) { result.counts(moves) }
 
   // This comes before the clock starts, since it could take all of a short limit on time.
   if outcome.is_out_of_memory { wait_for_release(limits.memory * megabyte) }
 
   var survey = Survey.new(puzzle, Limits { ..limits, has_leftovers: true })
   survey.learn(puzzle, outcome.verdict)
+  if given is some(moves) { survey.learn_solution(moves) }
   if not survey.is_settled() { survey.search_all() }
   survey
 }
@@ -135,6 +148,13 @@ fn Survey.learn(edit self, searched: Puzzle, verdict: Verdict) {
   }
 
   for edit ladder in @ladders { ladder.learn(supplies, verdict) }
+}
+
+fn Survey.learn_solution(edit self, moves: [Dye]) {
+  proved require dyes_all(@puzzle, moves), fits_dips(@puzzle, moves)
+  claim @counts(moves)
+
+  for edit ladder in @ladders { ladder.learn_solution(moves) }
 }
 
 proof fn supplies_change_no_dip(one: Puzzle, other: Puzzle, moves: [Dye]) {

@@ -1,4 +1,5 @@
-import ./helpers { FakeMemory, puzzle_of }
+import random
+import ./helpers { FakeMemory, dyes, puzzle_of }
 import ./ladder { Row }
 import ./memory { Memory }
 import ./model { Recipe }
@@ -27,7 +28,7 @@ test "the rows are true and agree, wherever the searches are stopped" (
   puzzle = puzzle_of(model.text())
   limits = Limits { ..generous, states, time: if has_time { 1h } else { 0s } }
   outcome = outcome_of(puzzle, limits)
-  survey = Survey.run(puzzle, outcome, limits)
+  survey = Survey.run(puzzle, outcome, none, limits)
   expect survey.sifted <= states
   for ladder in survey.ladders {
     pars = model.pars_by_supply(u8('a' + ladder.dye))
@@ -51,9 +52,33 @@ test "the rows are true and agree, wherever the searches are stopped" (
   }
 }
 
+test "given moves count in each row that allows them, and leave the rows true" (
+  recipe: Recipe,
+  states: FewStates,
+  has_time: Bool,
+) {
+  model = recipe.model()
+  var rng = random.new(recipe.seed)
+  given = model.random_play(edit rng)
+  if not model.can_afford(given) { return }
+
+  puzzle = puzzle_of(model.text())
+  limits = Limits { ..generous, states, time: if has_time { 1h } else { 0s } }
+  for ladder in Survey.run(puzzle, outcome_of(puzzle, generous), dyes(given), limits).ladders {
+    letter = u8('a' + ladder.dye)
+    pars = model.pars_by_supply(letter)
+    for row in ladder.rows() {
+      expect is_no_worse(pars[min(row.low, pars.size - 1)], row.par.moves())
+      if is_no_worse(given.count(move => move == letter), row.high) {
+        expect is_no_worse(row.par.moves(), given.size)
+      }
+    }
+  }
+}
+
 test "a supply that can't run out is as good as no limit, without another search" {
   puzzle = puzzle_of("abcb\ndye b {each(2, 1000)}\ndye c 1")
-  survey = Survey.run(puzzle, outcome_of(puzzle, generous), Limits { ..generous, time: 0s })
+  survey = Survey.run(puzzle, outcome_of(puzzle, generous), none, Limits { ..generous, time: 0s })
   expect survey.ladders[0].rows().last() == Row { low: 2, high: none, par: :shortest(3) }
 }
 
@@ -78,6 +103,6 @@ test "memory that one search has finished with doesn't stop the next" with Memor
   puzzle = puzzle_of("dye b 3\nbAb.A\nBcCca\nBbbCb\n")
   outcome = Outcome { ..outcome_of(puzzle, generous), is_out_of_memory }
   Memory.leftovers = 95
-  survey = Survey.run(puzzle, outcome, Limits { ..generous, time, memory: 100 })
+  survey = Survey.run(puzzle, outcome, none, Limits { ..generous, time, memory: 100 })
   expect survey.is_settled() and not survey.is_out_of_memory
 }
