@@ -39,6 +39,20 @@ test "moves that finish their colors aren't tried in every order" {
   expect find_solution(circuit_of(level), 100_000) is none
 }
 
+// Each dye has a corridor that takes all of its uses, so every order can be played to the end. They
+// all fail, since there's none of the dye z.
+test "however a dozen uses are shared, trying their orders takes little work" {
+  var level = "az\na\n", supplies = "dye z 0\n"
+  for number, uses in each("66", "444", "345", "3333", "22233", "222222", "111111111111").bytes {
+    (dye, count) = (Char(u8('b' + number)), Int(uses - '0'))
+    level += "a{"{dye}a".repeat(count)}\na\na{dye}\na\n"
+    supplies += "dye {dye} {count}\n"
+  }
+
+  rows = level.lines().map(row => row.pad_end(13, '.')).join("\n")
+  expect find_solution(circuit_of(supplies + rows), 2_000_000) is none
+}
+
 test "it tries the other moves after a dead end, when too many dips are open to keep" {
   teeth = "z.".repeat(max_kept_dips)
   level =
