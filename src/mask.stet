@@ -82,6 +82,19 @@ pub inline fn Mask.add_band(edit self, number: Size, band: Bits<8>) {
   for k in 0..8 { words[k] |= band.words[k] }
 }
 
+// The other mask may be narrower.
+pub inline fn Mask.has_all(self, other: Mask) -> Bool {
+  claim result == every bit: Int {
+    if other.contains(bit) { @contains(bit) }
+  }
+
+  for k, word in other.words {
+    if (word & ~@words[k]) != 0 { return false }
+  }
+
+  true
+}
+
 pub inline fn Mask.has_all_below(self, limit: Size) -> Bool {
   claim if result {
     every bit in 0..limit { @contains(bit) }

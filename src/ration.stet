@@ -13,10 +13,7 @@ import ./state { State, can_dip, covering_state_wins, has_work, is_opened, is_un
 // Work is counted in dips and words that are looked at. A move costs about this much besides.
 const move_work = 32
 
-// Moves can go thousands deep, so a longer list of open dips is made again when it's next needed.
-const max_kept_dips = 256
-
-// A move's call and its short lists take about this much.
+// A move's call and its list of uses take about this much.
 const move_bytes = 1024
 
 pub type OutOfWork {}
@@ -24,11 +21,42 @@ pub type OutOfWork {}
 // `reach` is every dip that has been opened. `uses` has what's left of each color that's scarce.
 type Position { made: Mask, reach: Mask, uses: List<Int> }
 
-spec fn Position.fits(self, circuit: Circuit) -> Bool {
-  @uses.size == circuit.colors.size and every opener in 0..circuit.gates.size {
-    every dip in 0..circuit.gates.size {
-      if @made.contains(opener) and circuit.opens_dip(opener, dip) { @reach.contains(dip) }
+// All that's been made was reached, and all that it opens is too, unless the opener is `pending`.
+spec fn Position.fits(self, circuit: Circuit, pending: [u16]) -> Bool {
+  @uses.size == circuit.colors.size
+    and (every dip: Int {
+      if @made.contains(dip) { @reach.contains(dip) }
+    })
+    and (every dip: Int {
+      if @reach.contains(dip) { dip < circuit.gates.size }
+    })
+    and every opener in 0..circuit.gates.size {
+      every dip in 0..circuit.gates.size {
+        if @made.contains(opener) and circuit.opens_dip(opener, dip) {
+          @reach.contains(dip) or is_listed(pending, opener)
+        }
+      }
     }
+}
+
+// Only the dips of scarce dyes are left open.
+spec fn Position.is_spread(self, circuit: Circuit) -> Bool {
+  every dip in 1..circuit.gates.size {
+    if @reach.contains(dip) and is_free(circuit, dip) { @made.contains(dip) }
+  }
+}
+
+// Some of the dips are left to make, and all of those are open.
+spec fn Position.reaches_rest(self, dips: Mask) -> Bool {
+  (any dip: Int { dips.contains(dip) and not @made.contains(dip) }) and every dip: Int {
+    if dips.contains(dip) { @reach.contains(dip) }
+  }
+}
+
+// There's a mask for each color, with its dips.
+spec fn are_color_masks(circuit: Circuit, masks: [Mask]) -> Bool {
+  masks.size == circuit.colors.size and every color, mask in masks {
+    every dip: Int { mask.contains(dip) == circuit.has_color(dip, color) }
   }
 }
 
@@ -95,6 +123,13 @@ proof fn spent_color_loses(circuit: Circuit, state: State, color: Int) {
   }
 }
 
+proof fn opened_are_reached(circuit: Circuit, position: Position) {
+  require position.fits(circuit, [])
+  claim every dip in 0..circuit.gates.size {
+    if is_opened(circuit, position.state(circuit).made, dip) { position.reach.contains(dip) }
+  }
+}
+
 // Returns the memory that `find_solution` could take, which keeps a position for each scarce move.
 pub fn memory_need(circuit: Circuit) -> Need {
   position_bytes = 16 * circuit.empty_mask(0).words.size + move_bytes
@@ -114,60 +149,107 @@ pub fn find_solution(circuit: Circuit, work: Size) -> List<Dye>? {
     uses: circuit.colors.map(color => color.tokens.map(tokens => tokens.high - tokens.low) else 0),
   }
 
-  start.make(circuit, [0])
-  proof covering_can_win(circuit, start.state(circuit), State.start(circuit))
-  order = try find_order(circuit, start, edit work_left)
+  start.reach.add(0)
+  first = start.after(circuit, [0], edit work_left)
+  proof covering_can_win(circuit, first.state(circuit), State.start(circuit))
+  order = try find_order(circuit, color_masks(circuit), first, edit work_left)
   moves_for(circuit, start, order)
 }
 
+fn color_masks(circuit: Circuit) -> List<Mask> {
+  claim are_color_masks(circuit, result)
+
+  var masks = List.filled(circuit.colors.size, circuit.empty_mask(0))
+  for dip in 1..circuit.dip_count() {
+    invariant masks.size == circuit.colors.size,
+      every color, mask in masks {
+        every each: Int {
+          mask.contains(each) == (each < dip and circuit.has_color(each, color))
+        }
+      }
+
+    masks[circuit.gates[dip].color].add(dip)
+  }
+
+  masks
+}
+
 // Returns the scarce colors to play, with the last one first.
-simd fn find_order(circuit: Circuit, take position: Position, edit work_left: Int) -> List<Size>?
-    fails OutOfWork {
-  proved require position.fits(circuit), position.made.contains(0)
-  claim if succeeds and can_win(circuit, (old position).state(circuit)) { result is not none }
+simd fn find_order(
+  circuit: Circuit,
+  masks: [Mask],
+  position: Position,
+  edit work_left: Int,
+) -> List<Size>? fails OutOfWork {
+  spec state = position.state(circuit)
+  proved require are_color_masks(circuit, masks),
+    position.fits(circuit, []),
+    position.is_spread(circuit),
+    position.made.contains(0)
+  claim if succeeds and can_win(circuit, state) { result is not none }
 
   if work_left <= 0 { fail OutOfWork {} }
+  if position.made.has_all(position.reach) { return List<Size>() }
+  work_left -= move_work + position.uses.count(uses => uses > 0) * position.made.words.size
 
-  spec first = position.state(circuit)
-  var open = position.spread(circuit, edit work_left)
-  if open.is_empty() { return List<Size>() }
+  // A move that finishes its color is never a loss, and what's left of that dye no longer matters.
+  for color, uses in position.uses {
+    invariant every tried in 0..color {
+      position.uses[tried] <= 0 or not position.reaches_rest(masks[tried])
+    }
 
-  spec state = position.state(circuit)
-  proof covering_can_win(circuit, state, first)
-  prove is_listed(open, open[0]) and circuit.has_color(open[0], circuit.gates[open[0]].color)
+    if uses > 0 and position.can_finish(masks[color]) {
+      next = position.after(circuit, position.open_among(masks[color]), edit work_left)
+      proof covering_can_win(circuit, next.state(circuit), state)
+      return (try find_order(circuit, masks, next, edit work_left)) + [color]
+    }
+  }
+
+  proof opened_are_reached(circuit, position)
+  prove every dip: Int {
+    if position.reach.contains(dip) and not position.made.contains(dip) {
+      has_work(circuit, state.made)
+    }
+  } by {
+    prove circuit.has_color(dip, circuit.gates[dip].color)
+  }
+
   proof scarce_move_wins(circuit, state)
   for color, uses in position.uses {
     invariant every tried in 0..color { not leads_to_win(circuit, state, tried) }
-    invariant is_rising(open),
-      every dip: Int {
-        is_listed(open, dip) == (position.reach.contains(dip) and not position.made.contains(dip))
+
+    // A dye's last use has to finish its color.
+    if uses <= 1 {
+      proof if uses == 1 and can_dip(circuit, state.made, color) {
+        prove any dip: Int {
+          masks[color].contains(dip) and not position.reach.contains(dip)
+        }
+
+        prove every dip in 0..circuit.gates.size {
+          if is_in(state.after(circuit, color).made, dip) { position.reach.contains(dip) }
+        }
+
+        spent_color_loses(circuit, state.after(circuit, color), color)
       }
 
-    if uses <= 0 { continue }
-    dips = open.filter(dip => circuit.gates[dip].color == color)
-    work_left -= open.size + position.work_to_make(dips)
-    if dips.is_empty() { continue }
-
-    var next = copy position
-    next.make(circuit, dips)
-
-    // A move that finishes its color is never a loss, and what's left of that dye no longer
-    // matters.
-    if not next.lacks(circuit, color, edit work_left) {
-      proof covering_can_win(circuit, next.state(circuit), state)
-      return (try find_order(circuit, next, edit work_left)) + [color]
-    }
-
-    next.uses[color] -= 1
-    proof covering_can_win(circuit, next.state(circuit), state.after(circuit, color))
-    if uses == 1 {
-      proof spent_color_loses(circuit, next.state(circuit), color)
       continue
     }
 
-    if open.size > max_kept_dips { open = List<u16>() }
-    if find_order(circuit, next, edit work_left) is some(order) { return order + [color] }
-    if open.is_empty() { open = position.open_dips() }
+    dips = position.open_among(masks[color])
+    prove every dip in 0..circuit.gates.size {
+      if circuit.has_color(dip, color)
+          and is_opened(circuit, state.made, dip)
+          and not is_in(state.made, dip) {
+        is_listed(dips, dip)
+      }
+    }
+
+    if dips.is_empty() { continue }
+
+    var next = position.after(circuit, dips, edit work_left)
+    next.uses[color] -= 1
+    proof covering_can_win(circuit, next.state(circuit), state.after(circuit, color))
+    if find_order(circuit, masks, next, edit work_left) is some(order) { return order + [color] }
   }
 
   none
@@ -175,15 +257,17 @@ simd fn find_order(circuit: Circuit, take position: Position, edit work_left: In
 
 // Fills in the other moves, each of which plays the free color that has the most dips open.
 fn moves_for(circuit: Circuit, take position: Position, take order: List<Size>) -> List<Dye> {
-  proved require position.fits(circuit)
-
   var moves = List<Dye>()
+  position.make(circuit, [0])
   loop {
-    open = position.open_dips()
+    open = position.open_among(position.reach)
     if open.is_empty() { return moves }
 
     var counts = List.filled(circuit.colors.size, 0)
-    for dip in free_of(circuit, open) { counts[circuit.gates[dip].color] += 1 }
+    for dip in open {
+      if is_free(circuit, dip) { counts[circuit.gates[dip].color] += 1 }
+    }
+
     busiest = counts.find_max_by(count => count) else panic("an open dip has a color")
     color = if counts[busiest] > 0 {
       busiest
@@ -196,79 +280,105 @@ fn moves_for(circuit: Circuit, take position: Position, take order: List<Size>) 
   }
 }
 
-inline fn free_of(circuit: Circuit, dips: [u16]) -> List<u16> {
-  dips.filter(dip => circuit.colors[circuit.gates[dip].color].tokens is none)
+// The dip's dye never runs out.
+inline fn is_free(circuit: Circuit, dip: Size) -> Bool {
+  circuit.colors[circuit.gates[dip].color].tokens is none
 }
 
-inline fn Position.open_dips(self) -> List<u16> {
+inline fn Position.can_finish(self, dips: Mask) -> Bool {
+  claim result == @reaches_rest(dips)
+
+  @reach.has_all(dips) and not @made.has_all(dips)
+}
+
+inline fn Position.open_among(self, dips: Mask) -> List<u16> {
   claim is_rising(result),
     every dip: Int {
-      is_listed(result, dip) == (@reach.contains(dip) and not @made.contains(dip))
+      is_listed(result, dip)
+        == (dips.contains(dip) and @reach.contains(dip) and not @made.contains(dip))
     }
 
-  var open = List<u16>()
-  @reach.list_without(@made, edit open)
+  var reached = copy @reach, open = List<u16>()
+  reached.retain_all(dips)
+  reached.list_without(@made, edit open)
   open
 }
 
-// Around a large region, a dip can have neighbors all over the mask.
-inline fn Position.work_to_make(self, dips: [u16]) -> Int { dips.size * @reach.words.size / 16 }
-
-// Plays the dyes that never run out until they dip nothing more, and returns the dips left open.
-inline fn Position.spread(edit self, circuit: Circuit, edit work_left: Int) -> List<u16> {
-  proved require @fits(circuit)
-  claim @fits(circuit),
-    @uses == old @uses,
-    every dip: Int {
-      if (old @made).contains(dip) { @made.contains(dip) }
-    }
-
-  claim is_rising(result),
-    every dip: Int {
-      is_listed(result, dip) == (@reach.contains(dip) and not @made.contains(dip))
-    }
-
-  claim every dip in result {
-    dip < circuit.gates.size
-      and circuit.gates[dip].color < circuit.colors.size
-      and circuit.colors[circuit.gates[dip].color].tokens is not none
-  }
-
-  loop {
-    open = @open_dips()
-    free = free_of(circuit, open)
-    work_left -= move_work + @made.words.size + open.size + @work_to_make(free)
-    if free.is_empty() { return open }
-    @make(circuit, free)
-  }
-}
-
-inline fn Position.make(edit self, circuit: Circuit, dips: [u16]) {
-  proved require @fits(circuit), is_rising(dips)
-  claim @fits(circuit), @uses == old @uses
+// Makes the dips, and then plays the dyes that never run out until they dip nothing more. Each dip
+// is looked at only as it's made, so this takes no longer on a long map than on a square one.
+inline fn Position.after(
+  self,
+  circuit: Circuit,
+  take dips: List<u16>,
+  edit work_left: Int,
+) -> Position {
+  proved require @fits(circuit, []), @is_spread(circuit), every dip in dips { @reach.contains(dip) }
+  claim result.fits(circuit, []), result.is_spread(circuit), result.uses == @uses
   claim every dip: Int {
-    @made.contains(dip) == ((old @made).contains(dip) or is_listed(dips, dip))
+    if @made.contains(dip) or is_listed(old dips, dip) { result.made.contains(dip) }
   }
 
+  var next = copy self
   for at, dip in dips {
-    invariant every each: Int {
-      @made.contains(each) == ((old @made).contains(each) or is_listed(dips[..at], each))
+    invariant next.reach == @reach,
+      next.uses == @uses,
+      every each: Int {
+        next.made.contains(each) == (@made.contains(each) or is_listed(dips[..at], each))
+      }
+
+    next.made.add(dip)
+  }
+
+  spec first = next.made
+  while dips.pop() is some(opener) {
+    invariant next.fits(circuit, dips), next.is_spread(circuit), next.uses == @uses
+    invariant every dip: Int {
+      if first.contains(dip) { next.made.contains(dip) }
     }
 
-    @made.add(dip)
+    work_left -= circuit.opens[opener].size
+    next.open(circuit, circuit.opens[opener], edit dips)
   }
 
-  circuit.add_neighbors(dips, edit @reach)
+  next
 }
 
-// Regions are numbered outward, so a dip that's left is soonest found from the end.
-inline fn Position.lacks(self, circuit: Circuit, color: Size, edit work_left: Int) -> Bool {
-  claim if result { is_unfinished(circuit, @state(circuit).made, color) }
-
-  for dip in reverse 1..circuit.dip_count() {
-    work_left -= 1
-    if circuit.gates[dip].color == color and not @made.has(dip) { return true }
+// Opens the dips. Those that are new and free are made at once, and added to `pending`.
+inline fn Position.open(edit self, circuit: Circuit, dips: [u16], edit pending: List<u16>) {
+  proved require @is_spread(circuit)
+  claim @is_spread(circuit), @uses == old @uses
+  claim every dip: Int {
+    @reach.contains(dip) == ((old @reach).contains(dip) or is_listed(dips, dip))
   }
 
-  false
+  claim every dip: Int {
+    if (old @made).contains(dip) { @made.contains(dip) }
+  }
+
+  claim every dip: Int {
+    if is_listed(old pending, dip) { is_listed(pending, dip) }
+  }
+
+  claim every dip: Int {
+    if @made.contains(dip) {
+      (old @made).contains(dip) or (is_listed(pending, dip) and @reach.contains(dip))
+    }
+  }
+
+  for dip in dips {
+    if @reach.has(dip) { continue }
+    @reach.add(dip)
+    if is_free(circuit, dip) {
+      @made.add(dip)
+      pending.push(dip)
+    }
+  }
+}
+
+// Makes just these dips.
+inline fn Position.make(edit self, circuit: Circuit, dips: [u16]) {
+  proved require is_rising(dips)
+
+  for dip in dips { @made.add(dip) }
+  circuit.add_neighbors(dips, edit @reach)
 }

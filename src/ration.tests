@@ -53,10 +53,9 @@ test "however a dozen uses are shared, trying their orders takes little work" {
   expect find_solution(circuit_of(supplies + rows), 2_000_000) is none
 }
 
-test "it tries the other moves after a dead end, when too many dips are open to keep" {
-  teeth = "z.".repeat(max_kept_dips)
-  level =
-    "yxyx{"aa".repeat(max_kept_dips)}yxyxz\n....{teeth}.....\nstart 1 5\ndye x 2\ndye y 3\ndye z 1"
+test "it tries the other moves after a dead end, with hundreds of dips open" {
+  teeth = "z.".repeat(256)
+  level = "yxyx{"aa".repeat(256)}yxyxz\n....{teeth}.....\nstart 1 5\ndye x 2\ndye y 3\ndye z 1"
   expect find_solution(circuit_of(level), ample) == dyes("yxyxyz")
 }
 
