@@ -17,6 +17,7 @@
 11. Whenever I get a report, its par is no longer than the moves that I gave with `--known`, whatever stopped the search. They're the solution that's printed, unless that's shorter.
 12. A level means the same whichever of the three line ends it's written with.
 13. No row of the table is "unknown", or has a par longer than my `--known` moves, if its supply allows them.
+14. At the default limits, a level that fits the mask and has at most twelve scarce uses gets a par or "none".
 
 ## Other rules
 - A dip doesn't spread. A move dips only the regions that touched the patch as it began. So where a plain region lies behind a two-dip region of its own color, or the other way round, the far one takes another move.
@@ -26,7 +27,7 @@
 - The search isn't strictly best-first. Most states are taken in dives, which take the lowest bounds at one depth after another. Between dives, it takes the lowest bound at any depth. A state that's passed over goes on waiting.
 - Each move of greedy play takes the dye that absorbs the most cells at once. Ties go to the dye that gives the most cells a first dip, and then to the earlier letter. It doesn't save dye, so it can get stuck.
 - The widest mask has 16,384 bits, which holds about 150 by 150 cells of six-color noise. A level takes a bit for each dip that its regions need, and one for each use of a scarce dye. A larger one is refused before any of it is played. Dips and moves are counted in 16 bits, so the limit in src/solver.stet could be doubled at most.
-- A level with some 20 or more scarce uses may get "unknown", even at 20 by 20.
+- A level with more than twelve scarce uses may get "unknown", and with some 20 or more, even at 20 by 20. With fewer, so may a search that a low limit stops before the check on scarce dyes, which comes after about a tenth of a second, or after the first batch on a very long map.
 - The region that the patch starts on needs no dips, even if it's a capital.
 - The same dye may be played twice in a row, and each move uses one of its supply.
 - A dye is scarce only if its supply is less than the dips that its color needs. A larger supply can't run out, so states aren't compared by it.

@@ -82,7 +82,7 @@ A line ends at a line feed, a carriage return, or a carriage return and line fee
 - **Search.** It's best-first (src/search.stet). Dives take the best states at each depth in turn, and between them it takes those with the lowest bound of all (src/schedule.stet). A color whose remaining regions all touch the patch is a forced move.
 - **Dominance.** One state surpasses another exactly when it has all of its bits. A batch is split into clusters of similar states, and every pair in a cluster is compared (src/dominance.stet).
 - **The bound.** An easier game, where one move can dip every color, says how many moves a state needs at least (src/flood.stet, with its dips in src/tide.stet). The search sharpens that as it runs, by playing out some of that game's endings in full, and learning why they fail (src/tutor.stet).
-- **Scarce dyes.** While it has no solution, the search also tries just the orders of the scarce dyes, with the others spreading freely in between (src/ration.stet). With up to about a dozen scarce uses, that soon finds a solution or shows that there's none. With many more, the answer may stay "unknown". Until a dive beats it, such a solution may be two or three times as long as the shortest.
+- **Scarce dyes.** While it has no solution, the search also tries just the orders of the scarce dyes, with the others spreading freely in between (src/ration.stet). With up to twelve scarce uses in all, that finds a solution or shows that there's none, within a few seconds on any map that fits the mask. With more, the answer may stay "unknown". Until a dive beats it, such a solution may be two or three times as long as the shortest.
 - **Memory.** Before each batch, the search measures its resident memory (src/memory.stet), and works out how much more that batch could take (src/footprint.stet).
 - **The table.** More dye never hurts, so one search's solution and bound count for many supplies, of every dye (src/ladder.stet). The dyes take turns to search a supply that's still open (src/plan.stet), each with a share of the limits (src/survey.stet). A table for 20 by 20 in six colors takes 0.1 to 0.3 s, or far longer if every dye is scarce.
 
@@ -128,6 +128,7 @@ The proofs hold for every level that fits the mask and for every limit, on any r
 - That a run keeps within `--memory`, and isn't stopped before half of it. What a batch could take is an estimate with a margin. `slow/memory.sh tmp/main` measures the real peak on levels of many shapes, and has to be run by hand.
 - Printing the table: each row's range beside its par, the `uses:` line, which dyes are listed and which row is marked, and that this row knows as much as the `par:` line.
 - That the table's searches settle the rows, share their limits and keep to them, and aren't stopped by each other's freed memory. A table that said "unknown" everywhere would meet the claims. `slow/memory.sh tmp/main --supplies` measures their memory.
+- That a level with up to twelve scarce uses gets a par or "none" at the default limits (test/few_uses.sh and test/few_uses_drawn.sh).
 - That the bound, the hurdles that the search learns to sharpen it, dominance and the checks on scarce dyes rule out enough to be of use.
 - Which dye greedy play picks, and that it's stuck only when no dye that's left would help.
 

@@ -130,10 +130,18 @@ proof fn opened_are_reached(circuit: Circuit, position: Position) {
   }
 }
 
+// This many scarce uses have at most 2,520 orders to try, and an order makes each dip only once.
+const few_uses = 12
+
+// Returns whether `find_solution` will soon end, however much work it's allowed.
+pub fn is_quick(circuit: Circuit) -> Bool { use_count(circuit) <= few_uses }
+
+fn use_count(circuit: Circuit) -> Int { circuit.state_bits - circuit.dip_count() }
+
 // Returns the memory that `find_solution` could take, which keeps a position for each scarce move.
 pub fn memory_need(circuit: Circuit) -> Need {
   position_bytes = 16 * circuit.empty_mask(0).words.size + move_bytes
-  Need { common: (circuit.state_bits - circuit.dip_count()) * position_bytes }
+  Need { common: use_count(circuit) * position_bytes }
 }
 
 // Returns a solution, which may be far from the shortest, or none if the level has none.

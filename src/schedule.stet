@@ -9,6 +9,8 @@
 // The first dive is narrow, and usually finds the par. Each later one has an allowance of states,
 // which it spends from the top down, since a state that's ruled out early spares all below it.
 import ./family { Rank }
+import ./lanes { lane_count }
+import ./level { Dye }
 import ./memory { Megabytes, Room }
 import ./ration
 import ./search { Search }
@@ -32,9 +34,15 @@ const tail_share = 256
 const base_batch = 1 << 14
 
 // While there's no solution, each state in a dive's allowance earns this much work for the check on
-// scarce dyes. Like a batch, that check is held to about a second.
+// scarce dyes. Like a batch, that check is held to about a second. With few scarce uses it takes no
+// longer than that anyway, so it's always allowed to end.
 const ration_share = 32
 const max_ration_work = 1 << 28
+
+// The check follows each round of a dive and a raise. But on a large map the first round may
+// outlast the clock, so the check also comes once the batches have done this much work, which takes
+// about a tenth of a second.
+const patience = 1 << 28
 
 pub type StateLimit = Int where 0 <= it <= 4_000_000_000
 
@@ -51,7 +59,11 @@ type Budget {
   started: MonotonicTime,
   max_batch: Size,
   room: Room,
+  first_bound: Size,
   is_out_of_memory: Bool = false,
+  patience_left: Int = patience,
+  ration_work: Size = 0,     // The check on scarce dyes needn't be run again, unless it gets more.
+  rough: List<Dye>? = none,  // This is the solution that it found.
 }
 
 // Advances the search until it's over, or has reached a limit. Returns whether that was memory.
@@ -65,6 +77,7 @@ pub fn run(edit search: Search, limits: Limits) -> ignorable Bool {
     started: Clock.monotonic(),
     max_batch,
     room: Room.new(limits.memory, limits.has_leftovers),
+    first_bound: first.bound,
   }
 
   // On a large map, even a narrow dive might not end before the time does.
@@ -81,14 +94,16 @@ pub fn run(edit search: Search, limits: Limits) -> ignorable Bool {
   while search.front() is not none and budget.next_batch(search) > 0 {
     dive(edit search, allowance.ceil_div(tail_share), allowance, edit budget)
     raise_bound(edit search, allowance / dive_share, edit budget)
-    if search.front() is not none and search.best is none and budget.allows_ration_check(search) {
-      search.check_rations(min(allowance * ration_share, max_ration_work))
-    }
+    check_if_unsolved(edit search, allowance, edit budget)
+
+    // A rough solution stops the search from studying, so a round's dives get to find their own.
+    if search.best is none and budget.rough is some(moves) { search.offer_rough(moves) }
 
     allowance = min(4 * allowance, (limits.states - search.sifted).ceil_div(2))
   }
 
-  budget.is_out_of_memory
+  if budget.rough is some(moves) { search.offer_rough(moves) }
+  budget.is_out_of_memory and search.front() is not none
 }
 
 // A small map needs only a narrow dive, and a dive has to get to the end within the limit.
@@ -110,7 +125,7 @@ fn dive(edit search: Search, min_width: Size, allowance: Size, edit budget: Budg
     while left > 0 {
       count = budget.fit_batch(search, depth, cutoff, left)
       if count == 0 { return }
-      if search.advance(depth, cutoff, count) < count { break }
+      if advance(edit search, depth, cutoff, count, edit budget) < count { break }
       left -= count
     }
 
@@ -126,7 +141,48 @@ fn raise_bound(edit search: Search, quota: Size, edit budget: Budget) {
   while search.sifted < goal and search.front() is some(front) {
     count = budget.fit_batch(search, front.depth, front.rank(), goal - search.sifted)
     if count == 0 { return }
-    search.advance(front.depth, front.rank(), count)
+    advance(edit search, front.depth, front.rank(), count, edit budget)
+  }
+}
+
+// Takes a batch, and returns how many states it had.
+fn advance(
+  edit search: Search,
+  depth: Size,
+  limit: Rank,
+  count: Size,
+  edit budget: Budget,
+) -> ignorable Size {
+  claim search.follows(old search)
+
+  taken = search.advance(depth, limit, count)
+  if budget.patience_left > 0 {
+    // Each block replays the moves that it has made, and is flooded once for each that it needs.
+    budget.patience_left -= taken.ceil_div(lane_count) * search.work_per_state()
+      * (depth + budget.first_bound)
+    if budget.patience_left <= 0 { check_if_unsolved(edit search, first_allowance, edit budget) }
+  }
+
+  taken
+}
+
+fn check_if_unsolved(edit search: Search, allowance: Size, edit budget: Budget) {
+  claim search.follows(old search)
+
+  if search.best is not none or search.front() is none or budget.rough is not none { return }
+  work = if ration.is_quick(search.expander.circuit) {
+    Size.largest()
+  } else {
+    min(allowance * ration_share, max_ration_work)
+  }
+
+  if work <= budget.ration_work or not budget.allows_ration_check(search) { return }
+  budget.ration_work = work
+  budget.rough = search.check_rations(work)
+
+  // No dive could beat one that meets the lowest bound.
+  if budget.rough is some(moves) and moves.size == search.front()?.bound {
+    search.offer_rough(moves)
   }
 }
 

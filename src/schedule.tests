@@ -43,7 +43,14 @@ test "a batch that doesn't fit is cut down until half of the memory is used"
   for depth in 1..6 { search.advance(depth, any_rank, base_batch) }
 
   limits = Limits { states: 1_000_000, time: 1h, memory: 100 }
-  var budget = Budget { limits, started: Clock.monotonic(), max_batch: 4000, room: Room.new(6) }
+  var budget = Budget {
+    limits,
+    started: Clock.monotonic(),
+    max_batch: 4000,
+    room: Room.new(6),
+    first_bound: 1,
+  }
+
   expect 0 < budget.fit_batch(search, 6, any_rank, 4000) < 4000 and not budget.is_out_of_memory
 
   Memory.megabytes = 4

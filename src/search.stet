@@ -310,17 +310,20 @@ fn Search.family_of(self, depth: Size, rows: Rows, picks: [u32], limit: Size) ->
   @expander.expand(block, Target { moves: limit, hurdles: @hurdles })
 }
 
-// If there's no solution yet, spends this much work on finding any, or on showing that there's
-// none.
-pub fn Search.check_rations(edit self, work: Size) {
-  if @best is not none { return }
-  found = find_solution(@expander.circuit, work) catch _ { return }
-  moves = found else {
-    @layers.clear()
-    return
-  }
+// Spends up to this much work on the check on scarce dyes, and returns the solution if it finds
+// one. If it shows that there's none, the search is over.
+pub fn Search.check_rations(edit self, work: Size) -> List<Dye>? {
+  found = find_solution(@expander.circuit, work) catch _ { return none }
+  if found is none { forget_from(proof_only(@expander.circuit), 0, edit @layers) }
+  found
+}
+
+// Takes a solution from that check, if it's shorter than the best so far.
+pub fn Search.offer_rough(edit self, take moves: List<Dye>) {
+  claim @best is some(best) and best.size <= (old moves).size
 
   if moves.size >= @expander.circuit.dip_count() { panic("every move makes a dip") }
+  if @best is some(best) and best.size <= moves.size { return }
   forget_from(proof_only(@expander.circuit), moves.size, edit @layers)
   @best = moves
   @is_best_rough = true

@@ -29,3 +29,7 @@ noise 341 10 1000 12 10 | with_supplies "e=3 f=2 h=2" | expect_exit 1
 noise 228 10 1000 12 10 | with_supplies "g=3 j=2 l=2" | expect_exit 0
 noise 608 10 1000 8 10 | with_supplies "a=5 d=2" | expect_exit 0
 noise 1 2 3000 6 0 | beside_z | with_supplies "z=1" | expect_exit 0
+
+# A single row leaves no choice, so its first solution ends the search, long before the limit.
+noise 1 1 6000 24 0 | beside_z | with_supplies "z=1" | "$PROGRAM" --states 100 --time 10m > out
+grep -q '(proved shortest)$' out && ! grep -q ' 100 states' out || { cut -c 1-100 out; exit 1; }
