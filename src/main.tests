@@ -1,9 +1,11 @@
 // These tests run the real main on a simulated machine.
 import random
 import server/scenarios { CommandResult, run_command, start_command }
-import ./helpers { FakeMemory }
+import ./circuit { Circuit }
+import ./helpers { FakeMemory, dyes, letters, puzzle_of }
 import ./memory { Memory }
-import ./model { Recipe }
+import ./model { Recipe, random_model }
+import ./ration { find_solution }
 
 // Greedy play takes the two b cells first, and has to come back for the third.
 const trap = "bbacb\nstart 1 3\n"
@@ -234,7 +236,7 @@ test "what's printed for a level's text is true of its cells" (recipe: Recipe) w
   model = recipe.model()
   with_tool(() => {
     run = run_command("", input: model.text())
-    moves = (entry(run.stdout, "solution:") else "").replace(" ", "")
+    moves = solution_in(run.stdout)
     if model.shortest() is some(par) {
       expect run.exit_code == 0 and entry(run.stdout, "par:") == "{par} (proved shortest)"
       expect moves.size == par and model.is_solution(moves)
@@ -361,7 +363,7 @@ test "the table is what rerunning the model gives, after the usual report" (reci
   model = recipe.model()
   with_tool(() => {
     usual = run_command("", input: model.text())
-    moves = (entry(usual.stdout, "solution:") else "").replace(" ", "")
+    moves = solution_in(usual.stdout)
     expect run_command("--supplies", input: model.text())
       == CommandResult { ..usual, stdout: usual.stdout + model.supply_table(moves) }
   })
@@ -554,7 +556,7 @@ test "only a shorter solution replaces the known moves, wherever the search is s
         continue
       }
 
-      moves = (entry(run.stdout, "solution:") else "").replace(" ", "")
+      moves = solution_in(run.stdout)
       par = entry(run.stdout, "par:") else ""
       expect run.exit_code == 0 and par.starts_with("{moves.size} (") and model.is_solution(moves)
       expect moves == known or moves.size < known.size
@@ -562,4 +564,47 @@ test "only a shorter solution replaces the known moves, wherever the search is s
       if par.ends_with("(proved shortest)") { expect model.shortest() == moves.size }
     }
   })
+}
+
+fn solution_in(report: Str) -> Text { (entry(report, "solution:") else "").replace(" ", "") }
+
+// Plays a solution's scarce moves in the same order, and between them the free dye that dips least.
+fn dawdle(puzzle: Puzzle, solution: [Dye]) -> List<Dye> {
+  var scarce = solution.filter(dye => puzzle.supplies[dye] is not none).reversed()
+  var play = game.Game.new(puzzle), moves = List<Dye>()
+  while play.cells_left() > 0 {
+    gains = play.gains()
+    free = dyes("abcdefgh").filter(dye => puzzle.supplies[dye] is none and gains[dye].dipped > 0)
+    dye = free.min_by(each => gains[each].dipped) else scarce.pop() else panic("the order wins")
+    if gains[dye].dipped == 0 { continue }
+    play.play(dye)
+    moves.push(dye)
+  }
+
+  moves
+}
+
+test "known moves never cost the solution that the check on scarce dyes finds without them"
+    with scenarios {
+  set_time_limit(120s)
+  (supplies, states) = each(("2222", 100), ("3322", 300))
+  var compared = 0
+  with_tool(() => {
+    for seed in 0..20 {
+      var rng = random.new(seed)
+      var model = random_model(edit rng, 18, 18, 8, false)
+      for at, uses in supplies.bytes { model.supplies[u8('a' + at)] = Int(uses - '0') }
+      puzzle = puzzle_of(model.text())
+      rough = (find_solution(Circuit.new(puzzle), 1_000_000) catch _ { continue }) else continue
+      without = solution_in(run_command("--states {states}", input: model.text()).stdout)
+      if without.bytes != letters(rough) { continue }
+
+      known = letters(dawdle(puzzle, rough)).utf8_lossy()
+      run = run_command("--states {states} --known {known}", input: model.text())
+      expect run.exit_code == 0 and solution_in(run.stdout).size <= without.size
+      compared += Int(known.size > without.size)
+    }
+  })
+
+  expect compared >= 5
 }
