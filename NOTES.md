@@ -47,4 +47,4 @@
 - Only one mistake in `--known` is reported, and only if the level has none. A wrong character comes first, then a move that dips nothing, then cells that are left, and then a dye that has run out.
 - A move that only gives a region its first dip does dip something. A letter that isn't on the map doesn't.
 - If `--known` is given twice, the last one counts, as with any option.
-- The search starts from the shorter of my moves and greedy play's solution, so the counts of states, and what a stopped search has found, can differ from a run without them. Mine count as a solution in hand, so the orders of the scarce dyes aren't tried, and a poor one of mine can stand where that would have found a better.
+- The search starts from the shorter of my moves and greedy play's solution, so the counts of states, and what a stopped search has found, can differ from a run without them. If greedy play is stuck and a limit stops that search, the orders of the scarce dyes are then tried, for at least as long as they could have been without my moves. That can take up to a second more. It's left out if no state was sifted, or if there are over twelve scarce uses and no memory is left for it.

@@ -52,7 +52,7 @@ fn main() -> u8 {
   // The report is on what the solver and greedy play made of one puzzle.
   claim before report(puzzle, outcome, greedy) {
     any Greedy.play(played) returned play {
-      any solve(solved, _, _) returned found {
+      any solve(solved, _, _, _) returned found {
         played == puzzle and solved == puzzle and play == greedy and found == outcome
       }
     }
@@ -61,7 +61,7 @@ fn main() -> u8 {
   // The search starts from greedy play's solution, or from given moves that are no longer.
   claim before report(_, outcome, greedy) {
     any cli.read<Options> returned options {
-      any solve(_, start, _) returned found {
+      any solve(_, start, _, _) returned found {
         found == outcome
           and (start == greedy.solution()
             or (options.known is some(text)
@@ -133,7 +133,8 @@ fn main() -> u8 {
 
   greedy = Greedy.play(puzzle)
   limits = Limits { states: options.states, time: options.time, memory: options.memory }
-  outcome = solve(puzzle, shorter_of(given, greedy.solution()), limits)
+  is_check_owed = given is not none and greedy.solution() is none
+  outcome = solve(puzzle, shorter_of(given, greedy.solution()), limits, is_check_owed)
   {
     io.write_stdout(report(puzzle, outcome, greedy))
     if options.supplies {

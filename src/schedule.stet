@@ -67,7 +67,9 @@ type Budget {
 }
 
 // Advances the search until it's over, or has reached a limit. Returns whether that was memory.
-pub fn run(edit search: Search, limits: Limits) -> ignorable Bool {
+//
+// With `is_check_owed`, the search would have had no solution but for the designer's own.
+pub fn run(edit search: Search, limits: Limits, is_check_owed: Bool = false) -> ignorable Bool {
   claim search.follows(old search)
 
   first = search.front() else return false
@@ -102,6 +104,7 @@ pub fn run(edit search: Search, limits: Limits) -> ignorable Bool {
     allowance = min(4 * allowance, (limits.states - search.sifted).ceil_div(2))
   }
 
+  if is_check_owed { check_after_stop(edit search, edit budget) }
   if budget.rough is some(moves) { search.offer_rough(moves) }
   budget.is_out_of_memory and search.front() is not none
 }
@@ -170,12 +173,7 @@ fn check_if_unsolved(edit search: Search, allowance: Size, edit budget: Budget) 
   claim search.follows(old search)
 
   if search.best is not none or search.front() is none or budget.rough is not none { return }
-  work = if ration.is_quick(search.expander.circuit) {
-    Size.largest()
-  } else {
-    min(allowance * ration_share, max_ration_work)
-  }
-
+  work = ration_work_for(search, allowance)
   if work <= budget.ration_work or not budget.allows_ration_check(search) { return }
   budget.ration_work = work
   budget.rough = search.check_rations(work)
@@ -184,6 +182,27 @@ fn check_if_unsolved(edit search: Search, allowance: Size, edit budget: Budget) 
   if budget.rough is some(moves) and moves.size == search.front()?.bound {
     search.offer_rough(moves)
   }
+}
+
+// Gives the check as much work as a search with no solution could ever have had under these limits.
+// It can't beat a proved par, so it's only run once the search has been stopped.
+fn check_after_stop(edit search: Search, edit budget: Budget) {
+  claim search.follows(old search)
+
+  if search.front() is none or search.sifted == 0 { return }
+
+  // With few uses, it fits in the memory that's kept back for the report.
+  if not ration.is_quick(search.expander.circuit) and not budget.has_room_for_check(search) {
+    return
+  }
+
+  allowance = max(first_allowance, budget.limits.states.ceil_div(2))
+  budget.rough = search.check_rations(ration_work_for(search, allowance))
+}
+
+fn ration_work_for(search: Search, allowance: Size) -> Size {
+  if ration.is_quick(search.expander.circuit) { return Size.largest() }
+  min(allowance * ration_share, max_ration_work)
 }
 
 fn Budget.is_spent(self) -> Bool {
@@ -223,11 +242,15 @@ fn Budget.fit_batch(edit self, search: Search, depth: Size, limit: Rank, wanted:
 // The check always fits in half of the memory, so it can't stop the search too early.
 fn Budget.allows_ration_check(edit self, search: Search) -> Bool {
   if @is_spent() { return false }
+  @is_out_of_memory = not @has_room_for_check(search)
+  not @is_out_of_memory
+}
+
+fn Budget.has_room_for_check(edit self, search: Search) -> Bool {
   need = ration.memory_need(search.expander.circuit)
   @room.measure()
   @room.clear_for(need)
-  @is_out_of_memory = not @room.has(need)
-  not @is_out_of_memory
+  @room.has(need)
 }
 
 // The clock is only read between batches, so each is held to about a second of one core's work. It

@@ -30,8 +30,14 @@ pub fn check_size(puzzle: Puzzle) {
   if bits > max_bits { fail TooLarge { bits } }
 }
 
-// `known` is a solution to beat, if there is one.
-pub fn solve(puzzle: Puzzle, known: List<Dye>?, limits: Limits) -> Outcome {
+// `known` is a solution to beat, if there is one. With `is_check_owed`, having it doesn't take the
+// place of the check on scarce dyes, which may find a shorter one.
+pub fn solve(
+  puzzle: Puzzle,
+  known: List<Dye>?,
+  limits: Limits,
+  is_check_owed: Bool = false,
+) -> Outcome {
   require bits_needed(puzzle) <= max_bits
   claim if result.verdict.solution() is some(moves) { solves(puzzle, moves) }
 
@@ -51,14 +57,14 @@ pub fn solve(puzzle: Puzzle, known: List<Dye>?, limits: Limits) -> Outcome {
   }
 
   claim schedule.run.calls.size == 1
-    and any schedule.run(search, _) returned _ { is_fair_to(result.verdict, search) }
+    and any schedule.run(search, _, _) returned _ { is_fair_to(result.verdict, search) }
 
   // Whatever stopped the search, the solution is the best that it had found.
-  claim any schedule.run(search, _) returned _ {
+  claim any schedule.run(search, _, _) returned _ {
     if search.best is some(best) { result.verdict.solution() is some(moves) and moves == best }
   }
 
-  outcome = search_for_par(puzzle, known, limits)
+  outcome = search_for_par(puzzle, known, limits, is_check_owed)
   if outcome.verdict.solution() is some(moves) and not is_solution(puzzle, moves) {
     panic("the referee rejected the search's solution")
   }
@@ -113,14 +119,19 @@ pub fn Verdict.par(self) -> Par {
   }
 }
 
-fn search_for_par(puzzle: Puzzle, known: List<Dye>?, limits: Limits) -> Outcome {
+fn search_for_par(
+  puzzle: Puzzle,
+  known: List<Dye>?,
+  limits: Limits,
+  is_check_owed: Bool,
+) -> Outcome {
   claim every moves: List<Dye> {
     if solves_loosely(puzzle, moves) { result.verdict.allows(moves.size) }
   }
 
   limit_cores(limits.memory, flood_bytes(bits_needed(puzzle)))
   var search = Search.new(puzzle, known)
-  is_out_of_memory = schedule.run(edit search, limits)
+  is_out_of_memory = schedule.run(edit search, limits, is_check_owed)
   verdict = verdict_on(search.best, search.front()?.bound)
   prove every moves: List<Dye> {
     if solves_loosely(puzzle, moves) { verdict.allows(moves.size) }

@@ -1,8 +1,10 @@
 import random
+import ./circuit { Circuit }
 import ./greedy { Greedy }
 import ./helpers { FakeMemory, dyes, letters, puzzle_of }
 import ./memory { Memory }
 import ./model { Model, Recipe, random_model }
+import ./ration { find_solution }
 import ./reference { shortest_solution }
 
 const generous = Limits { states: 1_000_000, time: 1h, memory: 1000 }
@@ -211,4 +213,42 @@ test "a level with a few scarce uses always gets a solution, or is called unsolv
   }
 
   expect solvable_count == 28
+}
+
+// Returns a level with this supply of three dyes, and the check's solution to it.
+fn rationed(supply: Int) -> (Puzzle, List<Dye>) {
+  var rng = random.new(1)
+  var model = random_model(edit rng, 14, 14, 7, false)
+  for letter in "abc".bytes { model.supplies[letter] = supply }
+  puzzle = puzzle_of(model.text())
+  (puzzle, find_solution(Circuit.new(puzzle), 1_000_000) else panic("there's enough dye"))
+}
+
+test "a check that's owed follows even one state, with few scarce uses or many" {
+  (puzzle, rough) = rationed(each(4, 9))
+  longer = rough + dyes("z")
+  one_state = Limits { ..generous, states: 1 }
+  expect solve(puzzle, longer, one_state, is_check_owed: true).verdict.solution() == rough
+  expect solve(puzzle, longer, one_state).verdict.solution() == longer
+
+  no_search = each(Limits { ..generous, states: 0 }, Limits { ..generous, time: 0s })
+  expect solve(puzzle, longer, no_search, is_check_owed: true) == solve(puzzle, longer, no_search)
+}
+
+test "it follows a stop by memory too" with Memory = FakeMemory { step: 40 } {
+  (puzzle, rough) = rationed(4)
+  outcome =
+    solve(puzzle, rough + dyes("z"), Limits { ..generous, memory: 100 }, is_check_owed: true)
+  expect outcome.is_out_of_memory and outcome.verdict.solution() == rough
+}
+
+test "the known solution wins a tie with the check's" {
+  puzzle = puzzle_of("cdb.\n..a.\nefbb\nstart 2 3\ndye b 1")
+  known = dyes("bfedc")
+  expect find_solution(Circuit.new(puzzle), 1_000_000) is some(rough)
+    and rough != known
+    and rough.size == known.size
+  var search = Search.new(puzzle, known)
+  search.offer_rough(search.check_rations(1_000_000) else panic("there's enough dye"))
+  expect search.best == known
 }
