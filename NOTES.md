@@ -1,7 +1,7 @@
 # Notes
 
 ## Open questions
-- Should `--known` moves that dye the whole map, but use more of a dye than the level provides, be refused? The ticket counts any moves that dye the map as a solution, and doesn't list this mistake. But printing them would break rule 2, and a report that ignored them could break rule 11. So they're refused like the other mistakes, with exit code 2 and a message that gives the first move with no dye left.
+None.
 
 ## Rules that must always hold
 1. The solution that I'm given dyes the whole map, in as many moves as the par.
@@ -44,6 +44,7 @@
 - The table doesn't search the level as written again, or a supply that memory has stopped. Their rows can still learn from other searches.
 - A supply of 0 is "none" without a search. With `--states 0` the table still has what can be seen from the start of a game, but with `--time 0s` it searches nothing. A row that nothing bounds says "at least 0".
 - Freed memory takes about a second to go back to the system, and a search of the table waits for that before it's stopped by memory. The wait counts against the table's `--time`, except for the one that follows a usual search that memory stopped.
+- `--known` moves that use more of a dye than the level provides are refused, even if they dye the whole map. The message gives the first move with no dye left.
 - Only one mistake in `--known` is reported, and only if the level has none. A wrong character comes first, then a move that dips nothing, then cells that are left, and then a dye that has run out.
 - A move that only gives a region its first dip does dip something. A letter that isn't on the map doesn't.
 - If `--known` is given twice, the last one counts, as with any option.
