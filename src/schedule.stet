@@ -66,11 +66,22 @@ type Budget {
   rough: List<Dye>? = none,  // This is the solution that it found.
 }
 
+// The check's solution is still held, whether it was found during this call or `earlier`.
+spec fn keeps_rough(rough: List<Dye>?, earlier: List<Dye>?) -> Bool {
+  (earlier is none or rough == earlier)
+    and every Search.check_rations(_, _) returned found { found is none or rough == found }
+}
+
 // Advances the search until it's over, or has reached a limit. Returns whether that was memory.
 //
 // With `is_check_owed`, the search would have had no solution but for the designer's own.
 pub fn run(edit search: Search, limits: Limits, is_check_owed: Bool = false) -> ignorable Bool {
   claim search.follows(old search)
+
+  // A solution from the check on scarce dyes is never lost.
+  claim every Search.check_rations(_, _) returned found {
+    if found is some(moves) { search.best is some(best) and best.size <= moves.size }
+  }
 
   first = search.front() else return false
   max_batch = max_batch_for(search.work_per_state())
@@ -94,6 +105,8 @@ pub fn run(edit search: Search, limits: Limits, is_check_owed: Bool = false) -> 
 
   var allowance: Size = min(first_allowance, limits.states.ceil_div(2))
   while search.front() is not none and budget.next_batch(search) > 0 {
+    invariant keeps_rough(budget.rough, none)
+
     dive(edit search, allowance.ceil_div(tail_share), allowance, edit budget)
     raise_bound(edit search, allowance / dive_share, edit budget)
     check_if_unsolved(edit search, allowance, edit budget)
@@ -115,7 +128,7 @@ fn first_width(work_per_state: Size, states_per_move: Size) -> Size {
 }
 
 fn dive(edit search: Search, min_width: Size, allowance: Size, edit budget: Budget) {
-  claim search.follows(old search)
+  claim search.follows(old search), keeps_rough(budget.rough, old budget.rough)
 
   goal = search.sifted + allowance
   var depth: Size = 1
@@ -138,7 +151,7 @@ fn dive(edit search: Search, min_width: Size, allowance: Size, edit budget: Budg
 
 // Takes states with the lowest bound.
 fn raise_bound(edit search: Search, quota: Size, edit budget: Budget) {
-  claim search.follows(old search)
+  claim search.follows(old search), keeps_rough(budget.rough, old budget.rough)
 
   goal = search.sifted + quota
   while search.sifted < goal and search.front() is some(front) {
@@ -156,7 +169,7 @@ fn advance(
   count: Size,
   edit budget: Budget,
 ) -> ignorable Size {
-  claim search.follows(old search)
+  claim search.follows(old search), keeps_rough(budget.rough, old budget.rough)
 
   taken = search.advance(depth, limit, count)
   if budget.patience_left > 0 {
@@ -170,7 +183,7 @@ fn advance(
 }
 
 fn check_if_unsolved(edit search: Search, allowance: Size, edit budget: Budget) {
-  claim search.follows(old search)
+  claim search.follows(old search), keeps_rough(budget.rough, old budget.rough)
 
   if search.best is not none or search.front() is none or budget.rough is not none { return }
   work = ration_work_for(search, allowance)
@@ -187,9 +200,9 @@ fn check_if_unsolved(edit search: Search, allowance: Size, edit budget: Budget) 
 // Gives the check as much work as a search with no solution could ever have had under these limits.
 // It can't beat a proved par, so it's only run once the search has been stopped.
 fn check_after_stop(edit search: Search, edit budget: Budget) {
-  claim search.follows(old search)
+  claim search.follows(old search), keeps_rough(budget.rough, old budget.rough)
 
-  if search.front() is none or search.sifted == 0 { return }
+  if search.front() is none or search.sifted == 0 or budget.rough is not none { return }
 
   // With few uses, it fits in the memory that's kept back for the report.
   if not ration.is_quick(search.expander.circuit) and not budget.has_room_for_check(search) {
