@@ -52,7 +52,6 @@ pub fn read_solution(puzzle: Puzzle, text: Str) -> List<Dye> {
   prove every dye in 0..dye_count { moves.count(move => move == dye) <= dips_of(puzzle, dye) } by {
     each_move_takes_a_dip(puzzle, moves, dye, moves.size)
     all_dips_are_left(puzzle, dye, puzzle.regions.size)
-    prove moves[..moves.size] == moves and moves[..0] == []
   }
 
   moves

@@ -202,10 +202,6 @@ simd fn find_order(
 
   // A move that finishes its color is never a loss, and what's left of that dye no longer matters.
   for color, uses in position.uses {
-    invariant every tried in 0..color {
-      position.uses[tried] <= 0 or not position.reaches_rest(masks[tried])
-    }
-
     if uses > 0 and position.can_finish(masks[color]) {
       next = position.after(circuit, position.open_among(masks[color]), edit work_left)
       proof covering_can_win(circuit, next.state(circuit), state)
@@ -244,14 +240,6 @@ simd fn find_order(
     }
 
     dips = position.open_among(masks[color])
-    prove every dip in 0..circuit.gates.size {
-      if circuit.has_color(dip, color)
-          and is_opened(circuit, state.made, dip)
-          and not is_in(state.made, dip) {
-        is_listed(dips, dip)
-      }
-    }
-
     if dips.is_empty() { continue }
 
     var next = position.after(circuit, dips, edit work_left)
