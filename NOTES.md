@@ -1,28 +1,21 @@
 # Notes
 
-## Open questions
-None.
-
 ## Rules that must always hold
-1. The solution that I'm given dyes the whole map, in as many moves as the par.
-2. No solution uses more of a dye than the level provides.
-3. A state is dropped only when another has at least its progress and supplies in no more moves.
-4. A par that hasn't been proved shortest is labeled as best found. If it's labeled as proved, no player can beat it, and otherwise no player can beat its "at least".
-5. My level is called unsolvable only if nobody can solve it.
-6. Greedy play follows the same rules as the solution, and never beats the par.
-7. A level with a stray `#`, or a gap between its rows, is refused and never given a par.
-8. A run keeps within `--memory`, and one that it stops still gives me the best solution that it found.
-9. Every row of the `--supplies` table is true of every supply in its range: its par can be played on that much dye, nobody can beat a proved par or an "at least", and "none" means that nobody can solve it.
-10. Asking for the table never changes my level's own report, or takes the run past `--memory`.
-11. Whenever I get a report, its par is no longer than the moves that I gave with `--known`, whatever stopped the search. They're the solution that's printed, unless that's shorter.
-12. A level means the same whichever of the three line ends it's written with.
-13. No row of the table is "unknown", or has a par longer than my `--known` moves, if its supply allows them.
-14. At the default limits, a level that fits the mask and has at most twelve scarce uses gets a par or "none".
+1. The solution that I'm given dyes the whole map, in as many moves as the par, and uses no more of a dye than the level provides.
+2. A state is dropped only when another has at least its progress and supplies in no more moves.
+3. A par that hasn't been proved shortest is labeled as best found. No player can beat a proved par or an "at least", and "none" means that nobody can solve the level.
+4. Every row of the `--supplies` table is true of every supply in its range: its par can be played on that much dye, and rule 3 holds for it. Asking for the table never changes my level's own report.
+5. Greedy play follows the same rules as the solution, and never beats the par.
+6. A level with a stray `#`, or a gap between its rows, is refused and never given a par.
+7. A level means the same whichever of the three line ends it's written with.
+8. A run keeps within `--memory`, with or without the table, and one that it stops still gives me the best solution that it found.
+9. Whatever stopped the search, my `--known` moves count. The report, and every row of the table whose supply allows them, has a par that's no longer than they are. They're the solution that's printed, unless that's shorter.
+10. At the default limits, a level that fits the mask and has at most twelve scarce uses gets a par or "none".
 
 ## Other rules
 - A dip doesn't spread. A move dips only the regions that touched the patch as it began. So where a plain region lies behind a two-dip region of its own color, or the other way round, the far one takes another move.
 - The two dips needn't be in a row, since a first dip never wears off.
-- Rule 3 is about states that could still improve the par. The search doesn't queue a state that can't finish on the dye that's left, or can't beat a solution in hand. Nor does it try the alternatives to a forced move, or go on once no order of the scarce dyes can finish the map.
+- Rule 2 is about states that could still improve the par. The search doesn't queue a state that can't finish on the dye that's left, or can't beat a solution in hand. Nor does it try the alternatives to a forced move, or go on once no order of the scarce dyes can finish the map.
 - Every dip counts as progress. So a state isn't surpassed by one that has only reached a region which it has absorbed, even if that region leads nowhere new.
 - The search isn't strictly best-first. Most states are taken in dives, which take the lowest bounds at one depth after another. Between dives, it takes the lowest bound at any depth. A state that's passed over goes on waiting.
 - Each move of greedy play takes the dye that absorbs the most cells at once. Ties go to the dye that gives the most cells a first dip, and then to the earlier letter. It doesn't save dye, so it can get stuck.
