@@ -12,7 +12,7 @@ import ./state {
   State, can_dip, covering_child_covers, covering_state_wins, finished_state_wins, has_work,
   in_lane, more_bits_cover,
 }
-import ./supply { Walls }
+import ./walls { Walls }
 
 // `walls` has an item for each color.
 pub type Expander { pub readonly circuit: Circuit, walls: List<Walls?> }

@@ -1,6 +1,6 @@
 // Whether there's enough of a scarce dye to finish its color, if all other dyes were free. Only
 // playing that dye can change the answer.
-part proofs/supply
+part proofs/walls
 
 import ./circuit { Circuit, group_of }
 import ./lanes { Lanes, all_lanes, constant_lanes, lane_count, no_lanes }

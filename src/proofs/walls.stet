@@ -1,5 +1,5 @@
 // Why a lane that can be finished is never said to have too little dye.
-part of supply
+part of walls
 
 spec fn lists_free(circuit: Circuit, color: Int, is_open: [Bool], free: [u16]) -> Bool {
   is_open.size == circuit.gates.size and every dip in 1..circuit.gates.size {
