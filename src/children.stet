@@ -33,16 +33,16 @@ pub simd fn children_of(circuit: Circuit, families: [Family], depth: Size) -> Ro
   }
 
   layout = layout_for(circuit, families, depth)
-  plan = Plan {
+  format = RowFormat {
     layout,
     width: layout.column_count().ceil_div(64),
     owned: columns_by_color(circuit, layout, depth),
     depth,
   }
 
-  words = write_families(circuit, plan, families)
-  spec followed = plan
-  rows = Rows { layout: plan.layout, width: plan.width, words }
+  words = write_families(circuit, format, families)
+  spec followed = format
+  rows = Rows { layout: format.layout, width: format.width, words }
   prove every row, child in listed(families) {
     if child.has_parent() { is_row_of(circuit, rows, row, child, depth) }
   } by {
@@ -54,7 +54,7 @@ pub simd fn children_of(circuit: Circuit, families: [Family], depth: Size) -> Ro
 }
 
 // How a batch's rows are laid out. `owned` has the columns that each color's move can change.
-type Plan { layout: Layout, width: Size, owned: List<Mask>, depth: Size }
+type RowFormat { layout: Layout, width: Size, owned: List<Mask>, depth: Size }
 
 // Gives a column to each bit that differs between the parents, or that a move could change.
 pub fn layout_for(circuit: Circuit, families: [Family], depth: Size) -> Layout {
@@ -148,17 +148,17 @@ fn columns_by_color(circuit: Circuit, layout: Layout, depth: Size) -> List<Mask>
   owned
 }
 
-inline fn write_families(circuit: Circuit, plan: Plan, families: [Family]) -> List<u64> {
-  proved require every family in families { plan.suits(circuit, family.parents) }
-  claim result.size == listed(families).size * plan.width,
-    are_written(circuit, plan, result, listed(families))
+inline fn write_families(circuit: Circuit, format: RowFormat, families: [Family]) -> List<u64> {
+  proved require every family in families { format.suits(circuit, family.parents) }
+  claim result.size == listed(families).size * format.width,
+    are_written(circuit, format, result, listed(families))
 
   var bounds: List<Int> = [0]
   for number, family in families {
     invariant bounds.size == number + 1,
-      every done, bound in bounds { bound == listed(families[..done]).size * plan.width }
+      every done, bound in bounds { bound == listed(families[..done]).size * format.width }
 
-    bounds.push(bounds[number] + family.size() * plan.width)
+    bounds.push(bounds[number] + family.size() * format.width)
   }
 
   var words = List.filled(bounds[families.size], u64(0))
@@ -167,53 +167,53 @@ inline fn write_families(circuit: Circuit, plan: Plan, families: [Family]) -> Li
       every done in 0..number {
         are_written(
           circuit,
-          plan,
+          format,
           words[bounds[done]..bounds[done + 1]],
           listed_in(families[done].parents, families[done].moves),
         )
       }
 
-    write_children(circuit, plan, families[number], edit part)
+    write_children(circuit, format, families[number], edit part)
   })
 
-  proof families_are_written(circuit, plan, words, bounds, families, families.size)
+  proof families_are_written(circuit, format, words, bounds, families, families.size)
   words
 }
 
-simd fn write_children(circuit: Circuit, plan: Plan, family: Family, edit rows: [u64]) {
-  claim if plan.suits(circuit, family.parents) {
-    are_written(circuit, plan, rows, listed_in(family.parents, family.moves))
+simd fn write_children(circuit: Circuit, format: RowFormat, family: Family, edit rows: [u64]) {
+  claim if format.suits(circuit, family.parents) {
+    are_written(circuit, format, rows, listed_in(family.parents, family.moves))
   }
 
-  (before, changes) = family.parents.block.with_block(circuit, plan.depth, block => {
-    parents_and_changes(circuit, plan, block, family.parents.reach)
+  (before, changes) = family.parents.block.with_block(circuit, format.depth, block => {
+    parents_and_changes(circuit, format, block, family.parents.reach)
   })
 
-  spec is_suited = plan.suits(circuit, family.parents)
+  spec is_suited = format.suits(circuit, family.parents)
   prove if is_suited {
-    are_tiles_of(circuit, plan, family.parents.block.block(), before, changes)
+    are_tiles_of(circuit, format, family.parents.block.block(), before, changes)
   }
 
   var first: Size = 0
   for at, moves in family.moves {
     invariant first == listed_in(family.parents, family.moves[..at]).size,
-      first * plan.width <= rows.size
+      first * format.width <= rows.size
     invariant if is_suited {
       are_written(
         circuit,
-        plan,
-        rows[..first * plan.width],
+        format,
+        rows[..first * format.width],
         listed_in(family.parents, family.moves[..at]),
       )
     }
 
     end = first + moves.children.size
-    write_moves(plan, moves, before, changes, edit rows[first * plan.width..end * plan.width])
+    write_moves(format, moves, before, changes, edit rows[first * format.width..end * format.width])
     prove if is_suited {
       are_written(
         circuit,
-        plan,
-        rows[..end * plan.width],
+        format,
+        rows[..end * format.width],
         listed_in(family.parents, family.moves[..at + 1]),
       )
     } by {
@@ -221,17 +221,17 @@ simd fn write_children(circuit: Circuit, plan: Plan, family: Family, edit rows: 
         moves.children.map(child => ChildOf { parents: family.parents, color: moves.color, child })
       moves_are_written(
         circuit,
-        plan,
+        format,
         family.parents,
         moves,
         before,
         changes,
-        rows[first * plan.width..end * plan.width],
+        rows[first * format.width..end * format.width],
       )
       written_parts_join(
         circuit,
-        plan,
-        rows[..end * plan.width],
+        format,
+        rows[..end * format.width],
         listed_in(family.parents, family.moves[..at]),
         children,
       )
@@ -243,36 +243,37 @@ simd fn write_children(circuit: Circuit, plan: Plan, family: Family, edit rows: 
   proof if is_suited {
     written_start_is_enough(
       circuit,
-      plan,
+      format,
       rows,
-      first * plan.width,
+      first * format.width,
       listed_in(family.parents, family.moves),
     )
   }
 }
 
 inline fn write_moves(
-  plan: Plan,
+  format: RowFormat,
   moves: Moves,
   before: [Lanes],
   changes: [Lanes],
   edit rows: [u64],
 ) {
-  claim moves.color < plan.owned.size, has_words(plan, moves, before, changes, rows, plan.width)
+  claim moves.color < format.owned.size,
+    has_words(format, moves, before, changes, rows, format.width)
 
-  owned = plan.owned[moves.color]
-  for k in 0..plan.width {
+  owned = format.owned[moves.color]
+  for k in 0..format.width {
     // The first `k` words of every child are written.
-    invariant has_words(plan, moves, before, changes, rows, k)
+    invariant has_words(format, moves, before, changes, rows, k)
 
     (words, flips, mask) = (before[64 * k..][..64], changes[64 * k..][..64], owned.words[k])
     for row, child in moves.children {
       // So is word `k` of the children before this one.
       invariant every done in 0..row {
-        rows.get(done * plan.width + k) == child_word(plan, moves, before, changes, done, k)
+        rows.get(done * format.width + k) == child_word(format, moves, before, changes, done, k)
       }
 
-      rows[row * plan.width + k] =
+      rows[row * format.width + k] =
         word_in(words, child.lane()) ^ (word_in(flips, child.lane()) & mask)
     }
   }
@@ -281,31 +282,31 @@ inline fn write_moves(
 // Returns tiles with each parent's row, and with the bits that would flip if it played every color.
 simd fn parents_and_changes(
   circuit: Circuit,
-  plan: Plan,
+  format: RowFormat,
   block: Block,
   reach: Mask,
 ) -> (List<Lanes>, List<Lanes>) {
-  claim if plan.is_wide_enough()
+  claim if format.is_wide_enough()
       and block.layout.has_start()
       and block.layout.opens_within(circuit, reach)
-      and spans_layout(plan.layout, block.layout) {
-    are_tiles_of(circuit, plan, block, result.0, result.1)
+      and spans_layout(format.layout, block.layout) {
+    are_tiles_of(circuit, format, block, result.0, result.1)
   }
 
   states = block.unpack(circuit.state_bits)
-  var before = List.filled(64 * plan.width, no_lanes)
-  var changes = List.filled(64 * plan.width, no_lanes)
+  var before = List.filled(64 * format.width, no_lanes)
+  var changes = List.filled(64 * format.width, no_lanes)
   var stored: Size = 0
   spec is_suited = block.layout.has_start()
     and block.layout.opens_within(circuit, reach)
-    and spans_layout(plan.layout, block.layout)
+    and spans_layout(format.layout, block.layout)
   proof constant_lanes()
-  for (column, bit) in plan.layout.varying() {
+  for (column, bit) in format.layout.varying() {
     invariant every later in _rest.column..before.size { before[later] == no_lanes }
     invariant if is_suited { stored == block.layout.column_of(_rest.from) }
     invariant if is_suited {
       every done in 0.._rest.from {
-        if plan.layout.varies(done) { has_columns(circuit, plan, block, before, changes, done) }
+        if format.layout.varies(done) { has_columns(circuit, format, block, before, changes, done) }
       }
     }
 

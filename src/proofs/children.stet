@@ -53,13 +53,13 @@ spec fn child_has(circuit: Circuit, bits: [Bool], color: Int, bit: Int, depth: I
   is_in(bits, bit) != (is_owned(circuit, color, bit, depth) and flips(circuit, bits, bit))
 }
 
-spec fn Plan.is_wide_enough(self) -> Bool {
+spec fn RowFormat.is_wide_enough(self) -> Bool {
   every bit: Int {
     if @layout.varies(bit) { @layout.column_of(bit) < 64 * @width }
   }
 }
 
-spec fn Plan.suits(self, circuit: Circuit, parents: Parents) -> Bool {
+spec fn RowFormat.suits(self, circuit: Circuit, parents: Parents) -> Bool {
   parents.are_sound(circuit, @depth)
     and has_room(circuit, @layout, parents, @depth)
     and @is_wide_enough()
@@ -75,13 +75,13 @@ spec fn Plan.suits(self, circuit: Circuit, parents: Parents) -> Bool {
 
 spec fn has_columns(
   circuit: Circuit,
-  plan: Plan,
+  format: RowFormat,
   block: Block,
   before: [Lanes],
   changes: [Lanes],
   bit: Int,
 ) -> Bool {
-  column = plan.layout.column_of(bit)
+  column = format.layout.column_of(bit)
   column < before.size and column < changes.size and every lane in 0..lane_count {
     before[column].contains(lane) == block.holds(lane, bit)
       and changes[column].contains(lane) == flips(circuit, block.bits(lane), bit)
@@ -90,15 +90,15 @@ spec fn has_columns(
 
 spec fn are_tiles_of(
   circuit: Circuit,
-  plan: Plan,
+  format: RowFormat,
   block: Block,
   before: [Lanes],
   changes: [Lanes],
 ) -> Bool {
-  before.size == 64 * plan.width and changes.size == 64 * plan.width and every bit: Int {
+  before.size == 64 * format.width and changes.size == 64 * format.width and every bit: Int {
     every lane in 0..min(block.size, lane_count) {
-      column = plan.layout.column_of(bit)
-      if plan.layout.varies(bit) {
+      column = format.layout.column_of(bit)
+      if format.layout.varies(bit) {
         is_in_word(before, column / 64 * 64, lane, column % 64) == block.holds(lane, bit)
           and is_in_word(changes, column / 64 * 64, lane, column % 64)
             == flips(circuit, block.bits(lane), bit)
@@ -108,7 +108,7 @@ spec fn are_tiles_of(
 }
 
 spec fn child_word(
-  plan: Plan,
+  format: RowFormat,
   moves: Moves,
   before: [Lanes],
   changes: [Lanes],
@@ -118,12 +118,12 @@ spec fn child_word(
   lane = (try moves.children.get(row)).lane()
   (word, flipping) = (try before.get(64 * k + lane % 64), try changes.get(64 * k + lane % 64))
   word.words[lane / 64]
-    ^ (flipping.words[lane / 64] & try (try plan.owned.get(moves.color)).words.get(k))
+    ^ (flipping.words[lane / 64] & try (try format.owned.get(moves.color)).words.get(k))
 }
 
 // Each child's row has its first `count` words.
 spec fn has_words(
-  plan: Plan,
+  format: RowFormat,
   moves: Moves,
   before: [Lanes],
   changes: [Lanes],
@@ -132,35 +132,48 @@ spec fn has_words(
 ) -> Bool {
   every row in 0..moves.children.size {
     every k in 0..count {
-      rows.get(row * plan.width + k) is some(word)
-        and child_word(plan, moves, before, changes, row, k) == word
+      rows.get(row * format.width + k) is some(word)
+        and child_word(format, moves, before, changes, row, k) == word
     }
   }
 }
 
 // The row that starts at this word has the child's bit in each column.
-spec fn is_written(circuit: Circuit, plan: Plan, words: [u64], start: Int, child: ChildOf) -> Bool {
+spec fn is_written(
+  circuit: Circuit,
+  format: RowFormat,
+  words: [u64],
+  start: Int,
+  child: ChildOf,
+) -> Bool {
   child.color < circuit.colors.size and every bit: Int {
-    column = plan.layout.column_of(bit)
-    if plan.layout.varies(bit) {
+    column = format.layout.column_of(bit)
+    if format.layout.varies(bit) {
       words.get(start + column / 64) is some(word)
         and has_bit(word, column % 64)
-          == child_has(circuit, child.parent_bits(), child.color, bit, plan.depth)
+          == child_has(circuit, child.parent_bits(), child.color, bit, format.depth)
     }
   }
 }
 
-spec fn are_written(circuit: Circuit, plan: Plan, words: [u64], children: [ChildOf]) -> Bool {
+spec fn are_written(
+  circuit: Circuit,
+  format: RowFormat,
+  words: [u64],
+  children: [ChildOf],
+) -> Bool {
   opaque
 
   every row, child in children {
-    if child.has_parent() { is_written(circuit, plan, words, row * plan.width, child) }
+    if child.has_parent() {
+      is_written(circuit, format, words, row * format.width, child)
+    }
   }
 }
 
 proof fn moves_are_written(
   circuit: Circuit,
-  plan: Plan,
+  format: RowFormat,
   parents: Frozen<Parents>,
   moves: Moves,
   before: [Lanes],
@@ -169,60 +182,61 @@ proof fn moves_are_written(
 ) {
   spec children = moves.children.map(child => ChildOf { parents, color: moves.color, child })
 
-  require plan.suits(circuit, parents),
-    are_tiles_of(circuit, plan, parents.block.block(), before, changes)
-  require moves.color < plan.owned.size, has_words(plan, moves, before, changes, words, plan.width)
+  require format.suits(circuit, parents),
+    are_tiles_of(circuit, format, parents.block.block(), before, changes)
+  require moves.color < format.owned.size,
+    has_words(format, moves, before, changes, words, format.width)
 
-  claim are_written(circuit, plan, words, children)
+  claim are_written(circuit, format, words, children)
 
   prove every row, child in children {
     every bit: Int {
-      column = plan.layout.column_of(bit)
-      if child.has_parent() and plan.layout.varies(bit) {
-        words.get(row * plan.width + column / 64) is some(word)
+      column = format.layout.column_of(bit)
+      if child.has_parent() and format.layout.varies(bit) {
+        words.get(row * format.width + column / 64) is some(word)
           and has_bit(word, column % 64)
-            == child_has(circuit, child.parent_bits(), child.color, bit, plan.depth)
+            == child_has(circuit, child.parent_bits(), child.color, bit, format.depth)
       }
     }
   } by {
     (lane, k, place) =
-      (child.child.lane(), plan.layout.column_of(bit) / 64, plan.layout.column_of(bit) % 64)
-    prove words.get(row * plan.width + k) == child_word(plan, moves, before, changes, row, k)
-    prove plan.owned[moves.color].contains(plan.layout.column_of(bit))
-      == is_owned(circuit, moves.color, bit, plan.depth)
+      (child.child.lane(), format.layout.column_of(bit) / 64, format.layout.column_of(bit) % 64)
+    prove words.get(row * format.width + k) == child_word(format, moves, before, changes, row, k)
+    prove format.owned[moves.color].contains(format.layout.column_of(bit))
+      == is_owned(circuit, moves.color, bit, format.depth)
   }
 }
 
 proof fn written_start_is_enough(
   circuit: Circuit,
-  plan: Plan,
+  format: RowFormat,
   words: [u64],
   end: Int,
   children: [ChildOf],
 ) {
-  require 0 <= end <= words.size, are_written(circuit, plan, words[..end], children)
-  claim are_written(circuit, plan, words, children)
+  require 0 <= end <= words.size, are_written(circuit, format, words[..end], children)
+  claim are_written(circuit, format, words, children)
 }
 
 proof fn written_parts_join(
   circuit: Circuit,
-  plan: Plan,
+  format: RowFormat,
   words: [u64],
   first: [ChildOf],
   rest: [ChildOf],
 ) {
-  spec middle = first.size * plan.width
+  spec middle = first.size * format.width
 
   require middle <= words.size,
-    are_written(circuit, plan, words[..middle], first),
-    are_written(circuit, plan, words[middle..], rest)
+    are_written(circuit, format, words[..middle], first),
+    are_written(circuit, format, words[middle..], rest)
 
-  claim are_written(circuit, plan, words, first + rest)
+  claim are_written(circuit, format, words, first + rest)
 }
 
 proof fn families_are_written(
   circuit: Circuit,
-  plan: Plan,
+  format: RowFormat,
   words: [u64],
   bounds: [Int],
   families: [Family],
@@ -230,28 +244,28 @@ proof fn families_are_written(
 ) {
   require 0 <= count <= families.size, bounds.size == families.size + 1
   require every done, bound in bounds {
-    bound == listed(families[..done]).size * plan.width and bound <= words.size
+    bound == listed(families[..done]).size * format.width and bound <= words.size
   }
 
   require every done, family in families {
     bounds[done] <= bounds[done + 1]
       and are_written(
         circuit,
-        plan,
+        format,
         words[bounds[done]..bounds[done + 1]],
         listed_in(family.parents, family.moves),
       )
   }
 
   decreases count
-  claim are_written(circuit, plan, words[..bounds[count]], listed(families[..count]))
+  claim are_written(circuit, format, words[..bounds[count]], listed(families[..count]))
 
   if count > 0 {
     last = families[count - 1]
-    families_are_written(circuit, plan, words, bounds, families, count - 1)
+    families_are_written(circuit, format, words, bounds, families, count - 1)
     written_parts_join(
       circuit,
-      plan,
+      format,
       words[..bounds[count]],
       listed(families[..count - 1]),
       listed_in(last.parents, last.moves),
@@ -264,25 +278,25 @@ proof fn listed_has_family(families: [Family], row: Int) {
   claim any family in families { family.parents == listed(families)[row].parents }
 }
 
-proof fn written_is_row(circuit: Circuit, plan: Plan, rows: Rows, row: Int, child: ChildOf) {
-  require plan.suits(circuit, child.parents),
+proof fn written_is_row(circuit: Circuit, format: RowFormat, rows: Rows, row: Int, child: ChildOf) {
+  require format.suits(circuit, child.parents),
     child.has_parent(),
-    rows.layout == plan.layout,
-    rows.width == plan.width
-  require is_written(circuit, plan, rows.words, row * plan.width, child)
-  claim is_row_of(circuit, rows, row, child, plan.depth)
+    rows.layout == format.layout,
+    rows.width == format.width
+  require is_written(circuit, format, rows.words, row * format.width, child)
+  claim is_row_of(circuit, rows, row, child, format.depth)
 
   (parent, bits, block) = (child.parent_bits(), rows.bits(row), child.parents.block.block())
   prove every bit: Int {
     if is_in(parent, bit) { block.layout.in_any.contains(bit) }
   }
 
-  prove every bit in 0..circuit.move_start(plan.depth + 1) {
-    is_in(bits, bit) == child_has(circuit, parent, child.color, bit, plan.depth)
+  prove every bit in 0..circuit.move_start(format.depth + 1) {
+    is_in(bits, bit) == child_has(circuit, parent, child.color, bit, format.depth)
   }
 
-  child_is_played(circuit, parent, bits, child.color, plan.depth)
-  child_keeps_tokens(circuit, parent, bits, child.color, plan.depth)
+  child_is_played(circuit, parent, bits, child.color, format.depth)
+  child_keeps_tokens(circuit, parent, bits, child.color, format.depth)
 }
 
 proof fn digits_tell_apart(a: u64, b: u64, width: Int) {
