@@ -1,5 +1,5 @@
 // Lower bounds on what it takes to finish from one position. These are the plain versions of
-// flood.stet and supply.stet, which the tests compare with them.
+// flood.stet and walls.stet, which the tests compare with them.
 import ./bits { Bits }
 import ./board { Board, Color, Position }
 import ./helpers { puzzle_of }
