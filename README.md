@@ -82,7 +82,7 @@ A line ends at a line feed, a carriage return, or a carriage return and line fee
 - **Search.** It's best-first (src/search.stet). Dives take the best states at each depth in turn, and between them it takes those with the lowest bound of all (src/schedule.stet). A color whose remaining regions all touch the patch is a forced move.
 - **Dominance.** One state surpasses another exactly when it has all of its bits. A batch is split into clusters of similar states, and every pair in a cluster is compared (src/dominance.stet).
 - **The bound.** An easier game, where one move can dip every color, says how many moves a state needs at least (src/flood.stet, with its dips in src/tide.stet). The search sharpens that as it runs, by playing out some of that game's endings in full, and learning why they fail (src/tutor.stet).
-- **Scarce dyes.** While it has no solution, the search also tries just the orders of the scarce dyes, with the others spreading freely in between (src/ration.stet). With up to twelve scarce uses in all, that finds a solution or shows that there's none, within a few seconds on any map that fits the mask. With more, the answer may stay "unknown". Until a dive beats it, such a solution may be two or three times as long as the shortest. If the search began from `--known` moves and greedy play is stuck, this check comes after a limit has stopped it.
+- **Scarce dyes.** While it has no solution, the search also tries just the orders of the scarce dyes, with the others spreading freely in between (src/scarce_orders.stet). With up to twelve scarce uses in all, that finds a solution or shows that there's none, within a few seconds on any map that fits the mask. With more, the answer may stay "unknown". Until a dive beats it, such a solution may be two or three times as long as the shortest. If the search began from `--known` moves and greedy play is stuck, this check comes after a limit has stopped it.
 - **Memory.** Before each batch, the search measures its resident memory (src/memory.stet), and works out how much more that batch could take (src/footprint.stet).
 - **The table.** More dye never hurts, so one search's solution and bound count for many supplies, of every dye (src/ladder.stet). The dyes take turns to search a supply that's still open (src/plan.stet), each with a share of the limits (src/survey.stet). A table for 20 by 20 in six colors takes 0.1 to 0.3 s, or far longer if every dye is scarce.
 

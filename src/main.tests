@@ -5,7 +5,7 @@ import ./circuit { Circuit }
 import ./helpers { FakeMemory, dyes, letters, puzzle_of }
 import ./memory { Memory }
 import ./model { Recipe, random_model }
-import ./ration { find_solution }
+import ./scarce_orders { find_solution }
 
 // Greedy play takes the two b cells first, and has to come back for the third.
 const trap = "bbacb\nstart 1 3\n"

@@ -12,7 +12,7 @@ import ./family { Rank }
 import ./lanes { lane_count }
 import ./level { Dye }
 import ./memory { Megabytes, Room }
-import ./ration
+import ./scarce_orders
 import ./search { Search }
 
 // For this many states in a dive's allowance, one is then taken by its bound.
@@ -36,8 +36,8 @@ const base_batch = 1 << 14
 // While there's no solution, each state in a dive's allowance earns this much work for the check on
 // scarce dyes. Like a batch, that check is held to about a second. With few scarce uses it takes no
 // longer than that anyway, so it's always allowed to end.
-const ration_share = 32
-const max_ration_work = 1 << 28
+const check_share = 32
+const max_check_work = 1 << 28
 
 // The check follows each round of a dive and a raise. But on a large map the first round may
 // outlast the clock, so the check also comes once the batches have done this much work, which takes
@@ -62,14 +62,14 @@ type Budget {
   first_bound: Size,
   is_out_of_memory: Bool = false,
   patience_left: Int = patience,
-  ration_work: Size = 0,     // The check on scarce dyes needn't be run again, unless it gets more.
+  check_work: Size = 0,      // The check on scarce dyes needn't be run again, unless it gets more.
   rough: List<Dye>? = none,  // This is the solution that it found.
 }
 
 // The check's solution is still held, whether it was found during this call or `earlier`.
 spec fn keeps_rough(rough: List<Dye>?, earlier: List<Dye>?) -> Bool {
   (earlier is none or rough == earlier)
-    and every Search.check_rations(_, _) returned found { found is none or rough == found }
+    and every Search.check_scarce_dyes(_, _) returned found { found is none or rough == found }
 }
 
 // Advances the search until it's over, or has reached a limit. Returns whether that was memory.
@@ -79,7 +79,7 @@ pub fn run(edit search: Search, limits: Limits, is_check_owed: Bool = false) -> 
   claim search.follows(old search)
 
   // A solution from the check on scarce dyes is never lost.
-  claim every Search.check_rations(_, _) returned found {
+  claim every Search.check_scarce_dyes(_, _) returned found {
     if found is some(moves) { search.best is some(best) and best.size <= moves.size }
   }
 
@@ -135,7 +135,7 @@ fn dive(edit search: Search, min_width: Size, allowance: Size, edit budget: Budg
   while depth < search.depth_count() {
     width = max(min_width, (goal - search.sifted) / 4)
 
-    // The cutoff is only roughly right, and many states may tie at it.
+    // The cutoff is only about right, and many states may tie at it.
     cutoff = search.cutoff(depth, width)
     var left = width + width / 2
     while left > 0 {
@@ -186,10 +186,10 @@ fn check_if_unsolved(edit search: Search, allowance: Size, edit budget: Budget) 
   claim search.follows(old search), keeps_rough(budget.rough, old budget.rough)
 
   if search.best is not none or search.front() is none or budget.rough is not none { return }
-  work = ration_work_for(search, allowance)
-  if work <= budget.ration_work or not budget.allows_ration_check(search) { return }
-  budget.ration_work = work
-  budget.rough = search.check_rations(work)
+  work = check_work_for(search, allowance)
+  if work <= budget.check_work or not budget.allows_check(search) { return }
+  budget.check_work = work
+  budget.rough = search.check_scarce_dyes(work)
 
   // No dive could beat one that meets the lowest bound.
   if budget.rough is some(moves) and moves.size == search.front()?.bound {
@@ -205,17 +205,17 @@ fn check_after_stop(edit search: Search, edit budget: Budget) {
   if search.front() is none or search.sifted == 0 or budget.rough is not none { return }
 
   // With few uses, it fits in the memory that's kept back for the report.
-  if not ration.is_quick(search.expander.circuit) and not budget.has_room_for_check(search) {
+  if not scarce_orders.is_quick(search.expander.circuit) and not budget.has_room_for_check(search) {
     return
   }
 
   allowance = max(first_allowance, budget.limits.states.ceil_div(2))
-  budget.rough = search.check_rations(ration_work_for(search, allowance))
+  budget.rough = search.check_scarce_dyes(check_work_for(search, allowance))
 }
 
-fn ration_work_for(search: Search, allowance: Size) -> Size {
-  if ration.is_quick(search.expander.circuit) { return Size.largest() }
-  min(allowance * ration_share, max_ration_work)
+fn check_work_for(search: Search, allowance: Size) -> Size {
+  if scarce_orders.is_quick(search.expander.circuit) { return Size.largest() }
+  min(allowance * check_share, max_check_work)
 }
 
 fn Budget.is_spent(self) -> Bool {
@@ -235,9 +235,9 @@ fn Budget.fit_batch(edit self, search: Search, depth: Size, limit: Rank, wanted:
   var count = min(@next_batch(search), wanted)
   if count == 0 { return 0 }
 
-  rough = search.advance_need(depth, limit, count, is_close: false) else return count
+  most = search.advance_need(depth, limit, count, is_close: false) else return count
   @room.measure()
-  if @room.has(rough) { return count }
+  if @room.has(most) { return count }
 
   while search.advance_need(depth, limit, count, is_close: true) is some(need)
       and not @room.make(need) {
@@ -253,14 +253,14 @@ fn Budget.fit_batch(edit self, search: Search, depth: Size, limit: Rank, wanted:
 }
 
 // The check always fits in half of the memory, so it can't stop the search too early.
-fn Budget.allows_ration_check(edit self, search: Search) -> Bool {
+fn Budget.allows_check(edit self, search: Search) -> Bool {
   if @is_spent() { return false }
   @is_out_of_memory = not @has_room_for_check(search)
   not @is_out_of_memory
 }
 
 fn Budget.has_room_for_check(edit self, search: Search) -> Bool {
-  need = ration.memory_need(search.expander.circuit)
+  need = scarce_orders.memory_need(search.expander.circuit)
   @room.measure()
   @room.clear_for(need)
   @room.has(need)

@@ -19,7 +19,7 @@ import ./level { Dye }
 import ./memory { Need }
 import ./packing { Rows }
 import ./puzzle { Puzzle }
-import ./ration { find_solution }
+import ./scarce_orders { find_solution }
 import ./replay { is_played, played_is_patch, same_bits_are_played }
 import ./standing { is_in, patch_grows, start_is_patch }
 import ./state {
@@ -312,7 +312,7 @@ fn Search.family_of(self, depth: Size, rows: Rows, picks: [u32], limit: Size) ->
 
 // Spends up to this much work on the check on scarce dyes, and returns the solution if it finds
 // one. If it shows that there's none, the search is over.
-pub fn Search.check_rations(edit self, work: Size) -> List<Dye>? {
+pub fn Search.check_scarce_dyes(edit self, work: Size) -> List<Dye>? {
   found = find_solution(@expander.circuit, work) catch _ { return none }
   if found is none { forget_from(proof_only(@expander.circuit), 0, edit @layers) }
   found

@@ -4,7 +4,7 @@ import ./greedy { Greedy }
 import ./helpers { FakeMemory, dyes, letters, puzzle_of }
 import ./memory { Memory }
 import ./model { Model, Recipe, random_model }
-import ./ration { find_solution }
+import ./scarce_orders { find_solution }
 import ./reference { shortest_solution }
 
 const generous = Limits { states: 1_000_000, time: 1h, memory: 1000 }
@@ -216,7 +216,7 @@ test "a level with a few scarce uses always gets a solution, or is called unsolv
 }
 
 // Returns a level with this supply of three dyes, and the check's solution to it.
-fn rationed(supply: Int) -> (Puzzle, List<Dye>) {
+fn with_scarce_dyes(supply: Int) -> (Puzzle, List<Dye>) {
   var rng = random.new(1)
   var model = random_model(edit rng, 14, 14, 7, false)
   for letter in "abc".bytes { model.supplies[letter] = supply }
@@ -225,7 +225,7 @@ fn rationed(supply: Int) -> (Puzzle, List<Dye>) {
 }
 
 test "a check that's owed follows even one state, with few scarce uses or many" {
-  (puzzle, rough) = rationed(each(4, 9))
+  (puzzle, rough) = with_scarce_dyes(each(4, 9))
   longer = rough + dyes("z")
   one_state = Limits { ..generous, states: 1 }
   expect solve(puzzle, longer, one_state, is_check_owed: true).verdict.solution() == rough
@@ -236,7 +236,7 @@ test "a check that's owed follows even one state, with few scarce uses or many" 
 }
 
 test "it follows a stop by memory too" with Memory = FakeMemory { step: 40 } {
-  (puzzle, rough) = rationed(4)
+  (puzzle, rough) = with_scarce_dyes(4)
   outcome =
     solve(puzzle, rough + dyes("z"), Limits { ..generous, memory: 100 }, is_check_owed: true)
   expect outcome.is_out_of_memory and outcome.verdict.solution() == rough
@@ -249,6 +249,6 @@ test "the known solution wins a tie with the check's" {
     and rough != known
     and rough.size == known.size
   var search = Search.new(puzzle, known)
-  search.offer_rough(search.check_rations(1_000_000) else panic("there's enough dye"))
+  search.offer_rough(search.check_scarce_dyes(1_000_000) else panic("there's enough dye"))
   expect search.best == known
 }

@@ -1,4 +1,5 @@
-// Looks for an order of the scarce dyes that finishes the map, in however many moves.
+// The work of the check on scarce dyes, which looks for an order of them that finishes the map, in
+// however many moves.
 //
 // When there's no solution to beat, the search has to try every way of playing the dyes that never
 // run out. But they can't change whether there is one. So here they spread as far as they can
@@ -130,7 +131,14 @@ proof fn opened_are_reached(circuit: Circuit, position: Position) {
   }
 }
 
-// This many scarce uses have at most 2,520 orders to try, and an order makes each dip only once.
+// With this many scarce uses, the check can always be run to its end. That's why such a level gets
+// a par or "none".
+//
+// A dye's last use has to finish its color, and `find_order` plays such a move without trying any
+// other. So only the earlier uses can be put in different orders. Those have the most when four
+// dyes have three uses each, which leaves two of each to arrange, in 8! / (2! 2! 2! 2!) = 2,520
+// ways. No other way of sharing twelve uses has over 1,680. Trying an order takes little work,
+// since it makes each dip only once.
 const few_uses = 12
 
 // Returns whether `find_solution` will soon end, however much work it's allowed.
@@ -300,8 +308,9 @@ inline fn Position.open_among(self, dips: Mask) -> List<u16> {
   open
 }
 
-// Makes the dips, and then plays the dyes that never run out until they dip nothing more. Each dip
-// is looked at only as it's made, so this takes no longer on a long map than on a square one.
+// Makes the dips, and then plays the dyes that never run out until they dip nothing more. This is
+// how orders are tried. It goes from dip to dip, and not move by move, so it takes no longer on a
+// long map than on a square one. But it can't say which moves it played.
 inline fn Position.after(
   self,
   circuit: Circuit,
@@ -371,7 +380,8 @@ inline fn Position.open(edit self, circuit: Circuit, dips: [u16], edit pending: 
   }
 }
 
-// Makes just these dips.
+// Makes just these dips, as one move does. Going move by move is slower than `after`, so it's only
+// used to spell out the moves of the order that was found.
 inline fn Position.make(edit self, circuit: Circuit, dips: [u16]) {
   proved require is_rising(dips)
 
