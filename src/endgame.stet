@@ -7,16 +7,16 @@ import ./library { Library }
 
 pub type OutOfWork {}
 
-// `known[m]` has cuts for m moves, and so does `found[m]`, which has those that are new. There has
-// to be one of each for every number of moves that's asked about.
+// `learned[m]` has cuts for m moves, and so does `found[m]`, which has those that are new. There
+// has to be one of each for every number of moves that's asked about.
 pub type Analyst<n> {
   pub readonly board: read Board<n>,
-  known: [Library<n>],
+  learned: [Library<n>],
   pub readonly found: List<List<Cut<n>>>,
   pub work_left: Int,
   trail: List<(Position<n>, Move)>,
 }
-  claim every moves, library in @known { library.is_sound(@board.circuit, moves) }
+  claim every moves, library in @learned { library.is_sound(@board.circuit, moves) }
   claim are_sound(@board.circuit, @found)
   claim every method { @board == old @board }
 
@@ -32,14 +32,14 @@ pub spec fn Analyst.explains<n>(self, cut: Cut<n>, position: Position<n>, moves:
   cut.is_ahead_of(position) and cut.is_sound(@board.circuit, moves)
 }
 
-pub fn Analyst.new<n>(board: Board<n>, known: [Library<n>], work: Int) -> Analyst<n> {
-  proved require every moves, library in known { library.is_sound(board.circuit, moves) }
+pub fn Analyst.new<n>(board: Board<n>, learned: [Library<n>], work: Int) -> Analyst<n> {
+  proved require every moves, library in learned { library.is_sound(board.circuit, moves) }
   claim result.board == board
 
   Analyst {
     board,
-    known,
-    found: List.filled(known.size, List<Cut<n>>()),
+    learned,
+    found: List.filled(learned.size, List<Cut<n>>()),
     work_left: work,
     trail: [],
   }
@@ -52,8 +52,8 @@ pub simd fn Analyst.judge<n>(edit self, position: Position<n>, moves: Size) -> C
   claim if succeeds and result is some(cut) { @explains(cut, position, moves) }
 
   var cut = Cut.empty<n>()
-  known = @known[moves].holding_back(position)
-  if @look_up(known, position, moves, Cut.empty<n>(), edit cut) {
+  candidates = @learned[moves].holding_back(position)
+  if @look_up(candidates, position, moves, Cut.empty<n>(), edit cut) {
     cut
   } else {
     @refute(position, moves)
@@ -77,8 +77,8 @@ simd fn Analyst.refute<n>(edit self, position: Position<n>, moves: Size) -> Cut<
   if move is :color(forced) { (colors, whole.colors) = (only(forced), only(forced)) }
 
   // A cut that holds a child back holds this position back too.
-  libraries = @known
-  known = libraries[moves - 1].holding_back(position)
+  libraries = @learned
+  candidates = libraries[moves - 1].holding_back(position)
   @work_left -= 4 + libraries[moves - 1].page_count()
 
   var hopeful = [Hope { distance: 0, color: 0 }; dye_count], count = 0, cut = Cut.empty<n>()
@@ -94,7 +94,7 @@ simd fn Analyst.refute<n>(edit self, position: Position<n>, moves: Size) -> Cut<
     color = colors.trailing_zeros()
     colors &= colors - 1
     child = @board.play(position, :color(color))
-    if not @look_up(known, child, moves - 1, whole, edit cut)
+    if not @look_up(candidates, child, moves - 1, whole, edit cut)
         and @flood(child, moves - 1, edit cut) is some(distance) {
       hopeful[count] = Hope { distance: u32(distance), color: u8(color) }
       count += 1
@@ -113,7 +113,7 @@ simd fn Analyst.refute<n>(edit self, position: Position<n>, moves: Size) -> Cut<
     }
 
     child = @board.play(position, :color(hope.color))
-    if at == 0 or not @look_up(known, child, moves - 1, whole, edit cut) {
+    if at == 0 or not @look_up(candidates, child, moves - 1, whole, edit cut) {
       cut = try @refute(child, moves - 1)
     }
 
@@ -163,17 +163,17 @@ type Hope { distance: u32, color: u8 }
 // since a smaller cut holds more positions back.
 simd fn Analyst.look_up<n>(
   edit self,
-  known: [read Cut<n>],
+  candidates: [read Cut<n>],
   position: Position<n>,
   moves: Size,
   whole: Cut<n>,
   edit best: Cut<n>,
 ) -> Bool {
-  proved require every cut in known { cut.is_sound(@board.circuit, moves) }
+  proved require every cut in candidates { cut.is_sound(@board.circuit, moves) }
   claim if result { @explains(best, position, moves) }
 
   var fewest = Int.max_value()
-  for cut in known {
+  for cut in candidates {
     invariant fewest == Int.max_value() or @explains(best, position, moves)
 
     if cut.holds_back(position) { keep_smaller(cut, whole, edit best, edit fewest) }
@@ -183,7 +183,7 @@ simd fn Analyst.look_up<n>(
     if cut.holds_back(position) { keep_smaller(cut, whole, edit best, edit fewest) }
   }
 
-  @work_left -= 1 + (known.size + @found[moves].size) / 32
+  @work_left -= 1 + (candidates.size + @found[moves].size) / 32
   fewest < Int.max_value()
 }
 

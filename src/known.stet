@@ -58,8 +58,8 @@ pub fn read_solution(puzzle: Puzzle, text: Str) -> List<Dye> {
 }
 
 // The designer's own solution wins a tie.
-pub fn shorter_of(given: List<Dye>?, other: List<Dye>?) -> List<Dye>? {
-  own = given else return other
+pub fn shorter_of(known: List<Dye>?, other: List<Dye>?) -> List<Dye>? {
+  own = known else return other
   if other is some(moves) and moves.size < own.size { moves } else { own }
 }
 

@@ -58,7 +58,7 @@ fn main() -> u8 {
     }
   }
 
-  // The search starts from greedy play's solution, or from given moves that are no longer.
+  // The search starts from greedy play's solution, or from known moves that are no longer.
   claim before report(_, outcome, greedy) {
     any cli.read<Options> returned options {
       any solve(_, start, _, _) returned found {
@@ -67,14 +67,14 @@ fn main() -> u8 {
             or (options.known is some(text)
               and start is some(moves)
               and moves == moves_in(text.bytes)))
-          and if greedy.solution() is some(rival) {
-            start is some(moves) and moves.size <= rival.size
+          and if greedy.solution() is some(greedy_moves) {
+            start is some(moves) and moves.size <= greedy_moves.size
           }
       }
     }
   }
 
-  // Whatever stopped the search, a report has the given moves, or else a shorter solution.
+  // Whatever stopped the search, a report has the known moves, or else a shorter solution.
   claim before report(puzzle, outcome, _) {
     any cli.read<Options> returned options {
       if options.known is some(text) {
@@ -85,7 +85,7 @@ fn main() -> u8 {
     }
   }
 
-  // The given moves count in the table, wherever the supply allows them.
+  // The known moves count in the table, wherever the supply allows them.
   claim before supply_table(_, survey) {
     any cli.read<Options> returned options {
       if options.known is some(text) { survey.counts(moves_in(text.bytes)) }
@@ -124,21 +124,21 @@ fn main() -> u8 {
     return complain(bad_input, "the level needs {large.bits} bits, and a mask holds {max_bits}")
   }
 
-  var given: List<Dye>? = none
+  var known: List<Dye>? = none
   if options.known is some(text) {
-    given = read_solution(puzzle, text) catch mistake {
+    known = read_solution(puzzle, text) catch mistake {
       return complain(bad_input, "--known: {describe_mistake(mistake)}")
     }
   }
 
   greedy = Greedy.play(puzzle)
   limits = Limits { states: options.states, time: options.time, memory: options.memory }
-  is_check_owed = given is not none and greedy.solution() is none
-  outcome = solve(puzzle, shorter_of(given, greedy.solution()), limits, is_check_owed)
+  is_check_owed = known is not none and greedy.solution() is none
+  outcome = solve(puzzle, shorter_of(known, greedy.solution()), limits, is_check_owed)
   {
     io.write_stdout(report(puzzle, outcome, greedy))
     if options.supplies {
-      io.write_stdout(supply_table(outcome, Survey.run(puzzle, outcome, given, limits)))
+      io.write_stdout(supply_table(outcome, Survey.run(puzzle, outcome, known, limits)))
     }
   } catch e {
     return complain(output_lost, "the output was lost: {e}")

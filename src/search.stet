@@ -81,13 +81,13 @@ pub spec fn is_kept_or_beaten(new: List<Dye>?, earlier: List<Dye>?) -> Bool {
   }
 }
 
-// `known` is a solution to beat, if there is one.
-pub fn Search.new(puzzle: Puzzle, take known: List<Dye>?) -> Search {
-  claim is_kept_or_beaten(result.best, known),
+// `rival` is a solution to beat, if there is one.
+pub fn Search.new(puzzle: Puzzle, take rival: List<Dye>?) -> Search {
+  claim is_kept_or_beaten(result.best, rival),
     result.expander.circuit.is_wiring_of(puzzle),
     result.is_complete()
 
-  var search = Search { expander: Expander.new(puzzle), layers: [Waiting.new()], best: known }
+  var search = Search { expander: Expander.new(puzzle), layers: [Waiting.new()], best: rival }
   if puzzle.regions.size == 1 {
     search.best = List<Dye>()
   } else if not search.expander.is_walled_in() {

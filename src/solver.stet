@@ -30,11 +30,11 @@ pub fn check_size(puzzle: Puzzle) {
   if bits > max_bits { fail TooLarge { bits } }
 }
 
-// `known` is a solution to beat, if there is one. With `is_check_owed`, having it doesn't take the
+// `rival` is a solution to beat, if there is one. With `is_check_owed`, having it doesn't take the
 // place of the check on scarce dyes, which may find a shorter one.
 pub fn solve(
   puzzle: Puzzle,
-  known: List<Dye>?,
+  rival: List<Dye>?,
   limits: Limits,
   is_check_owed: Bool = false,
 ) -> Outcome {
@@ -51,9 +51,9 @@ pub fn solve(
     if solves_loosely(puzzle, moves) { result.verdict.allows(moves.size) }
   }
 
-  // The known solution stands, unless the search has a shorter one.
-  claim if known is some(rival) {
-    result.verdict.solution() is some(moves) and (moves == rival or moves.size < rival.size)
+  // The rival stands, unless the search has a shorter one.
+  claim if rival is some(first) {
+    result.verdict.solution() is some(moves) and (moves == first or moves.size < first.size)
   }
 
   claim schedule.run.calls.size == 1
@@ -64,7 +64,7 @@ pub fn solve(
     if search.best is some(best) { result.verdict.solution() is some(moves) and moves == best }
   }
 
-  outcome = search_for_par(puzzle, known, limits, is_check_owed)
+  outcome = search_for_par(puzzle, rival, limits, is_check_owed)
   if outcome.verdict.solution() is some(moves) and not is_solution(puzzle, moves) {
     panic("the referee rejected the search's solution")
   }
@@ -121,7 +121,7 @@ pub fn Verdict.par(self) -> Par {
 
 fn search_for_par(
   puzzle: Puzzle,
-  known: List<Dye>?,
+  rival: List<Dye>?,
   limits: Limits,
   is_check_owed: Bool,
 ) -> Outcome {
@@ -130,7 +130,7 @@ fn search_for_par(
   }
 
   limit_cores(limits.memory, flood_bytes(bits_needed(puzzle)))
-  var search = Search.new(puzzle, known)
+  var search = Search.new(puzzle, rival)
   is_out_of_memory = schedule.run(edit search, limits, is_check_owed)
   verdict = verdict_on(search.best, search.front()?.bound)
   prove every moves: List<Dye> {

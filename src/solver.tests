@@ -92,8 +92,8 @@ test "the par is the model's on larger maps, with or without scarce dyes" {
 // Solves the level as main does, both in full and with the search stopped at several points.
 fn check_verdicts(model: Model, par: Size?) -> Outcome {
   puzzle = puzzle_of(model.text())
-  known = Greedy.play(puzzle).solution()
-  whole = solve(puzzle, known, generous)
+  greedy = Greedy.play(puzzle).solution()
+  whole = solve(puzzle, greedy, generous)
   if par is none {
     expect whole.verdict is :unsolvable
   } else {
@@ -103,7 +103,7 @@ fn check_verdicts(model: Model, par: Size?) -> Outcome {
   }
 
   for share in [2, 10, 100] {
-    match solve(puzzle, known, Limits { ..generous, states: whole.sifted / share }).verdict {
+    match solve(puzzle, greedy, Limits { ..generous, states: whole.sifted / share }).verdict {
       :shortest(moves) => expect moves.size == par
       :unsolvable => expect par is none
       :best_found(_, at_least) | :undecided(at_least) => expect at_least <= (par else at_least)

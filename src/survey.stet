@@ -43,19 +43,19 @@ pub spec fn Survey.counts(self, moves: [Dye]) -> Bool {
   every ladder in @ladders { ladder.counts(moves) }
 }
 
-// `outcome` is that of the level as written. `given` is the designer's own solution, which may take
+// `outcome` is that of the level as written. `known` is the designer's own solution, which may take
 // less of some dye than the outcome's does.
-pub fn Survey.run(puzzle: Puzzle, outcome: Outcome, given: List<Dye>?, limits: Limits) -> Survey {
+pub fn Survey.run(puzzle: Puzzle, outcome: Outcome, known: List<Dye>?, limits: Limits) -> Survey {
   proved require outcome.verdict.is_true_of(puzzle)
-  proved require if given is some(moves) { dyes_all(puzzle, moves) and fits_dips(puzzle, moves) }
-  claim result.puzzle == puzzle, if given is some(moves) { result.counts(moves) }
+  proved require if known is some(moves) { dyes_all(puzzle, moves) and fits_dips(puzzle, moves) }
+  claim result.puzzle == puzzle, if known is some(moves) { result.counts(moves) }
 
   // This comes before the clock starts, since it could take all of a short limit on time.
   if outcome.is_out_of_memory { wait_for_release(limits.memory * megabyte) }
 
   var survey = Survey.new(puzzle, Limits { ..limits, has_leftovers: true })
   survey.learn(puzzle, outcome.verdict)
-  if given is some(moves) { survey.learn_solution(moves) }
+  if known is some(moves) { survey.learn_solution(moves) }
   if not survey.is_settled() { survey.search_all() }
   survey
 }

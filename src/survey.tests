@@ -52,25 +52,25 @@ test "the rows are true and agree, wherever the searches are stopped" (
   }
 }
 
-test "given moves count in each row that allows them, and leave the rows true" (
+test "known moves count in each row that allows them, and leave the rows true" (
   recipe: Recipe,
   states: FewStates,
   has_time: Bool,
 ) {
   model = recipe.model()
   var rng = random.new(recipe.seed)
-  given = model.random_play(edit rng)
-  if not model.can_afford(given) { return }
+  known = model.random_play(edit rng)
+  if not model.can_afford(known) { return }
 
   puzzle = puzzle_of(model.text())
   limits = Limits { ..generous, states, time: if has_time { 1h } else { 0s } }
-  for ladder in Survey.run(puzzle, outcome_of(puzzle, generous), dyes(given), limits).ladders {
+  for ladder in Survey.run(puzzle, outcome_of(puzzle, generous), dyes(known), limits).ladders {
     letter = u8('a' + ladder.dye)
     pars = model.pars_by_supply(letter)
     for row in ladder.rows() {
       expect is_no_worse(pars[min(row.low, pars.size - 1)], row.par.moves())
-      if is_no_worse(given.count(move => move == letter), row.high) {
-        expect is_no_worse(row.par.moves(), given.size)
+      if is_no_worse(known.count(move => move == letter), row.high) {
+        expect is_no_worse(row.par.moves(), known.size)
       }
     }
   }
