@@ -45,7 +45,7 @@ test "so it does on larger maps" {
 
 test "a distance adds up the dips that are still closed after each move" {
   (circuit, hurdles) = (Circuit.new(puzzle_of("abcbcb")), Hurdles.new())
-  flood = Flood.new(circuit, Block.of_one(circuit.start()))
+  flood = Flood.new(circuit, block_of([circuit.start()]))
   moves = flood.children(circuit, 0, first_lanes(1), Target { moves: 9, hurdles })
   expect moves[0].children[0].distance() == 3 + 2 + 1
 }

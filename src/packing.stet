@@ -223,10 +223,6 @@ pub spec fn Block.bits(self, lane: Int) -> [Bool] {
   range_list(0, @layout.width()).map(bit => @holds(lane, bit))
 }
 
-pub fn Block.of_one(mask: Mask) -> Block {
-  Block { layout: Layout { in_all: mask, in_any: mask }, size: 1, columns: [] }
-}
-
 // Returns the first `count` columns of the picked rows, with nothing in the spare lanes.
 pub simd fn Rows.columns(self, picks: [u32], count: Size) -> List<Lanes> {
   require picks.size <= lane_count

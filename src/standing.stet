@@ -142,16 +142,6 @@ pub spec fn Standing.forces(self, circuit: Circuit, color: Int) -> Bool {
   }
 }
 
-// Only a color's own move opens its topcoats.
-pub proof fn others_open_no_topcoat(circuit: Circuit, standing: Standing, color: Int, other: Int) {
-  require other != color
-  claim every dip in 0..circuit.gates.size {
-    if circuit.has_color(dip, color) and circuit.is_topcoat(dip) {
-      not standing.would_open(circuit, other, dip)
-    }
-  }
-}
-
 // A forced move is never a loss, since it can change places with any move that comes before it.
 pub proof fn forced_move_wins(circuit: Circuit, standing: Standing, color: Int, moves: Int) {
   require standing.forces(circuit, color), standing.wins_in(circuit, moves)

@@ -1,6 +1,6 @@
 import ./family { Child, Moves, Parents }
+import ./helpers { block_of }
 import ./mask { Mask }
-import ./packing { Block }
 
 type Small = Int where 0 <= it < 4
 type Call = add(Small, Small, List<Small>) | take_up_to(Small, Small?, Small) | forget_from(Small)
@@ -22,7 +22,7 @@ fn states_in(family: Family) -> List<State> {
 fn is_within(state: State, rank: Rank) -> Bool { state.0 <= (rank.estimate, Int(rank.distance)) }
 
 test "it agrees with a sorted list" (calls: List<Call>) {
-  parents = Frozen.of(Parents { block: :whole(Block.of_one(Mask.empty(1))), reach: Mask.empty(1) })
+  parents = Frozen.of(Parents { block: :whole(block_of([Mask.empty(1)])), reach: Mask.empty(1) })
   var waiting = Waiting.new(), model = List<State>()
   for number, call in calls {
     match call {
@@ -66,7 +66,7 @@ test "it agrees with a sorted list" (calls: List<Call>) {
 }
 
 test "the cutoff for a few states is exact, even among more than a sample holds" {
-  parents = Frozen.of(Parents { block: :whole(Block.of_one(Mask.empty(1))), reach: Mask.empty(1) })
+  parents = Frozen.of(Parents { block: :whole(block_of([Mask.empty(1)])), reach: Mask.empty(1) })
   var waiting = Waiting.new()
   for family in 0..32 {
     // This shuffles the distances from 0 to 16,383.
