@@ -19,7 +19,7 @@
 - Every dip counts as progress. So a state isn't surpassed by one that has only reached a region which it has absorbed, even if that region leads nowhere new.
 - The search isn't strictly best-first. Most states are taken in dives, which take the lowest bounds at one depth after another. Between dives, it takes the lowest bound at any depth. A state that's passed over goes on waiting.
 - Each move of greedy play takes the dye that absorbs the most cells at once. Ties go to the dye that gives the most cells a first dip, and then to the earlier letter. It doesn't save dye, so it can get stuck.
-- The widest mask has 16,384 bits, which holds about 150 by 150 cells of six-color noise. A level takes a bit for each dip that its regions need, and one for each use of a scarce dye. A larger one is refused before any of it is played. Dips and moves are counted in 16 bits, so the limit in src/solver.stet could be doubled at most.
+- The widest mask has 16,384 bits, which holds about 150 by 150 cells of six-color noise. A level takes a bit for each dip that its regions need, and one for each use of a scarce dye. A larger one is refused before any of it is played. Dips and moves are counted in 16 bits, so the limit in src/wiring.stet could be doubled at most.
 - A level with more than twelve scarce uses may get "unknown", and with some 20 or more, even at 20 by 20. With fewer, so may a search that a low limit stops before the check on scarce dyes, which comes after about a tenth of a second, or after the first batch on a very long map.
 - The region that the patch starts on needs no dips, even if it's a capital.
 - The same dye may be played twice in a row, and each move uses one of its supply.

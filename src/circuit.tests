@@ -1,10 +1,14 @@
 import ./games { larger_model, random_games }
-import ./helpers { block_of, puzzle_of }
+import ./helpers { block_of, comb, puzzle_of }
 import ./model { Model, Recipe }
 
 test "a bit is needed for each dip, and for each use of a dye that can run out" {
   expect bits_needed(puzzle_of("AbCb")) == 5
   expect bits_needed(puzzle_of("AbCb\ndye b 1\ndye c 2\ndye z 9")) == 6
+}
+
+test "a level that needs more than the widest mask is refused" {
+  expect check_size(comb(max_bits)) fails TooLarge { bits: 16_385 }
 }
 
 fn check_circuit(model: Model, seed: Int, depth: Int) {

@@ -1,10 +1,9 @@
 // A player who never looks ahead, to show how much a level rewards planning.
-import ./circuit { bits_needed }
+import ./circuit { bits_needed, max_bits }
 import ./game { Game, Gain }
 import ./level { Dye, Supplies, dye_count }
 import ./puzzle { Puzzle }
 import ./rules { dyes_all, is_within }
-import ./solver { max_bits }
 
 // The player is stuck if cells are left, since then every dye that would help has run out.
 pub data Greedy { moves: List<Dye>, cells_left: Int }

@@ -1,4 +1,4 @@
-// Conversions between the program's types and the text that tests are written in.
+// What the tests share, such as conversions between the program's types and text.
 import ./level { Dye, Level }
 import ./mask { Mask }
 import ./memory { Memory, megabyte }
@@ -6,6 +6,9 @@ import ./packing { Block, Layout, Rows }
 import ./puzzle { Puzzle }
 
 pub fn puzzle_of(text: Str) -> Puzzle { Puzzle.collapse(Level.parse(text)) }
+
+// A comb whose teeth are all absorbed at once. It needs one bit for each tooth, and one more.
+pub fn comb(teeth: Int) -> Puzzle { puzzle_of("{"aa".repeat(teeth)}\n{"b.".repeat(teeth)}") }
 
 pub fn dyes(letters: [u8]) -> List<Dye> { letters.map(letter => Dye(Int(letter - 'a'))) }
 

@@ -1,12 +1,11 @@
 // A solution that the designer already has, which is checked before the search starts from it.
 part proofs/known
 
-import ./circuit { bits_needed, dips_of }
+import ./circuit { bits_needed, dips_of, max_bits }
 import ./game { Game }
 import ./level { Dye, Supplies, dye_count }
 import ./puzzle { Puzzle }
 import ./rules { dips_needed, dips_something, dyes_all, is_within, solves }
-import ./solver { max_bits }
 
 // Moves are counted from 1.
 pub type Mistake =

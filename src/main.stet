@@ -4,7 +4,7 @@
 import cli
 import io
 import system
-import ./circuit { bits_needed }
+import ./circuit { bits_needed, check_size, max_bits }
 import ./game
 import ./greedy { Greedy }
 import ./known { Mistake, moves_in, read_solution, shorter_of }
@@ -14,7 +14,7 @@ import ./puzzle { Puzzle }
 import ./report { report, supply_table }
 import ./rules { solves }
 import ./schedule { Limits, StateLimit }
-import ./solver { Verdict, check_size, max_bits, solve }
+import ./solver { Verdict, solve }
 import ./survey { Survey }
 
 // Sets the par for a region-dyeing puzzle.

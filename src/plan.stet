@@ -1,7 +1,6 @@
 // Which supply of a dye to search next.
-import ./circuit { bits_needed }
+import ./circuit { bits_needed, max_bits }
 import ./ladder { Ladder }
-import ./solver { max_bits }
 
 pub type Plan {
   spare_bits: Int,  // Each use of a scarce dye takes one of these from the mask.

@@ -1,5 +1,5 @@
 // Runs the search until it's over or reaches a limit, and says what's known about the par.
-import ./circuit { bits_needed, solves_loosely }
+import ./circuit { bits_needed, max_bits, solves_loosely }
 import ./footprint { flood_bytes }
 import ./game { is_solution }
 import ./level { Dye }
@@ -10,8 +10,6 @@ import ./rules { solves }
 import ./schedule { Limits }
 import ./search { Search, search_bounds }
 
-pub const max_bits = 64 * 256
-
 // `at_least` is a number of moves that no solution can beat.
 pub type Verdict =
   | shortest(moves: List<Dye>)
@@ -20,15 +18,6 @@ pub type Verdict =
   | undecided(at_least: Size)
 
 pub data Outcome { verdict: Verdict, sifted: Int, dropped: Int, is_out_of_memory: Bool = false }
-
-pub data TooLarge { bits: Int }
-
-pub fn check_size(puzzle: Puzzle) {
-  claim fails == (bits_needed(puzzle) > max_bits)
-
-  bits = bits_needed(puzzle)
-  if bits > max_bits { fail TooLarge { bits } }
-}
 
 // `rival` is a solution to beat, if there is one. With `is_check_owed`, having it doesn't take the
 // place of the check on scarce dyes, which may find a shorter one.

@@ -1,7 +1,7 @@
 import random
 import ./circuit { Circuit }
 import ./greedy { Greedy }
-import ./helpers { FakeMemory, dyes, letters, puzzle_of }
+import ./helpers { FakeMemory, comb, dyes, letters, puzzle_of }
 import ./memory { Memory }
 import ./model { Model, Recipe, random_model }
 import ./scarce_orders { find_solution }
@@ -64,16 +64,9 @@ test "with no time, nothing is sifted" {
   expect outcome == Outcome { verdict: :undecided(3), sifted: 0, dropped: 0 }
 }
 
-// A comb whose teeth are all absorbed at once. It needs one bit for each tooth, and one more.
-fn comb(teeth: Int) -> Puzzle { puzzle_of("{"aa".repeat(teeth)}\n{"b.".repeat(teeth)}") }
-
 test "a level fits its mask, on each side of each width" {
   bits = 64 * each(1, 2, 3, 4, 8, 16, 32, 64) + each(0, 1)
   expect solve(comb(bits - 1), none, generous).verdict == :shortest(dyes("b"))
-}
-
-test "a level that needs more than the widest mask is refused" {
-  expect check_size(comb(max_bits)) fails TooLarge { bits: 16_385 }
 }
 
 // Generated recipes are mostly so small that nearly every move is forced.

@@ -3,7 +3,7 @@
 //
 // They're made in passes, where the dyes take turns and each search gets a share of the limits. So
 // a hard supply can't starve the others. It's searched again in the next pass, with a larger share.
-import ./circuit { scarce_supplies }
+import ./circuit { check_size, scarce_supplies }
 import ./greedy { Greedy }
 import ./known { fits_dips }
 import ./ladder { Ladder, is_bound_on }
@@ -13,7 +13,7 @@ import ./plan { Plan }
 import ./puzzle { Puzzle }
 import ./rules { dips_needed, dyes_all }
 import ./schedule { Limits }
-import ./solver { Outcome, Verdict, check_size, solve }
+import ./solver { Outcome, Verdict, solve }
 
 // At first, the limits are split into this many shares for each dye.
 const shares_per_dye = 8

@@ -84,7 +84,7 @@ test "a supply that can't run out is as good as no limit, without another search
 
 test "a supply that's too large for the mask stays unsettled, but the largest that fits doesn't" {
   // The corridor needs five uses of c, and the teeth leave only two bits to spare.
-  teeth = solver.max_bits - 12
+  teeth = circuit.max_bits - 12
   puzzle = puzzle_of("{"aa".repeat(teeth)}cdcdcdcdc\n{"b.".repeat(teeth)}.........")
   var survey = Survey.new(puzzle, generous)
   survey.ladders.retain(ladder => ladder.dye == 2)

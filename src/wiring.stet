@@ -91,6 +91,18 @@ pub fn bits_needed(puzzle: Puzzle) -> Int {
   bits
 }
 
+// The widest mask has this many bits.
+pub const max_bits = 64 * 256
+
+pub data TooLarge { bits: Int }
+
+pub fn check_size(puzzle: Puzzle) {
+  claim fails == (bits_needed(puzzle) > max_bits)
+
+  bits = bits_needed(puzzle)
+  if bits > max_bits { fail TooLarge { bits } }
+}
+
 pub fn dips_of(puzzle: Puzzle, dye: Dye) -> Int {
   puzzle.regions[1..].sum(region => if region.paint.dye == dye { region.paint.dips } else { 0 })
 }
