@@ -4,6 +4,7 @@ import ./mask { Mask }
 import ./memory { Memory, megabyte }
 import ./packing { Block, Layout, Rows }
 import ./puzzle { Puzzle }
+import ./verdict { Verdict }
 
 pub fn puzzle_of(text: Str) -> Puzzle { Puzzle.collapse(Level.parse(text)) }
 
@@ -13,6 +14,9 @@ pub fn comb(teeth: Int) -> Puzzle { puzzle_of("{"aa".repeat(teeth)}\n{"b.".repea
 pub fn dyes(letters: [u8]) -> List<Dye> { letters.map(letter => Dye(Int(letter - 'a'))) }
 
 pub fn letters(moves: [Dye]) -> List<u8> { moves.map(dye => u8('a' + dye)) }
+
+// The verdict of a search that ended with these moves.
+pub fn shortest_is(moves: [u8]) -> Verdict { Verdict.new(dyes(moves), none) }
 
 // Packs masks of one width, a bit at a time.
 pub fn rows_of(masks: [Mask]) -> Rows {

@@ -8,7 +8,7 @@ import ./level { Dye, Supplies, dye_count }
 import ./par { Par }
 import ./puzzle { Puzzle }
 import ./rules { dips_needed, dyes_all, is_within, solves_with }
-import ./solver { Verdict }
+import ./verdict { Verdict }
 
 // There's a rung for each supply up to the dips that the color needs. That much can't run out, so
 // the top rung also stands for any more, and for no limit.
@@ -118,11 +118,11 @@ pub fn Ladder.puzzle_at(self, rung: Size) -> Puzzle {
 
 // Takes in a verdict on the same map with the `searched` supplies, which may differ in any dye.
 pub fn Ladder.learn(edit self, searched: Supplies, verdict: Verdict) {
-  proved require is_bound_on(@puzzle, searched, verdict.par())
-  proved require if verdict.solution() is some(moves) { dyes_all(@puzzle, moves) }
+  proved require is_bound_on(@puzzle, searched, verdict.par)
+  proved require if verdict.solution is some(moves) { dyes_all(@puzzle, moves) }
 
-  @learn_bound(searched, verdict.par())
-  if verdict.solution() is some(moves) { @learn_solution(moves) }
+  @learn_bound(searched, verdict.par)
+  if verdict.solution is some(moves) { @learn_solution(moves) }
 }
 
 // Nobody could beat the par on the puzzle's map, if it had these supplies.

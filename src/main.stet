@@ -10,11 +10,12 @@ import ./greedy { Greedy }
 import ./known { Mistake, moves_in, read_solution, shorter_of }
 import ./level { Dye, Level, ParseError, letter }
 import ./memory { Megabytes }
+import ./par { Par }
 import ./puzzle { Puzzle }
 import ./report { report, supply_table }
 import ./rules { solves }
 import ./schedule { Limits, StateLimit }
-import ./solver { Verdict, solve }
+import ./solver { solve }
 import ./survey { Survey }
 
 // Sets the par for a region-dyeing puzzle.
@@ -32,7 +33,7 @@ Options is cli.Cli { level as "LEVEL", known as "--known MOVES" }
 const bad_input: u8 = 2
 const output_lost: u8 = 3
 
-table exit_code_of(verdict: Verdict) -> u8 {
+table exit_code_of(par: Par) -> u8 {
   :shortest(_) or :best_found(_, _) => 0
   :unsolvable                       => 1
   :undecided(_)                     => 4
@@ -79,7 +80,7 @@ fn main() -> u8 {
     any cli.read<Options> returned options {
       if options.known is some(text) {
         solves(puzzle, moves_in(text.bytes))
-          and outcome.verdict.solution() is some(moves)
+          and outcome.verdict.solution is some(moves)
           and (moves == moves_in(text.bytes) or moves.size < moves_in(text.bytes).size)
       }
     }
@@ -107,7 +108,7 @@ fn main() -> u8 {
 
   // Only the solver can call a level unsolvable, and only as it was written.
   claim if result == 1 {
-    any report(_, outcome, _) returned _ { outcome.verdict is :unsolvable }
+    any report(_, outcome, _) returned _ { outcome.verdict.par is :unsolvable }
   }
 
   options = cli.read<Options>("dyemap") catch e { return cli.report(e) }
@@ -144,7 +145,7 @@ fn main() -> u8 {
     return complain(output_lost, "the output was lost: {e}")
   }
 
-  exit_code_of(outcome.verdict)
+  exit_code_of(outcome.verdict.par)
 }
 
 fn describe(error: ParseError) -> Text {

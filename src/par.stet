@@ -8,7 +8,13 @@ pub type Par =
   | undecided(at_least: Size)
 
 // It would still be true if a solution had this many moves.
-pub spec fn Par.allows(self, moves: Int) -> Bool { @at_least() is some(bound) and bound <= moves }
+pub spec fn Par.allows(self, moves: Int) -> Bool {
+  match self {
+    :shortest(par) => par <= moves
+    :best_found(_, at_least) | :undecided(at_least) => at_least <= moves
+    :unsolvable => false
+  }
+}
 
 pub fn Par.is_settled(self) -> Bool { self is :shortest(_) | :unsolvable }
 
@@ -21,6 +27,8 @@ pub fn Par.moves(self) -> Size? {
 
 // Returns none if no number of moves is enough.
 pub fn Par.at_least(self) -> Size? {
+  claim every moves: Int { @allows(moves) == (result is some(bound) and bound <= moves) }
+
   match self {
     :shortest(bound) | :best_found(_, bound) | :undecided(bound) => bound
     :unsolvable => none

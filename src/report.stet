@@ -10,13 +10,13 @@ import ./survey { Survey }
 pub fn report(puzzle: Puzzle, outcome: Outcome, greedy: Greedy) -> Text {
   claim before line(label, shown) {
     label != "par:"
-      or any par_text(par) returned words { par == outcome.verdict.par() and shown == words }
+      or any par_text(par) returned words { par == outcome.verdict.par and shown == words }
   }
 
   cells = puzzle.cell_count().with_noun("cell", "cells")
   var text = line("map:", "{cells} in {puzzle.regions.size.with_noun("region", "regions")}")
-  text += line("par:", par_text(outcome.verdict.par()))
-  solution = outcome.verdict.solution()
+  text += line("par:", par_text(outcome.verdict.par))
+  solution = outcome.verdict.solution
   if solution is some(moves) and not moves.is_empty() { text += line("solution:", spell(moves)) }
 
   text += line("greedy:", greedy_text(greedy, solution?.size))
@@ -31,7 +31,7 @@ pub fn report(puzzle: Puzzle, outcome: Outcome, greedy: Greedy) -> Text {
 // What --supplies adds to the report.
 pub fn supply_table(outcome: Outcome, survey: Survey) -> Text {
   var text = ""
-  if outcome.verdict.solution() is some(moves) and not moves.is_empty() {
+  if outcome.verdict.solution is some(moves) and not moves.is_empty() {
     text += line("uses:", uses_text(moves))
   }
 

@@ -9,13 +9,7 @@ import ./puzzle { Puzzle }
 import ./rules { solves }
 import ./schedule { Limits }
 import ./search { Search, search_bounds }
-
-// `at_least` is a number of moves that no solution can beat.
-pub type Verdict =
-  | shortest(moves: List<Dye>)
-  | best_found(moves: List<Dye>, at_least: Size)
-  | unsolvable
-  | undecided(at_least: Size)
+import ./verdict { Verdict }
 
 pub data Outcome { verdict: Verdict, sifted: Int, dropped: Int, is_out_of_memory: Bool = false }
 
@@ -28,84 +22,48 @@ pub fn solve(
   is_check_owed: Bool = false,
 ) -> Outcome {
   require bits_needed(puzzle) <= max_bits
-  claim if result.verdict.solution() is some(moves) { solves(puzzle, moves) }
+  claim if result.verdict.solution is some(moves) { solves(puzzle, moves) }
 
   // Whatever a player does, they can't beat the verdict.
   claim every moves: List<Dye> {
-    if solves(puzzle, moves) { result.verdict.allows(moves.size) }
+    if solves(puzzle, moves) { result.verdict.par.allows(moves.size) }
   }
 
   // Nor could they with more of a dye that can't run out.
   claim every moves: List<Dye> {
-    if solves_loosely(puzzle, moves) { result.verdict.allows(moves.size) }
+    if solves_loosely(puzzle, moves) { result.verdict.par.allows(moves.size) }
   }
 
   // The rival stands, unless the search has a shorter one.
   claim if rival is some(first) {
-    result.verdict.solution() is some(moves) and (moves == first or moves.size < first.size)
+    result.verdict.solution is some(moves) and (moves == first or moves.size < first.size)
   }
 
   claim schedule.run.calls.size == 1
-    and any schedule.run(search, _, _) returned _ { is_fair_to(result.verdict, search) }
+    and any schedule.run(search, _, _) returned _ { is_fair_to(result.verdict.par, search) }
 
   // Whatever stopped the search, the solution is the best that it had found.
   claim any schedule.run(search, _, _) returned _ {
-    if search.best is some(best) { result.verdict.solution() is some(moves) and moves == best }
+    if search.best is some(best) { result.verdict.solution is some(moves) and moves == best }
   }
 
   outcome = search_for_par(puzzle, rival, limits, is_check_owed)
-  if outcome.verdict.solution() is some(moves) and not is_solution(puzzle, moves) {
+  if outcome.verdict.solution is some(moves) and not is_solution(puzzle, moves) {
     panic("the referee rejected the search's solution")
   }
 
   outcome
 }
 
-// The verdict would still be true if a solution had this many moves.
-pub spec fn Verdict.allows(self, moves: Int) -> Bool {
-  match self {
-    :shortest(par) => par.size <= moves
-    :best_found(_, at_least) | :undecided(at_least) => at_least <= moves
-    :unsolvable => false
-  }
-}
-
-// This is what `solve` claims of its solution and its bound.
-pub spec fn Verdict.is_true_of(self, puzzle: Puzzle) -> Bool {
-  (if @solution() is some(moves) { solves(puzzle, moves) }) and every moves: List<Dye> {
-    if solves_loosely(puzzle, moves) { @allows(moves.size) }
-  }
-}
-
 // Nothing is called certain while a state that could change it is still waiting, and "at least" is
 // the lowest bound of those that are.
-spec fn is_fair_to(verdict: Verdict, search: Search) -> Bool {
-  lowest = match verdict {
+spec fn is_fair_to(par: Par, search: Search) -> Bool {
+  lowest = match par {
     :shortest(_) | :unsolvable => return every bound: Size { not search.is_waiting(bound) }
     :best_found(_, at_least) | :undecided(at_least) => at_least
   }
 
   search.is_waiting(lowest) and every bound in 0..lowest { not search.is_waiting(bound) }
-}
-
-pub fn Verdict.solution(self) -> [Dye]? {
-  match self {
-    :shortest(moves) | :best_found(moves, _) => moves[..]
-    :unsolvable | :undecided(_) => none
-  }
-}
-
-pub fn Verdict.par(self) -> Par {
-  claim result.moves() == @solution()?.size
-  claim result.is_settled() == (self is :shortest(_) | :unsolvable)
-  claim every moves: Int { result.allows(moves) == @allows(moves) }
-
-  match self {
-    :shortest(moves) => :shortest(moves.size)
-    :best_found(moves, at_least) => :best_found(moves.size, at_least)
-    :unsolvable => :unsolvable
-    :undecided(at_least) => :undecided(at_least)
-  }
 }
 
 fn search_for_par(
@@ -115,32 +73,18 @@ fn search_for_par(
   is_check_owed: Bool,
 ) -> Outcome {
   claim every moves: List<Dye> {
-    if solves_loosely(puzzle, moves) { result.verdict.allows(moves.size) }
+    if solves_loosely(puzzle, moves) { result.verdict.par.allows(moves.size) }
   }
 
   limit_cores(limits.memory, flood_bytes(bits_needed(puzzle)))
   var search = Search.new(puzzle, rival)
   is_out_of_memory = schedule.run(edit search, limits, is_check_owed)
-  verdict = verdict_on(search.best, search.front()?.bound)
+  verdict = Verdict.new(search.best, search.front()?.bound)
   prove every moves: List<Dye> {
-    if solves_loosely(puzzle, moves) { verdict.allows(moves.size) }
+    if solves_loosely(puzzle, moves) { verdict.par.allows(moves.size) }
   } by {
     search_bounds(search, puzzle, moves)
   }
 
   Outcome { verdict, sifted: search.sifted, dropped: search.dropped, is_out_of_memory }
-}
-
-// `waiting_bound` is the lowest bound of the states that are still waiting, if any are.
-fn verdict_on(best: List<Dye>?, waiting_bound: Size?) -> Verdict {
-  // Nothing is called certain while a state that could change it is still waiting.
-  claim (result is :shortest(_) | :unsolvable) == (waiting_bound is none)
-  claim (result is :unsolvable | :undecided(_)) == (best is none)
-
-  match (best, waiting_bound) {
-    (some(moves), none) => :shortest(moves)
-    (some(moves), some(bound)) => :best_found(moves, bound)
-    (none, none) => :unsolvable
-    (none, some(bound)) => :undecided(bound)
-  }
 }

@@ -1,13 +1,19 @@
 import random
 import ./circuit { Circuit }
 import ./greedy { Greedy }
-import ./helpers { FakeMemory, comb, dyes, letters, puzzle_of }
+import ./helpers { FakeMemory, comb, dyes, letters, puzzle_of, shortest_is }
 import ./memory { Memory }
 import ./model { Model, Recipe, random_model }
 import ./scarce_orders { find_solution }
 import ./reference { shortest_solution }
 
 const generous = Limits { states: 1_000_000, time: 1h, memory: 1000 }
+
+// The verdict has a solution that the model accepts, in as many moves as its par.
+fn is_solved(model: Model, verdict: Verdict) -> Bool {
+  moves = verdict.solution else return false
+  model.is_solution(letters(moves)) and verdict.par.moves() == moves.size
+}
 
 type FewStates = Int where 0 <= it <= 30
 
@@ -16,13 +22,13 @@ test "a verdict is true, wherever the search is stopped" (recipe: Recipe, states
   puzzle = puzzle_of(model.text())
   outcome = solve(puzzle, Greedy.play(puzzle).solution(), Limits { ..generous, states })
   expect outcome.sifted <= states
-  if outcome.verdict.solution() is some(moves) { expect model.is_solution(letters(moves)) }
+  expect outcome.verdict.solution is none or is_solved(model, outcome.verdict)
 
   shortest = model.shortest()
-  match outcome.verdict {
-    :shortest(moves) => expect shortest == moves.size
+  match outcome.verdict.par {
+    :shortest(moves) => expect shortest == moves
     :best_found(moves, at_least) => {
-      expect shortest is some(par) and at_least <= par and at_least < moves.size
+      expect shortest is some(par) and at_least <= par and at_least < moves
       expect outcome.sifted == states
     }
     :unsolvable => expect shortest is none
@@ -47,26 +53,27 @@ test "memory either changes nothing, or stops the search past half way with a tr
   }
 
   expect 50 <= Memory.megabytes < 100 + step
-  expect outcome.verdict is :best_found(_, at_least) | :undecided(at_least)
+  expect outcome.verdict.par is :best_found(_, at_least) | :undecided(at_least)
     and at_least <= (model.shortest() else at_least)
-  if outcome.verdict.solution() is some(moves) { expect model.is_solution(letters(moves)) }
+  expect outcome.verdict.solution is none or is_solved(model, outcome.verdict)
 }
 
 test "greedy play never beats the par" (recipe: Recipe, states: FewStates) {
   puzzle = puzzle_of(recipe.model().text())
   greedy = Greedy.play(puzzle).solution() else return
   verdict = solve(puzzle, greedy, Limits { ..generous, states }).verdict
-  expect verdict.solution() is some(moves) and moves.size <= greedy.size
+  expect verdict.solution is some(moves) and moves.size <= greedy.size
 }
 
 test "with no time, nothing is sifted" {
   outcome = solve(puzzle_of("abcb"), none, Limits { ..generous, time: 0s })
-  expect outcome == Outcome { verdict: :undecided(3), sifted: 0, dropped: 0 }
+  expect outcome == Outcome { verdict: Verdict.new(none, 3), sifted: 0, dropped: 0 }
+  expect outcome.verdict.par == :undecided(3)
 }
 
 test "a level fits its mask, on each side of each width" {
   bits = 64 * each(1, 2, 3, 4, 8, 16, 32, 64) + each(0, 1)
-  expect solve(comb(bits - 1), none, generous).verdict == :shortest(dyes("b"))
+  expect solve(comb(bits - 1), none, generous).verdict == shortest_is("b")
 }
 
 // Generated recipes are mostly so small that nearly every move is forced.
@@ -76,9 +83,9 @@ test "the par is the model's on larger maps, with or without scarce dyes" {
   for letter in each("", "abcd").bytes { model.supplies[letter] = 2 + rng.below(3) }
   verdict = solve(puzzle_of(model.text()), none, generous).verdict
   if model.shortest() is some(par) {
-    expect verdict is :shortest(moves) and moves.size == par and model.is_solution(letters(moves))
+    expect verdict.par == :shortest(par) and is_solved(model, verdict)
   } else {
-    expect verdict is :unsolvable
+    expect verdict.par is :unsolvable
   }
 }
 
@@ -87,17 +94,15 @@ fn check_verdicts(model: Model, par: Size?) -> Outcome {
   puzzle = puzzle_of(model.text())
   greedy = Greedy.play(puzzle).solution()
   whole = solve(puzzle, greedy, generous)
-  if par is none {
-    expect whole.verdict is :unsolvable
+  if par is some(moves) {
+    expect whole.verdict.par == :shortest(moves) and is_solved(model, whole.verdict)
   } else {
-    expect whole.verdict is :shortest(moves)
-      and moves.size == par
-      and model.is_solution(letters(moves))
+    expect whole.verdict.par is :unsolvable
   }
 
   for share in [2, 10, 100] {
-    match solve(puzzle, greedy, Limits { ..generous, states: whole.sifted / share }).verdict {
-      :shortest(moves) => expect moves.size == par
+    match solve(puzzle, greedy, Limits { ..generous, states: whole.sifted / share }).verdict.par {
+      :shortest(moves) => expect moves == par
       :unsolvable => expect par is none
       :best_found(_, at_least) | :undecided(at_least) => expect at_least <= (par else at_least)
     }
@@ -143,8 +148,9 @@ test "so they are where the dye is only just enough, or only just too little" {
 test "the dye that a shortest solution uses is enough for the par, and any less is too little" {
   var rng = random.new(each(0..4))
   var model = random_model(edit rng, 14, 14, 6, each(false, true))
-  :shortest(moves) =
-    solve(puzzle_of(model.text()), none, generous).verdict else panic("no dye is scarce")
+  verdict = solve(puzzle_of(model.text()), none, generous).verdict
+  moves = verdict.solution else panic("no dye is scarce")
+  expect verdict.par == :shortest(moves.size)
   for letter in "abcdef".bytes {
     model.supplies[letter] = letters(moves).count(move => move == letter)
   }
@@ -152,7 +158,7 @@ test "the dye that a shortest solution uses is enough for the par, and any less 
   _ = check_verdicts(model, moves.size)
 
   model.supplies[letters(moves)[0]] -= 1
-  expect solve(puzzle_of(model.text()), none, generous).verdict is :unsolvable
+  expect solve(puzzle_of(model.text()), none, generous).verdict.par is :unsolvable
 }
 
 // Hangs corridors of the dyes x, y and z from the right of the map. Each dye has enough uses for
@@ -185,9 +191,9 @@ test "a few scarce uses are found to be enough or too little, however busy the r
   plain = with_corridors(Model { rows: List.filled(5, "a"), start: (0, 0), supplies: Map() }, seed)
   verdict = solve(puzzle_of(busy.text()), none, Limits { ..generous, states: 10_000 }).verdict
   if plain.shortest() is none {
-    expect verdict is :unsolvable
+    expect verdict.par is :unsolvable
   } else {
-    expect verdict.solution() is some(moves) and busy.is_solution(letters(moves))
+    expect is_solved(busy, verdict)
   }
 }
 
@@ -200,8 +206,8 @@ test "a level with a few scarce uses always gets a solution, or is called unsolv
     var model = random_model(edit rng, 20, 20, 7, false)
     for letter in "abc".bytes { model.supplies[letter] = 2 + Int(letter == 'a') }
     verdict = solve(puzzle_of(model.text()), none, Limits { ..generous, states: 10_000 }).verdict
-    if verdict is :unsolvable { continue }
-    expect verdict.solution() is some(moves) and model.is_solution(letters(moves))
+    if verdict.par is :unsolvable { continue }
+    expect is_solved(model, verdict)
     solvable_count += 1
   }
 
@@ -221,8 +227,8 @@ test "a check that's owed follows even one state, with few scarce uses or many" 
   (puzzle, rough) = with_scarce_dyes(each(4, 9))
   longer = rough + dyes("z")
   one_state = Limits { ..generous, states: 1 }
-  expect solve(puzzle, longer, one_state, is_check_owed: true).verdict.solution() == rough
-  expect solve(puzzle, longer, one_state).verdict.solution() == longer
+  expect solve(puzzle, longer, one_state, is_check_owed: true).verdict.solution == rough
+  expect solve(puzzle, longer, one_state).verdict.solution == longer
 
   no_search = each(Limits { ..generous, states: 0 }, Limits { ..generous, time: 0s })
   expect solve(puzzle, longer, no_search, is_check_owed: true) == solve(puzzle, longer, no_search)
@@ -232,7 +238,7 @@ test "it follows a stop by memory too" with Memory = FakeMemory { step: 40 } {
   (puzzle, rough) = with_scarce_dyes(4)
   outcome =
     solve(puzzle, rough + dyes("z"), Limits { ..generous, memory: 100 }, is_check_owed: true)
-  expect outcome.is_out_of_memory and outcome.verdict.solution() == rough
+  expect outcome.is_out_of_memory and outcome.verdict.solution == rough
 }
 
 test "the known solution wins a tie with the check's" {

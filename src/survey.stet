@@ -13,7 +13,8 @@ import ./plan { Plan }
 import ./puzzle { Puzzle }
 import ./rules { dips_needed, dyes_all }
 import ./schedule { Limits }
-import ./solver { Outcome, Verdict, solve }
+import ./solver { Outcome, solve }
+import ./verdict { Verdict }
 
 // At first, the limits are split into this many shares for each dye.
 const shares_per_dye = 8

@@ -43,7 +43,7 @@ test "the rows are true and agree, wherever the searches are stopped" (
       expect row.par.is_settled() == (best == at_least)
       expect is_no_worse(best, above.moves()) and is_no_worse(at_least, above.at_least())
       if row.has(puzzle.supplies[ladder.dye]) {
-        own = outcome.verdict.par()
+        own = outcome.verdict.par
         expect is_no_worse(best, own.moves()) and is_no_worse(own.at_least(), at_least)
       }
 
