@@ -4,6 +4,7 @@
 import cli
 import io
 import system
+import ./budget { Limits, StateLimit }
 import ./circuit { bits_needed, check_size, max_bits }
 import ./game
 import ./greedy { Greedy }
@@ -14,7 +15,6 @@ import ./par { Par }
 import ./puzzle { Puzzle }
 import ./report { report, supply_table }
 import ./rules { solves }
-import ./schedule { Limits, StateLimit }
 import ./solver { solve }
 import ./survey { Survey }
 

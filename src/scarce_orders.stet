@@ -1,5 +1,5 @@
 // The work of the check on scarce dyes, which looks for an order of them that finishes the map, in
-// however many moves.
+// however many moves. scarce_check.stet says when it runs.
 //
 // When there's no solution to beat, the search has to try every way of playing the dyes that never
 // run out. But they can't change whether there is one. So here they spread as far as they can

@@ -1,4 +1,5 @@
 // Runs the search until it's over or reaches a limit, and says what's known about the par.
+import ./budget { Limits }
 import ./circuit { bits_needed, max_bits, solves_loosely }
 import ./footprint { flood_bytes }
 import ./game { is_solution }
@@ -7,7 +8,8 @@ import ./memory { limit_cores }
 import ./par { Par }
 import ./puzzle { Puzzle }
 import ./rules { solves }
-import ./schedule { Limits }
+import ./scarce_check { ScarceCheck }
+import ./schedule
 import ./search { Search, search_bounds }
 import ./verdict { Verdict }
 
@@ -78,7 +80,7 @@ fn search_for_par(
 
   limit_cores(limits.memory, flood_bytes(bits_needed(puzzle)))
   var search = Search.new(puzzle, rival)
-  is_out_of_memory = schedule.run(edit search, limits, is_check_owed)
+  is_out_of_memory = schedule.run(edit search, ScarceCheck.new(is_check_owed), limits)
   verdict = Verdict.new(search.best, search.front()?.bound)
   prove every moves: List<Dye> {
     if solves_loosely(puzzle, moves) { verdict.par.allows(moves.size) }

@@ -3,6 +3,7 @@
 //
 // They're made in passes, where the dyes take turns and each search gets a share of the limits. So
 // a hard supply can't starve the others. It's searched again in the next pass, with a larger share.
+import ./budget { Limits }
 import ./circuit { check_size, scarce_supplies }
 import ./greedy { Greedy }
 import ./known { fits_dips }
@@ -12,7 +13,6 @@ import ./memory { megabyte, wait_for_release }
 import ./plan { Plan }
 import ./puzzle { Puzzle }
 import ./rules { dips_needed, dyes_all }
-import ./schedule { Limits }
 import ./solver { Outcome, solve }
 import ./verdict { Verdict }
 
