@@ -1,5 +1,5 @@
 import random
-import ./helpers { FakeMemory, puzzle_of }
+import ./helpers { FakeMemory, generous, puzzle_of }
 import ./memory { Memory }
 import ./model { random_model }
 
@@ -10,7 +10,7 @@ test "a batch that doesn't fit is cut down until half of the memory is used"
   any_rank = Rank { estimate: 1000 }
   for depth in 1..6 { search.advance(depth, any_rank, base_batch) }
 
-  limits = Limits { states: 1_000_000, time: 1h, memory: 100 }
+  limits = Limits { ..generous, memory: 100 }
   var budget = Budget { limits, started: Clock.monotonic(), max_batch: 4000, room: Room.new(6) }
   expect 0 < budget.fit_batch(search, 6, any_rank, 4000) < 4000 and not budget.is_out_of_memory
 

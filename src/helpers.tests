@@ -1,10 +1,14 @@
 // What the tests share, such as conversions between the program's types and text.
+import ./budget { Limits }
 import ./level { Dye, Level }
 import ./mask { Mask }
 import ./memory { Memory, megabyte }
 import ./packing { Block, Layout, Rows }
 import ./puzzle { Puzzle }
 import ./verdict { Verdict }
+
+// Limits that no search in the tests reaches.
+pub const generous = Limits { states: 1_000_000, time: 1h, memory: 1000 }
 
 pub fn puzzle_of(text: Str) -> Puzzle { Puzzle.collapse(Level.parse(text)) }
 

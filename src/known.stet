@@ -56,12 +56,6 @@ pub fn read_solution(puzzle: Puzzle, text: Str) -> List<Dye> {
   moves
 }
 
-// The designer's own solution wins a tie.
-pub fn shorter_of(known: List<Dye>?, other: List<Dye>?) -> List<Dye>? {
-  own = known else return other
-  if other is some(moves) and moves.size < own.size { moves } else { own }
-}
-
 fn parse_moves(text: Str) -> List<Dye> {
   claim succeeds == is_well_spelled(text.bytes)
   claim if succeeds { result == moves_in(text.bytes) }

@@ -8,7 +8,8 @@ import ./budget { Limits, StateLimit }
 import ./circuit { bits_needed, check_size, max_bits }
 import ./game
 import ./greedy { Greedy }
-import ./known { Mistake, moves_in, read_solution, shorter_of }
+import ./head_start { HeadStart }
+import ./known { Mistake, moves_in, read_solution }
 import ./level { Dye, Level, ParseError, letter }
 import ./memory { Megabytes }
 import ./par { Par }
@@ -53,7 +54,7 @@ fn main() -> u8 {
   // The report is on what the solver and greedy play made of one puzzle.
   claim before report(puzzle, outcome, greedy) {
     any Greedy.play(played) returned play {
-      any solve(solved, _, _, _) returned found {
+      any solve(solved, _, _) returned found {
         played == puzzle and solved == puzzle and play == greedy and found == outcome
       }
     }
@@ -62,7 +63,8 @@ fn main() -> u8 {
   // The search starts from greedy play's solution, or from known moves that are no longer.
   claim before report(_, outcome, greedy) {
     any cli.read<Options> returned options {
-      any solve(_, start, _, _) returned found {
+      any solve(_, head_start, _) returned found {
+        start = head_start.rival()
         found == outcome
           and (start == greedy.solution()
             or (options.known is some(text)
@@ -134,8 +136,7 @@ fn main() -> u8 {
 
   greedy = Greedy.play(puzzle)
   limits = Limits { states: options.states, time: options.time, memory: options.memory }
-  is_check_owed = known is not none and greedy.solution() is none
-  outcome = solve(puzzle, shorter_of(known, greedy.solution()), limits, is_check_owed)
+  outcome = solve(puzzle, HeadStart { known, greedy: greedy.solution() }, limits)
   {
     io.write_stdout(report(puzzle, outcome, greedy))
     if options.supplies {

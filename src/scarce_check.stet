@@ -4,6 +4,7 @@
 // The schedule tells it of each occasion below, and everything else is decided here. Its solution
 // is called rough, since it may be far from the shortest.
 import ./budget { Budget }
+import ./head_start { HeadStart }
 import ./level { Dye }
 import ./scarce_orders { is_quick, memory_need }
 import ./schedule { first_allowance }
@@ -36,7 +37,9 @@ pub spec fn ScarceCheck.keeps(self, earlier: List<Dye>?) -> Bool {
     and every Search.check_scarce_dyes(_, _) returned found { found is none or @rough == found }
 }
 
-pub fn ScarceCheck.new(is_owed: Bool) -> ScarceCheck { ScarceCheck { is_owed } }
+pub fn ScarceCheck.new(head_start: HeadStart) -> ScarceCheck {
+  ScarceCheck { is_owed: head_start.known is not none and head_start.greedy is none }
+}
 
 // Runs the check if it's due, and offers its solution to the search if it's time for that.
 pub fn ScarceCheck.after(edit self, occasion: Occasion, edit search: Search, edit budget: Budget) {

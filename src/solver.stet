@@ -3,6 +3,7 @@ import ./budget { Limits }
 import ./circuit { bits_needed, max_bits, solves_loosely }
 import ./footprint { flood_bytes }
 import ./game { is_solution }
+import ./head_start { HeadStart }
 import ./level { Dye }
 import ./memory { limit_cores }
 import ./par { Par }
@@ -15,14 +16,7 @@ import ./verdict { Verdict }
 
 pub data Outcome { verdict: Verdict, sifted: Int, dropped: Int, is_out_of_memory: Bool = false }
 
-// `rival` is a solution to beat, if there is one. With `is_check_owed`, having it doesn't take the
-// place of the check on scarce dyes, which may find a shorter one.
-pub fn solve(
-  puzzle: Puzzle,
-  rival: List<Dye>?,
-  limits: Limits,
-  is_check_owed: Bool = false,
-) -> Outcome {
+pub fn solve(puzzle: Puzzle, head_start: HeadStart, limits: Limits) -> Outcome {
   require bits_needed(puzzle) <= max_bits
   claim if result.verdict.solution is some(moves) { solves(puzzle, moves) }
 
@@ -37,7 +31,7 @@ pub fn solve(
   }
 
   // The rival stands, unless the search has a shorter one.
-  claim if rival is some(first) {
+  claim if head_start.rival() is some(first) {
     result.verdict.solution is some(moves) and (moves == first or moves.size < first.size)
   }
 
@@ -49,7 +43,7 @@ pub fn solve(
     if search.best is some(best) { result.verdict.solution is some(moves) and moves == best }
   }
 
-  outcome = search_for_par(puzzle, rival, limits, is_check_owed)
+  outcome = search_for_par(puzzle, head_start, limits)
   if outcome.verdict.solution is some(moves) and not is_solution(puzzle, moves) {
     panic("the referee rejected the search's solution")
   }
@@ -68,19 +62,14 @@ spec fn is_fair_to(par: Par, search: Search) -> Bool {
   search.is_waiting(lowest) and every bound in 0..lowest { not search.is_waiting(bound) }
 }
 
-fn search_for_par(
-  puzzle: Puzzle,
-  rival: List<Dye>?,
-  limits: Limits,
-  is_check_owed: Bool,
-) -> Outcome {
+fn search_for_par(puzzle: Puzzle, head_start: HeadStart, limits: Limits) -> Outcome {
   claim every moves: List<Dye> {
     if solves_loosely(puzzle, moves) { result.verdict.par.allows(moves.size) }
   }
 
   limit_cores(limits.memory, flood_bytes(bits_needed(puzzle)))
-  var search = Search.new(puzzle, rival)
-  is_out_of_memory = schedule.run(edit search, ScarceCheck.new(is_check_owed), limits)
+  var search = Search.new(puzzle, head_start.rival())
+  is_out_of_memory = schedule.run(edit search, ScarceCheck.new(head_start), limits)
   verdict = Verdict.new(search.best, search.front()?.bound)
   prove every moves: List<Dye> {
     if solves_loosely(puzzle, moves) { verdict.par.allows(moves.size) }

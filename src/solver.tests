@@ -1,13 +1,9 @@
 import random
-import ./circuit { Circuit }
 import ./greedy { Greedy }
-import ./helpers { FakeMemory, comb, dyes, letters, puzzle_of, shortest_is }
+import ./helpers { FakeMemory, comb, generous, letters, puzzle_of, shortest_is }
 import ./memory { Memory }
 import ./model { Model, Recipe, random_model }
-import ./scarce_orders { find_solution }
 import ./reference { shortest_solution }
-
-const generous = Limits { states: 1_000_000, time: 1h, memory: 1000 }
 
 // The verdict has a solution that the model accepts, in as many moves as its par.
 fn is_solved(model: Model, verdict: Verdict) -> Bool {
@@ -20,7 +16,11 @@ type FewStates = Int where 0 <= it <= 30
 test "a verdict is true, wherever the search is stopped" (recipe: Recipe, states: FewStates) {
   model = recipe.model()
   puzzle = puzzle_of(model.text())
-  outcome = solve(puzzle, Greedy.play(puzzle).solution(), Limits { ..generous, states })
+  outcome = solve(
+    puzzle,
+    HeadStart { greedy: Greedy.play(puzzle).solution() },
+    Limits { ..generous, states },
+  )
   expect outcome.sifted <= states
   expect outcome.verdict.solution is none or is_solved(model, outcome.verdict)
 
@@ -44,9 +44,9 @@ test "memory either changes nothing, or stops the search past half way with a tr
 ) with Memory = FakeMemory {} {
   model = recipe.model()
   puzzle = puzzle_of(model.text())
-  whole = solve(puzzle, none, generous)
+  whole = solve(puzzle, HeadStart {}, generous)
   Memory.step = step
-  outcome = solve(puzzle, none, Limits { ..generous, memory: 100 })
+  outcome = solve(puzzle, HeadStart {}, Limits { ..generous, memory: 100 })
   if not outcome.is_out_of_memory {
     expect outcome == whole and Memory.megabytes < 100
     return
@@ -61,19 +61,19 @@ test "memory either changes nothing, or stops the search past half way with a tr
 test "greedy play never beats the par" (recipe: Recipe, states: FewStates) {
   puzzle = puzzle_of(recipe.model().text())
   greedy = Greedy.play(puzzle).solution() else return
-  verdict = solve(puzzle, greedy, Limits { ..generous, states }).verdict
+  verdict = solve(puzzle, HeadStart { greedy }, Limits { ..generous, states }).verdict
   expect verdict.solution is some(moves) and moves.size <= greedy.size
 }
 
 test "with no time, nothing is sifted" {
-  outcome = solve(puzzle_of("abcb"), none, Limits { ..generous, time: 0s })
+  outcome = solve(puzzle_of("abcb"), HeadStart {}, Limits { ..generous, time: 0s })
   expect outcome == Outcome { verdict: Verdict.new(none, 3), sifted: 0, dropped: 0 }
   expect outcome.verdict.par == :undecided(3)
 }
 
 test "a level fits its mask, on each side of each width" {
   bits = 64 * each(1, 2, 3, 4, 8, 16, 32, 64) + each(0, 1)
-  expect solve(comb(bits - 1), none, generous).verdict == shortest_is("b")
+  expect solve(comb(bits - 1), HeadStart {}, generous).verdict == shortest_is("b")
 }
 
 // Generated recipes are mostly so small that nearly every move is forced.
@@ -81,7 +81,7 @@ test "the par is the model's on larger maps, with or without scarce dyes" {
   var rng = random.new(each(0..20))
   var model = random_model(edit rng, 6, 6, 4, rng.below(2) == 0)
   for letter in each("", "abcd").bytes { model.supplies[letter] = 2 + rng.below(3) }
-  verdict = solve(puzzle_of(model.text()), none, generous).verdict
+  verdict = solve(puzzle_of(model.text()), HeadStart {}, generous).verdict
   if model.shortest() is some(par) {
     expect verdict.par == :shortest(par) and is_solved(model, verdict)
   } else {
@@ -93,7 +93,7 @@ test "the par is the model's on larger maps, with or without scarce dyes" {
 fn check_verdicts(model: Model, par: Size?) -> Outcome {
   puzzle = puzzle_of(model.text())
   greedy = Greedy.play(puzzle).solution()
-  whole = solve(puzzle, greedy, generous)
+  whole = solve(puzzle, HeadStart { greedy }, generous)
   if par is some(moves) {
     expect whole.verdict.par == :shortest(moves) and is_solved(model, whole.verdict)
   } else {
@@ -101,7 +101,11 @@ fn check_verdicts(model: Model, par: Size?) -> Outcome {
   }
 
   for share in [2, 10, 100] {
-    match solve(puzzle, greedy, Limits { ..generous, states: whole.sifted / share }).verdict.par {
+    match solve(
+      puzzle,
+      HeadStart { greedy },
+      Limits { ..generous, states: whole.sifted / share },
+    ).verdict.par {
       :shortest(moves) => expect moves == par
       :unsolvable => expect par is none
       :best_found(_, at_least) | :undecided(at_least) => expect at_least <= (par else at_least)
@@ -148,7 +152,7 @@ test "so they are where the dye is only just enough, or only just too little" {
 test "the dye that a shortest solution uses is enough for the par, and any less is too little" {
   var rng = random.new(each(0..4))
   var model = random_model(edit rng, 14, 14, 6, each(false, true))
-  verdict = solve(puzzle_of(model.text()), none, generous).verdict
+  verdict = solve(puzzle_of(model.text()), HeadStart {}, generous).verdict
   moves = verdict.solution else panic("no dye is scarce")
   expect verdict.par == :shortest(moves.size)
   for letter in "abcdef".bytes {
@@ -158,7 +162,7 @@ test "the dye that a shortest solution uses is enough for the par, and any less 
   _ = check_verdicts(model, moves.size)
 
   model.supplies[letters(moves)[0]] -= 1
-  expect solve(puzzle_of(model.text()), none, generous).verdict.par is :unsolvable
+  expect solve(puzzle_of(model.text()), HeadStart {}, generous).verdict.par is :unsolvable
 }
 
 // Hangs corridors of the dyes x, y and z from the right of the map. Each dye has enough uses for
@@ -189,7 +193,8 @@ test "a few scarce uses are found to be enough or too little, however busy the r
   var rng = random.new(seed)
   busy = with_corridors(random_model(edit rng, 18, 18, 6, seed % 2 == 0), seed)
   plain = with_corridors(Model { rows: List.filled(5, "a"), start: (0, 0), supplies: Map() }, seed)
-  verdict = solve(puzzle_of(busy.text()), none, Limits { ..generous, states: 10_000 }).verdict
+  verdict =
+    solve(puzzle_of(busy.text()), HeadStart {}, Limits { ..generous, states: 10_000 }).verdict
   if plain.shortest() is none {
     expect verdict.par is :unsolvable
   } else {
@@ -205,49 +210,12 @@ test "a level with a few scarce uses always gets a solution, or is called unsolv
     var rng = random.new(seed)
     var model = random_model(edit rng, 20, 20, 7, false)
     for letter in "abc".bytes { model.supplies[letter] = 2 + Int(letter == 'a') }
-    verdict = solve(puzzle_of(model.text()), none, Limits { ..generous, states: 10_000 }).verdict
+    verdict =
+      solve(puzzle_of(model.text()), HeadStart {}, Limits { ..generous, states: 10_000 }).verdict
     if verdict.par is :unsolvable { continue }
     expect is_solved(model, verdict)
     solvable_count += 1
   }
 
   expect solvable_count == 28
-}
-
-// Returns a level with this supply of three dyes, and the check's solution to it.
-fn with_scarce_dyes(supply: Int) -> (Puzzle, List<Dye>) {
-  var rng = random.new(1)
-  var model = random_model(edit rng, 14, 14, 7, false)
-  for letter in "abc".bytes { model.supplies[letter] = supply }
-  puzzle = puzzle_of(model.text())
-  (puzzle, find_solution(Circuit.new(puzzle), 1_000_000) else panic("there's enough dye"))
-}
-
-test "a check that's owed follows even one state, with few scarce uses or many" {
-  (puzzle, rough) = with_scarce_dyes(each(4, 9))
-  longer = rough + dyes("z")
-  one_state = Limits { ..generous, states: 1 }
-  expect solve(puzzle, longer, one_state, is_check_owed: true).verdict.solution == rough
-  expect solve(puzzle, longer, one_state).verdict.solution == longer
-
-  no_search = each(Limits { ..generous, states: 0 }, Limits { ..generous, time: 0s })
-  expect solve(puzzle, longer, no_search, is_check_owed: true) == solve(puzzle, longer, no_search)
-}
-
-test "it follows a stop by memory too" with Memory = FakeMemory { step: 40 } {
-  (puzzle, rough) = with_scarce_dyes(4)
-  outcome =
-    solve(puzzle, rough + dyes("z"), Limits { ..generous, memory: 100 }, is_check_owed: true)
-  expect outcome.is_out_of_memory and outcome.verdict.solution == rough
-}
-
-test "the known solution wins a tie with the check's" {
-  puzzle = puzzle_of("cdb.\n..a.\nefbb\nstart 2 3\ndye b 1")
-  known = dyes("bfedc")
-  expect find_solution(Circuit.new(puzzle), 1_000_000) is some(rough)
-    and rough != known
-    and rough.size == known.size
-  var search = Search.new(puzzle, known)
-  search.offer_rough(search.check_scarce_dyes(1_000_000) else panic("there's enough dye"))
-  expect search.best == known
 }

@@ -6,6 +6,7 @@
 import ./budget { Limits }
 import ./circuit { check_size, scarce_supplies }
 import ./greedy { Greedy }
+import ./head_start { HeadStart }
 import ./known { fits_dips }
 import ./ladder { Ladder, is_bound_on }
 import ./level { Dye, dye_count }
@@ -134,7 +135,7 @@ fn Survey.pass(edit self, edit plans: [Plan], share: Limits) -> ignorable Bool {
 fn Survey.search(edit self, number: Size, rung: Size, limits: Limits) -> Outcome {
   varied = @ladders[number].puzzle_at(rung)
   check_size(varied) catch _ { panic("a plan has only supplies that fit the mask") }
-  outcome = solve(varied, Greedy.play(varied).solution(), limits)
+  outcome = solve(varied, HeadStart { greedy: Greedy.play(varied).solution() }, limits)
   @learn(varied, outcome.verdict)
   @sifted += outcome.sifted
   outcome

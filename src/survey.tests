@@ -1,14 +1,12 @@
 import random
-import ./helpers { FakeMemory, dyes, puzzle_of }
+import ./helpers { FakeMemory, dyes, generous, puzzle_of }
 import ./ladder { Row }
 import ./memory { Memory }
 import ./model { Recipe }
 import ./par { Par }
 
-const generous = Limits { states: 1_000_000, time: 1h, memory: 1000 }
-
 fn outcome_of(puzzle: Puzzle, limits: Limits) -> Outcome {
-  solve(puzzle, Greedy.play(puzzle).solution(), limits)
+  solve(puzzle, HeadStart { greedy: Greedy.play(puzzle).solution() }, limits)
 }
 
 // Having no number of moves is worse than having any.
