@@ -10,7 +10,7 @@ fn members_of(bits: Bits<4>) -> List<u8> {
   members
 }
 
-test "it agrees with the built-in Set" (first: List<u8>, second: List<u8>, removed: u8) {
+test "Bits agrees with the built-in Set" (first: List<u8>, second: List<u8>, removed: u8) {
   (a, b) = (bits_of(first), bits_of(second))
   (set_a, set_b) = (Set.of(first), Set.of(second))
   expect members_of(a) == set_a.keys().sorted()

@@ -267,7 +267,7 @@ test "the masks agree with the referee" (recipe: Recipe, choices: List<u8>) {
   check_play<2>(recipe.model(), choices)
 }
 
-test "so do masks of many words, whether or not their empty words are skipped" {
+test "masks of many words agree with the referee, whether or not their empty words are skipped" {
   var rng = random.new(each(0..5))
   var model = random_model(edit rng, 30, 30, 4, true)
   model.supplies = Map.of_pairs([(u8('a'), 100), (u8('b'), 15), (u8('c'), 70)])

@@ -44,7 +44,7 @@ test "the circuit agrees with the plain board" (recipe: Recipe, depth: u8) {
   check_circuit(recipe.model(), recipe.seed, depth % 5)
 }
 
-test "so it does on larger maps" {
+test "the circuit agrees with the plain board on larger maps" {
   seed = each(0..15)
   check_circuit(larger_model(seed), seed, each(3, 25))
 }

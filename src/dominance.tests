@@ -35,7 +35,7 @@ test "a state is dropped exactly when another covers it" (states: List<(u8, u8, 
   _ = check_sift(states.map(((low, high, token)) => (u64(low), u64(high), u64(Int(token)))))
 }
 
-test "so it is in a full cluster, where any one bit can decide" {
+test "a full cluster drops exactly its covered states, though any one bit can decide" {
   var rng = random.new(each(0..3)), states = List<State>()
   while states.size < lane_count {
     var words = List.filled_by(3, _ => u64(rng.below(1 << 62)) *% 5)

@@ -43,7 +43,9 @@ test "an endgame is refuted exactly when it can't be won" (seed: u32, has_two_di
   check_endgames(seed, 3 + seed % 2, 2 + seed % 3, has_two_dips)
 }
 
-test "so it is on larger maps" { check_endgames(each(0..8), 6, each(4, 5), each(false, true)) }
+test "an endgame on a larger map is refuted exactly when it can't be won" {
+  check_endgames(each(0..8), 6, each(4, 5), each(false, true))
+}
 
 // Tries every move from the best position that the cut holds back, which real play may never reach.
 fn can_beat(board: Board<8>, cut: Cut<8>, moves: Int) -> Bool {
@@ -77,7 +79,7 @@ test "a cut holds for every position behind it" {
   for moves, cuts in analyst.found { expect not cuts.any(cut => can_beat(board, cut, moves)) }
 }
 
-test "it stops when its work runs out" {
+test "an analyst stops when its work runs out" {
   var rng = random.new(1)
   games = random_games(random_model(edit rng, 20, 20, 6, false), 1, 1, 0)
   (board, libraries) = (Board.new<8>(games.circuit), List.filled(40, Library.new<8>()))

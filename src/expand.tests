@@ -42,14 +42,16 @@ test "a block has the children that its states have one by one" (recipe: Recipe,
   check_expand(recipe.model(), recipe.seed, 10, depth % 5)
 }
 
-test "so it does on larger maps" {
+test "a block has its states' children on larger maps" {
   seed = each(0..20)
   check_expand(larger_model(seed), seed, 10, each(1, 6, 12))
 }
 
-test "so it does with every lane in use" { check_expand(larger_model(3), 1, 512, 7) }
+test "a block has its states' children with every lane in use" {
+  check_expand(larger_model(3), 1, 512, 7)
+}
 
-test "so it does where a dye's walls make it only just enough" {
+test "a block has its states' children where a dye's walls make it only just enough" {
   var model = larger_model(each(1, 6, 16))
   model.supplies = Map.of_pairs([(u8('a'), each(2..7))])
   check_expand(model, 1, 30, 5)

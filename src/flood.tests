@@ -37,7 +37,7 @@ test "each lane gets the plain estimate" (recipe: Recipe, depth: u8, limit: u8) 
   check_flood(recipe.model(), recipe.seed, depth % 5, limit % 16)
 }
 
-test "so it does on larger maps" {
+test "each lane gets the plain estimate on larger maps" {
   seed = each(0..20)
   (depth, limit) = each((2, 1000), (8, 20), (14, 8))
   check_flood(larger_model(seed), seed, depth, limit)

@@ -3,7 +3,7 @@ import ./model { Recipe }
 
 fn greedy_on(text: Str) -> Greedy { Greedy.play(puzzle_of(text)) }
 
-test "it takes the most cells, and not the most regions" {
+test "greedy play takes the most cells, and not the most regions" {
   expect greedy_on("bab\n.c.\nccc\nstart 1 2").moves == dyes("cb")
 }
 
@@ -12,11 +12,13 @@ test "a tie goes to the most first dips, and then to the earlier letter" {
   expect greedy_on("cab\nstart 1 2").moves == dyes("bc")
 }
 
-test "it gets stuck when it has wasted a dye" {
+test "greedy play gets stuck when it has wasted a dye" {
   expect greedy_on("bbacb\nstart 1 3\ndye b 1") == Greedy { moves: dyes("bc"), cells_left: 1 }
 }
 
-test "it follows the model's rules, and always takes as many cells as it can" (recipe: Recipe) {
+test "greedy play follows the model's rules, and always takes as many cells as it can" (
+  recipe: Recipe,
+) {
   model = recipe.model()
   greedy = greedy_on(model.text())
   moves = letters(greedy.moves)

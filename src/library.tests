@@ -7,7 +7,7 @@ fn random_bits(edit rng: random.Rng, count: Int) -> Bits<16> {
   bits
 }
 
-test "it finds the cuts that a scan of the list does, or enough of them" {
+test "a library finds the cuts that a scan of the list does, or enough of them" {
   size = each(0, 63, 64, 512, 1100)
   var rng = random.new(size), library = Library.new<16>()
   cuts = List.filled_by(size, _ => {

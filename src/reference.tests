@@ -48,12 +48,12 @@ fn Reference.finish<n>(edit self, position: Position<n>, moves: Int) -> List<Dye
   none
 }
 
-test "it agrees with the model" (recipe: Recipe) {
+test "the reference agrees with the model" (recipe: Recipe) {
   model = recipe.model()
   expect shortest_solution<2>(model).map(moves => Int(moves.size)) == model.shortest()
 }
 
-test "so it does with six dyes, where few moves are forced" {
+test "the reference agrees with the model on six dyes, where few moves are forced" {
   var rng = random.new(each(0..4))
   var model = random_model(edit rng, 4, 5, 6, true)
   for letter in each("", "abcdef").bytes { model.supplies[letter] = 2 }

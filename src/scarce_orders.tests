@@ -15,7 +15,7 @@ test "dyes that would each last by themselves may not last together" {
   expect find_solution(circuit_of(arms + supplies), ample) == dyes(moves)
 }
 
-test "given the work, it finds a solution just when the model has one" (recipe: Recipe) {
+test "given the work, the check finds a solution just when the model has one" (recipe: Recipe) {
   model = recipe.model()
   found = find_solution(circuit_of(model.text()), ample)
   expect (found is none) == (model.shortest() is none)
@@ -26,7 +26,7 @@ test "when the work runs out, nothing is ruled out" {
   expect find_solution(circuit_of("{arms}dye x 2\ndye y 2"), each(0, 1, 100)) fails OutOfWork {}
 }
 
-test "it follows the longest run of scarce moves that a mask can hold" {
+test "the check follows the longest run of scarce moves that a mask can hold" {
   corridor = circuit_of("a{"bc".repeat(4096)}\ndye b 4095\ndye c 4095")
   expect find_solution(corridor, ample) is none
 }
@@ -53,7 +53,7 @@ test "however a dozen uses are shared, trying their orders takes little work" {
   expect find_solution(circuit_of(supplies + rows), 2_000_000) is none
 }
 
-test "it tries the other moves after a dead end, with hundreds of dips open" {
+test "the check tries the other moves after a dead end, with hundreds of dips open" {
   teeth = "z.".repeat(256)
   level = "yxyx{"aa".repeat(256)}yxyxz\n....{teeth}.....\nstart 1 5\ndye x 2\ndye y 3\ndye z 1"
   expect find_solution(circuit_of(level), ample) == dyes("yxyxyz")

@@ -28,7 +28,7 @@ test "forced moves aren't tried in other orders" {
   expect solved(".b.\ncad\n.e.\nstart 2 2").sifted == 3
 }
 
-test "it finds a solution that's as short as the model's" (recipe: Recipe) {
+test "the search finds a solution that's as short as the model's" (recipe: Recipe) {
   model = recipe.model()
   best = solved(model.text()).best
   expect best.map(moves => Int(moves.size)) == model.shortest()
@@ -169,7 +169,7 @@ test "the par and the lower bound hold with hurdles, at the edges of each course
   expect search.hurdles != Hurdles.new()
 }
 
-test "so they do on a map of noise that has over 512 dips" {
+test "the par and the lower bound hold with hurdles, on a map of noise that has over 512 dips" {
   var rng = random.new(1)
   model = random_model(edit rng, 32, 32, 4, false)
   search =

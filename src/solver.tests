@@ -129,7 +129,7 @@ test "the verdicts are the reference's on maps of ordinary size" {
   _ = check_verdicts(model, shortest_solution<16>(model)?.size)
 }
 
-test "so they are where the dye is only just enough, or only just too little" {
+test "the verdicts are the reference's where the dye is only just enough, or only just too little" {
   set_time_limit(120s)
   var solvable_count = 0, searched_in_vain = 0
   for seed in 0..20 {

@@ -21,7 +21,7 @@ fn states_in(family: Family) -> List<State> {
 
 fn is_within(state: State, rank: Rank) -> Bool { state.0 <= (rank.estimate, Int(rank.distance)) }
 
-test "it agrees with a sorted list" (calls: List<Call>) {
+test "the queue agrees with a sorted list" (calls: List<Call>) {
   parents = Frozen.of(Parents { block: :whole(block_of([Mask.empty(1)])), reach: Mask.empty(1) })
   var waiting = Waiting.new(), model = List<State>()
   for number, call in calls {
