@@ -1,40 +1,12 @@
 // These tests run the real main on a simulated machine.
 import random
-import server/scenarios { CommandResult, run_command, start_command }
+import server/scenarios { CommandResult, start_command }
 import ./circuit { Circuit }
+import ./command { dyemap, entry, keep, printed, refusal, solution_in, trap, with_machine }
 import ./helpers { FakeMemory, dyes, letters, puzzle_of }
 import ./memory { Memory }
 import ./model { Recipe, random_model }
 import ./scarce_orders { find_solution }
-
-// Greedy play takes the two b cells first, and has to come back for the third.
-const trap = "bbacb\nstart 1 3\n"
-
-const keep = """
-  start 1 1
-  dye r 3
-
-  ygrrbyg..
-  rbgyrgbr.
-  gyBBBBygb
-  brBrgBrry
-  ygByrBgbg
-  rbBBBBybr
-  .gyrgbrgy
-  ..rbyygrb
-  """
-
-fn with_tool(scene: fn()) {
-  scenarios.run(main, autostart: false, files: [("trap", trap)], scene)
-}
-
-fn printed(exit_code: u8, lines: Str) -> CommandResult {
-  CommandResult { exit_code, stdout: "{lines}\n" }
-}
-
-fn refusal(message: Str) -> CommandResult {
-  CommandResult { exit_code: 2, stderr: "dyemap: {message}\n" }
-}
 
 test "it prints a par, a solution and how greedy play does" with scenarios {
   expected = """
@@ -45,10 +17,8 @@ test "it prints a par, a solution and how greedy play does" with scenarios {
               b c b
     search:   1 state sifted, 0 dropped as surpassed
     """
-  with_tool(() => {
-    expect run_command("trap") == printed(0, expected)
-    expect run_command("", input: trap) == printed(0, expected)
-  })
+  expect dyemap("trap") == printed(0, expected)
+  expect dyemap("", trap) == printed(0, expected)
 }
 
 test "a par that isn't proved is labeled as best found" with scenarios {
@@ -60,10 +30,8 @@ test "a par that isn't proved is labeled as best found" with scenarios {
               b c b
     search:   0 states sifted, 0 dropped as surpassed
     """
-  with_tool(() => {
-    expect run_command("trap --states 0") == printed(0, expected)
-    expect run_command("trap --time 0s") == printed(0, expected)
-  })
+  expect dyemap("trap --states 0") == printed(0, expected)
+  expect dyemap("trap --time 0s") == printed(0, expected)
 }
 
 test "a level with too little dye has no par" with scenarios {
@@ -74,9 +42,7 @@ test "a level with too little dye has no par" with scenarios {
               b c
     search:   0 states sifted, 0 dropped as surpassed
     """
-  with_tool(() => {
-    expect run_command("", input: "abcb\ndye b 1") == printed(1, expected)
-  })
+  expect dyemap("", "abcb\ndye b 1") == printed(1, expected)
 }
 
 test "a search that's stopped early doesn't call a level unsolvable" with scenarios {
@@ -87,22 +53,17 @@ test "a search that's stopped early doesn't call a level unsolvable" with scenar
               b c
     search:   0 states sifted, 0 dropped as surpassed
     """
-  with_tool(() => {
-    expect run_command("--states 0", input: "{trap}dye b 1") == printed(4, expected)
-  })
+  expect dyemap("--states 0", "{trap}dye b 1") == printed(4, expected)
 }
 
 test "a stop by memory is reported like one by time, and says so"
     with scenarios, Memory = FakeMemory { megabytes: 999 } {
   (input, exit_code) = each((trap, u8(0)), ("{trap}dye b 1", u8(4)))
-  with_tool(() => {
-    timed = run_command("--time 0s", input: input).stdout
-    expect timed.ends_with(" surpassed\n")
-    expect run_command("", input: input)
-      == printed(exit_code, "{timed.trim_end()} (stopped by --memory)")
-    expect run_command("--states 0", input: input).stdout == timed
-    expect entry(run_command("--memory 2000", input: input).stdout, "par:") == "2 (proved shortest)"
-  })
+  timed = dyemap("--time 0s", input).stdout
+  expect timed.ends_with(" surpassed\n")
+  expect dyemap("", input) == printed(exit_code, "{timed.trim_end()} (stopped by --memory)")
+  expect dyemap("--states 0", input).stdout == timed
+  expect entry(dyemap("--memory 2000", input).stdout, "par:") == "2 (proved shortest)"
 }
 
 test "--memory is a whole number from 100 to 1,000,000" with scenarios {
@@ -114,16 +75,14 @@ test "--memory is a whole number from 100 to 1,000,000" with scenarios {
               g b
     search:   0 states sifted, 0 dropped as surpassed
     """
-  with_tool(() => {
-    for limit in [100, 1_000_000] {
-      expect run_command("--memory {limit}", input: "rgb\n") == printed(0, expected)
-    }
+  for limit in [100, 1_000_000] {
+    expect dyemap("--memory {limit}", "rgb\n") == printed(0, expected)
+  }
 
-    for limit in ["99", "1000001", "0", "-100", "100.5", "1e3", "100M", ""] {
-      run = run_command("--memory {limit}", input: "rgb\n")
-      expect run.exit_code == 2 and run.stdout.is_empty() and run.stderr.contains("--memory")
-    }
-  })
+  for limit in ["99", "1000001", "0", "-100", "100.5", "1e3", "100M", ""] {
+    run = dyemap("--memory {limit}", "rgb\n")
+    expect run.exit_code == 2 and run.stdout.is_empty() and run.stderr.contains("--memory")
+  }
 }
 
 test "a map that's already one color has a par of 0" with scenarios {
@@ -133,30 +92,25 @@ test "a map that's already one color has a par of 0" with scenarios {
     greedy:   0 moves, which matches par
     search:   0 states sifted, 0 dropped as surpassed
     """
-  with_tool(() => { expect run_command("", input: "A") == printed(0, expected) })
+  expect dyemap("", "A") == printed(0, expected)
 }
 
 test "bad input is refused" with scenarios {
-  with_tool(() => {
-    expect run_command("x") == refusal("\"x\": no such file or folder")
-    expect run_command("", input: "") == refusal("the map has no colored cells")
-    expect run_command("", input: "ab\na") == refusal("line 2: this row isn't as long as the first")
-    expect run_command("", input: "a.b") == refusal("holes cut off the cell at row 1, column 3")
-    expect run_command("", input: "a{"BC".repeat(4096)}")
-      == refusal("the level needs 16385 bits, and a mask holds 16384")
-    expect run_command("trap --states -1").exit_code == 2
-  })
+  expect dyemap("x") == refusal("\"x\": no such file or folder")
+  expect dyemap("", "") == refusal("the map has no colored cells")
+  expect dyemap("", "ab\na") == refusal("line 2: this row isn't as long as the first")
+  expect dyemap("", "a.b") == refusal("holes cut off the cell at row 1, column 3")
+  expect dyemap("", "a{"BC".repeat(4096)}")
+    == refusal("the level needs 16385 bits, and a mask holds 16384")
+  expect dyemap("trap --states -1").exit_code == 2
 }
 
 test "walls that are drawn as # are refused" with scenarios {
   message = "a comment's # has to stand alone, and a hole is a period"
-  with_tool(() => {
-    expect run_command("", input: "rg#bb\ngb#rr\nrb#gg\n") == refusal("line 1: {message}")
-    expect run_command("", input: "# A cut corner\n##gb\nrgbr\nbrgb\n")
-      == refusal("line 2: {message}")
-    expect run_command("", input: "rgb\ngbr\ndye r 2#two\n") == refusal("line 3: {message}")
-    expect run_command("", input: "#note\nrgb\n") == refusal("line 1: {message}")
-  })
+  expect dyemap("", "rg#bb\ngb#rr\nrb#gg\n") == refusal("line 1: {message}")
+  expect dyemap("", "# A cut corner\n##gb\nrgbr\nbrgb\n") == refusal("line 2: {message}")
+  expect dyemap("", "rgb\ngbr\ndye r 2#two\n") == refusal("line 3: {message}")
+  expect dyemap("", "#note\nrgb\n") == refusal("line 1: {message}")
 }
 
 test "anything may follow a # that stands alone" with scenarios {
@@ -169,17 +123,14 @@ test "anything may follow a # that stands alone" with scenarios {
               g b r
     search:   0 states sifted, 0 dropped as surpassed
     """
-  with_tool(() => { expect run_command("", input: input) == printed(0, expected) })
+  expect dyemap("", input) == printed(0, expected)
 }
 
 test "two maps in one file are refused" with scenarios {
   message = "a level has one map, with its rows together"
-  with_tool(() => {
-    expect run_command("", input: "rgb\ngbr\n\nbrg\nrgb\n") == refusal("line 4: {message}")
-    expect run_command("", input: "# One\nrgb\ngbr\n# Two\ndye r 1\nbrg\nrgb\n")
-      == refusal("line 6: {message}")
-    expect run_command("", input: "rgb\n\nrg\n") == refusal("line 3: {message}")
-  })
+  expect dyemap("", "rgb\ngbr\n\nbrg\nrgb\n") == refusal("line 4: {message}")
+  expect dyemap("", "# One\nrgb\ngbr\n# Two\ndye r 1\nbrg\nrgb\n") == refusal("line 6: {message}")
+  expect dyemap("", "rgb\n\nrg\n") == refusal("line 3: {message}")
 }
 
 test "a carriage return ends a row's comment" with scenarios {
@@ -191,9 +142,7 @@ test "a carriage return ends a row's comment" with scenarios {
               g b r
     search:   0 states sifted, 0 dropped as surpassed
     """
-  with_tool(() => {
-    expect run_command("", input: "rgb # top\rgbr\r") == printed(0, expected)
-  })
+  expect dyemap("", "rgb # top\rgbr\r") == printed(0, expected)
 }
 
 test "a supply isn't lost in the comment above it, where line ends are mixed" with scenarios {
@@ -204,53 +153,35 @@ test "a supply isn't lost in the comment above it, where line ends are mixed" wi
               g b
     search:   0 states sifted, 0 dropped as surpassed
     """
-  with_tool(() => {
-    expect run_command("", input: "# Cave\rdye g 1\r\nrgbg\n") == printed(1, expected)
-  })
+  expect dyemap("", "# Cave\rdye g 1\r\nrgbg\n") == printed(1, expected)
 }
 
 test "carriage returns count toward gaps, and a mistake's line" with scenarios {
-  with_tool(() => {
-    expect run_command("", input: "rgb\r\ngbr\rbr\n")
-      == refusal("line 3: this row isn't as long as the first")
-    expect run_command("", input: "rgb\r\r\ngbr\n")
-      == refusal("line 3: a level has one map, with its rows together")
-  })
+  expect dyemap("", "rgb\r\ngbr\rbr\n") == refusal("line 3: this row isn't as long as the first")
+  expect dyemap("", "rgb\r\r\ngbr\n")
+    == refusal("line 3: a level has one map, with its rows together")
 }
 
 test "output that's lost is reported" with scenarios {
-  with_tool(() => {
+  with_machine(() => {
     process = start_command("trap")
     process.close_output()
     expect process.wait_for_exit(1m) == 3
   })
 }
 
-// Returns what follows a label in the report.
-fn entry(report: Str, label: Str) -> Str? {
-  report.lines().filter_map(line => line.strip_prefix(label)).first()?.trim()
-}
-
 // The proofs start after a level is read, and end before the report is written.
 test "what's printed for a level's text is true of its cells" (recipe: Recipe) with scenarios {
   model = recipe.model()
-  with_tool(() => {
-    run = run_command("", input: model.text())
-    moves = solution_in(run.stdout)
-    if model.shortest() is some(par) {
-      expect run.exit_code == 0 and entry(run.stdout, "par:") == "{par} (proved shortest)"
-      expect moves.size == par and model.is_solution(moves)
-    } else {
-      expect run.exit_code == 1 and moves.is_empty()
-      expect entry(run.stdout, "par:") == "none (there isn't enough dye for any solution)"
-    }
-  })
-}
-
-fn check_table(input: Str, exit_code: u8, expected: Str) {
-  with_tool(() => {
-    expect run_command("--supplies", input: input) == printed(exit_code, expected)
-  })
+  run = dyemap("", model.text())
+  moves = solution_in(run.stdout)
+  if model.shortest() is some(par) {
+    expect run.exit_code == 0 and entry(run.stdout, "par:") == "{par} (proved shortest)"
+    expect moves.size == par and model.is_solution(moves)
+  } else {
+    expect run.exit_code == 1 and moves.is_empty()
+    expect entry(run.stdout, "par:") == "none (there isn't enough dye for any solution)"
+  }
 }
 
 test "--supplies shows the par at every supply of each dye" with scenarios {
@@ -271,7 +202,7 @@ test "--supplies shows the par at every supply of each dye" with scenarios {
     dye c:    0 to 2: none (there isn't enough dye for any solution)
               3 or more: 11 (proved shortest) <- this level
     """
-  check_table("dye b 3\nbAb.A\nBcCca\nBbbCb\n", 0, expected)
+  expect dyemap("--supplies", "dye b 3\nbAb.A\nBcCca\nBbbCb\n") == printed(0, expected)
 }
 
 test "a dye's rows may reach far below what the solution uses" with scenarios {
@@ -292,7 +223,7 @@ test "a dye's rows may reach far below what the solution uses" with scenarios {
     dye y:    0: none (there isn't enough dye for any solution)
               1 or more: 12 (proved shortest) <- this level
     """
-  check_table(keep, 0, expected)
+  expect dyemap("--supplies", keep) == printed(0, expected)
 }
 
 test "an unsolvable level's table says which dye to add" with scenarios {
@@ -308,7 +239,7 @@ test "an unsolvable level's table says which dye to add" with scenarios {
     dye c:    0 to 1: none (there isn't enough dye for any solution) <- this level
               2 or more: 5 (proved shortest)
     """
-  check_table("dye b 1\ndye c 1\nccbb\naabc\nacac\naacb\n", 1, expected)
+  expect dyemap("--supplies", "dye b 1\ndye c 1\nccbb\naabc\nacac\naacb\n") == printed(1, expected)
 }
 
 test "it has no par if two dyes are each too scarce" with scenarios {
@@ -321,7 +252,7 @@ test "it has no par if two dyes are each too scarce" with scenarios {
     dye b:    0 or more: none (there isn't enough dye for any solution) <- this level
     dye g:    0 or more: none (there isn't enough dye for any solution) <- this level
     """
-  check_table("dye g 1\ndye b 0\nrGb\n", 1, expected)
+  expect dyemap("--supplies", "dye g 1\ndye b 0\nrGb\n") == printed(1, expected)
 }
 
 test "it lists only the dyes that some region needs" with scenarios {
@@ -338,7 +269,7 @@ test "it lists only the dyes that some region needs" with scenarios {
     dye g:    0 to 1: none (there isn't enough dye for any solution)
               2 or more: 3 (proved shortest) <- this level
     """
-  check_table("dye g 1000\ndye y 0\nRgbg\n", 0, expected)
+  expect dyemap("--supplies", "dye g 1000\ndye y 0\nRgbg\n") == printed(0, expected)
 }
 
 test "a map that's already one color has an empty table" with scenarios {
@@ -348,25 +279,20 @@ test "a map that's already one color has an empty table" with scenarios {
     greedy:   0 moves, which matches par
     search:   0 states sifted, 0 dropped as surpassed
     """
-  check_table("dye r 0\nRR\n", 0, expected)
+  expect dyemap("--supplies", "dye r 0\nRR\n") == printed(0, expected)
 }
 
 test "a level that's refused gets no table" with scenarios {
-  with_tool(() => {
-    expect run_command("--supplies", input: "rgb\ngb\n")
-      == refusal("line 2: this row isn't as long as the first")
-  })
+  expect dyemap("--supplies", "rgb\ngb\n") == refusal("line 2: this row isn't as long as the first")
 }
 
 test "the table is what rerunning the model gives, after the usual report" (recipe: Recipe)
     with scenarios {
   model = recipe.model()
-  with_tool(() => {
-    usual = run_command("", input: model.text())
-    moves = solution_in(usual.stdout)
-    expect run_command("--supplies", input: model.text())
-      == CommandResult { ..usual, stdout: usual.stdout + model.supply_table(moves) }
-  })
+  usual = dyemap("", model.text())
+  moves = solution_in(usual.stdout)
+  expect dyemap("--supplies", model.text())
+    == CommandResult { ..usual, stdout: usual.stdout + model.supply_table(moves) }
 }
 
 test "a table that its limits stop says what's known, and that it isn't all proved" with scenarios {
@@ -379,26 +305,15 @@ test "a table that its limits stop says what's known, and that it isn't all prov
               1 or more: 3 (best found; the shortest is at least 2) <- this level
     table:    not all proved
     """
-  with_tool(() => {
-    for limit in ["--states 0", "--time 0s"] {
-      expect run_command("trap --supplies {limit}")
-        == printed(0, run_command("trap {limit}").stdout + expected)
-    }
-  })
+  for limit in ["--states 0", "--time 0s"] {
+    expect dyemap("trap --supplies {limit}") == printed(0, dyemap("trap {limit}").stdout + expected)
+  }
 }
 
 test "a table that memory stops says so" with scenarios, Memory = FakeMemory { megabytes: 999 } {
-  with_tool(() => {
-    run = run_command("trap --supplies")
-    expect run.exit_code == 0 and run.stdout.starts_with(run_command("trap").stdout)
-    expect run.stdout.ends_with("\ntable:    not all proved (stopped by --memory)\n")
-  })
-}
-
-fn check_known(arguments: Str, input: Str, expected: Str) {
-  with_tool(() => {
-    expect run_command("--known {arguments}", input: input) == printed(0, expected)
-  })
+  run = dyemap("trap --supplies")
+  expect run.exit_code == 0 and run.stdout.starts_with(dyemap("trap").stdout)
+  expect run.stdout.ends_with("\ntable:    not all proved (stopped by --memory)\n")
 }
 
 test "--known gives a par before the search has begun" with scenarios {
@@ -411,7 +326,7 @@ test "--known gives a par before the search has begun" with scenarios {
     search:   0 states sifted, 0 dropped as surpassed
     """
   moves = each("'g r g b b y r g y b g r'", "grgbbyrgybgr")
-  check_known("{moves} {each("--states 0", "--time 0s")}", keep, expected)
+  expect dyemap("--known {moves} {each("--states 0", "--time 0s")}", keep) == printed(0, expected)
 }
 
 test "known moves can be proved shortest, and greedy play is measured against them" with scenarios {
@@ -423,7 +338,7 @@ test "known moves can be proved shortest, and greedy play is measured against th
               a c a b a a c c
     search:   0 states sifted, 0 dropped as surpassed
     """
-  check_known("acbacac", "bAbA\naaca\nbccC\n", expected)
+  expect dyemap("--known acbacac", "bAbA\naaca\nbccC\n") == printed(0, expected)
 }
 
 test "known moves win a tie with greedy play" with scenarios {
@@ -435,7 +350,7 @@ test "known moves win a tie with greedy play" with scenarios {
               a c b b c a a
     search:   0 states sifted, 0 dropped as surpassed
     """
-  check_known("'a a a b b b c' --states 0", "baaa\nBcAb\nbcbc\n", expected)
+  expect dyemap("--known 'a a a b b b c' --states 0", "baaa\nBcAb\nbcbc\n") == printed(0, expected)
 }
 
 test "known moves give way to greedy play's, if those are fewer" with scenarios {
@@ -447,7 +362,8 @@ test "known moves give way to greedy play's, if those are fewer" with scenarios 
               a c b b c a a
     search:   0 states sifted, 0 dropped as surpassed
     """
-  check_known("'a a b b b a b c' --states 0", "baaa\nBcAb\nbcbc\n", expected)
+  expect dyemap("--known 'a a b b b a b c' --states 0", "baaa\nBcAb\nbcbc\n")
+    == printed(0, expected)
 }
 
 test "the table goes on from a report with known moves" with scenarios {
@@ -467,7 +383,7 @@ test "the table goes on from a report with known moves" with scenarios {
     dye c:    0: none (there isn't enough dye for any solution)
               1 or more: 6 (proved shortest) <- this level
     """
-  check_known("'a a b a c b' --supplies", "baaa\nBcAb\nbcbc\n", expected)
+  expect dyemap("--known 'a a b a c b' --supplies", "baaa\nBcAb\nbcbc\n") == printed(0, expected)
 }
 
 test "known moves give a row its par, though the report has a shorter solution" with scenarios {
@@ -488,7 +404,7 @@ test "known moves give a row its par, though the report has a shorter solution" 
               2 or more: 6 (proved shortest) <- this level
     table:    not all proved
     """
-  check_known("abacbab --states 0 --supplies", "Cab\nAcc\ncBa\n", expected)
+  expect dyemap("--known abacbab --states 0 --supplies", "Cab\nAcc\ncBa\n") == printed(0, expected)
 }
 
 test "known moves that meet a row's bound settle it" with scenarios {
@@ -506,13 +422,12 @@ test "known moves that meet a row's bound settle it" with scenarios {
     dye b:    0 to 1: none (there isn't enough dye for any solution)
               2 or more: 5 (proved shortest) <- this level
     """
-  check_known("bbbaba --states 0 --supplies", "dye b 4\nccba\nbaBA\naabA\n", expected)
+  expect dyemap("--known bbbaba --states 0 --supplies", "dye b 4\nccba\nbaBA\naabA\n")
+    == printed(0, expected)
 }
 
 test "no moves solve a map that's already one color" with scenarios {
-  with_tool(() => {
-    expect run_command("--known ''", input: "A") == run_command("", input: "A")
-  })
+  expect dyemap("--known ''", "A") == dyemap("", "A")
 }
 
 test "a mistake in the known moves is refused" with scenarios {
@@ -526,19 +441,15 @@ test "a mistake in the known moves is refused" with scenarios {
     ("b c b", "abcb\ndye c 0", "move 2 uses more of dye c than the level provides"),
   )
 
-  with_tool(() => {
-    expect run_command("--known '{moves}' {each("", "--supplies")}", input: input)
-      == refusal("--known: {message}")
-  })
+  expect dyemap("--known '{moves}' {each("", "--supplies")}", input)
+    == refusal("--known: {message}")
 }
 
 test "known moves are kept when memory stops the search"
     with scenarios, Memory = FakeMemory { megabytes: 999 } {
-  with_tool(() => {
-    run = run_command("--known grgbbyrgybgr", input: keep)
-    expect run.exit_code == 0 and run.stdout.ends_with(" (stopped by --memory)\n")
-    expect entry(run.stdout, "solution:") == "g r g b b y r g y b g r"
-  })
+  run = dyemap("--known grgbbyrgybgr", keep)
+  expect run.exit_code == 0 and run.stdout.ends_with(" (stopped by --memory)\n")
+  expect entry(run.stdout, "solution:") == "g r g b b y r g y b g r"
 }
 
 test "only a shorter solution replaces the known moves, wherever the search is stopped" (
@@ -548,25 +459,21 @@ test "only a shorter solution replaces the known moves, wherever the search is s
   model = recipe.model()
   var rng = random.new(seed)
   known = model.random_play(edit rng).utf8_lossy()
-  with_tool(() => {
-    for states in [0, 3, 1_000_000] {
-      run = run_command("--known '{known}' --states {states}", input: model.text())
-      if not model.can_afford(known) {
-        expect run.exit_code == 2 and run.stdout.is_empty() and run.stderr.contains("--known")
-        continue
-      }
-
-      moves = solution_in(run.stdout)
-      par = entry(run.stdout, "par:") else ""
-      expect run.exit_code == 0 and par.starts_with("{moves.size} (") and model.is_solution(moves)
-      expect moves == known or moves.size < known.size
-      expect par.ends_with("(proved shortest)") or states < 1_000_000
-      if par.ends_with("(proved shortest)") { expect model.shortest() == moves.size }
+  for states in [0, 3, 1_000_000] {
+    run = dyemap("--known '{known}' --states {states}", model.text())
+    if not model.can_afford(known) {
+      expect run.exit_code == 2 and run.stdout.is_empty() and run.stderr.contains("--known")
+      continue
     }
-  })
-}
 
-fn solution_in(report: Str) -> Text { (entry(report, "solution:") else "").replace(" ", "") }
+    moves = solution_in(run.stdout)
+    par = entry(run.stdout, "par:") else ""
+    expect run.exit_code == 0 and par.starts_with("{moves.size} (") and model.is_solution(moves)
+    expect moves == known or moves.size < known.size
+    expect par.ends_with("(proved shortest)") or states < 1_000_000
+    if par.ends_with("(proved shortest)") { expect model.shortest() == moves.size }
+  }
+}
 
 // Plays a solution's scarce moves in the same order, and between them the free dye that dips least.
 fn dawdle(puzzle: Puzzle, solution: [Dye]) -> List<Dye> {
@@ -589,22 +496,20 @@ test "known moves never cost the solution that the check on scarce dyes finds wi
   set_time_limit(120s)
   (supplies, states) = each(("2222", 100), ("3322", 300))
   var compared = 0
-  with_tool(() => {
-    for seed in 0..20 {
-      var rng = random.new(seed)
-      var model = random_model(edit rng, 18, 18, 8, false)
-      for at, uses in supplies.bytes { model.supplies[u8('a' + at)] = Int(uses - '0') }
-      puzzle = puzzle_of(model.text())
-      rough = (find_solution(Circuit.new(puzzle), 1_000_000) catch _ { continue }) else continue
-      without = solution_in(run_command("--states {states}", input: model.text()).stdout)
-      if without.bytes != letters(rough) { continue }
+  for seed in 0..20 {
+    var rng = random.new(seed)
+    var model = random_model(edit rng, 18, 18, 8, false)
+    for at, uses in supplies.bytes { model.supplies[u8('a' + at)] = Int(uses - '0') }
+    puzzle = puzzle_of(model.text())
+    rough = (find_solution(Circuit.new(puzzle), 1_000_000) catch _ { continue }) else continue
+    without = solution_in(dyemap("--states {states}", model.text()).stdout)
+    if without.bytes != letters(rough) { continue }
 
-      known = letters(dawdle(puzzle, rough)).utf8_lossy()
-      run = run_command("--states {states} --known {known}", input: model.text())
-      expect run.exit_code == 0 and solution_in(run.stdout).size <= without.size
-      compared += Int(known.size > without.size)
-    }
-  })
+    known = letters(dawdle(puzzle, rough)).utf8_lossy()
+    run = dyemap("--states {states} --known {known}", model.text())
+    expect run.exit_code == 0 and solution_in(run.stdout).size <= without.size
+    compared += Int(known.size > without.size)
+  }
 
   expect compared >= 5
 }
