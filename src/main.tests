@@ -1,6 +1,6 @@
 // The report, its exit codes and the limits. The command's other tests are in main_level.tests,
 // main_known.tests and main_supplies.tests.
-import server/scenarios { start_command }
+import server/scenarios { run_command, start_command, write_file }
 import ./command { dyemap, entry, printed, solution_in, trap, with_machine }
 import ./helpers { FakeMemory }
 import ./memory { Memory }
@@ -17,6 +17,34 @@ test "a report has a par, a solution and how greedy play does" with scenarios {
     """
   expect dyemap("trap") == printed(0, expected)
   expect dyemap("", trap) == printed(0, expected)
+}
+
+test "a level can have a comment, a start, a supply, holes and two-dip cells" with scenarios {
+  cove = "# A cove\nstart 1 1\ndye a 3\n\nc.ac\nBbaC\n.abB\n"
+  expected = """
+    map:      10 cells in 9 regions
+    par:      8 (proved shortest)
+    solution: b b b a c c b b
+    greedy:   9 moves, 1 over par (+13%)
+              b b b a c b c b b
+    search:   7 states sifted, 0 dropped as surpassed
+    """
+  with_machine(() => {
+    write_file("cove.txt", cove)
+    expect run_command("cove.txt") == printed(0, expected)
+  })
+}
+
+test "a two-dip region takes the same dye twice" with scenarios {
+  expected = """
+    map:      4 cells in 3 regions
+    par:      4 (proved shortest)
+    solution: c c b b
+    greedy:   4 moves, which matches par
+              c c b b
+    search:   0 states sifted, 0 dropped as surpassed
+    """
+  expect dyemap("", "start 1 2\nBaCC\n") == printed(0, expected)
 }
 
 test "a map that's already one color has a par of 0" with scenarios {

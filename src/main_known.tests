@@ -77,6 +77,18 @@ test "known moves give way to greedy play's, if those are fewer" with scenarios 
     == printed(0, expected)
 }
 
+test "if --known is given twice, the last one counts" with scenarios {
+  expected = """
+    map:      3 cells in 3 regions
+    par:      2 (proved shortest)
+    solution: c b
+    greedy:   2 moves, which matches par
+              b c
+    search:   0 states sifted, 0 dropped as surpassed
+    """
+  expect dyemap("--known x --known 'c b'", "start 1 2\nbac\n") == printed(0, expected)
+}
+
 test "no moves solve a map that's already one color" with scenarios {
   expect dyemap("--known ''", "A") == dyemap("", "A")
 }

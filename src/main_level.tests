@@ -2,11 +2,24 @@
 import server/scenarios
 import ./command { dyemap, printed, refusal }
 
+test "the patch starts on the first colored cell, past a byte-order mark and holes" with scenarios {
+  expected = """
+    map:      5 cells in 3 regions
+    par:      2 (proved shortest)
+    solution: b g
+    greedy:   2 moves, which matches par
+              b g
+    search:   0 states sifted, 0 dropped as surpassed
+    """
+  expect dyemap("", "\u{feff}..Rg\n.bbg\n") == printed(0, expected)
+}
+
 test "bad input is refused" with scenarios {
   expect dyemap("x") == refusal("\"x\": no such file or folder")
   expect dyemap("", "") == refusal("the map has no colored cells")
   expect dyemap("", "ab\na") == refusal("line 2: this row isn't as long as the first")
   expect dyemap("", "a.b") == refusal("holes cut off the cell at row 1, column 3")
+  expect dyemap("", "ab.\n..a\n") == refusal("holes cut off the cell at row 2, column 3")
   expect dyemap("", "a{"BC".repeat(4096)}")
     == refusal("the level needs 16385 bits, and a mask holds 16384")
   expect dyemap("trap --states -1").exit_code == 2
