@@ -2,19 +2,18 @@
 # Measures the peak memory on levels of every shape, with GNU time. It takes several minutes.
 # usage: slow/memory.sh PROGRAM [--supplies]
 set -eu
+. "$(dirname "$0")/../test/helpers.sh"
 
 program=$1
 option=${2:-}
 folder=$(mktemp -d)
 trap 'rm -r "$folder"' EXIT
 
-noise() { sh "$(dirname "$0")/../levels/noise.sh" "$@"; }
-
 # Lays one region down the side and along every nth row, so that states differ all over the map.
 with_roads() { awk -v gap="$1" 'NR % gap == 1 { gsub(/./, "z") } { print "z" $0 }'; }
 
 # Puts a scarce dye between the start and the rest of the map.
-behind_wall() { awk 'BEGIN { print "dye a 60" } { print (NR == 1 ? "ba" : "..") $0 }'; }
+behind_wall() { awk '{ print (NR == 1 ? "ba" : "..") $0 }' | with_supplies a=60; }
 
 # Fills the level up to a megabyte with two interlocking combs, whose every cell is on a border.
 with_combs() {
@@ -62,7 +61,8 @@ noise 5 150 150 6 0 | check "the widest mask" 100 160
 noise 6 128 128 26 0 | check "the widest mask in many colors" 100
 noise 7 4 4000 6 0 | check "a long map" 100
 { echo "start 85 85"; noise 8 170 170 4 0; } | check "a wide front" 100
-{ printf 'dye %s 4\n' a b c d e f g h i j k l m; noise 9 20 20 26 0; } | check "scarce dyes" 100 300
+noise 9 20 20 26 0 | with_supplies a=4 b=4 c=4 d=4 e=4 f=4 g=4 h=4 i=4 j=4 k=4 l=4 m=4 |
+  check "scarce dyes" 100 300
 noise 10 140 145 25 0 | with_roads 5 | check "roads" 100 150
 noise 11 146 146 9 0 | with_roads 21 | check "roads in few colors" 100 150
 noise 12 146 146 24 0 | with_roads 5 | with_combs | check "a megabyte" 100 150

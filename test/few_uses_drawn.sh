@@ -3,6 +3,7 @@
 # shared among the dyes. A limit on states stands in for the clock, so that a slow machine gives the
 # same answers. Each is what takes a second or less on that shape.
 set -eu
+. "$(dirname "$0")/helpers.sh"
 
 seed=0
 
@@ -10,16 +11,13 @@ seed=0
 check_shape() {
   states=$1
   shift
-  for uses in "6 6" "4 4 4" "5 4 3" "3 3 3 3" "3 3 2 2 2" "2 2 2 2 2 2"; do
+  for supplies in "a=6 b=6" "a=4 b=4 c=4" "a=5 b=4 c=3" "a=3 b=3 c=3 d=3" "a=3 b=3 c=2 d=2 e=2" \
+    "a=2 b=2 c=2 d=2 e=2 f=2"; do
     seed=$((seed + 1))
-    {
-      echo "$uses" | awk '{ for (i = 1; i <= NF; i++) printf "dye %c %d\n", 96 + i, $i }'
-      sh "$(dirname "$0")/../levels/noise.sh" "$seed" "$@"
-    } > level
-
+    noise "$seed" "$@" | with_supplies $supplies > level
     code=0
     "$PROGRAM" level --states "$states" --time 10m > out || code=$?
-    [ "$code" -le 1 ] || { echo "uses $uses, noise $seed $*: $(grep par: out)"; exit 1; }
+    [ "$code" -le 1 ] || complain "$supplies, noise $seed $*"
   done
 }
 

@@ -1,16 +1,13 @@
 #!/bin/sh
 # Runs the built program on a search of millions of states, and on the widest masks.
 set -eu
+. "$(dirname "$0")/helpers.sh"
 
-expect_line() {
-  grep -qE -- "$1" out || { echo "expected '$1', but got: $(cut -c 1-100 out)"; exit 1; }
-}
-
-"$PROGRAM" "$(dirname "$0")/../levels/noise.txt" --time 10m > out
+"$PROGRAM" "$levels/noise.txt" --time 10m > out
 expect_line '^par: +34 \(proved shortest\)$'
 
 # This map takes millions of states, and uses the widest masks that endgames are studied in.
-sh "$(dirname "$0")/../levels/pack.sh" pack 48
+sh "$levels/pack.sh" pack 48
 "$PROGRAM" pack/plain1 --states 3000000 --time 10m > out
 expect_line '^search: +3,000,000 states sifted'
 
@@ -36,6 +33,5 @@ expect_line '^greedy: .* over par '
 "$PROGRAM" wide --time 1s > out
 expect_line '^par: +[0-9]+ \(best found; '
 
-# This corridor fills the widest mask exactly.
-awk 'BEGIN { for (i = 0; i < 8192; i++) printf "ab" }' | "$PROGRAM" > out
+longest_corridor | "$PROGRAM" > out
 expect_line '^par: +16383 \(proved shortest\)$'

@@ -1,15 +1,14 @@
 #!/bin/sh
 # A level that's too large is refused at once, even if greedy play would take minutes over it.
 set -eu
+. "$(dirname "$0")/helpers.sh"
 
 # Greedy play can never take the z cells, so it looks at all that it has passed on every move.
 awk 'BEGIN {
-  print "dye z 0"
   for (i = 0; i < 300000; i++) printf "ab"
   print ""
   for (i = 0; i < 300000; i++) printf "z."
-}' > level
+}' | with_supplies z=0 > level
 
-code=0
-timeout 20 "$PROGRAM" level 2> err || code=$?
-[ "$code" = 2 ] && grep -q 'a mask holds' err || { echo "exit code $code: $(cat err)"; exit 1; }
+expect_exit 2 timeout 20 "$PROGRAM" level
+expect_line 'a mask holds' err

@@ -1,16 +1,16 @@
 #!/bin/sh
 # A level that can be solved on a dozen scarce uses gets a par, though few orders of them work.
 set -eu
+. "$(dirname "$0")/helpers.sh"
 
-printf 'dye %s 3\n' a b c d > level
-sh "$(dirname "$0")/../levels/noise.sh" 17 30 30 8 0 >> level
-"$PROGRAM" level --states 5000000 --time 10m > out || { cat out; exit 1; }
-grep -qE '^solution: ' out
+noise 17 30 30 8 0 | with_supplies a=3 b=3 c=3 d=3 > level
+expect_exit 0 "$PROGRAM" level --states 5000000 --time 10m
+expect_line '^solution: '
 
 # A longer solution of my own doesn't cost me that one.
-par() { awk '/^par:/ { print $2 }' out; }
-without=$(par)
+without=$(entry par)
 moves=afgbedghefefefgfeghfegfeghfgfefegehfgecefegefeghefhgbefgfeghefgfhefgefefgh
 moves=${moves}efeghfgefghgcefegefgfegheghefgefeghefghaefgefegfegfhegehegdefgfefghbefhahcd
 "$PROGRAM" level --known "$moves" --states 5000000 --time 10m > out
-[ "$(par)" -le "$without" ] || { echo "the par is $(par), but $without without --known"; exit 1; }
+with=$(entry par)
+[ "${with%% *}" -le "${without%% *}" ] || complain "without --known, the par is $without"

@@ -1,29 +1,14 @@
 #!/bin/sh
-# Tests the output and exit codes of the built program, $PROGRAM. It runs in an empty folder.
+# The built program reads a file, reports a missing one and prints its help.
 set -eu
-
-# Runs a command, saves what it prints in the files out and err, and checks its exit code.
-expect_exit() {
-  expected_code=$1
-  shift
-  code=0
-  "$@" > out 2> err || code=$?
-  if [ "$code" != "$expected_code" ]; then
-    echo "$*: expected exit code $expected_code, but got $code: $(cat err)"
-    exit 1
-  fi
-}
-
-expect_text() {
-  grep -qF -- "$2" "$1" || { echo "expected '$2' in $1, but got: $(cat "$1")"; exit 1; }
-}
+. "$(dirname "$0")/helpers.sh"
 
 printf 'ab\nb.\n' > level
 expect_exit 0 "$PROGRAM" level
-expect_text out '1 (proved shortest)'
+expect_line '1 \(proved shortest\)'
 
 expect_exit 2 "$PROGRAM" missing
-expect_text err 'no such file or folder'
+expect_line 'no such file or folder' err
 
 expect_exit 0 "$PROGRAM" --help
-expect_text out usage
+expect_line usage

@@ -2,15 +2,14 @@
 # Checks the verdicts on large maps against those of commit a6ffa81, whose search took one state at
 # a time and learned no hurdles.
 set -eu
-
-complain() { echo "$level: $(grep par: out)"; exit 1; }
+. "$(dirname "$0")/helpers.sh"
 
 # Takes a list of supplies such as "a=6 b=6", and then the arguments of noise.sh.
 write_level() {
   level=$*
-  for supply in $1; do echo "dye ${supply%=*} ${supply#*=}"; done > level
+  supplies=$1
   shift
-  sh "$(dirname "$0")/../levels/noise.sh" "$@" >> level
+  noise "$@" | with_supplies $supplies > level
 }
 
 # Takes the par, and then the level.
@@ -19,7 +18,7 @@ expect_par() {
   shift
   write_level "$@"
   "$PROGRAM" level --time 10m > out
-  grep -qE "^par: +$par \(proved shortest\)$" out || complain
+  grep -qE "^par: +$par \(proved shortest\)$" out || complain "$level: the par should be $par"
 
   # The later stops come after the first dive, once the search has been studying.
   total=$(sed -n 's/^search: *\([0-9,]*\) .*/\1/p' out | tr -d ,)
@@ -27,15 +26,14 @@ expect_par() {
     "$PROGRAM" level --time 10m --states $((total * percent / 100)) > out || [ $? = 4 ]
     grep -qE "^par: +$par \(proved shortest\)$" out && continue
     at_least=$(sed -n 's/^par: .* at least \([0-9]*\))$/\1/p' out)
-    [ -n "$at_least" ] && [ "$at_least" -le "$par" ] || complain
+    [ -n "$at_least" ] && [ "$at_least" -le "$par" ] || complain "$level: the par is $par"
   done
 }
 
 expect_unsolvable() {
   write_level "$@"
-  code=0
-  "$PROGRAM" level --time 10m > out || code=$?
-  [ "$code" = 1 ] && grep -qE '^par: +none ' out || complain
+  expect_exit 1 "$PROGRAM" level --time 10m
+  expect_line '^par: +none '
 }
 
 # These have from 513 to 1,024 dips, which is the tutor's medium course.
