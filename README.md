@@ -129,7 +129,7 @@ The proofs hold for every level that fits the mask and for every limit, on any r
 - That a run keeps within `--memory`, and isn't stopped before half of it. What a batch could take is an estimate with a margin. `slow/memory.sh tmp/main` measures the real peak on levels of many shapes, and has to be run by hand.
 - Printing the table: each row's range beside its par, the `uses:` line, which dyes are listed and which row is marked, and that this row knows as much as the `par:` line.
 - That the table's searches settle the rows, share their limits and keep to them, and aren't stopped by each other's freed memory. A table that said "unknown" everywhere would meet the claims. `slow/memory.sh tmp/main --supplies` measures their memory.
-- That a level with up to twelve scarce uses gets a par or "none" at the default limits (test/few_uses.sh and test/few_uses_drawn.sh).
+- That a level with up to twelve scarce uses gets a par or "none" at the default limits (test/scarce_in_time.sh and test/scarce_many_shapes.sh).
 - That the bound, the hurdles that the search learns to sharpen it, dominance and the checks on scarce dyes rule out enough to be of use.
 - Which dye greedy play picks, and that it's stuck only when no dye that's left would help.
 
