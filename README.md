@@ -1,52 +1,79 @@
 # dyemap
 
-Sets the par for a region-dyeing puzzle. Give it a colored map, and it prints the fewest moves, a solution and how badly greedy play does.
+dyemap sets the par for a level of a region-dyeing puzzle. You give it a colored map, and it prints the fewest moves that solve it, a solution, and how badly a greedy player does.
 
-The player has one patch, and each move picks a dye. Every region of that color that touches the patch gets a dip. Most regions join the patch on their first dip, and some need two. Some dyes run out. The game ends when the patch is the whole map.
+The player has one patch of the map, and each move picks a dye. Every region of that color that touches the patch gets a dip. Most regions join the patch on their first dip, but some need two. Some dyes are scarce, which means that they can run out. The game ends when the patch is the whole map.
 
-## Running it
-`stet build` makes tmp/main.
+## Writing a level and getting its par
+Run `stet build` to make the program, tmp/main. Then give it a level's file, or send the level to its standard input.
 
-    $ tmp/main levels/keep.txt
-    map:      66 cells in 51 regions
-    par:      12 (proved shortest)
-    solution: g r g b b y r g y b g r
-    greedy:   stuck after 15 moves, with 1 cell left
-              g r b y g b b r y g b r y g b
-    search:   59 states sifted, 10 dropped as surpassed
+    $ cat levels/cove.txt
+    # A cove
+    start 1 1
+    dye a 3
 
-With no file, it reads standard input. The search stops at `--time` (30s by default), `--states` (100 million) or `--memory` (1,000), whichever comes first, and a par that it hasn't proved by then says so:
+    c.ac
+    BbaC
+    .abB
+    $ tmp/main levels/cove.txt
+    map:      10 cells in 9 regions
+    par:      8 (proved shortest)
+    solution: b b b a c c b b
+    greedy:   9 moves, 1 over par (+13%)
+              b b b a c b c b b
+    search:   7 states sifted, 0 dropped as surpassed
+
+A level has these parts:
+- **The map.** A small letter is a color, a capital is that color needing two dips, and a period is a hole. Cells with the same symbol that share an edge are one region. The rows have to be equally long and on consecutive lines, and holes mustn't cut any cell off from the start.
+- **The start.** `start 1 1` gives the row and column where the patch starts. Without it, the patch starts on the first colored cell.
+- **Supplies.** `dye a 3` says that a can be played three times. A dye with no such line never runs out.
+- **Comments.** A `#` starts a comment when it has white space or the line's edge on each side. Outside a comment, any other `#` is a mistake.
+
+A line ends at a line feed, a carriage return or the two together, and nowhere else. A file may mix them.
+
+The `par:` line gives one of four answers, and the exit code goes with it.
+
+| The par | What it means | Exit code |
+|-|-|-|
+| proved shortest | Nobody can do better. | 0 |
+| best found | The search reached a limit. The line also says how many moves a solution needs at least. | 0 |
+| none | The level has too little dye to be solved. | 1 |
+| unknown | The search reached a limit before it found any solution. | 4 |
+
+The exit code is 2 if the level or an option is wrong or the level is too large, and 3 if the output couldn't be written.
+
+The greedy player always takes the most cells that one move can. The `search:` line counts states, which are positions partway through a game. A state is sifted when the search looks at it, and dropped as surpassed if another has at least its progress and dye after as many moves.
+
+## Options
+### Stopping the search
+The search stops at the first of these limits that it reaches.
+
+| Option | What it limits | Default |
+|-|-|-|
+| `--time 10s` | How long the search runs | 30s |
+| `--states N` | How many states it sifts | 100 million |
+| `--memory N` | The whole run's peak resident memory, from 100 to 1,000,000 megabytes | 1,000 |
 
     $ tmp/main levels/keep.txt --states 20 | grep par:
     par:      12 (best found; the shortest is at least 11)
 
-`--memory N` is in megabytes of 1,048,576 bytes, from 100 to 1,000,000. The whole run's peak resident memory stays within N, on any level that fits the mask and is at most a megabyte of text. N has to fit in your machine's free memory, since the program doesn't check that. The search isn't stopped for memory before it has used half of N, and when it is, the `search:` line ends with ` (stopped by --memory)`. Each core needs up to about 6 MB, or more on a very long map, so a low N may leave some of them idle.
+If memory stops the search, the `search:` line ends with ` (stopped by --memory)`. The program doesn't check that your machine has that much free. A run gives the same answer every time, on any number of cores, unless the clock or memory stops one of its searches.
 
-A run gives the same answer every time, on any number of cores, unless it's stopped by the clock or by memory. Where those stop it may differ between runs, and so may the answer.
-
-| Exit code | Meaning |
-|-|-|
-| 0 | There's a par, proved or best found |
-| 1 | The level has too little dye to be solved |
-| 2 | The level or an option is wrong, or the level is too large |
-| 3 | The output couldn't be written |
-| 4 | The search reached a limit before it found any solution |
-
-## Starting from a solution
-`--known MOVES` hands back a solution that you already have. The moves are small letters, as on the `solution:` line, and spaces are ignored. However soon the search stops, they're the solution that's printed, unless greedy play or the search has a shorter one. Giving them doesn't cost you a shorter solution that the check on scarce dyes (see How it works) finds without them.
+### Starting from a solution
+`--known MOVES` hands back a solution that you already have. The moves are small letters, and spaces are ignored. However soon the search stops, they're the solution that's printed, unless greedy play or the search has a shorter one.
 
     $ tmp/main levels/keep.txt --states 0 --known "g r g b b y r g y b g r" | head -n 3
     map:      66 cells in 51 regions
     par:      12 (best found; the shortest is at least 11)
     solution: g r g b b y r g y b g r
 
-Each move has to dip some region, and together they have to dye the whole map, on the dye that the level provides. Otherwise there's no report, and the exit code is 2.
+Each move has to dip some region, and together they have to dye the whole map on the dye that the level provides. Otherwise you get a message in place of the report.
 
     $ tmp/main levels/keep.txt --known "g r g b b y r g y b g r g"
     dyemap: --known: move 13 dips no region
 
-## Choosing a supply
-`--supplies` prints the usual report, and then what each dye's supply does to the par. Each dye's rows change that dye alone, with the other supplies as the level has them. So after you change one supply, run it again before you change another.
+### Choosing a supply
+`--supplies` prints the usual report, and then a table of what each dye's supply does to the par.
 
     $ printf 'dye b 3\nbAb.A\nBcCca\nBbbCb\n' | tmp/main --supplies | tail -n 9
     uses:     a 5, b 2, c 4
@@ -59,88 +86,73 @@ Each move has to dip some region, and together they have to dye the whole map, o
     dye c:    0 to 2: none (there isn't enough dye for any solution)
               3 or more: 11 (proved shortest) <- this level
 
-`uses:` counts the dyes in the printed solution. Moves from `--known` count in every row whose supply allows them, even if the report has a shorter solution. Every dye that some region needs is listed, even on an unsolvable level, and "or more" includes having no limit. The exit code is that of the level as written.
+`uses:` counts the dyes in the printed solution, and "or more" includes having no limit. Each dye's rows change that dye alone, so after you change one supply, run it again before you change another.
 
-The table gets `--time` and `--states` once more, for all of its searches together, and `--memory` is for the whole run. A row that they leave unsettled says "best found" or "unknown", and so may one whose supply would make the level too large for the mask. The last line is then `table:    not all proved`, followed by ` (stopped by --memory)` if memory stopped any of the table's searches. The marked row may know more than the `par:` line. The table is the same on every run, unless the clock or memory stopped a search.
+The table gets `--time` and `--states` once more, for all of its searches together. A row that they don't settle says "best found" or "unknown", and the last line is then `table:    not all proved`.
 
-## Writing a level
-    # A comment
-    start 1 2    # The row and column where the patch starts. By default, the first colored cell.
-    dye r 2      # r can be played twice. A dye with no such line never runs out.
+## Limits
+- A level has to fit the mask, which is the row of up to 16,384 bits that holds a state. It takes one bit for the start, one for each dip that its regions need, and one for each use of a scarce dye. That's enough for about 150 by 150 cells in six random colors, and a larger level is refused.
+- A `#` with spaces around it starts a comment, even if you meant it as a wall. Draw walls as holes.
+- A one-word title that's as wide as the map, and just above it, is read as a row. Make a title a comment.
+- Ctrl-C prints nothing, so `--time` is the way to stop a run. On a very long map, `--time 1s` can take nearly 3 s.
+- A best found may be far from the shortest, on a very long map or with scarce dyes. Raising a low `--states` can give a worse one.
+- A level with at most twelve uses of scarce dyes in all gets a par or "none" at the default limits. With more, the answer may stay "unknown".
+- Two-dip cells and scarce dyes slow the table. It takes 0.1 to 0.3 s for a plain map of 20 by 20 in six colors, but the one for `levels/noise.sh 1 20 20 6 30` isn't settled in 30 s.
+- More time can't settle a row whose supply doesn't fit the mask.
+- On a level that's far too hard to prove, memory grows by 50 to 150 bytes for each state. So even a small map with many colors can reach the default `--memory` in under 10 s.
 
-    rgBB.
-    brgrb
-
-A small letter is a color, a capital is that color needing two dips, and a period is a hole. Cells with the same symbol that share an edge are one region. The rows have to be equally long and on consecutive lines, and holes mustn't cut any cell off from the start.
-
-A `#` starts a comment when it stands alone, with white space or the line's edge on each side. Outside a comment, any other `#` is a mistake.
-
-A line ends at a line feed, a carriage return, or a carriage return and line feed together, and nowhere else. They may be mixed. Comments, gaps between rows and the line numbers of mistakes all go by that.
-
-## How it works
-- **States.** A state is one bitmask, with a bit for each dip that's been made and for each use of a scarce dye that's left. They're stored and played 512 at a time, with a column for each bit that differs between them (src/packing.stet, src/circuit.stet).
-- **Search.** It's best-first (src/search.stet). Dives take the best states at each depth in turn, and between them it takes those with the lowest bound of all (src/schedule.stet). A color whose remaining regions all touch the patch is a forced move.
-- **Dominance.** One state surpasses another exactly when it has all of its bits. A batch is split into clusters of similar states, and every pair in a cluster is compared (src/dominance.stet).
-- **The bound.** An easier game, where one move can dip every color, says how many moves a state needs at least (src/flood.stet, with its dips in src/tide.stet). The search sharpens that as it runs, by playing out some of that game's endings in full, and learning why they fail (src/tutor.stet).
-- **Scarce dyes.** While it has no solution, the search also tries just the orders of the scarce dyes, with the others spreading freely in between (src/scarce_orders.stet). With up to twelve scarce uses in all, that finds a solution or shows that there's none, within a few seconds on any map that fits the mask. With more, the answer may stay "unknown". Until a dive beats it, such a solution may be two or three times as long as the shortest. If the search began from `--known` moves and greedy play is stuck, this check comes after a limit has stopped it.
-- **Memory.** Before each batch, the search measures its resident memory (src/memory.stet), and works out how much more that batch could take (src/footprint.stet).
-- **The table.** More dye never hurts, so one search's solution and bound count for many supplies, of every dye (src/ladder.stet). The dyes take turns to search a supply that's still open (src/plan.stet), each with a share of the limits (src/survey.stet). A table for 20 by 20 in six colors takes 0.1 to 0.3 s, or far longer if every dye is scarce.
-
-These are maps of random noise in six colors, on four cores with AVX-512. Maps of one size vary a lot. `levels/pack.sh FOLDER` writes a pack of twelve: four plain ones, and eight smaller ones with two-dip cells, half of which have two scarce dyes. A pack's time is for all twelve, and its memory is for the largest.
+These times are for random maps in six colors, on four cores with AVX-512. Maps of one size vary a lot. A pack is the twelve levels that `levels/pack.sh FOLDER` writes, and its memory is that of the largest.
 
 | Map | Result | States | Time | Memory |
 |-|-|-:|-:|-:|
 | 26 by 26 (levels/noise.txt) | proved | 37,000 | 0.013 s | 7 MB |
-| The pack, at 26 and 18 a side | proved | 500,000 | 0.14 s | 11 MB |
-| The pack, at 38 and 30 a side, with 8 uses | proved | 7 million | 2.9 s | 50 MB |
+| A pack, at 26 and 18 a side | proved | 500,000 | 0.14 s | 11 MB |
+| A pack, at 38 and 30 a side, with 8 uses | proved | 7 million | 2.9 s | 50 MB |
 | 50 by 50 | proved | 28 million | 21 s | 280 MB |
 | 140 by 140 | best found | 18 million | 30 s | 820 MB |
 
-On a level that's far too hard to prove, memory grows by about 50 bytes for each state sifted, or up to about 150 on the largest maps. So even a small map, if it has many colors, can reach the default `--memory` in under 10 s.
+## What's proved, and what's only tested
+The proofs hold for every level that fits the mask and for every limit, on any run that ends without a crash. They're about the answers that the program works out. Reading the options, the exit codes and the wording of the output are only tested, except where this section says otherwise.
 
-## What's proved, checked and tested
-The proofs hold for every level that fits the mask and for every limit, on any run that ends without a panic. They're about the answers that the program works out. Reading the input and printing those answers are only tested, except where this list says otherwise.
+**Your level is read as you wrote it.**
+- It's proved that a level with a stray `#`, or a gap between its rows, is refused. It's also proved that the regions are the map's connected areas of one symbol, and are neighbors exactly when they share an edge.
+- The rest of reading is only tested, such as where lines end, the map, start and supplies, cells that are cut off, and which line a mistake is on. So is the fact that a good level goes on to get a report.
 
-**Proved.**
-- No player can beat a par that's labeled as proved, or the "at least" of a search that was stopped. A level that's called unsolvable has no solution. This covers every shortcut that the search takes, down to its bitmasks.
-- The answer is "proved shortest" or "none" exactly when the search has no state left to try.
-- A state is dropped as surpassed only when another has at least its progress and supplies, in the same number of moves. The search skips other states too, such as the alternatives to a forced move. But while a shorter solution exists, it keeps a state that leads to one as short.
-- The referee, which replays moves without the bitmasks, accepts exactly those that dye the whole map within the supplies.
-- Greedy play stays within the supplies, and has no cells left exactly when it has dyed the whole map. The par is then no longer than its moves.
-- Whichever limit stops the search, the answer has the best solution found so far.
-- The check on `--known` passes exactly when the moves are small letters and spaces, each dips some region, and they dye the whole map within the supplies. Whichever limit stops the search, the answer then has those very moves, or a shorter solution.
-- A level with a stray `#`, or a gap between its rows, is refused.
-- The regions are the map's connected areas of one symbol, and two are neighbors exactly when they share an edge.
-- The words for the `par:` line give the number of moves and the "at least" that were worked out for the level that was read. They end in "(proved shortest)" exactly when the search proved that.
-- Each supply of a listed dye is in exactly one row of the table, and that row is true of it: its par can be played on that much dye, nobody can beat a proved par or an "at least", and "none" means that nobody can solve it.
-- With more of a dye, neither a row's par nor its "at least" ever rises, "none" follows only "none", and "unknown" never follows a par. A row's par that meets its "at least" is labeled as proved.
-- A row whose supply allows the `--known` moves has a par, and it's no longer than they are.
-- The level's own report is printed before any work on the table begins.
+**The solution works.**
+- This is checked on every run. A referee replays the solution, and the program crashes unless it dyes the whole map within the supplies. It's proved that the referee accepts exactly such moves.
+- It's only tested that the search finds a solution that passes.
 
-**Checked on every run.** The solution dyes the whole map, and uses no more of a dye than the level provides. The referee replays it, and the program panics if it breaks either rule. So the solver never gives a wrong solution, but it's only tested that the search finds a right one.
+**The par can be trusted.**
+- It's proved that no player can beat a proved par or an "at least", and that a level with a par of "none" has no solution. That covers every shortcut that the search takes. A state is dropped as surpassed only when another has at least its progress and supplies, in as many moves.
+- It's proved that the answer is "proved shortest" or "none" exactly when no state is left to try. The words for the `par:` line use those two labels in just those cases, and give the par and the "at least" that were worked out.
+- It's only tested that the search gets far enough to be of use, and that twelve scarce uses get a par or "none". A search that did nothing, and said "best found", would meet the proofs.
 
-**Only tested.**
-- Reading the options and the file, and the rest of reading a level's text: where its lines end, that its map, start and supplies are taken as written, which line a mistake is on, and when a cell is cut off.
-- That a good level, with good `--known` moves or none, goes on to get a report.
-- The rest of the report: the counts of cells and states, spelling the moves as letters, its other words and numbers, and putting its lines together. The exit codes are only tested too.
-- That `--known` doesn't cost the solution that the check on scarce dyes would have found.
-- Which mistake in `--known` is reported, and its move or count of cells.
-- That the search ends, doesn't panic and keeps to its limits. A search that did nothing, and said "best found", would meet the claims.
-- That a run keeps within `--memory`, and isn't stopped before half of it. What a batch could take is an estimate with a margin. `slow/memory.sh tmp/main` measures the real peak on levels of many shapes, and has to be run by hand.
-- Printing the table: each row's range beside its par, the `uses:` line, which dyes are listed and which row is marked, and that this row knows as much as the `par:` line.
-- That the table's searches settle the rows, share their limits and keep to them, and aren't stopped by each other's freed memory. A table that said "unknown" everywhere would meet the claims. `slow/memory.sh tmp/main --supplies` measures their memory.
-- That a level with up to twelve scarce uses gets a par or "none" at the default limits (test/scarce_in_time.sh and test/scarce_many_shapes.sh).
-- That the bound, the hurdles that the search learns to sharpen it, dominance and the checks on scarce dyes rule out enough to be of use.
-- Which dye greedy play picks, and that it's stuck only when no dye that's left would help.
+**A stopped search still gives its best.**
+- It's proved that the answer has the best solution found so far, whichever limit stopped the search.
+- It's only tested that the search ends, doesn't crash and keeps to its limits. That includes keeping within `--memory`, and not stopping before half of it is used. For those the program relies on estimates with a margin.
 
-The tests also check the verdicts without relying on the proofs or on src/rules.stet:
+**Greedy play is a fair comparison.**
+- It's proved that it stays within the supplies, and has no cells left exactly when it has dyed the whole map. The par is then no longer than its moves.
+- Which dye it picks is only tested, and so is the rule that it's stuck only when no dye that's left would help.
 
-| Maps | Compared with |
-|-|-|
-| Up to 6 by 6 | A slow model that plays cell by cell and tries every move (src/model.tests) |
-| Up to 32 by 32, some unsolvable, and small ones padded to 2,048 dips | A plain solver with no dominance or hurdles (src/reference.tests) |
-| Up to 56 by 56 | The verdicts of the program before it was tuned (test/verdicts.sh) |
+**Your own solution counts.**
+- It's proved that `--known` accepts exactly the moves that are described above, and that the answer then has those very moves or a shorter solution. Every row of the table whose supply allows them has a par that's no longer.
+- Which mistake is reported is only tested. So is the rule that your moves don't cost you a shorter solution from the check on scarce dyes, which is described below.
 
-The table is compared with that slow model on maps of up to 5 by 5, and with reruns of the program at 20 by 20 (test/supplies.sh).
+**The table is true.**
+- It's proved that each supply of a listed dye is in exactly one row. That row's par can be played on that much dye, nobody can beat its proved par or its "at least", and "none" means that nobody can solve it.
+- It's proved that neither the par nor its "at least" rises with more dye, that "none" follows only "none", and that "unknown" never follows a par. A par that meets its "at least" is labeled as proved, and your level's own report is printed before any work on the table begins.
+- Printing the table is only tested, including which dyes are listed and which row is marked. So is settling the rows within the limits. A table that said "unknown" everywhere would meet the proofs.
+
+The tests also compare the answers with a slow model that tries every move, on maps of up to 6 by 6 (src/model.tests), with a plain solver up to 32 by 32 (src/reference.tests), and with an earlier version up to 56 by 56 (test/verdicts.sh). The table is compared with the slow model, and with reruns of the program (test/supplies.sh).
+
+## Working on the code
+Run `stet prove --thorough` and `stet test --thorough --scripts` after a change. `slow/memory.sh tmp/main` measures the real peak of memory, with or without `--supplies`, and has to be run by hand. NOTES.md has the rules that this page leaves out.
+
+- **States** are stored and played 512 at a time (src/circuit.stet, src/packing.stet). Similar ones are compared in pairs, to drop those that are surpassed (src/dominance.stet).
+- **The bound** on the moves that a state still needs comes from an easier game, where one move can dip every color (src/flood.stet). The search sharpens it by playing out some endings in full, and learning the hurdles that make them fail (src/tutor.stet).
+- **The search** (src/search.stet) takes turns between the states with the lowest bound, and dives, which take the best states at one depth after another to find a solution early (src/schedule.stet). src/budget.stet keeps it within its limits.
+- **The check on scarce dyes** tries just the orders of those dyes, and lets the others spread freely in between (src/scarce_orders.stet). That gives a rough solution, or shows that there's none. src/scarce_check.stet says when it runs.
+- **The table** uses each search's solution and bound for many supplies, since more dye never hurts (src/ladder.stet). src/plan.stet picks the supply to search next, and src/survey.stet shares out the limits.
 
 The claims use the game's rules in src/rules.stet, which fit on a page. The main ones are on `solve` in src/solver.stet, and on `Ladder.rows` in src/ladder.stet. To follow the proof, start with `Search.is_complete` in src/search.stet. src/standing.stet and src/state.stet have the reasons why a move may be skipped, and src/proofs/ has the longer lemmas. `stet doc FILE --code` prints a file without its proofs.
